@@ -1,0 +1,19 @@
+# Notes
+
+## Open questions for the breeder
+1. **Whose generations count?** A pair is excluded when one tulip is within the chosen number of generations of *both*. So with `generations=1` an uncle and his niece are allowed, since the ancestor that they share is two generations above her. With `generations=2` they're excluded.
+2. **Should flowering be forecast from earlier years?** It isn't, since last year's bulb may be gone. A tulip flowers only on the dates recorded for that year. To plan before the spring, staff record the expected dates and correct them later.
+3. **Is a tulip of unknown fertility worth offering?** It's offered, since a seedling's fertility is only learned by crossing it. Only `sterile` rules a parent out.
+4. **Where does an untried cross rank?** Below every cross that has given seed, and above every cross that was tried and gave none.
+5. **How long does stored pollen last?** The service doesn't guess. Staff give each lot its last usable day.
+
+## Rules that must always hold
+1. Every pair that I'm offered has, between its two tulips, every trait that I asked for.
+2. On every day that I'm told to make a cross, the seed parent is flowering and the pollen is fresh or in usable storage. Neither plant is sterile in its role.
+3. I'm never offered two tulips that share an ancestor within the generations that I chose, nor a tulip with such an ancestor of its own.
+4. A cross and its reverse never mix their attempts or their seeds.
+5. No suitable pair is left out in favor of a worse one, and the pollen goes in the direction that ranks better.
+6. No tulip is ever recorded as its own ancestor.
+7. Only people with a token see or change the records, and only a breeder searches for pairs.
+
+## Other rules
