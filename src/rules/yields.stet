@@ -1,0 +1,84 @@
+// What earlier crosses gave, and how promising that makes the next one.
+
+// The parents' positions in the nursery's list. With the two swapped, it's another cross.
+pub data Cross { seed_parent: Size, pollen_parent: Size }
+
+// An attempt is one pollinated flower, and it's counted here once its seeds have been.
+pub data Tally { attempts: Size = 0, seeds: Size = 0 }
+
+pub data Harvest { cross: Cross, tally: Tally }
+
+fn Tally.plus(self, other: Tally) -> Tally {
+  Tally { attempts: @attempts + other.attempts, seeds: @seeds + other.seeds }
+}
+
+fn Tally.minus(self, other: Tally) -> Tally {
+  Tally { attempts: @attempts - other.attempts, seeds: @seeds - other.seeds }
+}
+
+pub type Yield = Decimal(2)
+
+// This is rounded down.
+pub fn Tally.seeds_per_attempt(self) -> Yield? {
+  if @attempts == 0 { none } else { Yield.units(@seeds * 100 / @attempts) }
+}
+
+// Standings are compared field by field, and the greater is the more promising.
+pub data Standing { has_seeds: Bool, hundredths: Int, confidence: Int }
+Standing is Ordered
+
+// A cross that has given seed stands by its yield, and then by how many attempts bear that out. One
+// that hasn't stands lower with each attempt, so an untried cross comes between the two kinds.
+pub fn Tally.standing(self) -> Standing {
+  if @seeds > 0 and @seeds_per_attempt() is some(yield) {
+    return Standing { has_seeds: true, hundredths: yield.units, confidence: @attempts }
+  }
+
+  Standing { has_seeds: false, hundredths: 0, confidence: -@attempts }
+}
+
+// The harvests, added up by cross and by each tulip's role in them.
+pub type Ledger {
+  by_cross: Map<Cross, Tally>,
+  by_seed_parent: List<Tally>,
+  by_pollen_parent: List<Tally>,
+}
+
+pub fn Ledger.new(tulip_count: Size, harvests: [Harvest]) -> Ledger {
+  // Only a cross's own harvests count toward it, and so its reverse's never do.
+  claim every cross: Cross { is_total(result.tally(cross), cross, harvests) }
+
+  var ledger = Ledger {
+    by_cross: Map(),
+    by_seed_parent: List.filled(tulip_count, Tally {}),
+    by_pollen_parent: List.filled(tulip_count, Tally {}),
+  }
+
+  for at, harvest in harvests {
+    invariant every cross: Cross { is_total(ledger.tally(cross), cross, harvests[..at]) }
+
+    Cross { seed_parent, pollen_parent } = harvest.cross
+    ledger.by_cross[harvest.cross] = ledger.tally(harvest.cross).plus(harvest.tally)
+    ledger.by_seed_parent[seed_parent] = ledger.by_seed_parent[seed_parent].plus(harvest.tally)
+    ledger.by_pollen_parent[pollen_parent] =
+      ledger.by_pollen_parent[pollen_parent].plus(harvest.tally)
+  }
+
+  ledger
+}
+
+pub spec fn is_total(tally: Tally, cross: Cross, harvests: [Harvest]) -> Bool {
+  tally.attempts == harvests.sum(each => if each.cross == cross { each.tally.attempts } else { 0 })
+    and tally.seeds == harvests.sum(each => if each.cross == cross { each.tally.seeds } else { 0 })
+}
+
+pub fn Ledger.tally(self, cross: Cross) -> Tally { @by_cross.get(cross) else Tally {} }
+
+// Adds up the other crosses that have the same seed parent or the same pollen parent. They're all
+// that there is to go on for an untried cross. The reverse has neither, so it isn't among them.
+pub fn Ledger.similar(self, cross: Cross) -> Tally {
+  own = @tally(cross)
+  with_seed_parent = @by_seed_parent[cross.seed_parent].minus(own)
+  with_pollen_parent = @by_pollen_parent[cross.pollen_parent].minus(own)
+  with_seed_parent.plus(with_pollen_parent)
+}
