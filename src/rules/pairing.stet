@@ -1,0 +1,133 @@
+// The search for pairs, which puts the other rules together.
+import time { DayNumber }
+import ./pedigree { Pedigree }
+import ./timing { Days, Pollen, Supply }
+import ./traits { Gaps, Wanted }
+import ./yields { Cross, Harvest, Ledger, Standing, Tally }
+
+// What the search knows of a tulip. Its `parents` are positions in the same list as its own.
+pub data Tulip {
+  traits: List<Text>,
+  parents: List<Size>,
+  can_set_seed: Bool,
+  can_pollinate: Bool,
+  flowering: Days?,  // this spring's
+  lots: List<timing.Lot>,
+}
+
+pub type Limit = Int where 1 <= it <= 500
+
+// `from` is the first day on which the breeder could make a cross.
+pub data Goal { traits: Wanted, generations: Size, from: DayNumber, limit: Limit }
+
+// A cross to make. `gap_count` is how many wanted traits only one of its parents has.
+pub data Plan { cross: Cross, supply: Supply, tally: Tally, similar: Tally, gap_count: Int }
+
+// What became of the pairs that cover the goal. One that can't be crossed is counted as that, even
+// if it's also too closely related.
+pub data Outcomes { cannot_be_crossed: Size = 0, too_related: Size = 0, suitable: Size = 0 }
+
+pub data Findings { best: List<Plan>, available_tulips: Size, outcomes: Outcomes }
+
+// Returns the best `goal.limit` pairs in order, each in its better direction.
+pub fn find_pairs(tulips: [Tulip], harvests: [Harvest], goal: Goal) -> Findings {
+  family = Pedigree(tulips.map(tulip => copy tulip.parents))
+  ledger = Ledger(tulips.size, harvests)
+  candidates = available(tulips, goal)
+
+  var best = List<Plan>(), outcomes = Outcomes {}
+  for index, one in candidates {
+    is_related = family.relatives(one.at, goal.generations)
+    for other in candidates[index + 1..] {
+      if not one.gaps.are_filled_by(other.gaps) { continue }
+      plan = better(plan_cross(one, other, ledger), plan_cross(other, one, ledger)) else {
+        outcomes.cannot_be_crossed += 1
+        continue
+      }
+
+      if is_related[other.at] {
+        outcomes.too_related += 1
+        continue
+      }
+
+      outcomes.suitable += 1
+      shortlist(edit best, plan, goal.limit)
+    }
+  }
+
+  Findings { best, available_tulips: candidates.size, outcomes }
+}
+
+// What a tulip can still do this spring. One that's sterile in a role has nothing for that role.
+data Candidate { at: Size, gaps: Gaps, takes_pollen: Days?, pollen: Pollen }
+
+// Most of a register is ancestors and seedlings that haven't flowered yet, which this leaves out.
+fn available(tulips: [Tulip], goal: Goal) -> List<Candidate> {
+  var candidates = List<Candidate>()
+  for at, tulip in tulips {
+    if as_candidate(tulip, at, goal) is some(candidate) { candidates.push(candidate) }
+  }
+
+  candidates
+}
+
+fn as_candidate(tulip: Tulip, at: Size, goal: Goal) -> Candidate? {
+  flowering = if tulip.flowering is some(days) { days.starting(goal.from) } else { none }
+  takes_pollen = if tulip.can_set_seed { flowering } else { none }
+  pollen = if tulip.can_pollinate {
+    Pollen { fresh: flowering, lots: tulip.lots.filter(lot => lot.usable.last >= goal.from) }
+  } else {
+    Pollen { fresh: none, lots: [] }
+  }
+
+  if takes_pollen is none and pollen.fresh is none and pollen.lots.is_empty() { return none }
+  Candidate { at, gaps: Gaps(goal.traits, tulip.traits), takes_pollen, pollen }
+}
+
+fn plan_cross(seed_parent: Candidate, pollen_parent: Candidate, ledger: Ledger) -> Plan? {
+  supply = try pollen_parent.pollen.supply_for(try seed_parent.takes_pollen)
+  cross = Cross { seed_parent: seed_parent.at, pollen_parent: pollen_parent.at }
+  Plan {
+    cross,
+    supply,
+    tally: ledger.tally(cross),
+    similar: ledger.similar(cross),
+    gap_count: seed_parent.gaps.count() + pollen_parent.gaps.count(),
+  }
+}
+
+// Ranks are compared field by field, and the greater comes first. The last field settles any tie.
+data Rank {
+  own: Standing,
+  similar: Standing,
+  shared_traits: Int,
+  is_fresh: Bool,
+  seniority: (Int, Int),
+}
+
+Rank is Ordered
+
+fn Plan.rank(self) -> Rank {
+  Rank {
+    own: @tally.standing(),
+    similar: @similar.standing(),
+    shared_traits: -@gap_count,
+    is_fresh: @supply.source is :fresh,
+    seniority: (-@cross.seed_parent, -@cross.pollen_parent),
+  }
+}
+
+fn Plan.beats(self, other: Plan) -> Bool { @rank() > other.rank() }
+
+fn better(one: Plan?, other: Plan?) -> Plan? {
+  first = one else return other
+  second = other else return one
+  if second.beats(first) { second } else { first }
+}
+
+// Adds `plan` in its place, and keeps the first `limit`.
+fn shortlist(edit best: List<Plan>, plan: Plan, limit: Limit) {
+  if best.size >= limit and not plan.beats(best[limit - 1]) { return }
+  best.insert(best.partition_point(kept => kept.beats(plan)), plan)
+  best.truncate(limit)
+}

@@ -1,0 +1,79 @@
+import ./timing { Lot }
+
+const goal = Goal { traits: ["early", "purple"], generations: 2, from: 0, limit: 10 }
+const april = Days { first: 90, last: 119 }
+
+fn tulip(trait: Text) -> Tulip {
+  Tulip {
+    traits: [trait],
+    parents: [],
+    can_set_seed: true,
+    can_pollinate: true,
+    flowering: april,
+    lots: [],
+  }
+}
+
+fn harvest(seed_parent: Size, pollen_parent: Size, attempts: Size, seeds: Size) -> Harvest {
+  Harvest { cross: Cross { seed_parent, pollen_parent }, tally: Tally { attempts, seeds } }
+}
+
+// Each is the seed parent and then the pollen parent.
+fn crosses(tulips: [Tulip], harvests: [Harvest] = [], wish: Goal = goal) -> List<(Int, Int)> {
+  find_pairs(tulips, harvests, wish).best
+    .map(plan => (Int(plan.cross.seed_parent), Int(plan.cross.pollen_parent)))
+}
+
+expect crosses([]) == []
+
+test "a tulip that has every trait isn't paired with itself" {
+  expect crosses([Tulip { ..tulip("early"), traits: ["early", "purple"] }]) == []
+}
+
+test "the direction with the better yield is chosen, unless it's impossible" {
+  (early, purple) = (tulip("early"), tulip("purple"))
+  harvests = [harvest(0, 1, 10, 100), harvest(1, 0, 2, 90)]
+  expect crosses([early, purple], harvests) == [(1, 0)]
+  expect crosses([Tulip { ..early, can_pollinate: false }, purple], harvests) == [(0, 1)]
+  expect crosses([early, Tulip { ..purple, can_set_seed: false }], harvests) == [(0, 1)]
+}
+
+test "a cross that failed is tried the other way around" {
+  expect crosses([tulip("early"), tulip("purple")], [harvest(0, 1, 3, 0)]) == [(1, 0)]
+}
+
+test "an early tulip's stored pollen reaches a later one" {
+  lots = [Lot { id: 7, usable: Days { first: 70, last: 100 } }]
+  tulips = [
+    Tulip { ..tulip("early"), flowering: Days { first: 65, last: 75 }, lots },
+    tulip("purple"),
+  ]
+  expect crosses(tulips) == [(1, 0)]
+  expect find_pairs(tulips, [], goal).best[0].supply
+    == Supply { source: :stored(7), days: Days { first: 90, last: 100 } }
+  expect crosses(tulips, wish: Goal { ..goal, from: 101 }) == []
+}
+
+test "an untried cross ranks by its parents' other crosses" {
+  tulips = [tulip("early"), tulip("purple"), tulip("purple"), tulip("purple"), tulip("red")]
+  harvests = [harvest(0, 3, 1, 1), harvest(4, 2, 1, 200)]
+  expect crosses(tulips, harvests) == [(0, 3), (0, 2), (0, 1)]
+  expect crosses(tulips, harvests, Goal { ..goal, limit: 2 }) == [(0, 3), (0, 2)]
+}
+
+test "the pairs that were left out are counted" {
+  found = find_pairs(
+    [
+      tulip("early"),
+      Tulip { ..tulip("purple"), parents: [0] },
+      Tulip { ..tulip("purple"), flowering: Days { first: 120, last: 130 } },
+      Tulip { ..tulip("purple"), flowering: none },
+      tulip("purple"),
+    ],
+    [],
+    goal,
+  )
+
+  expect found.available_tulips == 4
+  expect found.outcomes == Outcomes { cannot_be_crossed: 1, too_related: 1, suitable: 1 }
+}

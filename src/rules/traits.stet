@@ -1,0 +1,21 @@
+// Which of a goal's traits a tulip has. They're kept as bits, since a search compares every two
+// tulips.
+
+pub type Wanted = List<Text> where it.size <= 64
+
+// Bit n is set if the tulip lacks the nth trait that's wanted.
+pub type Gaps { bits: u64 }
+
+pub fn Gaps.new(wanted: Wanted, traits: [Text]) -> Gaps {
+  var bits: u64 = 0
+  for at, trait in wanted {
+    if not traits.has(trait) { bits |= 1 << at }
+  }
+
+  Gaps { bits }
+}
+
+// Says whether every wanted trait is in at least one of the two tulips.
+pub fn Gaps.are_filled_by(self, other: Gaps) -> Bool { (@bits & other.bits) == 0 }
+
+pub fn Gaps.count(self) -> Int { @bits.count_ones() }
