@@ -17,3 +17,4 @@
 7. Only people with a token see or change the records, and only a breeder searches for pairs.
 
 ## Other rules
+- Names and traits are compared without regard to case, or to spaces at either end. Traits are stored in lower case, without repeats.

@@ -33,5 +33,15 @@ pub Migrations is db.Schema {
           name_key text not null unique)
         """,
     ),
+    db.step(
+      "describe_tulip",
+      """
+        create type fertility as enum ('fertile', 'sterile', 'unknown');
+        alter table tulip
+          add traits text[] not null default array[]::text[],
+          add seed_fertility fertility not null default 'unknown',
+          add pollen_fertility fertility not null default 'unknown'
+        """,
+    ),
   ]
 }

@@ -3,28 +3,107 @@ import error
 import json { Json }
 import sql { Row }
 import unicode
-import server/db { Tx }
+import server/db { Page, Tx }
 import server/http { Created, SignedIn }
+import server/owned
+import server/row
 import server/row_ids { Id }
 import server/verbs { Verbs }
 import ./access { Tulips }
 
-pub fn add_routes(edit router: http.Router<Text>) { router.change("POST /tulips", add_tulip) }
+pub fn add_routes(edit router: http.Router<Text>) {
+  router.read("GET /tulips", list_tulips)
+  router.change("POST /tulips", add_tulip)
+  router.query("GET /tulips/:id", find)
+  router.change("PATCH /tulips/:id", correct_tulip)
+  router.change("DELETE /tulips/:id", delete_tulip)
+}
 
 type Name = Text
   where it.char_count() <= 100 and not unicode.trim(it).is_empty(),
     "must have 1 to 100 characters, and not be blank"
 
-data NewTulip is Json { name: Name }
-data Tulip is Json, Row { id: Id<Tulips>, name: Text }
+pub type Trait = Text
+  where 1 <= unicode.name_key(it).char_count() <= 60,
+    "must have 1 to 60 characters, and not be blank"
 
-fn add_tulip(caller: SignedIn<Text>, edit tx: Tx, new: NewTulip) -> Created<Tulip> {
-  Created(
-    tx.execute_one<Tulip>("""
-      insert into {access.tulips(caller)} (name, name_key)
-      values ({new.name}, {unicode.name_key(new.name)})
-      on conflict (name_key) do nothing returning *
-      """)
-      else fail error.conflict("another tulip has that name", code: "name_taken")
-  )
+type Traits = List<Trait> where it.size <= 100, "can have at most 100 traits"
+
+// Traits are stored and compared in this form, so that "Purple " is "purple".
+pub fn trait_keys(traits: [Trait]) -> List<Text> {
+  Set.of(traits.map(trait => unicode.name_key(trait))).keys()
+}
+
+pub type Fertility = fertile | sterile | unknown
+pub Fertility is Json
+pub Fertility is Row
+
+// What staff may say of a tulip.
+data Details is Json, Row {
+  name: Name,
+  traits: Traits = [],
+  seed_fertility: Fertility = :unknown,
+  pollen_fertility: Fertility = :unknown,
+}
+
+pub data Tulip is Json, Row {
+  id: Id<Tulips>,
+  name: Text,
+  traits: List<Text>,
+  seed_fertility: Fertility,
+  pollen_fertility: Fertility,
+}
+
+// Fails with 404 if there's no such tulip.
+pub fn find(caller: SignedIn<Text>, edit tx: Tx, id: Int) -> Tulip {
+  error.found(tx.find<Tulip>(access.tulips(caller), id))
+}
+
+data Filter is http.Query { name: Name? = none, trait: List<Trait> = [] }
+
+fn list_tulips(caller: SignedIn<Text>, filter: Filter, paging: owned.Wanted<500>) -> Page<Tulip> {
+  var rows = access.tulips(caller).where("traits @> {trait_keys(filter.trait)}::text[]")
+  if filter.name is some(name) { rows = rows.where("name_key = {unicode.name_key(name)}") }
+  db.page<Tulip>(rows, "id", paging.page())
+}
+
+fn add_tulip(caller: SignedIn<Text>, edit tx: Tx, new: Details) -> Created<Tulip> {
+  check_name(caller, edit tx, new.name, none)
+  Created(row.required(tx.execute_one<Tulip>("""
+    insert into {access.tulips(caller)} (name, name_key, traits, seed_fertility, pollen_fertility)
+    values ({new.name}, {unicode.name_key(new.name)}, {trait_keys(new.traits)}::text[],
+      {new.seed_fertility}, {new.pollen_fertility})
+    returning *
+    """)))
+}
+
+fn correct_tulip(
+  caller: SignedIn<Text>,
+  edit tx: Tx,
+  id: Int,
+  patch: http.Patch<Details>,
+) -> Tulip {
+  current = error.found(tx.one<Details>("select * from {access.tulips(caller)} where id = {id}"))
+  new = patch.applied_to(current)
+  check_name(caller, edit tx, new.name, id)
+  row.required(tx.execute_one<Tulip>("""
+    update {access.tulips(caller)}
+    set name = {new.name}, name_key = {unicode.name_key(new.name)},
+      traits = {trait_keys(new.traits)}::text[],
+      seed_fertility = {new.seed_fertility}, pollen_fertility = {new.pollen_fertility}
+    where id = {id} returning *
+    """))
+}
+
+// The unique key would refuse the name too, but without saying what's wrong.
+fn check_name(caller: SignedIn<Text>, edit tx: Tx, name: Name, own_id: Int?) {
+  key = unicode.name_key(name)
+  holder = tx.one<Int>("select id from {access.tulips(caller)} where name_key = {key}") else return
+  if own_id != holder {
+    fail error.conflict("tulip {holder} has that name", code: "name_taken")
+  }
+}
+
+fn delete_tulip(caller: SignedIn<Text>, edit tx: Tx, id: Int) {
+  tx.must_change("delete from {access.tulips(caller)} where id = {id}")
 }
