@@ -1,5 +1,6 @@
 // The tables. `stet test` checks every statement in the program against them.
 import server/db
+import server/db_rules
 import server/idempotency_sql
 
 pub type Migrations {}
@@ -42,6 +43,31 @@ pub Migrations is db.Schema {
           add seed_fertility fertility not null default 'unknown',
           add pollen_fertility fertility not null default 'unknown'
         """,
+    ),
+    db.step(
+      "add_parentage",
+      """
+        alter table tulip
+          add seed_parent_id bigint references tulip,
+          add pollen_parent_id bigint references tulip;
+        create index on tulip (seed_parent_id);
+        create index on tulip (pollen_parent_id)
+        """,
+    ),
+    // A new tulip's parents have to be there before it, so only a correction can close a loop.
+    db_rules.on_update(
+      "not_own_ancestor",
+      "tulip",
+      """
+        new.id not in (
+          with recursive ancestor (id) as (
+            values (new.seed_parent_id), (new.pollen_parent_id)
+            union
+            select unnest(array[tulip.seed_parent_id, tulip.pollen_parent_id])
+            from tulip join ancestor on tulip.id = ancestor.id)
+          select ancestor.id from ancestor where ancestor.id is not null)
+        """,
+      message: "a tulip can't be its own ancestor",
     ),
   ]
 }

@@ -93,3 +93,53 @@ test "two people who correct one tulip at once both have their way" {
     expect saved.text_at("traits.0") == "purple" and saved.text_at("pollen_fertility") == "sterile"
   })
 }
+
+// ## Parentage
+
+test "parents have to exist, and can't be deleted until they're no longer named" {
+  with_server(() => {
+    ann = add_account("ann")
+    mother = add_tulip(ann, "Mother")
+    child = add_tulip(ann, "Child", ",\"seed_parent_id\":{mother}")
+    unknown = ann.patch("/tulips/{child}", `{"pollen_parent_id":99}`)
+    expect unknown.status() == 400 and unknown.text_at("field") == "pollen_parent_id"
+    expect ann.delete("/tulips/{mother}").status() == 409
+    expect ann.patch("/tulips/{child}", `{"seed_parent_id":null}`).json_at("seed_parent_id")
+      == "null"
+    expect ann.delete("/tulips/{mother}").status() == 204
+  })
+}
+
+fn set_parent(client: TestClient, child: Int, field: Str, parent: Int) -> Reply {
+  client.patch("/tulips/{child}", json.object().int(field, parent).finish())
+}
+
+test "a tulip can't become its own ancestor" {
+  with_server(() => {
+    ann = add_account("ann")
+    expect ann.post("/tulips", `{"name":"First","seed_parent_id":1}`).status() == 400  // its own id
+    first = add_tulip(ann, "First")
+    second = add_tulip(ann, "Second", ",\"seed_parent_id\":{first}")
+    third = add_tulip(ann, "Third", ",\"pollen_parent_id\":{second}")
+    for field in ["seed_parent_id", "pollen_parent_id"] {
+      for descendant in [first, second, third] {
+        refused = set_parent(ann, first, field, descendant)
+        expect refused.status() == 409 and refused.contains("its own ancestor")
+      }
+    }
+
+    expect set_parent(ann, third, "seed_parent_id", first).status() == 200
+  })
+}
+
+test "two corrections at once can't close a loop between them" {
+  with_server(() => {
+    people = [add_account("ann"), add_account("bo")]
+    ids = [add_tulip(people[0], "One"), add_tulip(people[0], "Other")]
+    statuses = tasks.map_index(2, i => {
+      set_parent(people[i], ids[i], "seed_parent_id", ids[1 - i]).status()
+    })
+
+    expect statuses.sorted() == [200, 409]
+  })
+}

@@ -44,19 +44,31 @@ data Details is Json, Row {
   traits: Traits = [],
   seed_fertility: Fertility = :unknown,
   pollen_fertility: Fertility = :unknown,
+  seed_parent_id: Int? = none,
+  pollen_parent_id: Int? = none,
 }
 
-pub data Tulip is Json, Row {
+pub data Tulip is Row {
   id: Id<Tulips>,
   name: Text,
   traits: List<Text>,
   seed_fertility: Fertility,
   pollen_fertility: Fertility,
+  seed_parent_id: Int?,
+  pollen_parent_id: Int?,
 }
+
+pub Tulip is Json { writes_null = true }
 
 // Fails with 404 if there's no such tulip.
 pub fn find(caller: SignedIn<Text>, edit tx: Tx, id: Int) -> Tulip {
   error.found(tx.find<Tulip>(access.tulips(caller), id))
+}
+
+// Fails with 400 if the body's `field` names a tulip that doesn't exist.
+pub fn check_exists(caller: SignedIn<Text>, edit tx: Tx, field: Str, id: Int) {
+  found = tx.one<Int>("select id from {access.tulips(caller)} where id = {id}")
+  _ = error.check_field(field, found, "isn't a tulip's id")
 }
 
 data Filter is http.Query { name: Name? = none, trait: List<Trait> = [] }
@@ -69,10 +81,12 @@ fn list_tulips(caller: SignedIn<Text>, filter: Filter, paging: owned.Wanted<500>
 
 fn add_tulip(caller: SignedIn<Text>, edit tx: Tx, new: Details) -> Created<Tulip> {
   check_name(caller, edit tx, new.name, none)
+  check_parents(caller, edit tx, new)
   Created(row.required(tx.execute_one<Tulip>("""
-    insert into {access.tulips(caller)} (name, name_key, traits, seed_fertility, pollen_fertility)
+    insert into {access.tulips(caller)}
+      (name, name_key, traits, seed_fertility, pollen_fertility, seed_parent_id, pollen_parent_id)
     values ({new.name}, {unicode.name_key(new.name)}, {trait_keys(new.traits)}::text[],
-      {new.seed_fertility}, {new.pollen_fertility})
+      {new.seed_fertility}, {new.pollen_fertility}, {new.seed_parent_id}, {new.pollen_parent_id})
     returning *
     """)))
 }
@@ -86,11 +100,13 @@ fn correct_tulip(
   current = error.found(tx.one<Details>("select * from {access.tulips(caller)} where id = {id}"))
   new = patch.applied_to(current)
   check_name(caller, edit tx, new.name, id)
+  check_parents(caller, edit tx, new)
   row.required(tx.execute_one<Tulip>("""
     update {access.tulips(caller)}
     set name = {new.name}, name_key = {unicode.name_key(new.name)},
       traits = {trait_keys(new.traits)}::text[],
-      seed_fertility = {new.seed_fertility}, pollen_fertility = {new.pollen_fertility}
+      seed_fertility = {new.seed_fertility}, pollen_fertility = {new.pollen_fertility},
+      seed_parent_id = {new.seed_parent_id}, pollen_parent_id = {new.pollen_parent_id}
     where id = {id} returning *
     """))
 }
@@ -104,6 +120,12 @@ fn check_name(caller: SignedIn<Text>, edit tx: Tx, name: Name, own_id: Int?) {
   }
 }
 
+fn check_parents(caller: SignedIn<Text>, edit tx: Tx, new: Details) {
+  if new.seed_parent_id is some(id) { check_exists(caller, edit tx, "seed_parent_id", id) }
+  if new.pollen_parent_id is some(id) { check_exists(caller, edit tx, "pollen_parent_id", id) }
+}
+
+// The foreign keys refuse this with 409 while another record needs the tulip.
 fn delete_tulip(caller: SignedIn<Text>, edit tx: Tx, id: Int) {
   tx.must_change("delete from {access.tulips(caller)} where id = {id}")
 }
