@@ -19,3 +19,4 @@
 ## Other rules
 - Names and traits are compared without regard to case, or to spaces at either end. Traits are stored in lower case, without repeats.
 - Either parent may be unknown, and both may be the same tulip. Unknown parents never make two tulips related.
+- A tulip has one flowering a year, and its first and last days are both in that year.

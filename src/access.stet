@@ -63,3 +63,12 @@ pub Tulips is row_ids.Table {
 }
 
 pub fn tulips(_: SignedIn<Text>) -> sql.Writable<Tulips, sql.Everyone> { Tulips.rows() }
+
+pub type Flowering {}
+
+Flowering is tables.Shared {
+  name = "flowering"
+  fixed = ["tulip_id", "year"]
+}
+
+pub fn flowering(_: SignedIn<Text>) -> sql.Writable<Flowering, sql.Everyone> { Flowering.rows() }

@@ -69,5 +69,18 @@ pub Migrations is db.Schema {
         """,
       message: "a tulip can't be its own ancestor",
     ),
+    db.step(
+      "create_flowering",
+      """
+        create table flowering (
+          tulip_id bigint not null references tulip on delete cascade,
+          year integer not null,
+          first_day date not null check (extract(year from first_day) = year),
+          last_day date not null check (extract(year from last_day) = year),
+          check (first_day <= last_day),
+          primary key (tulip_id, year));
+        create index on flowering (year)
+        """,
+    ),
   ]
 }

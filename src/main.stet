@@ -12,10 +12,12 @@ import ./access { Role }
 import ./accounts
 import ./database
 import ./tulips
+import ./flowering
 
 fn add_routes(edit router: http.Router<Text>) {
   accounts.add_routes(edit router)
   tulips.add_routes(edit router)
+  flowering.add_routes(edit router)
   router.health("/healthz", () => true)
 }
 

@@ -143,3 +143,30 @@ test "two corrections at once can't close a loop between them" {
     expect statuses.sorted() == [200, 409]
   })
 }
+
+// ## Flowering
+
+fn set_flowering(client: TestClient, tulip: Int, first_day: Str, last_day: Str) -> Reply {
+  body = json.object().text("first_day", first_day).text("last_day", last_day).finish()
+  client.put("/tulips/{tulip}/flowering/{first_day[..4]}", body)
+}
+
+test "a tulip has one flowering a year, which can be corrected or removed" {
+  with_server(() => {
+    ann = add_account("ann")
+    id = add_tulip(ann, "Negrita")
+    expect set_flowering(ann, id, "2027-04-10", "2027-04-24").status() == 200
+    expect set_flowering(ann, id, "2026-04-12", "2026-04-12").status() == 200
+    expect set_flowering(ann, id, "2027-04-08", "2027-04-20").status() == 200
+    expect ann.delete("/tulips/{id}/flowering/2026").status() == 204
+    expect ann.get("/tulips/{id}/flowering").json_at("items")
+      == `[{"year":2027,"first_day":"2027-04-08","last_day":"2027-04-20"}]`
+
+    expect set_flowering(ann, id, "2027-04-10", "2027-04-09").status() == 400
+    expect set_flowering(ann, id, "2027-04-10", "2028-04-24").status() == 400
+    expect set_flowering(ann, id, "2027-02-29", "2027-04-24").status() == 400
+    expect set_flowering(ann, id, "0000-04-10", "0000-04-24").status() == 400
+    expect set_flowering(ann, 99, "2027-04-10", "2027-04-24").status() == 404
+    expect ann.delete("/tulips/{id}").status() == 204
+  })
+}
