@@ -20,3 +20,4 @@
 - Names and traits are compared without regard to case, or to spaces at either end. Traits are stored in lower case, without repeats.
 - Either parent may be unknown, and both may be the same tulip. Unknown parents never make two tulips related.
 - A tulip has one flowering a year, and its first and last days are both in that year.
+- "Today" is the date in the Netherlands. Pollen can't be recorded as collected after today.

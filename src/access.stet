@@ -72,3 +72,19 @@ Flowering is tables.Shared {
 }
 
 pub fn flowering(_: SignedIn<Text>) -> sql.Writable<Flowering, sql.Everyone> { Flowering.rows() }
+
+pub type PollenLots {}
+
+PollenLots is tables.Shared {
+  name = "pollen_lot"
+  fixed = ["tulip_id"]
+}
+
+pub PollenLots is row_ids.Table {
+  Key = Int
+  fn column() -> row_ids.Column { PollenLots.whole().ids_in("id") }
+}
+
+pub fn pollen_lots(_: SignedIn<Text>) -> sql.Writable<PollenLots, sql.Everyone> {
+  PollenLots.rows()
+}

@@ -82,5 +82,19 @@ pub Migrations is db.Schema {
         create index on flowering (year)
         """,
     ),
+    db.step(
+      "create_pollen_lot",
+      """
+        create table pollen_lot (
+          id bigserial primary key,
+          tulip_id bigint not null references tulip,
+          collected_on date not null,
+          usable_until date not null,
+          location text not null,
+          status text not null check (status in ('stored', 'used_up', 'spoiled')),
+          check (collected_on <= usable_until));
+        create index on pollen_lot (tulip_id, id)
+        """,
+    ),
   ]
 }

@@ -12,12 +12,14 @@ import ./access { Role }
 import ./accounts
 import ./database
 import ./tulips
+import ./pollen
 import ./flowering
 
 fn add_routes(edit router: http.Router<Text>) {
   accounts.add_routes(edit router)
   tulips.add_routes(edit router)
   flowering.add_routes(edit router)
+  pollen.add_routes(edit router)
   router.health("/healthz", () => true)
 }
 

@@ -170,3 +170,29 @@ test "a tulip has one flowering a year, which can be corrected or removed" {
     expect ann.delete("/tulips/{id}").status() == 204
   })
 }
+
+// ## Stored pollen
+
+fn store_pollen(client: TestClient, tulip: Int, collected_on: Str, usable_until: Str) -> Reply {
+  body = json.object().text("collected_on", collected_on).text("usable_until", usable_until)
+  client.post("/tulips/{tulip}/pollen", body.text("location", "Freezer 2").finish())
+}
+
+test "a lot of pollen is stored, corrected and deleted" {
+  with_server(() => {
+    ann = add_account("ann")
+    id = add_tulip(ann, "Negrita")
+    expect store_pollen(ann, id, "2027-03-02", "2027-05-01").status() == 400  // tomorrow
+    expect store_pollen(ann, id, "2027-03-01", "2027-02-28").status() == 400
+    expect store_pollen(ann, 99, "2027-03-01", "2027-05-01").status() == 404
+
+    lot = store_pollen(ann, id, "2027-03-01", "2027-05-01").int_at("id")
+    expect ann.patch("/pollen/{lot}", `{"usable_until":"2027-02-28"}`).status() == 400
+    expect ann.patch("/pollen/{lot}", `{"status":"spoiled"}`).text_at("location") == "Freezer 2"
+    expect ann.get("/tulips/{id}/pollen").text_at("items.0.status") == "spoiled"
+
+    expect ann.delete("/tulips/{id}").status() == 409
+    expect ann.delete("/pollen/{lot}").status() == 204
+    expect ann.get("/tulips/{id}/pollen").int_at("items.size") == 0
+  })
+}
