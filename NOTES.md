@@ -20,4 +20,6 @@
 - Names and traits are compared without regard to case, or to spaces at either end. Traits are stored in lower case, without repeats.
 - Either parent may be unknown, and both may be the same tulip. Unknown parents never make two tulips related.
 - A tulip has one flowering a year, and its first and last days are both in that year.
-- "Today" is the date in the Netherlands. Pollen can't be recorded as collected after today.
+- "Today" is the date in the Netherlands. Neither a collection of pollen nor a pollination can be dated after today.
+- A pollination is a record of what was done, so it's accepted even if the search wouldn't have offered it, as for a selfing. It doesn't use up a lot of pollen, or change a tulip's fertility.
+- A pollination's parents can't be corrected. Delete it and record it again.

@@ -88,3 +88,14 @@ pub PollenLots is row_ids.Table {
 pub fn pollen_lots(_: SignedIn<Text>) -> sql.Writable<PollenLots, sql.Everyone> {
   PollenLots.rows()
 }
+
+pub type Pollinations {}
+
+Pollinations is tables.Shared {
+  name = "pollination"
+  fixed = ["seed_parent_id", "pollen_parent_id"]
+}
+
+pub fn pollinations(_: SignedIn<Text>) -> sql.Writable<Pollinations, sql.Everyone> {
+  Pollinations.rows()
+}

@@ -96,5 +96,19 @@ pub Migrations is db.Schema {
         create index on pollen_lot (tulip_id, id)
         """,
     ),
+    db.step(
+      "create_pollination",
+      """
+        create table pollination (
+          id bigserial primary key,
+          seed_parent_id bigint not null references tulip,
+          pollen_parent_id bigint not null references tulip,
+          made_on date not null,
+          attempts integer not null check (attempts > 0),
+          seeds integer check (seeds >= 0));
+        create index on pollination (seed_parent_id, pollen_parent_id);
+        create index on pollination (pollen_parent_id)
+        """,
+    ),
   ]
 }

@@ -12,6 +12,7 @@ import ./access { Role }
 import ./accounts
 import ./database
 import ./tulips
+import ./pollinations
 import ./pollen
 import ./flowering
 
@@ -20,6 +21,7 @@ fn add_routes(edit router: http.Router<Text>) {
   tulips.add_routes(edit router)
   flowering.add_routes(edit router)
   pollen.add_routes(edit router)
+  pollinations.add_routes(edit router)
   router.health("/healthz", () => true)
 }
 

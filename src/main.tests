@@ -196,3 +196,95 @@ test "a lot of pollen is stored, corrected and deleted" {
     expect ann.get("/tulips/{id}/pollen").int_at("items.size") == 0
   })
 }
+
+// ## Pollinations
+
+fn pollinate(
+  client: TestClient,
+  seed_parent: Int,
+  pollen_parent: Int,
+  attempts: Int,
+  seeds: Int? = none,
+  made_on: Str = "2026-04-20",
+) -> Reply {
+  var body = json.object()
+    .int("seed_parent_id", seed_parent)
+    .int("pollen_parent_id", pollen_parent)
+    .text("made_on", made_on)
+    .int("attempts", attempts)
+  if seeds is some(count) { body = body.int("seeds", count) }
+  client.post("/pollinations", body.finish())
+}
+
+// Returns the harvested attempts, their seeds, and the attempts that await their harvest.
+fn counts(client: TestClient, seed_parent: Int, pollen_parent: Int) -> (Int, Int, Int) {
+  cross = client.get("/crosses/{seed_parent}/{pollen_parent}")
+  (
+    cross.int_at("harvested.attempts"),
+    cross.int_at("harvested.seeds"),
+    cross.int_at("attempts_awaiting_harvest"),
+  )
+}
+
+test "a cross and its reverse keep their own counts, through a harvest and a deletion" {
+  with_server(() => {
+    ann = add_account("ann")
+    (a, b) = (add_tulip(ann, "A"), add_tulip(ann, "B"))
+    mistake = pollinate(ann, a, b, 2, 100).int_at("id")
+    later = pollinate(ann, a, b, 3).int_at("id")
+    expect counts(ann, b, a) == (0, 0, 0)
+    expect pollinate(ann, b, a, 7, 0).status() == 201
+    expect counts(ann, a, b) == (2, 100, 3) and counts(ann, b, a) == (7, 0, 0)
+    expect ann.get("/pollinations?harvested=false").int_at("items.0.id") == later
+    expect ann.get("/pollinations?seed_parent_id={a}").int_at("items.size") == 2
+    expect ann.get("/pollinations?pollen_parent_id={a}").int_at("items.size") == 1
+
+    expect ann.patch("/pollinations/{later}", `{"seeds":50}`).status() == 200
+    expect counts(ann, a, b) == (5, 150, 0)
+    expect ann.delete("/pollinations/{mistake}").status() == 204
+    expect counts(ann, a, b) == (3, 50, 0) and counts(ann, b, a) == (7, 0, 0)
+    expect ann.get("/crosses/{a}/{b}").json_at("harvested.seeds_per_attempt") == "16.66"
+    expect ann.delete("/tulips/{a}").status() == 409
+  })
+}
+
+test "an impossible pollination is refused" {
+  with_server(() => {
+    ann = add_account("ann")
+    (a, b) = (add_tulip(ann, "A"), add_tulip(ann, "B"))
+    expect pollinate(ann, a, b, 0).status() == 400
+    expect pollinate(ann, a, b, 1, -1).status() == 400
+    expect pollinate(ann, a, b, 1, made_on: "2027-03-02").status() == 400
+    expect pollinate(ann, a, 99, 1).text_at("field") == "pollen_parent_id"
+    expect ann.get("/crosses/{a}/99").status() == 404
+
+    id = pollinate(ann, a, b, 1).int_at("id")
+    expect ann.patch("/pollinations/{id}", `{"made_on":"2027-03-02"}`).status() == 400
+    expect ann.patch("/pollinations/{id}", `{"seed_parent_id":2}`).status() == 400
+  })
+}
+
+test "people who record both directions at once lose no counts, and mix none" {
+  with_server(() => {
+    people = [add_account("ann"), add_account("bo")]
+    ids = [add_tulip(people[0], "A"), add_tulip(people[0], "B")]
+    statuses = tasks.map_index(4, i => {
+      pollinate(people[i / 2], ids[i % 2], ids[1 - i % 2], i + 1, 10.pow(i)).status()
+    })
+
+    expect statuses == [201, 201, 201, 201]
+    expect counts(people[0], ids[0], ids[1]) == (4, 101, 0)
+    expect counts(people[0], ids[1], ids[0]) == (6, 1010, 0)
+  })
+}
+
+test "a retry isn't counted twice, even if a reply is lost" {
+  with_server(() => {
+    ann = add_account("ann")
+    (a, b) = (add_tulip(ann, "A"), add_tulip(ann, "B"))
+    retrying = ann.with_header("idempotency-key", "k")
+    _ = simulate(only: [:lost_reply], () => pollinate(retrying, a, b, 2, 100))
+    expect pollinate(retrying, a, b, 2, 100).status() == 201
+    expect counts(ann, a, b) == (2, 100, 0)
+  })
+}
