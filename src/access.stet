@@ -8,6 +8,7 @@ import server/auth
 import server/http { SignedIn, Staff }
 import server/row_ids { Id }
 import server/tables
+import server/verbs
 
 // ## Callers
 
@@ -16,6 +17,10 @@ import server/tables
 pub type Role = field_staff | breeder | admin
 pub Role is Json
 pub Role is Row
+
+// A breeder, or an admin.
+pub type Breeder = verbs.HasRole<Text, 1>
+expect Int(Role.breeder) == 1
 
 // The first migration adds this account, which is an admin.
 const admin_id: Str = "1"

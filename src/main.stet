@@ -12,6 +12,7 @@ import ./access { Role }
 import ./accounts
 import ./database
 import ./tulips
+import ./search
 import ./pollinations
 import ./pollen
 import ./flowering
@@ -22,6 +23,7 @@ fn add_routes(edit router: http.Router<Text>) {
   flowering.add_routes(edit router)
   pollen.add_routes(edit router)
   pollinations.add_routes(edit router)
+  search.add_routes(edit router)
   router.health("/healthz", () => true)
 }
 

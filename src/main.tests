@@ -4,7 +4,7 @@ import json
 import keys { FakeKeys }
 import tasks
 import server/db { Schema }
-import server/scenarios { Reply, TestClient, anonymous, as_user }
+import server/scenarios { Reply, TestClient, anonymous, as_user, day, kill, start, wait }
 import server/test_db
 
 with scenarios
@@ -286,5 +286,133 @@ test "a retry isn't counted twice, even if a reply is lost" {
     _ = simulate(only: [:lost_reply], () => pollinate(retrying, a, b, 2, 100))
     expect pollinate(retrying, a, b, 2, 100).status() == 201
     expect counts(ann, a, b) == (2, 100, 0)
+  })
+}
+
+// ## The search
+
+const goal: Str = "/pairs?trait=early&trait=Purple&trait=strong%20stem&generations=2"
+
+// Adds a tulip that flowers between two days of April 2027.
+fn add_flowering(
+  client: TestClient,
+  name: Str,
+  details: Str,
+  first: Int = 10,
+  last: Int = 20,
+) -> Int {
+  id = add_tulip(client, name, details)
+  _ = set_flowering(client, id, "2027-04-{first.zero_pad(2)}", "2027-04-{last.zero_pad(2)}")
+  id
+}
+
+const early_purple: Str = `,"traits":["early","purple","fringed"]`
+const strong: Str = `,"traits":["strong stem"]`
+
+// Each is written as breeders do, with the seed parent first.
+fn offered(client: TestClient, path: Str = goal) -> List<Text> {
+  found = client.get(path)
+  List.filled_by(found.int_at("pairs.size"), at => {
+    "{found.text_at("pairs.{at}.seed_parent.name")} x {found.text_at("pairs.{at}.pollen_parent.name")}"
+  })
+}
+
+test "pairs are ranked by their harvests, and say who supplies the pollen" {
+  with_server(() => {
+    bea = add_account("bea", :breeder)
+    a = add_flowering(bea, "A", early_purple + `,"pollen_fertility":"fertile"`)
+    b = add_flowering(bea, "B", strong)
+    c = add_flowering(bea, "C", strong, 15, 25)
+    _ = add_flowering(bea, "D", `,"traits":["early"]`)
+    for (seed_parent, pollen_parent, seeds) in [(a, b, 40), (b, a, 10), (c, a, 90), (c, a, 30)] {
+      _ = pollinate(bea, seed_parent, pollen_parent, 2, seeds)
+    }
+
+    _ = pollinate(bea, c, a, 50)  // It awaits its harvest, so it isn't a failure.
+    expect offered(bea) == ["C x A", "A x B"]
+    expect offered(bea, "{goal}&limit=1") == ["C x A"]
+    expect bea.get(goal).json_at("pairs.0")
+      == [
+        `{"seed_parent":{"id":3,"name":"C","wanted_traits":["strong stem"],"fertility":"unknown"},`,
+        `"pollen_parent":{"id":1,"name":"A","wanted_traits":["early","purple"],"fertility":"fertile"},`,
+        `"pollen":{"source":"fresh"},"first_day":"2027-04-15","last_day":"2027-04-20",`,
+        `"this_cross":{"attempts":4,"seeds":120,"seeds_per_attempt":30.00},`,
+        `"similar_crosses":{"attempts":2,"seeds":10,"seeds_per_attempt":5.00}}`,
+      ].join("")
+
+    _ = bea.patch("/tulips/{c}", `{"seed_fertility":"sterile"}`)
+    expect offered(bea) == ["A x B", "A x C"]
+    _ = bea.patch("/tulips/{c}", `{"pollen_fertility":"sterile"}`)
+    expect offered(bea) == ["A x B"]
+  })
+}
+
+test "stored pollen is offered only while it's usable" {
+  with_server(() => {
+    bea = add_account("bea", :breeder)
+    (gone, _) = (add_tulip(bea, "A", early_purple), add_flowering(bea, "B", strong))
+    _ = set_flowering(bea, gone, "2026-04-10", "2026-04-20")
+    lot = store_pollen(bea, gone, "2026-04-12", "2027-04-09").int_at("id")
+    expect offered(bea) == []
+    expect bea.get(goal).int_at("pairs_covering_goal.cannot_be_crossed") == 1
+
+    _ = bea.patch("/pollen/{lot}", `{"usable_until":"2027-04-12"}`)
+    found = bea.get("{goal}&from=2027-04-12")
+    expect offered(bea) == ["B x A"]
+    expect found.json_at("pairs.0.pollen")
+      == `{"source":"stored","lot_id":1,"location":"Freezer 2"}`
+    expect found.text_at("pairs.0.first_day") == "2027-04-12"
+    expect found.text_at("pairs.0.last_day") == "2027-04-12"
+    expect offered(bea, "{goal}&from=2027-04-13") == []
+
+    for status in ["spoiled", "used_up"] {
+      _ = bea.patch("/pollen/{lot}", json.object().text("status", status).finish())
+      expect offered(bea) == []
+    }
+  })
+}
+
+test "cousins are excluded at two generations, through ancestors that no longer flower" {
+  with_server(() => {
+    bea = add_account("bea", :breeder)
+    _ = bea.delete("/tulips/{add_tulip(bea, "Mistake")}")  // so that the ids have a gap
+    (a, b) = (add_flowering(bea, "A", early_purple), add_flowering(bea, "B", strong))
+    founder = add_tulip(bea, "Founder")
+    for (cousin, field) in [(a, "seed_parent_id"), (b, "pollen_parent_id")] {
+      parent = add_tulip(bea, "Parent of {cousin}", ",\"{field}\":{founder}")
+      _ = set_parent(bea, cousin, field, parent)
+    }
+
+    expect offered(bea) == []
+    expect bea.get(goal).int_at("pairs_covering_goal.too_related") == 1
+    expect offered(bea, goal.replace("generations=2", "generations=1")) == ["A x B"]
+  })
+}
+
+test "a search starts from today, and outlasts a kill" {
+  with_server(() => {
+    bea = add_account("bea", :breeder)
+    _ = (add_flowering(bea, "A", early_purple), add_flowering(bea, "B", strong))
+    kill()
+    wait(day * 50)
+    start([])
+    expect bea.get(goal).text_at("pairs.0.first_day") == "2027-04-20"
+    expect offered(bea, "{goal}&from=2027-04-21") == []
+    expect offered(bea, "{goal}&from=2028-01-01") == []
+  })
+}
+
+test "a search needs a breeder and a whole goal, and points out a trait that nobody has" {
+  with_server(() => {
+    bea = add_account("bea", :breeder)
+    expect add_account("ann").get(goal).status() == 403 and anonymous().get(goal).status() == 401
+    for query in [
+      "trait=early", "generations=2", "trait=&generations=2", "trait=a&generations=-1",
+    ] {
+      expect bea.get("/pairs?{query}").status() == 400
+    }
+
+    _ = add_tulip(bea, "A", early_purple)
+    expect bea.get(goal).json_at("traits_no_tulip_has") == `["strong stem"]`
   })
 }
