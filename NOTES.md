@@ -23,3 +23,4 @@
 - "Today" is the date in the Netherlands. Neither a collection of pollen nor a pollination can be dated after today.
 - A pollination is a record of what was done, so it's accepted even if the search wouldn't have offered it, as for a selfing. It doesn't use up a lot of pollen, or change a tulip's fertility.
 - A pollination's parents can't be corrected. Delete it and record it again.
+- Account 1 is the admin that `ADMIN_TOKEN` signs in as. That token is changed by changing the setting, and no route revokes it.

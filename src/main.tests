@@ -3,6 +3,7 @@
 import json
 import keys { FakeKeys }
 import tasks
+import server/access_test { Customer }
 import server/db { Schema }
 import server/scenarios { Reply, TestClient, anonymous, as_user, day, kill, start, wait }
 import server/test_db
@@ -39,6 +40,16 @@ test "only an admin hands out tokens, and a new token ends the last one" {
     expect ann.post("/accounts/2/token", "").status() == 403
     expect admin().post("/accounts/2/token", "").status() == 201
     expect ann.post("/tulips", `{"name":"Apeldoorn"}`).status() == 401
+  })
+}
+
+test "an admin finds someone who has left, and shuts them out" {
+  with_server(() => {
+    ann = add_account("ann")
+    listed = admin().get("/accounts")
+    expect listed.json_at("items.1") == `{"id":2,"name":"ann","role":"field_staff"}`
+    expect admin().delete("/accounts/2/token").status() == 204
+    expect ann.get("/tulips").status() == 401
   })
 }
 
@@ -415,4 +426,29 @@ test "a search needs a breeder and a whole goal, and points out a trait that nob
     _ = add_tulip(bea, "A", early_purple)
     expect bea.get(goal).json_at("traits_no_tulip_has") == `["strong stem"]`
   })
+}
+
+// ## Every route
+
+fn set_up_team(name: Str) -> Customer {
+  (breeder, helper) = (add_account(name, :breeder), add_account("{name}'s helper"))
+  a = add_flowering(breeder, "{name} A", early_purple)
+  b = add_flowering(breeder, "{name} B", strong)
+  _ = store_pollen(breeder, a, "2026-04-12", "2027-04-30")
+  _ = pollinate(breeder, a, b, 2, 100)
+  _ = breeder.get("/crosses/{a}/{b}")
+  _ = breeder.get(goal)
+  Customer {
+    people: [breeder, helper],
+    staff: [admin()],
+    staff_only: ["/accounts/*"],
+    refused: [(helper, "GET /pairs")],
+  }
+}
+
+// This finds each route by itself, including any that's added later. Everyone shares the nursery's
+// records, so what's left to test is strangers and roles.
+test "each route refuses strangers, and roles that may not use it" {
+  set_time_limit(5m)
+  access_test.run(with_server, set_up_team, [:shared("/*")])
 }
