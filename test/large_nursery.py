@@ -1,0 +1,114 @@
+#!/usr/bin/env python3
+"""Runs the built server on a large nursery, and sends it the largest requests that it allows."""
+import concurrent.futures
+import json
+import os
+import subprocess
+import time
+import urllib.error
+import urllib.parse
+import urllib.request
+
+TULIPS = int(os.environ.get("TULIPS", 5000))
+TOKEN = "a token for this script"
+
+
+def call(method, path, body=None):
+    request = urllib.request.Request(
+        os.environ["URL"] + path,
+        method=method,
+        data=None if body is None else json.dumps(body, ensure_ascii=False).encode(),
+        headers={"authorization": f"Bearer {TOKEN}", "content-type": "application/json"},
+    )
+    try:
+        with urllib.request.urlopen(request, timeout=60) as reply:
+            return reply.status, json.load(reply)
+    except urllib.error.HTTPError as reply:
+        return reply.code, json.load(reply)
+
+
+def wait_until_up():
+    for _ in range(300):
+        try:
+            return call("GET", "/tulips")
+        except OSError:
+            time.sleep(0.1)
+    raise SystemExit("the server didn't start")
+
+
+def fill():
+    """Every tulip flowers, and each after the first 500 has parents among the 500 before its own."""
+    statements = f"""
+        select setseed(0.5);
+        insert into tulip (name, name_key, traits, seed_parent_id, pollen_parent_id)
+        select n, n, array['single', 'colour ' || n % 8, 'season ' || n % 3, 'stem ' || n % 5],
+          case when n > 500 then (n - 501) / 500 * 500 + 1 + floor(random() * 500) end,
+          case when n > 500 then (n - 501) / 500 * 500 + 1 + floor(random() * 500) end
+        from generate_series(1, {TULIPS}) n order by n;
+        insert into flowering
+        select id, 2026, date '2026-04-01' + id::int % 19, date '2026-04-15' + id::int % 19 from tulip;
+        insert into pollen_lot (tulip_id, collected_on, usable_until, location, status)
+        select id, '2025-04-20', '2026-04-20', 'Freezer', 'stored' from tulip where id % 4 = 0;
+        insert into pollination (seed_parent_id, pollen_parent_id, made_on, attempts, seeds)
+        select 1 + floor(random() * {TULIPS}), 1 + floor(random() * {TULIPS}), '2025-04-20',
+          1 + n % 9, floor(random() * 500)
+        from generate_series(1, {TULIPS * 10}) n;
+        analyze
+    """
+    psql = ["psql", os.environ["DATABASE_URL"], "-q", "-v", "ON_ERROR_STOP=1", "-c", statements]
+    subprocess.run(psql, check=True, stdout=subprocess.DEVNULL)
+
+
+def search(traits, generations):
+    query = {"trait": traits, "generations": generations, "from": "2026-03-01", "limit": 500}
+    began = time.monotonic()
+    status, found = call("GET", "/pairs?" + urllib.parse.urlencode(query, doseq=True))
+    assert status == 200, found
+    took = time.monotonic() - began
+    print(f"{len(traits)} traits, {generations} generations: {took:.2f} s", found["pairs_covering_goal"])
+
+    yields = [pair["this_cross"]["seeds_per_attempt"] or 0 for pair in found["pairs"]]
+    assert yields == sorted(yields, reverse=True)
+    assert len(yields) == min(500, found["pairs_covering_goal"]["suitable"])
+    for pair in found["pairs"]:
+        offered = pair["seed_parent"]["wanted_traits"] + pair["pollen_parent"]["wanted_traits"]
+        assert set(offered) == set(traits), pair
+    return found
+
+
+def check_searches():
+    assert len(search(["colour 1", "season 0", "stem 2"], 3)["pairs"]) == 500
+
+    # Every pair covers this goal, so none is skipped early. The server answers others meanwhile.
+    with concurrent.futures.ThreadPoolExecutor() as pool:
+        searches = [pool.submit(search, ["single"], generations) for generations in (0, 2**56)]
+        assert len(call("GET", "/tulips")[1]["items"]) == 500
+        for found in searches:
+            assert sum(found.result()["pairs_covering_goal"].values()) == TULIPS * (TULIPS - 1) // 2
+
+
+def check_largest_records():
+    traits = [f"{n:03}" + "é" * 57 for n in range(100)]
+    status, tulip = call("POST", "/tulips", {"name": "🌷" * 100, "traits": traits})
+    assert status == 201 and tulip["traits"] == traits, tulip
+    year = {"first_day": "2026-01-01", "last_day": "2026-12-31"}
+    assert call("PUT", f"/tulips/{tulip['id']}/flowering/2026", year)[0] == 200
+    assert call("PATCH", f"/tulips/{tulip['id']}", {"seed_parent_id": TULIPS})[0] == 200
+
+    most = {"made_on": "2025-04-20", "attempts": 100_000, "seeds": 100_000_000}
+    cross = {"seed_parent_id": tulip["id"], "pollen_parent_id": 1}
+    for _ in range(30):  # The total no longer fits in 32 bits.
+        assert call("POST", "/pollinations", cross | most)[0] == 201
+    assert call("GET", f"/crosses/{tulip['id']}/1")[1]["harvested"]["seeds"] == 3_000_000_000
+    assert search(traits[:64], 1)["pairs"][0]["this_cross"]["seeds_per_attempt"] == 1000
+
+
+server = subprocess.Popen([os.environ["PROGRAM"]], env=os.environ | {"ADMIN_TOKEN": TOKEN})
+try:
+    wait_until_up()
+    fill()
+    check_searches()
+    check_largest_records()
+finally:
+    server.terminate()
+    server.wait()
