@@ -11,7 +11,12 @@ import ./pollinations { Harvested }
 import ./rules/pairing { Goal, Limit, Outcomes, Plan }
 import ./tulips { Fertility, Trait }
 
-pub fn add_routes(edit router: http.Router<Text>) { router.read("GET /pairs", find_pairs) }
+pub fn add_routes(edit router: http.Router<Text>) {
+  // A search compares every two available tulips, so a loose goal in a huge nursery takes a while.
+  router.with(http.Options { time_limit: 5m, slow: :finish }, group => {
+    group.read("GET /pairs", find_pairs)
+  })
+}
 
 type Traits = List<Trait> where 1 <= it.size <= 64, "must be given 1 to 64 times"
 

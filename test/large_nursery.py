@@ -21,7 +21,7 @@ def call(method, path, body=None):
         headers={"authorization": f"Bearer {TOKEN}", "content-type": "application/json"},
     )
     try:
-        with urllib.request.urlopen(request, timeout=60) as reply:
+        with urllib.request.urlopen(request, timeout=300) as reply:
             return reply.status, json.load(reply)
     except urllib.error.HTTPError as reply:
         return reply.code, json.load(reply)
@@ -53,7 +53,7 @@ def fill():
         select 1 + floor(random() * {TULIPS}), 1 + floor(random() * {TULIPS}), '2025-04-20',
           1 + n % 9, floor(random() * 500)
         from generate_series(1, {TULIPS * 10}) n;
-        analyze
+        analyze tulip, flowering, pollen_lot, pollination
     """
     psql = ["psql", os.environ["DATABASE_URL"], "-q", "-v", "ON_ERROR_STOP=1", "-c", statements]
     subprocess.run(psql, check=True, stdout=subprocess.DEVNULL)
