@@ -1,35 +1,102 @@
 // Who is related to whom. A tulip is known here by its position in the nursery's list.
+part proofs/pedigree
+
+// A tulip counts as its own ancestor, so that its parents and its offspring are its relatives too.
+pub spec fn descends(parents: [List<Size>], tulip: Size, ancestor: Size, generations: Int) -> Bool {
+  if tulip == ancestor { return true }
+  if generations <= 0 or tulip >= parents.size { return false }
+  any parent in parents[tulip] { descends(parents, parent, ancestor, generations - 1) }
+}
+
+pub spec fn are_related(parents: [List<Size>], one: Size, other: Size, generations: Int) -> Bool {
+  any ancestor in 0..parents.size {
+    descends(parents, one, ancestor, generations)
+      and descends(parents, other, ancestor, generations)
+  }
+}
 
 // Each tulip's recorded parents, and the same links from the other end.
 pub type Pedigree { pub readonly parents: List<List<Size>>, children: List<List<Size>> }
+  claim are_inverse(@parents, @children)
 
 pub fn Pedigree.new(take parents: List<List<Size>>) -> Pedigree {
+  require every own_parents in parents {
+    every parent in own_parents { parent < parents.size }
+  }
+
+  claim result.parents == old parents
+
   var children = List.filled(parents.size, List<Size>())
   for child, own_parents in parents {
-    for parent in own_parents { children[parent].push(child) }
+    invariant children.size == parents.size
+    invariant every p in 0..parents.size, c: Size {
+      children[p].has(c) == (c < child and parents[c].has(p))
+    }
+
+    for done, parent in own_parents {
+      invariant children.size == parents.size
+      invariant every p in 0..parents.size, c: Size {
+        children[p].has(c)
+          == ((c < child and parents[c].has(p)) or (c == child and own_parents[..done].has(p)))
+      }
+
+      children[parent].push(child)
+    }
   }
 
   Pedigree { parents, children }
 }
 
 // Says of each tulip whether it shares an ancestor with `tulip`, within `generations` of them both.
-// A tulip counts as its own ancestor, so that its parents and its offspring are relatives too.
 pub fn Pedigree.relatives(self, tulip: Size, generations: Size) -> List<Bool> {
+  require tulip < @parents.size
+  claim result.size == @parents.size
+  claim every other in 0..result.size {
+    result[other] == are_related(@parents, tulip, other, generations)
+  }
+
   itself = List.filled_by(@parents.size, at => at == tulip)
   ancestors = spread(@parents, itself, generations)
-  spread(@children, ancestors, generations)
+  prove every at in 0..ancestors.size {
+    ancestors[at] == descends(@parents, tulip, at, generations)
+  } by {
+    upward_finds_ancestors(@parents, itself, tulip, at, generations)
+  }
+
+  found = spread(@children, ancestors, generations)
+  prove every at in 0..found.size {
+    found[at] == are_related(@parents, tulip, at, generations)
+  } by {
+    downward_finds_descendants(@parents, @children, ancestors, at, generations)
+  }
+
+  found
 }
 
 // Marks each tulip that's at most `steps` links away from one in `starts`. The search is breadth
 // first, so it visits a tulip once however many lines lead to it.
 fn spread(links: [List<Size>], starts: [Bool], steps: Size) -> List<Bool> {
+  proved require starts.size == links.size
+  claim result.size == links.size
+  claim every at in 0..links.size { result[at] == is_reached(links, starts, at, steps) }
+
   var marks = copy starts, frontier = List<Size>()
   for at, is_start in starts {
+    invariant every from: Size { frontier.has(from) == (from < at and starts[from]) }
+
     if is_start { frontier.push(at) }
   }
 
-  for _ in 0..steps {
-    if frontier.is_empty() { break }
+  for step in 0..steps {
+    invariant marks.size == links.size
+    invariant every at in 0..links.size { marks[at] == is_reached(links, starts, at, step) }
+    invariant is_frontier(links, marks, frontier)
+
+    if frontier.is_empty() {
+      proof nothing_more_is_reached(links, starts, marks, step, steps)
+      return marks
+    }
+
     frontier = mark_next(links, frontier, edit marks)
   }
 
@@ -38,9 +105,40 @@ fn spread(links: [List<Size>], starts: [Bool], steps: Size) -> List<Bool> {
 
 // Marks the tulips that `frontier` links to, and returns those that weren't marked before.
 fn mark_next(links: [List<Size>], frontier: [Size], edit marks: List<Bool>) -> List<Size> {
+  claim marks.size == (old marks).size
+  claim every at in 0..marks.size {
+    marks[at]
+      == ((old marks)[at] or any from in frontier { from < links.size and links[from].has(at) })
+  }
+
+  claim every at: Size {
+    result.has(at) == (at < marks.size and marks[at] and not (old marks)[at])
+  }
+
   var found = List<Size>()
-  for from in frontier {
-    for to in links[from] {
+  for index, from in frontier {
+    invariant marks.size == (old marks).size
+    invariant every at in 0..marks.size {
+      marks[at]
+        == ((old marks)[at]
+          or any past in frontier[..index] { past < links.size and links[past].has(at) })
+    }
+
+    invariant every at: Size {
+      found.has(at) == (at < marks.size and marks[at] and not (old marks)[at])
+    }
+
+    spec before = marks
+    for done, to in links[from] {
+      invariant marks.size == before.size
+      invariant every at in 0..marks.size {
+        marks[at] == (before[at] or links[from][..done].has(at))
+      }
+
+      invariant every at: Size {
+        found.has(at) == (at < marks.size and marks[at] and not (old marks)[at])
+      }
+
       if marks[to] { continue }
       marks[to] = true
       found.push(to)
