@@ -1,7 +1,9 @@
 // The search for pairs, which puts the other rules together.
+part proofs/pairing
+
 import time { DayNumber }
 import ./pedigree { Pedigree }
-import ./timing { Days, Pollen, Supply }
+import ./timing { Days, Pollen, Source, Supply }
 import ./traits { Gaps, Wanted }
 import ./yields { Cross, Harvest, Ledger, Standing, Tally }
 
@@ -29,16 +31,59 @@ pub data Outcomes { cannot_be_crossed: Size = 0, too_related: Size = 0, suitable
 
 pub data Findings { best: List<Plan>, available_tulips: Size, outcomes: Outcomes }
 
+spec fn covers(one: Tulip, other: Tulip, goal: Goal) -> Bool {
+  every trait in goal.traits { one.traits.has(trait) or other.traits.has(trait) }
+}
+
+spec fn can_cross(seed_parent: Tulip, pollen_parent: Tulip, source: Source, day: Int) -> Bool {
+  seed_parent.can_set_seed
+    and pollen_parent.can_pollinate
+    and seed_parent.flowering is some(flowering)
+    and flowering.has(day)
+    and match source {
+      :fresh => pollen_parent.flowering is some(days) and days.has(day)
+      :stored(id) => any lot in pollen_parent.lots { lot.id == id and lot.usable.has(day) }
+    }
+}
+
+// Rules 1 to 4 of NOTES.md.
+spec fn is_sound(plan: Plan, tulips: [Tulip], harvests: [Harvest], goal: Goal) -> Bool {
+  Cross { seed_parent, pollen_parent } = plan.cross
+  seed_parent < tulips.size
+    and pollen_parent < tulips.size
+    and covers(tulips[seed_parent], tulips[pollen_parent], goal)
+    and not pedigree.are_related(
+      tulips.map(tulip => tulip.parents),
+      seed_parent,
+      pollen_parent,
+      goal.generations,
+    )
+    and yields.is_total(plan.tally, plan.cross, harvests)
+    and every day in plan.supply.days.first..=plan.supply.days.last {
+      day >= goal.from
+        and can_cross(tulips[seed_parent], tulips[pollen_parent], plan.supply.source, day)
+    }
+}
+
 // Returns the best `goal.limit` pairs in order, each in its better direction.
 pub fn find_pairs(tulips: [Tulip], harvests: [Harvest], goal: Goal) -> Findings {
+  claim every plan in result.best { is_sound(plan, tulips, harvests, goal) }
+  claim result.best.size == min(result.outcomes.suitable, goal.limit)
+
   family = Pedigree(tulips.map(tulip => copy tulip.parents))
   ledger = Ledger(tulips.size, harvests)
   candidates = available(tulips, goal)
 
   var best = List<Plan>(), outcomes = Outcomes {}
   for index, one in candidates {
+    invariant every plan in best { is_sound(plan, tulips, harvests, goal) }
+    invariant best.size == min(outcomes.suitable, goal.limit)
+
     is_related = family.relatives(one.at, goal.generations)
     for other in candidates[index + 1..] {
+      invariant every plan in best { is_sound(plan, tulips, harvests, goal) }
+      invariant best.size == min(outcomes.suitable, goal.limit)
+
       if not one.gaps.are_filled_by(other.gaps) { continue }
       plan = better(plan_cross(one, other, ledger), plan_cross(other, one, ledger)) else {
         outcomes.cannot_be_crossed += 1
@@ -50,6 +95,7 @@ pub fn find_pairs(tulips: [Tulip], harvests: [Harvest], goal: Goal) -> Findings 
         continue
       }
 
+      prove is_sound(plan, tulips, harvests, goal)
       outcomes.suitable += 1
       shortlist(edit best, plan, goal.limit)
     }
@@ -63,6 +109,10 @@ data Candidate { at: Size, gaps: Gaps, takes_pollen: Days?, pollen: Pollen }
 
 // Most of a register is ancestors and seedlings that haven't flowered yet, which this leaves out.
 fn available(tulips: [Tulip], goal: Goal) -> List<Candidate> {
+  claim every candidate in result {
+    candidate.at < tulips.size and candidate.stands_for(tulips[candidate.at], goal)
+  }
+
   var candidates = List<Candidate>()
   for at, tulip in tulips {
     if as_candidate(tulip, at, goal) is some(candidate) { candidates.push(candidate) }
@@ -72,6 +122,8 @@ fn available(tulips: [Tulip], goal: Goal) -> List<Candidate> {
 }
 
 fn as_candidate(tulip: Tulip, at: Size, goal: Goal) -> Candidate? {
+  claim if result is some(candidate) { candidate.at == at and candidate.stands_for(tulip, goal) }
+
   flowering = if tulip.flowering is some(days) { days.starting(goal.from) } else { none }
   takes_pollen = if tulip.can_set_seed { flowering } else { none }
   pollen = if tulip.can_pollinate {
@@ -127,6 +179,9 @@ fn better(one: Plan?, other: Plan?) -> Plan? {
 
 // Adds `plan` in its place, and keeps the first `limit`.
 fn shortlist(edit best: List<Plan>, plan: Plan, limit: Limit) {
+  claim every kept in best { kept == plan or (old best).has(kept) }
+  claim if (old best).size <= limit { best.size == min((old best).size + 1, limit) }
+
   if best.size >= limit and not plan.beats(best[limit - 1]) { return }
   best.insert(best.partition_point(kept => kept.beats(plan)), plan)
   best.truncate(limit)

@@ -15,6 +15,31 @@ pub spec fn are_related(parents: [List<Size>], one: Size, other: Size, generatio
   }
 }
 
+// No years are wasted on a selfing, nor on a parent or a sibling once any kin are ruled out.
+pub proof fn close_kin_are_related(
+  parents: [List<Size>],
+  one: Size,
+  other: Size,
+  generations: Size,
+) {
+  require one < parents.size, other < parents.size
+  claim are_related(parents, one, one, generations)
+  claim if generations >= 1 and (parents[one].has(other) or parents[other].has(one)) {
+    are_related(parents, one, other, generations)
+  }
+
+  claim every parent in 0..parents.size {
+    if generations >= 1 and parents[one].has(parent) and parents[other].has(parent) {
+      are_related(parents, one, other, generations)
+    }
+  }
+
+  prove every tulip in 0..parents.size {
+    descends(parents, tulip, tulip, generations)
+      and descends(parents, tulip, tulip, generations - 1)
+  }
+}
+
 // Each tulip's recorded parents, and the same links from the other end.
 pub type Pedigree { pub readonly parents: List<List<Size>>, children: List<List<Size>> }
   claim are_inverse(@parents, @children)

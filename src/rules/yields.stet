@@ -30,11 +30,23 @@ Standing is Ordered
 // A cross that has given seed stands by its yield, and then by how many attempts bear that out. One
 // that hasn't stands lower with each attempt, so an untried cross comes between the two kinds.
 pub fn Tally.standing(self) -> Standing {
+  claim result.has_seeds == (@seeds > 0 and @attempts > 0)
+  claim if result.has_seeds {
+    result.hundredths * @attempts <= @seeds * 100 < (result.hundredths + 1) * @attempts
+  }
+
   if @seeds > 0 and @seeds_per_attempt() is some(yield) {
     return Standing { has_seeds: true, hundredths: yield.units, confidence: @attempts }
   }
 
   Standing { has_seeds: false, hundredths: 0, confidence: -@attempts }
+}
+
+// More seeds from the same attempts never count against a cross, and nor do fewer failures.
+pub proof fn standing_follows_results(worse: Tally, better: Tally) {
+  require (better.attempts == worse.attempts and better.seeds >= worse.seeds)
+    or (worse.seeds == 0 and better.attempts <= worse.attempts)
+  claim better.standing() >= worse.standing()
 }
 
 // The harvests, added up by cross and by each tulip's role in them.
