@@ -23,7 +23,7 @@ pub type Limit = Int where 1 <= it <= 500
 pub data Goal { traits: Wanted, generations: Size, from: DayNumber, limit: Limit }
 
 // A cross to make. `gap_count` is how many wanted traits only one of its parents has.
-pub data Plan { cross: Cross, supply: Supply, tally: Tally, similar: Tally, gap_count: Int }
+pub data Plan { cross: Cross, supply: Supply, tally: Tally, similar: Tally, gap_count: Size }
 
 // What became of the pairs that cover the goal. One that can't be crossed is counted as that, even
 // if it's also too closely related.
@@ -65,10 +65,49 @@ spec fn is_sound(plan: Plan, tulips: [Tulip], harvests: [Harvest], goal: Goal) -
     }
 }
 
+// Says whether the rules allow this cross, with this pollen on this day.
+spec fn is_allowed(cross: Cross, source: Source, day: Int, tulips: [Tulip], goal: Goal) -> Bool {
+  Cross { seed_parent, pollen_parent } = cross
+  seed_parent < tulips.size
+    and pollen_parent < tulips.size
+    and covers(tulips[seed_parent], tulips[pollen_parent], goal)
+    and not pedigree.are_related(
+      tulips.map(tulip => tulip.parents),
+      seed_parent,
+      pollen_parent,
+      goal.generations,
+    )
+    and day >= goal.from
+    and can_cross(tulips[seed_parent], tulips[pollen_parent], source, day)
+}
+
+spec fn is_same_pair(one: Cross, other: Cross) -> Bool {
+  one == other
+    or (one.seed_parent == other.pollen_parent and one.pollen_parent == other.seed_parent)
+}
+
+// The pair is listed in a direction that stands at least as well as this, or else the list is full
+// of crosses that do.
+spec fn is_matched(best: [Plan], limit: Limit, cross: Cross, standing: Standing) -> Bool {
+  (any plan in best {
+    is_same_pair(plan.cross, cross) and plan.tally.standing() >= standing
+  }) or (best.size == limit and every plan in best { plan.tally.standing() >= standing })
+}
+
 // Returns the best `goal.limit` pairs in order, each in its better direction.
 pub fn find_pairs(tulips: [Tulip], harvests: [Harvest], goal: Goal) -> Findings {
   claim every plan in result.best { is_sound(plan, tulips, harvests, goal) }
   claim result.best.size == min(result.outcomes.suitable, goal.limit)
+  claim every later in 0..result.best.size, earlier in 0..later {
+    result.best[earlier].tally.standing() >= result.best[later].tally.standing()
+  }
+
+  // Rule 5, as far as a cross's own yield goes.
+  claim every cross: Cross, source: Source, day: Int, tally: Tally {
+    if is_allowed(cross, source, day, tulips, goal) and yields.is_total(tally, cross, harvests) {
+      is_matched(result.best, goal.limit, cross, tally.standing())
+    }
+  }
 
   family = Pedigree(tulips.map(tulip => copy tulip.parents))
   ledger = Ledger(tulips.size, harvests)
@@ -77,13 +116,22 @@ pub fn find_pairs(tulips: [Tulip], harvests: [Harvest], goal: Goal) -> Findings 
   var best = List<Plan>(), outcomes = Outcomes {}
   for index, one in candidates {
     invariant every plan in best { is_sound(plan, tulips, harvests, goal) }
-    invariant best.size == min(outcomes.suitable, goal.limit)
+    invariant best.size == min(outcomes.suitable, goal.limit) and is_in_order(best)
+    invariant every i in 0..index, j in i + 1..candidates.size {
+      is_settled(best, candidates[i].at, candidates[j].at, tulips, ledger, goal)
+    }
 
     is_related = family.relatives(one.at, goal.generations)
-    for other in candidates[index + 1..] {
+    spec at_start = best
+    for next in index + 1..candidates.size {
       invariant every plan in best { is_sound(plan, tulips, harvests, goal) }
-      invariant best.size == min(outcomes.suitable, goal.limit)
+      invariant best.size == min(outcomes.suitable, goal.limit) and is_in_order(best)
+      invariant is_no_worse(best, at_start, goal.limit)
+      invariant every j in index + 1..next {
+        is_settled(best, one.at, candidates[j].at, tulips, ledger, goal)
+      }
 
+      other = candidates[next]
       if not one.gaps.are_filled_by(other.gaps) { continue }
       plan = better(plan_cross(one, other, ledger), plan_cross(other, one, ledger)) else {
         outcomes.cannot_be_crossed += 1
@@ -98,9 +146,11 @@ pub fn find_pairs(tulips: [Tulip], harvests: [Harvest], goal: Goal) -> Findings 
       prove is_sound(plan, tulips, harvests, goal)
       outcomes.suitable += 1
       shortlist(edit best, plan, goal.limit)
+      prove is_settled(best, one.at, other.at, tulips, ledger, goal)
     }
   }
 
+  proof every_pair_is_tried(best, candidates, tulips, ledger, goal)
   Findings { best, available_tulips: candidates.size, outcomes }
 }
 
@@ -113,6 +163,10 @@ fn available(tulips: [Tulip], goal: Goal) -> List<Candidate> {
     candidate.at < tulips.size and candidate.stands_for(tulips[candidate.at], goal)
   }
 
+  claim every at in 0..tulips.size {
+    is_idle(tulips[at], goal) or any candidate in result { candidate.at == at }
+  }
+
   var candidates = List<Candidate>()
   for at, tulip in tulips {
     if as_candidate(tulip, at, goal) is some(candidate) { candidates.push(candidate) }
@@ -122,6 +176,7 @@ fn available(tulips: [Tulip], goal: Goal) -> List<Candidate> {
 }
 
 fn as_candidate(tulip: Tulip, at: Size, goal: Goal) -> Candidate? {
+  claim if result is none { is_idle(tulip, goal) }
   claim if result is some(candidate) { candidate.at == at and candidate.stands_for(tulip, goal) }
 
   flowering = if tulip.flowering is some(days) { days.starting(goal.from) } else { none }
@@ -179,8 +234,16 @@ fn better(one: Plan?, other: Plan?) -> Plan? {
 
 // Adds `plan` in its place, and keeps the first `limit`.
 fn shortlist(edit best: List<Plan>, plan: Plan, limit: Limit) {
+  proved require best.size <= limit and is_in_order(best)
+  claim is_in_order(best) and is_no_worse(best, old best, limit)
+  claim every cross: Cross, standing: Standing {
+    if is_same_pair(plan.cross, cross) and plan.tally.standing() >= standing {
+      is_matched(best, limit, cross, standing)
+    }
+  }
+
   claim every kept in best { kept == plan or (old best).has(kept) }
-  claim if (old best).size <= limit { best.size == min((old best).size + 1, limit) }
+  claim best.size == min((old best).size + 1, limit)
 
   if best.size >= limit and not plan.beats(best[limit - 1]) { return }
   best.insert(best.partition_point(kept => kept.beats(plan)), plan)

@@ -34,4 +34,4 @@ pub fn Gaps.are_filled_by(self, other: Gaps) -> Bool {
   (@bits & other.bits) == 0
 }
 
-pub fn Gaps.count(self) -> Int { @bits.count_ones() }
+pub fn Gaps.count(self) -> Size { @bits.count_ones() }
