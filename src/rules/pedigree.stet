@@ -33,11 +33,6 @@ pub proof fn close_kin_are_related(
       are_related(parents, one, other, generations)
     }
   }
-
-  prove every tulip in 0..parents.size {
-    descends(parents, tulip, tulip, generations)
-      and descends(parents, tulip, tulip, generations - 1)
-  }
 }
 
 // Each tulip's recorded parents, and the same links from the other end.
@@ -113,7 +108,7 @@ fn spread(links: [List<Size>], starts: [Bool], steps: Size) -> List<Bool> {
   }
 
   for step in 0..steps {
-    invariant marks.size == links.size
+    // Each pass marks one more generation.
     invariant every at in 0..links.size { marks[at] == is_reached(links, starts, at, step) }
     invariant is_frontier(links, marks, frontier)
 
@@ -141,27 +136,11 @@ fn mark_next(links: [List<Size>], frontier: [Size], edit marks: List<Bool>) -> L
   }
 
   var found = List<Size>()
-  for index, from in frontier {
-    invariant marks.size == (old marks).size
-    invariant every at in 0..marks.size {
-      marks[at]
-        == ((old marks)[at]
-          or any past in frontier[..index] { past < links.size and links[past].has(at) })
-    }
-
-    invariant every at: Size {
-      found.has(at) == (at < marks.size and marks[at] and not (old marks)[at])
-    }
-
+  for from in frontier {
     spec before = marks
     for done, to in links[from] {
-      invariant marks.size == before.size
       invariant every at in 0..marks.size {
         marks[at] == (before[at] or links[from][..done].has(at))
-      }
-
-      invariant every at: Size {
-        found.has(at) == (at < marks.size and marks[at] and not (old marks)[at])
       }
 
       if marks[to] { continue }

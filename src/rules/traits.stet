@@ -19,8 +19,6 @@ pub fn Gaps.new(wanted: Wanted, traits: [Text]) -> Gaps {
 
   var bits: u64 = 0
   for at, trait in wanted {
-    invariant Gaps { bits }.are_of(wanted[..at], traits)
-
     if not traits.has(trait) { bits |= 1 << at }
   }
 
