@@ -42,6 +42,18 @@ pub fn Tally.standing(self) -> Standing {
   Standing { has_seeds: false, hundredths: 0, confidence: -@attempts }
 }
 
+// The order that README.md gives. The search's claims compare standings, so they rest on this.
+pub proof fn standings_are_ordered(one: Tally, other: Tally) {
+  require one.attempts > 0 or one.seeds == 0, other.attempts > 0 or other.seeds == 0
+  claim (one.standing() > other.standing())
+    == if one.seeds > 0 and other.seeds > 0 {
+      (ours, theirs) = (one.seeds * 100 / one.attempts, other.seeds * 100 / other.attempts)
+      ours > theirs or (ours == theirs and one.attempts > other.attempts)
+    } else {
+      one.seeds > 0 or (other.seeds == 0 and one.attempts < other.attempts)
+    }
+}
+
 // More seeds from the same attempts never count against a cross, and nor do fewer failures.
 pub proof fn standing_follows_results(worse: Tally, better: Tally) {
   require (better.attempts == worse.attempts and better.seeds >= worse.seeds)
