@@ -11,11 +11,11 @@ import server/http
 import ./access { Role }
 import ./accounts
 import ./database
-import ./tulips
-import ./search
-import ./pollinations
-import ./pollen
 import ./flowering
+import ./pollen
+import ./pollinations
+import ./search
+import ./tulips
 
 fn add_routes(edit router: http.Router<Text>) {
   accounts.add_routes(edit router)
@@ -48,8 +48,7 @@ fn main() {
   opened.migrate<database.Migrations>()
 
   // Up to four cores serve requests. They share what's created above, and the database's
-  // connections. Each has its own copy of anything that's created inside this call
-  // (`stet doc SERVICE.cores`).
+  // connections. Each has its own copy of anything that's created inside this call.
   cores.each(config.core_count(port), _ => {
     with Db = opened {
       http.serve(
