@@ -10,7 +10,7 @@
 ## Rules that must always hold
 1. Every pair that I'm offered has, between its two tulips, every trait that I asked for.
 2. On every day that I'm told to make a cross, the seed parent is flowering and the pollen is fresh or in usable storage. Neither plant is sterile in its role.
-3. I'm never offered two tulips that share an ancestor within the generations that I chose, nor a tulip with such an ancestor of its own.
+3. I'm never offered two tulips that share an ancestor within the generations that I chose. A tulip counts as its own ancestor, so that rules out a selfing, and a parent with its offspring.
 4. A cross and its reverse never mix their attempts or their seeds.
 5. No suitable pair is left out in favor of a worse one, and the pollen goes in the direction that ranks better.
 6. No tulip is ever recorded as its own ancestor.
@@ -24,3 +24,6 @@
 - A pollination is a record of what was done, so it's accepted even if the search wouldn't have offered it, as for a selfing. It doesn't use up a lot of pollen, or change a tulip's fertility.
 - A pollination's parents can't be corrected. Delete it and record it again.
 - Account 1 is the admin that `ADMIN_TOKEN` signs in as. That token is changed by changing the setting, and no route revokes it.
+- A tulip can't be deleted while it's a recorded parent, or has pollen lots or pollinations. Its flowering dates are deleted with it. One that has died needs no deleting, since it has no more flowering dates.
+- A name or a location has up to 100 characters, and a tulip has up to 100 traits of up to 60 characters. One pollination has up to 100,000 attempts and 100,000,000 seeds.
+- A tulip that has every wanted trait can be paired with one that has none.

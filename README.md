@@ -1,3 +1,102 @@
 # Choosing Tulip Parents
 
-An HTTP service on Postgres that finds pairs of tulips which together offer the wanted traits, can be crossed this spring and aren't too closely related.
+An HTTP service on Postgres for one nursery. Field staff record tulips, flowering dates, stored pollen and pollinations. The breeder names the wanted traits, and gets the best pairs that together have them, can be crossed this spring and aren't too closely related, each with the plant that should supply the pollen.
+
+## Running it
+With Postgres 14 or later installed, this serves it at http://127.0.0.1:8080 on a development database:
+
+    export ADMIN_TOKEN=$(openssl rand -hex 16)
+    stet run
+
+For real use, `stet release` builds it into out/. That needs `ADMIN_TOKEN` (16 bytes or more) and `DATABASE_URL`, and makes its own tables. `HOST` and `PORT` say where it listens, and `HOSTS` lists the names that it answers to.
+
+## An example
+In a shell with the same `ADMIN_TOKEN`, on an empty database:
+
+```sh
+api() { route=$1; shift; curl -s "127.0.0.1:8080$route" -H "Authorization: Bearer $TOKEN" "$@"; echo; }
+
+TOKEN=$ADMIN_TOKEN
+api /accounts --json '{"name": "Bea", "role": "breeder"}'
+TOKEN=$(api /accounts/2/token -X POST | cut -d'"' -f4)
+
+api /tulips --json '{"name": "Purple Prince", "traits": ["early", "purple"]}'
+api /tulips --json '{"name": "Menton", "traits": ["late", "strong stem"], "seed_fertility": "fertile"}'
+api /tulips/1/flowering/2027 -X PUT --json '{"first_day": "2027-04-02", "last_day": "2027-04-14"}'
+api /tulips/2/flowering/2027 -X PUT --json '{"first_day": "2027-05-01", "last_day": "2027-05-12"}'
+api /tulips/1/pollen --json '{"collected_on": "2026-04-08", "usable_until": "2027-05-08", "location": "Freezer 2"}'
+api /pollinations --json '{"seed_parent_id": 2, "pollen_parent_id": 1, "made_on": "2026-05-04", "attempts": 4, "seeds": 310}'
+
+api '/pairs?trait=early&trait=purple&trait=strong+stem&generations=3&from=2027-03-01'
+```
+
+The two never flower together, so the answer is to put Purple Prince's stored pollen on Menton:
+
+```json
+{
+  "from": "2027-03-01",
+  "pairs": [{
+    "seed_parent": {"id": 2, "name": "Menton", "wanted_traits": ["strong stem"], "fertility": "fertile"},
+    "pollen_parent": {"id": 1, "name": "Purple Prince", "wanted_traits": ["early", "purple"], "fertility": "unknown"},
+    "pollen": {"source": "stored", "lot_id": 1, "location": "Freezer 2"},
+    "first_day": "2027-05-01",
+    "last_day": "2027-05-08",
+    "this_cross": {"attempts": 4, "seeds": 310, "seeds_per_attempt": 77.50},
+    "similar_crosses": {"attempts": 0, "seeds": 0, "seeds_per_attempt": null}
+  }],
+  "traits_no_tulip_has": [],
+  "available_tulips": 2,
+  "pairs_covering_goal": {"cannot_be_crossed": 0, "too_related": 0, "suitable": 1}
+}
+```
+
+## The search
+`GET /pairs` is for a breeder or an admin.
+
+| Parameter | Meaning |
+|-|-|
+| `trait` | A wanted trait, given 1 to 64 times. Each has to be in at least one tulip of the pair. |
+| `generations` | Required. 0 only rules out a selfing, 1 also parents and siblings, 2 also grandparents, uncles and cousins, and so on. |
+| `from` | The first day on which you could cross, which is today unless given. The search covers the rest of that year, so to plan next spring, give a day early in next year. |
+| `limit` | How many pairs to list, from 1 to 500. It's 20 unless given. |
+
+Each pair is listed once, in the better of its possible directions. Its pollen is fresh if the two flower together on any remaining day, and otherwise comes from the lot that gives the most days. Crosses are ranked by:
+
+1. **This cross's harvests.** Those that gave seed come first, by seeds per attempt (rounded down to hundredths) and then by more attempts. Untried crosses come next, and last those that gave nothing, fewest attempts first. An attempt is one pollinated flower, and counts once its seeds are recorded.
+2. **Similar crosses' harvests,** ordered in the same way. Those are the other crosses with the same seed parent or the same pollen parent, so never the reverse.
+3. More wanted traits that both parents have, then fresh pollen, and then the lower ids.
+
+`available_tulips` counts those that can still set seed or give pollen, and `pairs_covering_goal` says what became of their pairs.
+
+A search compares every two available tulips. With 10,000 of them and 100,000 pollinations, a goal of three traits took under a second, and one that every pair meets took 5 to 9 s. With 20,000, those took 3 s and 30 to 50 s. A search is stopped after five minutes.
+
+## The records
+Anyone with a token may use these. Fields in brackets are optional, and a PATCH takes only the fields to change.
+
+| Route | Body or query |
+|-|-|
+| `POST /tulips`, and `GET`, `PATCH` or `DELETE /tulips/:id` | `name`, [`traits`, `seed_fertility`, `pollen_fertility`, `seed_parent_id`, `pollen_parent_id`]. A fertility is `fertile`, `sterile` or `unknown`. |
+| `GET /tulips` | [`name`, any number of `trait`] |
+| `PUT` or `DELETE /tulips/:id/flowering/:year`, and `GET /tulips/:id/flowering` | `first_day`, `last_day` |
+| `POST` or `GET /tulips/:id/pollen`, and `PATCH` or `DELETE /pollen/:id` | `collected_on`, `usable_until`, [`location`, `status`]. A status is `stored`, `used_up` or `spoiled`, and only `stored` is usable. |
+| `POST /pollinations`, and `PATCH` or `DELETE /pollinations/:id` | `seed_parent_id`, `pollen_parent_id`, `made_on`, `attempts`, [`seeds`]. Leave `seeds` out until the harvest, and give 0 if there were none. |
+| `GET /pollinations` | [`seed_parent_id`, `pollen_parent_id`, `harvested`] |
+| `GET /crosses/:seed_parent_id/:pollen_parent_id` | Gives the attempts and seeds of that direction alone. |
+
+An admin also has `GET` and `POST /accounts` (`name`, and a `role` of `field_staff`, `breeder` or `admin`), and `POST` or `DELETE /accounts/:id/token` to replace or revoke a token. `GET /healthz` is open to anyone.
+
+A run of days includes both its ends. A list gives up to 500 `items`, and a `next` to send as `after` for more. A write that's repeated with the same `Idempotency-Key` header is done once, except that asking for a token always makes a new one.
+
+## What's proved, and what's tested
+These are **proved** of the search in src/rules, for any records that it's given, whenever it returns:
+- Every pair has all the wanted traits between its two tulips.
+- On each day given for a cross, which is never before `from`, the seed parent is flowering and the named pollen is usable. Neither parent is sterile in its role.
+- No pair shares an ancestor within the chosen generations of both. A tulip counts as its own ancestor.
+- A listed cross's attempts and seeds are the totals of that direction's harvests alone.
+- The list is in order by the first ranking rule. If a cross is allowed, its pair is listed in a direction that does at least as well by that rule, or else the list is full of crosses that do.
+
+These are only **tested**:
+- Against a plain model: the other ranking rules, the totals of similar crosses, the choice of pollen, and that a pair is listed once.
+- On the running server: reading the records for a search (which year, which lots, which pollinations), wording its answer and its counts, the record routes, `GET /crosses`, roles, retries and writes at the same time. test/large_nursery.py runs the built program on 5,000 tulips, and needs `psql`.
+
+The database **checks** on each write that no correction makes a tulip its own ancestor, that names are unique, and that dates are in order.
