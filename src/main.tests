@@ -383,6 +383,57 @@ test "stored pollen is offered only while it's usable" {
   })
 }
 
+test "stored pollen isn't offered for days before it was collected" {
+  with_server(() => {
+    bea = add_account("bea", :breeder)
+    (a, b) = (add_tulip(bea, "A", early_purple), add_tulip(bea, "B", strong))
+    last_spring = "{goal}&from=2026-03-01"
+    _ = set_flowering(bea, b, "2026-04-10", "2026-04-20")
+    lot = store_pollen(bea, a, "2026-04-21", "2027-04-30").int_at("id")
+    expect offered(bea, last_spring) == []
+
+    _ = bea.patch("/pollen/{lot}", `{"collected_on":"2026-04-20"}`)
+    expect offered(bea, last_spring) == ["B x A"]
+    expect bea.get(last_spring).text_at("pairs.0.first_day") == "2026-04-20"
+  })
+}
+
+test "of two lots that give as many days, the one that was recorded first is named" {
+  with_server(() => {
+    bea = add_account("bea", :breeder)
+    (a, _) = (add_tulip(bea, "A", early_purple), add_flowering(bea, "B", strong))
+    _ = store_pollen(bea, a, "2026-04-11", "2027-04-19")  // one day short
+    first = store_pollen(bea, a, "2026-04-13", "2027-04-25").int_at("id")
+    _ = store_pollen(bea, a, "2026-04-12", "2027-04-20")
+    _ = store_pollen(bea, a, "2026-04-14", "2027-04-30")
+
+    // A correction also moves the row to the end of its table.
+    _ = bea.patch("/pollen/{first}", `{"location":"Freezer 1"}`)
+    expect bea.get(goal).json_at("pairs.0.pollen")
+      == `{"source":"stored","lot_id":2,"location":"Freezer 1"}`
+  })
+}
+
+test "half siblings are excluded, whichever of their parents they share" {
+  with_server(() => {
+    bea = add_account("bea", :breeder)
+    (a, b) = (add_flowering(bea, "A", early_purple), add_flowering(bea, "B", strong))
+    common = add_tulip(bea, "Common")
+    roles = ["seed_parent_id", "pollen_parent_id"]
+    for child in [a, b] {
+      for role in roles {
+        _ = set_parent(bea, child, role, add_tulip(bea, "{role} of {child}"))
+      }
+    }
+
+    one_generation = goal.replace("generations=2", "generations=1")
+    expect offered(bea, one_generation) == ["A x B"]
+    for child in [a, b] { _ = set_parent(bea, child, each(roles), common) }
+    expect offered(bea, one_generation) == []
+    expect offered(bea, goal.replace("generations=2", "generations=0")) == ["A x B"]
+  })
+}
+
 test "cousins are excluded at two generations, through ancestors that no longer flower" {
   with_server(() => {
     bea = add_account("bea", :breeder)
