@@ -108,12 +108,13 @@ fn lineage(tulips: [Tulip], at: Size, generations: Int) -> List<Size> {
   tulips[at].parents.flat_map(parent => lineage(tulips, parent, generations - 1)) + [at]
 }
 
+fn days_from(from: Int) -> List<Int> { List.filled_by(10, day => from + day) }
+
 fn is_in(days: Days?, day: Int) -> Bool { days is some(run) and run.first <= day <= run.last }
 
 fn model_supply(seed_parent: Tulip, pollen_parent: Tulip, from: Int) -> Supply? {
   if not seed_parent.can_set_seed or not pollen_parent.can_pollinate { return none }
-  open =
-    List.filled_by(10, day => day).filter(day => day >= from and is_in(seed_parent.flowering, day))
+  open = days_from(from).filter(day => is_in(seed_parent.flowering, day))
   fresh = open.filter(day => is_in(pollen_parent.flowering, day))
   if not fresh.is_empty() { return supply_on(:fresh, fresh) }
 
@@ -165,23 +166,42 @@ fn model_order(plan: Plan) -> List<Int> {
   place(plan.tally) + place(plan.similar) + ties
 }
 
-fn model(tulips: [Tulip], harvests: [Harvest], wish: Goal) -> List<Plan> {
-  var plans = List<Plan>()
+fn is_available(tulip: Tulip, from: Int) -> Bool {
+  days_from(from).any(day => {
+    ((tulip.can_set_seed or tulip.can_pollinate) and is_in(tulip.flowering, day))
+      or (tulip.can_pollinate and tulip.lots.any(lot => is_in(lot.usable, day)))
+  })
+}
+
+fn model(tulips: [Tulip], harvests: [Harvest], wish: Goal) -> Findings {
+  var plans = List<Plan>(), cannot_be_crossed = 0, too_related = 0
   for a in 0..tulips.size {
     for b in 0..a {
+      if not is_available(tulips[a], wish.from) or not is_available(tulips[b], wish.from) {
+        continue
+      }
+
       if not wish.traits.all(t => tulips[a].traits.has(t) or tulips[b].traits.has(t)) { continue }
-      theirs = lineage(tulips, b, wish.generations)
-      if lineage(tulips, a, wish.generations).any(ancestor => theirs.has(ancestor)) { continue }
       both_ways = [
         Cross { seed_parent: a, pollen_parent: b },
         Cross { seed_parent: b, pollen_parent: a },
       ]
       possible = both_ways.filter_map(cross => model_plan(tulips, harvests, wish, cross))
-      if possible.min_by(model_order) is some(plan) { plans.push(plan) }
+      theirs = lineage(tulips, b, wish.generations)
+      are_related = lineage(tulips, a, wish.generations).any(ancestor => theirs.has(ancestor))
+      match possible.min_by(model_order) {
+        none => cannot_be_crossed += 1
+        some(_) if are_related => too_related += 1
+        some(plan) => plans.push(plan)
+      }
     }
   }
 
-  plans.sorted_by(model_order)
+  Findings {
+    best: plans.sorted_by(model_order).first_items(wish.limit),
+    available_tulips: tulips.count(tulip => is_available(tulip, wish.from)),
+    outcomes: Outcomes { cannot_be_crossed, too_related, suitable: plans.size },
+  }
 }
 
 test "the search agrees with a plain model" (generations: Depth, limit: ShortLimit) {
@@ -191,10 +211,7 @@ test "the search agrees with a plain model" (generations: Depth, limit: ShortLim
   })
 
   wish = Goal { traits: some_traits(), generations, from: Sim.below(5), limit }
-  expected = model(tulips, harvests, wish)
-  found = find_pairs(tulips, harvests, wish)
-  expect found.best == expected.first_items(limit)
-  expect found.outcomes.suitable == expected.size
+  expect find_pairs(tulips, harvests, wish) == model(tulips, harvests, wish)
 }
 
 type Depth = Int where 0 <= it <= 3
