@@ -2,11 +2,15 @@
 // starts on 2027-03-01.
 import json
 import keys { FakeKeys }
+import sim
 import tasks
 import server/access_test { Customer }
 import server/db { Schema }
 import server/scenarios { Reply, TestClient, anonymous, as_user, day, kill, start, wait }
 import server/test_db
+import ./rules/model
+import ./rules/pairing { Goal, Plan }
+import ./rules/yields { Harvest, Tally }
 
 with scenarios
 
@@ -476,6 +480,159 @@ test "a search needs a breeder and a whole goal, and points out a trait that nob
 
     _ = add_tulip(bea, "A", early_purple)
     expect bea.get(goal).json_at("traits_no_tulip_has") == `["strong stem"]`
+  })
+}
+
+// ## The search against the plain model
+// A generated nursery is entered through the routes, among records that a search has to ignore.
+
+// The model's days all come before the scene's today, so pollen can have been collected on them.
+fn date(number: Int, year: Int = 2027) -> Text { "{year}-02-{number + 10}" }
+
+// A tulip as it was entered. `lot_ids` has the server's id for each of the model's.
+data Entered {
+  id: Int,
+  traits: List<Text>,
+  seed_fertility: Text,
+  pollen_fertility: Text,
+  lot_ids: Map<Int, Int>,
+}
+
+fn some_fertility(is_able: Bool) -> Text {
+  if not is_able { "sterile" } else if Sim.below(2) == 0 { "fertile" } else { "unknown" }
+}
+
+fn enter_lots(client: TestClient, id: Int, tulip: pairing.Tulip) -> Map<Int, Int> {
+  if Sim.below(3) == 0 {
+    lost = store_pollen(client, id, date(0), date(9)).int_at("id")
+    status = if Sim.below(2) == 0 { "spoiled" } else { "used_up" }
+    expect client.patch("/pollen/{lost}", json.object().put("status", status).finish()).status()
+      == 200
+  }
+
+  var ids = Map<Int, Int>()
+  for lot in tulip.lots {
+    ids[lot.id] =
+      store_pollen(client, id, date(lot.usable.first), date(lot.usable.last)).int_at("id")
+  }
+
+  // These corrections leave the table's rows in falling order of id.
+  for _, lot in reverse tulip.lots {
+    location = json.object().put("location", "Shelf {lot.id}").finish()
+    expect client.patch("/pollen/{ids[lot.id]}", location).status() == 200
+  }
+
+  ids
+}
+
+fn enter_tulip(client: TestClient, tulip: pairing.Tulip) -> Entered {
+  if Sim.below(4) == 0 { _ = client.delete("/tulips/{add_tulip(client, "Mistake")}") }
+  id = add_tulip(client, "Unnamed")
+  (seed_fertility, pollen_fertility) =
+    (some_fertility(tulip.can_set_seed), some_fertility(tulip.can_pollinate))
+  details = json.object()
+    .put("name", "Tulip {id}")
+    .put("traits", tulip.traits)
+    .put("seed_fertility", seed_fertility)
+    .put("pollen_fertility", pollen_fertility)
+  expect client.patch("/tulips/{id}", details.finish()).status() == 200
+
+  other_year = 2026 + 2 * Sim.below(2)
+  expect set_flowering(client, id, date(0, other_year), date(9, other_year)).status() == 200
+  if tulip.flowering is some(days) {
+    expect set_flowering(client, id, date(days.first), date(days.last)).status() == 200
+  }
+
+  lot_ids = enter_lots(client, id, tulip)
+  Entered { id, traits: tulip.traits, seed_fertility, pollen_fertility, lot_ids }
+}
+
+fn enter(client: TestClient, nursery: [pairing.Tulip], harvests: [Harvest]) -> List<Entered> {
+  entered = nursery.map(tulip => enter_tulip(client, tulip))
+  for at, tulip in reverse nursery {
+    first_role = Sim.below(2)
+    for n, parent in tulip.parents {
+      role = if n == first_role { "seed_parent_id" } else { "pollen_parent_id" }
+      expect set_parent(client, entered[at].id, role, entered[parent].id).status() == 200
+    }
+  }
+
+  for harvest in harvests {
+    (a, b) = (entered[harvest.cross.seed_parent].id, entered[harvest.cross.pollen_parent].id)
+    expect pollinate(client, a, b, harvest.tally.attempts, harvest.tally.seeds).status() == 201
+    if Sim.below(4) == 0 { expect pollinate(client, a, b, 5).status() == 201 }  // not harvested yet
+  }
+
+  entered
+}
+
+fn parent_json(parent: Entered, fertility: Str, wish: Goal) -> Text {
+  json.object()
+    .put("id", parent.id)
+    .put("name", "Tulip {parent.id}")
+    .put("wanted_traits", parent.traits.filter(trait => wish.traits.has(trait)))
+    .put("fertility", fertility)
+    .finish()
+}
+
+fn tally_json(tally: Tally) -> Text {
+  Tally { attempts, seeds } = tally
+  yield = if attempts == 0 {
+    "null"
+  } else {
+    "{seeds / attempts}.{(seeds % attempts * 100 / attempts).zero_pad(2)}"
+  }
+
+  "\{\"attempts\":{attempts},\"seeds\":{seeds},\"seeds_per_attempt\":{yield}}"
+}
+
+fn expect_pair(found: Reply, path: Str, plan: Plan, entered: [Entered], wish: Goal) {
+  (seed, pollen_parent) = (entered[plan.cross.seed_parent], entered[plan.cross.pollen_parent])
+  source = match plan.supply.source {
+    :fresh => json.object().put("source", "fresh")
+    :stored(lot) => json.object()
+      .put("source", "stored")
+      .put("lot_id", pollen_parent.lot_ids[lot])
+      .put("location", "Shelf {lot}")
+  }
+
+  expect found.json_at("{path}.seed_parent") == parent_json(seed, seed.seed_fertility, wish)
+  expect found.json_at("{path}.pollen_parent")
+    == parent_json(pollen_parent, pollen_parent.pollen_fertility, wish)
+  expect found.json_at("{path}.pollen") == source.finish()
+  expect found.text_at("{path}.first_day") == date(plan.supply.days.first)
+  expect found.text_at("{path}.last_day") == date(plan.supply.days.last)
+  expect found.json_at("{path}.this_cross") == tally_json(plan.tally)
+  expect found.json_at("{path}.similar_crosses") == tally_json(plan.similar)
+}
+
+test "the server's searches agree with the plain model" (limit: pairing.Limit) {
+  set_time_limit(5m)
+  with_server(() => {
+    bea = add_account("bea", :breeder)
+    (nursery, harvests) = model.some_nursery()
+    entered = enter(bea, nursery, harvests)
+    for from in 0..8 {
+      traits = model.some_traits()
+      if traits.is_empty() { continue }  // The route refuses an empty goal.
+      wish = Goal { traits, generations: Sim.below(4), from, limit }
+      query = traits.map(trait => "trait={trait}&").join("")
+      found =
+        bea.get("/pairs?{query}generations={wish.generations}&from={date(from)}&limit={limit}")
+
+      expected = model.find_pairs(nursery, harvests, wish)
+      expect found.int_at("pairs.size") == expected.best.size
+      for at, plan in expected.best { expect_pair(found, "pairs.{at}", plan, entered, wish) }
+      expect found.text_at("from") == date(from)
+      expect found.int_at("available_tulips") == expected.available_tulips
+      for (name, count) in [
+        ("cannot_be_crossed", expected.outcomes.cannot_be_crossed),
+        ("too_related", expected.outcomes.too_related),
+        ("suitable", expected.outcomes.suitable),
+      ] {
+        expect found.int_at("pairs_covering_goal.{name}") == count
+      }
+    }
   })
 }
 

@@ -1,4 +1,5 @@
 import sim
+import ./model
 import ./timing { Lot }
 
 const goal = Goal { traits: ["early", "purple"], generations: 2, from: 0, limit: 10 }
@@ -79,139 +80,10 @@ test "the pairs that were left out are counted" {
   expect found.outcomes == Outcomes { cannot_be_crossed: 1, too_related: 1, suitable: 1 }
 }
 
-// ## A plain model
-// It tries every cross on every day, and calls none of the rules. Its nurseries are small and have
-// few traits and days, so that pairs often fit and often tie.
-
-fn some_days() -> Days {
-  first = Sim.below(6)
-  Days { first, last: first + Sim.below(5) }
-}
-
-const all_traits: List<Text> = ["a", "b", "c"]
-
-fn some_traits() -> List<Text> { all_traits.filter(_ => Sim.below(3) > 0) }
-
-fn some_tulip(at: Size) -> Tulip {
-  Tulip {
-    traits: some_traits(),
-    parents: List.filled_by(if at < 3 { 0 } else { Sim.below(3) }, _ => Size(Sim.below(at))),
-    can_set_seed: Sim.below(5) > 0,
-    can_pollinate: Sim.below(5) > 0,
-    flowering: if Sim.below(5) > 0 { some_days() } else { none },
-    lots: List.filled_by(Sim.below(3), n => Lot { id: at * 10 + n, usable: some_days() }),
-  }
-}
-
-fn lineage(tulips: [Tulip], at: Size, generations: Int) -> List<Size> {
-  if generations == 0 { return [at] }
-  tulips[at].parents.flat_map(parent => lineage(tulips, parent, generations - 1)) + [at]
-}
-
-fn days_from(from: Int) -> List<Int> { List.filled_by(10, day => from + day) }
-
-fn is_in(days: Days?, day: Int) -> Bool { days is some(run) and run.first <= day <= run.last }
-
-fn model_supply(seed_parent: Tulip, pollen_parent: Tulip, from: Int) -> Supply? {
-  if not seed_parent.can_set_seed or not pollen_parent.can_pollinate { return none }
-  open = days_from(from).filter(day => is_in(seed_parent.flowering, day))
-  fresh = open.filter(day => is_in(pollen_parent.flowering, day))
-  if not fresh.is_empty() { return supply_on(:fresh, fresh) }
-
-  longest_first = pollen_parent.lots.sorted_by(lot => -open.count(day => is_in(lot.usable, day)))
-  lot = try longest_first.first()
-  supply_on(:stored(lot.id), open.filter(day => is_in(lot.usable, day)))
-}
-
-fn supply_on(source: timing.Source, days: [Int]) -> Supply? {
-  Supply { source, days: Days { first: try days.min(), last: try days.max() } }
-}
-
-fn total(harvests: [Harvest], counts: fn(Cross) -> Bool) -> Tally {
-  counted = harvests.filter(each => counts(each.cross))
-  Tally {
-    attempts: counted.sum(each => each.tally.attempts),
-    seeds: counted.sum(each => each.tally.seeds),
-  }
-}
-
-fn model_plan(tulips: [Tulip], harvests: [Harvest], wish: Goal, cross: Cross) -> Plan? {
-  (seed_parent, pollen_parent) = (tulips[cross.seed_parent], tulips[cross.pollen_parent])
-  Plan {
-    cross,
-    supply: try model_supply(seed_parent, pollen_parent, wish.from),
-    tally: total(harvests, other => other == cross),
-    similar: total(harvests, other => {
-      (other.seed_parent == cross.seed_parent) != (other.pollen_parent == cross.pollen_parent)
-    }),
-    gap_count: wish.traits.count(t => seed_parent.traits.has(t) != pollen_parent.traits.has(t)),
-  }
-}
-
-// The least comes first.
-fn place(tally: Tally) -> List<Int> {
-  if tally.attempts == 0 { return [2] }
-  if tally.seeds == 0 { return [3, tally.attempts] }
-  [1, -(100 * tally.seeds / tally.attempts), -tally.attempts]
-}
-
-fn model_order(plan: Plan) -> List<Int> {
-  ties: List<Int> = [
-    plan.gap_count,
-    if plan.supply.source == :fresh { 0 } else { 1 },
-    plan.cross.seed_parent,
-    plan.cross.pollen_parent,
-  ]
-
-  place(plan.tally) + place(plan.similar) + ties
-}
-
-fn is_available(tulip: Tulip, from: Int) -> Bool {
-  days_from(from).any(day => {
-    ((tulip.can_set_seed or tulip.can_pollinate) and is_in(tulip.flowering, day))
-      or (tulip.can_pollinate and tulip.lots.any(lot => is_in(lot.usable, day)))
-  })
-}
-
-fn model(tulips: [Tulip], harvests: [Harvest], wish: Goal) -> Findings {
-  var plans = List<Plan>(), cannot_be_crossed = 0, too_related = 0
-  for a in 0..tulips.size {
-    for b in 0..a {
-      if not is_available(tulips[a], wish.from) or not is_available(tulips[b], wish.from) {
-        continue
-      }
-
-      if not wish.traits.all(t => tulips[a].traits.has(t) or tulips[b].traits.has(t)) { continue }
-      both_ways = [
-        Cross { seed_parent: a, pollen_parent: b },
-        Cross { seed_parent: b, pollen_parent: a },
-      ]
-      possible = both_ways.filter_map(cross => model_plan(tulips, harvests, wish, cross))
-      theirs = lineage(tulips, b, wish.generations)
-      are_related = lineage(tulips, a, wish.generations).any(ancestor => theirs.has(ancestor))
-      match possible.min_by(model_order) {
-        none => cannot_be_crossed += 1
-        some(_) if are_related => too_related += 1
-        some(plan) => plans.push(plan)
-      }
-    }
-  }
-
-  Findings {
-    best: plans.sorted_by(model_order).first_items(wish.limit),
-    available_tulips: tulips.count(tulip => is_available(tulip, wish.from)),
-    outcomes: Outcomes { cannot_be_crossed, too_related, suitable: plans.size },
-  }
-}
-
 test "the search agrees with a plain model" (generations: Depth, limit: ShortLimit) {
-  tulips = List.filled_by(8, at => some_tulip(at))
-  harvests = List.filled_by(Sim.below(30), _ => {
-    harvest(Sim.below(8), Sim.below(8), 1 + Sim.below(3), Sim.below(3))
-  })
-
-  wish = Goal { traits: some_traits(), generations, from: Sim.below(5), limit }
-  expect find_pairs(tulips, harvests, wish) == model(tulips, harvests, wish)
+  (tulips, harvests) = model.some_nursery()
+  wish = Goal { traits: model.some_traits(), generations, from: Sim.below(5), limit }
+  expect find_pairs(tulips, harvests, wish) == model.find_pairs(tulips, harvests, wish)
 }
 
 type Depth = Int where 0 <= it <= 3
