@@ -59,6 +59,7 @@ spec fn is_sound(plan: Plan, tulips: [Tulip], harvests: [Harvest], goal: Goal) -
       goal.generations,
     )
     and yields.is_total(plan.tally, plan.cross, harvests)
+    and yields.is_similar_total(plan.similar, plan.cross, harvests)
     and every day in plan.supply.days.first..=plan.supply.days.last {
       day >= goal.from
         and can_cross(tulips[seed_parent], tulips[pollen_parent], plan.supply.source, day)

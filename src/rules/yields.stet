@@ -71,6 +71,7 @@ pub type Ledger {
 pub fn Ledger.new(tulip_count: Size, harvests: [Harvest]) -> Ledger {
   // Only a cross's own harvests count toward it, and so its reverse's never do.
   claim every cross: Cross { is_total(result.tally(cross), cross, harvests) }
+  claim result.adds_up(tulip_count, harvests)
 
   var ledger = Ledger {
     by_cross: Map(),
@@ -80,6 +81,7 @@ pub fn Ledger.new(tulip_count: Size, harvests: [Harvest]) -> Ledger {
 
   for at, harvest in harvests {
     invariant every cross: Cross { is_total(ledger.tally(cross), cross, harvests[..at]) }
+    invariant ledger.adds_up(tulip_count, harvests[..at])
 
     Cross { seed_parent, pollen_parent } = harvest.cross
     ledger.by_cross[harvest.cross] = ledger.tally(harvest.cross).plus(harvest.tally)
@@ -96,11 +98,61 @@ pub spec fn is_total(tally: Tally, cross: Cross, harvests: [Harvest]) -> Bool {
     and tally.seeds == harvests.sum(each => if each.cross == cross { each.tally.seeds } else { 0 })
 }
 
+// Two different crosses are similar if a parent has the same role in both.
+spec fn are_similar(one: Cross, other: Cross) -> Bool {
+  one != other
+    and (one.seed_parent == other.seed_parent or one.pollen_parent == other.pollen_parent)
+}
+
+pub spec fn is_similar_total(tally: Tally, cross: Cross, harvests: [Harvest]) -> Bool {
+  tally.attempts
+      == harvests.sum(each => if are_similar(each.cross, cross) { each.tally.attempts } else { 0 })
+    and tally.seeds
+      == harvests.sum(each => if are_similar(each.cross, cross) { each.tally.seeds } else { 0 })
+}
+
+// Rule 4 can't be broken by way of the similar crosses either.
+pub proof fn reverse_is_never_similar(cross: Cross) {
+  claim not are_similar(
+    Cross { seed_parent: cross.pollen_parent, pollen_parent: cross.seed_parent },
+    cross,
+  )
+}
+
+// For any cross, its two parents' totals have each similar harvest once, and each of its own twice.
+pub spec fn Ledger.adds_up(self, tulip_count: Size, harvests: [Harvest]) -> Bool {
+  @by_seed_parent.size == tulip_count
+    and @by_pollen_parent.size == tulip_count
+    and every cross: Cross {
+      if cross.seed_parent < tulip_count and cross.pollen_parent < tulip_count {
+        (as_seed, as_pollen) =
+          (@by_seed_parent[cross.seed_parent], @by_pollen_parent[cross.pollen_parent])
+        own = @tally(cross)
+        as_seed.attempts + as_pollen.attempts - 2 * own.attempts
+            == harvests.sum(each => if are_similar(each.cross, cross) {
+              each.tally.attempts
+            } else {
+              0
+            })
+          and as_seed.seeds + as_pollen.seeds - 2 * own.seeds
+            == harvests.sum(each => if are_similar(each.cross, cross) {
+              each.tally.seeds
+            } else {
+              0
+            })
+      }
+    }
+}
+
 pub fn Ledger.tally(self, cross: Cross) -> Tally { @by_cross.get(cross) else Tally {} }
 
 // Adds up the other crosses that have the same seed parent or the same pollen parent. They're all
 // that there is to go on for an untried cross. The reverse has neither, so it isn't among them.
 pub fn Ledger.similar(self, cross: Cross) -> Tally {
+  claim every tulip_count: Size, harvests: List<Harvest> {
+    if @adds_up(tulip_count, harvests) { is_similar_total(result, cross, harvests) }
+  }
+
   own = @tally(cross)
   with_seed_parent = @by_seed_parent[cross.seed_parent].minus(own)
   with_pollen_parent = @by_pollen_parent[cross.pollen_parent].minus(own)
