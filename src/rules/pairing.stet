@@ -66,6 +66,16 @@ spec fn is_sound(plan: Plan, tulips: [Tulip], harvests: [Harvest], goal: Goal) -
     }
 }
 
+// Of the pollen that this cross could use from `goal.from` on, the plan names the best.
+spec fn has_best_pollen(plan: Plan, tulips: [Tulip], goal: Goal) -> Bool {
+  Cross { seed_parent, pollen_parent } = plan.cross
+  seed_parent < tulips.size
+    and pollen_parent < tulips.size
+    and tulips[seed_parent].flowering is some(flowering)
+    and flowering.starting(goal.from) is some(rest)
+    and plan.supply.is_best(rest, tulips[pollen_parent].flowering, tulips[pollen_parent].lots)
+}
+
 // Says whether the rules allow this cross, with this pollen on this day.
 spec fn is_allowed(cross: Cross, source: Source, day: Int, tulips: [Tulip], goal: Goal) -> Bool {
   Cross { seed_parent, pollen_parent } = cross
@@ -98,6 +108,7 @@ spec fn is_matched(best: [Plan], limit: Limit, cross: Cross, standing: Standing)
 // Returns the best `goal.limit` pairs in order, each in its better direction.
 pub fn find_pairs(tulips: [Tulip], harvests: [Harvest], goal: Goal) -> Findings {
   claim every plan in result.best { is_sound(plan, tulips, harvests, goal) }
+  claim every plan in result.best { has_best_pollen(plan, tulips, goal) }
   claim result.best.size == min(result.outcomes.suitable, goal.limit)
   claim every later in 0..result.best.size, earlier in 0..later {
     result.best[earlier].tally.standing() >= result.best[later].tally.standing()
@@ -117,6 +128,7 @@ pub fn find_pairs(tulips: [Tulip], harvests: [Harvest], goal: Goal) -> Findings 
   var best = List<Plan>(), outcomes = Outcomes {}
   for index, one in candidates {
     invariant every plan in best { is_sound(plan, tulips, harvests, goal) }
+    invariant every plan in best { has_best_pollen(plan, tulips, goal) }
     invariant best.size == min(outcomes.suitable, goal.limit) and is_in_order(best)
     invariant every i in 0..index, j in i + 1..candidates.size {
       is_settled(best, candidates[i].at, candidates[j].at, tulips, ledger, goal)
@@ -126,6 +138,7 @@ pub fn find_pairs(tulips: [Tulip], harvests: [Harvest], goal: Goal) -> Findings 
     spec at_start = best
     for next in index + 1..candidates.size {
       invariant every plan in best { is_sound(plan, tulips, harvests, goal) }
+      invariant every plan in best { has_best_pollen(plan, tulips, goal) }
       invariant best.size == min(outcomes.suitable, goal.limit) and is_in_order(best)
       invariant is_no_worse(best, at_start, goal.limit)
       invariant every j in index + 1..next {
@@ -145,6 +158,7 @@ pub fn find_pairs(tulips: [Tulip], harvests: [Harvest], goal: Goal) -> Findings 
       }
 
       prove is_sound(plan, tulips, harvests, goal)
+      prove has_best_pollen(plan, tulips, goal)
       outcomes.suitable += 1
       shortlist(edit best, plan, goal.limit)
       prove is_settled(best, one.at, other.at, tulips, ledger, goal)

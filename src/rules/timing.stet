@@ -15,6 +15,10 @@ fn Days.count(self) -> Int { @last - @first + 1 }
 
 // Returns the days that are left once `day` has begun, if any are.
 pub fn Days.starting(self, day: DayNumber) -> Days? {
+  claim every other: Int {
+    (result is some(rest) and rest.has(other)) == (@has(other) and other >= day)
+  }
+
   if day > @last { none } else { Days { first: max(@first, day), last: @last } }
 }
 
@@ -40,6 +44,33 @@ pub spec fn Pollen.is_usable(self, source: Source, day: Int) -> Bool {
   }
 }
 
+spec fn shared_days(one: Days, other: Days) -> Int {
+  max(min(one.last, other.last) - max(one.first, other.first) + 1, 0)
+}
+
+spec fn Days.is_overlap_of(self, one: Days, other: Days) -> Bool {
+  @first == max(one.first, other.first) and @last == min(one.last, other.last)
+}
+
+pub spec fn are_in_id_order(lots: [Lot]) -> Bool {
+  every later in 0..lots.size, earlier in 0..later { lots[earlier].id < lots[later].id }
+}
+
+// Fresh pollen is used if it's there on any day. Otherwise it's the lot that gives the most days,
+// and of those the one that was recorded first. Either way, none of its days is left out.
+pub spec fn Supply.is_best(self, flowering: Days, fresh: Days?, lots: [Lot]) -> Bool {
+  if fresh is some(days) and shared_days(days, flowering) > 0 {
+    return @source is :fresh and @days.is_overlap_of(days, flowering)
+  }
+
+  @source is :stored(id)
+    and (any lot in lots { lot.id == id and @days.is_overlap_of(lot.usable, flowering) })
+    and every lot in lots {
+      (its_days, our_days) = (shared_days(lot.usable, flowering), shared_days(@days, flowering))
+      its_days <= our_days and if its_days == our_days and are_in_id_order(lots) { id <= lot.id }
+    }
+}
+
 // Finds pollen for a seed parent with this flowering. Fresh pollen comes first, since storage costs
 // it some vigor. Failing that, it's the first of the lots that give the most days.
 pub fn Pollen.supply_for(self, flowering: Days) -> Supply? {
@@ -48,6 +79,8 @@ pub fn Pollen.supply_for(self, flowering: Days) -> Supply? {
       if supply.days.has(day) { flowering.has(day) and @is_usable(supply.source, day) }
     }
   }
+
+  claim if result is some(supply) { supply.is_best(flowering, @fresh, @lots) }
 
   // No chance is missed.
   claim if result is none {
