@@ -35,6 +35,10 @@ spec fn covers(one: Tulip, other: Tulip, goal: Goal) -> Bool {
   every trait in goal.traits { one.traits.has(trait) or other.traits.has(trait) }
 }
 
+spec fn unshared_traits(one: Tulip, other: Tulip, goal: Goal) -> Int {
+  goal.traits.count(trait => not (one.traits.has(trait) and other.traits.has(trait)))
+}
+
 spec fn can_cross(seed_parent: Tulip, pollen_parent: Tulip, source: Source, day: Int) -> Bool {
   seed_parent.can_set_seed
     and pollen_parent.can_pollinate
@@ -46,7 +50,7 @@ spec fn can_cross(seed_parent: Tulip, pollen_parent: Tulip, source: Source, day:
     }
 }
 
-// Rules 1 to 4 of NOTES.md.
+// Rules 1 to 4 of NOTES.md. The cross is allowed on each of its days, and its figures are true.
 spec fn is_sound(plan: Plan, tulips: [Tulip], harvests: [Harvest], goal: Goal) -> Bool {
   Cross { seed_parent, pollen_parent } = plan.cross
   seed_parent < tulips.size
@@ -60,6 +64,7 @@ spec fn is_sound(plan: Plan, tulips: [Tulip], harvests: [Harvest], goal: Goal) -
     )
     and yields.is_total(plan.tally, plan.cross, harvests)
     and yields.is_similar_total(plan.similar, plan.cross, harvests)
+    and plan.gap_count == unshared_traits(tulips[seed_parent], tulips[pollen_parent], goal)
     and every day in plan.supply.days.first..=plan.supply.days.last {
       day >= goal.from
         and can_cross(tulips[seed_parent], tulips[pollen_parent], plan.supply.source, day)
@@ -76,33 +81,39 @@ spec fn has_best_pollen(plan: Plan, tulips: [Tulip], goal: Goal) -> Bool {
     and plan.supply.is_best(rest, tulips[pollen_parent].flowering, tulips[pollen_parent].lots)
 }
 
-// Says whether the rules allow this cross, with this pollen on this day.
-spec fn is_allowed(cross: Cross, source: Source, day: Int, tulips: [Tulip], goal: Goal) -> Bool {
-  Cross { seed_parent, pollen_parent } = cross
-  seed_parent < tulips.size
-    and pollen_parent < tulips.size
-    and covers(tulips[seed_parent], tulips[pollen_parent], goal)
-    and not pedigree.are_related(
-      tulips.map(tulip => tulip.parents),
-      seed_parent,
-      pollen_parent,
-      goal.generations,
-    )
-    and day >= goal.from
-    and can_cross(tulips[seed_parent], tulips[pollen_parent], source, day)
-}
-
 spec fn is_same_pair(one: Cross, other: Cross) -> Bool {
   one == other
     or (one.seed_parent == other.pollen_parent and one.pollen_parent == other.seed_parent)
 }
 
-// The pair is listed in a direction that stands at least as well as this, or else the list is full
-// of crosses that do.
-spec fn is_matched(best: [Plan], limit: Limit, cross: Cross, standing: Standing) -> Bool {
+// The ranking that README.md gives. It's written apart from `Plan.rank`, which it checks.
+spec fn ranks_above(one: Plan, other: Plan) -> Bool {
+  if one.tally.standing() != other.tally.standing() {
+    return one.tally.standing() > other.tally.standing()
+  }
+
+  if one.similar.standing() != other.similar.standing() {
+    return one.similar.standing() > other.similar.standing()
+  }
+
+  if one.gap_count != other.gap_count { return one.gap_count < other.gap_count }
+  if (one.supply.source is :fresh) != (other.supply.source is :fresh) {
+    return one.supply.source is :fresh
+  }
+
+  if one.cross.seed_parent != other.cross.seed_parent {
+    return one.cross.seed_parent < other.cross.seed_parent
+  }
+
+  one.cross.pollen_parent < other.cross.pollen_parent
+}
+
+// The rival's pair is listed in a way that ranks at least as well, or else the list is full of
+// crosses that do.
+spec fn is_matched(best: [Plan], limit: Limit, rival: Plan) -> Bool {
   (any plan in best {
-    is_same_pair(plan.cross, cross) and plan.tally.standing() >= standing
-  }) or (best.size == limit and every plan in best { plan.tally.standing() >= standing })
+    is_same_pair(plan.cross, rival.cross) and not ranks_above(rival, plan)
+  }) or (best.size == limit and every plan in best { not ranks_above(rival, plan) })
 }
 
 // Returns the best `goal.limit` pairs in order, each in its better direction.
@@ -111,14 +122,12 @@ pub fn find_pairs(tulips: [Tulip], harvests: [Harvest], goal: Goal) -> Findings 
   claim every plan in result.best { has_best_pollen(plan, tulips, goal) }
   claim result.best.size == min(result.outcomes.suitable, goal.limit)
   claim every later in 0..result.best.size, earlier in 0..later {
-    result.best[earlier].tally.standing() >= result.best[later].tally.standing()
+    not ranks_above(result.best[later], result.best[earlier])
   }
 
-  // Rule 5, as far as a cross's own yield goes.
-  claim every cross: Cross, source: Source, day: Int, tally: Tally {
-    if is_allowed(cross, source, day, tulips, goal) and yields.is_total(tally, cross, harvests) {
-      is_matched(result.best, goal.limit, cross, tally.standing())
-    }
+  // Rule 5. A rival is any cross that the rules allow, with any pollen on any of its days.
+  claim every rival: Plan {
+    if is_sound(rival, tulips, harvests, goal) { is_matched(result.best, goal.limit, rival) }
   }
 
   family = Pedigree(tulips.map(tulip => copy tulip.parents))
@@ -131,7 +140,7 @@ pub fn find_pairs(tulips: [Tulip], harvests: [Harvest], goal: Goal) -> Findings 
     invariant every plan in best { has_best_pollen(plan, tulips, goal) }
     invariant best.size == min(outcomes.suitable, goal.limit) and is_in_order(best)
     invariant every i in 0..index, j in i + 1..candidates.size {
-      is_settled(best, candidates[i].at, candidates[j].at, tulips, ledger, goal)
+      is_settled(best, candidates[i].at, candidates[j].at, tulips, harvests, goal)
     }
 
     is_related = family.relatives(one.at, goal.generations)
@@ -142,11 +151,13 @@ pub fn find_pairs(tulips: [Tulip], harvests: [Harvest], goal: Goal) -> Findings 
       invariant best.size == min(outcomes.suitable, goal.limit) and is_in_order(best)
       invariant is_no_worse(best, at_start, goal.limit)
       invariant every j in index + 1..next {
-        is_settled(best, one.at, candidates[j].at, tulips, ledger, goal)
+        is_settled(best, one.at, candidates[j].at, tulips, harvests, goal)
       }
 
       other = candidates[next]
       if not one.gaps.are_filled_by(other.gaps) { continue }
+      proof cross_is_planned(one, other, ledger, tulips, harvests, goal)
+      proof cross_is_planned(other, one, ledger, tulips, harvests, goal)
       plan = better(plan_cross(one, other, ledger), plan_cross(other, one, ledger)) else {
         outcomes.cannot_be_crossed += 1
         continue
@@ -161,11 +172,11 @@ pub fn find_pairs(tulips: [Tulip], harvests: [Harvest], goal: Goal) -> Findings 
       prove has_best_pollen(plan, tulips, goal)
       outcomes.suitable += 1
       shortlist(edit best, plan, goal.limit)
-      prove is_settled(best, one.at, other.at, tulips, ledger, goal)
+      prove is_settled(best, one.at, other.at, tulips, harvests, goal)
     }
   }
 
-  proof every_pair_is_tried(best, candidates, tulips, ledger, goal)
+  proof every_pair_is_tried(best, candidates, tulips, harvests, goal)
   Findings { best, available_tulips: candidates.size, outcomes }
 }
 
@@ -239,7 +250,11 @@ fn Plan.rank(self) -> Rank {
   }
 }
 
-fn Plan.beats(self, other: Plan) -> Bool { @rank() > other.rank() }
+fn Plan.beats(self, other: Plan) -> Bool {
+  claim result == ranks_above(self, other)
+
+  @rank() > other.rank()
+}
 
 fn better(one: Plan?, other: Plan?) -> Plan? {
   first = one else return other
@@ -251,9 +266,9 @@ fn better(one: Plan?, other: Plan?) -> Plan? {
 fn shortlist(edit best: List<Plan>, plan: Plan, limit: Limit) {
   proved require best.size <= limit and is_in_order(best)
   claim is_in_order(best) and is_no_worse(best, old best, limit)
-  claim every cross: Cross, standing: Standing {
-    if is_same_pair(plan.cross, cross) and plan.tally.standing() >= standing {
-      is_matched(best, limit, cross, standing)
+  claim every rival: Plan {
+    if is_same_pair(plan.cross, rival.cross) and not ranks_above(rival, plan) {
+      is_matched(best, limit, rival)
     }
   }
 

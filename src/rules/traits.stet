@@ -16,9 +16,14 @@ pub spec fn Gaps.are_of(self, wanted: [Text], traits: [Text]) -> Bool {
 
 pub fn Gaps.new(wanted: Wanted, traits: [Text]) -> Gaps {
   claim result.are_of(wanted, traits)
+  claim result.count() == wanted.count(trait => not traits.has(trait))
 
   var bits: u64 = 0
   for at, trait in wanted {
+    invariant bits.count_ones() == wanted[..at].count(each => not traits.has(each))
+
+    prove (bits >> at) == 0
+    proof one_more_bit(bits, at)
     if not traits.has(trait) { bits |= 1 << at }
   }
 
@@ -33,3 +38,8 @@ pub fn Gaps.are_filled_by(self, other: Gaps) -> Bool {
 }
 
 pub fn Gaps.count(self) -> Size { @bits.count_ones() }
+
+proof fn one_more_bit(bits: u64, at: Int) {
+  require 0 <= at < 64, (bits >> at) == 0
+  claim (bits | (u64(1) << at)).count_ones() == bits.count_ones() + 1 by { cases at }
+}

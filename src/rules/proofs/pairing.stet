@@ -11,6 +11,7 @@ spec fn is_rest_of(days: Days?, flowering: Days?, from: Int) -> Bool {
 
 spec fn Candidate.stands_for(self, tulip: Tulip, goal: Goal) -> Bool {
   @gaps.are_of(goal.traits, tulip.traits)
+    and @gaps.count() == goal.traits.count(trait => not tulip.traits.has(trait))
     and is_rest_of(
       @takes_pollen,
       if tulip.can_set_seed { tulip.flowering } else { none },
@@ -35,12 +36,12 @@ spec fn is_idle(tulip: Tulip, goal: Goal) -> Bool {
 }
 
 spec fn is_in_order(best: [Plan]) -> Bool {
-  every later in 0..best.size, earlier in 0..later { not best[later].beats(best[earlier]) }
+  every later in 0..best.size, earlier in 0..later { not ranks_above(best[later], best[earlier]) }
 }
 
 spec fn is_no_worse(best: [Plan], before: [Plan], limit: Limit) -> Bool {
-  every cross: Cross, standing: Standing {
-    if is_matched(before, limit, cross, standing) { is_matched(best, limit, cross, standing) }
+  every rival: Plan {
+    if is_matched(before, limit, rival) { is_matched(best, limit, rival) }
   }
 }
 
@@ -50,22 +51,62 @@ spec fn is_settled(
   one: Size,
   other: Size,
   tulips: [Tulip],
-  ledger: Ledger,
+  harvests: [Harvest],
   goal: Goal,
 ) -> Bool {
-  every cross: Cross, source: Source, day: Int {
-    if is_same_pair(cross, Cross { seed_parent: one, pollen_parent: other })
-        and is_allowed(cross, source, day, tulips, goal) {
-      is_matched(best, goal.limit, cross, ledger.tally(cross).standing())
+  every rival: Plan {
+    if is_same_pair(rival.cross, Cross { seed_parent: one, pollen_parent: other })
+        and is_sound(rival, tulips, harvests, goal) {
+      is_matched(best, goal.limit, rival)
     }
   }
+}
+
+proof fn gaps_add_up(one: Tulip, other: Tulip, goal: Goal) {
+  require covers(one, other, goal)
+  claim unshared_traits(one, other, goal)
+    == goal.traits.count(trait => not one.traits.has(trait))
+      + goal.traits.count(trait => not other.traits.has(trait))
+}
+
+// What `plan_cross` gives for a pair that covers the goal.
+proof fn cross_is_planned(
+  one: Candidate,
+  other: Candidate,
+  ledger: Ledger,
+  tulips: [Tulip],
+  harvests: [Harvest],
+  goal: Goal,
+) {
+  require one.at < tulips.size, one.stands_for(tulips[one.at], goal)
+  require other.at < tulips.size, other.stands_for(tulips[other.at], goal)
+  require covers(tulips[one.at], tulips[other.at], goal)
+  require ledger.adds_up(tulips.size, harvests)
+  require every cross: Cross { yields.is_total(ledger.tally(cross), cross, harvests) }
+  claim if plan_cross(one, other, ledger) returns some(plan) { has_best_pollen(plan, tulips, goal) }
+
+  claim if plan_cross(one, other, ledger) returns some(plan) {
+    pedigree.are_related(tulips.map(tulip => tulip.parents), one.at, other.at, goal.generations)
+      or is_sound(plan, tulips, harvests, goal)
+  }
+
+  claim if plan_cross(one, other, ledger) returns planned {
+    every rival: Plan {
+      if rival.cross == Cross { seed_parent: one.at, pollen_parent: other.at }
+          and is_sound(rival, tulips, harvests, goal) {
+        planned is some(plan) and not ranks_above(rival, plan)
+      }
+    }
+  }
+
+  gaps_add_up(tulips[one.at], tulips[other.at], goal)
 }
 
 proof fn every_pair_is_tried(
   best: [Plan],
   candidates: [Candidate],
   tulips: [Tulip],
-  ledger: Ledger,
+  harvests: [Harvest],
   goal: Goal,
 ) {
   require every at in 0..tulips.size {
@@ -73,12 +114,10 @@ proof fn every_pair_is_tried(
   }
 
   require every i in 0..candidates.size, j in i + 1..candidates.size {
-    is_settled(best, candidates[i].at, candidates[j].at, tulips, ledger, goal)
+    is_settled(best, candidates[i].at, candidates[j].at, tulips, harvests, goal)
   }
 
-  claim every cross: Cross, source: Source, day: Int {
-    if is_allowed(cross, source, day, tulips, goal) {
-      is_matched(best, goal.limit, cross, ledger.tally(cross).standing())
-    }
+  claim every rival: Plan {
+    if is_sound(rival, tulips, harvests, goal) { is_matched(best, goal.limit, rival) }
   }
 }
