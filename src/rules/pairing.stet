@@ -86,6 +86,12 @@ spec fn is_same_pair(one: Cross, other: Cross) -> Bool {
     or (one.seed_parent == other.pollen_parent and one.pollen_parent == other.seed_parent)
 }
 
+spec fn has_no_pair_twice(best: [Plan]) -> Bool {
+  every later in 0..best.size, earlier in 0..later {
+    not is_same_pair(best[earlier].cross, best[later].cross)
+  }
+}
+
 // The ranking that README.md gives. It's written apart from `Plan.rank`, which it checks.
 spec fn ranks_above(one: Plan, other: Plan) -> Bool {
   if one.tally.standing() != other.tally.standing() {
@@ -122,8 +128,10 @@ pub fn find_pairs(tulips: [Tulip], harvests: [Harvest], goal: Goal) -> Findings 
   claim every plan in result.best { has_best_pollen(plan, tulips, goal) }
   claim result.best.size == min(result.outcomes.suitable, goal.limit)
   claim every later in 0..result.best.size, earlier in 0..later {
-    not ranks_above(result.best[later], result.best[earlier])
+    ranks_above(result.best[earlier], result.best[later])
   }
+
+  claim has_no_pair_twice(result.best)
 
   // Rule 5. A rival is any cross that the rules allow, with any pollen on any of its days.
   claim every rival: Plan {
@@ -139,6 +147,8 @@ pub fn find_pairs(tulips: [Tulip], harvests: [Harvest], goal: Goal) -> Findings 
     invariant every plan in best { is_sound(plan, tulips, harvests, goal) }
     invariant every plan in best { has_best_pollen(plan, tulips, goal) }
     invariant best.size == min(outcomes.suitable, goal.limit) and is_in_order(best)
+    invariant has_no_pair_twice(best)
+    invariant every plan in best { is_behind(plan.cross, candidates, index, index + 1) }
     invariant every i in 0..index, j in i + 1..candidates.size {
       is_settled(best, candidates[i].at, candidates[j].at, tulips, harvests, goal)
     }
@@ -149,6 +159,8 @@ pub fn find_pairs(tulips: [Tulip], harvests: [Harvest], goal: Goal) -> Findings 
       invariant every plan in best { is_sound(plan, tulips, harvests, goal) }
       invariant every plan in best { has_best_pollen(plan, tulips, goal) }
       invariant best.size == min(outcomes.suitable, goal.limit) and is_in_order(best)
+      invariant has_no_pair_twice(best)
+      invariant every plan in best { is_behind(plan.cross, candidates, index, next) }
       invariant is_no_worse(best, at_start, goal.limit)
       invariant every j in index + 1..next {
         is_settled(best, one.at, candidates[j].at, tulips, harvests, goal)
@@ -189,6 +201,7 @@ fn available(tulips: [Tulip], goal: Goal) -> List<Candidate> {
     candidate.at < tulips.size and candidate.stands_for(tulips[candidate.at], goal)
   }
 
+  claim every later in 0..result.size, earlier in 0..later { result[earlier].at < result[later].at }
   claim every at in 0..tulips.size {
     is_idle(tulips[at], goal) or any candidate in result { candidate.at == at }
   }
@@ -270,6 +283,11 @@ fn shortlist(edit best: List<Plan>, plan: Plan, limit: Limit) {
     if is_same_pair(plan.cross, rival.cross) and not ranks_above(rival, plan) {
       is_matched(best, limit, rival)
     }
+  }
+
+  claim if has_no_pair_twice(old best)
+      and every kept in old best { not is_same_pair(kept.cross, plan.cross) } {
+    has_no_pair_twice(best)
   }
 
   claim every kept in best { kept == plan or (old best).has(kept) }

@@ -45,6 +45,16 @@ spec fn is_no_worse(best: [Plan], before: [Plan], limit: Limit) -> Bool {
   }
 }
 
+// The search has passed this cross's pair by the time that it comes to these two candidates.
+spec fn is_behind(cross: Cross, candidates: [Candidate], index: Size, next: Int) -> Bool {
+  (low, high) =
+    (min(cross.seed_parent, cross.pollen_parent), max(cross.seed_parent, cross.pollen_parent))
+  index >= candidates.size
+    or low < candidates[index].at
+    or (low == candidates[index].at
+      and (not (0 <= next < candidates.size) or high < candidates[next].at))
+}
+
 // Rule 5 holds for both directions of this pair.
 spec fn is_settled(
   best: [Plan],
