@@ -122,6 +122,60 @@ spec fn is_matched(best: [Plan], limit: Limit, rival: Plan) -> Bool {
   }) or (best.size == limit and every plan in best { not ranks_above(rival, plan) })
 }
 
+// It can still set seed or give pollen.
+spec fn is_available(tulip: Tulip, goal: Goal) -> Bool {
+  will_flower = tulip.flowering is some(days) and days.last >= goal.from
+  has_pollen = will_flower or any lot in tulip.lots { lot.usable.last >= goal.from }
+  (tulip.can_set_seed and will_flower) or (tulip.can_pollinate and has_pollen)
+}
+
+spec fn available_positions(tulips: [Tulip], goal: Goal) -> [Int] {
+  range_list(0, tulips.size).filter(at => 0 <= at < tulips.size and is_available(tulips[at], goal))
+}
+
+spec fn can_ever_cross(seed_parent: Tulip, pollen_parent: Tulip, goal: Goal) -> Bool {
+  any source: Source, day: Int {
+    day >= goal.from and can_cross(seed_parent, pollen_parent, source, day)
+  }
+}
+
+spec type Outcome = misses_goal | cannot_be_crossed | too_related | suitable
+
+spec fn outcome_of(one: Int, other: Int, tulips: [Tulip], goal: Goal) -> Outcome {
+  opaque
+  if not (0 <= one < tulips.size and 0 <= other < tulips.size) { return :misses_goal }
+  if not covers(tulips[one], tulips[other], goal) { return :misses_goal }
+  if not can_ever_cross(tulips[one], tulips[other], goal)
+      and not can_ever_cross(tulips[other], tulips[one], goal) {
+    return :cannot_be_crossed
+  }
+
+  parents = tulips.map(tulip => tulip.parents)
+  if pedigree.are_related(parents, one, other, goal.generations) { :too_related } else { :suitable }
+}
+
+// Counts the pairs of available tulips that have this outcome, each pair once.
+spec fn count_pairs(outcome: Outcome, tulips: [Tulip], goal: Goal) -> Int {
+  positions = available_positions(tulips, goal)
+  range_list(0, positions.size)
+    .sum(first => count_partners(outcome, positions, first, positions.size, tulips, goal))
+}
+
+// Counts those that pair the tulip at `first` in `positions` with a later one, up to `end`.
+spec fn count_partners(
+  outcome: Outcome,
+  positions: [Int],
+  first: Int,
+  end: Int,
+  tulips: [Tulip],
+  goal: Goal,
+) -> Int {
+  if not (0 <= first < end <= positions.size) { return 0 }
+  positions[first + 1..end].count(
+    other => outcome_of(positions[first], other, tulips, goal) == outcome
+  )
+}
+
 // Returns the best `goal.limit` pairs in order, each in its better direction.
 pub fn find_pairs(tulips: [Tulip], harvests: [Harvest], goal: Goal) -> Findings {
   claim every plan in result.best { is_sound(plan, tulips, harvests, goal) }
@@ -138,6 +192,11 @@ pub fn find_pairs(tulips: [Tulip], harvests: [Harvest], goal: Goal) -> Findings 
     if is_sound(rival, tulips, harvests, goal) { is_matched(result.best, goal.limit, rival) }
   }
 
+  claim result.available_tulips == tulips.count(tulip => is_available(tulip, goal))
+  claim result.outcomes.cannot_be_crossed == count_pairs(:cannot_be_crossed, tulips, goal)
+  claim result.outcomes.too_related == count_pairs(:too_related, tulips, goal)
+  claim result.outcomes.suitable == count_pairs(:suitable, tulips, goal)
+
   family = Pedigree(tulips.map(tulip => copy tulip.parents))
   ledger = Ledger(tulips.size, harvests)
   candidates = available(tulips, goal)
@@ -149,6 +208,7 @@ pub fn find_pairs(tulips: [Tulip], harvests: [Harvest], goal: Goal) -> Findings 
     invariant best.size == min(outcomes.suitable, goal.limit) and is_in_order(best)
     invariant has_no_pair_twice(best)
     invariant every plan in best { is_behind(plan.cross, candidates, index, index + 1) }
+    invariant are_counted(outcomes, index, index + 1, tulips, goal)
     invariant every i in 0..index, j in i + 1..candidates.size {
       is_settled(best, candidates[i].at, candidates[j].at, tulips, harvests, goal)
     }
@@ -161,12 +221,16 @@ pub fn find_pairs(tulips: [Tulip], harvests: [Harvest], goal: Goal) -> Findings 
       invariant best.size == min(outcomes.suitable, goal.limit) and is_in_order(best)
       invariant has_no_pair_twice(best)
       invariant every plan in best { is_behind(plan.cross, candidates, index, next) }
+      invariant are_counted(outcomes, index, next, tulips, goal)
       invariant is_no_worse(best, at_start, goal.limit)
       invariant every j in index + 1..next {
         is_settled(best, one.at, candidates[j].at, tulips, harvests, goal)
       }
 
       other = candidates[next]
+      proof one_more_pair(index, next, tulips, goal)
+      proof tests_are_exact(one, other, ledger, tulips, goal)
+      proof tests_are_exact(other, one, ledger, tulips, goal)
       if not one.gaps.are_filled_by(other.gaps) { continue }
       proof cross_is_planned(one, other, ledger, tulips, harvests, goal)
       proof cross_is_planned(other, one, ledger, tulips, harvests, goal)
@@ -186,6 +250,8 @@ pub fn find_pairs(tulips: [Tulip], harvests: [Harvest], goal: Goal) -> Findings 
       shortlist(edit best, plan, goal.limit)
       prove is_settled(best, one.at, other.at, tulips, harvests, goal)
     }
+
+    proof one_more_tulip(index, tulips, goal)
   }
 
   proof every_pair_is_tried(best, candidates, tulips, harvests, goal)
@@ -203,8 +269,13 @@ fn available(tulips: [Tulip], goal: Goal) -> List<Candidate> {
 
   claim every later in 0..result.size, earlier in 0..later { result[earlier].at < result[later].at }
   claim every at in 0..tulips.size {
-    is_idle(tulips[at], goal) or any candidate in result { candidate.at == at }
+    if is_available(tulips[at], goal) {
+      any candidate in result { candidate.at == at }
+    }
   }
+
+  claim result.size == tulips.count(tulip => is_available(tulip, goal))
+  claim result.map(candidate => Int(candidate.at)) == available_positions(tulips, goal)
 
   var candidates = List<Candidate>()
   for at, tulip in tulips {
@@ -215,7 +286,7 @@ fn available(tulips: [Tulip], goal: Goal) -> List<Candidate> {
 }
 
 fn as_candidate(tulip: Tulip, at: Size, goal: Goal) -> Candidate? {
-  claim if result is none { is_idle(tulip, goal) }
+  claim (result is not none) == is_available(tulip, goal)
   claim if result is some(candidate) { candidate.at == at and candidate.stands_for(tulip, goal) }
 
   flowering = if tulip.flowering is some(days) { days.starting(goal.from) } else { none }

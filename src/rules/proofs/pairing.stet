@@ -29,12 +29,6 @@ spec fn Candidate.stands_for(self, tulip: Tulip, goal: Goal) -> Bool {
     }
 }
 
-spec fn is_idle(tulip: Tulip, goal: Goal) -> Bool {
-  (if tulip.flowering is some(days) and days.last >= goal.from {
-    not tulip.can_set_seed and not tulip.can_pollinate
-  }) and every lot in tulip.lots { lot.usable.last < goal.from or not tulip.can_pollinate }
-}
-
 spec fn is_in_order(best: [Plan]) -> Bool {
   every later in 0..best.size, earlier in 0..later { not ranks_above(best[later], best[earlier]) }
 }
@@ -120,7 +114,9 @@ proof fn every_pair_is_tried(
   goal: Goal,
 ) {
   require every at in 0..tulips.size {
-    is_idle(tulips[at], goal) or any candidate in candidates { candidate.at == at }
+    if is_available(tulips[at], goal) {
+      any candidate in candidates { candidate.at == at }
+    }
   }
 
   require every i in 0..candidates.size, j in i + 1..candidates.size {
@@ -129,5 +125,72 @@ proof fn every_pair_is_tried(
 
   claim every rival: Plan {
     if is_sound(rival, tulips, harvests, goal) { is_matched(best, goal.limit, rival) }
+  }
+}
+
+// ## The counts
+
+// The pairs that the search has passed by the time that it comes to these two candidates.
+spec fn count_behind(outcome: Outcome, index: Int, next: Int, tulips: [Tulip], goal: Goal) -> Int {
+  positions = available_positions(tulips, goal)
+  range_list(0, index)
+      .sum(first => count_partners(outcome, positions, first, positions.size, tulips, goal))
+    + count_partners(outcome, positions, index, next, tulips, goal)
+}
+
+spec fn are_counted(
+  outcomes: Outcomes,
+  index: Int,
+  next: Int,
+  tulips: [Tulip],
+  goal: Goal,
+) -> Bool {
+  outcomes.cannot_be_crossed == count_behind(:cannot_be_crossed, index, next, tulips, goal)
+    and outcomes.too_related == count_behind(:too_related, index, next, tulips, goal)
+    and outcomes.suitable == count_behind(:suitable, index, next, tulips, goal)
+}
+
+proof fn one_more_pair(index: Int, next: Int, tulips: [Tulip], goal: Goal) {
+  spec positions = available_positions(tulips, goal)
+
+  require 0 <= index < next < positions.size
+
+  claim every outcome: Outcome {
+    count_behind(outcome, index, next + 1, tulips, goal)
+      == count_behind(outcome, index, next, tulips, goal)
+        + Int(outcome_of(positions[index], positions[next], tulips, goal) == outcome)
+  }
+}
+
+proof fn one_more_tulip(index: Int, tulips: [Tulip], goal: Goal) {
+  spec size = available_positions(tulips, goal).size
+
+  require 0 <= index < size
+
+  claim every outcome: Outcome {
+    count_behind(outcome, index + 1, index + 2, tulips, goal)
+      == count_behind(outcome, index, size, tulips, goal)
+  }
+}
+
+// The search tests a cross just as `outcome_of` does.
+proof fn tests_are_exact(
+  one: Candidate,
+  other: Candidate,
+  ledger: Ledger,
+  tulips: [Tulip],
+  goal: Goal,
+) {
+  require one.at < tulips.size, one.stands_for(tulips[one.at], goal)
+  require other.at < tulips.size, other.stands_for(tulips[other.at], goal)
+  claim one.gaps.are_filled_by(other.gaps) == covers(tulips[one.at], tulips[other.at], goal)
+  claim if plan_cross(one, other, ledger) returns planned {
+    (planned is not none) == can_ever_cross(tulips[one.at], tulips[other.at], goal)
+  }
+
+  prove if plan_cross(one, other, ledger) returns some(plan) {
+    plan.supply.days.has(plan.supply.days.first)
+      and plan.supply.days.first >= goal.from
+      and can_cross(tulips[one.at], tulips[other.at], plan.supply.source, plan.supply.days.first)
   }
 }
