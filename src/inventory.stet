@@ -1,4 +1,6 @@
 // Reads the records that a search needs, and puts them in the form that the rules take.
+part proofs/inventory
+
 import sql { Row }
 import time { Date }
 import server/db { Tx }
@@ -29,9 +31,11 @@ data HarvestRow is Row { seed_parent_id: Int, pollen_parent_id: Int, attempts: S
 // is how ties are settled.
 pub type Inventory {
   pub readonly entries: List<Entry>,
-  lots: List<Lot>,
+  pub readonly lots: List<Lot>,
   harvests: List<HarvestRow>,
 }
+  where every at in 1..entries.size { entries[at - 1].id < entries[at].id },
+    every at in 1..lots.size { lots[at - 1].id.value < lots[at].id.value }
 
 // Every tulip is read, since even one that's long gone can make two others related.
 pub fn load(caller: SignedIn<Text>, edit tx: Tx, wanted: [Text], from: Date) -> Inventory {
@@ -55,6 +59,7 @@ pub fn load(caller: SignedIn<Text>, edit tx: Tx, wanted: [Text], from: Date) -> 
     from {access.pollinations(caller)} where seeds is not null
     """)
 
+  // allow(slow-guard): the proofs rest on the order of the rows, and one pass checks it.
   Inventory { entries, lots, harvests }
 }
 
@@ -62,12 +67,87 @@ pub fn Inventory.lot(self, id: Int) -> read Lot {
   @lots.first_where(lot => lot.id.value == id) else panic("a plan's lot is one that was loaded")
 }
 
+spec fn is_between(days: Days, first: Date, last: Date) -> Bool {
+  days.first == first.day_number() and days.last == last.day_number()
+}
+
+// Apart from its lots, the tulip says all that its entry does, and no more.
+spec fn is_tulip_of(tulip: pairing.Tulip, entry: Entry, entries: [Entry]) -> Bool {
+  tulip.traits == entry.wanted_traits
+    and tulip.can_set_seed == (entry.seed_fertility is :fertile | :unknown)
+    and tulip.can_pollinate == (entry.pollen_fertility is :fertile | :unknown)
+    and (if entry.first_day is some(first) and entry.last_day is some(last) {
+      tulip.flowering is some(days) and is_between(days, first, last)
+    } else {
+      tulip.flowering is none
+    })
+    and every at: Size {
+      tulip.parents.has(at)
+        == (at < entries.size
+          and (entry.seed_parent_id == entries[at].id or entry.pollen_parent_id == entries[at].id))
+    }
+}
+
+spec fn is_lot_of(lot: timing.Lot, row: Lot) -> Bool {
+  lot.id == row.id.value and is_between(lot.usable, row.collected_on, row.usable_until)
+}
+
+// These are all of the tulip's lots, and nobody else's, in the order in which they were recorded.
+spec fn are_lots_of(lots: [timing.Lot], tulip_id: Int, rows: [Lot]) -> Bool {
+  timing.are_in_id_order(lots)
+    and (every lot in lots {
+      any row in rows { row.tulip_id == tulip_id and is_lot_of(lot, row) }
+    })
+    and every row in rows {
+      if row.tulip_id == tulip_id {
+        any lot in lots { is_lot_of(lot, row) }
+      }
+    }
+}
+
+spec fn is_harvest_of(harvest: Harvest, row: HarvestRow, entries: [Entry]) -> Bool {
+  Cross { seed_parent, pollen_parent } = harvest.cross
+  seed_parent < entries.size
+    and pollen_parent < entries.size
+    and entries[seed_parent].id == row.seed_parent_id
+    and entries[pollen_parent].id == row.pollen_parent_id
+    and harvest.tally.attempts == row.attempts
+    and harvest.tally.seeds == row.seeds
+}
+
+pub spec fn Inventory.has_tulips(self, nursery: [pairing.Tulip]) -> Bool {
+  nursery.size == @entries.size and every at, tulip in nursery {
+    is_tulip_of(tulip, @entries[at], @entries) and are_lots_of(tulip.lots, @entries[at].id, @lots)
+  }
+}
+
+pub spec fn Inventory.has_harvests(self, harvests: [Harvest]) -> Bool {
+  harvests.size == @harvests.size
+    and every at, harvest in harvests { is_harvest_of(harvest, @harvests[at], @entries) }
+}
+
 pub fn Inventory.for_rules(self) -> (List<pairing.Tulip>, List<Harvest>) {
+  claim @has_tulips(result.0)
+  claim @has_harvests(result.1)
+
+  proof ids_rise(self)
   var positions = Map<Int, Size>()
-  for at, entry in @entries { positions[entry.id] = at }
+  for at, entry in @entries {
+    invariant are_positions(positions, @entries[..at])
+
+    positions[entry.id] = at
+  }
 
   var nursery = @entries.map(entry => entry.for_rules(positions))
-  for lot in @lots {
+  prove every at, tulip in nursery {
+    is_tulip_of(tulip, @entries[at], @entries) and tulip.lots.is_empty()
+  }
+
+  for done, lot in @lots {
+    invariant nursery.size == @entries.size
+    invariant every at, tulip in nursery { is_tulip_of(tulip, @entries[at], @entries) }
+    invariant every at, tulip in nursery { are_lots_of(tulip.lots, @entries[at].id, @lots[..done]) }
+
     usable = Days.between(lot.collected_on, lot.usable_until)
     nursery[position(positions, lot.tulip_id)].lots.push(timing.Lot { id: lot.id.value, usable })
   }
@@ -84,6 +164,11 @@ pub fn Inventory.for_rules(self) -> (List<pairing.Tulip>, List<Harvest>) {
 }
 
 fn Entry.for_rules(self, positions: Map<Int, Size>) -> pairing.Tulip {
+  claim result.lots.is_empty()
+  claim every entries: List<Entry> {
+    if are_positions(positions, entries) { is_tulip_of(result, self, entries) }
+  }
+
   pairing.Tulip {
     traits: @wanted_traits,
     parents: [@seed_parent_id, @pollen_parent_id].filter_map(
