@@ -126,6 +126,22 @@ pub spec fn Inventory.has_harvests(self, harvests: [Harvest]) -> Bool {
     and every at, harvest in harvests { is_harvest_of(harvest, @harvests[at], @entries) }
 }
 
+// These are the totals of the harvests that were recorded with these parents in these roles.
+pub spec fn Inventory.is_total(
+  self,
+  attempts: Int,
+  seeds: Int,
+  seed_id: Int,
+  pollen_id: Int,
+) -> Bool {
+  attempts == @harvests.sum(row => if row.is_of(seed_id, pollen_id) { row.attempts } else { 0 })
+    and seeds == @harvests.sum(row => if row.is_of(seed_id, pollen_id) { row.seeds } else { 0 })
+}
+
+spec fn HarvestRow.is_of(self, seed_id: Int, pollen_id: Int) -> Bool {
+  @seed_parent_id == seed_id and @pollen_parent_id == pollen_id
+}
+
 pub fn Inventory.for_rules(self) -> (List<pairing.Tulip>, List<Harvest>) {
   claim @has_tulips(result.0)
   claim @has_harvests(result.1)

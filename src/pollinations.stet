@@ -110,7 +110,16 @@ fn delete_pollination(caller: SignedIn<Text>, edit tx: Tx, id: Int) {
 pub data Harvested { attempts: Int, seeds: Int, seeds_per_attempt: Yield? }
 pub Harvested is Json { writes_null = true }
 
+pub spec fn Harvested.shows(self, tally: Tally) -> Bool {
+  @attempts == tally.attempts and @seeds == tally.seeds and match @seeds_per_attempt {
+    none => @attempts == 0
+    some(yield) => yield.units * @attempts <= @seeds * 100 < (yield.units + 1) * @attempts
+  }
+}
+
 pub fn Harvested.new(tally: Tally) -> Harvested {
+  claim result.shows(tally)
+
   Harvested {
     attempts: tally.attempts,
     seeds: tally.seeds,

@@ -1,4 +1,6 @@
 // The breeder's search for pairs.
+part proofs/search
+
 import json { Json }
 import time { Date }
 import server/db
@@ -7,8 +9,11 @@ import server/verbs { Verbs }
 import ./access { Breeder }
 import ./calendar
 import ./inventory { Entry, Inventory }
+import ./pollen
 import ./pollinations { Harvested }
 import ./rules/pairing { Goal, Limit, Outcomes, Plan }
+import ./rules/pedigree
+import ./rules/yields { Cross, Harvest }
 import ./tulips { Fertility, Trait }
 
 pub fn add_routes(edit router: http.Router<Text>) {
@@ -65,12 +70,126 @@ fn find_pairs(breeder: Breeder, request: http.Request, search: Search) -> Answer
   request.compute(() => answer(records, goal))
 }
 
+// ## What the breeder is told
+// These speak of the saved records and the reply, so they cover each step in between.
+
+spec fn is_record_of(parent: Parent, entry: Entry) -> Bool {
+  parent.id == entry.id
+    and parent.name == entry.name
+    and parent.wanted_traits == entry.wanted_traits
+}
+
+spec fn is_within(pair: Pair, first: Date?, last: Date?) -> Bool {
+  first is some(start)
+    and last is some(end)
+    and start.day_number()
+      <= pair.first_day.day_number()
+      <= pair.last_day.day_number()
+      <= end.day_number()
+}
+
+// Rule 2.
+spec fn can_be_made(pair: Pair, seed: Entry, donor: Entry, lots: [pollen.Lot]) -> Bool {
+  seed.seed_fertility != :sterile
+    and donor.pollen_fertility != :sterile
+    and is_within(pair, seed.first_day, seed.last_day)
+    and match pair.pollen {
+      :fresh => is_within(pair, donor.first_day, donor.last_day)
+      :stored(named) => any lot in lots {
+        lot.id.value == named.lot_id
+          and lot.tulip_id == donor.id
+          and lot.location == named.location
+          and is_within(pair, lot.collected_on, lot.usable_until)
+      }
+    }
+}
+
+spec fn has_ancestor(entries: [Entry], id: Int, ancestor_id: Int, generations: Int) -> Bool {
+  if id == ancestor_id { return true }
+  generations > 0 and any entry in entries {
+    entry.id == id
+      and ((entry.seed_parent_id is some(seed)
+          and has_ancestor(entries, seed, ancestor_id, generations - 1))
+        or (entry.pollen_parent_id is some(donor)
+          and has_ancestor(entries, donor, ancestor_id, generations - 1)))
+  }
+}
+
+// Rule 3.
+spec fn are_unrelated(entries: [Entry], one_id: Int, other_id: Int, generations: Int) -> Bool {
+  every ancestor in entries {
+    not has_ancestor(entries, one_id, ancestor.id, generations)
+      or not has_ancestor(entries, other_id, ancestor.id, generations)
+  }
+}
+
+// Rules 1 to 4.
+spec fn keeps_the_rules(pair: Pair, records: Inventory, goal: Goal) -> Bool {
+  (every trait in goal.traits {
+    pair.seed_parent.wanted_traits.has(trait) or pair.pollen_parent.wanted_traits.has(trait)
+  })
+    and pair.first_day.day_number() >= goal.from
+    and (any seed in records.entries, donor in records.entries {
+      is_record_of(pair.seed_parent, seed)
+        and is_record_of(pair.pollen_parent, donor)
+        and can_be_made(pair, seed, donor, records.lots)
+    })
+    and are_unrelated(records.entries, pair.seed_parent.id, pair.pollen_parent.id, goal.generations)
+    and records.is_total(
+      pair.this_cross.attempts, pair.this_cross.seeds, pair.seed_parent.id, pair.pollen_parent.id,
+    )
+}
+
+spec fn is_wording_of(pair: Pair, plan: Plan, entries: [Entry]) -> Bool {
+  Cross { seed_parent, pollen_parent } = plan.cross
+  seed_parent < entries.size
+    and pollen_parent < entries.size
+    and is_record_of(pair.seed_parent, entries[seed_parent])
+    and is_record_of(pair.pollen_parent, entries[pollen_parent])
+    and pair.seed_parent.fertility == entries[seed_parent].seed_fertility
+    and pair.pollen_parent.fertility == entries[pollen_parent].pollen_fertility
+    and pair.first_day.day_number() == plan.supply.days.first
+    and pair.last_day.day_number() == plan.supply.days.last
+    and pair.this_cross.shows(plan.tally)
+    and pair.similar_crosses.shows(plan.similar)
+    and match plan.supply.source {
+      :fresh => pair.pollen is :fresh
+      :stored(id) => pair.pollen is :stored(named) and named.lot_id == id
+    }
+}
+
 fn answer(records: Inventory, goal: Goal) -> Answer {
+  claim every pair in result.pairs { keeps_the_rules(pair, records, goal) }
+
+  claim result.from.day_number() == goal.from
+  claim every trait: Text {
+    result.traits_no_tulip_has.has(trait)
+      == (goal.traits.has(trait)
+        and every entry in records.entries { not entry.wanted_traits.has(trait) })
+  }
+
+  // It's what the search found, in the same order, so rule 5 and the counts hold of the reply too.
+  claim if records.for_rules() returns given {
+    if pairing.find_pairs(given.0, given.1, goal) returns findings {
+      result.available_tulips == findings.available_tulips
+        and result.pairs_covering_goal == findings.outcomes
+        and result.pairs.size == findings.best.size
+        and every at, pair in result.pairs {
+          is_wording_of(pair, findings.best[at], records.entries)
+        }
+    }
+  }
+
   (nursery, harvests) = records.for_rules()
   found = pairing.find_pairs(nursery, harvests, goal)
+  pairs = found.best.map(plan => describe(plan, records))
+  prove every at, pair in pairs { keeps_the_rules(pair, records, goal) } by {
+    sound_plan_keeps_the_rules(pair, found.best[at], records, nursery, harvests, goal)
+  }
+
   Answer {
     from: Date.from_day_number(goal.from),
-    pairs: found.best.map(plan => describe(plan, records)),
+    pairs,
     traits_no_tulip_has: goal.traits.filter(
       trait => not nursery.any(tulip => tulip.traits.has(trait))
     ),
@@ -80,6 +199,9 @@ fn answer(records: Inventory, goal: Goal) -> Answer {
 }
 
 fn describe(plan: Plan, records: Inventory) -> Pair {
+  claim is_wording_of(result, plan, records.entries)
+  claim has_its_location(result, records)
+
   seed_parent = records.entries[plan.cross.seed_parent]
   pollen_parent = records.entries[plan.cross.pollen_parent]
   Pair {

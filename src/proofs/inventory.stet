@@ -17,3 +17,18 @@ pub proof fn ids_rise(records: Inventory) {
     records.lots[earlier].id.value < records.lots[later].id.value
   }
 }
+
+// A cross has the same totals by its parents' ids as by their positions.
+pub proof fn totals_agree(records: Inventory, harvests: [Harvest], cross: Cross, tally: Tally) {
+  require records.has_harvests(harvests), yields.is_total(tally, cross, harvests)
+  require cross.seed_parent < records.entries.size, cross.pollen_parent < records.entries.size
+
+  spec seed_id = records.entries[cross.seed_parent].id
+  spec pollen_id = records.entries[cross.pollen_parent].id
+  claim records.is_total(tally.attempts, tally.seeds, seed_id, pollen_id)
+
+  ids_rise(records)
+  prove every at, harvest in harvests {
+    (harvest.cross == cross) == records.harvests[at].is_of(seed_id, pollen_id)
+  }
+}

@@ -51,7 +51,7 @@ spec fn can_cross(seed_parent: Tulip, pollen_parent: Tulip, source: Source, day:
 }
 
 // Rules 1 to 4 of NOTES.md. The cross is allowed on each of its days, and its figures are true.
-spec fn is_sound(plan: Plan, tulips: [Tulip], harvests: [Harvest], goal: Goal) -> Bool {
+pub spec fn is_sound(plan: Plan, tulips: [Tulip], harvests: [Harvest], goal: Goal) -> Bool {
   Cross { seed_parent, pollen_parent } = plan.cross
   seed_parent < tulips.size
     and pollen_parent < tulips.size
@@ -72,7 +72,7 @@ spec fn is_sound(plan: Plan, tulips: [Tulip], harvests: [Harvest], goal: Goal) -
 }
 
 // Of the pollen that this cross could use from `goal.from` on, the plan names the best.
-spec fn has_best_pollen(plan: Plan, tulips: [Tulip], goal: Goal) -> Bool {
+pub spec fn has_best_pollen(plan: Plan, tulips: [Tulip], goal: Goal) -> Bool {
   Cross { seed_parent, pollen_parent } = plan.cross
   seed_parent < tulips.size
     and pollen_parent < tulips.size

@@ -1,0 +1,66 @@
+// Why a plan that's sound for the rules' tulips keeps the rules for the records that they came
+// from.
+part of search
+
+spec fn has_its_location(pair: Pair, records: Inventory) -> Bool {
+  if pair.pollen is :stored(named) {
+    any lot in records.lots {
+      lot.id.value == named.lot_id and lot.location == named.location
+    }
+  }
+}
+
+proof fn ancestors_are_found(
+  records: Inventory,
+  nursery: [pairing.Tulip],
+  at: Size,
+  ancestor: Size,
+  generations: Int,
+) {
+  require records.has_tulips(nursery), at < nursery.size, ancestor < nursery.size
+
+  spec entries = records.entries
+  spec parents = nursery.map(tulip => tulip.parents)
+  claim if has_ancestor(entries, entries[at].id, entries[ancestor].id, generations) {
+    pedigree.descends(parents, at, ancestor, generations)
+  }
+
+  inventory.ids_rise(records)
+  if generations > 0 {
+    prove every parent in 0..nursery.size {
+      if has_ancestor(entries, entries[parent].id, entries[ancestor].id, generations - 1) {
+        pedigree.descends(parents, parent, ancestor, generations - 1)
+      }
+    } by {
+      ancestors_are_found(records, nursery, parent, ancestor, generations - 1)
+    }
+  }
+}
+
+proof fn sound_plan_keeps_the_rules(
+  pair: Pair,
+  plan: Plan,
+  records: Inventory,
+  nursery: [pairing.Tulip],
+  harvests: [Harvest],
+  goal: Goal,
+) {
+  require records.has_tulips(nursery), records.has_harvests(harvests)
+  require pairing.is_sound(plan, nursery, harvests, goal),
+    pairing.has_best_pollen(plan, nursery, goal)
+  require is_wording_of(pair, plan, records.entries), has_its_location(pair, records)
+  claim keeps_the_rules(pair, records, goal)
+
+  Cross { seed_parent, pollen_parent } = plan.cross
+  entries = records.entries
+  inventory.ids_rise(records)
+  inventory.totals_agree(records, harvests, plan.cross, plan.tally)
+  prove can_be_made(pair, entries[seed_parent], entries[pollen_parent], records.lots)
+  prove every ancestor in 0..entries.size {
+    not has_ancestor(entries, pair.seed_parent.id, entries[ancestor].id, goal.generations)
+      or not has_ancestor(entries, pair.pollen_parent.id, entries[ancestor].id, goal.generations)
+  } by {
+    ancestors_are_found(records, nursery, seed_parent, ancestor, goal.generations)
+    ancestors_are_found(records, nursery, pollen_parent, ancestor, goal.generations)
+  }
+}
