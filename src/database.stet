@@ -110,5 +110,13 @@ pub Migrations is db.Schema {
         create index on pollination (pollen_parent_id)
         """,
     ),
+    // `not_own_ancestor` relies on this. The foreign keys alone would let one insert add a tulip
+    // that's its own parent, or two that are each other's.
+    db_rules.on_insert(
+      "parents_come_first",
+      "tulip",
+      "coalesce(new.seed_parent_id, 0) < new.id and coalesce(new.pollen_parent_id, 0) < new.id",
+      message: "a tulip's parents have to be recorded before it",
+    ),
   ]
 }

@@ -3,6 +3,7 @@
 import json
 import keys { FakeKeys }
 import sim
+import sql
 import tasks
 import server/access_test { Customer }
 import server/db { Schema }
@@ -144,6 +145,30 @@ test "a tulip can't become its own ancestor" {
     }
 
     expect set_parent(ann, third, "seed_parent_id", first).status() == 200
+  })
+}
+
+// Sends a statement past the routes, as a route that's added later might.
+fn outcome_of(statement: sql.Sql) -> Text {
+  with Db = test_db.of_scene() {
+    db.transaction(tx => _ = tx.execute(db.unchecked(statement))) catch e { return "{e}" }
+  }
+
+  "saved"
+}
+
+fn insert_tulips(rows: sql.Sql) -> Text {
+  outcome_of(
+    "insert into tulip (id, name, name_key, seed_parent_id, pollen_parent_id) values {rows}"
+  )
+}
+
+test "the database refuses new tulips that are their own ancestors" {
+  with_server(() => {
+    expect insert_tulips("(1, 'A', 'a', null, null), (2, 'B', 'b', 1, 1)") == "saved"
+    expect insert_tulips("(3, 'C', 'c', 3, null)").contains("recorded before it")
+    expect insert_tulips("(3, 'C', 'c', 1, 3)").contains("recorded before it")
+    expect insert_tulips("(3, 'C', 'c', 4, 1), (4, 'D', 'd', 2, 3)").contains("recorded before it")
   })
 }
 
