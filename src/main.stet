@@ -18,6 +18,11 @@ import ./search
 import ./tulips
 
 fn add_routes(edit router: http.Router<Text>) {
+  // Rule 7. The library signs a caller in before it runs a route with either of these entries.
+  claim before http.Router.adds(_, route, _) {
+    route.entry is :credential | :staff or route.text == "GET /healthz"
+  }
+
   accounts.add_routes(edit router)
   tulips.add_routes(edit router)
   flowering.add_routes(edit router)

@@ -58,6 +58,34 @@ test "an admin finds someone who has left, and shuts them out" {
   })
 }
 
+test "replacing or revoking a token leaves the others alone, and never shuts the admin out" {
+  with_server(() => {
+    (ann, bo) = (add_account("ann"), add_account("bo"))
+    expect admin().post("/accounts/2/token", "").status() == 201
+    expect admin().delete("/accounts/2/token").status() == 204
+    expect admin().delete("/accounts/1/token").status() == 204
+    expect [ann, bo, admin()].map(client => client.get("/tulips").status()) == [401, 200, 200]
+  })
+}
+
+test "nobody gets in with a near miss, or with an account that has no token yet" {
+  with_server(() => {
+    expect admin().post("/accounts", `{"name":"cy","role":"admin"}`).status() == 201
+    for token in ["", "null", admin_token[..16], admin_token + "x"] {
+      expect with_token("guesser", token).get("/tulips").status() == 401
+    }
+  })
+}
+
+test "the server won't start with an admin's token that could be guessed"
+    with Keys, KeyChecks =
+      FakeKeys.with_keys([("DATABASE_URL", "".bytes), ("ADMIN_TOKEN", "only 15 letters".bytes)]) {
+  test_db.run(main, database.Migrations.steps, autostart: false, () => {
+    var server = scenarios.start_command("")
+    expect server.wait_for_exit(10s) == 2
+  })
+}
+
 // ## Tulips
 
 // `details` has any other fields, each with a comma before it.
