@@ -357,6 +357,120 @@ test "a retry isn't counted twice, even if a reply is lost" {
   })
 }
 
+// ## All of the records
+
+// Each tulip gets two of every kind of record. Returns the ids of the tulips.
+fn add_records(client: TestClient) -> (Int, Int) {
+  (a, b) = (add_tulip(client, "A"), add_tulip(client, "B"))
+  for (id, partner) in [(a, b), (b, a)] {
+    for year in [2025, 2026] {
+      _ = set_flowering(client, id, "{year}-04-10", "{year}-04-20")
+      _ = store_pollen(client, id, "{year}-04-12", "2027-04-30")
+      _ = pollinate(client, id, partner, 2, 100)
+    }
+  }
+
+  (a, b)
+}
+
+fn saved_rows() -> List<Text> {
+  test_db.rows("""
+    select 'tulip ' || t::text from tulip t
+    union all select 'flowering ' || f::text from flowering f
+    union all select 'lot ' || l::text from pollen_lot l
+    union all select 'pollination ' || p::text from pollination p
+    """)
+    .map(row => row[0] else panic("a row isn't null"))
+}
+
+test "a write changes only the row that it names" {
+  with_server(() => {
+    ann = add_account("ann")
+    _ = add_records(ann)
+    for (method, path, body, row) in [
+      ("PATCH", "/tulips/1", `{"name":"a"}`, "tulip (1,"),
+      (
+        "PUT",
+        "/tulips/1/flowering/2025",
+        `{"first_day":"2025-04-11","last_day":"2025-04-11"}`,
+        "flowering (1,2025,",
+      ),
+      ("DELETE", "/tulips/2/flowering/2026", "", "flowering (2,2026,"),
+      ("PATCH", "/pollen/2", `{"status":"used_up"}`, "lot (2,"),
+      ("DELETE", "/pollen/3", "", "lot (3,"),
+      ("PATCH", "/pollinations/2", `{"attempts":3}`, "pollination (2,"),
+      ("DELETE", "/pollinations/3", "", "pollination (3,"),
+    ] {
+      before = saved_rows()
+      expect ann.call(method, path, body).status() == if method == "DELETE" { 204 } else { 200 }
+      after = saved_rows()
+      changed = before.filter(saved => not after.has(saved))
+      expect changed.size == 1 and changed[0].starts_with(row)
+      expect after.size == before.size - if method == "DELETE" { 1 } else { 0 }
+    }
+  })
+}
+
+test "a tulip's lists and a cross's counts leave out those of other tulips" {
+  with_server(() => {
+    ann = add_account("ann")
+    (a, b) = add_records(ann)
+    c = add_tulip(ann, "C")
+    _ = (pollinate(ann, a, c, 5, 7), pollinate(ann, c, b, 11))
+    expect counts(ann, a, b) == (4, 200, 0)
+    expect ann.get("/tulips/{a}/flowering").int_at("items.size") == 2
+    expect ann.get("/tulips/{a}/pollen").int_at("items.size") == 2
+  })
+}
+
+test "a selfing is recorded, and changes neither pollen nor fertility" {
+  with_server(() => {
+    ann = add_account("ann")
+    (a, _) = add_records(ann)
+    before = saved_rows()
+    expect pollinate(ann, a, a, 3, 40).status() == 201
+    expect counts(ann, a, a) == (3, 40, 0)
+    expect before.all(row => saved_rows().has(row))
+    selfed = ann.post("/tulips", `{"name":"C","seed_parent_id":1,"pollen_parent_id":1}`)
+    expect selfed.status() == 201
+  })
+}
+
+test "a record is accepted at each of its limits, and refused one past it" {
+  with_server(() => {
+    ann = add_account("ann")
+    (a, b) = add_records(ann)
+    for (over, status) in [(0, 200), (1, 400)] {
+      for (path, body) in [
+        ("/tulips/{a}", json.object().put("name", "é".repeat(100 + over))),
+        ("/tulips/{a}", json.object().put("traits", ["é".repeat(60 + over)])),
+        ("/tulips/{b}", json.object().put("traits", List.filled_by(100 + over, n => "trait {n}"))),
+        ("/pollen/1", json.object().put("location", "é".repeat(100 + over))),
+        ("/pollinations/1", json.object().put("attempts", 100_000 + over)),
+        ("/pollinations/1", json.object().put("seeds", 100_000_000 + over)),
+        ("/pollinations/1", json.object().put("made_on", "2027-03-0{1 + over}")),
+      ] {
+        expect ann.patch(path, body.finish()).status() == status
+      }
+    }
+  })
+}
+
+test "the database itself refuses a name that's taken, and dates that are out of order" {
+  with_server(() => {
+    _ = add_records(add_account("ann"))
+    expect outcome_of("update tulip set name_key = 'a' where id = 2") != "saved"
+    expect outcome_of("update flowering set last_day = first_day - 1") != "saved"
+    expect outcome_of("update flowering set first_day = first_day - 365") != "saved"
+    expect outcome_of("update flowering set last_day = last_day + 365") != "saved"
+    expect outcome_of("update pollen_lot set usable_until = collected_on - 1") != "saved"
+
+    expect outcome_of("update tulip set name_key = 'c' where id = 2") == "saved"
+    expect outcome_of("update flowering set last_day = first_day") == "saved"
+    expect outcome_of("update pollen_lot set usable_until = collected_on") == "saved"
+  })
+}
+
 // ## The search
 
 const goal: Str = "/pairs?trait=early&trait=Purple&trait=strong%20stem&generations=2"
