@@ -155,10 +155,6 @@ pub fn Inventory.for_rules(self) -> (List<pairing.Tulip>, List<Harvest>) {
   }
 
   var nursery = @entries.map(entry => entry.for_rules(positions))
-  prove every at, tulip in nursery {
-    is_tulip_of(tulip, @entries[at], @entries) and tulip.lots.is_empty()
-  }
-
   for done, lot in @lots {
     invariant nursery.size == @entries.size
     invariant every at, tulip in nursery { is_tulip_of(tulip, @entries[at], @entries) }

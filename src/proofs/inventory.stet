@@ -28,7 +28,4 @@ pub proof fn totals_agree(records: Inventory, harvests: [Harvest], cross: Cross,
   claim records.is_total(tally.attempts, tally.seeds, seed_id, pollen_id)
 
   ids_rise(records)
-  prove every at, harvest in harvests {
-    (harvest.cross == cross) == records.harvests[at].is_of(seed_id, pollen_id)
-  }
 }

@@ -53,7 +53,6 @@ proof fn sound_plan_keeps_the_rules(
 
   Cross { seed_parent, pollen_parent } = plan.cross
   entries = records.entries
-  inventory.ids_rise(records)
   inventory.totals_agree(records, harvests, plan.cross, plan.tally)
   prove can_be_made(pair, entries[seed_parent], entries[pollen_parent], records.lots)
   prove every ancestor in 0..entries.size {

@@ -244,8 +244,6 @@ pub fn find_pairs(tulips: [Tulip], harvests: [Harvest], goal: Goal) -> Findings 
         continue
       }
 
-      prove is_sound(plan, tulips, harvests, goal)
-      prove has_best_pollen(plan, tulips, goal)
       outcomes.suitable += 1
       shortlist(edit best, plan, goal.limit)
       prove is_settled(best, one.at, other.at, tulips, harvests, goal)

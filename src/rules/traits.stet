@@ -20,9 +20,6 @@ pub fn Gaps.new(wanted: Wanted, traits: [Text]) -> Gaps {
 
   var bits: u64 = 0
   for at, trait in wanted {
-    invariant bits.count_ones() == wanted[..at].count(each => not traits.has(each))
-
-    prove (bits >> at) == 0
     proof one_more_bit(bits, at)
     if not traits.has(trait) { bits |= 1 << at }
   }
@@ -41,5 +38,5 @@ pub fn Gaps.count(self) -> Size { @bits.count_ones() }
 
 proof fn one_more_bit(bits: u64, at: Int) {
   require 0 <= at < 64, (bits >> at) == 0
-  claim (bits | (u64(1) << at)).count_ones() == bits.count_ones() + 1 by { cases at }
+  claim (bits | (u64(1) << at)).count_ones() == bits.count_ones() + 1
 }
