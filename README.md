@@ -60,7 +60,7 @@ The two never flower together, so the answer is to put Purple Prince's stored po
 | `from` | The first day on which you could cross, which is today unless given. The search covers the rest of that year, so to plan next spring, give a day early in next year. |
 | `limit` | How many pairs to list, from 1 to 500. It's 20 unless given. |
 
-Each pair is listed once, in the better of its possible directions. Its pollen is fresh if the two flower together on any remaining day, and otherwise comes from the lot that gives the most days. Crosses are ranked by:
+Each pair is listed once, in the better of its possible directions. Its pollen is fresh if the two flower together on any remaining day, and otherwise comes from the lot that gives the most days, and of those the one that was recorded first. Crosses are ranked by:
 
 1. **This cross's harvests.** Those that gave seed come first, by seeds per attempt (rounded down to hundredths) and then by more attempts. Untried crosses come next, and last those that gave nothing, fewest attempts first. An attempt is one pollinated flower, and counts once its seeds are recorded.
 2. **Similar crosses' harvests,** ordered in the same way. Those are the other crosses with the same seed parent or the same pollen parent, so never the reverse.
@@ -88,15 +88,25 @@ An admin also has `GET` and `POST /accounts` (`name`, and a `role` of `field_sta
 A run of days includes both its ends. A list gives up to 500 `items`, and a `next` to send as `after` for more. A write that's repeated with the same `Idempotency-Key` header is done once, except that asking for a token always makes a new one.
 
 ## What's proved, and what's tested
-These are **proved** of the search in src/rules, for any records that it's given, whenever it returns:
+These are **proved** of a search's answer, for any rows that were read from the database, whenever it returns:
 - Every pair has all the wanted traits between its two tulips.
-- On each day given for a cross, which is never before `from`, the seed parent is flowering and the named pollen is usable. Neither parent is sterile in its role.
-- No pair shares an ancestor within the chosen generations of both. A tulip counts as its own ancestor.
-- A listed cross's attempts and seeds are the totals of that direction's harvests alone.
-- The list is in order by the first ranking rule. If a cross is allowed, its pair is listed in a direction that does at least as well by that rule, or else the list is full of crosses that do.
+- On each day given for a cross, which is never before `from`, the seed parent is flowering and the named pollen is the other parent's and is usable. Neither parent is sterile in its role.
+- That pollen is fresh if it can be, and otherwise is the lot that gives the most days, or the first recorded of those. None of its days is left out.
+- No pair shares an ancestor within the chosen generations of both, through either parent. A tulip counts as its own ancestor.
+- A listed cross's attempts and seeds are the totals of that direction's harvests alone. Its similar crosses' totals are exact too, and never include the reverse.
+- No pair is listed twice, and the list is in order by all three ranking rules.
+- If a cross is allowed, its pair is listed in a direction that ranks at least as well, or else the list is full of crosses that do. The list has `limit` pairs, or all the suitable ones if they're fewer.
+- `available_tulips`, the three counts in `pairs_covering_goal`, and `traits_no_tulip_has` are exact.
 
-These are only **tested**:
-- Against a plain model: the other ranking rules, the totals of similar crosses, the choice of pollen, and that a pair is listed once.
-- On the running server: reading the records for a search (which year, which lots, which pollinations), wording its answer and its counts, the record routes, `GET /crosses`, roles, retries and writes at the same time. test/large_nursery.py runs the built program on 5,000 tulips, and needs `psql`.
+The claims are on `pairing.find_pairs`, on `Inventory.for_rules`, which gives it the rows, and on `search.answer`, which words the reply. They start after the SQL and the query string have been read, and stop before the reply is written as JSON. They don't say that a search ends in time, or that it never panics.
 
-The database **checks** on each write that no correction makes a tulip its own ancestor, that names are unique, and that dates are in order.
+It's also **proved** that every route but `GET /healthz` is declared as needing a caller who is signed in. That the library then turns strangers away, and which token has which role, are only tested.
+
+These are only **tested**, on the running server:
+- What a search reads: which year's flowering, which lots, which pollinations and which traits. Generated nurseries are entered through the routes, among records that have to be ignored, and the replies are compared with a plain model in src/rules/model.tests.
+- The record routes and their limits, `GET /crosses`, tokens and roles, retries, and writes at the same time.
+- Size. test/large_nursery.py runs the built program on 5,000 tulips, and needs `psql`.
+
+These are **checked** at run time:
+- On each write, the database checks that no tulip becomes its own ancestor, that names are unique, and that dates are in order.
+- Each search checks that its tulips and lots were read in order of id, which the proofs rely on. If they weren't, it fails.
