@@ -68,6 +68,31 @@ test "replacing or revoking a token leaves the others alone, and never shuts the
   })
 }
 
+// `meanwhile` runs after the request's headers have arrived, and before the end of its body. That
+// takes under 3 s, since the library signs a slower request in again by itself.
+fn send_slowly(client: TestClient, method: Str, path: Str, meanwhile: fn()) -> Reply {
+  (_, reply) = tasks.all(
+    () => {
+      wait(1s)
+      meanwhile()
+    },
+    () => client.with_slow_body(2s).call(method, path, `{"name":"Sent slowly"}`),
+  )
+
+  reply
+}
+
+test "an admin who has been shut out can't get back in by a request that was held open" {
+  with_server(() => {
+    ann = add_account("ann", :admin)
+    reply = send_slowly(ann, "POST", "/accounts/2/token", () => {
+      expect admin().delete("/accounts/2/token").status() == 204
+    })
+
+    expect reply.status() == 401
+  })
+}
+
 test "nobody gets in with a near miss, or with an account that has no token yet" {
   with_server(() => {
     expect admin().post("/accounts", `{"name":"cy","role":"admin"}`).status() == 201
