@@ -852,3 +852,25 @@ test "each route refuses strangers, and roles that may not use it" {
   set_time_limit(5m)
   access_test.run(with_server, set_up_team, [:shared("/*")])
 }
+
+test "no route serves a request whose token ended while it was being sent" {
+  set_time_limit(2m)
+  with_server(() => {
+    _ = add_records(add_account("ann", :admin))
+    before = saved_rows()
+    ending = each("DELETE", "POST")  // The token is revoked, or replaced.
+    var served = List<Text>()
+    for (method, pattern) in scenarios.served_routes() {
+      if pattern == "/healthz" { continue }
+      ann = with_token("ann", admin().post("/accounts/2/token", "").text_at("token"))
+      reply = send_slowly(ann, method, scenarios.fill_in_path(pattern, ["1"])[0], () => {
+        expect admin().call(ending, "/accounts/2/token", "").status() is 201 | 204
+      })
+
+      if reply.status() != 401 { served.push("{method} {pattern}: {reply.status()}") }
+    }
+
+    expect scenarios.served_routes().size > 1 and served == []
+    expect saved_rows() == before
+  })
+}
