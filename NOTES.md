@@ -14,7 +14,7 @@
 4. A cross and its reverse never mix their attempts or their seeds.
 5. No suitable pair is left out in favor of a worse one, none is listed twice, and the pollen goes in the direction that ranks better.
 6. No tulip is ever recorded as its own ancestor.
-7. Only people with a token see or change the records, and only a breeder searches for pairs.
+7. Only people with a token see or change the records, and only a breeder searches for pairs. Once a token is revoked or replaced, no work begins for it, even for a request that was already being sent.
 
 ## Other rules
 - Names and traits are compared without regard to case, or to spaces at either end. Traits are stored in lower case, without repeats.

@@ -9,5 +9,5 @@ limits src/main.stet
   only src/access may use server/tables
   nobody may use db.unchecked
 
-  // These callers are only checked as a request arrives. Take one from src/access instead.
+  // The library's callers are only checked as a request arrives. Take one from src/access.
   nobody may use http.SignedIn.admit, http.Staff.admit, http.MaybeStaff.admit, verbs.HasRole.admit

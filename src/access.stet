@@ -1,10 +1,12 @@
 // Who is calling, and which rows they may reach. A statement takes each table from one of these
-// functions, and each of them needs a caller who is signed in.
+// functions, and each of them needs a caller whose token has just been checked.
 
+import error
 import json { Json }
 import keys
 import sql { Row }
 import server/auth
+import server/db { Tx }
 import server/http { SignedIn, Staff }
 import server/row_ids { Id }
 import server/tables
@@ -18,29 +20,77 @@ pub type Role = field_staff | breeder | admin
 pub Role is Json
 pub Role is Row
 
-// A breeder, or an admin.
-pub type Breeder = verbs.HasRole<Text, 1>
-expect Int(Role.breeder) == 1
+// The account that a request signed in as, and the stored token that it sent, if it sent one.
+pub type Login { account_id: Int, token_hash: [u8; 32]? }
 
 // The first migration adds this account, which is an admin.
-const admin_id: Str = "1"
+const admin_id = 1
 
 data TokenOwner is Row { id: Int, role: Role }
 
 // The admin's token is a setting. Every other is stored, as its hash.
-pub fn sign_in(request: http.SignInRequest, admin_token: keys.Key) -> auth.SignIn<Text> {
+pub fn sign_in(request: http.SignInRequest, admin_token: keys.Key) -> auth.SignIn<Login> {
   proof = auth.verify_key("ADMIN_TOKEN", request.bearer(), admin_token) catch e {
     return auth.key_unavailable(e)
   }
 
   if proof is not none {
-    return auth.by_proof_lookup(proof, _ => :found(copy admin_id, Int(Role.admin)))
+    admin = Login { account_id: admin_id, token_hash: none }
+    return auth.by_proof_lookup_with_id(proof, _ => :found(admin, Int(Role.admin)), owner_id)
   }
 
-  auth.by_hash(request.bearer(), hash => {
-    owner = Accounts.whole().find_by_token<TokenOwner>("token_hash", hash) else return :unknown
-    :found("{owner.id}", Int(owner.role))
-  })
+  auth.by_hash_with_id(request.bearer(), find_login, owner_id)
+}
+
+fn find_login(take token_hash: [u8; 32]) -> auth.LookupResult<Login> {
+  owner = Accounts.whole().find_by_token<TokenOwner>("token_hash", token_hash) else return :unknown
+  :found(Login { account_id: owner.id, token_hash }, Int(owner.role))
+}
+
+// Idempotency keys go by this, so they outlast a change of token.
+fn owner_id(login: Login) -> Text { "{login.account_id}" }
+
+// `sign_in` runs as a request's headers arrive, and the client can hold its body back. So each
+// caller below looks the token up again, in the route's own transaction if it has one.
+fn check_token(by: SignedIn<Login>, edit tx: Tx) {
+  hash = by.id.token_hash else return
+  account = Accounts.readable(by.owner())
+  if tx.one<Int>("select id from {account} where token_hash = {hash}") is none {
+    fail error.new(401, "the token has been revoked or replaced", code: "token_ended")
+  }
+}
+
+// Anyone who has a token.
+pub check Member {}
+
+pub Member is verbs.Caller<Login> {
+  checks = ["token"]
+  fn admit(take by: SignedIn<Login>, _: (), edit tx: Tx) -> Member {
+    check_token(by, edit tx)
+    Member {}
+  }
+}
+
+// A breeder, or an admin.
+pub check Breeder { pub member: Member }
+
+pub Breeder is verbs.Caller<Login> {
+  checks = ["token"]
+  role = Int(Role.breeder)
+  fn admit(take by: SignedIn<Login>, _: (), edit tx: Tx) -> Breeder {
+    check_token(by, edit tx)
+    Breeder { member: Member {} }
+  }
+}
+
+pub check Admin { staff: Staff<Login> }
+
+pub Admin is verbs.Caller<Login> {
+  checks = ["token"]
+  fn admit(take by: Staff<Login>, _: (), edit tx: Tx) -> Admin {
+    check_token(http.caller_of_staff(by), edit tx)
+    Admin { staff: by }
+  }
 }
 
 // ## Tables
@@ -53,8 +103,8 @@ Accounts is tables.OfMember {
   member_column = "id"
 }
 
-pub fn accounts(admin: Staff<Text>) -> sql.Writable<Accounts, sql.Everyone> {
-  Accounts.whole().for_staff(admin)
+pub fn accounts(admin: Admin) -> sql.Writable<Accounts, sql.Everyone> {
+  Accounts.whole().for_staff(admin.staff)
 }
 
 pub type Tulips {}
@@ -67,7 +117,7 @@ pub Tulips is row_ids.Table {
   fn column() -> row_ids.Column { Tulips.whole().ids_in("id") }
 }
 
-pub fn tulips(_: SignedIn<Text>) -> sql.Writable<Tulips, sql.Everyone> { Tulips.rows() }
+pub fn tulips(_: Member) -> sql.Writable<Tulips, sql.Everyone> { Tulips.rows() }
 
 pub type Flowering {}
 
@@ -76,7 +126,7 @@ Flowering is tables.Shared {
   fixed = ["tulip_id", "year"]
 }
 
-pub fn flowering(_: SignedIn<Text>) -> sql.Writable<Flowering, sql.Everyone> { Flowering.rows() }
+pub fn flowering(_: Member) -> sql.Writable<Flowering, sql.Everyone> { Flowering.rows() }
 
 pub type PollenLots {}
 
@@ -90,9 +140,7 @@ pub PollenLots is row_ids.Table {
   fn column() -> row_ids.Column { PollenLots.whole().ids_in("id") }
 }
 
-pub fn pollen_lots(_: SignedIn<Text>) -> sql.Writable<PollenLots, sql.Everyone> {
-  PollenLots.rows()
-}
+pub fn pollen_lots(_: Member) -> sql.Writable<PollenLots, sql.Everyone> { PollenLots.rows() }
 
 pub type Pollinations {}
 
@@ -101,6 +149,4 @@ Pollinations is tables.Shared {
   fixed = ["seed_parent_id", "pollen_parent_id"]
 }
 
-pub fn pollinations(_: SignedIn<Text>) -> sql.Writable<Pollinations, sql.Everyone> {
-  Pollinations.rows()
-}
+pub fn pollinations(_: Member) -> sql.Writable<Pollinations, sql.Everyone> { Pollinations.rows() }

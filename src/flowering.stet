@@ -4,13 +4,13 @@ import json { Json }
 import sql { Row }
 import time { Date }
 import server/db { Page, Tx }
-import server/http { SignedIn }
+import server/http
 import server/owned
 import server/verbs { Verbs }
-import ./access
+import ./access { Login, Member }
 import ./tulips
 
-pub fn add_routes(edit router: http.Router<Text>) {
+pub fn add_routes(edit router: http.Router<Login>) {
   router.query("GET /tulips/:id/flowering", list_flowering)
   router.change("PUT /tulips/:id/flowering/:year", set_flowering)
   router.change("DELETE /tulips/:id/flowering/:year", delete_flowering)
@@ -20,7 +20,7 @@ data Dates is Json { first_day: Date, last_day: Date }
 data Flowering is Json, Row { year: Int, first_day: Date, last_day: Date }
 
 fn list_flowering(
-  caller: SignedIn<Text>,
+  caller: Member,
   edit tx: Tx,
   id: Int,
   paging: owned.Wanted<500>,
@@ -29,13 +29,7 @@ fn list_flowering(
   tx.page<Flowering>(access.flowering(caller).where("tulip_id = {id}"), "year", paging.page())
 }
 
-fn set_flowering(
-  caller: SignedIn<Text>,
-  edit tx: Tx,
-  id: Int,
-  year: Int,
-  dates: Dates,
-) -> Flowering {
+fn set_flowering(caller: Member, edit tx: Tx, id: Int, year: Int, dates: Dates) -> Flowering {
   Dates { first_day, last_day } = dates
   _ = tulips.find(caller, edit tx, id)
   error.check(first_day.year == year and last_day.year == year, "both days must be in {year}")
@@ -49,6 +43,6 @@ fn set_flowering(
   Flowering { year, first_day, last_day }
 }
 
-fn delete_flowering(caller: SignedIn<Text>, edit tx: Tx, id: Int, year: Int) {
+fn delete_flowering(caller: Member, edit tx: Tx, id: Int, year: Int) {
   tx.must_change("delete from {access.flowering(caller)} where tulip_id = {id} and year = {year}")
 }

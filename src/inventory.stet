@@ -4,8 +4,7 @@ part proofs/inventory
 import sql { Row }
 import time { Date }
 import server/db { Tx }
-import server/http { SignedIn }
-import ./access
+import ./access { Member }
 import ./pollen { Lot }
 import ./rules/pairing
 import ./rules/timing { Days }
@@ -38,7 +37,7 @@ pub type Inventory {
     every at in 1..lots.size { lots[at - 1].id.value < lots[at].id.value }
 
 // Every tulip is read, since even one that's long gone can make two others related.
-pub fn load(caller: SignedIn<Text>, edit tx: Tx, wanted: [Text], from: Date) -> Inventory {
+pub fn load(caller: Member, edit tx: Tx, wanted: [Text], from: Date) -> Inventory {
   entries = tx.all<Entry>("""
     select id, name, seed_fertility, pollen_fertility, seed_parent_id, pollen_parent_id,
       first_day, last_day,

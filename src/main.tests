@@ -382,6 +382,17 @@ test "a retry isn't counted twice, even if a reply is lost" {
   })
 }
 
+test "a retry isn't counted twice, even if the token was replaced in between" {
+  with_server(() => {
+    ann = add_account("ann")
+    (a, b) = (add_tulip(ann, "A"), add_tulip(ann, "B"))
+    expect pollinate(ann.with_header("idempotency-key", "k"), a, b, 2, 100).status() == 201
+    renewed = with_token("ann", admin().post("/accounts/2/token", "").text_at("token"))
+    expect pollinate(renewed.with_header("idempotency-key", "k"), a, b, 2, 100).status() == 201
+    expect counts(renewed, a, b) == (2, 100, 0)
+  })
+}
+
 // ## All of the records
 
 // Each tulip gets two of every kind of record. Returns the ids of the tulips.

@@ -4,16 +4,16 @@ import json { Json }
 import sql { Row }
 import time { Date }
 import server/db { Page, Tx }
-import server/http { Created, SignedIn }
+import server/http { Created }
 import server/owned
 import server/row
 import server/row_ids { Id }
 import server/verbs { Verbs }
-import ./access { PollenLots }
+import ./access { Login, Member, PollenLots }
 import ./calendar
 import ./tulips
 
-pub fn add_routes(edit router: http.Router<Text>) {
+pub fn add_routes(edit router: http.Router<Login>) {
   router.query("GET /tulips/:id/pollen", list_lots)
   router.change("POST /tulips/:id/pollen", add_lot)
   router.change("PATCH /pollen/:id", correct_lot)
@@ -48,12 +48,12 @@ fn Details.check_dates(self) {
   error.check(@collected_on <= @usable_until, "usable_until can't be before collected_on")
 }
 
-fn list_lots(caller: SignedIn<Text>, edit tx: Tx, id: Int, paging: owned.Wanted<500>) -> Page<Lot> {
+fn list_lots(caller: Member, edit tx: Tx, id: Int, paging: owned.Wanted<500>) -> Page<Lot> {
   _ = tulips.find(caller, edit tx, id)
   tx.page<Lot>(access.pollen_lots(caller).where("tulip_id = {id}"), "id", paging.page())
 }
 
-fn add_lot(caller: SignedIn<Text>, edit tx: Tx, id: Int, new: Details) -> Created<Lot> {
+fn add_lot(caller: Member, edit tx: Tx, id: Int, new: Details) -> Created<Lot> {
   _ = tulips.find(caller, edit tx, id)
   new.check_dates()
   Created(row.required(tx.execute_one<Lot>("""
@@ -63,7 +63,7 @@ fn add_lot(caller: SignedIn<Text>, edit tx: Tx, id: Int, new: Details) -> Create
     """)))
 }
 
-fn correct_lot(caller: SignedIn<Text>, edit tx: Tx, id: Int, patch: http.Patch<Details>) -> Lot {
+fn correct_lot(caller: Member, edit tx: Tx, id: Int, patch: http.Patch<Details>) -> Lot {
   lots = access.pollen_lots(caller)
   new = patch.applied_to(error.found(tx.one<Details>("select * from {lots} where id = {id}")))
   new.check_dates()
@@ -75,6 +75,6 @@ fn correct_lot(caller: SignedIn<Text>, edit tx: Tx, id: Int, patch: http.Patch<D
     """))
 }
 
-fn delete_lot(caller: SignedIn<Text>, edit tx: Tx, id: Int) {
+fn delete_lot(caller: Member, edit tx: Tx, id: Int) {
   tx.must_change("delete from {access.pollen_lots(caller)} where id = {id}")
 }

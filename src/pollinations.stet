@@ -5,16 +5,16 @@ import json { Json }
 import sql { Row }
 import time { Date }
 import server/db { Page, Tx }
-import server/http { Created, SignedIn }
+import server/http { Created }
 import server/owned
 import server/row
 import server/verbs { Verbs }
-import ./access
+import ./access { Login, Member }
 import ./calendar
 import ./rules/yields { Tally, Yield }
 import ./tulips
 
-pub fn add_routes(edit router: http.Router<Text>) {
+pub fn add_routes(edit router: http.Router<Login>) {
   router.read("GET /pollinations", list_pollinations)
   router.change("POST /pollinations", add_pollination)
   router.change("PATCH /pollinations/:id", correct_pollination)
@@ -56,7 +56,7 @@ data Filter is http.Query {
 }
 
 fn list_pollinations(
-  caller: SignedIn<Text>,
+  caller: Member,
   filter: Filter,
   paging: owned.Wanted<500>,
 ) -> Page<Pollination> {
@@ -71,11 +71,7 @@ fn check_date(made_on: Date) {
   error.check(made_on <= calendar.today(), "made_on can't be in the future")
 }
 
-fn add_pollination(
-  caller: SignedIn<Text>,
-  edit tx: Tx,
-  new: NewPollination,
-) -> Created<Pollination> {
+fn add_pollination(caller: Member, edit tx: Tx, new: NewPollination) -> Created<Pollination> {
   check_date(new.made_on)
   tulips.check_exists(caller, edit tx, "seed_parent_id", new.seed_parent_id)
   tulips.check_exists(caller, edit tx, "pollen_parent_id", new.pollen_parent_id)
@@ -88,7 +84,7 @@ fn add_pollination(
 }
 
 fn correct_pollination(
-  caller: SignedIn<Text>,
+  caller: Member,
   edit tx: Tx,
   id: Int,
   patch: http.Patch<Correction>,
@@ -102,7 +98,7 @@ fn correct_pollination(
     """))
 }
 
-fn delete_pollination(caller: SignedIn<Text>, edit tx: Tx, id: Int) {
+fn delete_pollination(caller: Member, edit tx: Tx, id: Int) {
   tx.must_change("delete from {access.pollinations(caller)} where id = {id}")
 }
 
@@ -131,7 +127,7 @@ data Totals is Row { attempts: Size, seeds: Size, awaiting: Size }
 data CrossCounts is Json { harvested: Harvested, attempts_awaiting_harvest: Int }
 
 fn show_cross(
-  caller: SignedIn<Text>,
+  caller: Member,
   edit tx: Tx,
   seed_parent_id: Int,
   pollen_parent_id: Int,

@@ -6,7 +6,7 @@ import time { Date }
 import server/db
 import server/http
 import server/verbs { Verbs }
-import ./access { Breeder }
+import ./access { Breeder, Login }
 import ./calendar
 import ./inventory { Entry, Inventory }
 import ./pollen
@@ -16,7 +16,7 @@ import ./rules/pedigree
 import ./rules/yields { Cross, Harvest }
 import ./tulips { Fertility, Trait }
 
-pub fn add_routes(edit router: http.Router<Text>) {
+pub fn add_routes(edit router: http.Router<Login>) {
   // A search compares every two available tulips, so a loose goal in a huge nursery takes a while.
   router.with(http.Options { time_limit: 5m, slow: :finish }, group => {
     group.read("GET /pairs", find_pairs)
@@ -66,7 +66,7 @@ fn find_pairs(breeder: Breeder, request: http.Request, search: Search) -> Answer
   }
 
   // The snapshot ends first, so that a long search doesn't hold a connection.
-  records = db.snapshot(tx => inventory.load(breeder.caller, edit tx, goal.traits, from))
+  records = db.snapshot(tx => inventory.load(breeder.member, edit tx, goal.traits, from))
   request.compute(() => answer(records, goal))
 }
 

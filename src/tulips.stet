@@ -4,14 +4,14 @@ import json { Json }
 import sql { Row }
 import unicode
 import server/db { Page, Tx }
-import server/http { Created, SignedIn }
+import server/http { Created }
 import server/owned
 import server/row
 import server/row_ids { Id }
 import server/verbs { Verbs }
-import ./access { Tulips }
+import ./access { Login, Member, Tulips }
 
-pub fn add_routes(edit router: http.Router<Text>) {
+pub fn add_routes(edit router: http.Router<Login>) {
   router.read("GET /tulips", list_tulips)
   router.change("POST /tulips", add_tulip)
   router.query("GET /tulips/:id", find)
@@ -61,25 +61,25 @@ pub data Tulip is Row {
 pub Tulip is Json { writes_null = true }
 
 // Fails with 404 if there's no such tulip.
-pub fn find(caller: SignedIn<Text>, edit tx: Tx, id: Int) -> Tulip {
+pub fn find(caller: Member, edit tx: Tx, id: Int) -> Tulip {
   error.found(tx.find<Tulip>(access.tulips(caller), id))
 }
 
 // Fails with 400 if the body's `field` names a tulip that doesn't exist.
-pub fn check_exists(caller: SignedIn<Text>, edit tx: Tx, field: Str, id: Int) {
+pub fn check_exists(caller: Member, edit tx: Tx, field: Str, id: Int) {
   found = tx.one<Int>("select id from {access.tulips(caller)} where id = {id}")
   _ = error.check_field(field, found, "isn't a tulip's id")
 }
 
 data Filter is http.Query { name: Name? = none, trait: List<Trait> = [] }
 
-fn list_tulips(caller: SignedIn<Text>, filter: Filter, paging: owned.Wanted<500>) -> Page<Tulip> {
+fn list_tulips(caller: Member, filter: Filter, paging: owned.Wanted<500>) -> Page<Tulip> {
   var rows = access.tulips(caller).where("traits @> {trait_keys(filter.trait)}::text[]")
   if filter.name is some(name) { rows = rows.where("name_key = {unicode.name_key(name)}") }
   db.page<Tulip>(rows, "id", paging.page())
 }
 
-fn add_tulip(caller: SignedIn<Text>, edit tx: Tx, new: Details) -> Created<Tulip> {
+fn add_tulip(caller: Member, edit tx: Tx, new: Details) -> Created<Tulip> {
   check_name(caller, edit tx, new.name, none)
   check_parents(caller, edit tx, new)
   Created(row.required(tx.execute_one<Tulip>("""
@@ -91,12 +91,7 @@ fn add_tulip(caller: SignedIn<Text>, edit tx: Tx, new: Details) -> Created<Tulip
     """)))
 }
 
-fn correct_tulip(
-  caller: SignedIn<Text>,
-  edit tx: Tx,
-  id: Int,
-  patch: http.Patch<Details>,
-) -> Tulip {
+fn correct_tulip(caller: Member, edit tx: Tx, id: Int, patch: http.Patch<Details>) -> Tulip {
   current = error.found(tx.one<Details>("select * from {access.tulips(caller)} where id = {id}"))
   new = patch.applied_to(current)
   check_name(caller, edit tx, new.name, id)
@@ -112,7 +107,7 @@ fn correct_tulip(
 }
 
 // The unique key would refuse the name too, but without saying what's wrong.
-fn check_name(caller: SignedIn<Text>, edit tx: Tx, name: Name, own_id: Int?) {
+fn check_name(caller: Member, edit tx: Tx, name: Name, own_id: Int?) {
   key = unicode.name_key(name)
   holder = tx.one<Int>("select id from {access.tulips(caller)} where name_key = {key}") else return
   if own_id != holder {
@@ -120,12 +115,12 @@ fn check_name(caller: SignedIn<Text>, edit tx: Tx, name: Name, own_id: Int?) {
   }
 }
 
-fn check_parents(caller: SignedIn<Text>, edit tx: Tx, new: Details) {
+fn check_parents(caller: Member, edit tx: Tx, new: Details) {
   if new.seed_parent_id is some(id) { check_exists(caller, edit tx, "seed_parent_id", id) }
   if new.pollen_parent_id is some(id) { check_exists(caller, edit tx, "pollen_parent_id", id) }
 }
 
 // The foreign keys refuse this with 409 while another record needs the tulip.
-fn delete_tulip(caller: SignedIn<Text>, edit tx: Tx, id: Int) {
+fn delete_tulip(caller: Member, edit tx: Tx, id: Int) {
   tx.must_change("delete from {access.tulips(caller)} where id = {id}")
 }
