@@ -565,6 +565,17 @@ test "pairs are ranked by their harvests, and say who supplies the pollen" {
   })
 }
 
+test "one more failed attempt doesn't make a direction the better one" {
+  with_server(() => {
+    bea = add_account("bea", :breeder)
+    (a, b) = (add_flowering(bea, "A", early_purple), add_flowering(bea, "B", strong))
+    _ = (pollinate(bea, a, b, 13, 1), pollinate(bea, b, a, 13, 1))
+    expect offered(bea) == ["A x B"]
+    _ = pollinate(bea, b, a, 1, 0)  // Both are still shown as 0.07 seeds per attempt.
+    expect offered(bea) == ["A x B"]
+  })
+}
+
 test "stored pollen is offered only while it's usable" {
   with_server(() => {
     bea = add_account("bea", :breeder)
