@@ -54,11 +54,11 @@ pub proof fn standings_are_ordered(one: Tally, other: Tally) {
     }
 }
 
-// More seeds from the same attempts never count against a cross, and nor do fewer failures.
+// One more seed always raises a cross, and one more attempt that gave nothing always lowers it.
 pub proof fn standing_follows_results(worse: Tally, better: Tally) {
-  require (better.attempts == worse.attempts and better.seeds >= worse.seeds)
-    or (worse.seeds == 0 and better.attempts <= worse.attempts)
-  claim better.standing() >= worse.standing()
+  require better.attempts > 0 or better.seeds == 0
+  require better.seeds >= worse.seeds, better.attempts <= worse.attempts, better != worse
+  claim better.standing() > worse.standing()
 }
 
 // The harvests, added up by cross and by each tulip's role in them.
