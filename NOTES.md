@@ -12,7 +12,7 @@
 2. On every day that I'm told to make a cross, the seed parent is flowering and the pollen is fresh or in usable storage. Neither plant is sterile in its role.
 3. I'm never offered two tulips that share an ancestor within the generations that I chose. A tulip counts as its own ancestor, so that rules out a selfing, and a parent with its offspring.
 4. A cross and its reverse never mix their attempts or their seeds.
-5. No suitable pair is left out in favor of a worse one, none is listed twice, and the pollen goes in the direction that ranks better.
+5. No suitable pair is left out in favor of a worse one, none is listed twice, and the pollen goes in the direction that ranks better. A failed attempt never moves a cross up.
 6. No tulip is ever recorded as its own ancestor.
 7. Only people with a token see or change the records, and only a breeder searches for pairs. Once a token is revoked or replaced, no work begins for it, even for a request that was already being sent.
 

@@ -62,7 +62,7 @@ The two never flower together, so the answer is to put Purple Prince's stored po
 
 Each pair is listed once, in the better of its possible directions. Its pollen is fresh if the two flower together on any remaining day, and otherwise comes from the lot that gives the most days, and of those the one that was recorded first. Crosses are ranked by:
 
-1. **This cross's harvests.** Those that gave seed come first, by seeds per attempt (rounded down to hundredths) and then by more attempts. Untried crosses come next, and last those that gave nothing, fewest attempts first. An attempt is one pollinated flower, and counts once its seeds are recorded.
+1. **This cross's harvests.** Those that gave seed come first, by seeds per attempt and then by more attempts. The comparison is exact, though the reply rounds that figure down to hundredths. Untried crosses come next, and last those that gave nothing, fewest attempts first. An attempt is one pollinated flower, and counts once its seeds are recorded.
 2. **Similar crosses' harvests,** ordered in the same way. Those are the other crosses with the same seed parent or the same pollen parent, so never the reverse.
 3. More wanted traits that both parents have, then fresh pollen, and then the lower ids.
 

@@ -83,11 +83,11 @@ fn model_plan(tulips: [Tulip], harvests: [Harvest], wish: Goal, cross: Cross) ->
   }
 }
 
-// The least comes first.
+// The least comes first. Nine places tell apart any two yields from under 30,000 attempts.
 fn place(tally: Tally) -> List<Int> {
   if tally.attempts == 0 { return [2] }
   if tally.seeds == 0 { return [3, tally.attempts] }
-  [1, -(100 * tally.seeds / tally.attempts), -tally.attempts]
+  [1, -(1_000_000_000 * tally.seeds / tally.attempts), -tally.attempts]
 }
 
 fn model_order(plan: Plan) -> List<Int> {

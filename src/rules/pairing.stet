@@ -5,7 +5,7 @@ import time { DayNumber }
 import ./pedigree { Pedigree }
 import ./timing { Days, Pollen, Source, Supply }
 import ./traits { Gaps, Wanted }
-import ./yields { Cross, Harvest, Ledger, Standing, Tally }
+import ./yields { Cross, Harvest, Ledger, Tally }
 
 // What the search knows of a tulip. Its `parents` are positions in the same list as its own.
 pub data Tulip {
@@ -92,16 +92,10 @@ spec fn has_no_pair_twice(best: [Plan]) -> Bool {
   }
 }
 
-// The ranking that README.md gives. It's written apart from `Plan.rank`, which it checks.
+// The ranking that README.md gives. It's written apart from `Plan.beats`, which it checks.
 spec fn ranks_above(one: Plan, other: Plan) -> Bool {
-  if one.tally.standing() != other.tally.standing() {
-    return one.tally.standing() > other.tally.standing()
-  }
-
-  if one.similar.standing() != other.similar.standing() {
-    return one.similar.standing() > other.similar.standing()
-  }
-
+  if one.tally != other.tally { return one.tally.beats(other.tally) }
+  if one.similar != other.similar { return one.similar.beats(other.similar) }
   if one.gap_count != other.gap_count { return one.gap_count < other.gap_count }
   if (one.supply.source is :fresh) != (other.supply.source is :fresh) {
     return one.supply.source is :fresh
@@ -311,21 +305,13 @@ fn plan_cross(seed_parent: Candidate, pollen_parent: Candidate, ledger: Ledger) 
   }
 }
 
-// Ranks are compared field by field, and the greater comes first. The last field settles any tie.
-data Rank {
-  own: Standing,
-  similar: Standing,
-  shared_traits: Int,
-  is_fresh: Bool,
-  seniority: (Int, Int),
-}
+// For crosses whose harvests are alike. These are compared field by field, and the greater comes
+// first. The last field settles any tie.
+data TieBreak { shared_traits: Int, is_fresh: Bool, seniority: (Int, Int) }
+TieBreak is Ordered
 
-Rank is Ordered
-
-fn Plan.rank(self) -> Rank {
-  Rank {
-    own: @tally.standing(),
-    similar: @similar.standing(),
+fn Plan.tie_break(self) -> TieBreak {
+  TieBreak {
     shared_traits: -@gap_count,
     is_fresh: @supply.source is :fresh,
     seniority: (-@cross.seed_parent, -@cross.pollen_parent),
@@ -335,7 +321,9 @@ fn Plan.rank(self) -> Rank {
 fn Plan.beats(self, other: Plan) -> Bool {
   claim result == ranks_above(self, other)
 
-  @rank() > other.rank()
+  if @tally != other.tally { return @tally.beats(other.tally) }
+  if @similar != other.similar { return @similar.beats(other.similar) }
+  @tie_break() > other.tie_break()
 }
 
 fn better(one: Plan?, other: Plan?) -> Plan? {
@@ -361,6 +349,12 @@ fn shortlist(edit best: List<Plan>, plan: Plan, limit: Limit) {
 
   claim every kept in best { kept == plan or (old best).has(kept) }
   claim best.size == min((old best).size + 1, limit)
+
+  prove every one: Plan, other: Plan, third: Plan {
+    if not ranks_above(one, other) and not ranks_above(other, third) { not ranks_above(one, third) }
+  } by {
+    order_carries_over(one, other, third)
+  }
 
   if best.size >= limit and not plan.beats(best[limit - 1]) { return }
   best.insert(best.partition_point(kept => kept.beats(plan)), plan)

@@ -18,47 +18,44 @@ fn Tally.minus(self, other: Tally) -> Tally {
 
 pub type Yield = Decimal(2)
 
-// This is rounded down.
+// This is rounded down, so it's for showing and not for ranking.
 pub fn Tally.seeds_per_attempt(self) -> Yield? {
   if @attempts == 0 { none } else { Yield.units(@seeds * 100 / @attempts) }
 }
 
-// Standings are compared field by field, and the greater is the more promising.
-pub data Standing { has_seeds: Bool, hundredths: Int, confidence: Int }
-Standing is Ordered
-
-// A cross that has given seed stands by its yield, and then by how many attempts bear that out. One
-// that hasn't stands lower with each attempt, so an untried cross comes between the two kinds.
-pub fn Tally.standing(self) -> Standing {
-  claim result.has_seeds == (@seeds > 0 and @attempts > 0)
-  claim if result.has_seeds {
-    result.hundredths * @attempts <= @seeds * 100 < (result.hundredths + 1) * @attempts
-  }
-
-  if @seeds > 0 and @seeds_per_attempt() is some(yield) {
-    return Standing { has_seeds: true, hundredths: yield.units, confidence: @attempts }
-  }
-
-  Standing { has_seeds: false, hundredths: 0, confidence: -@attempts }
+// Says whether this is the more promising. A cross that has given seed stands by its exact yield,
+// and then by how much bears that out. One that hasn't stands lower with each attempt, so an
+// untried cross comes between the two kinds.
+pub fn Tally.beats(self, other: Tally) -> Bool {
+  if @seeds == 0 and other.seeds == 0 { return @attempts < other.attempts }
+  if @seeds == 0 or other.seeds == 0 { return @seeds > 0 }
+  (ours, theirs) = (i128(@seeds) * i128(other.attempts), i128(other.seeds) * i128(@attempts))
+  ours > theirs or (ours == theirs and @seeds > other.seeds)
 }
 
-// The order that README.md gives. The search's claims compare standings, so they rest on this.
-pub proof fn standings_are_ordered(one: Tally, other: Tally) {
+// The order that README.md gives. The search's claims call `beats`, so they rest on this.
+pub proof fn tallies_are_ordered(one: Tally, other: Tally) {
   require one.attempts > 0 or one.seeds == 0, other.attempts > 0 or other.seeds == 0
-  claim (one.standing() > other.standing())
+  claim one.beats(other)
     == if one.seeds > 0 and other.seeds > 0 {
-      (ours, theirs) = (one.seeds * 100 / one.attempts, other.seeds * 100 / other.attempts)
-      ours > theirs or (ours == theirs and one.attempts > other.attempts)
+      lead = one.seeds * other.attempts - other.seeds * one.attempts
+      lead > 0 or (lead == 0 and one.attempts > other.attempts)
     } else {
       one.seeds > 0 or (other.seeds == 0 and one.attempts < other.attempts)
     }
 }
 
+// Tallies can be put in one order, with no ties and no circles.
+pub proof fn order_is_total(one: Tally, other: Tally, third: Tally) {
+  claim if one == other { not one.beats(other) } else { one.beats(other) != other.beats(one) }
+  claim if one.beats(other) and other.beats(third) { one.beats(third) }
+}
+
 // One more seed always raises a cross, and one more attempt that gave nothing always lowers it.
-pub proof fn standing_follows_results(worse: Tally, better: Tally) {
+pub proof fn rank_follows_results(worse: Tally, better: Tally) {
   require better.attempts > 0 or better.seeds == 0
   require better.seeds >= worse.seeds, better.attempts <= worse.attempts, better != worse
-  claim better.standing() > worse.standing()
+  claim better.beats(worse) and not worse.beats(better)
 }
 
 // The harvests, added up by cross and by each tulip's role in them.

@@ -33,13 +33,18 @@ test "any seed beats an untried cross, which beats a failed one" {
     tally(1, 90),
     tally(10, 800),
     tally(1, 80),
+    tally(13, 1),
+    tally(14, 1),
+    tally(1000, 9),
     tally(1000, 1),
+    tally(5000, 1),
     tally(0, 0),
     tally(1, 0),
     tally(9, 0),
   ]
 
   for at in 1..best_first.size {
-    expect best_first[at - 1].standing() > best_first[at].standing()
+    expect best_first[at - 1].beats(best_first[at])
+    expect not best_first[at].beats(best_first[at - 1])
   }
 }
