@@ -48,13 +48,12 @@ pub fn Pedigree.new(take parents: List<List<Size>>) -> Pedigree {
 
   var children = List.filled(parents.size, List<Size>())
   for child, own_parents in parents {
-    invariant children.size == parents.size
+    // The tulips before this one are listed under their parents, and nowhere else.
     invariant every p in 0..parents.size, c: Size {
       children[p].has(c) == (c < child and parents[c].has(p))
     }
 
     for done, parent in own_parents {
-      invariant children.size == parents.size
       invariant every p in 0..parents.size, c: Size {
         children[p].has(c)
           == ((c < child and parents[c].has(p)) or (c == child and own_parents[..done].has(p)))

@@ -33,13 +33,11 @@ spec fn is_in_order(best: [Plan]) -> Bool {
   every later in 0..best.size, earlier in 0..later { not ranks_above(best[later], best[earlier]) }
 }
 
+// The prover needs this stated, since comparing yields multiplies two unknowns.
 proof fn order_carries_over(one: Plan, other: Plan, third: Plan) {
   claim if not ranks_above(one, other) and not ranks_above(other, third) {
     not ranks_above(one, third)
   }
-
-  yields.order_is_total(third.tally, other.tally, one.tally)
-  yields.order_is_total(third.similar, other.similar, one.similar)
 }
 
 spec fn is_no_worse(best: [Plan], before: [Plan], limit: Limit) -> Bool {
