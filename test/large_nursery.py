@@ -10,6 +10,7 @@ import urllib.parse
 import urllib.request
 
 TULIPS = int(os.environ.get("TULIPS", 5000))
+HISTORY = 1_000_000
 TOKEN = "a token for this script"
 
 
@@ -36,6 +37,11 @@ def wait_until_up():
     raise SystemExit("the server didn't start")
 
 
+def run_sql(statements):
+    psql = ["psql", os.environ["DATABASE_URL"], "-q", "-v", "ON_ERROR_STOP=1", "-c", statements]
+    subprocess.run(psql, check=True, stdout=subprocess.DEVNULL)
+
+
 def fill():
     """Every tulip flowers, and each after the first 500 has parents among the 500 before its own."""
     statements = f"""
@@ -55,8 +61,7 @@ def fill():
         from generate_series(1, {TULIPS * 10}) n;
         analyze tulip, flowering, pollen_lot, pollination
     """
-    psql = ["psql", os.environ["DATABASE_URL"], "-q", "-v", "ON_ERROR_STOP=1", "-c", statements]
-    subprocess.run(psql, check=True, stdout=subprocess.DEVNULL)
+    run_sql(statements)
 
 
 def search(traits, generations):
@@ -103,12 +108,28 @@ def check_largest_records():
     assert search(traits[:64], 1)["pairs"][0]["this_cross"]["seeds_per_attempt"] == 1000
 
 
+def check_long_history():
+    """A search reads every tulip and harvest there has ever been, and these change no answer."""
+    goal = ["colour 1", "season 0", "stem 2"]
+    before = search(goal, 3)
+    run_sql(f"""
+        insert into tulip (name, name_key, traits)
+        select 'gone ' || n, 'gone ' || n, array['colour ' || n % 8, 'season ' || n % 3]
+        from generate_series(1, {HISTORY}) n;
+        insert into pollination (seed_parent_id, pollen_parent_id, made_on, attempts, seeds)
+        select id, id, '2005-04-20', 3, 100 from tulip where name like 'gone %';
+        analyze tulip, pollination
+    """)
+    assert search(goal, 3) == before
+
+
 server = subprocess.Popen([os.environ["PROGRAM"]], env=os.environ | {"ADMIN_TOKEN": TOKEN})
 try:
     wait_until_up()
     fill()
     check_searches()
     check_largest_records()
+    check_long_history()
 finally:
     server.terminate()
     server.wait()
