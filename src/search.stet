@@ -18,7 +18,9 @@ import ./tulips { Fertility, Trait }
 
 pub fn add_routes(edit router: http.Router<Login>) {
   // A search compares every two available tulips, so a loose goal in a huge nursery takes a while.
-  router.with(http.Options { time_limit: 5m, slow: :finish }, group => {
+  // It first reads every tulip and harvest of earlier years, which is what `cpu` and `memory` are
+  // for.
+  router.with(http.Options { time_limit: 5m, slow: :finish, cpu: 10s, memory: 2 << 30 }, group => {
     group.read("GET /pairs", find_pairs)
   })
 }
