@@ -492,6 +492,20 @@ test "a record is accepted at each of its limits, and refused one past it" {
   })
 }
 
+// As a client may write it, with every character escaped. A 🌷 then takes 12 bytes.
+test "the largest tulip and the largest goal fit in a request" {
+  with_server(() => {
+    bea = add_account("bea", :breeder)
+    (in_json, in_query) = (`\ud83c\udf37`, "🌷".percent_encode())
+    traits = List.filled_by(100, n => "\"{in_json.repeat(58)}{n.zero_pad(2)}\"").join(", ")
+    saved = bea.post("/tulips", "\{\"name\": \"{in_json.repeat(100)}\", \"traits\": [{traits}]}")
+    wanted = List.filled_by(64, n => "trait={in_query.repeat(58)}{n.zero_pad(2)}&").join("")
+    found = bea.get("/pairs?{wanted}generations=2")
+    expect (saved.status(), found.status()) == (201, 200)
+    expect found.json_at("traits_no_tulip_has") == "[]"
+  })
+}
+
 test "the database itself refuses a name that's taken, and dates that are out of order" {
   with_server(() => {
     _ = add_records(add_account("ann"))
