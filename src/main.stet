@@ -42,7 +42,12 @@ fn main() {
     fail config.invalid("ADMIN_TOKEN", "it's under 16 bytes, so it could be guessed")
   }
 
-  http_config = http.Config { max_body: 65_536, staff_role: Int(Role.admin) }
+  // The largest tulip and the largest goal fit, even with each character escaped as 12 bytes.
+  http_config = http.Config {
+    max_body: 128 << 10,
+    max_header_bytes: 64 << 10,
+    staff_role: Int(Role.admin),
+  }
 
   // Check the settings first, since a migration can't be undone.
   http_config.validate(host)
