@@ -102,6 +102,17 @@ test "nobody gets in with a near miss, or with an account that has no token yet"
   })
 }
 
+test "while the database is down, a token is neither trusted nor called wrong" {
+  with_server(() => {
+    (ann, guesser) = (add_account("ann"), with_token("guesser", "a guess"))
+    scenarios.set_peer("sql", :down)
+    expect [ann, guesser].map(client => client.get("/tulips").status()) == [503, 503]
+    scenarios.set_peer("sql", :ok)
+    wait(30s)
+    expect [ann, guesser].map(client => client.get("/tulips").status()) == [200, 401]
+  })
+}
+
 test "the server won't start with an admin's token that could be guessed"
     with Keys, KeyChecks =
       FakeKeys.with_keys([("DATABASE_URL", "".bytes), ("ADMIN_TOKEN", "only 15 letters".bytes)]) {
