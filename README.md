@@ -68,7 +68,7 @@ Each pair is listed once, in the better of its possible directions. Its pollen i
 
 `available_tulips` counts those that can still set seed or give pollen, and `pairs_covering_goal` says what became of their pairs.
 
-A search compares every two available tulips. With 10,000 of them and 100,000 pollinations, a goal of three traits took under a second, and one that every pair meets took 5 to 9 s. With 20,000, those took 3 s and 30 to 50 s. A search is stopped after five minutes.
+A search compares every two available tulips. With 10,000 of them and 100,000 pollinations, a goal of three traits took 0.4 s, and one that every pair meets took 2.5 s. With 20,000, those took 1.5 s and 9 s. Other machines have been up to eight times slower. A search also reads every tulip and harvest of earlier years: with a million of each and 5,000 in flower, it took 14 s and 600 MB. It's stopped after five minutes, or if it needs 2 GiB.
 
 ## The records
 Anyone with a token may use these. Fields in brackets are optional, and a PATCH takes only the fields to change.
@@ -90,23 +90,24 @@ A run of days includes both its ends. A list gives up to 500 `items`, and a `nex
 ## What's proved, and what's tested
 These are **proved** of a search's answer, for any rows that were read from the database, whenever it returns:
 - Every pair has all the wanted traits between its two tulips.
-- On each day given for a cross, which is never before `from`, the seed parent is flowering and the named pollen is the other parent's and is usable. Neither parent is sterile in its role.
+- On each day given for a cross, which is never before `from`, the seed parent is flowering and the named pollen is the other parent's and is within its dates. Neither parent is sterile in its role. Leaving out lots that are spoiled or used up is only tested.
 - That pollen is fresh if it can be, and otherwise is the lot that gives the most days, or the first recorded of those. None of its days is left out.
 - No pair shares an ancestor within the chosen generations of both, through either parent. A tulip counts as its own ancestor.
 - A listed cross's attempts and seeds are the totals of that direction's harvests alone. Its similar crosses' totals are exact too, and never include the reverse.
-- No pair is listed twice, and the list is in order by all three ranking rules.
+- No pair is listed twice, and the list is in order by all three ranking rules. In that order, another seed always raises a cross's harvests, and another failed attempt always lowers them.
 - If a cross is allowed, its pair is listed in a direction that ranks at least as well, or else the list is full of crosses that do. The list has `limit` pairs, or all the suitable ones if they're fewer.
 - `available_tulips`, the three counts in `pairs_covering_goal`, and `traits_no_tulip_has` are exact.
 
 The claims are on `pairing.find_pairs`, on `Inventory.for_rules`, which gives it the rows, and on `search.answer`, which words the reply. They start after the SQL and the query string have been read, and stop before the reply is written as JSON. They don't say that a search ends in time, or that it never panics.
 
-It's also **proved** that every route but `GET /healthz` is declared as needing a caller who is signed in. That the library then turns strangers away, and which token has which role, are only tested.
+It's also **proved** that every route but `GET /healthz` is declared as needing a caller who is signed in. That the library then turns strangers away, which token has which role, and that a request is refused if its token ended while it was being sent, are only tested, the first and last on every route.
 
 These are only **tested**, on the running server:
 - What a search reads: which year's flowering, which lots, which pollinations and which traits. Generated nurseries are entered through the routes, among records that have to be ignored, and the replies are compared with a plain model in src/rules/model.tests.
 - The record routes and their limits, `GET /crosses`, tokens and roles, retries, and writes at the same time.
-- Size. test/large_nursery.py runs the built program on 5,000 tulips, and needs `psql`.
+- Size. test/large_nursery.py runs the built program on 5,000 tulips in flower, adds a million old tulips and harvests, and needs `psql`.
 
 These are **checked** at run time:
 - On each write, the database checks that no tulip becomes its own ancestor, that names are unique, and that dates are in order.
+- Each request's stored token is looked up again as its work begins. Work that had begun before a revocation may still finish.
 - Each search checks that its tulips and lots were read in order of id, which the proofs rely on. If they weren't, it fails.

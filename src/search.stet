@@ -18,8 +18,7 @@ import ./tulips { Fertility, Trait }
 
 pub fn add_routes(edit router: http.Router<Login>) {
   // A search compares every two available tulips, so a loose goal in a huge nursery takes a while.
-  // It first reads every tulip and harvest of earlier years, which is what `cpu` and `memory` are
-  // for.
+  // `cpu` and `memory` are for reading every tulip and harvest of earlier years.
   router.with(http.Options { time_limit: 5m, slow: :finish, cpu: 10s, memory: 2 << 30 }, group => {
     group.read("GET /pairs", find_pairs)
   })
