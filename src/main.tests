@@ -93,6 +93,45 @@ test "an admin who has been shut out can't get back in by a request that was hel
   })
 }
 
+const next_admin_token: Str = "the admin's next token"
+
+fn restart_with_admin_token(token: Str) {
+  Keys.put("ADMIN_TOKEN", token)
+  start([])
+}
+
+test "an admin who has left can't keep a token for account 1" {
+  with_server(() => {
+    asked = add_account("ann", :admin).post("/accounts/1/token", "")
+    expect admin().delete("/accounts/2/token").status() == 204
+    restart_with_admin_token(next_admin_token)
+
+    if asked.status() != 409 {
+      expect with_token("ann", asked.text_at("token")).get("/accounts").status() == 401
+    }
+  })
+}
+
+// How many migrations there were while account 1 could be given a token.
+const steps_with_second_token = 11
+
+test "a token that an older build stored for account 1 ends, and the others go on working" {
+  older = database.Migrations.steps[..steps_with_second_token]
+  rows: sql.Sql = """
+    update account set token_hash = sha256('kept') where id = 1;
+    insert into account (name, role, token_hash)
+    values ('ann', 'admin', sha256('for ann')), ('bo', 'breeder', null)
+    """
+
+  test_db.run(main, older, inserts: [rows], () => {
+    kept = with_token("leaver", "kept")
+    expect kept.get("/accounts").status() == 401
+    expect kept.post("/tulips", `{"name":"Negrita"}`).status() == 401
+    expect admin().get("/tulips").int_at("items.size") == 0
+    expect with_token("ann", "for ann").get("/accounts").status() == 200
+  })
+}
+
 test "nobody gets in with a near miss, or with an account that has no token yet" {
   with_server(() => {
     expect admin().post("/accounts", `{"name":"cy","role":"admin"}`).status() == 201
