@@ -161,6 +161,78 @@ test "the server won't start with an admin's token that could be guessed"
   })
 }
 
+// ## Tokens against a plain list
+// The list has every token that there has ever been, since anyone may have kept one.
+
+data KeptToken { text: Text, account: Int, is_current: Bool = true }
+
+// Accounts 1 and 2 are admins, and 3 is a breeder.
+type AccountId = Int where 1 <= it <= 3
+
+type TokenStep =
+  | give(caller: AccountId, account: AccountId)
+  | revoke(caller: AccountId, account: AccountId)
+  | change_admin_token
+
+type TokenSteps = List<TokenStep> where it.size <= 10
+
+fn KeptToken.client(self) -> TestClient { with_token("account {@account}", @text) }
+
+// What an admin's route should answer this token, if it answers an admin with `status`.
+fn KeptToken.expected(self, status: Int) -> Int {
+  if not @is_current { 401 } else if @account == 3 { 403 } else { status }
+}
+
+fn end_tokens(edit tokens: List<KeptToken>, account: Int) {
+  for edit token in tokens {
+    if token.account == account { token.is_current = false }
+  }
+}
+
+fn add_token(edit tokens: List<KeptToken>, account: Int, text: Str) {
+  end_tokens(edit tokens, account)
+  tokens.push(KeptToken { text, account })
+}
+
+// A caller sends the last token that they were given, even if it has ended.
+fn take_step(edit tokens: List<KeptToken>, step: TokenStep) {
+  match step {
+    :give(caller, account) => {
+      sent = tokens.last_where(token => token.account == caller) else return
+      reply = sent.client().post("/accounts/{account}/token", "")
+      expect reply.status() == sent.expected(if account == 1 { 409 } else { 201 })
+      if reply.status() == 201 { add_token(edit tokens, account, reply.text_at("token")) }
+    }
+    :revoke(caller, account) => {
+      sent = tokens.last_where(token => token.account == caller) else return
+      reply = sent.client().delete("/accounts/{account}/token")
+      expect reply.status() == sent.expected(if account == 1 { 409 } else { 204 })
+      if reply.status() == 204 { end_tokens(edit tokens, account) }
+    }
+    :change_admin_token => {
+      text = "{admin_token}, number {tokens.size}"
+      restart_with_admin_token(text)
+      add_token(edit tokens, 1, text)
+    }
+  }
+}
+
+test "whatever the admins do, only an account's current token signs in" (steps: TokenSteps) {
+  set_time_limit(2m)
+  with_server(() => {
+    expect admin().post("/accounts", `{"name":"ann","role":"admin"}`).int_at("id") == 2
+    expect admin().post("/accounts", `{"name":"bo","role":"breeder"}`).int_at("id") == 3
+    var tokens: List<KeptToken> = [KeptToken { text: admin_token, account: 1 }]
+    take_step(edit tokens, :give(caller: 1, account: 2))
+    for step in steps {
+      take_step(edit tokens, step)
+      for token in tokens {
+        expect token.client().get("/accounts").status() == token.expected(200)
+      }
+    }
+  })
+}
+
 // ## Tulips
 
 // `details` has any other fields, each with a comma before it.
