@@ -7,8 +7,7 @@
 4. **Where does an untried cross rank?** Below every cross that has given seed, and above every cross that was tried and gave none.
 5. **How long does stored pollen last?** The service doesn't guess. Staff give each lot its last usable day.
 6. **Should a search in autumn look at the coming spring?** It doesn't. It covers the rest of `from`'s year, so it finds nothing until you give a day in January. For the same reason, a forced tulip's flowering can't run over New Year. The alternative is a season that runs from summer to summer.
-7. **Should the built-in admin be able to have a second token?** It can: any admin may ask for one with `POST /accounts/1/token`, and that one still works after `ADMIN_TOKEN` is changed. So when an admin leaves, also send `DELETE /accounts/1/token`, and look for accounts that they added. The alternative is to refuse tokens for account 1.
-8. **Should `/healthz` fail while the database is down?** It doesn't, though every other route then gives 503. It only says that the program is running.
+7. **Should `/healthz` fail while the database is down?** It doesn't, though every other route then gives 503. It only says that the program is running.
 
 ## Rules that must always hold
 1. Every pair that I'm offered has, between its two tulips, every trait that I asked for.
@@ -18,6 +17,7 @@
 5. No suitable pair is left out in favor of a worse one, none is listed twice, and the pollen goes in the direction that ranks better. A failed attempt never moves its cross up.
 6. No tulip is ever recorded as its own ancestor.
 7. Only people with a token see or change the records, and only a breeder searches for pairs. Once a token is revoked or replaced, no work begins for it, even for a request that was already being sent.
+8. Nothing but the current `ADMIN_TOKEN` ever signs in as account 1.
 
 ## Other rules
 - Names and traits are compared without regard to case, or to spaces at either end. Traits are stored in lower case, without repeats.
@@ -26,7 +26,6 @@
 - "Today" is the date in the Netherlands. Neither a collection of pollen nor a pollination can be dated after today.
 - A pollination is a record of what was done, so it's accepted even if the search wouldn't have offered it, as for a selfing. It doesn't use up a lot of pollen, or change a tulip's fertility.
 - A pollination's parents can't be corrected. Delete it and record it again.
-- Account 1 is the admin that `ADMIN_TOKEN` signs in as. That token is changed by changing the setting, and no route revokes it.
 - A tulip can't be deleted while it's a recorded parent, or has pollen lots or pollinations. Its flowering dates are deleted with it. One that has died needs no deleting, since it has no more flowering dates.
 - A name or a location has up to 100 characters, and a tulip has up to 100 traits of up to 60 characters, counted as they're stored, where ß is ss. One pollination has up to 100,000 attempts and 100,000,000 seeds.
 - A tulip that has every wanted trait can be paired with one that has none.

@@ -23,14 +23,14 @@ pub Role is Row
 // The account that a request signed in as, and the stored token that it sent, if it sent one.
 pub type Login { account_id: Int, token_hash: [u8; 32]? }
 
-// The first migration adds this account, which is an admin.
-const admin_id = 1
+// The first migration adds this account, which is an admin. It signs in by ADMIN_TOKEN alone.
+pub const admin_id = 1
 
 data TokenOwner is Row { id: Int, role: Role }
 
 // The admin's token is a setting. Every other is stored, as its hash.
 pub fn sign_in(request: http.SignInRequest, admin_token: keys.Key) -> auth.SignIn<Login> {
-  // Rule 8.
+  // Rule 8, whatever the database holds.
   claim if result is :known(caller) and caller.caller_id.account_id == 1 {
     auth.verify_key(given: request.bearer(), k: admin_token) returned some(_)
   }
@@ -49,6 +49,7 @@ pub fn sign_in(request: http.SignInRequest, admin_token: keys.Key) -> auth.SignI
 
 fn find_login(take token_hash: [u8; 32]) -> auth.LookupResult<Login> {
   owner = Accounts.whole().find_by_token<TokenOwner>("token_hash", token_hash) else return :unknown
+  if owner.id == admin_id { return :unknown }
   :found(Login { account_id: owner.id, token_hash }, Int(owner.role))
 }
 

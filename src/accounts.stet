@@ -1,4 +1,5 @@
 // An admin adds accounts, and hands out their tokens.
+import error
 import json { Json }
 import sql { Row }
 import server/auth
@@ -37,6 +38,7 @@ fn add_account(admin: Admin, edit tx: Tx, new: NewAccount) -> Created<Added> {
 
 // The account's last token stops working. `must_change` fails with 404 if no row matches.
 fn replace_token(admin: Admin, edit tx: Tx, id: Int) -> http.Response {
+  check_token_can_change(id)
   token = auth.new_token()
   tx.must_change("update {access.accounts(admin)} set token_hash = {token.hash} where id = {id}")
   http.json_with_token(201, "token", token)
@@ -44,5 +46,15 @@ fn replace_token(admin: Admin, edit tx: Tx, id: Int) -> http.Response {
 
 // For someone who has left.
 fn revoke_token(admin: Admin, edit tx: Tx, id: Int) {
+  check_token_can_change(id)
   tx.must_change("update {access.accounts(admin)} set token_hash = null where id = {id}")
+}
+
+fn check_token_can_change(id: Int) {
+  if id == access.admin_id {
+    fail error.conflict(
+      "this account's token is changed by changing ADMIN_TOKEN",
+      code: "token_is_setting",
+    )
+  }
 }

@@ -118,5 +118,16 @@ pub Migrations is db.Schema {
       "coalesce(new.seed_parent_id, 0) < new.id and coalesce(new.pollen_parent_id, 0) < new.id",
       message: "a tulip's parents have to be recorded before it",
     ),
+    // Account 1's token is a setting. The lock and the check stop an older build that's still
+    // serving from storing another.
+    db.step(
+      "no_stored_token_for_admin",
+      """
+        lock table account;
+        update account set token_hash = null where id = 1;
+        alter table account
+          add constraint no_stored_token_for_admin check (id <> 1 or token_hash is null)
+        """,
+    ),
   ]
 }

@@ -63,7 +63,7 @@ test "replacing or revoking a token leaves the others alone, and never shuts the
     (ann, bo) = (add_account("ann"), add_account("bo"))
     expect admin().post("/accounts/2/token", "").status() == 201
     expect admin().delete("/accounts/2/token").status() == 204
-    expect admin().delete("/accounts/1/token").status() == 204
+    expect admin().delete("/accounts/1/token").status() == 409
     expect [ann, bo, admin()].map(client => client.get("/tulips").status()) == [401, 200, 200]
   })
 }
@@ -93,22 +93,53 @@ test "an admin who has been shut out can't get back in by a request that was hel
   })
 }
 
-const next_admin_token: Str = "the admin's next token"
-
 fn restart_with_admin_token(token: Str) {
   Keys.put("ADMIN_TOKEN", token)
   start([])
 }
 
-test "an admin who has left can't keep a token for account 1" {
+test "changing ADMIN_TOKEN ends the last one, and no other account's token" {
   with_server(() => {
-    asked = add_account("ann", :admin).post("/accounts/1/token", "")
-    expect admin().delete("/accounts/2/token").status() == 204
-    restart_with_admin_token(next_admin_token)
+    ann = add_account("ann")
+    next = "the admin's next token"
+    restart_with_admin_token(next)
+    clients = [admin(), with_token("next admin", next), ann]
+    expect clients.map(client => client.get("/tulips").status()) == [401, 200, 200]
+  })
+}
 
-    if asked.status() != 409 {
-      expect with_token("ann", asked.text_at("token")).get("/accounts").status() == 401
+test "an admin who has left can't keep a token for account 1, since no route changes its token" {
+  with_server(() => {
+    admins = [add_account("ann", :admin), admin()]
+    before = test_db.rows("select a::text from account a order by id")
+    method = each("POST", "DELETE")
+    for client in admins {
+      refused = client.call(method, "/accounts/1/token", "")
+      expect refused.status() == 409
+      expect refused.text_at("error") == "this account's token is changed by changing ADMIN_TOKEN"
+      expect json.parse(refused.body).at("token").opt_text() is none
     }
+
+    expect test_db.rows("select a::text from account a order by id") == before
+    expect admins.map(client => client.get("/accounts").status()) == [200, 200]
+  })
+}
+
+test "only an admin is told about account 1's token, and an unknown account isn't found" {
+  with_server(() => {
+    method = each("POST", "DELETE")
+    clients = [add_account("ann"), add_account("bea", :breeder), anonymous()]
+    expect clients.map(client => client.call(method, "/accounts/1/token", "").status())
+      == [403, 403, 401]
+    expect admin().call(method, "/accounts/99/token", "").status() == 404
+  })
+}
+
+test "the database itself refuses a token for account 1" {
+  with_server(() => {
+    expect outcome_of("update account set token_hash = sha256('kept') where id = 1") != "saved"
+    _ = add_account("ann")
+    expect outcome_of("update account set token_hash = sha256('kept') where id = 2") == "saved"
   })
 }
 
