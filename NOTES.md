@@ -18,6 +18,7 @@
 6. No tulip is ever recorded as its own ancestor.
 7. Only people with a token see or change the records, and only a breeder searches for pairs. Once a token is revoked or replaced, no work begins for it, even for a request that was already being sent.
 8. Nothing but the current `ADMIN_TOKEN` ever signs in as account 1.
+9. If the list of accounts says that one has no token, nobody can sign in as it until an admin gives it one.
 
 ## Other rules
 - Names and traits are compared without regard to case, or to spaces at either end. Traits are stored in lower case, without repeats.

@@ -83,9 +83,9 @@ Anyone with a token may use these. Fields in brackets are optional, and a PATCH 
 | `GET /pollinations` | [`seed_parent_id`, `pollen_parent_id`, `harvested`] |
 | `GET /crosses/:seed_parent_id/:pollen_parent_id` | Gives the attempts and seeds of that direction alone. |
 
-An admin also has `GET` and `POST /accounts` (`name`, and a `role` of `field_staff`, `breeder` or `admin`), and `POST` or `DELETE /accounts/:id/token` to replace or revoke a token. `GET /healthz` is open to anyone.
+An admin also has `GET` and `POST /accounts` (`name`, and a `role` of `field_staff`, `breeder` or `admin`), and `POST` or `DELETE /accounts/:id/token` to replace or revoke a token. The list gives each account's `id`, `name` and `role`, and `has_token`, which says whether some token signs in as it. It never shows a token or its hash. `GET /healthz` is open to anyone.
 
-Account 1 is an admin that signs in by the current `ADMIN_TOKEN` alone, so `POST` and `DELETE /accounts/1/token` get 409. To change its token, change that setting and restart. Every other account's token goes on working.
+Account 1 is an admin that signs in by the current `ADMIN_TOKEN` alone, so its `has_token` is always true, and `POST` and `DELETE /accounts/1/token` get 409. To change its token, change that setting and restart. Every other account's token goes on working.
 
 A run of days includes both its ends. A list gives up to 500 `items`, and a `next` to send as `after` for more. A write that's repeated with the same `Idempotency-Key` header is done once, except that asking for a token always makes a new one.
 

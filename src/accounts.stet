@@ -23,10 +23,15 @@ type Name = Text where 1 <= it.char_count() <= 100
 
 data NewAccount is Json { name: Name, role: Role }
 data Added is Json, Row { id: Int }
-data Account is Json, Row { id: Int, name: Text, role: Role }
+data Account is Json, Row { id: Int, name: Text, role: Role, has_token: Bool }
 
 fn list_accounts(admin: Admin, paging: owned.Wanted<500>) -> Page<Account> {
-  db.page<Account>(access.accounts(admin), "id", paging.page())
+  accounts: sql.Rows<Account> = """
+    select id, name, role, (id = {access.admin_id} or token_hash is not null) as has_token
+    from {access.accounts(admin)}
+    """
+
+  db.page<Account>(accounts, "id", paging.page())
 }
 
 fn add_account(admin: Admin, edit tx: Tx, new: NewAccount) -> Created<Added> {

@@ -52,7 +52,8 @@ test "an admin finds someone who has left, and shuts them out" {
   with_server(() => {
     ann = add_account("ann")
     listed = admin().get("/accounts")
-    expect listed.json_at("items.1") == `{"id":2,"name":"ann","role":"field_staff"}`
+    expect listed.json_at("items.1")
+      == `{"id":2,"name":"ann","role":"field_staff","has_token":true}`
     expect admin().delete("/accounts/2/token").status() == 204
     expect ann.get("/tulips").status() == 401
   })
@@ -65,6 +66,66 @@ test "replacing or revoking a token leaves the others alone, and never shuts the
     expect admin().delete("/accounts/2/token").status() == 204
     expect admin().delete("/accounts/1/token").status() == 409
     expect [ann, bo, admin()].map(client => client.get("/tulips").status()) == [401, 200, 200]
+  })
+}
+
+// What the list says of each account, in order of id.
+fn have_tokens(client: TestClient) -> List<Bool> {
+  listed = client.get("/accounts")
+  List.filled_by(
+    listed.int_at("items.size"),
+    at => json.decode<Bool>(listed.json_at("items.{at}.has_token")),
+  )
+}
+
+test "the list always says that account 1 has a token" {
+  with_server(() => {
+    expect admin().delete("/accounts/1/token").status() == 409
+    expect admin().get("/accounts").json_at("items")
+      == `[{"id":1,"name":"admin","role":"admin","has_token":true}]`
+  })
+}
+
+test "the list follows a token as it's given, replaced and revoked" {
+  with_server(() => {
+    expect admin().post("/accounts", `{"name":"bea","role":"breeder"}`).status() == 201
+    expect have_tokens(admin()) == [true, false]
+
+    first = with_token("bea", admin().post("/accounts/2/token", "").text_at("token"))
+    expect have_tokens(admin()) == [true, true]
+
+    second = with_token("bea", admin().post("/accounts/2/token", "").text_at("token"))
+    expect have_tokens(admin()) == [true, true]
+    expect [first, second].map(client => client.get("/tulips").status()) == [401, 200]
+
+    for _ in 0..2 {
+      expect admin().delete("/accounts/2/token").status() == 204
+      expect have_tokens(admin()) == [true, false]
+      expect [first, second].map(client => client.get("/tulips").status()) == [401, 401]
+    }
+  })
+}
+
+test "the list is true after an admin asks for tokens at the moment that they're shut out" {
+  with_server(() => {
+    ann = add_account("ann", :admin)
+    expect admin().post("/accounts", `{"name":"cy","role":"admin"}`).int_at("id") == 3
+    (revoked, asked) = simulate(
+      only: [],
+      () => tasks.all(
+        () => admin().delete("/accounts/2/token"),
+        () => tasks.map_index(3, i => ann.post("/accounts/{i + 1}/token", "")),
+      ),
+    )
+
+    expect revoked.status() == 204
+    gets_in = asked.map(reply => {
+      reply.status() == 201
+        and with_token("ann", reply.text_at("token")).get("/tulips").status() != 401
+    })
+
+    expect not gets_in[0] and not gets_in[1]
+    expect have_tokens(admin()) == [true, false, gets_in[2]]
   })
 }
 
@@ -160,6 +221,7 @@ test "a token that an older build stored for account 1 ends, and the others go o
     expect kept.post("/tulips", `{"name":"Negrita"}`).status() == 401
     expect admin().get("/tulips").int_at("items.size") == 0
     expect with_token("ann", "for ann").get("/accounts").status() == 200
+    expect have_tokens(admin()) == [true, true, false]
   })
 }
 
@@ -248,7 +310,7 @@ fn take_step(edit tokens: List<KeptToken>, step: TokenStep) {
   }
 }
 
-test "whatever the admins do, only an account's current token signs in" (steps: TokenSteps) {
+test "whatever the admins do, only current tokens sign in, as the list says" (steps: TokenSteps) {
   set_time_limit(2m)
   with_server(() => {
     expect admin().post("/accounts", `{"name":"ann","role":"admin"}`).int_at("id") == 2
@@ -260,6 +322,11 @@ test "whatever the admins do, only an account's current token signs in" (steps: 
       for token in tokens {
         expect token.client().get("/accounts").status() == token.expected(200)
       }
+
+      current = tokens.filter(token => token.is_current)
+      owner = current.first_where(token => token.account == 1) else panic("ADMIN_TOKEN is set")
+      expect have_tokens(owner.client())
+        == [1, 2, 3].map(id => current.any(token => token.account == id))
     }
   })
 }

@@ -108,6 +108,21 @@ def check_largest_records():
     assert search(traits[:64], 1)["pairs"][0]["this_cross"]["seeds_per_attempt"] == 1000
 
 
+def check_accounts():
+    """Full pages of the longest names, where account 1 and each third account have a token."""
+    run_sql("""
+        insert into account (name, role, token_hash)
+        select repeat(chr(127799), 100), 'admin', case when n % 3 = 0 then sha256(int4send(n)) end
+        from generate_series(2, 1000) n order by n
+    """)
+    first = call("GET", "/accounts")[1]
+    second = call("GET", "/accounts?" + urllib.parse.urlencode({"after": first["next"]}))[1]
+    assert first["items"] + second["items"] == [
+        {"id": n, "name": "admin" if n == 1 else "🌷" * 100, "role": "admin", "has_token": n == 1 or n % 3 == 0}
+        for n in range(1, 1001)
+    ]
+
+
 def check_long_history():
     """A search reads every tulip and harvest there has ever been, and these change no answer."""
     goal = ["colour 1", "season 0", "stem 2"]
@@ -129,6 +144,7 @@ try:
     fill()
     check_searches()
     check_largest_records()
+    check_accounts()
     check_long_history()
 finally:
     server.terminate()
