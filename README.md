@@ -89,6 +89,13 @@ Account 1 is an admin that signs in by the current `ADMIN_TOKEN` alone, so its `
 
 A run of days includes both its ends. A list gives up to 500 `items`, and a `next` to send as `after` for more. A write that's repeated with the same `Idempotency-Key` header is done once, except that asking for a token always makes a new one.
 
+## When an admin leaves
+They may know `ADMIN_TOKEN`, have added accounts, or have kept tokens that they made for others. So revoking their own token isn't enough.
+
+1. Stop every copy of the service, and start it again with a new, random `ADMIN_TOKEN`. Use that for the next steps.
+2. Read all of `GET /accounts`, and send `DELETE /accounts/:id/token` for each account but 1 that `has_token`, admins first. They may be making more meanwhile, so repeat this until the list shows that only account 1 has a token.
+3. Send `POST /accounts/:id/token` for each person who stays, and hand them the new token yourself. Leave the other accounts without one.
+
 ## What's proved, and what's tested
 These are **proved** of a search's answer, for any rows that were read from the database, whenever it returns:
 - Every pair has all the wanted traits between its two tulips.

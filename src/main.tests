@@ -186,6 +186,29 @@ test "an admin who has left can't keep a token for account 1, since no route cha
   })
 }
 
+test "README.md's steps for an admin who leaves end every token that they knew" {
+  with_server(() => {
+    (ann, _) = (add_account("ann", :admin), add_account("bo"))
+    expect ann.post("/accounts", `{"name":"admin","role":"admin"}`).int_at("id") == 4
+    made =
+      [3, 4].map(id => with_token("ann", ann.post("/accounts/{id}/token", "").text_at("token")))
+
+    next = "the admin's next token"
+    restart_with_admin_token(next)
+    owner = with_token("owner", next)
+    for at, has_token in have_tokens(owner) {
+      if at > 0 and has_token {
+        expect owner.delete("/accounts/{at + 1}/token").status() == 204
+      }
+    }
+
+    expect have_tokens(owner) == [true, false, false, false]
+    bo = with_token("bo", owner.post("/accounts/3/token", "").text_at("token"))
+    expect bo.get("/tulips").status() == 200
+    for known in made + [ann, admin()] { expect known.get("/tulips").status() == 401 }
+  })
+}
+
 test "only an admin is told about account 1's token, and an unknown account isn't found" {
   with_server(() => {
     method = each("POST", "DELETE")
