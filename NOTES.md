@@ -1,18 +1,9 @@
 # Notes
 
-## Open questions for the breeder
-1. **Whose generations count?** A pair is excluded when one tulip is within the chosen number of generations of *both*. So with `generations=1` an uncle and his niece are allowed, since the ancestor that they share is two generations above her, and so are a tulip and its grandchild. With `generations=2` they're excluded. The stricter reading would exclude a pair if the ancestor is that close to *either*.
-2. **Should flowering be forecast from earlier years?** It isn't, since last year's bulb may be gone. A tulip flowers only on the dates recorded for that year. To plan before the spring, staff record the expected dates and correct them later.
-3. **Is a tulip of unknown fertility worth offering?** It's offered, since a seedling's fertility is only learned by crossing it. Only `sterile` rules a parent out.
-4. **Where does an untried cross rank?** Below every cross that has given seed, and above every cross that was tried and gave none.
-5. **How long does stored pollen last?** The service doesn't guess. Staff give each lot its last usable day.
-6. **Should a search in autumn look at the coming spring?** It doesn't. It covers the rest of `from`'s year, so it finds nothing until you give a day in January. For the same reason, a forced tulip's flowering can't run over New Year. The alternative is a season that runs from summer to summer.
-7. **Should `/healthz` fail while the database is down?** It doesn't, though every other route then gives 503. It only says that the program is running.
-
 ## Rules that must always hold
 1. Every pair that I'm offered has, between its two tulips, every trait that I asked for.
 2. On every day that I'm told to make a cross, the seed parent is flowering and the pollen is fresh or in usable storage. Neither plant is sterile in its role.
-3. I'm never offered two tulips that share an ancestor within the generations that I chose. A tulip counts as its own ancestor, so that always rules out a selfing, and from one generation on, a parent with its offspring.
+3. I'm never offered two tulips that share an ancestor within the generations that I chose, counted from both. A tulip counts as its own ancestor, so that always rules out a selfing, and from one generation on, a parent with its offspring.
 4. A cross and its reverse never mix their attempts or their seeds.
 5. No suitable pair is left out in favor of a worse one, none is listed twice, and the pollen goes in the direction that ranks better. A failed attempt never moves its cross up.
 6. No tulip is ever recorded as its own ancestor.
@@ -23,7 +14,7 @@
 ## Other rules
 - Names and traits are compared without regard to case, or to spaces at either end. Traits are stored in lower case, without repeats.
 - Either parent may be unknown, and both may be the same tulip. Unknown parents never make two tulips related.
-- A tulip has one flowering a year, and its first and last days are both in that year.
+- A season is a calendar year. A tulip has one flowering a year, which can't run over New Year.
 - "Today" is the date in the Netherlands. Neither a collection of pollen nor a pollination can be dated after today.
 - A pollination is a record of what was done, so it's accepted even if the search wouldn't have offered it, as for a selfing. It doesn't use up a lot of pollen, or change a tulip's fertility.
 - A pollination's parents can't be corrected. Delete it and record it again.

@@ -60,6 +60,11 @@ The two never flower together, so the answer is to put Purple Prince's stored po
 | `from` | The first day on which you could cross, which is today unless given. The search covers the rest of that year, so to plan next spring, give a day early in next year. |
 | `limit` | How many pairs to list, from 1 to 500. It's 20 unless given. |
 
+- A shared ancestor counts when it's within the chosen generations of **both** tulips. So `generations=1` allows an uncle with his niece, and a tulip with its grandchild.
+- The search goes by the flowering that's recorded for that year, and forecasts nothing from earlier years. To plan before the spring, record the expected dates and correct them later.
+- A tulip of unknown fertility is offered. Only `sterile` rules a parent out.
+- Staff give each lot of pollen its last usable day, as `usable_until`. The service doesn't guess how long pollen lasts.
+
 Each pair is listed once, in the better of its possible directions. Its pollen is fresh if the two flower together on any remaining day, and otherwise comes from the lot that gives the most days, and of those the one that was recorded first. Crosses are ranked by:
 
 1. **This cross's harvests.** Those that gave seed come first, by seeds per attempt and then by more attempts. The comparison is exact, though the reply rounds that figure down to hundredths. Untried crosses come next, and last those that gave nothing, fewest attempts first. An attempt is one pollinated flower, and counts once its seeds are recorded.
@@ -83,9 +88,11 @@ Anyone with a token may use these. Fields in brackets are optional, and a PATCH 
 | `GET /pollinations` | [`seed_parent_id`, `pollen_parent_id`, `harvested`] |
 | `GET /crosses/:seed_parent_id/:pollen_parent_id` | Gives the attempts and seeds of that direction alone. |
 
-An admin also has `GET` and `POST /accounts` (`name`, and a `role` of `field_staff`, `breeder` or `admin`), and `POST` or `DELETE /accounts/:id/token` to replace or revoke a token. The list gives each account's `id`, `name` and `role`, and `has_token`, which says whether some token signs in as it. It never shows a token or its hash. `GET /healthz` is open to anyone.
+An admin also has `GET` and `POST /accounts` (`name`, and a `role` of `field_staff`, `breeder` or `admin`), and `POST` or `DELETE /accounts/:id/token` to replace or revoke a token. The list gives each account's `id`, `name` and `role`, and `has_token`, which says whether some token signs in as it. It never shows a token or its hash.
 
 Account 1 is an admin that signs in by the current `ADMIN_TOKEN` alone, so its `has_token` is always true, and `POST` and `DELETE /accounts/1/token` get 409. To change its token, change that setting and restart. Every other account's token goes on working.
+
+`GET /healthz` is open to anyone, and only says that the program is running. It doesn't look at the database, so it gives 200 even while that's down.
 
 A run of days includes both its ends. A list gives up to 500 `items`, and a `next` to send as `after` for more. A write that's repeated with the same `Idempotency-Key` header is done once, except that asking for a token always makes a new one.
 

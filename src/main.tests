@@ -268,6 +268,14 @@ test "while the database is down, a token is neither trusted nor called wrong" {
   })
 }
 
+test "/healthz doesn't look at the database" {
+  with_server(() => {
+    scenarios.set_peer("sql", :down)
+    expect admin().get("/tulips").status() == 503
+    expect anonymous().get("/healthz").status() == 200
+  })
+}
+
 test "the server won't start with an admin's token that could be guessed"
     with Keys, KeyChecks =
       FakeKeys.with_keys([("DATABASE_URL", "".bytes), ("ADMIN_TOKEN", "only 15 letters".bytes)]) {
