@@ -118,12 +118,15 @@ The claims are on `pairing.find_pairs`, on `Inventory.for_rules`, which gives it
 
 It's also **proved** that every route but `GET /healthz` is declared as needing a caller who is signed in. That the library then turns strangers away, which token has which role, and that a request is refused if its token ended while it was being sent, are only tested, the first and last on every route.
 
+And it's **proved** that `access.sign_in` signs a request in as account 1 only if its token matched the admin's key, whatever the database holds. That this key is the current `ADMIN_TOKEN`, and that it does sign in, are only tested.
+
 These are only **tested**, on the running server:
 - What a search reads: which year's flowering, which lots, which pollinations and which traits. Generated nurseries are entered through the routes, among records that have to be ignored, and the replies are compared with a plain model in src/rules/model.tests.
 - The record routes and their limits, `GET /crosses`, tokens and roles, retries, and writes at the same time.
+- `has_token`, and which tokens still work. In generated runs, tokens are given and revoked and `ADMIN_TOKEN` is changed. After each step, every token so far is tried, and the list of accounts is compared with a plain model.
 - Size. test/large_nursery.py runs the built program on 5,000 tulips in flower, adds a million old tulips and harvests, and needs `psql`.
 
 These are **checked** at run time:
-- On each write, the database checks that no tulip becomes its own ancestor, that names are unique, and that dates are in order.
+- On each write, the database checks that no tulip becomes its own ancestor, that names are unique, that dates are in order, and that no token is stored for account 1.
 - Each request's stored token is looked up again as its work begins. Work that had begun before a revocation may still finish.
 - Each search checks that its tulips and lots were read in order of id, which the proofs rely on. If they weren't, it fails.
