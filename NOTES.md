@@ -7,9 +7,12 @@
 4. A cross and its reverse never mix their attempts or their seeds.
 5. No suitable pair is left out in favor of a worse one, none is listed twice, and the pollen goes in the direction that ranks better. A failed attempt never moves its cross up.
 6. No tulip is ever recorded as its own ancestor.
-7. Only people with a token see or change the records, and only a breeder searches for pairs. Once a token is revoked or replaced, no work begins for it, even for a request that was already being sent.
+7. Only people with a token see or change the records, and only a breeder searches for pairs or asks for a plan. Once a token is revoked or replaced, no work begins for it, even for a request that was already being sent.
 8. Nothing but the current `ADMIN_TOKEN` ever signs in as account 1.
 9. If the list of accounts says that one has no token, nobody can sign in as it until an admin gives it one.
+10. Pollen that's collected on any day that a plan gives, in a pair or in the work list, comes from a tulip that's then in flower, by recorded or expected dates. It's usable on every day given for the crosses that it serves.
+11. An expected flowering never overrides a recorded one, or passes for one.
+12. Rules 1 to 5 hold for a plan too, counting expected flowering and pollen to collect. If I ask for new crosses only, I'm offered none that has a recorded pollination, and rule 5 holds among the rest.
 
 ## Other rules
 - Names and traits are compared without regard to case, or to spaces at either end. Traits are stored in lower case, without repeats.
@@ -18,6 +21,7 @@
 - "Today" is the date in the Netherlands. Neither a collection of pollen nor a pollination can be dated after today.
 - A pollination is a record of what was done, so it's accepted even if the search wouldn't have offered it, as for a selfing. It doesn't use up a lot of pollen, or change a tulip's fertility.
 - A pollination's parents can't be corrected. Delete it and record it again.
-- A tulip can't be deleted while it's a recorded parent, or has pollen lots or pollinations. Its flowering dates are deleted with it. One that has died needs no deleting, since it has no more flowering dates.
+- A tulip can't be deleted while it's a recorded parent, or has pollen lots or pollinations. Its flowering dates are deleted with it. One that has died needs no deleting, since it has no more flowering dates. But a plan still expects it in the year after its last flowering, unless it's marked `sterile` in both roles, which also rules out its stored pollen.
 - A name or a location has up to 100 characters, and a tulip has up to 100 traits of up to 60 characters, counted as they're stored, where ß is ss. One pollination has up to 100,000 attempts and 100,000,000 seeds.
 - A tulip that has every wanted trait can be paired with one that has none.
+- A plan collects no pollen for a cross that fresh pollen or a stored lot serves on even one day, however many more days a collection would give.
