@@ -6,7 +6,7 @@ import time { Date }
 import server/db { Tx }
 import ./access { Member }
 import ./pollen { Lot }
-import ./rules/pairing
+import ./rules/pairing { Goal }
 import ./rules/timing { Days }
 import ./rules/yields { Cross, Harvest, Tally }
 import ./tulips { Fertility }
@@ -37,11 +37,12 @@ pub type Inventory {
     every at in 1..lots.size { lots[at - 1].id.value < lots[at].id.value }
 
 // Every tulip is read, since even one that's long gone can make two others related.
-pub fn load(caller: Member, edit tx: Tx, wanted: [Text], from: Date) -> Inventory {
+pub fn load(caller: Member, edit tx: Tx, goal: Goal) -> Inventory {
+  from = Date.from_day_number(goal.from)
   entries = tx.all<Entry>("""
     select id, name, seed_fertility, pollen_fertility, seed_parent_id, pollen_parent_id,
       first_day, last_day,
-      array(select trait from unnest(tulip.traits) trait where trait = any({wanted}::text[]))
+      array(select trait from unnest(tulip.traits) trait where trait = any({goal.traits}::text[]))
         as wanted_traits
     from {access.tulips(caller)}
     left join {access.flowering(caller)} on tulip_id = id and year = {Int(from.year)}

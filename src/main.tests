@@ -962,6 +962,77 @@ test "a search needs a breeder and a whole goal, and points out a trait that nob
   })
 }
 
+// ## The plan
+
+fn plan_path(keep_days: Int = 30, from: Str = "2027-01-07") -> Text {
+  "/plan?trait=purple&trait=strong+stem&generations=2&from={from}&keep_days={keep_days}"
+}
+
+// Adds a tulip for each flowering, and returns a breeder. Only tulip 1 is purple, and the others
+// have a strong stem.
+fn breeder_with(flowerings: [(Str, Str)]) -> TestClient {
+  bea = add_account("bea", :breeder)
+  for at, (first_day, last_day) in flowerings {
+    id = if at == 0 {
+      add_tulip(bea, "Purple Prince", `,"traits":["purple"]`)
+    } else {
+      add_tulip(bea, "Tulip {at + 1}", strong)
+    }
+
+    expect set_flowering(bea, id, first_day, last_day).status() == 200
+  }
+
+  bea
+}
+
+// Gives two dates of the plan's year without that year, as in "04-12..04-15".
+fn days_at(found: Reply, first: Str, last: Str) -> Text {
+  from = found.text_at("from")
+  [first, last].map(path => copy found.text_at(path).trim_prefix(from[..5])).join("..")
+}
+
+// Each pair's parents, days and pollen.
+fn planned(found: Reply) -> List<Text> {
+  List.filled_by(found.int_at("pairs.size"), at => {
+    pair = "pairs.{at}"
+    var pollen = found.text_at("{pair}.pollen.source")
+    if pollen == "to_collect" {
+      pollen += " {days_at(found, "{pair}.pollen.collect_from", "{pair}.pollen.collect_by")}"
+    }
+
+    days = days_at(found, "{pair}.first_day", "{pair}.last_day")
+    "{found.int_at("{pair}.seed_parent.id")} x {found.int_at("{pair}.pollen_parent.id")} {days} {pollen}"
+  })
+}
+
+// The counts of pairs that aren't 0.
+fn outcomes(found: Reply) -> List<Text> {
+  json.decode<Map<Text, Int>>(found.json_at("pairs_covering_goal"))
+    .filter_map((name, count) => if count > 0 { "{name} {count}" } else { none })
+}
+
+test "a plan collects an early tulip's pollen for a late one, and a search doesn't" {
+  with_server(() => {
+    bea = breeder_with([("2027-04-02", "2027-04-14"), ("2027-05-01", "2027-05-12")])
+    expect planned(bea.get(plan_path())) == ["2 x 1 05-01..05-12 to_collect 04-12..04-14"]
+    expect outcomes(bea.get(plan_path().replace("/plan", "/pairs"))) == ["cannot_be_crossed 1"]
+  })
+}
+
+test "a plan needs a breeder, and to be told how long pollen keeps" {
+  with_server(() => {
+    bea = add_account("bea", :breeder)
+    clients = [bea, admin(), add_account("ann"), anonymous()]
+    expect clients.map(client => client.get(plan_path()).status()) == [200, 200, 403, 401]
+    for given in ["", "&keep_days=", "&keep_days=-1", "&keep_days=366", "&keep_days=soon"] {
+      refused = bea.get(plan_path().replace("&keep_days=30", given))
+      expect refused.status() == 400 and refused.text_at("field") == "keep_days"
+    }
+
+    expect bea.get("/plan?trait=purple&keep_days=30").text_at("field") == "generations"
+  })
+}
+
 // ## The search against the plain model
 // A generated nursery is entered through the routes, among records that a search has to ignore.
 
@@ -1073,6 +1144,10 @@ fn expect_pair(found: Reply, path: Str, plan: Plan, entered: [Entered], wish: Go
       .put("source", "stored")
       .put("lot_id", pollen_parent.lot_ids[lot])
       .put("location", "Shelf {lot}")
+    :to_collect(window) => json.object()
+      .put("source", "to_collect")
+      .put("collect_from", date(window.first))
+      .put("collect_by", date(window.last))
   }
 
   expect found.json_at("{path}.seed_parent") == parent_json(seed, seed.seed_fertility, wish)
@@ -1125,11 +1200,12 @@ fn set_up_team(name: Str) -> Customer {
   _ = pollinate(breeder, a, b, 2, 100)
   _ = breeder.get("/crosses/{a}/{b}")
   _ = breeder.get(goal)
+  _ = breeder.get(plan_path())
   Customer {
     people: [breeder, helper],
     staff: [admin()],
     staff_only: ["/accounts/*"],
-    refused: [(helper, "GET /pairs")],
+    refused: [(helper, "GET /pairs"), (helper, "GET /plan")],
   }
 }
 

@@ -1,4 +1,4 @@
-// The breeder's search for pairs.
+// The breeder's search for pairs, and the plan for a spring, which is a search that looks ahead.
 part proofs/search
 
 import json { Json }
@@ -13,6 +13,7 @@ import ./pollen
 import ./pollinations { Harvested }
 import ./rules/pairing { Goal, Limit, Outcomes, Plan }
 import ./rules/pedigree
+import ./rules/timing { KeepDays }
 import ./rules/yields { Cross, Harvest }
 import ./tulips { Fertility, Trait }
 
@@ -21,6 +22,7 @@ pub fn add_routes(edit router: http.Router<Login>) {
   // `cpu` and `memory` are for reading every tulip and harvest of earlier years.
   router.with(http.Options { time_limit: 5m, slow: :finish, cpu: 10s, memory: 2 << 30 }, group => {
     group.read("GET /pairs", find_pairs)
+    group.read("GET /plan", plan_spring)
   })
 }
 
@@ -33,9 +35,13 @@ data Search is http.Query {
   limit: Limit = 20,
 }
 
+// What a plan takes besides.
+data Planning is http.Query { keep_days: KeepDays }
+
 data Parent { id: Int, name: Text, wanted_traits: List<Text>, fertility: Fertility }
 data StoredLot { lot_id: Int, location: Text }
-type PollenSource = fresh | stored(StoredLot)
+data Window { collect_from: Date, collect_by: Date }
+type PollenSource = fresh | stored(StoredLot) | to_collect(Window)
 PollenSource is Json { tag = :member("source") }
 
 data Pair {
@@ -58,16 +64,30 @@ data Answer is Json {
 }
 
 fn find_pairs(breeder: Breeder, request: http.Request, search: Search) -> Answer {
-  from = search.from else calendar.today()
-  goal = Goal {
-    traits: tulips.trait_keys(search.trait),
-    generations: search.generations,
-    from: from.day_number(),
-    limit: search.limit,
-  }
+  respond(breeder, request, search.goal())
+}
 
+fn plan_spring(
+  breeder: Breeder,
+  request: http.Request,
+  planning: Planning,
+  search: Search,
+) -> Answer {
+  respond(breeder, request, Goal { ..search.goal(), keep_days: planning.keep_days })
+}
+
+fn Search.goal(self) -> Goal {
+  Goal {
+    traits: tulips.trait_keys(@trait),
+    generations: @generations,
+    from: (@from else calendar.today()).day_number(),
+    limit: @limit,
+  }
+}
+
+fn respond(breeder: Breeder, request: http.Request, goal: Goal) -> Answer {
   // The snapshot ends first, so that a long search doesn't hold a connection.
-  records = db.snapshot(tx => inventory.load(breeder.member, edit tx, goal.traits, from))
+  records = db.snapshot(tx => inventory.load(breeder.member, edit tx, goal))
   request.compute(() => answer(records, goal))
 }
 
@@ -89,8 +109,22 @@ spec fn is_within(pair: Pair, first: Date?, last: Date?) -> Bool {
       <= end.day_number()
 }
 
+// Rule 10. Pollen can be collected on each of these days, and is then usable on all of the pair's.
+spec fn can_collect(from: Date, by: Date, pair: Pair, donor: Entry, goal: Goal) -> Bool {
+  goal.keep_days is some(keep_days)
+    and donor.first_day is some(start)
+    and donor.last_day is some(end)
+    and from.day_number() <= by.day_number()
+    and every collected in from.day_number()..=by.day_number() {
+      collected >= goal.from
+        and start.day_number() <= collected <= end.day_number()
+        and collected <= pair.first_day.day_number()
+        and pair.last_day.day_number() <= collected + keep_days
+    }
+}
+
 // Rule 2.
-spec fn can_be_made(pair: Pair, seed: Entry, donor: Entry, lots: [pollen.Lot]) -> Bool {
+spec fn can_be_made(pair: Pair, seed: Entry, donor: Entry, lots: [pollen.Lot], goal: Goal) -> Bool {
   seed.seed_fertility != :sterile
     and donor.pollen_fertility != :sterile
     and is_within(pair, seed.first_day, seed.last_day)
@@ -102,6 +136,7 @@ spec fn can_be_made(pair: Pair, seed: Entry, donor: Entry, lots: [pollen.Lot]) -
           and lot.location == named.location
           and is_within(pair, lot.collected_on, lot.usable_until)
       }
+      :to_collect(window) => can_collect(window.collect_from, window.collect_by, pair, donor, goal)
     }
 }
 
@@ -133,7 +168,7 @@ spec fn keeps_the_rules(pair: Pair, records: Inventory, goal: Goal) -> Bool {
     and (any seed in records.entries, donor in records.entries {
       is_record_of(pair.seed_parent, seed)
         and is_record_of(pair.pollen_parent, donor)
-        and can_be_made(pair, seed, donor, records.lots)
+        and can_be_made(pair, seed, donor, records.lots, goal)
     })
     and are_unrelated(records.entries, pair.seed_parent.id, pair.pollen_parent.id, goal.generations)
     and records.is_total(
@@ -156,6 +191,9 @@ spec fn is_wording_of(pair: Pair, plan: Plan, entries: [Entry]) -> Bool {
     and match plan.supply.source {
       :fresh => pair.pollen is :fresh
       :stored(id) => pair.pollen is :stored(named) and named.lot_id == id
+      :to_collect(window) => pair.pollen is :to_collect(named)
+        and named.collect_from.day_number() == window.first
+        and named.collect_by.day_number() == window.last
     }
 }
 
@@ -211,6 +249,10 @@ fn describe(plan: Plan, records: Inventory) -> Pair {
     pollen: match plan.supply.source {
       :fresh => :fresh
       :stored(lot_id) => :stored(StoredLot { lot_id, location: records.lot(lot_id).location })
+      :to_collect(window) => :to_collect(Window {
+        collect_from: Date.from_day_number(window.first),
+        collect_by: Date.from_day_number(window.last),
+      })
     },
     first_day: Date.from_day_number(plan.supply.days.first),
     last_day: Date.from_day_number(plan.supply.days.last),

@@ -54,7 +54,7 @@ proof fn sound_plan_keeps_the_rules(
   Cross { seed_parent, pollen_parent } = plan.cross
   entries = records.entries
   inventory.totals_agree(records, harvests, plan.cross, plan.tally)
-  prove can_be_made(pair, entries[seed_parent], entries[pollen_parent], records.lots)
+  prove can_be_made(pair, entries[seed_parent], entries[pollen_parent], records.lots, goal)
   prove every ancestor in 0..entries.size {
     not has_ancestor(entries, pair.seed_parent.id, entries[ancestor].id, goal.generations)
       or not has_ancestor(entries, pair.pollen_parent.id, entries[ancestor].id, goal.generations)

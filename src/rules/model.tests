@@ -47,19 +47,30 @@ fn days_from(from: Int) -> List<Int> { List.filled_by(10, day => from + day) }
 
 fn is_in(days: Days?, day: Int) -> Bool { days is some(run) and run.first <= day <= run.last }
 
-fn model_supply(seed_parent: Tulip, pollen_parent: Tulip, from: Int) -> Supply? {
+fn model_supply(seed_parent: Tulip, pollen_parent: Tulip, wish: Goal) -> Supply? {
   if not seed_parent.can_set_seed or not pollen_parent.can_pollinate { return none }
-  open = days_from(from).filter(day => is_in(seed_parent.flowering, day))
+  open = days_from(wish.from).filter(day => is_in(seed_parent.flowering, day))
   fresh = open.filter(day => is_in(pollen_parent.flowering, day))
   if not fresh.is_empty() { return supply_on(:fresh, fresh) }
 
   longest_first = pollen_parent.lots.sorted_by(lot => -open.count(day => is_in(lot.usable, day)))
-  lot = try longest_first.first()
-  supply_on(:stored(lot.id), open.filter(day => is_in(lot.usable, day)))
+  if longest_first.first() is some(lot) and open.any(day => is_in(lot.usable, day)) {
+    return supply_on(:stored(lot.id), open.filter(day => is_in(lot.usable, day)))
+  }
+
+  keep_days = try wish.keep_days
+  in_flower = days_from(wish.from).filter(day => is_in(pollen_parent.flowering, day))
+  last_day = try in_flower.last()
+  served = open.filter(day => last_day <= day <= last_day + keep_days)
+  window =
+    in_flower.filter(collected => served.all(day => collected <= day <= collected + keep_days))
+  supply_on(:to_collect(try span(window)), served)
 }
 
+fn span(days: [Int]) -> Days? { Days { first: try days.min(), last: try days.max() } }
+
 fn supply_on(source: timing.Source, days: [Int]) -> Supply? {
-  Supply { source, days: Days { first: try days.min(), last: try days.max() } }
+  Supply { source, days: try span(days) }
 }
 
 fn total(harvests: [Harvest], counts: fn(Cross) -> Bool) -> Tally {
@@ -74,7 +85,7 @@ fn model_plan(tulips: [Tulip], harvests: [Harvest], wish: Goal, cross: Cross) ->
   (seed_parent, pollen_parent) = (tulips[cross.seed_parent], tulips[cross.pollen_parent])
   Plan {
     cross,
-    supply: try model_supply(seed_parent, pollen_parent, wish.from),
+    supply: try model_supply(seed_parent, pollen_parent, wish),
     tally: total(harvests, other => other == cross),
     similar: total(harvests, other => {
       (other.seed_parent == cross.seed_parent) != (other.pollen_parent == cross.pollen_parent)
@@ -94,6 +105,7 @@ fn model_order(plan: Plan) -> List<Int> {
   ties: List<Int> = [
     plan.gap_count,
     if plan.supply.source == :fresh { 0 } else { 1 },
+    if plan.supply.source is :to_collect(_) { 1 } else { 0 },
     plan.cross.seed_parent,
     plan.cross.pollen_parent,
   ]

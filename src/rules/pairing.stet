@@ -3,7 +3,7 @@ part proofs/pairing
 
 import time { DayNumber }
 import ./pedigree { Pedigree }
-import ./timing { Days, Pollen, Source, Supply }
+import ./timing { Days, KeepDays, Pollen, Source, Supply }
 import ./traits { Gaps, Wanted }
 import ./yields { Cross, Harvest, Ledger, Tally }
 
@@ -19,8 +19,15 @@ pub data Tulip {
 
 pub type Limit = Int where 1 <= it <= 500
 
-// `from` is the first day on which the breeder could make a cross.
-pub data Goal { traits: Wanted, generations: Size, from: DayNumber, limit: Limit }
+// `from` is the first day on which the breeder could make a cross. Only a goal that plans ahead has
+// `keep_days`, and without them no pollen is collected.
+pub data Goal {
+  traits: Wanted,
+  generations: Size,
+  from: DayNumber,
+  limit: Limit,
+  keep_days: KeepDays? = none,
+}
 
 // A cross to make. `gap_count` is how many wanted traits only one of its parents has.
 pub data Plan { cross: Cross, supply: Supply, tally: Tally, similar: Tally, gap_count: Size }
@@ -39,7 +46,17 @@ spec fn unshared_traits(one: Tulip, other: Tulip, goal: Goal) -> Int {
   goal.traits.count(trait => not (one.traits.has(trait) and other.traits.has(trait)))
 }
 
-spec fn can_cross(seed_parent: Tulip, pollen_parent: Tulip, source: Source, day: Int) -> Bool {
+spec fn flowering_left(tulip: Tulip, goal: Goal) -> Days? {
+  if tulip.flowering is some(days) { days.starting(goal.from) } else { none }
+}
+
+spec fn can_cross(
+  seed_parent: Tulip,
+  pollen_parent: Tulip,
+  source: Source,
+  day: Int,
+  goal: Goal,
+) -> Bool {
   seed_parent.can_set_seed
     and pollen_parent.can_pollinate
     and seed_parent.flowering is some(flowering)
@@ -47,6 +64,8 @@ spec fn can_cross(seed_parent: Tulip, pollen_parent: Tulip, source: Source, day:
     and match source {
       :fresh => pollen_parent.flowering is some(days) and days.has(day)
       :stored(id) => any lot in pollen_parent.lots { lot.id == id and lot.usable.has(day) }
+      :to_collect(window) =>
+        timing.collection_serves(window, day, flowering_left(pollen_parent, goal), goal.keep_days)
     }
 }
 
@@ -67,7 +86,7 @@ pub spec fn is_sound(plan: Plan, tulips: [Tulip], harvests: [Harvest], goal: Goa
     and plan.gap_count == unshared_traits(tulips[seed_parent], tulips[pollen_parent], goal)
     and every day in plan.supply.days.first..=plan.supply.days.last {
       day >= goal.from
-        and can_cross(tulips[seed_parent], tulips[pollen_parent], plan.supply.source, day)
+        and can_cross(tulips[seed_parent], tulips[pollen_parent], plan.supply.source, day, goal)
     }
 }
 
@@ -76,9 +95,13 @@ pub spec fn has_best_pollen(plan: Plan, tulips: [Tulip], goal: Goal) -> Bool {
   Cross { seed_parent, pollen_parent } = plan.cross
   seed_parent < tulips.size
     and pollen_parent < tulips.size
-    and tulips[seed_parent].flowering is some(flowering)
-    and flowering.starting(goal.from) is some(rest)
-    and plan.supply.is_best(rest, tulips[pollen_parent].flowering, tulips[pollen_parent].lots)
+    and flowering_left(tulips[seed_parent], goal) is some(rest)
+    and plan.supply.is_best(
+      rest,
+      flowering_left(tulips[pollen_parent], goal),
+      tulips[pollen_parent].lots,
+      goal.keep_days,
+    )
 }
 
 spec fn is_same_pair(one: Cross, other: Cross) -> Bool {
@@ -99,6 +122,10 @@ spec fn ranks_above(one: Plan, other: Plan) -> Bool {
   if one.gap_count != other.gap_count { return one.gap_count < other.gap_count }
   if (one.supply.source is :fresh) != (other.supply.source is :fresh) {
     return one.supply.source is :fresh
+  }
+
+  if (one.supply.source is :stored(_)) != (other.supply.source is :stored(_)) {
+    return one.supply.source is :stored(_)
   }
 
   if one.cross.seed_parent != other.cross.seed_parent {
@@ -129,7 +156,7 @@ spec fn available_positions(tulips: [Tulip], goal: Goal) -> [Int] {
 
 spec fn can_ever_cross(seed_parent: Tulip, pollen_parent: Tulip, goal: Goal) -> Bool {
   any source: Source, day: Int {
-    day >= goal.from and can_cross(seed_parent, pollen_parent, source, day)
+    day >= goal.from and can_cross(seed_parent, pollen_parent, source, day, goal)
   }
 }
 
@@ -284,7 +311,11 @@ fn as_candidate(tulip: Tulip, at: Size, goal: Goal) -> Candidate? {
   flowering = if tulip.flowering is some(days) { days.starting(goal.from) } else { none }
   takes_pollen = if tulip.can_set_seed { flowering } else { none }
   pollen = if tulip.can_pollinate {
-    Pollen { fresh: flowering, lots: tulip.lots.filter(lot => lot.usable.last >= goal.from) }
+    Pollen {
+      fresh: flowering,
+      lots: tulip.lots.filter(lot => lot.usable.last >= goal.from),
+      keep_days: goal.keep_days,
+    }
   } else {
     Pollen { fresh: none, lots: [] }
   }
@@ -307,13 +338,19 @@ fn plan_cross(seed_parent: Candidate, pollen_parent: Candidate, ledger: Ledger) 
 
 // For crosses whose harvests are alike. These are compared field by field, and the greater comes
 // first. The last field settles any tie.
-data TieBreak { shared_traits: Int, is_fresh: Bool, seniority: (Int, Int) }
+data TieBreak { shared_traits: Int, readiness: Int, seniority: (Int, Int) }
 TieBreak is Ordered
+
+table readiness(source: Source) -> Int {
+  :fresh         => 2
+  :stored(_)     => 1
+  :to_collect(_) => 0
+}
 
 fn Plan.tie_break(self) -> TieBreak {
   TieBreak {
     shared_traits: -@gap_count,
-    is_fresh: @supply.source is :fresh,
+    readiness: readiness(@supply.source),
     seniority: (-@cross.seed_parent, -@cross.pollen_parent),
   }
 }

@@ -56,6 +56,18 @@ test "an early tulip's stored pollen reaches a later one" {
   expect crosses(tulips, wish: Goal { ..goal, from: 101 }) == []
 }
 
+test "of crosses that are otherwise alike, fresh pollen beats stored, which beats a collection" {
+  march = Tulip { ..tulip("early"), flowering: Days { first: 65, last: 75 } }
+  tulips = [
+    tulip("purple"),
+    march,
+    Tulip { ..march, lots: [Lot { id: 7, usable: april }] },
+    tulip("early"),
+  ]
+  expect crosses(tulips, wish: Goal { ..goal, keep_days: 30 }) == [(0, 3), (0, 2), (0, 1)]
+  expect crosses(tulips) == [(0, 3), (0, 2)]
+}
+
 test "an untried cross ranks by its parents' other crosses" {
   tulips = [tulip("early"), tulip("purple"), tulip("purple"), tulip("purple"), tulip("red")]
   harvests = [harvest(0, 3, 1, 1), harvest(4, 2, 1, 200)]
@@ -83,6 +95,19 @@ test "the pairs that were left out are counted" {
 test "the search agrees with a plain model" (generations: Depth, limit: ShortLimit) {
   (tulips, harvests) = model.some_nursery()
   wish = Goal { traits: model.some_traits(), generations, from: Sim.below(5), limit }
+  expect find_pairs(tulips, harvests, wish) == model.find_pairs(tulips, harvests, wish)
+}
+
+test "a search that plans ahead agrees with the model too" (generations: Depth, limit: ShortLimit) {
+  (tulips, harvests) = model.some_nursery()
+  wish = Goal {
+    traits: model.some_traits(),
+    generations,
+    from: Sim.below(5),
+    limit,
+    keep_days: Sim.below(9),
+  }
+
   expect find_pairs(tulips, harvests, wish) == model.find_pairs(tulips, harvests, wish)
 }
 

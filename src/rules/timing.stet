@@ -1,5 +1,5 @@
 // When a cross can be made. Pollen has to be fresh or in usable storage while the seed parent is
-// flowering.
+// flowering. A plan may also count on pollen that has yet to be collected.
 import time { Date, DayNumber }
 
 // A run of days, which includes both of its ends.
@@ -29,18 +29,33 @@ fn Days.overlap(self, other: Days) -> Days? {
 
 pub data Lot { id: Int, usable: Days }
 
-// A tulip's pollen, which is fresh on the days that it flowers.
-pub data Pollen { fresh: Days?, lots: List<Lot> }
+// Pollen that's collected on a day is usable until this many days later, inclusive.
+pub type KeepDays = Int where 0 <= it <= 365
 
-pub type Source = fresh | stored(lot_id: Int)
+// A tulip's pollen, which is fresh on the days that it flowers. If there are `keep_days`, it can
+// also be collected on those days.
+pub data Pollen { fresh: Days?, lots: List<Lot>, keep_days: KeepDays? = none }
+
+// A collection can be made on any one day of its `window`.
+pub type Source = fresh | stored(lot_id: Int) | to_collect(window: Days)
 
 // Pollen from one source, and the days on which to use it.
 pub data Supply { source: Source, days: Days }
+
+// Whichever day of the window is chosen, the tulip is in flower, and its pollen is usable on `day`.
+pub spec fn collection_serves(window: Days, day: Int, fresh: Days?, keep_days: KeepDays?) -> Bool {
+  fresh is some(days)
+    and keep_days is some(keep)
+    and days.first <= window.first
+    and window.last <= days.last
+    and window.last <= day <= window.first + keep
+}
 
 pub spec fn Pollen.is_usable(self, source: Source, day: Int) -> Bool {
   match source {
     :fresh => @fresh is some(days) and days.has(day)
     :stored(id) => any lot in @lots { lot.id == id and lot.usable.has(day) }
+    :to_collect(window) => collection_serves(window, day, @fresh, @keep_days)
   }
 }
 
@@ -57,10 +72,27 @@ pub spec fn are_in_id_order(lots: [Lot]) -> Bool {
 }
 
 // Fresh pollen is used if it's there on any day. Otherwise it's the lot that gives the most days,
-// and of those the one that was recorded first. Either way, none of its days is left out.
-pub spec fn Supply.is_best(self, flowering: Days, fresh: Days?, lots: [Lot]) -> Bool {
+// and of those the one that was recorded first. If no lot gives a day, it's a collection, for the
+// days that the last of the fresh pollen would serve. In each case, none of its days is left out.
+pub spec fn Supply.is_best(
+  self,
+  flowering: Days,
+  fresh: Days?,
+  lots: [Lot],
+  keep_days: KeepDays?,
+) -> Bool {
   if fresh is some(days) and shared_days(days, flowering) > 0 {
     return @source is :fresh and @days.is_overlap_of(days, flowering)
+  }
+
+  if every lot in lots { shared_days(lot.usable, flowering) == 0 } {
+    return @source is :to_collect(window)
+      and fresh is some(days)
+      and keep_days is some(keep)
+      and @days.first == max(flowering.first, days.last)
+      and @days.last == min(flowering.last, days.last + keep)
+      and window.first == max(days.first, @days.last - keep)
+      and window.last == days.last
   }
 
   @source is :stored(id)
@@ -72,7 +104,8 @@ pub spec fn Supply.is_best(self, flowering: Days, fresh: Days?, lots: [Lot]) -> 
 }
 
 // Finds pollen for a seed parent with this flowering. Fresh pollen comes first, since storage costs
-// it some vigor. Failing that, it's the first of the lots that give the most days.
+// it some vigor. Failing that, it's the first of the lots that give the most days, and last of all
+// a collection.
 pub fn Pollen.supply_for(self, flowering: Days) -> Supply? {
   claim if result is some(supply) {
     every day: Int {
@@ -80,7 +113,7 @@ pub fn Pollen.supply_for(self, flowering: Days) -> Supply? {
     }
   }
 
-  claim if result is some(supply) { supply.is_best(flowering, @fresh, @lots) }
+  claim if result is some(supply) { supply.is_best(flowering, @fresh, @lots, @keep_days) }
 
   // No chance is missed.
   claim if result is none {
@@ -98,5 +131,15 @@ pub fn Pollen.supply_for(self, flowering: Days) -> Supply? {
     best = Supply { source: :stored(lot.id), days }
   }
 
-  best
+  best else @collection_for(flowering)
+}
+
+// The cross gets each day that pollen from the last fresh day would serve. It can be collected
+// earlier, so long as it still lasts until the cross's last day.
+fn Pollen.collection_for(self, flowering: Days) -> Supply? {
+  (keep_days, fresh) = (try @keep_days, try @fresh)
+  (first, last) = (max(flowering.first, fresh.last), min(flowering.last, fresh.last + keep_days))
+  if first > last { return none }
+  window = Days { first: max(fresh.first, last - keep_days), last: fresh.last }
+  Supply { source: :to_collect(window), days: Days { first, last } }
 }

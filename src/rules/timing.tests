@@ -31,6 +31,26 @@ test "fresh pollen comes first, and then the first lot with the most days" {
   expect Pollen { ..fresh(1, 9), lots }.supply_for(flowering) == supply(:stored(2), 10, 15)
 }
 
+fn kept(first: DayNumber, last: DayNumber, keep_days: KeepDays) -> Pollen {
+  Pollen { ..fresh(first, last), keep_days }
+}
+
+fn to_collect(first: DayNumber, last: DayNumber) -> Source { :to_collect(Days { first, last }) }
+
+test "pollen is collected late enough to last for all of a cross's days" {
+  expect kept(1, 5, 4).supply_for(flowering) is none
+  expect kept(1, 5, 5).supply_for(flowering) == supply(to_collect(5, 5), 10, 10)
+  expect kept(1, 5, 17).supply_for(flowering) == supply(to_collect(3, 5), 10, 20)
+  expect kept(1, 5, 365).supply_for(flowering) == supply(to_collect(1, 5), 10, 20)
+  expect kept(21, 30, 365).supply_for(flowering) is none
+}
+
+test "one day of fresh or stored pollen comes before a collection" {
+  expect kept(1, 10, 30).supply_for(flowering) == supply(:fresh, 10, 10)
+  expect Pollen { ..kept(1, 9, 30), lots: [lot(1, 0, 10)] }.supply_for(flowering)
+    == supply(:stored(1), 10, 10)
+}
+
 test "days that have passed are left out" {
   expect flowering.starting(5) == flowering
   expect flowering.starting(20) == Days { first: 20, last: 20 }

@@ -22,6 +22,7 @@ spec fn Candidate.stands_for(self, tulip: Tulip, goal: Goal) -> Bool {
       if tulip.can_pollinate { tulip.flowering } else { none },
       goal.from,
     )
+    and (if tulip.can_pollinate { @pollen.keep_days == goal.keep_days })
     and (if timing.are_in_id_order(tulip.lots) { timing.are_in_id_order(@pollen.lots) })
     and every lot in @pollen.lots { tulip.can_pollinate and tulip.lots.has(lot) }
     and every lot in tulip.lots {
@@ -198,6 +199,12 @@ proof fn tests_are_exact(
   prove if plan_cross(one, other, ledger) returns some(plan) {
     plan.supply.days.has(plan.supply.days.first)
       and plan.supply.days.first >= goal.from
-      and can_cross(tulips[one.at], tulips[other.at], plan.supply.source, plan.supply.days.first)
+      and can_cross(
+        tulips[one.at],
+        tulips[other.at],
+        plan.supply.source,
+        plan.supply.days.first,
+        goal,
+      )
   }
 }
