@@ -2,16 +2,17 @@
 part proofs/inventory
 
 import sql { Row }
-import time { Date }
+import time { Date, Year }
 import server/db { Tx }
 import ./access { Member }
 import ./pollen { Lot }
+import ./rules/forecast { Span }
 import ./rules/pairing { Goal }
 import ./rules/timing { Days }
 import ./rules/yields { Cross, Harvest, Tally }
 import ./tulips { Fertility }
 
-// A tulip, with this spring's flowering and those of its traits that are wanted.
+// A tulip, with this spring's recorded flowering and those of its traits that are wanted.
 pub data Entry is Row {
   id: Int,
   name: Text,
@@ -24,6 +25,7 @@ pub data Entry is Row {
   last_day: Date?,
 }
 
+data FloweringRow is Row { tulip_id: Int, first_day: Date, last_day: Date }
 data HarvestRow is Row { seed_parent_id: Int, pollen_parent_id: Int, attempts: Size, seeds: Size }
 
 // The rules know a tulip by its position in `entries`. Both it and `lots` are in order of id, which
@@ -32,6 +34,8 @@ pub type Inventory {
   pub readonly entries: List<Entry>,
   pub readonly lots: List<Lot>,
   harvests: List<HarvestRow>,
+  year: Year,
+  earlier_flowering: Map<Int, List<forecast.Record>>,  // by tulip's id, and only read for a plan
 }
   where every at in 1..entries.size { entries[at - 1].id < entries[at].id },
     every at in 1..lots.size { lots[at - 1].id.value < lots[at].id.value }
@@ -59,12 +63,49 @@ pub fn load(caller: Member, edit tx: Tx, goal: Goal) -> Inventory {
     from {access.pollinations(caller)} where seeds is not null
     """)
 
+  var earlier_flowering = Map<Int, List<forecast.Record>>()
+  if goal.plans_ahead() {
+    rows = tx.all<FloweringRow>("""
+      select tulip_id, first_day, last_day from {access.flowering(caller)}
+      where year >= {from.year - forecast.years_used} and year < {Int(from.year)}
+      """)
+
+    for row in rows {
+      record = forecast.Record { first_day: row.first_day, last_day: row.last_day }
+      earlier_flowering.get_or_insert(row.tulip_id, []).push(record)
+    }
+  }
+
   // allow(slow-guard): the proofs rest on the order of the rows, and one pass checks it.
-  Inventory { entries, lots, harvests }
+  Inventory { entries, lots, harvests, year: from.year, earlier_flowering }
 }
 
 pub fn Inventory.lot(self, id: Int) -> read Lot {
   @lots.first_where(lot => lot.id.value == id) else panic("a plan's lot is one that was loaded")
+}
+
+pub fn Entry.has_recorded_flowering(self) -> Bool {
+  @first_day is not none and @last_day is not none
+}
+
+// Rule 11. A flowering that's recorded for the year always stands.
+pub spec fn Inventory.flowering_span(self, entry: Entry) -> Span? {
+  if entry.first_day is some(first) and entry.last_day is some(last) {
+    return Span { first: first.day_number(), last: last.day_number() }
+  }
+
+  earlier = @earlier_flowering.get(entry.id) else return none
+  forecast.expected_span(earlier, @year)
+}
+
+pub fn Inventory.flowering(self, entry: Entry) -> Days? {
+  claim forecast.are_same(result, @flowering_span(entry))
+
+  if entry.first_day is some(first) and entry.last_day is some(last) {
+    return Days.between(first, last)
+  }
+
+  forecast.expected(try @earlier_flowering.get(entry.id), @year)
 }
 
 spec fn is_between(days: Days, first: Date, last: Date) -> Bool {
@@ -72,15 +113,12 @@ spec fn is_between(days: Days, first: Date, last: Date) -> Bool {
 }
 
 // Apart from its lots, the tulip says all that its entry does, and no more.
-spec fn is_tulip_of(tulip: pairing.Tulip, entry: Entry, entries: [Entry]) -> Bool {
+spec fn is_tulip_of(tulip: pairing.Tulip, entry: Entry, records: Inventory) -> Bool {
+  entries = records.entries
   tulip.traits == entry.wanted_traits
     and tulip.can_set_seed == (entry.seed_fertility is :fertile | :unknown)
     and tulip.can_pollinate == (entry.pollen_fertility is :fertile | :unknown)
-    and (if entry.first_day is some(first) and entry.last_day is some(last) {
-      tulip.flowering is some(days) and is_between(days, first, last)
-    } else {
-      tulip.flowering is none
-    })
+    and forecast.are_same(tulip.flowering, records.flowering_span(entry))
     and every at: Size {
       tulip.parents.has(at)
         == (at < entries.size
@@ -117,7 +155,7 @@ spec fn is_harvest_of(harvest: Harvest, row: HarvestRow, entries: [Entry]) -> Bo
 
 pub spec fn Inventory.has_tulips(self, nursery: [pairing.Tulip]) -> Bool {
   nursery.size == @entries.size and every at, tulip in nursery {
-    is_tulip_of(tulip, @entries[at], @entries) and are_lots_of(tulip.lots, @entries[at].id, @lots)
+    is_tulip_of(tulip, @entries[at], self) and are_lots_of(tulip.lots, @entries[at].id, @lots)
   }
 }
 
@@ -154,10 +192,10 @@ pub fn Inventory.for_rules(self) -> (List<pairing.Tulip>, List<Harvest>) {
     positions[entry.id] = at
   }
 
-  var nursery = @entries.map(entry => entry.for_rules(positions))
+  var nursery = @entries.map(entry => entry.for_rules(self, positions))
   for done, lot in @lots {
     invariant nursery.size == @entries.size
-    invariant every at, tulip in nursery { is_tulip_of(tulip, @entries[at], @entries) }
+    invariant every at, tulip in nursery { is_tulip_of(tulip, @entries[at], self) }
     invariant every at, tulip in nursery { are_lots_of(tulip.lots, @entries[at].id, @lots[..done]) }
 
     usable = Days.between(lot.collected_on, lot.usable_until)
@@ -175,11 +213,9 @@ pub fn Inventory.for_rules(self) -> (List<pairing.Tulip>, List<Harvest>) {
   (nursery, harvests)
 }
 
-fn Entry.for_rules(self, positions: Map<Int, Size>) -> pairing.Tulip {
+fn Entry.for_rules(self, records: Inventory, positions: Map<Int, Size>) -> pairing.Tulip {
   claim result.lots.is_empty()
-  claim every entries: List<Entry> {
-    if are_positions(positions, entries) { is_tulip_of(result, self, entries) }
-  }
+  claim if are_positions(positions, records.entries) { is_tulip_of(result, self, records) }
 
   pairing.Tulip {
     traits: @wanted_traits,
@@ -188,11 +224,7 @@ fn Entry.for_rules(self, positions: Map<Int, Size>) -> pairing.Tulip {
     ),
     can_set_seed: @seed_fertility != :sterile,
     can_pollinate: @pollen_fertility != :sterile,
-    flowering: if @first_day is some(first) and @last_day is some(last) {
-      Days.between(first, last)
-    } else {
-      none
-    },
+    flowering: records.flowering(self),
     lots: [],
   }
 }

@@ -1019,6 +1019,131 @@ test "a plan collects an early tulip's pollen for a late one, and a search doesn
   })
 }
 
+fn flowering_json(first_day: Str, last_day: Str, is_expected: Bool) -> Text {
+  json.object()
+    .put("first_day", first_day)
+    .put("last_day", last_day)
+    .put("expected", is_expected)
+    .finish()
+}
+
+fn breeder_with_history() -> TestClient {
+  bea = breeder_with([("2023-03-01", "2023-03-05"), ("2027-04-12", "2027-04-22")])
+  _ = set_flowering(bea, 1, "2024-04-02", "2024-04-12")
+  _ = set_flowering(bea, 1, "2025-04-05", "2025-04-15")
+  _ = set_flowering(bea, 1, "2026-04-10", "2026-04-20")
+  bea
+}
+
+fn has_one_tulip_and_no_pair(found: Reply) -> Bool {
+  found.int_at("available_tulips") == 1 and found.json_at("pairs") == "[]"
+}
+
+test "a plan expects a flowering from earlier years, says so, and saves nothing" {
+  with_server(() => {
+    bea = breeder_with_history()
+    before = saved_rows()
+    found = bea.get(plan_path())
+    expect planned(found) == ["1 x 2 04-12..04-15 fresh"]
+    expect found.json_at("pairs.0.seed_parent.flowering")
+      == `{"first_day":"2027-04-05","last_day":"2027-04-15","expected":true}`
+    expect found.json_at("pairs.0.pollen_parent.flowering")
+      == flowering_json("2027-04-12", "2027-04-22", is_expected: false)
+
+    expect saved_rows() == before and bea.get("/tulips/1/flowering").int_at("items.size") == 4
+    expect bea.get(plan_path().replace("/plan", "/pairs")).body
+      == [
+        `{"from":"2027-01-07","pairs":[],"traits_no_tulip_has":[],"available_tulips":1,`,
+        `"pairs_covering_goal":{"cannot_be_crossed":0,"too_related":0,"suitable":0}}`,
+      ].join("")
+  })
+}
+
+test "a recorded flowering stands even once it's over, and none is expected after a year without" {
+  with_server(() => {
+    bea = breeder_with_history()
+    _ = set_flowering(bea, 1, "2027-04-01", "2027-04-08")
+    expect has_one_tulip_and_no_pair(bea.get(plan_path(from: "2027-04-10")))
+
+    for year in [2027, 2026] {
+      expect bea.delete("/tulips/1/flowering/{year}").status() == 204
+    }
+
+    expect has_one_tulip_and_no_pair(bea.get(plan_path()))
+  })
+}
+
+fn breeder_with_early_and_late() -> TestClient {
+  breeder_with([("2026-04-02", "2026-04-14"), ("2026-05-01", "2026-05-12")])
+}
+
+test "the days to collect on depend on how long pollen keeps, and on the first day" {
+  with_server(() => {
+    bea = breeder_with_early_and_late()
+    for keep_days in [0, 16] {
+      found = bea.get(plan_path(keep_days))
+      expect planned(found) == [] and outcomes(found) == ["cannot_be_crossed 1"]
+    }
+
+    expect planned(bea.get(plan_path(17))) == ["2 x 1 05-01..05-01 to_collect 04-14..04-14"]
+    expect planned(bea.get(plan_path(30))) == ["2 x 1 05-01..05-12 to_collect 04-12..04-14"]
+    expect bea.get(plan_path(30)).json_at("pairs.0.pollen")
+      == `{"source":"to_collect","collect_from":"2027-04-12","collect_by":"2027-04-14"}`
+    expect planned(bea.get(plan_path(365))) == ["2 x 1 05-01..05-12 to_collect 04-02..04-14"]
+
+    begun = bea.get(plan_path(365, "2027-04-10"))
+    expect planned(begun) == ["2 x 1 05-01..05-12 to_collect 04-10..04-14"]
+    expect begun.text_at("pairs.0.pollen_parent.flowering.first_day") == "2027-04-02"
+    expect has_one_tulip_and_no_pair(bea.get(plan_path(365, "2027-04-15")))
+
+    _ = bea.patch("/tulips/1", `{"pollen_fertility":"sterile"}`)
+    sterile = bea.get(plan_path())
+    expect planned(sterile) == [] and outcomes(sterile) == ["cannot_be_crossed 1"]
+  })
+}
+
+test "a plan uses a stored lot before it collects, even from a tulip that won't flower" {
+  with_server(() => {
+    bea = breeder_with_early_and_late()
+    lot = store_pollen(bea, 1, "2026-04-08", "2027-05-02").int_at("id")
+    stored = bea.get(plan_path())
+    expect planned(stored) == ["2 x 1 05-01..05-02 stored"]
+    expect stored.int_at("pairs.0.pollen.lot_id") == lot
+
+    _ = bea.patch("/pollen/{lot}", `{"status":"spoiled"}`)
+    expect planned(bea.get(plan_path())) == ["2 x 1 05-01..05-12 to_collect 04-12..04-14"]
+
+    _ = bea.patch("/pollen/{lot}", `{"status":"stored"}`)
+    _ = bea.delete("/tulips/1/flowering/2026")
+    gone = bea.get(plan_path())
+    expect planned(gone) == ["2 x 1 05-01..05-02 stored"]
+    expect gone.json_at("pairs.0.pollen_parent.flowering") == "null"
+
+    _ = set_flowering(bea, 1, "2027-04-01", "2027-04-08")
+    expect bea.get(plan_path(from: "2027-04-20")).json_at("pairs.0.pollen_parent.flowering")
+      == flowering_json("2027-04-01", "2027-04-08", is_expected: false)
+  })
+}
+
+test "29 February is expected on the 28th in a year without one" {
+  with_server(() => {
+    bea = breeder_with([("2024-02-29", "2024-03-10"), ("2025-02-20", "2025-02-28")])
+    found = bea.get(plan_path(from: "2025-01-01"))
+    expect planned(found) == ["1 x 2 02-28..02-28 fresh"]
+    expect found.json_at("pairs.0.seed_parent.flowering")
+      == flowering_json("2025-02-28", "2025-03-10", is_expected: true)
+  })
+}
+
+test "a plan works at both ends of the calendar" {
+  with_server(() => {
+    (before, year) = each(("0001", "0002"), ("9998", "9999"))
+    bea = breeder_with([("{before}-01-01", "{before}-12-30"), ("{before}-12-31", "{before}-12-31")])
+    expect planned(bea.get(plan_path(365, "{year}-01-01")))
+      == ["2 x 1 12-31..12-31 to_collect 01-01..12-30"]
+  })
+}
+
 test "a plan needs a breeder, and to be told how long pollen keeps" {
   with_server(() => {
     bea = add_account("bea", :breeder)

@@ -9,7 +9,6 @@ import server/verbs { Verbs }
 import ./access { Breeder, Login }
 import ./calendar
 import ./inventory { Entry, Inventory }
-import ./pollen
 import ./pollinations { Harvested }
 import ./rules/pairing { Goal, Limit, Outcomes, Plan }
 import ./rules/pedigree
@@ -38,7 +37,19 @@ data Search is http.Query {
 // What a plan takes besides.
 data Planning is http.Query { keep_days: KeepDays }
 
-data Parent { id: Int, name: Text, wanted_traits: List<Text>, fertility: Fertility }
+data Flowering { first_day: Date, last_day: Date, expected: Bool }
+
+// Only a plan has `flowering`, which is null if the parent has none.
+data Parent {
+  id: Int,
+  name: Text,
+  wanted_traits: List<Text>,
+  fertility: Fertility,
+  flowering: Flowering??,
+}
+
+Parent is Json { writes_null = true }
+
 data StoredLot { lot_id: Int, location: Text }
 data Window { collect_from: Date, collect_by: Date }
 type PollenSource = fresh | stored(StoredLot) | to_collect(Window)
@@ -100,43 +111,59 @@ spec fn is_record_of(parent: Parent, entry: Entry) -> Bool {
     and parent.wanted_traits == entry.wanted_traits
 }
 
-spec fn is_within(pair: Pair, first: Date?, last: Date?) -> Bool {
-  first is some(start)
-    and last is some(end)
-    and start.day_number()
-      <= pair.first_day.day_number()
-      <= pair.last_day.day_number()
-      <= end.day_number()
+// Rule 11. A plan shows the whole flowering that it went by, and says truly whether it's recorded.
+spec fn shows_flowering(parent: Parent, entry: Entry, records: Inventory, goal: Goal) -> Bool {
+  if goal.keep_days is none { return parent.flowering is none }
+  span = records.flowering_span(entry) else return parent.flowering is some(none)
+  parent.flowering is some(some(shown))
+    and shown.first_day.day_number() == span.first
+    and shown.last_day.day_number() == span.last
+    and shown.expected == (entry.first_day is none or entry.last_day is none)
+}
+
+spec fn is_within(pair: Pair, first: Int, last: Int) -> Bool {
+  first <= pair.first_day.day_number() <= pair.last_day.day_number() <= last
+}
+
+spec fn flowers_throughout(entry: Entry, pair: Pair, records: Inventory) -> Bool {
+  records.flowering_span(entry) is some(span) and is_within(pair, span.first, span.last)
 }
 
 // Rule 10. Pollen can be collected on each of these days, and is then usable on all of the pair's.
-spec fn can_collect(from: Date, by: Date, pair: Pair, donor: Entry, goal: Goal) -> Bool {
+spec fn can_collect(
+  from: Date,
+  by: Date,
+  pair: Pair,
+  donor: Entry,
+  records: Inventory,
+  goal: Goal,
+) -> Bool {
   goal.keep_days is some(keep_days)
-    and donor.first_day is some(start)
-    and donor.last_day is some(end)
+    and records.flowering_span(donor) is some(span)
     and from.day_number() <= by.day_number()
     and every collected in from.day_number()..=by.day_number() {
       collected >= goal.from
-        and start.day_number() <= collected <= end.day_number()
+        and span.first <= collected <= span.last
         and collected <= pair.first_day.day_number()
         and pair.last_day.day_number() <= collected + keep_days
     }
 }
 
 // Rule 2.
-spec fn can_be_made(pair: Pair, seed: Entry, donor: Entry, lots: [pollen.Lot], goal: Goal) -> Bool {
+spec fn can_be_made(pair: Pair, seed: Entry, donor: Entry, records: Inventory, goal: Goal) -> Bool {
   seed.seed_fertility != :sterile
     and donor.pollen_fertility != :sterile
-    and is_within(pair, seed.first_day, seed.last_day)
+    and flowers_throughout(seed, pair, records)
     and match pair.pollen {
-      :fresh => is_within(pair, donor.first_day, donor.last_day)
-      :stored(named) => any lot in lots {
+      :fresh => flowers_throughout(donor, pair, records)
+      :stored(named) => any lot in records.lots {
         lot.id.value == named.lot_id
           and lot.tulip_id == donor.id
           and lot.location == named.location
-          and is_within(pair, lot.collected_on, lot.usable_until)
+          and is_within(pair, lot.collected_on.day_number(), lot.usable_until.day_number())
       }
-      :to_collect(window) => can_collect(window.collect_from, window.collect_by, pair, donor, goal)
+      :to_collect(window) =>
+        can_collect(window.collect_from, window.collect_by, pair, donor, records, goal)
     }
 }
 
@@ -159,7 +186,7 @@ spec fn are_unrelated(entries: [Entry], one_id: Int, other_id: Int, generations:
   }
 }
 
-// Rules 1 to 4.
+// Rules 1 to 4, 10 and 11.
 spec fn keeps_the_rules(pair: Pair, records: Inventory, goal: Goal) -> Bool {
   (every trait in goal.traits {
     pair.seed_parent.wanted_traits.has(trait) or pair.pollen_parent.wanted_traits.has(trait)
@@ -168,7 +195,9 @@ spec fn keeps_the_rules(pair: Pair, records: Inventory, goal: Goal) -> Bool {
     and (any seed in records.entries, donor in records.entries {
       is_record_of(pair.seed_parent, seed)
         and is_record_of(pair.pollen_parent, donor)
-        and can_be_made(pair, seed, donor, records.lots, goal)
+        and can_be_made(pair, seed, donor, records, goal)
+        and shows_flowering(pair.seed_parent, seed, records, goal)
+        and shows_flowering(pair.pollen_parent, donor, records, goal)
     })
     and are_unrelated(records.entries, pair.seed_parent.id, pair.pollen_parent.id, goal.generations)
     and records.is_total(
@@ -176,12 +205,15 @@ spec fn keeps_the_rules(pair: Pair, records: Inventory, goal: Goal) -> Bool {
     )
 }
 
-spec fn is_wording_of(pair: Pair, plan: Plan, entries: [Entry]) -> Bool {
+spec fn is_wording_of(pair: Pair, plan: Plan, records: Inventory, goal: Goal) -> Bool {
+  entries = records.entries
   Cross { seed_parent, pollen_parent } = plan.cross
   seed_parent < entries.size
     and pollen_parent < entries.size
     and is_record_of(pair.seed_parent, entries[seed_parent])
     and is_record_of(pair.pollen_parent, entries[pollen_parent])
+    and shows_flowering(pair.seed_parent, entries[seed_parent], records, goal)
+    and shows_flowering(pair.pollen_parent, entries[pollen_parent], records, goal)
     and pair.seed_parent.fertility == entries[seed_parent].seed_fertility
     and pair.pollen_parent.fertility == entries[pollen_parent].pollen_fertility
     and pair.first_day.day_number() == plan.supply.days.first
@@ -213,15 +245,13 @@ fn answer(records: Inventory, goal: Goal) -> Answer {
       result.available_tulips == findings.available_tulips
         and result.pairs_covering_goal == findings.outcomes
         and result.pairs.size == findings.best.size
-        and every at, pair in result.pairs {
-          is_wording_of(pair, findings.best[at], records.entries)
-        }
+        and every at, pair in result.pairs { is_wording_of(pair, findings.best[at], records, goal) }
     }
   }
 
   (nursery, harvests) = records.for_rules()
   found = pairing.find_pairs(nursery, harvests, goal)
-  pairs = found.best.map(plan => describe(plan, records))
+  pairs = found.best.map(plan => describe(plan, records, goal))
   prove every at, pair in pairs { keeps_the_rules(pair, records, goal) } by {
     sound_plan_keeps_the_rules(pair, found.best[at], records, nursery, harvests, goal)
   }
@@ -237,15 +267,15 @@ fn answer(records: Inventory, goal: Goal) -> Answer {
   }
 }
 
-fn describe(plan: Plan, records: Inventory) -> Pair {
-  claim is_wording_of(result, plan, records.entries)
+fn describe(plan: Plan, records: Inventory, goal: Goal) -> Pair {
+  claim is_wording_of(result, plan, records, goal)
   claim has_its_location(result, records)
 
   seed_parent = records.entries[plan.cross.seed_parent]
   pollen_parent = records.entries[plan.cross.pollen_parent]
   Pair {
-    seed_parent: as_parent(seed_parent, seed_parent.seed_fertility),
-    pollen_parent: as_parent(pollen_parent, pollen_parent.pollen_fertility),
+    seed_parent: as_parent(seed_parent, seed_parent.seed_fertility, records, goal),
+    pollen_parent: as_parent(pollen_parent, pollen_parent.pollen_fertility, records, goal),
     pollen: match plan.supply.source {
       :fresh => :fresh
       :stored(lot_id) => :stored(StoredLot { lot_id, location: records.lot(lot_id).location })
@@ -261,6 +291,21 @@ fn describe(plan: Plan, records: Inventory) -> Pair {
   }
 }
 
-fn as_parent(entry: Entry, fertility: Fertility) -> Parent {
-  Parent { id: entry.id, name: entry.name, wanted_traits: entry.wanted_traits, fertility }
+fn as_parent(entry: Entry, fertility: Fertility, records: Inventory, goal: Goal) -> Parent {
+  Parent {
+    id: entry.id,
+    name: entry.name,
+    wanted_traits: entry.wanted_traits,
+    fertility,
+    flowering: if goal.plans_ahead() { some(flowering_of(entry, records)) } else { none },
+  }
+}
+
+fn flowering_of(entry: Entry, records: Inventory) -> Flowering? {
+  days = try records.flowering(entry)
+  Flowering {
+    first_day: Date.from_day_number(days.first),
+    last_day: Date.from_day_number(days.last),
+    expected: not entry.has_recorded_flowering(),
+  }
 }

@@ -48,13 +48,13 @@ proof fn sound_plan_keeps_the_rules(
   require records.has_tulips(nursery), records.has_harvests(harvests)
   require pairing.is_sound(plan, nursery, harvests, goal),
     pairing.has_best_pollen(plan, nursery, goal)
-  require is_wording_of(pair, plan, records.entries), has_its_location(pair, records)
+  require is_wording_of(pair, plan, records, goal), has_its_location(pair, records)
   claim keeps_the_rules(pair, records, goal)
 
   Cross { seed_parent, pollen_parent } = plan.cross
   entries = records.entries
   inventory.totals_agree(records, harvests, plan.cross, plan.tally)
-  prove can_be_made(pair, entries[seed_parent], entries[pollen_parent], records.lots, goal)
+  prove can_be_made(pair, entries[seed_parent], entries[pollen_parent], records, goal)
   prove every ancestor in 0..entries.size {
     not has_ancestor(entries, pair.seed_parent.id, entries[ancestor].id, goal.generations)
       or not has_ancestor(entries, pair.pollen_parent.id, entries[ancestor].id, goal.generations)

@@ -13,7 +13,7 @@ pub data Tulip {
   parents: List<Size>,
   can_set_seed: Bool,
   can_pollinate: Bool,
-  flowering: Days?,  // this spring's
+  flowering: Days?,  // this spring's, whether recorded or expected
   lots: List<timing.Lot>,
 }
 
@@ -28,6 +28,8 @@ pub data Goal {
   limit: Limit,
   keep_days: KeepDays? = none,
 }
+
+pub fn Goal.plans_ahead(self) -> Bool { @keep_days is not none }
 
 // A cross to make. `gap_count` is how many wanted traits only one of its parents has.
 pub data Plan { cross: Cross, supply: Supply, tally: Tally, similar: Tally, gap_count: Size }
