@@ -1044,7 +1044,7 @@ test "a plan expects a flowering from earlier years, says so, and saves nothing"
     bea = breeder_with_history()
     before = saved_rows()
     found = bea.get(plan_path())
-    expect planned(found) == ["1 x 2 04-12..04-15 fresh"]
+    expect planned(found) == ["1 x 2 04-12..04-15 fresh"] and found.json_at("collections") == "[]"
     expect found.json_at("pairs.0.seed_parent.flowering")
       == `{"first_day":"2027-04-05","last_day":"2027-04-15","expected":true}`
     expect found.json_at("pairs.0.pollen_parent.flowering")
@@ -1108,7 +1108,7 @@ test "a plan uses a stored lot before it collects, even from a tulip that won't 
     lot = store_pollen(bea, 1, "2026-04-08", "2027-05-02").int_at("id")
     stored = bea.get(plan_path())
     expect planned(stored) == ["2 x 1 05-01..05-02 stored"]
-    expect stored.int_at("pairs.0.pollen.lot_id") == lot
+    expect stored.int_at("pairs.0.pollen.lot_id") == lot and stored.json_at("collections") == "[]"
 
     _ = bea.patch("/pollen/{lot}", `{"status":"spoiled"}`)
     expect planned(bea.get(plan_path())) == ["2 x 1 05-01..05-12 to_collect 04-12..04-14"]
@@ -1141,6 +1141,59 @@ test "a plan works at both ends of the calendar" {
     bea = breeder_with([("{before}-01-01", "{before}-12-30"), ("{before}-12-31", "{before}-12-31")])
     expect planned(bea.get(plan_path(365, "{year}-01-01")))
       == ["2 x 1 12-31..12-31 to_collect 01-01..12-30"]
+  })
+}
+
+// Tulip 4 overlaps tulip 1, and the others are later. Tulip 5 is its seedling.
+fn breeder_with_five() -> TestClient {
+  bea = breeder_with([
+    ("2026-04-02", "2026-04-14"),
+    ("2026-05-01", "2026-05-12"),
+    ("2026-04-20", "2026-04-28"),
+    ("2026-04-10", "2026-04-18"),
+    ("2026-04-20", "2026-04-28"),
+  ])
+
+  expect set_parent(bea, 5, "seed_parent_id", 1).status() == 200
+  bea
+}
+
+fn prince_is_collected_for(seed_parent_ids: Str) -> Text {
+  `[{"tulip_id":1,"name":"Purple Prince","collect_from":"2027-04-12","collect_by":"2027-04-14",`
+    + "\"seed_parent_ids\":{seed_parent_ids}}]"
+}
+
+test "the work list has the days that serve all of a tulip's listed crosses" {
+  with_server(() => {
+    bea = breeder_with_five()
+    found = bea.get(plan_path())
+    expect planned(found) == [
+      "1 x 4 04-10..04-14 fresh",
+      "2 x 1 05-01..05-12 to_collect 04-12..04-14",
+      "3 x 1 04-20..04-28 to_collect 04-02..04-14",
+    ]
+    expect outcomes(found) == ["too_related 1", "suitable 3"]
+    expect found.json_at("collections") == prince_is_collected_for("[2,3]")
+
+    shorter = bea.get("{plan_path()}&limit=1")
+    expect shorter.json_at("collections") == "[]" and outcomes(shorter) == outcomes(found)
+  })
+}
+
+test "the work list is in order of last day and then id, however the pairs rank" {
+  with_server(() => {
+    bea = breeder_with([
+      ("2026-05-01", "2026-05-02"),
+      ("2026-04-05", "2026-04-20"),
+      ("2026-04-04", "2026-04-20"),
+      ("2026-04-10", "2026-04-18"),
+    ])
+
+    _ = pollinate(bea, 1, 3, 1, 50)
+    _ = pollinate(bea, 1, 2, 1, 40)
+    found = bea.get(plan_path())
+    expect [0, 1, 2].map(at => found.int_at("pairs.{at}.pollen_parent.id")) == [3, 2, 4]
+    expect [0, 1, 2].map(at => found.int_at("collections.{at}.tulip_id")) == [4, 2, 3]
   })
 }
 

@@ -1,5 +1,5 @@
 // The breeder's search for pairs, and the plan for a spring, which is a search that looks ahead.
-part proofs/search
+part work_list, proofs/search
 
 import json { Json }
 import time { Date }
@@ -69,6 +69,7 @@ data Pair {
 data Answer is Json {
   from: Date,
   pairs: List<Pair>,
+  collections: List<Collection>?,  // Only a plan has these.
   traits_no_tulip_has: List<Text>,
   available_tulips: Int,
   pairs_covering_goal: Outcomes,
@@ -259,6 +260,7 @@ fn answer(records: Inventory, goal: Goal) -> Answer {
   Answer {
     from: Date.from_day_number(goal.from),
     pairs,
+    collections: if goal.plans_ahead() { work_list(pairs) } else { none },
     traits_no_tulip_has: goal.traits.filter(
       trait => not nursery.any(tulip => tulip.traits.has(trait))
     ),
