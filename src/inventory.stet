@@ -58,9 +58,11 @@ pub fn load(caller: Member, edit tx: Tx, goal: Goal) -> Inventory {
     where status = {pollen.Status.stored} and usable_until >= {from} order by id
     """)
 
+  // A pollination that awaits its harvest adds to no total, but its cross is no longer new.
   harvests = tx.all<HarvestRow>("""
-    select seed_parent_id, pollen_parent_id, attempts, coalesce(seeds, 0) as seeds
-    from {access.pollinations(caller)} where seeds is not null
+    select seed_parent_id, pollen_parent_id, coalesce(seeds, 0) as seeds,
+      case when seeds is null then 0 else attempts end as attempts
+    from {access.pollinations(caller)} where seeds is not null or {goal.new_only}
     """)
 
   var earlier_flowering = Map<Int, List<forecast.Record>>()
@@ -174,6 +176,10 @@ pub spec fn Inventory.is_total(
 ) -> Bool {
   attempts == @harvests.sum(row => if row.is_of(seed_id, pollen_id) { row.attempts } else { 0 })
     and seeds == @harvests.sum(row => if row.is_of(seed_id, pollen_id) { row.seeds } else { 0 })
+}
+
+pub spec fn Inventory.has_pollination(self, seed_id: Int, pollen_id: Int) -> Bool {
+  any row in @harvests { row.is_of(seed_id, pollen_id) }
 }
 
 spec fn HarvestRow.is_of(self, seed_id: Int, pollen_id: Int) -> Bool {

@@ -1197,6 +1197,46 @@ test "the work list is in order of last day and then id, however the pairs rank"
   })
 }
 
+test "new_only leaves out the crosses that were made, harvested or not, but not their reverses" {
+  with_server(() => {
+    bea = breeder_with_five()
+    _ = (pollinate(bea, 3, 1, 2, 100), pollinate(bea, 4, 1, 1), pollinate(bea, 5, 1, 1))
+    for given in ["", "&new_only=false"] {
+      found = bea.get(plan_path() + given)
+      expect planned(found) == [
+        "3 x 1 04-20..04-28 to_collect 04-02..04-14",
+        "4 x 1 04-10..04-14 fresh",
+        "2 x 1 05-01..05-12 to_collect 04-12..04-14",
+      ]
+      expect found.json_at("pairs_covering_goal")
+        == `{"cannot_be_crossed":0,"too_related":1,"already_made":0,"suitable":3}`
+      expect found.json_at("collections") == prince_is_collected_for("[2,3]")
+    }
+
+    new = bea.get("{plan_path()}&new_only=true")
+    expect planned(new)
+      == ["2 x 1 05-01..05-12 to_collect 04-12..04-14", "1 x 4 04-10..04-14 fresh"]
+    expect new.json_at("pairs.0.similar_crosses")
+      == `{"attempts":2,"seeds":100,"seeds_per_attempt":50.00}`
+    expect outcomes(new) == ["too_related 1", "already_made 1", "suitable 2"]
+    expect new.json_at("collections") == prince_is_collected_for("[2]")
+  })
+}
+
+test "new_only is true or false, and a search takes no notice of a plan's parameters" {
+  with_server(() => {
+    bea = breeder_with([("2027-04-02", "2027-04-14"), ("2027-04-02", "2027-04-14")])
+    for given in ["maybe", "1", "0", "on", "yes", "TRUE", ""] {
+      refused = bea.get("{plan_path()}&new_only={given}")
+      expect refused.status() == 400 and refused.text_at("field") == "new_only"
+    }
+
+    _ = pollinate(bea, 1, 2, 2, 100)
+    searched = bea.get("/pairs?trait=purple&generations=2&keep_days=soon&new_only=true")
+    expect planned(searched) == ["1 x 2 04-02..04-14 fresh"]
+  })
+}
+
 test "a plan needs a breeder, and to be told how long pollen keeps" {
   with_server(() => {
     bea = add_account("bea", :breeder)
@@ -1287,6 +1327,11 @@ fn enter(client: TestClient, nursery: [pairing.Tulip], harvests: [Harvest]) -> L
 
   for harvest in harvests {
     (a, b) = (entered[harvest.cross.seed_parent].id, entered[harvest.cross.pollen_parent].id)
+    if harvest.tally.attempts == 0 {
+      expect pollinate(client, a, b, 5).status() == 201
+      continue
+    }
+
     expect pollinate(client, a, b, harvest.tally.attempts, harvest.tally.seeds).status() == 201
     if Sim.below(4) == 0 { expect pollinate(client, a, b, 5).status() == 201 }  // not harvested yet
   }

@@ -34,8 +34,11 @@ data Search is http.Query {
   limit: Limit = 20,
 }
 
+// A Bool would also take other words, such as "1".
+type TrueOrFalse = Text where it == "true" or it == "false", "must be true or false"
+
 // What a plan takes besides.
-data Planning is http.Query { keep_days: KeepDays }
+data Planning is http.Query { keep_days: KeepDays, new_only: TrueOrFalse = "false" }
 
 data Flowering { first_day: Date, last_day: Date, expected: Bool }
 
@@ -65,6 +68,9 @@ data Pair {
   similar_crosses: Harvested,
 }
 
+// Only a plan has `already_made`.
+data Counts { cannot_be_crossed: Size, too_related: Size, already_made: Size?, suitable: Size }
+
 // The last three fields say why there are no more pairs than these.
 data Answer is Json {
   from: Date,
@@ -72,7 +78,7 @@ data Answer is Json {
   collections: List<Collection>?,  // Only a plan has these.
   traits_no_tulip_has: List<Text>,
   available_tulips: Int,
-  pairs_covering_goal: Outcomes,
+  pairs_covering_goal: Counts,
 }
 
 fn find_pairs(breeder: Breeder, request: http.Request, search: Search) -> Answer {
@@ -85,7 +91,8 @@ fn plan_spring(
   planning: Planning,
   search: Search,
 ) -> Answer {
-  respond(breeder, request, Goal { ..search.goal(), keep_days: planning.keep_days })
+  (keep_days, new_only) = (planning.keep_days, planning.new_only == "true")
+  respond(breeder, request, Goal { ..search.goal(), keep_days, new_only })
 }
 
 fn Search.goal(self) -> Goal {
@@ -187,7 +194,7 @@ spec fn are_unrelated(entries: [Entry], one_id: Int, other_id: Int, generations:
   }
 }
 
-// Rules 1 to 4, 10 and 11.
+// Rules 1 to 4, and 10 to 12.
 spec fn keeps_the_rules(pair: Pair, records: Inventory, goal: Goal) -> Bool {
   (every trait in goal.traits {
     pair.seed_parent.wanted_traits.has(trait) or pair.pollen_parent.wanted_traits.has(trait)
@@ -201,6 +208,7 @@ spec fn keeps_the_rules(pair: Pair, records: Inventory, goal: Goal) -> Bool {
         and shows_flowering(pair.pollen_parent, donor, records, goal)
     })
     and are_unrelated(records.entries, pair.seed_parent.id, pair.pollen_parent.id, goal.generations)
+    and not (goal.new_only and records.has_pollination(pair.seed_parent.id, pair.pollen_parent.id))
     and records.is_total(
       pair.this_cross.attempts, pair.this_cross.seeds, pair.seed_parent.id, pair.pollen_parent.id,
     )
@@ -230,6 +238,17 @@ spec fn is_wording_of(pair: Pair, plan: Plan, records: Inventory, goal: Goal) ->
     }
 }
 
+spec fn Counts.shows(self, outcomes: Outcomes, goal: Goal) -> Bool {
+  @cannot_be_crossed == outcomes.cannot_be_crossed
+    and @too_related == outcomes.too_related
+    and @suitable == outcomes.suitable
+    and if goal.keep_days is none {
+      @already_made is none
+    } else {
+      @already_made == outcomes.already_made
+    }
+}
+
 fn answer(records: Inventory, goal: Goal) -> Answer {
   claim every pair in result.pairs { keeps_the_rules(pair, records, goal) }
 
@@ -244,7 +263,7 @@ fn answer(records: Inventory, goal: Goal) -> Answer {
   claim if records.for_rules() returns given {
     if pairing.find_pairs(given.0, given.1, goal) returns findings {
       result.available_tulips == findings.available_tulips
-        and result.pairs_covering_goal == findings.outcomes
+        and result.pairs_covering_goal.shows(findings.outcomes, goal)
         and result.pairs.size == findings.best.size
         and every at, pair in result.pairs { is_wording_of(pair, findings.best[at], records, goal) }
     }
@@ -265,7 +284,12 @@ fn answer(records: Inventory, goal: Goal) -> Answer {
       trait => not nursery.any(tulip => tulip.traits.has(trait))
     ),
     available_tulips: found.available_tulips,
-    pairs_covering_goal: found.outcomes,
+    pairs_covering_goal: Counts {
+      cannot_be_crossed: found.outcomes.cannot_be_crossed,
+      too_related: found.outcomes.too_related,
+      already_made: if goal.plans_ahead() { found.outcomes.already_made } else { none },
+      suitable: found.outcomes.suitable,
+    },
   }
 }
 

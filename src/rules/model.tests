@@ -27,13 +27,18 @@ fn some_tulip(at: Size) -> Tulip {
   }
 }
 
+fn some_cross() -> Cross {
+  Cross { seed_parent: Sim.below(8), pollen_parent: Sim.below(8) }
+}
+
 pub fn some_nursery() -> (List<Tulip>, List<Harvest>) {
   harvests = List.filled_by(Sim.below(30), _ => Harvest {
-    cross: Cross { seed_parent: Sim.below(8), pollen_parent: Sim.below(8) },
+    cross: some_cross(),
     tally: Tally { attempts: 1 + Sim.below(3), seeds: Sim.below(3) },
   })
 
-  (List.filled_by(8, at => some_tulip(at)), harvests)
+  awaited = List.filled_by(Sim.below(12), _ => Harvest { cross: some_cross(), tally: Tally {} })
+  (List.filled_by(8, at => some_tulip(at)), harvests + awaited)
 }
 
 // ## The search
@@ -121,7 +126,7 @@ fn is_available(tulip: Tulip, from: Int) -> Bool {
 }
 
 pub fn find_pairs(tulips: [Tulip], harvests: [Harvest], wish: Goal) -> Findings {
-  var plans = List<Plan>(), cannot_be_crossed = 0, too_related = 0
+  var plans = List<Plan>(), cannot_be_crossed = 0, too_related = 0, already_made = 0
   for a in 0..tulips.size {
     for b in 0..a {
       if not is_available(tulips[a], wish.from) or not is_available(tulips[b], wish.from) {
@@ -136,9 +141,12 @@ pub fn find_pairs(tulips: [Tulip], harvests: [Harvest], wish: Goal) -> Findings 
       possible = both_ways.filter_map(cross => model_plan(tulips, harvests, wish, cross))
       theirs = lineage(tulips, b, wish.generations)
       are_related = lineage(tulips, a, wish.generations).any(ancestor => theirs.has(ancestor))
-      match possible.min_by(model_order) {
-        none => cannot_be_crossed += 1
-        some(_) if are_related => too_related += 1
+      wanted =
+        possible.filter(plan => not wish.new_only or harvests.all(each => each.cross != plan.cross))
+      match wanted.min_by(model_order) {
+        _ if possible.is_empty() => cannot_be_crossed += 1
+        _ if are_related => too_related += 1
+        none => already_made += 1
         some(plan) => plans.push(plan)
       }
     }
@@ -147,6 +155,6 @@ pub fn find_pairs(tulips: [Tulip], harvests: [Harvest], wish: Goal) -> Findings 
   Findings {
     best: plans.sorted_by(model_order).first_items(wish.limit),
     available_tulips: tulips.count(tulip => is_available(tulip, wish.from)),
-    outcomes: Outcomes { cannot_be_crossed, too_related, suitable: plans.size },
+    outcomes: Outcomes { cannot_be_crossed, too_related, already_made, suitable: plans.size },
   }
 }

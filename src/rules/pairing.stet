@@ -27,6 +27,7 @@ pub data Goal {
   from: DayNumber,
   limit: Limit,
   keep_days: KeepDays? = none,
+  new_only: Bool = false,
 }
 
 pub fn Goal.plans_ahead(self) -> Bool { @keep_days is not none }
@@ -34,9 +35,13 @@ pub fn Goal.plans_ahead(self) -> Bool { @keep_days is not none }
 // A cross to make. `gap_count` is how many wanted traits only one of its parents has.
 pub data Plan { cross: Cross, supply: Supply, tally: Tally, similar: Tally, gap_count: Size }
 
-// What became of the pairs that cover the goal. One that can't be crossed is counted as that, even
-// if it's also too closely related.
-pub data Outcomes { cannot_be_crossed: Size = 0, too_related: Size = 0, suitable: Size = 0 }
+// What became of the pairs that cover the goal. Each is counted under the first of these that fits.
+pub data Outcomes {
+  cannot_be_crossed: Size = 0,
+  too_related: Size = 0,
+  already_made: Size = 0,
+  suitable: Size = 0,
+}
 
 pub data Findings { best: List<Plan>, available_tulips: Size, outcomes: Outcomes }
 
@@ -71,7 +76,12 @@ spec fn can_cross(
     }
 }
 
-// Rules 1 to 4 of NOTES.md. The cross is allowed on each of its days, and its figures are true.
+spec fn is_unwanted_repeat(cross: Cross, harvests: [Harvest], goal: Goal) -> Bool {
+  goal.new_only and yields.was_made(cross, harvests)
+}
+
+// Rules 1 to 4 and 12 of NOTES.md. The cross is allowed on each of its days, and its figures are
+// true.
 pub spec fn is_sound(plan: Plan, tulips: [Tulip], harvests: [Harvest], goal: Goal) -> Bool {
   Cross { seed_parent, pollen_parent } = plan.cross
   seed_parent < tulips.size
@@ -83,6 +93,7 @@ pub spec fn is_sound(plan: Plan, tulips: [Tulip], harvests: [Harvest], goal: Goa
       pollen_parent,
       goal.generations,
     )
+    and not is_unwanted_repeat(plan.cross, harvests, goal)
     and yields.is_total(plan.tally, plan.cross, harvests)
     and yields.is_similar_total(plan.similar, plan.cross, harvests)
     and plan.gap_count == unshared_traits(tulips[seed_parent], tulips[pollen_parent], goal)
@@ -162,9 +173,28 @@ spec fn can_ever_cross(seed_parent: Tulip, pollen_parent: Tulip, goal: Goal) -> 
   }
 }
 
-spec type Outcome = misses_goal | cannot_be_crossed | too_related | suitable
+spec fn can_offer(
+  seed_parent: Int,
+  pollen_parent: Int,
+  tulips: [Tulip],
+  harvests: [Harvest],
+  goal: Goal,
+) -> Bool {
+  0 <= seed_parent < tulips.size
+    and 0 <= pollen_parent < tulips.size
+    and can_ever_cross(tulips[seed_parent], tulips[pollen_parent], goal)
+    and not is_unwanted_repeat(Cross { seed_parent, pollen_parent }, harvests, goal)
+}
 
-spec fn outcome_of(one: Int, other: Int, tulips: [Tulip], goal: Goal) -> Outcome {
+spec type Outcome = misses_goal | cannot_be_crossed | too_related | already_made | suitable
+
+spec fn outcome_of(
+  one: Int,
+  other: Int,
+  tulips: [Tulip],
+  harvests: [Harvest],
+  goal: Goal,
+) -> Outcome {
   opaque
   if not (0 <= one < tulips.size and 0 <= other < tulips.size) { return :misses_goal }
   if not covers(tulips[one], tulips[other], goal) { return :misses_goal }
@@ -174,14 +204,20 @@ spec fn outcome_of(one: Int, other: Int, tulips: [Tulip], goal: Goal) -> Outcome
   }
 
   parents = tulips.map(tulip => tulip.parents)
-  if pedigree.are_related(parents, one, other, goal.generations) { :too_related } else { :suitable }
+  if pedigree.are_related(parents, one, other, goal.generations) { return :too_related }
+  if can_offer(one, other, tulips, harvests, goal)
+      or can_offer(other, one, tulips, harvests, goal) {
+    :suitable
+  } else {
+    :already_made
+  }
 }
 
 // Counts the pairs of available tulips that have this outcome, each pair once.
-spec fn count_pairs(outcome: Outcome, tulips: [Tulip], goal: Goal) -> Int {
+spec fn count_pairs(outcome: Outcome, tulips: [Tulip], harvests: [Harvest], goal: Goal) -> Int {
   positions = available_positions(tulips, goal)
   range_list(0, positions.size)
-    .sum(first => count_partners(outcome, positions, first, positions.size, tulips, goal))
+    .sum(first => count_partners(outcome, positions, first, positions.size, tulips, harvests, goal))
 }
 
 // Counts those that pair the tulip at `first` in `positions` with a later one, up to `end`.
@@ -191,11 +227,12 @@ spec fn count_partners(
   first: Int,
   end: Int,
   tulips: [Tulip],
+  harvests: [Harvest],
   goal: Goal,
 ) -> Int {
   if not (0 <= first < end <= positions.size) { return 0 }
   positions[first + 1..end].count(
-    other => outcome_of(positions[first], other, tulips, goal) == outcome
+    other => outcome_of(positions[first], other, tulips, harvests, goal) == outcome
   )
 }
 
@@ -216,9 +253,10 @@ pub fn find_pairs(tulips: [Tulip], harvests: [Harvest], goal: Goal) -> Findings 
   }
 
   claim result.available_tulips == tulips.count(tulip => is_available(tulip, goal))
-  claim result.outcomes.cannot_be_crossed == count_pairs(:cannot_be_crossed, tulips, goal)
-  claim result.outcomes.too_related == count_pairs(:too_related, tulips, goal)
-  claim result.outcomes.suitable == count_pairs(:suitable, tulips, goal)
+  claim result.outcomes.cannot_be_crossed == count_pairs(:cannot_be_crossed, tulips, harvests, goal)
+  claim result.outcomes.too_related == count_pairs(:too_related, tulips, harvests, goal)
+  claim result.outcomes.already_made == count_pairs(:already_made, tulips, harvests, goal)
+  claim result.outcomes.suitable == count_pairs(:suitable, tulips, harvests, goal)
 
   family = Pedigree(tulips.map(tulip => copy tulip.parents))
   ledger = Ledger(tulips.size, harvests)
@@ -231,7 +269,7 @@ pub fn find_pairs(tulips: [Tulip], harvests: [Harvest], goal: Goal) -> Findings 
     invariant best.size == min(outcomes.suitable, goal.limit) and is_in_order(best)
     invariant has_no_pair_twice(best)
     invariant every plan in best { is_behind(plan.cross, candidates, index, index + 1) }
-    invariant are_counted(outcomes, index, index + 1, tulips, goal)
+    invariant are_counted(outcomes, index, index + 1, tulips, harvests, goal)
     invariant every i in 0..index, j in i + 1..candidates.size {
       is_settled(best, candidates[i].at, candidates[j].at, tulips, harvests, goal)
     }
@@ -244,20 +282,21 @@ pub fn find_pairs(tulips: [Tulip], harvests: [Harvest], goal: Goal) -> Findings 
       invariant best.size == min(outcomes.suitable, goal.limit) and is_in_order(best)
       invariant has_no_pair_twice(best)
       invariant every plan in best { is_behind(plan.cross, candidates, index, next) }
-      invariant are_counted(outcomes, index, next, tulips, goal)
+      invariant are_counted(outcomes, index, next, tulips, harvests, goal)
       invariant is_no_worse(best, at_start, goal.limit)
       invariant every j in index + 1..next {
         is_settled(best, one.at, candidates[j].at, tulips, harvests, goal)
       }
 
       other = candidates[next]
-      proof one_more_pair(index, next, tulips, goal)
+      proof one_more_pair(index, next, tulips, harvests, goal)
       proof tests_are_exact(one, other, ledger, tulips, goal)
       proof tests_are_exact(other, one, ledger, tulips, goal)
       if not one.gaps.are_filled_by(other.gaps) { continue }
       proof cross_is_planned(one, other, ledger, tulips, harvests, goal)
       proof cross_is_planned(other, one, ledger, tulips, harvests, goal)
-      plan = better(plan_cross(one, other, ledger), plan_cross(other, one, ledger)) else {
+      (one_way, other_way) = (plan_cross(one, other, ledger), plan_cross(other, one, ledger))
+      if one_way is none and other_way is none {
         outcomes.cannot_be_crossed += 1
         continue
       }
@@ -267,12 +306,17 @@ pub fn find_pairs(tulips: [Tulip], harvests: [Harvest], goal: Goal) -> Findings 
         continue
       }
 
+      plan = better(if_wanted(one_way, ledger, goal), if_wanted(other_way, ledger, goal)) else {
+        outcomes.already_made += 1
+        continue
+      }
+
       outcomes.suitable += 1
       shortlist(edit best, plan, goal.limit)
       prove is_settled(best, one.at, other.at, tulips, harvests, goal)
     }
 
-    proof one_more_tulip(index, tulips, goal)
+    proof one_more_tulip(index, tulips, harvests, goal)
   }
 
   proof every_pair_is_tried(best, candidates, tulips, harvests, goal)
@@ -336,6 +380,11 @@ fn plan_cross(seed_parent: Candidate, pollen_parent: Candidate, ledger: Ledger) 
     similar: ledger.similar(cross),
     gap_count: seed_parent.gaps.count() + pollen_parent.gaps.count(),
   }
+}
+
+fn if_wanted(planned: Plan?, ledger: Ledger, goal: Goal) -> Plan? {
+  plan = try planned
+  if goal.new_only and ledger.has(plan.cross) { none } else { plan }
 }
 
 // For crosses whose harvests are alike. These are compared field by field, and the greater comes

@@ -44,6 +44,15 @@ test "a cross that failed is tried the other way around" {
   expect crosses([tulip("early"), tulip("purple")], [harvest(0, 1, 3, 0)]) == [(1, 0)]
 }
 
+test "a cross that's been made gives way to its reverse, if that's possible and new" {
+  (early, purple, wish) = (tulip("early"), tulip("purple"), Goal { ..goal, new_only: true })
+  (made, awaited) = (harvest(0, 1, 2, 90), harvest(1, 0, 0, 0))
+  expect crosses([early, purple], [made], wish) == [(1, 0)]
+  expect find_pairs([early, purple], [made, awaited], wish).outcomes == Outcomes { already_made: 1 }
+  expect find_pairs([early, Tulip { ..purple, can_set_seed: false }], [made], wish).outcomes
+    == Outcomes { already_made: 1 }
+}
+
 test "an early tulip's stored pollen reaches a later one" {
   lots = [Lot { id: 7, usable: Days { first: 70, last: 100 } }]
   tulips = [
@@ -106,6 +115,7 @@ test "a search that plans ahead agrees with the model too" (generations: Depth, 
     from: Sim.below(5),
     limit,
     keep_days: Sim.below(9),
+    new_only: Sim.below(2) == 1,
   }
 
   expect find_pairs(tulips, harvests, wish) == model.find_pairs(tulips, harvests, wish)

@@ -6,6 +6,7 @@ pub data Cross { seed_parent: Size, pollen_parent: Size }
 // An attempt is one pollinated flower, and it's counted here once its seeds have been.
 pub data Tally { attempts: Size = 0, seeds: Size = 0 }
 
+// There's one for each pollination. Its tally is empty if it still awaits its harvest.
 pub data Harvest { cross: Cross, tally: Tally }
 
 fn Tally.plus(self, other: Tally) -> Tally {
@@ -69,6 +70,7 @@ pub fn Ledger.new(tulip_count: Size, harvests: [Harvest]) -> Ledger {
   // Only a cross's own harvests count toward it, and so its reverse's never do.
   claim every cross: Cross { is_total(result.tally(cross), cross, harvests) }
   claim result.adds_up(tulip_count, harvests)
+  claim every cross: Cross { result.has(cross) == was_made(cross, harvests) }
 
   var ledger = Ledger {
     by_cross: Map(),
@@ -79,6 +81,7 @@ pub fn Ledger.new(tulip_count: Size, harvests: [Harvest]) -> Ledger {
   for at, harvest in harvests {
     invariant every cross: Cross { is_total(ledger.tally(cross), cross, harvests[..at]) }
     invariant ledger.adds_up(tulip_count, harvests[..at])
+    invariant every cross: Cross { ledger.has(cross) == was_made(cross, harvests[..at]) }
 
     Cross { seed_parent, pollen_parent } = harvest.cross
     ledger.by_cross[harvest.cross] = ledger.tally(harvest.cross).plus(harvest.tally)
@@ -88,6 +91,10 @@ pub fn Ledger.new(tulip_count: Size, harvests: [Harvest]) -> Ledger {
   }
 
   ledger
+}
+
+pub spec fn was_made(cross: Cross, harvests: [Harvest]) -> Bool {
+  any harvest in harvests { harvest.cross == cross }
 }
 
 pub spec fn is_total(tally: Tally, cross: Cross, harvests: [Harvest]) -> Bool {
@@ -140,6 +147,8 @@ pub spec fn Ledger.adds_up(self, tulip_count: Size, harvests: [Harvest]) -> Bool
       }
     }
 }
+
+pub fn Ledger.has(self, cross: Cross) -> Bool { @by_cross.has(cross) }
 
 pub fn Ledger.tally(self, cross: Cross) -> Tally { @by_cross.get(cross) else Tally {} }
 

@@ -139,11 +139,18 @@ proof fn every_pair_is_tried(
 // ## The counts
 
 // The pairs that the search has passed by the time that it comes to these two candidates.
-spec fn count_behind(outcome: Outcome, index: Int, next: Int, tulips: [Tulip], goal: Goal) -> Int {
+spec fn count_behind(
+  outcome: Outcome,
+  index: Int,
+  next: Int,
+  tulips: [Tulip],
+  harvests: [Harvest],
+  goal: Goal,
+) -> Int {
   positions = available_positions(tulips, goal)
-  range_list(0, index)
-      .sum(first => count_partners(outcome, positions, first, positions.size, tulips, goal))
-    + count_partners(outcome, positions, index, next, tulips, goal)
+  range_list(0, index).sum(
+    first => count_partners(outcome, positions, first, positions.size, tulips, harvests, goal)
+  ) + count_partners(outcome, positions, index, next, tulips, harvests, goal)
 }
 
 spec fn are_counted(
@@ -151,33 +158,35 @@ spec fn are_counted(
   index: Int,
   next: Int,
   tulips: [Tulip],
+  harvests: [Harvest],
   goal: Goal,
 ) -> Bool {
-  outcomes.cannot_be_crossed == count_behind(:cannot_be_crossed, index, next, tulips, goal)
-    and outcomes.too_related == count_behind(:too_related, index, next, tulips, goal)
-    and outcomes.suitable == count_behind(:suitable, index, next, tulips, goal)
+  outcomes.cannot_be_crossed
+      == count_behind(:cannot_be_crossed, index, next, tulips, harvests, goal)
+    and outcomes.too_related == count_behind(:too_related, index, next, tulips, harvests, goal)
+    and outcomes.suitable == count_behind(:suitable, index, next, tulips, harvests, goal)
 }
 
-proof fn one_more_pair(index: Int, next: Int, tulips: [Tulip], goal: Goal) {
+proof fn one_more_pair(index: Int, next: Int, tulips: [Tulip], harvests: [Harvest], goal: Goal) {
   spec positions = available_positions(tulips, goal)
 
   require 0 <= index < next < positions.size
 
   claim every outcome: Outcome {
-    count_behind(outcome, index, next + 1, tulips, goal)
-      == count_behind(outcome, index, next, tulips, goal)
-        + Int(outcome_of(positions[index], positions[next], tulips, goal) == outcome)
+    count_behind(outcome, index, next + 1, tulips, harvests, goal)
+      == count_behind(outcome, index, next, tulips, harvests, goal)
+        + Int(outcome_of(positions[index], positions[next], tulips, harvests, goal) == outcome)
   }
 }
 
-proof fn one_more_tulip(index: Int, tulips: [Tulip], goal: Goal) {
+proof fn one_more_tulip(index: Int, tulips: [Tulip], harvests: [Harvest], goal: Goal) {
   spec size = available_positions(tulips, goal).size
 
   require 0 <= index < size
 
   claim every outcome: Outcome {
-    count_behind(outcome, index + 1, index + 2, tulips, goal)
-      == count_behind(outcome, index, size, tulips, goal)
+    count_behind(outcome, index + 1, index + 2, tulips, harvests, goal)
+      == count_behind(outcome, index, size, tulips, harvests, goal)
   }
 }
 
