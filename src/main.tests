@@ -11,6 +11,7 @@ import server/scenarios { Reply, TestClient, anonymous, as_user, day, kill, star
 import server/test_db
 import ./rules/model
 import ./rules/pairing { Goal, Plan }
+import ./rules/timing { Days }
 import ./rules/yields { Harvest, Tally }
 
 with scenarios
@@ -1264,6 +1265,7 @@ data Entered {
   seed_fertility: Text,
   pollen_fertility: Text,
   lot_ids: Map<Int, Int>,
+  flowering_json: Text = "null",  // as a plan should show it
 }
 
 fn some_fertility(is_able: Bool) -> Text {
@@ -1340,12 +1342,16 @@ fn enter(client: TestClient, nursery: [pairing.Tulip], harvests: [Harvest]) -> L
 }
 
 fn parent_json(parent: Entered, fertility: Str, wish: Goal) -> Text {
-  json.object()
+  var shown = json.object()
     .put("id", parent.id)
     .put("name", "Tulip {parent.id}")
     .put("wanted_traits", parent.traits.filter(trait => wish.traits.has(trait)))
     .put("fertility", fertility)
-    .finish()
+  if wish.keep_days is not none {
+    shown = shown.put("flowering", json.decode<json.RawJson>(parent.flowering_json))
+  }
+
+  shown.finish()
 }
 
 fn tally_json(tally: Tally) -> Text {
@@ -1383,6 +1389,25 @@ fn expect_pair(found: Reply, path: Str, plan: Plan, entered: [Entered], wish: Go
   expect found.json_at("{path}.similar_crosses") == tally_json(plan.similar)
 }
 
+fn query_for(wish: Goal) -> Text {
+  traits = wish.traits.map(trait => "trait={trait}&").join("")
+  "{traits}generations={wish.generations}&from={date(wish.from)}&limit={wish.limit}"
+}
+
+fn expect_findings(found: Reply, expected: pairing.Findings, entered: [Entered], wish: Goal) {
+  expect found.int_at("pairs.size") == expected.best.size
+  for at, plan in expected.best { expect_pair(found, "pairs.{at}", plan, entered, wish) }
+  expect found.text_at("from") == date(wish.from)
+  expect found.int_at("available_tulips") == expected.available_tulips
+  for (name, count) in [
+    ("cannot_be_crossed", expected.outcomes.cannot_be_crossed),
+    ("too_related", expected.outcomes.too_related),
+    ("suitable", expected.outcomes.suitable),
+  ] {
+    expect found.int_at("pairs_covering_goal.{name}") == count
+  }
+}
+
 test "the server's searches agree with the plain model" (limit: pairing.Limit) {
   set_time_limit(5m)
   with_server(() => {
@@ -1393,22 +1418,95 @@ test "the server's searches agree with the plain model" (limit: pairing.Limit) {
       traits = model.some_traits()
       if traits.is_empty() { continue }  // The route refuses an empty goal.
       wish = Goal { traits, generations: Sim.below(4), from, limit }
-      query = traits.map(trait => "trait={trait}&").join("")
-      found =
-        bea.get("/pairs?{query}generations={wish.generations}&from={date(from)}&limit={limit}")
+      found = bea.get("/pairs?{query_for(wish)}")
+      expect_findings(found, model.find_pairs(nursery, harvests, wish), entered, wish)
+    }
+  })
+}
 
-      expected = model.find_pairs(nursery, harvests, wish)
-      expect found.int_at("pairs.size") == expected.best.size
-      for at, plan in expected.best { expect_pair(found, "pairs.{at}", plan, entered, wish) }
-      expect found.text_at("from") == date(from)
-      expect found.int_at("available_tulips") == expected.available_tulips
-      for (name, count) in [
-        ("cannot_be_crossed", expected.outcomes.cannot_be_crossed),
-        ("too_related", expected.outcomes.too_related),
-        ("suitable", expected.outcomes.suitable),
-      ] {
-        expect found.int_at("pairs_covering_goal.{name}") == count
+// Gives a tulip new records for some of the last four years, and returns what they lead us to
+// expect.
+fn enter_earlier_years(client: TestClient, id: Int) -> Days? {
+  var counted = List<Days>(), flowered_last_year = false
+  for year in 2023..2027 {
+    _ = client.delete("/tulips/{id}/flowering/{year}")
+    if Sim.below(4) == 0 { continue }
+    days = model.some_days()
+    expect set_flowering(client, id, date(days.first, year), date(days.last, year)).status() == 200
+    if year > 2023 { counted.push(days) }
+    flowered_last_year = year == 2026
+  }
+
+  if not flowered_last_year { return none }
+  Days {
+    first: counted.sum(days => days.first) / counted.size,
+    last: counted.sum(days => days.last) / counted.size,
+  }
+}
+
+// Tries each tulip on each day, and doesn't look at the pairs' own days to collect on.
+fn collections_json(
+  plans: [Plan],
+  nursery: [pairing.Tulip],
+  entered: [Entered],
+  from: Int,
+  keep_days: Int,
+) -> Text {
+  var items = List<(Int, Int, Text)>()
+  for at, donor in entered {
+    served =
+      plans.filter(plan => plan.cross.pollen_parent == at and plan.supply.source is :to_collect(_))
+    if served.is_empty() { continue }
+    in_flower = nursery[at].flowering else panic("pollen is collected from a flower")
+    days = List.filled_by(10, n => from + n).filter(collected => {
+      in_flower.first <= collected <= in_flower.last
+        and served.all(
+          plan => collected <= plan.supply.days.first
+            and plan.supply.days.last <= collected + keep_days
+        )
+    })
+
+    item = json.object()
+      .put("tulip_id", donor.id)
+      .put("name", "Tulip {donor.id}")
+      .put("collect_from", date(days[0]))
+      .put("collect_by", date(days[days.size - 1]))
+      .put("seed_parent_ids", served.map(plan => entered[plan.cross.seed_parent].id).sorted())
+    items.push((days[days.size - 1], donor.id, item.finish()))
+  }
+
+  "[{items.sorted().map(item => copy item.2).join(",")}]"
+}
+
+test "the server's plans agree with the plain model" (limit: pairing.Limit) {
+  set_time_limit(5m)
+  with_server(() => {
+    bea = add_account("bea", :breeder)
+    var (nursery, harvests) = model.some_nursery()
+    var entered = enter(bea, nursery, harvests)
+    for at, edit tulip in nursery {
+      id = entered[at].id
+      guess = enter_earlier_years(bea, id)
+      is_expected = tulip.flowering is none or Sim.below(2) == 0
+      if is_expected {
+        _ = bea.delete("/tulips/{id}/flowering/2027")
+        tulip.flowering = guess
       }
+
+      days = tulip.flowering else continue
+      entered[at].flowering_json = flowering_json(date(days.first), date(days.last), is_expected)
+    }
+
+    for from in 0..8 {
+      (traits, keep_days, new_only) = (model.some_traits(), Sim.below(9), Sim.below(2) == 1)
+      if traits.is_empty() { continue }
+      wish = Goal { traits, generations: Sim.below(4), from, limit, keep_days, new_only }
+      found = bea.get("/plan?{query_for(wish)}&keep_days={keep_days}&new_only={new_only}")
+      expected = model.find_pairs(nursery, harvests, wish)
+      expect_findings(found, expected, entered, wish)
+      expect found.int_at("pairs_covering_goal.already_made") == expected.outcomes.already_made
+      expect found.json_at("collections")
+        == collections_json(expected.best, nursery, entered, from, keep_days)
     }
   })
 }

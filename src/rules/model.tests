@@ -7,7 +7,7 @@ import ./yields { Cross, Harvest, Tally }
 
 // ## Generated nurseries
 
-fn some_days() -> Days {
+pub fn some_days() -> Days {
   first = Sim.below(6)
   Days { first, last: first + Sim.below(5) }
 }
