@@ -1,6 +1,7 @@
 #!/usr/bin/env python3
 """Runs the built server on a large nursery, and sends it the largest requests that it allows."""
 import concurrent.futures
+import datetime
 import json
 import os
 import subprocess
@@ -52,7 +53,8 @@ def fill():
           case when n > 500 then (n - 501) / 500 * 500 + 1 + floor(random() * 500) end
         from generate_series(1, {TULIPS}) n order by n;
         insert into flowering
-        select id, 2026, date '2026-04-01' + id::int % 19, date '2026-04-15' + id::int % 19 from tulip;
+        select id, year, make_date(year, 4, 1) + id::int % 19, make_date(year, 4, 15) + id::int % 19
+        from tulip, generate_series(2024, 2026) year;
         insert into pollen_lot (tulip_id, collected_on, usable_until, location, status)
         select id, '2025-04-20', '2026-04-20', 'Freezer', 'stored' from tulip where id % 4 = 0;
         insert into pollination (seed_parent_id, pollen_parent_id, made_on, attempts, seeds)
@@ -64,13 +66,13 @@ def fill():
     run_sql(statements)
 
 
-def search(traits, generations):
+def search(traits, generations, route="/pairs", changes=None):
     query = {"trait": traits, "generations": generations, "from": "2026-03-01", "limit": 500}
     began = time.monotonic()
-    status, found = call("GET", "/pairs?" + urllib.parse.urlencode(query, doseq=True))
+    status, found = call("GET", route + "?" + urllib.parse.urlencode(query | (changes or {}), doseq=True))
     assert status == 200, found
     took = time.monotonic() - began
-    print(f"{len(traits)} traits, {generations} generations: {took:.2f} s", found["pairs_covering_goal"])
+    print(f"{route}, {len(traits)} traits, {generations} generations: {took:.2f} s", found["pairs_covering_goal"])
 
     yields = [pair["this_cross"]["seeds_per_attempt"] or 0 for pair in found["pairs"]]
     assert yields == sorted(yields, reverse=True)
@@ -92,6 +94,34 @@ def check_searches():
             assert sum(found.result()["pairs_covering_goal"].values()) == TULIPS * (TULIPS - 1) // 2
 
 
+def plan(traits, generations, keep_days=365):
+    """Plans new crosses for a year that has no dates yet."""
+    changes = {"from": "2027-01-07", "keep_days": keep_days, "new_only": "true"}
+    found = search(traits, generations, "/plan", changes)
+    work = {item["tulip_id"]: item for item in found["collections"]}
+    day = datetime.date.fromisoformat
+    for pair in found["pairs"]:
+        assert pair["this_cross"]["attempts"] == 0 and pair["seed_parent"]["flowering"]["expected"], pair
+        if pair["pollen"]["source"] == "to_collect":
+            item = work[pair["pollen_parent"]["id"]]
+            assert pair["seed_parent"]["id"] in item["seed_parent_ids"], item
+            assert item["collect_from"] <= item["collect_by"] < pair["first_day"], item
+            assert (day(pair["last_day"]) - day(item["collect_from"])).days <= keep_days, item
+    return found
+
+
+def check_plans():
+    assert sum(plan(["single"], 0)["pairs_covering_goal"].values()) == TULIPS * (TULIPS - 1) // 2
+
+    # The earliest and the latest never flower together, so each of these pairs needs a collection.
+    run_sql("""
+        update tulip set traits = traits || array['earliest'] where id % 19 = 0;
+        update tulip set traits = traits || array['latest'] where id % 19 = 18
+    """)
+    found = plan(["earliest", "latest"], 3, keep_days=20)
+    assert sum(len(item["seed_parent_ids"]) for item in found["collections"]) == 500
+
+
 def check_largest_records():
     traits = [f"{n:03}" + "é" * 57 for n in range(100)]
     status, tulip = call("POST", "/tulips", {"name": "🌷" * 100, "traits": traits})
@@ -106,6 +136,7 @@ def check_largest_records():
         assert call("POST", "/pollinations", cross | most)[0] == 201
     assert call("GET", f"/crosses/{tulip['id']}/1")[1]["harvested"]["seeds"] == 3_000_000_000
     assert search(traits[:64], 1)["pairs"][0]["this_cross"]["seeds_per_attempt"] == 1000
+    assert len(plan(traits[:64], 1)["pairs"]) == 500
 
 
 def check_accounts():
@@ -126,7 +157,7 @@ def check_accounts():
 def check_long_history():
     """A search reads every tulip and harvest there has ever been, and these change no answer."""
     goal = ["colour 1", "season 0", "stem 2"]
-    before = search(goal, 3)
+    before = search(goal, 3), plan(goal, 3)
     run_sql(f"""
         insert into tulip (name, name_key, traits)
         select 'gone ' || n, 'gone ' || n, array['colour ' || n % 8, 'season ' || n % 3]
@@ -135,7 +166,7 @@ def check_long_history():
         select id, id, '2005-04-20', 3, 100 from tulip where name like 'gone %';
         analyze tulip, pollination
     """)
-    assert search(goal, 3) == before
+    assert (search(goal, 3), plan(goal, 3)) == before
 
 
 server = subprocess.Popen([os.environ["PROGRAM"]], env=os.environ | {"ADMIN_TOKEN": TOKEN})
@@ -143,6 +174,7 @@ try:
     wait_until_up()
     fill()
     check_searches()
+    check_plans()
     check_largest_records()
     check_accounts()
     check_long_history()
