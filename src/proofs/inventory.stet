@@ -29,3 +29,14 @@ pub proof fn totals_agree(records: Inventory, harvests: [Harvest], cross: Cross,
 
   ids_rise(records)
 }
+
+pub proof fn pollination_is_found(records: Inventory, harvests: [Harvest], cross: Cross) {
+  require records.has_harvests(harvests)
+  require cross.seed_parent < records.entries.size, cross.pollen_parent < records.entries.size
+
+  spec seed_id = records.entries[cross.seed_parent].id
+  spec pollen_id = records.entries[cross.pollen_parent].id
+  claim if records.has_pollination(seed_id, pollen_id) { yields.was_made(cross, harvests) }
+
+  ids_rise(records)
+}

@@ -54,6 +54,7 @@ proof fn sound_plan_keeps_the_rules(
   Cross { seed_parent, pollen_parent } = plan.cross
   entries = records.entries
   inventory.totals_agree(records, harvests, plan.cross, plan.tally)
+  inventory.pollination_is_found(records, harvests, plan.cross)
   prove can_be_made(pair, entries[seed_parent], entries[pollen_parent], records, goal)
   prove every ancestor in 0..entries.size {
     not has_ancestor(entries, pair.seed_parent.id, entries[ancestor].id, goal.generations)

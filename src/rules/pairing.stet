@@ -311,6 +311,19 @@ pub fn find_pairs(tulips: [Tulip], harvests: [Harvest], goal: Goal) -> Findings 
         continue
       }
 
+      prove every rival: Plan {
+        if is_same_pair(rival.cross, Cross { seed_parent: one.at, pollen_parent: other.at })
+            and is_sound(rival, tulips, harvests, goal) {
+          is_same_pair(plan.cross, rival.cross) and not ranks_above(rival, plan)
+        }
+      } by {
+        better_is_no_worse(
+          if_wanted(one_way, ledger, goal),
+          if_wanted(other_way, ledger, goal),
+          rival,
+        )
+      }
+
       outcomes.suitable += 1
       shortlist(edit best, plan, goal.limit)
       prove is_settled(best, one.at, other.at, tulips, harvests, goal)

@@ -95,6 +95,10 @@ pub spec fn Supply.is_best(
       and window.last == days.last
   }
 
+  @is_best_lot(flowering, lots)
+}
+
+spec fn Supply.is_best_lot(self, flowering: Days, lots: [Lot]) -> Bool {
   @source is :stored(id)
     and (any lot in lots { lot.id == id and @days.is_overlap_of(lot.usable, flowering) })
     and every lot in lots {
@@ -124,6 +128,13 @@ pub fn Pollen.supply_for(self, flowering: Days) -> Supply? {
     return Supply { source: :fresh, days }
   }
 
+  @lot_for(flowering) else @collection_for(flowering)
+}
+
+fn Pollen.lot_for(self, flowering: Days) -> Supply? {
+  claim if result is some(supply) { supply.is_best_lot(flowering, @lots) }
+  claim (result is none) == every lot in @lots { shared_days(lot.usable, flowering) == 0 }
+
   var best: Supply? = none
   for lot in @lots {
     days = lot.usable.overlap(flowering) else continue
@@ -131,7 +142,7 @@ pub fn Pollen.supply_for(self, flowering: Days) -> Supply? {
     best = Supply { source: :stored(lot.id), days }
   }
 
-  best else @collection_for(flowering)
+  best
 }
 
 // The cross gets each day that pollen from the last fresh day would serve. It can be collected

@@ -41,6 +41,18 @@ proof fn order_carries_over(one: Plan, other: Plan, third: Plan) {
   }
 }
 
+proof fn better_is_no_worse(one: Plan?, other: Plan?, rival: Plan) {
+  claim if (one is some(first) and not ranks_above(rival, first))
+      or (other is some(second) and not ranks_above(rival, second)) {
+    better(one, other) is some(plan) and not ranks_above(rival, plan)
+  }
+
+  if one is some(first) and other is some(second) {
+    order_carries_over(rival, first, second)
+    order_carries_over(rival, second, first)
+  }
+}
+
 spec fn is_no_worse(best: [Plan], before: [Plan], limit: Limit) -> Bool {
   every rival: Plan {
     if is_matched(before, limit, rival) { is_matched(best, limit, rival) }
@@ -99,6 +111,7 @@ proof fn cross_is_planned(
 
   claim if plan_cross(one, other, ledger) returns some(plan) {
     pedigree.are_related(tulips.map(tulip => tulip.parents), one.at, other.at, goal.generations)
+      or is_unwanted_repeat(plan.cross, harvests, goal)
       or is_sound(plan, tulips, harvests, goal)
   }
 
@@ -164,6 +177,7 @@ spec fn are_counted(
   outcomes.cannot_be_crossed
       == count_behind(:cannot_be_crossed, index, next, tulips, harvests, goal)
     and outcomes.too_related == count_behind(:too_related, index, next, tulips, harvests, goal)
+    and outcomes.already_made == count_behind(:already_made, index, next, tulips, harvests, goal)
     and outcomes.suitable == count_behind(:suitable, index, next, tulips, harvests, goal)
 }
 
