@@ -252,6 +252,12 @@ spec fn Counts.shows(self, outcomes: Outcomes, goal: Goal) -> Bool {
 fn answer(records: Inventory, goal: Goal) -> Answer {
   claim every pair in result.pairs { keeps_the_rules(pair, records, goal) }
 
+  claim (result.collections is none) == (goal.keep_days is none)
+  claim if result.collections is some(items) {
+    is_work_list(items, result.pairs)
+      and every item in items { serves_its_crosses(item, result.pairs, records, goal) }
+  }
+
   claim result.from.day_number() == goal.from
   claim every trait: Text {
     result.traits_no_tulip_has.has(trait)
@@ -276,10 +282,21 @@ fn answer(records: Inventory, goal: Goal) -> Answer {
     sound_plan_keeps_the_rules(pair, found.best[at], records, nursery, harvests, goal)
   }
 
+  prove every at, pair in pairs { ends_with_flowering(pair, records, goal) } by {
+    window_ends_with_flowering(pair, found.best[at], records, nursery, goal)
+  }
+
+  collections = if goal.plans_ahead() { work_list(pairs) } else { none }
+  prove every item: Collection {
+    if is_item_for(item, pairs) { serves_its_crosses(item, pairs, records, goal) }
+  } by {
+    shared_window_serves(item, pairs, records, goal)
+  }
+
   Answer {
     from: Date.from_day_number(goal.from),
     pairs,
-    collections: if goal.plans_ahead() { work_list(pairs) } else { none },
+    collections,
     traits_no_tulip_has: goal.traits.filter(
       trait => not nursery.any(tulip => tulip.traits.has(trait))
     ),

@@ -64,3 +64,35 @@ proof fn sound_plan_keeps_the_rules(
     ancestors_are_found(records, nursery, pollen_parent, ancestor, goal.generations)
   }
 }
+
+// ## The work list
+
+// All of a tulip's windows end on its last day of flowering, which is why they always share a day.
+spec fn ends_with_flowering(pair: Pair, records: Inventory, goal: Goal) -> Bool {
+  every donor in records.entries {
+    if pair.window_for(donor.id) is some(window) {
+      can_collect(window.collect_from, window.collect_by, pair, donor, records, goal)
+        and records.flowering_span(donor) is some(span)
+        and window.collect_by.day_number() == span.last
+    }
+  }
+}
+
+proof fn window_ends_with_flowering(
+  pair: Pair,
+  plan: Plan,
+  records: Inventory,
+  nursery: [pairing.Tulip],
+  goal: Goal,
+) {
+  require records.has_tulips(nursery), pairing.has_best_pollen(plan, nursery, goal)
+  require is_wording_of(pair, plan, records, goal)
+  claim ends_with_flowering(pair, records, goal)
+
+  inventory.ids_rise(records)
+}
+
+proof fn shared_window_serves(item: Collection, pairs: [Pair], records: Inventory, goal: Goal) {
+  require every pair in pairs { ends_with_flowering(pair, records, goal) }
+  claim if is_item_for(item, pairs) { serves_its_crosses(item, pairs, records, goal) }
+}
