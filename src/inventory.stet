@@ -200,8 +200,6 @@ pub fn Inventory.for_rules(self) -> (List<pairing.Tulip>, List<Harvest>) {
 
   var nursery = @entries.map(entry => entry.for_rules(self, positions))
   for done, lot in @lots {
-    invariant nursery.size == @entries.size
-    invariant every at, tulip in nursery { is_tulip_of(tulip, @entries[at], self) }
     invariant every at, tulip in nursery { are_lots_of(tulip.lots, @entries[at].id, @lots[..done]) }
 
     usable = Days.between(lot.collected_on, lot.usable_until)

@@ -70,7 +70,6 @@ fn work_list(pairs: [Pair]) -> List<Collection> {
   var items = List<Collection>()
   for done, pair in pairs {
     invariant leaves_no_pair_out(items, pairs[..done])
-    invariant every item in items { is_item_for(item, pairs) }
 
     :to_collect(window) = pair.pollen else continue
     if items.any(item => item.tulip_id == pair.pollen_parent.id) { continue }

@@ -37,6 +37,4 @@ pub proof fn pollination_is_found(records: Inventory, harvests: [Harvest], cross
   spec seed_id = records.entries[cross.seed_parent].id
   spec pollen_id = records.entries[cross.pollen_parent].id
   claim if records.has_pollination(seed_id, pollen_id) { yields.was_made(cross, harvests) }
-
-  ids_rise(records)
 }

@@ -46,11 +46,6 @@ proof fn better_is_no_worse(one: Plan?, other: Plan?, rival: Plan) {
       or (other is some(second) and not ranks_above(rival, second)) {
     better(one, other) is some(plan) and not ranks_above(rival, plan)
   }
-
-  if one is some(first) and other is some(second) {
-    order_carries_over(rival, first, second)
-    order_carries_over(rival, second, first)
-  }
 }
 
 spec fn is_no_worse(best: [Plan], before: [Plan], limit: Limit) -> Bool {
