@@ -1,6 +1,6 @@
 # Choosing Tulip Parents
 
-An HTTP service on Postgres for one nursery. Field staff record tulips, flowering dates, stored pollen and pollinations. The breeder names the wanted traits, and gets the best pairs that together have them, can be crossed this spring and aren't too closely related, each with the plant that should supply the pollen.
+An HTTP service on Postgres for one nursery. Field staff record tulips, flowering dates, stored pollen and pollinations. The breeder names the wanted traits, and gets the best pairs that together have them, can be crossed this spring and aren't too closely related, each with the plant that should supply the pollen. In winter, a plan does the same from expected flowering, and says which pollen to collect.
 
 ## Running it
 With Postgres 14 or later installed, this serves it at http://127.0.0.1:8080 on a development database:
@@ -57,11 +57,11 @@ The two never flower together, so the answer is to put Purple Prince's stored po
 |-|-|
 | `trait` | A wanted trait, given 1 to 64 times. Each has to be in at least one tulip of the pair. |
 | `generations` | Required. 0 only rules out a selfing, 1 also parents and siblings, 2 also grandparents, uncles and cousins, and so on. |
-| `from` | The first day on which you could cross, which is today unless given. The search covers the rest of that year, so to plan next spring, give a day early in next year. |
+| `from` | The first day on which you could cross, which is today unless given. The search covers the rest of that year. |
 | `limit` | How many pairs to list, from 1 to 500. It's 20 unless given. |
 
 - A shared ancestor counts when it's within the chosen generations of **both** tulips. So `generations=1` allows an uncle with his niece, and a tulip with its grandchild.
-- The search goes by the flowering that's recorded for that year, and forecasts nothing from earlier years. To plan before the spring, record the expected dates and correct them later.
+- The search goes by the flowering that's recorded for that year, and forecasts nothing from earlier years. Before the spring, ask for [a plan](#the-plan).
 - A tulip of unknown fertility is offered. Only `sterile` rules a parent out.
 - Staff give each lot of pollen its last usable day, as `usable_until`. The service doesn't guess how long pollen lasts.
 
@@ -74,6 +74,60 @@ Each pair is listed once, in the better of its possible directions. Its pollen i
 `available_tulips` counts those that can still set seed or give pollen, and `pairs_covering_goal` says what became of their pairs.
 
 A search compares every two available tulips. With 10,000 of them and 100,000 pollinations, a goal of three traits took 0.4 s, and one that every pair meets took 2.5 s. With 20,000, those took 1.5 s and 9 s. Other machines have been up to eight times slower. A search also reads every tulip and harvest of earlier years: with a million of each and 5,000 in flower, it took 14 s and 600 MB. It's stopped after five minutes, or if it needs 2 GiB.
+
+## The plan
+`GET /plan` is for choosing crosses before the spring has its dates, and changes no record. It has the search's roles, parameters, rules, ranking and reply, with the additions below. To plan next year's spring, give a `from` early in next year.
+
+| Parameter | Meaning |
+|-|-|
+| `keep_days` | Required, from 0 to 365. Pollen that's collected on a day is usable until that many days later, inclusive. Recorded lots keep their own dates. |
+| `new_only` | `true` or `false`, and false unless given. True leaves out each cross that has a recorded pollination, of any date, harvested or not. |
+
+Going on from the example, 2028 has no dates yet, and the stored lot will have run out by then:
+
+```sh
+api '/plan?trait=purple&trait=strong+stem&generations=3&from=2028-01-07&keep_days=30'
+```
+
+```json
+{
+  "from": "2028-01-07",
+  "pairs": [{
+    "seed_parent": {
+      "id": 2, "name": "Menton", "wanted_traits": ["strong stem"], "fertility": "fertile",
+      "flowering": {"first_day": "2028-05-01", "last_day": "2028-05-12", "expected": true}
+    },
+    "pollen_parent": {
+      "id": 1, "name": "Purple Prince", "wanted_traits": ["purple"], "fertility": "unknown",
+      "flowering": {"first_day": "2028-04-02", "last_day": "2028-04-14", "expected": true}
+    },
+    "pollen": {"source": "to_collect", "collect_from": "2028-04-12", "collect_by": "2028-04-14"},
+    "first_day": "2028-05-01",
+    "last_day": "2028-05-12",
+    "this_cross": {"attempts": 4, "seeds": 310, "seeds_per_attempt": 77.50},
+    "similar_crosses": {"attempts": 0, "seeds": 0, "seeds_per_attempt": null}
+  }],
+  "collections": [
+    {"tulip_id": 1, "name": "Purple Prince", "collect_from": "2028-04-12", "collect_by": "2028-04-14", "seed_parent_ids": [2]}
+  ],
+  "traits_no_tulip_has": [],
+  "available_tulips": 2,
+  "pairs_covering_goal": {"cannot_be_crossed": 0, "too_related": 0, "already_made": 0, "suitable": 1}
+}
+```
+
+**Expected dates are only a guess, and recorded ones replace them.** So ask again as staff record the spring. Don't enter guesses as records, since a plan takes every record as a fact.
+- A flowering that's recorded for the year of `from` always stands, even if it's over.
+- Otherwise, a tulip is only expected to flower if it has a record for the year before. Its records from the three years before are moved to the plan's year by month and day, and 29 February becomes the 28th in a year without one. The expected first and last days are the means of those, each rounded to the earlier day.
+- An expected flowering counts like a recorded one. A parent's `flowering` is the whole of it, even days before `from`, and is null for a pollen parent that has none.
+
+**Pollen is `to_collect`** if neither fresh pollen nor a stored lot gives the cross a day. Where the ranking prefers fresh pollen, a plan prefers fresh, then stored, then `to_collect`.
+- The cross's days are all those of the seed parent's flowering on which pollen from the pollen parent's last day would be usable. A collection on any day from `collect_from` to `collect_by` serves all of them, and is never before `from`.
+- `collections` is the field staff's work list, for the listed pairs alone. It has one item for each tulip to collect from, with the days that serve all of its listed `to_collect` crosses, and their seed parents. It's in order of `collect_by`, and then `tulip_id`.
+
+**With `new_only=true`,** the reverse of a cross that was made is another cross, and may be listed instead. Harvests still count toward similar crosses. `already_made` counts the pairs that would otherwise be suitable.
+
+A plan takes about as long as a search. With 10,000 tulips, 100,000 pollinations and a goal that every pair meets, each took 2.1 s, and a plan with `new_only=true` took 2.7 s.
 
 ## The records
 Anyone with a token may use these. Fields in brackets are optional, and a PATCH takes only the fields to change.
@@ -114,6 +168,13 @@ These are **proved** of a search's answer, for any rows that were read from the 
 - If a cross is allowed, its pair is listed in a direction that ranks at least as well, or else the list is full of crosses that do. The list has `limit` pairs, or all the suitable ones if they're fewer.
 - `available_tulips`, the three counts in `pairs_covering_goal`, and `traits_no_tulip_has` are exact.
 
+The same are **proved** of a plan, counting expected flowering and pollen to collect, and with `new_only`, among the crosses that it allows. So are these:
+- Pollen that's collected on any day given, in a pair or in the work list, comes from a tulip that's then in flower, on or after `from`, and is usable on every day given for the crosses that it serves.
+- Pollen is only collected if fresh and stored pollen give no day. Its pair leaves out no day on which to cross, or to collect.
+- The work list has every listed `to_collect` cross, and no other. Its order, the order of its ids, and that it has no tulip twice are only tested.
+- A parent's `flowering` is the recorded one whenever that was read, with `expected` false. Otherwise it's just what the rule above gives for the earlier years that were read, with `expected` true.
+- With `new_only`, no listed cross is among the pollinations that were read. `already_made` is exact.
+
 The claims are on `pairing.find_pairs`, on `Inventory.for_rules`, which gives it the rows, and on `search.answer`, which words the reply. They start after the SQL and the query string have been read, and stop before the reply is written as JSON. They don't say that a search ends in time, or that it never panics.
 
 It's also **proved** that every route but `GET /healthz` is declared as needing a caller who is signed in. That the library then turns strangers away, which token has which role, and that a request is refused if its token ended while it was being sent, are only tested, the first and last on every route.
@@ -122,6 +183,7 @@ And it's **proved** that `access.sign_in` signs a request in as account 1 only i
 
 These are only **tested**, on the running server:
 - What a search reads: which year's flowering, which lots, which pollinations and which traits. Generated nurseries are entered through the routes, among records that have to be ignored, and the replies are compared with a plain model in src/rules/model.tests.
+- What a plan reads besides: its two parameters, its year, each tulip's own earlier years, and pollinations that await their harvest. Plans are compared with the model in the same way. That `GET /pairs` expects no flowering and collects no pollen is tested too.
 - The record routes and their limits, `GET /crosses`, tokens and roles, retries, and writes at the same time.
 - `has_token`, and which tokens still work. In generated runs, tokens are given and revoked and `ADMIN_TOKEN` is changed. After each step, every token so far is tried, and the list of accounts is compared with a plain model.
 - Size. test/large_nursery.py runs the built program on 5,000 tulips in flower, adds a million old tulips and harvests, and needs `psql`.
