@@ -3,7 +3,7 @@
 ## Rules that must always hold
 1. Every pair that I'm offered has, between its two tulips, every trait that I asked for.
 2. On every day that I'm told to make a cross, the seed parent is flowering and the pollen is fresh or in usable storage. Neither plant is sterile in its role.
-3. I'm never offered two tulips that share an ancestor within the generations that I chose, counted from both. A tulip counts as its own ancestor, so that always rules out a selfing, and from one generation on, a parent with its offspring.
+3. I'm never offered two tulips that share an ancestor within the generations that I chose, counted from both. A tulip counts as its own ancestor, so that always rules out a selfing, and from one generation on, a parent with its offspring. An ancestor counts even if it's lost or discarded.
 4. A cross and its reverse never mix their attempts or their seeds.
 5. No suitable pair is left out in favor of a worse one, none is listed twice, and the pollen goes in the direction that ranks better. A failed attempt never moves its cross up.
 6. No tulip is ever recorded as its own ancestor.
@@ -13,6 +13,8 @@
 10. Pollen that's collected on any day that a plan gives, in a pair or in the work list, comes from a tulip that's then in flower, by recorded or expected dates. It's usable on every day given for the crosses that it serves.
 11. An expected flowering never overrides a recorded one, or passes for one.
 12. Rules 1 to 5 hold for a plan too, counting expected flowering and pollen to collect. If I ask for new crosses only, I'm offered none that has a recorded pollination, and rule 5 holds among the rest.
+13. I'm never offered a discarded tulip, or a cross or collection that needs a flower from a lost one.
+14. If I set a tulip back to `growing`, I get the answers that I'd have got had it never been marked.
 
 ## Other rules
 - Names and traits are compared without regard to case, or to spaces at either end. Traits are stored in lower case, without repeats.
@@ -21,7 +23,8 @@
 - "Today" is the date in the Netherlands. Neither a collection of pollen nor a pollination can be dated after today.
 - A pollination is a record of what was done, so it's accepted even if the search wouldn't have offered it, as for a selfing. It doesn't use up a lot of pollen, or change a tulip's fertility.
 - A pollination's parents can't be corrected. Delete it and record it again.
-- A tulip can't be deleted while it's a recorded parent, or has pollen lots or pollinations. Its flowering dates are deleted with it. One that has died needs no deleting, since it has no more flowering dates. But a plan still expects it in the year after its last flowering, unless it's marked `sterile` in both roles, which also rules out its stored pollen.
+- A tulip can't be deleted while it's a recorded parent, or has pollen lots or pollinations. Its flowering dates are deleted with it.
+- A lost or discarded tulip keeps its name, so no other can take that until it's renamed. It can still be recorded as a parent.
 - A name or a location has up to 100 characters, and a tulip has up to 100 traits of up to 60 characters, counted as they're stored, where ß is ss. One pollination has up to 100,000 attempts and 100,000,000 seeds.
 - A tulip that has every wanted trait can be paired with one that has none.
 - A plan collects no pollen for a cross that fresh pollen or a stored lot serves on even one day, however many more days a collection would give.
