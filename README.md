@@ -134,8 +134,8 @@ Anyone with a token may use these. Fields in brackets are optional, and a PATCH 
 
 | Route | Body or query |
 |-|-|
-| `POST /tulips`, and `GET`, `PATCH` or `DELETE /tulips/:id` | `name`, [`traits`, `seed_fertility`, `pollen_fertility`, `seed_parent_id`, `pollen_parent_id`]. A fertility is `fertile`, `sterile` or `unknown`. |
-| `GET /tulips` | [`name`, any number of `trait`] |
+| `POST /tulips`, and `GET`, `PATCH` or `DELETE /tulips/:id` | `name`, [`traits`, `seed_fertility`, `pollen_fertility`, `seed_parent_id`, `pollen_parent_id`, `status`]. A fertility is `fertile`, `sterile` or `unknown`, and a status is `growing`, `lost` or `discarded`. |
+| `GET /tulips` | [`name`, `status`, any number of `trait`]. Without a `status`, it lists all three. |
 | `PUT` or `DELETE /tulips/:id/flowering/:year`, and `GET /tulips/:id/flowering` | `first_day`, `last_day` |
 | `POST` or `GET /tulips/:id/pollen`, and `PATCH` or `DELETE /pollen/:id` | `collected_on`, `usable_until`, [`location`, `status`]. A status is `stored`, `used_up` or `spoiled`, and only `stored` is usable. |
 | `POST /pollinations`, and `PATCH` or `DELETE /pollinations/:id` | `seed_parent_id`, `pollen_parent_id`, `made_on`, `attempts`, [`seeds`]. Leave `seeds` out until the harvest, and give 0 if there were none. |

@@ -129,5 +129,12 @@ pub Migrations is db.Schema {
           add constraint no_stored_token_for_admin check (id <> 1 or token_hash is null)
         """,
     ),
+    db.step(
+      "add_tulip_status",
+      """
+        create type tulip_status as enum ('growing', 'lost', 'discarded');
+        alter table tulip add status tulip_status not null default 'growing'
+        """,
+    ),
   ]
 }

@@ -1252,6 +1252,105 @@ test "a plan needs a breeder, and to be told how long pollen keeps" {
   })
 }
 
+// ## Lost and discarded tulips
+
+// Tulip 3 overlaps tulip 1, and tulip 2 is later.
+fn breeder_with_three() -> TestClient {
+  breeder_with([
+    ("2026-04-02", "2026-04-14"),
+    ("2026-05-01", "2026-05-12"),
+    ("2026-04-10", "2026-04-18"),
+  ])
+}
+
+fn mark(client: TestClient, id: Int, status: tulips.Status) {
+  reply = client.patch("/tulips/{id}", json.object().put("status", status.name).finish())
+  expect reply.status() == 200 and reply.text_at("status") == status.name
+}
+
+// Each listed tulip's id and status.
+fn registered(client: TestClient, query: Str = "") -> List<Text> {
+  found = client.get("/tulips{query}")
+  List.filled_by(found.int_at("items.size"), at => {
+    "{found.int_at("items.{at}.id")} {found.text_at("items.{at}.status")}"
+  })
+}
+
+test "a tulip is growing until it's marked, and can be listed by its status" {
+  with_server(() => {
+    bea = breeder_with_three()
+    mark(bea, 3, :discarded)
+    added = bea.post("/tulips", `{"name":"Tulip 4","traits":["purple"],"status":"discarded"}`)
+    expect added.status() == 201 and added.text_at("status") == "discarded"
+    expect registered(bea) == ["1 growing", "2 growing", "3 discarded", "4 discarded"]
+    expect registered(bea, "?status=growing") == ["1 growing", "2 growing"]
+    expect registered(bea, "?status=lost") == []
+    expect registered(bea, "?status=discarded&trait=purple") == ["4 discarded"]
+    expect registered(bea, "?status=discarded&name=tulip+3") == ["3 discarded"]
+    expect registered(bea, "?status=growing&name=tulip+3") == []
+    expect registered(bea, "?status=discarded&name=") == ["3 discarded", "4 discarded"]
+    expect bea.post("/tulips", `{"name":"Tulip 4"}`).text_at("code") == "name_taken"
+  })
+}
+
+test "field staff can change any status to any other, and other corrections leave it alone" {
+  with_server(() => {
+    ann = add_account("ann")
+    id = add_tulip(ann, "Negrita", ",\"status\":\"{each(tulips.Status.all).name}\"")
+    status = each(tulips.Status.all)
+    mark(ann, id, status)
+    expect ann.patch("/tulips/{id}", `{"traits":["purple"]}`).text_at("status") == status.name
+    expect ann.get("/tulips/{id}").text_at("status") == status.name
+  })
+}
+
+test "any other status is refused by name, and changes nothing" {
+  with_server(() => {
+    bea = breeder_with_three()
+    var replies = List<Reply>()
+    for given in [`"dead"`, `"Lost"`, `"stored"`, `""`, "null", "1"] {
+      replies.push(bea.post("/tulips", "\{\"name\":\"Negrita\",\"status\":{given}}"))
+      replies.push(bea.patch("/tulips/1", "\{\"status\":{given}}"))
+    }
+
+    for given in [
+      "dead", "Lost", "stored", "", "null", "1", "lost&status=dead", "lost&status=growing",
+    ] {
+      replies.push(bea.get("/tulips?status={given}"))
+    }
+
+    for refused in replies {
+      expect refused.status() == 400 and refused.text_at("field") == "status"
+    }
+
+    expect registered(bea) == ["1 growing", "2 growing", "3 growing"]
+  })
+}
+
+test "a correction at the same moment doesn't bring a discarded tulip back" {
+  with_server(() => {
+    people = [add_account("ann"), add_account("bo")]
+    id = add_tulip(people[0], "Negrita")
+    bodies = [`{"status":"discarded"}`, `{"traits":["purple"]}`]
+    replies =
+      simulate(only: [], () => tasks.map_index(2, i => people[i].patch("/tulips/{id}", bodies[i])))
+    expect replies.map(reply => reply.status()) == [200, 200]
+    expect registered(people[0], "?trait=purple") == ["1 discarded"]
+  })
+}
+
+// How many migrations there were before tulips had a status.
+const steps_without_status = 12
+
+test "a tulip that an older build recorded is growing" {
+  older = database.Migrations.steps[..steps_without_status]
+  rows: sql.Sql = "insert into tulip (name, name_key) values ('A', 'a'), ('B', 'b')"
+  test_db.run(main, older, inserts: [rows], () => {
+    mark(admin(), 2, :lost)
+    expect registered(admin()) == ["1 growing", "2 lost"]
+  })
+}
+
 // ## The search against the plain model
 // A generated nursery is entered through the routes, among records that a search has to ignore.
 

@@ -38,6 +38,11 @@ pub type Fertility = fertile | sterile | unknown
 pub Fertility is Json
 pub Fertility is Row
 
+// A lost tulip's bulbs are gone, but its stored pollen is still wanted. A discarded one's isn't.
+pub type Status = growing | lost | discarded
+pub Status is Json
+pub Status is Row
+
 // What staff may say of a tulip.
 data Details is Json, Row {
   name: Name,
@@ -46,6 +51,7 @@ data Details is Json, Row {
   pollen_fertility: Fertility = :unknown,
   seed_parent_id: Int? = none,
   pollen_parent_id: Int? = none,
+  status: Status = :growing,
 }
 
 pub data Tulip is Row {
@@ -56,6 +62,7 @@ pub data Tulip is Row {
   pollen_fertility: Fertility,
   seed_parent_id: Int?,
   pollen_parent_id: Int?,
+  status: Status,
 }
 
 pub Tulip is Json { writes_null = true }
@@ -71,11 +78,17 @@ pub fn check_exists(caller: Member, edit tx: Tx, field: Str, id: Int) {
   _ = error.check_field(field, found, "isn't a tulip's id")
 }
 
-data Filter is http.Query { name: Name? = none, trait: List<Trait> = [] }
+// An empty `status=` is read as some(none), so that it can be refused.
+data Filter is http.Query { name: Name? = none, trait: List<Trait> = [], status: Status?? = none }
 
 fn list_tulips(caller: Member, filter: Filter, paging: owned.Wanted<500>) -> Page<Tulip> {
   var rows = access.tulips(caller).where("traits @> {trait_keys(filter.trait)}::text[]")
   if filter.name is some(name) { rows = rows.where("name_key = {unicode.name_key(name)}") }
+  if filter.status is some(given) {
+    status = error.check_field("status", given, "can't be empty")
+    rows = rows.where("status = {status}")
+  }
+
   db.page<Tulip>(rows, "id", paging.page())
 }
 
@@ -84,9 +97,11 @@ fn add_tulip(caller: Member, edit tx: Tx, new: Details) -> Created<Tulip> {
   check_parents(caller, edit tx, new)
   Created(row.required(tx.execute_one<Tulip>("""
     insert into {access.tulips(caller)}
-      (name, name_key, traits, seed_fertility, pollen_fertility, seed_parent_id, pollen_parent_id)
+      (name, name_key, traits, seed_fertility, pollen_fertility, seed_parent_id, pollen_parent_id,
+        status)
     values ({new.name}, {unicode.name_key(new.name)}, {trait_keys(new.traits)}::text[],
-      {new.seed_fertility}, {new.pollen_fertility}, {new.seed_parent_id}, {new.pollen_parent_id})
+      {new.seed_fertility}, {new.pollen_fertility}, {new.seed_parent_id}, {new.pollen_parent_id},
+      {new.status})
     returning *
     """)))
 }
@@ -101,7 +116,8 @@ fn correct_tulip(caller: Member, edit tx: Tx, id: Int, patch: http.Patch<Details
     set name = {new.name}, name_key = {unicode.name_key(new.name)},
       traits = {trait_keys(new.traits)}::text[],
       seed_fertility = {new.seed_fertility}, pollen_fertility = {new.pollen_fertility},
-      seed_parent_id = {new.seed_parent_id}, pollen_parent_id = {new.pollen_parent_id}
+      seed_parent_id = {new.seed_parent_id}, pollen_parent_id = {new.pollen_parent_id},
+      status = {new.status}
     where id = {id} returning *
     """))
 }
