@@ -10,12 +10,13 @@ import ./rules/forecast { Span }
 import ./rules/pairing { Goal }
 import ./rules/timing { Days }
 import ./rules/yields { Cross, Harvest, Tally }
-import ./tulips { Fertility }
+import ./tulips { Fertility, Status }
 
 // A tulip, with this spring's recorded flowering and those of its traits that are wanted.
 pub data Entry is Row {
   id: Int,
   name: Text,
+  status: Status,
   wanted_traits: List<Text>,
   seed_fertility: Fertility,
   pollen_fertility: Fertility,
@@ -40,11 +41,11 @@ pub type Inventory {
   where every at in 1..entries.size { entries[at - 1].id < entries[at].id },
     every at in 1..lots.size { lots[at - 1].id.value < lots[at].id.value }
 
-// Every tulip is read, since even one that's long gone can make two others related.
+// Every tulip is read, since even a discarded one can make two others related.
 pub fn load(caller: Member, edit tx: Tx, goal: Goal) -> Inventory {
   from = Date.from_day_number(goal.from)
   entries = tx.all<Entry>("""
-    select id, name, seed_fertility, pollen_fertility, seed_parent_id, pollen_parent_id,
+    select id, name, status, seed_fertility, pollen_fertility, seed_parent_id, pollen_parent_id,
       first_day, last_day,
       array(select trait from unnest(tulip.traits) trait where trait = any({goal.traits}::text[]))
         as wanted_traits
@@ -90,8 +91,9 @@ pub fn Entry.has_recorded_flowering(self) -> Bool {
   @first_day is not none and @last_day is not none
 }
 
-// Rule 11. A flowering that's recorded for the year always stands.
+// Rules 11 and 13. Only a growing tulip flowers, and what's recorded for its year always stands.
 pub spec fn Inventory.flowering_span(self, entry: Entry) -> Span? {
+  if entry.status is :lost | :discarded { return none }
   if entry.first_day is some(first) and entry.last_day is some(last) {
     return Span { first: first.day_number(), last: last.day_number() }
   }
@@ -103,6 +105,7 @@ pub spec fn Inventory.flowering_span(self, entry: Entry) -> Span? {
 pub fn Inventory.flowering(self, entry: Entry) -> Days? {
   claim forecast.are_same(result, @flowering_span(entry))
 
+  if entry.status != :growing { return none }
   if entry.first_day is some(first) and entry.last_day is some(last) {
     return Days.between(first, last)
   }
@@ -119,7 +122,8 @@ spec fn is_tulip_of(tulip: pairing.Tulip, entry: Entry, records: Inventory) -> B
   entries = records.entries
   tulip.traits == entry.wanted_traits
     and tulip.can_set_seed == (entry.seed_fertility is :fertile | :unknown)
-    and tulip.can_pollinate == (entry.pollen_fertility is :fertile | :unknown)
+    and tulip.can_pollinate
+      == (entry.pollen_fertility is :fertile | :unknown and entry.status is :growing | :lost)
     and forecast.are_same(tulip.flowering, records.flowering_span(entry))
     and every at: Size {
       tulip.parents.has(at)
@@ -227,7 +231,7 @@ fn Entry.for_rules(self, records: Inventory, positions: Map<Int, Size>) -> pairi
       parent => parent.map(id => position(positions, id))
     ),
     can_set_seed: @seed_fertility != :sterile,
-    can_pollinate: @pollen_fertility != :sterile,
+    can_pollinate: @pollen_fertility != :sterile and @status != :discarded,
     flowering: records.flowering(self),
     lots: [],
   }

@@ -1351,6 +1351,111 @@ test "a tulip that an older build recorded is growing" {
   })
 }
 
+const search_2026: Str = "/pairs?trait=purple&trait=strong+stem&generations=2&from=2026-03-01"
+
+// The pairs, and then the counts.
+fn summary(found: Reply) -> List<Text> {
+  planned(found) + ["available {found.int_at("available_tulips")}"] + outcomes(found)
+}
+
+const collected_for_2: Str = "2 x 1 05-01..05-12 to_collect 04-12..04-14"
+
+test "a discarded tulip isn't offered until it's set back to growing" {
+  with_server(() => {
+    (bea, ann) = (breeder_with_three(), add_account("ann"))
+    (plan, searched) = (bea.get(plan_path()), bea.get(search_2026))
+    expect registered(bea) == ["1 growing", "2 growing", "3 growing"]
+    expect summary(plan)
+      == ["1 x 3 04-10..04-14 fresh", collected_for_2, "available 3", "suitable 2"]
+    expect summary(searched)
+      == ["1 x 3 04-10..04-14 fresh", "available 3", "cannot_be_crossed 1", "suitable 1"]
+
+    mark(ann, 3, :discarded)
+    expect summary(bea.get(plan_path())) == [collected_for_2, "available 2", "suitable 1"]
+    expect summary(bea.get(search_2026)) == ["available 2", "cannot_be_crossed 1"]
+    expect ann.get("/tulips/3/flowering").int_at("items.size") == 1
+    expect ann.patch("/tulips/3", `{"traits":["strong stem"]}`).text_at("status") == "discarded"
+
+    mark(ann, 3, :growing)
+    expect bea.get(plan_path()).body == plan.body and bea.get(search_2026).body == searched.body
+  })
+}
+
+test "nothing is collected from a lost tulip, but its traits count until it's discarded" {
+  with_server(() => {
+    bea = breeder_with_three()
+    for (status, missing) in [(tulips.Status.lost, "[]"), (:discarded, `["purple"]`)] {
+      mark(bea, 1, status)
+      plan = bea.get(plan_path())
+      expect summary(plan) == ["available 2"] and plan.json_at("collections") == "[]"
+      expect plan.json_at("traits_no_tulip_has") == missing
+    }
+  })
+}
+
+test "a lost tulip's stored pollen is offered, and a discarded one's isn't" {
+  with_server(() => {
+    bea = breeder_with_three()
+    lot = store_pollen(bea, 1, "2026-04-12", "2027-05-02").int_at("id")
+    mark(bea, 1, :lost)
+    (plan, searched) = (bea.get(plan_path()), bea.get(search_2026))
+    expect summary(plan)
+      == ["2 x 1 05-01..05-02 stored", "3 x 1 04-10..04-18 stored", "available 3", "suitable 2"]
+    expect summary(searched)
+      == ["2 x 1 05-01..05-12 stored", "3 x 1 04-12..04-18 stored", "available 3", "suitable 2"]
+    for pair in ["pairs.0", "pairs.1"] {
+      expect [plan, searched].all(found => found.int_at("{pair}.pollen.lot_id") == lot)
+      for from in ["2027-01-07", "2026-03-01"] {
+        expect bea.get(plan_path(from: from)).json_at("{pair}.pollen_parent.flowering") == "null"
+      }
+    }
+
+    mark(bea, 1, :discarded)
+    expect summary(bea.get(plan_path())) == ["available 2"]
+    expect summary(bea.get(search_2026)) == ["available 2"]
+    expect bea.get("/tulips/1/pollen").text_at("items.0.status") == "stored"
+  })
+}
+
+test "a discarded tulip's harvests can be recorded, and count toward similar crosses" {
+  with_server(() => {
+    bea = breeder_with_three()
+    mark(bea, 3, :discarded)
+    expect pollinate(bea, 3, 1, 2, 100, made_on: "2026-04-12").status() == 201
+    expect counts(bea, 3, 1) == (2, 100, 0)
+    plan = bea.get(plan_path())
+    expect summary(plan) == [collected_for_2, "available 2", "suitable 1"]
+    expect plan.json_at("pairs.0.similar_crosses")
+      == `{"attempts":2,"seeds":100,"seeds_per_attempt":50.00}`
+  })
+}
+
+test "a tulip that's gone can be given records, and they don't bring it back" {
+  with_server(() => {
+    bea = breeder_with_three()
+    mark(bea, 3, each(tulips.Status.lost, :discarded))
+    expect set_flowering(bea, 3, "2027-04-10", "2027-04-18").status() == 200
+    lot = store_pollen(bea, 3, "2026-04-12", "2027-05-02").int_at("id")
+    expect bea.patch("/pollen/{lot}", `{"status":"spoiled"}`).status() == 200
+    expect summary(bea.get(plan_path())) == [collected_for_2, "available 2", "suitable 1"]
+  })
+}
+
+test "a lost or discarded ancestor still makes two tulips related" {
+  with_server(() => {
+    bea = breeder_with_three()
+    (parent, founder) = (add_tulip(bea, "Parent"), add_tulip(bea, "Founder"))
+    for (child, its_parent) in [(1, parent), (parent, founder), (3, founder)] {
+      mark(bea, its_parent, each(tulips.Status.lost, :discarded))
+      expect set_parent(bea, child, "seed_parent_id", its_parent).status() == 200
+    }
+
+    expect summary(bea.get(plan_path()))
+      == [collected_for_2, "available 3", "too_related 1", "suitable 1"]
+    expect summary(bea.get(search_2026)) == ["available 3", "cannot_be_crossed 1", "too_related 1"]
+  })
+}
+
 // ## The search against the plain model
 // A generated nursery is entered through the routes, among records that a search has to ignore.
 

@@ -261,8 +261,9 @@ fn answer(records: Inventory, goal: Goal) -> Answer {
   claim result.from.day_number() == goal.from
   claim every trait: Text {
     result.traits_no_tulip_has.has(trait)
-      == (goal.traits.has(trait)
-        and every entry in records.entries { not entry.wanted_traits.has(trait) })
+      == (goal.traits.has(trait) and every entry in records.entries {
+        if entry.wanted_traits.has(trait) { entry.status is :discarded }
+      })
   }
 
   // It's what the search found, in the same order, so rule 5 and the counts hold of the reply too.
@@ -298,7 +299,9 @@ fn answer(records: Inventory, goal: Goal) -> Answer {
     pairs,
     collections,
     traits_no_tulip_has: goal.traits.filter(
-      trait => not nursery.any(tulip => tulip.traits.has(trait))
+      trait => not records.entries.any(
+        entry => entry.status != :discarded and entry.wanted_traits.has(trait)
+      )
     ),
     available_tulips: found.available_tulips,
     pairs_covering_goal: Counts {
