@@ -1430,14 +1430,17 @@ test "a discarded tulip's harvests can be recorded, and count toward similar cro
   })
 }
 
-test "a tulip that's gone can be given records, and they don't bring it back" {
+test "records that are entered while a tulip is marked only count once it's growing again" {
   with_server(() => {
     bea = breeder_with_three()
     mark(bea, 3, each(tulips.Status.lost, :discarded))
-    expect set_flowering(bea, 3, "2027-04-10", "2027-04-18").status() == 200
+    expect set_flowering(bea, 3, "2027-04-12", "2027-04-18").status() == 200
     lot = store_pollen(bea, 3, "2026-04-12", "2027-05-02").int_at("id")
     expect bea.patch("/pollen/{lot}", `{"status":"spoiled"}`).status() == 200
     expect summary(bea.get(plan_path())) == [collected_for_2, "available 2", "suitable 1"]
+
+    mark(bea, 3, :growing)
+    expect planned(bea.get(plan_path())) == ["1 x 3 04-12..04-14 fresh", collected_for_2]
   })
 }
 
@@ -1612,19 +1615,53 @@ fn expect_findings(found: Reply, expected: pairing.Findings, entered: [Entered],
   }
 }
 
+fn missing_traits_json(nursery: [pairing.Tulip], wish: Goal) -> Text {
+  json.encode(wish.traits.filter(trait => nursery.all(tulip => not tulip.traits.has(trait))))
+}
+
+// Calls `compare` with the model's nursery three times: as it was entered, with some tulips lost or
+// discarded, and once they've all been set back to growing.
+fn as_statuses_change(
+  client: TestClient,
+  nursery: [pairing.Tulip],
+  entered: [Entered],
+  compare: fn([pairing.Tulip], [Entered]),
+) {
+  compare(nursery, entered)
+
+  before = saved_rows().sorted()
+  var marked = copy nursery, shown = copy entered
+  for at, tulip in nursery {
+    if Sim.below(2) == 0 { continue }
+    is_lost = Sim.below(2) == 0
+    mark(client, entered[at].id, if is_lost { :lost } else { :discarded })
+    marked[at] = if is_lost { model.lost(tulip) } else { model.discarded(tulip) }
+    shown[at].flowering_json = "null"
+  }
+
+  compare(marked, shown)
+
+  for tulip in entered { mark(client, tulip.id, :growing) }
+  expect saved_rows().sorted() == before
+  compare(nursery, entered)
+}
+
 test "the server's searches agree with the plain model" (limit: pairing.Limit) {
   set_time_limit(5m)
   with_server(() => {
     bea = add_account("bea", :breeder)
     (nursery, harvests) = model.some_nursery()
     entered = enter(bea, nursery, harvests)
-    for from in 0..8 {
-      traits = model.some_traits()
-      if traits.is_empty() { continue }  // The route refuses an empty goal.
-      wish = Goal { traits, generations: Sim.below(4), from, limit }
-      found = bea.get("/pairs?{query_for(wish)}")
-      expect_findings(found, model.find_pairs(nursery, harvests, wish), entered, wish)
-    }
+    as_statuses_change(bea, nursery, entered, (marked, shown) => {
+      for from in 0..8 {
+        traits = model.some_traits()
+        if traits.is_empty() { continue }  // The route refuses an empty goal.
+        wish = Goal { traits, generations: Sim.below(4), from, limit }
+        found = bea.get("/pairs?{query_for(wish)}")
+        expect found.json_at("traits_no_tulip_has") == missing_traits_json(marked, wish)
+        expect_findings(found, model.find_pairs(marked, harvests, wish), shown, wish)
+      }
+    })
   })
 }
 
@@ -1701,17 +1738,20 @@ test "the server's plans agree with the plain model" (limit: pairing.Limit) {
       entered[at].flowering_json = flowering_json(date(days.first), date(days.last), is_expected)
     }
 
-    for from in 0..8 {
-      (traits, keep_days, new_only) = (model.some_traits(), Sim.below(9), Sim.below(2) == 1)
-      if traits.is_empty() { continue }
-      wish = Goal { traits, generations: Sim.below(4), from, limit, keep_days, new_only }
-      found = bea.get("/plan?{query_for(wish)}&keep_days={keep_days}&new_only={new_only}")
-      expected = model.find_pairs(nursery, harvests, wish)
-      expect_findings(found, expected, entered, wish)
-      expect found.int_at("pairs_covering_goal.already_made") == expected.outcomes.already_made
-      expect found.json_at("collections")
-        == collections_json(expected.best, nursery, entered, from, keep_days)
-    }
+    as_statuses_change(bea, nursery, entered, (marked, shown) => {
+      for from in 0..8 {
+        (traits, keep_days, new_only) = (model.some_traits(), Sim.below(9), Sim.below(2) == 1)
+        if traits.is_empty() { continue }
+        wish = Goal { traits, generations: Sim.below(4), from, limit, keep_days, new_only }
+        found = bea.get("/plan?{query_for(wish)}&keep_days={keep_days}&new_only={new_only}")
+        expected = model.find_pairs(marked, harvests, wish)
+        expect found.json_at("traits_no_tulip_has") == missing_traits_json(marked, wish)
+        expect_findings(found, expected, shown, wish)
+        expect found.int_at("pairs_covering_goal.already_made") == expected.outcomes.already_made
+        expect found.json_at("collections")
+          == collections_json(expected.best, marked, shown, from, keep_days)
+      }
+    })
   })
 }
 

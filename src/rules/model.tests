@@ -41,6 +41,13 @@ pub fn some_nursery() -> (List<Tulip>, List<Harvest>) {
   (List.filled_by(8, at => some_tulip(at)), harvests + awaited)
 }
 
+// ## Tulips that are gone
+
+pub fn lost(tulip: Tulip) -> Tulip { Tulip { ..tulip, flowering: none } }
+
+// Nothing is left of it but its place in the pedigree, and in the harvests.
+pub fn discarded(tulip: Tulip) -> Tulip { Tulip { ..tulip, traits: [], flowering: none, lots: [] } }
+
 // ## The search
 
 fn lineage(tulips: [Tulip], at: Size, generations: Int) -> List<Size> {
