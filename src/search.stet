@@ -157,10 +157,11 @@ spec fn can_collect(
     }
 }
 
-// Rule 2.
+// Rules 2 and 13.
 spec fn can_be_made(pair: Pair, seed: Entry, donor: Entry, records: Inventory, goal: Goal) -> Bool {
   seed.seed_fertility != :sterile
     and donor.pollen_fertility != :sterile
+    and donor.status != :discarded
     and flowers_throughout(seed, pair, records)
     and match pair.pollen {
       :fresh => flowers_throughout(donor, pair, records)
@@ -194,7 +195,7 @@ spec fn are_unrelated(entries: [Entry], one_id: Int, other_id: Int, generations:
   }
 }
 
-// Rules 1 to 4, and 10 to 12.
+// Rules 1 to 4, and 10 to 13.
 spec fn keeps_the_rules(pair: Pair, records: Inventory, goal: Goal) -> Bool {
   (every trait in goal.traits {
     pair.seed_parent.wanted_traits.has(trait) or pair.pollen_parent.wanted_traits.has(trait)
@@ -212,6 +213,12 @@ spec fn keeps_the_rules(pair: Pair, records: Inventory, goal: Goal) -> Bool {
     and records.is_total(
       pair.this_cross.attempts, pair.this_cross.seeds, pair.seed_parent.id, pair.pollen_parent.id,
     )
+}
+
+// Rule 13. All that a pair may need from a tulip that's gone is a lost one's stored pollen.
+spec fn does_without(pair: Pair, gone: Entry) -> Bool {
+  pair.seed_parent.id != gone.id
+    and if pair.pollen_parent.id == gone.id { gone.status is :lost and pair.pollen is :stored(_) }
 }
 
 spec fn is_wording_of(pair: Pair, plan: Plan, records: Inventory, goal: Goal) -> Bool {
@@ -258,6 +265,16 @@ fn answer(records: Inventory, goal: Goal) -> Answer {
       and every item in items { serves_its_crosses(item, result.pairs, records, goal) }
   }
 
+  claim every entry in records.entries, pair in result.pairs {
+    if entry.status != :growing { does_without(pair, entry) }
+  }
+
+  claim if result.collections is some(items) {
+    every entry in records.entries, item in items {
+      if item.tulip_id == entry.id { entry.status is :growing }
+    }
+  }
+
   claim result.from.day_number() == goal.from
   claim every trait: Text {
     result.traits_no_tulip_has.has(trait)
@@ -281,6 +298,12 @@ fn answer(records: Inventory, goal: Goal) -> Answer {
   pairs = found.best.map(plan => describe(plan, records, goal))
   prove every at, pair in pairs { keeps_the_rules(pair, records, goal) } by {
     sound_plan_keeps_the_rules(pair, found.best[at], records, nursery, harvests, goal)
+  }
+
+  prove every entry in records.entries, pair in pairs {
+    if entry.status != :growing { does_without(pair, entry) }
+  } by {
+    gone_tulip_is_not_needed(pair, entry, records, goal)
   }
 
   prove every at, pair in pairs { ends_with_flowering(pair, records, goal) } by {

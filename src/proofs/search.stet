@@ -65,6 +65,14 @@ proof fn sound_plan_keeps_the_rules(
   }
 }
 
+// No two tulips have the same id, so a pair that names this one was checked against its record.
+proof fn gone_tulip_is_not_needed(pair: Pair, entry: Entry, records: Inventory, goal: Goal) {
+  require keeps_the_rules(pair, records, goal), records.entries.has(entry)
+  claim if entry.status != :growing { does_without(pair, entry) }
+
+  inventory.ids_rise(records)
+}
+
 // ## The work list
 
 // All of a tulip's windows end on its last day of flowering, which is why they always share a day.
