@@ -169,6 +169,30 @@ def check_long_history():
     assert (search(goal, 3), plan(goal, 3)) == before
 
 
+def check_statuses():
+    """Of each seven tulips, one is lost and three are discarded, and then they're set back."""
+    goal = ["colour 1", "season 0", "stem 2"]
+    before = search(goal, 3), plan(goal, 3)
+    run_sql("""
+        update tulip set status = 'lost' where id % 7 = 3;
+        update tulip set status = 'discarded' where id % 7 > 3
+    """)
+    for found in search(goal, 3), plan(goal, 3):
+        assert len(found["pairs"]) == 500
+        for pair in found["pairs"]:
+            seed, donor = pair["seed_parent"]["id"] % 7, pair["pollen_parent"]["id"] % 7
+            assert seed < 3 and (donor < 3 or (donor == 3 and pair["pollen"]["source"] == "stored")), pair
+
+    last_id = TULIPS + 1  # check_largest_records added one.
+    pages = [call("GET", "/tulips?status=lost")[1]]
+    while after := pages[-1].get("next"):
+        pages.append(call("GET", "/tulips?" + urllib.parse.urlencode({"status": "lost", "after": after}))[1])
+    assert [tulip["id"] for page in pages for tulip in page["items"]] == list(range(3, last_id + 1, 7))
+
+    run_sql("update tulip set status = 'growing'")
+    assert (search(goal, 3), plan(goal, 3)) == before
+
+
 server = subprocess.Popen([os.environ["PROGRAM"]], env=os.environ | {"ADMIN_TOKEN": TOKEN})
 try:
     wait_until_up()
@@ -177,6 +201,7 @@ try:
     check_plans()
     check_largest_records()
     check_accounts()
+    check_statuses()
     check_long_history()
 finally:
     server.terminate()
