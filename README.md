@@ -62,7 +62,7 @@ The two never flower together, so the answer is to put Purple Prince's stored po
 
 - A shared ancestor counts when it's within the chosen generations of **both** tulips. So `generations=1` allows an uncle with his niece, and a tulip with its grandchild.
 - The search goes by the flowering that's recorded for that year, and forecasts nothing from earlier years. Before the spring, ask for [a plan](#the-plan).
-- A tulip of unknown fertility is offered. Only `sterile` rules a parent out.
+- A tulip of unknown fertility is offered. Of the fertilities, only `sterile` rules a parent out. For a tulip that's gone, set [its status](#tulips-that-are-gone).
 - Staff give each lot of pollen its last usable day, as `usable_until`. The service doesn't guess how long pollen lasts.
 
 Each pair is listed once, in the better of its possible directions. Its pollen is fresh if the two flower together on any remaining day, and otherwise comes from the lot that gives the most days, and of those the one that was recorded first. Crosses are ranked by:
@@ -117,8 +117,8 @@ api '/plan?trait=purple&trait=strong+stem&generations=3&from=2028-01-07&keep_day
 ```
 
 **Expected dates are only a guess, and recorded ones replace them.** So ask again as staff record the spring. Don't enter guesses as records, since a plan takes every record as a fact.
-- A flowering that's recorded for the year of `from` always stands, even if it's over.
-- Otherwise, a tulip is only expected to flower if it has a record for the year before. Its records from the three years before are moved to the plan's year by month and day, and 29 February becomes the 28th in a year without one. The expected first and last days are the means of those, each rounded to the earlier day.
+- A growing tulip's recorded flowering for the year of `from` always stands, even if it's over.
+- Otherwise, a growing tulip is only expected to flower if it has a record for the year before. Its records from the three years before are moved to the plan's year by month and day, and 29 February becomes the 28th in a year without one. The expected first and last days are the means of those, each rounded to the earlier day.
 - An expected flowering counts like a recorded one. A parent's `flowering` is the whole of it, even days before `from`, and is null for a pollen parent that has none.
 
 **Pollen is `to_collect`** if neither fresh pollen nor a stored lot gives the cross a day. Where the ranking prefers fresh pollen, a plan prefers fresh, then stored, then `to_collect`.
@@ -128,6 +128,24 @@ api '/plan?trait=purple&trait=strong+stem&generations=3&from=2028-01-07&keep_day
 **With `new_only=true`,** the reverse of a cross that was made is another cross, and may be listed instead. Harvests still count toward similar crosses. `already_made` counts the pairs that would otherwise be suitable.
 
 A plan takes about as long as a search. With 10,000 tulips, 100,000 pollinations and a goal that every pair meets, each took 2.1 s, and a plan with `new_only=true` took 2.7 s.
+
+## Tulips that are gone
+When a tulip is thrown out or rots, change its `status`, and leave its fertility and its records as they are. Anyone with a token may:
+
+```sh
+api /tulips/1 -X PATCH --json '{"status": "lost"}'
+```
+
+| Status | Use it when | In searches and plans |
+|-|-|-|
+| `growing` | You have its bulbs, and might breed from it. A tulip has this status until it's given another. | It's offered as described above. |
+| `lost` | Its bulbs are gone, but you still want its stored pollen. | It has no flowering, recorded or expected. So it's only offered as a pollen parent, from a usable lot, and its `flowering` in a plan is null. |
+| `discarded` | You're done with it, and with its pollen. | It's in no pair, and isn't counted in `available_tulips` or `pairs_covering_goal`. A wanted trait that only discarded tulips have is in `traits_no_tulip_has`. |
+
+- A status has no date, so it applies whatever `from` is, even in an earlier spring.
+- It changes no other record, and staff can still enter and correct those. Set a tulip back to `growing`, and you get the answers that you'd have got had it never been marked.
+- Whatever its status, a tulip's harvests count in the ranking, and it counts as an ancestor. So the seedlings of a discarded parent are still related.
+- If you once marked a tulip `sterile` just to leave it out, give it a status and put its fertility back. A lost tulip's lots aren't offered while its pollen is `sterile`.
 
 ## The records
 Anyone with a token may use these. Fields in brackets are optional, and a PATCH takes only the fields to change.
@@ -162,17 +180,18 @@ These are **proved** of a search's answer, for any rows that were read from the 
 - Every pair has all the wanted traits between its two tulips.
 - On each day given for a cross, which is never before `from`, the seed parent is flowering and the named pollen is the other parent's and is within its dates. Neither parent is sterile in its role. Leaving out lots that are spoiled or used up is only tested.
 - That pollen is fresh if it can be, and otherwise is the lot that gives the most days, or the first recorded of those. None of its days is left out.
-- No pair shares an ancestor within the chosen generations of both, through either parent. A tulip counts as its own ancestor.
+- No pair has a discarded tulip, and a lost one is only ever the pollen parent, from a stored lot.
+- No pair shares an ancestor within the chosen generations of both, through either parent. A tulip counts as its own ancestor, and lost and discarded ancestors count too.
 - A listed cross's attempts and seeds are the totals of that direction's harvests alone. Its similar crosses' totals are exact too, and never include the reverse.
 - No pair is listed twice, and the list is in order by all three ranking rules. In that order, another seed always raises a cross's harvests, and another failed attempt always lowers them.
 - If a cross is allowed, its pair is listed in a direction that ranks at least as well, or else the list is full of crosses that do. The list has `limit` pairs, or all the suitable ones if they're fewer.
-- `available_tulips`, the three counts in `pairs_covering_goal`, and `traits_no_tulip_has` are exact.
+- `available_tulips`, the three counts in `pairs_covering_goal`, and `traits_no_tulip_has` are exact, leaving out discarded tulips and lost ones' flowering.
 
 The same are **proved** of a plan, counting expected flowering and pollen to collect, and with `new_only`, among the crosses that it allows. So are these:
-- Pollen that's collected on any day given, in a pair or in the work list, comes from a tulip that's then in flower, on or after `from`, and is usable on every day given for the crosses that it serves.
+- Pollen that's collected on any day given, in a pair or in the work list, comes from a growing tulip that's then in flower, on or after `from`, and is usable on every day given for the crosses that it serves.
 - Pollen is only collected if fresh and stored pollen give no day. Its pair leaves out no day on which to cross, or to collect.
 - The work list has every listed `to_collect` cross, and no other. Its order, the order of its ids, and that it has no tulip twice are only tested.
-- A parent's `flowering` is the recorded one whenever that was read, with `expected` false. Otherwise it's just what the rule above gives for the earlier years that were read, with `expected` true.
+- A lost parent's `flowering` is null. A growing one's is the recorded one whenever that was read, with `expected` false. Otherwise it's just what the rule above gives for the earlier years that were read, with `expected` true.
 - With `new_only`, no listed cross is among the pollinations that were read. `already_made` is exact.
 
 The claims are on `pairing.find_pairs`, on `Inventory.for_rules`, which gives it the rows, and on `search.answer`, which words the reply. They start after the SQL and the query string have been read, and stop before the reply is written as JSON. They don't say that a search ends in time, or that it never panics.
@@ -184,6 +203,7 @@ And it's **proved** that `access.sign_in` signs a request in as account 1 only i
 These are only **tested**, on the running server:
 - What a search reads: which year's flowering, which lots, which pollinations and which traits. Generated nurseries are entered through the routes, among records that have to be ignored, and the replies are compared with a plain model in src/rules/model.tests.
 - What a plan reads besides: its two parameters, its year, each tulip's own earlier years, and pollinations that await their harvest. Plans are compared with the model in the same way. That `GET /pairs` expects no flowering and collects no pollen is tested too.
+- That each tulip's status is saved and read, and that setting it back to `growing` restores the answers. Each generated nursery is compared with the model as it was entered, with some tulips lost or discarded, and once they've been set back.
 - The record routes and their limits, `GET /crosses`, tokens and roles, retries, and writes at the same time.
 - `has_token`, and which tokens still work. In generated runs, tokens are given and revoked and `ADMIN_TOKEN` is changed. After each step, every token so far is tried, and the list of accounts is compared with a plain model.
 - Size. test/large_nursery.py runs the built program on 5,000 tulips in flower, adds a million old tulips and harvests, and needs `psql`.
