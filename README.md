@@ -176,29 +176,32 @@ They may know `ADMIN_TOKEN`, have added accounts, or have kept tokens that they 
 3. Send `POST /accounts/:id/token` for each person who stays, and hand them the new token yourself. Leave the other accounts without one.
 
 ## What's proved, and what's tested
-These are **proved** of a search's answer, for any rows that were read from the database, whenever it returns:
+The proofs about searches and plans start from the records that were read from the database. Reading the right ones is only tested. That includes leaving out lots that are spoiled or used up, and not counting attempts that await their harvest. Reading the request and writing the reply as JSON are only tested too. Nothing proves that a search ends in time, or that it never panics.
+
+These are **proved** of a search's answer:
 - Every pair has all the wanted traits between its two tulips.
-- On each day given for a cross, which is never before `from`, the seed parent is flowering and the named pollen is the other parent's and is within its dates. Neither parent is sterile in its role. Leaving out lots that are spoiled or used up is only tested.
-- That pollen is fresh if it can be, and otherwise is the lot that gives the most days, or the first recorded of those. None of its days is left out.
+- No day given for a cross is before `from`. On each, the seed parent is in flower, and the other parent's pollen is fresh or within its lot's dates. Neither parent is sterile in its role.
+- A cross's pollen is fresh if it can be on any day. Otherwise it's from the lot that gives the most days, or the first recorded if lots tie. The cross is given every day that this pollen serves, but no day that only other pollen would.
 - No pair has a discarded tulip, and a lost one is only ever the pollen parent, from a stored lot.
-- No pair shares an ancestor within the chosen generations of both, through either parent. A tulip counts as its own ancestor, and lost and discarded ancestors count too.
+- No pair shares a recorded ancestor within the chosen generations of both tulips, through either parent. A tulip counts as its own ancestor, and lost and discarded ancestors count too.
 - A listed cross's attempts and seeds are the totals of that direction's harvests alone. Its similar crosses' totals are exact too, and never include the reverse.
-- No pair is listed twice, and the list is in order by all three ranking rules. In that order, another seed always raises a cross's harvests, and another failed attempt always lowers them.
-- If a cross is allowed, its pair is listed in a direction that ranks at least as well, or else the list is full of crosses that do. The list has `limit` pairs, or all the suitable ones if they're fewer.
-- `available_tulips`, the three counts in `pairs_covering_goal`, and `traits_no_tulip_has` are exact, leaving out discarded tulips and lost ones' flowering.
+- No pair is listed twice, and the list is in order by all three ranking rules. One more seed always makes a cross's harvests rank better, and one more failed attempt makes them rank worse.
+- Each pair is listed in its better direction, and no suitable pair is left out in favor of a worse one. The list has `limit` pairs, or all the suitable ones if they're fewer.
+- `available_tulips` and the counts in `pairs_covering_goal` are exact. They leave out discarded tulips, and count a lost one only for its stored pollen.
+- `traits_no_tulip_has` lists just the wanted traits that no growing or lost tulip has. A tulip counts here even if it can't be crossed.
 
-The same are **proved** of a plan, counting expected flowering and pollen to collect, and with `new_only`, among the crosses that it allows. So are these:
-- Pollen that's collected on any day given, in a pair or in the work list, comes from a growing tulip that's then in flower, on or after `from`, and is usable on every day given for the crosses that it serves.
-- Pollen is only collected if fresh and stored pollen give no day. Its pair leaves out no day on which to cross, or to collect.
+The same are **proved** of a plan, counting expected flowering and pollen to collect. With `new_only`, they hold among the crosses that haven't been made. These are proved of a plan too:
+- On every day given for a collection, in a pair or in the work list, the tulip is growing and is in flower by its recorded or expected dates. No such day is before `from`. Pollen collected on any of them is usable on every day given for the crosses that it serves.
+- Pollen is only collected for a cross if neither fresh nor stored pollen gives it a day, though they may serve its reverse. The pair gives every day on which that cross can be made, and every day on which one collection would serve them all.
 - The work list has every listed `to_collect` cross, and no other. Its order, the order of its ids, and that it has no tulip twice are only tested.
-- A lost parent's `flowering` is null. A growing one's is the recorded one whenever that was read, with `expected` false. Otherwise it's just what the rule above gives for the earlier years that were read, with `expected` true.
-- With `new_only`, no listed cross is among the pollinations that were read. `already_made` is exact.
+- A lost parent's `flowering` is null. A growing one's is its record for the year if it has one, with `expected` false. Otherwise it's just what [the plan's rule](#the-plan) gives, with `expected` true, or null if that gives none.
+- With `new_only`, no listed cross has a recorded pollination. `already_made` is exact.
 
-The claims are on `pairing.find_pairs`, on `Inventory.for_rules`, which gives it the rows, and on `search.answer`, which words the reply. They start after the SQL and the query string have been read, and stop before the reply is written as JSON. They don't say that a search ends in time, or that it never panics.
+The claims are on `Inventory.for_rules`, which prepares the records, `pairing.find_pairs`, which chooses the pairs, and `search.answer`, which words the reply.
 
-It's also **proved** that every route but `GET /healthz` is declared as needing a caller who is signed in. That the library then turns strangers away, which token has which role, and that a request is refused if its token ended while it was being sent, are only tested, the first and last on every route.
-
-And it's **proved** that `access.sign_in` signs a request in as account 1 only if its token matched the admin's key, whatever the database holds. That this key is the current `ADMIN_TOKEN`, and that it does sign in, are only tested.
+Two things are **proved** of signing in:
+- Every route but `GET /healthz` is declared as needing a caller who is signed in. Turning away strangers, wrong roles and tokens that have ended is only tested.
+- A request only signs in as account 1 if its token matches the key that `access.sign_in` is given, whatever the database holds. That this key is the current `ADMIN_TOKEN`, and that `ADMIN_TOKEN` does sign in, are only tested.
 
 These are only **tested**, on the running server:
 - What a search reads: which year's flowering, which lots, which pollinations and which traits. Generated nurseries are entered through the routes, among records that have to be ignored, and the replies are compared with a plain model in src/rules/model.tests.
@@ -206,7 +209,7 @@ These are only **tested**, on the running server:
 - That each tulip's status is saved and read, and that setting it back to `growing` restores the answers. Each generated nursery is compared with the model as it was entered, with some tulips lost or discarded, and once they've been set back.
 - The record routes and their limits, `GET /crosses`, tokens and roles, retries, and writes at the same time.
 - `has_token`, and which tokens still work. In generated runs, tokens are given and revoked and `ADMIN_TOKEN` is changed. After each step, every token so far is tried, and the list of accounts is compared with a plain model.
-- Size. test/large_nursery.py runs the built program on 5,000 tulips in flower, adds a million old tulips and harvests, and needs `psql`.
+- Size. test/large_nursery.py runs the built program on 5,000 tulips in flower, adds a million old tulips and harvests, and needs `psql`. Those old tulips have no parents. Related ones make a search much slower, as REVIEWS.md shows.
 
 These are **checked** at run time:
 - On each write, the database checks that no tulip becomes its own ancestor, that names are unique, that dates are in order, and that no token is stored for account 1.
