@@ -59,3 +59,38 @@ All on the built program, with Postgres.
 - **Odd input:** quotes, braces and NUL in text, the years 0, 1 and 9999, nulls in a PATCH, and empty or repeated parameters. A change of status altered none of 131,000 unusual Unicode traits.
 - **Callers:** strangers, field staff on others' routes, and a revoked token repeating a write. On two copies of the server: 32 writers, 20 sending one `Idempotency-Key`, a status racing a correction, and rings of six parent corrections.
 - **Faults:** a kill during 1,000 keyed writes, which were all repeated and each counted once, and the database cut off and brought back.
+
+## 8 January 2027, second review, of 2d2c998
+One more bug. The code hasn't changed since the review above, so its two are still open. I looked where it didn't, and didn't compare searches with a model again.
+
+### Bug 3: a write that's repeated after a day is done twice
+**Input.** Record tulips 1 and 2. Send `POST /pollinations` with the header `Idempotency-Key: k` and this body:
+
+```json
+{"seed_parent_id": 1, "pollen_parent_id": 2, "made_on": "2026-04-20", "attempts": 2, "seeds": 100}
+```
+
+Send the same request again 25 hours later. A phone might do that if it lost the reply in the field on Friday, and is next switched on on Monday.
+
+**Right answer.** There's one pollination, and `GET /crosses/1/2` gives 2 attempts and 100 seeds. README.md says that "a write that's repeated with the same `Idempotency-Key` header is done once", and neither it nor NOTES.md gives a time limit.
+
+**What it did.** A repeat after 23 hours got pollination 1. The one after 25 hours got 201 and a new pollination 2, with no warning, and the cross then had **4 attempts and 200 seeds**. In the same way, a late repeat of a keyed `PATCH /tulips/1` with `{"status":"growing"}` brought back a tulip that had been discarded in between.
+
+**To see it without waiting,** put `wait(25h)` between the two requests in a scene, which is how I saw the pollination's case. I saw both cases on the built program by aging the keys with `update acted_once set until_ms = until_ms - 25 * 3600 * 1000`. Aging `at` alone doesn't show it.
+
+### For the owner to decide
+I saw each of these. None breaks a stated rule, but each could hurt.
+- **Staff can't record that a tulip has come into flower without guessing when it will end.** A flowering with no `last_day` gets 400, and README.md says not to enter guesses. Two tulips were expected on 10–24 April, and the plan from 13 April offered their cross. Once one was recorded with the only day seen so far, 12–12 April, that plan had no pair. `GET /pairs` goes by records alone, so without guesses it can't offer a day after today. Should `last_day` be optional, or should staff guess it?
+- **Two people who each add a trait can lose one of them.** `traits` in a PATCH replaces the whole list, and `If-Match` is ignored. Both read `["purple"]`, one sent `["purple","early"]`, and the other `["purple","fringed"]`. Both got 200, and `early` was gone.
+- **A trait that looks the same may not match.** `GET /tulips?trait=strong+stem` missed a tulip whose `strong stem` had a no-break space, as pasted text often does. `Queen of Night` could be registered three times, with a plain, a double and a no-break space.
+- **An `ADMIN_TOKEN` that ends in a newline is accepted at startup, but its text gets 401.** So does one that begins with a space. A secret that's kept in a file often ends that way, and then nobody can sign in as account 1 until it's changed.
+
+### Tried, with no bug found
+All on the built program, with Postgres.
+- **An admin who leaves, with one page of accounts:** in over 600 races, a list that showed no token but account 1's was always true. A request for a token that was held on a row lock across the revocation got 401. A leaver who keeps moving can drag the steps out, though: one try in four hadn't ended after ten rounds of 2 s each.
+- **Searches at once:** 24 plans on 10,000 tulips, and 16 with a million old ones, all got 200. Writes went on meanwhile, though beside those 16 the slowest took 9 s. Thirty abandoned plans left no work running.
+- **A search's limits:** 160,000 available tulips got 504 at five minutes, and the work stopped. With `STET_MEMORY=1G`, plans that didn't fit got 507, and the server stayed up.
+- **Size:** 20 lots for each of 10,000 tulips, a page of the largest tulips, 500 pairs for the largest goal, and 30,000 related tulips entered through the API. No request took over 5 s.
+- **Races:** 27,000 plans while tulips, lots and pollinations were added and deleted, and 400 deletions of a tulip against a new record that names it.
+- **Keeping the data:** an upgrade from the build of 55b0f94, and a dump and restore, gave the same answers.
+- **Requests:** repeated or mistyped JSON fields, odd ids and dates, another list's `after`, a key that's reused or whose tulip was deleted, and `HOSTS`. README.md's examples give the replies that it shows.
