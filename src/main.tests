@@ -1459,6 +1459,41 @@ test "a lost or discarded ancestor still makes two tulips related" {
   })
 }
 
+// ## Repeated writes
+
+// The two flower together, so a plan or a search for both of their traits has one pair.
+fn breeder_with_two() -> TestClient {
+  bea = add_account("bea", :breeder)
+  queen = add_tulip(bea, "Queen of Night", `,"traits":["purple"]`)
+  _ = set_flowering(bea, queen, "2026-04-02", "2026-04-14")
+  _ = set_flowering(bea, add_tulip(bea, "Menton", strong), "2026-04-10", "2026-04-18")
+  bea
+}
+
+test "a write that's repeated after a day, or after most of a year and a restart, is done once" {
+  with_server(() => {
+    bea = breeder_with_two()
+    (with_k, with_p) =
+      (bea.with_header("idempotency-key", "k"), bea.with_header("idempotency-key", "p"))
+    expect pollinate(with_k, 1, 2, 2, 100, made_on: "2026-04-12").int_at("id") == 1
+    mark(with_p, 1, :growing)
+    mark(bea, 1, :discarded)
+    for (delay, restarts) in [(25h, false), (day * 364 - 25h, true)] {
+      if restarts { kill() }
+      wait(delay)
+      if restarts { start([]) }
+
+      repeat = pollinate(with_k, 1, 2, 2, 100, made_on: "2026-04-12")
+      expect repeat.status() == 201 and repeat.int_at("id") == 1
+      mark(with_p, 1, :growing)
+      expect counts(bea, 1, 2) == (2, 100, 0)
+      expect registered(bea) == ["1 discarded", "2 growing"]
+    }
+
+    expect pollinate(with_k, 1, 2, 2, 5, made_on: "2026-04-12").status() == 409
+  })
+}
+
 // ## The search against the plain model
 // A generated nursery is entered through the routes, among records that a search has to ignore.
 
