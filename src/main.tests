@@ -1494,6 +1494,82 @@ test "a write that's repeated after a day, or after most of a year and a restart
   })
 }
 
+// A request for each route that writes, as its method, path and body.
+const writes: List<(Text, Text, Text)> = [
+  ("POST", "/accounts", `{"name":"cy","role":"breeder"}`),
+  ("DELETE", "/accounts/2/token", ""),
+  ("POST", "/tulips", `{"name":"D"}`),
+  ("PATCH", "/tulips/1", `{"status":"lost"}`),
+  ("DELETE", "/tulips/3", ""),
+  ("PUT", "/tulips/1/flowering/2024", `{"first_day":"2024-04-11","last_day":"2024-04-12"}`),
+  ("DELETE", "/tulips/1/flowering/2025", ""),
+  ("POST", "/tulips/1/pollen", `{"collected_on":"2026-04-12","usable_until":"2027-04-12"}`),
+  ("PATCH", "/pollen/1", `{"status":"spoiled"}`),
+  ("DELETE", "/pollen/2", ""),
+  (
+    "POST",
+    "/pollinations",
+    `{"seed_parent_id":1,"pollen_parent_id":2,"made_on":"2026-04-12","attempts":1}`,
+  ),
+  ("PATCH", "/pollinations/1", `{"seeds":7}`),
+  ("DELETE", "/pollinations/2", ""),
+]
+
+// Sends each under a key of its own, and returns the statuses and bodies of the replies.
+fn send_writes() -> List<(Int, Text)> {
+  writes.map(((method, path, body)) => {
+    reply = admin().with_header("idempotency-key", "{method}{path}").call(method, path, body)
+    (reply.status(), copy reply.body)
+  })
+}
+
+// Changes what the writes set, so that it would show if one were done again.
+fn overrule_writes() {
+  mark(admin(), 1, :growing)
+  expect admin().post("/accounts/2/token", "").status() == 201
+  expect set_flowering(admin(), 1, "2024-05-01", "2024-05-02").status() == 200
+  expect set_flowering(admin(), 1, "2025-05-01", "2025-05-02").status() == 200
+  expect admin().patch("/pollen/1", `{"status":"stored"}`).status() == 200
+  expect admin().patch("/pollinations/1", `{"seeds":8}`).status() == 200
+}
+
+type HoursInYear = Int where 0 <= it <= 365 * 24
+
+test "any write that's repeated within 365 days gets its first reply, and changes nothing" (
+  hours: HoursInYear,
+) {
+  set_time_limit(2m)
+  with_server(() => {
+    _ = (add_records(add_account("ann")), add_tulip(admin(), "C"))
+    for (method, pattern) in scenarios.served_routes() {
+      if method == "GET" or (method, pattern) == ("POST", "/accounts/:id/token") { continue }
+      paths = scenarios.fill_in_path(pattern, ["1", "2", "3", "2024", "2025"])
+      expect writes.any(write => write.0 == method and paths.has(write.1))
+    }
+
+    first = send_writes()
+    expect first.all(reply => reply.0 is 200 | 201 | 204)
+    overrule_writes()
+    before = (saved_rows(), have_tokens(admin()))
+
+    // The second repeat comes as the 365 days end.
+    for delay in [1h * hours, day * 365 - 1h * hours] {
+      wait(delay)
+      expect send_writes() == first
+      expect (saved_rows(), have_tokens(admin())) == before
+    }
+  })
+}
+
+test "asking for a token makes a new one, even under the same key" {
+  with_server(() => {
+    _ = add_account("ann")
+    keyed = admin().with_header("idempotency-key", "k")
+    tokens = List.filled_by(2, _ => keyed.post("/accounts/2/token", "").text_at("token"))
+    expect tokens.map(token => with_token("ann", token).get("/tulips").status()) == [401, 200]
+  })
+}
+
 // ## The search against the plain model
 // A generated nursery is entered through the routes, among records that a search has to ignore.
 
