@@ -15,6 +15,7 @@
 12. Rules 1 to 5 hold for a plan too, counting expected flowering and pollen to collect. If I ask for new crosses only, I'm offered none that has a recorded pollination, and rule 5 holds among the rest.
 13. I'm never offered a discarded tulip, or a cross or collection that needs a flower from a lost one.
 14. If I set a tulip back to `growing`, I get the answers that I'd have got had it never been marked.
+15. A write that I repeat under the same key within 365 days is done once. Only asking for a token makes a new one each time.
 
 ## Other rules
 - Names and traits are compared without regard to case, or to spaces at either end. Traits are stored in lower case, without repeats.

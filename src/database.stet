@@ -136,5 +136,21 @@ pub Migrations is db.Schema {
         alter table tulip add status tulip_status not null default 'growing'
         """,
     ),
+    // `router.change` saves an idempotency key for a day, and has no setting for that. This adds
+    // 365 days to each, in the library's own table, so it covers every route and the keys already
+    // there.
+    db.step(
+      "keep_keys_for_a_year",
+      """
+        create function keep_key_for_a_year() returns trigger language plpgsql as $$
+          begin
+            new.until_ms := new.until_ms + 365 * 86400000::bigint;
+            return new;
+          end $$;
+        create trigger keep_key_for_a_year before insert on acted_once
+          for each row execute function keep_key_for_a_year();
+        update acted_once set until_ms = until_ms + 365 * 86400000::bigint
+        """,
+    ),
   ]
 }

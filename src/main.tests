@@ -1561,6 +1561,29 @@ test "any write that's repeated within 365 days gets its first reply, and change
   })
 }
 
+test "a key is forgotten after 366 days, and lasts as long again once it's reused" {
+  with_server(() => {
+    keyed = breeder_with_two().with_header("idempotency-key", "k")
+    for (delay, id) in [(0s, 1), (day * 366 - 1m, 1), (2m, 2), (day * 365, 2)] {
+      wait(delay)
+      expect pollinate(keyed, 1, 2, 2, 100).int_at("id") == id
+    }
+  })
+}
+
+// How many migrations there were while keys lasted for a day.
+const steps_with_short_keys = 13
+
+test "a key that an older build saved lasts for 366 days too" {
+  older = database.Migrations.steps[..steps_with_short_keys]
+  rows: sql.Sql = "insert into acted_once (who, key, sum) values ('1', 'k', '')"
+  test_db.run(main, older, inserts: [rows], () => {
+    expect test_db.rows(
+      "select round((until_ms / 1000 - extract(epoch from at)) / 86400) from acted_once"
+    ) == [["366"]]
+  })
+}
+
 test "asking for a token makes a new one, even under the same key" {
   with_server(() => {
     _ = add_account("ann")
