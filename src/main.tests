@@ -71,12 +71,11 @@ test "replacing or revoking a token leaves the others alone, and never shuts the
 }
 
 // What the list says of each account, in order of id.
-fn have_tokens(client: TestClient) -> List<Bool> {
-  listed = client.get("/accounts")
-  List.filled_by(
-    listed.int_at("items.size"),
-    at => json.decode<Bool>(listed.json_at("items.{at}.has_token")),
-  )
+fn have_tokens(client: TestClient, query: Str = "") -> List<Bool> {
+  page = json.parse(client.get("/accounts{query}").body)
+  listed = page.at("items").items().map(item => item.at("has_token").bool())
+  next = page.at("next").opt_text() else return listed
+  listed + have_tokens(client, "?after={next}")
 }
 
 test "the list always says that account 1 has a token" {
@@ -197,16 +196,44 @@ test "README.md's steps for an admin who leaves end every token that they knew" 
     next = "the admin's next token"
     restart_with_admin_token(next)
     owner = with_token("owner", next)
-    for at, has_token in have_tokens(owner) {
-      if at > 0 and has_token {
-        expect owner.delete("/accounts/{at + 1}/token").status() == 204
-      }
-    }
-
+    expect owner.delete("/tokens").status() == 204
     expect have_tokens(owner) == [true, false, false, false]
     bo = with_token("bo", owner.post("/accounts/3/token", "").text_at("token"))
     expect bo.get("/tulips").status() == 200
     for known in made + [ann, admin()] { expect known.get("/tulips").status() == 401 }
+  })
+}
+
+fn give_token(giver: TestClient, id: Int) -> TestClient {
+  with_token("account {id}", giver.post("/accounts/{id}/token", "").text_at("token"))
+}
+
+// The list of accounts has two pages. Account 3 is a breeder, and the others are admins.
+fn with_504_accounts(scene: fn()) {
+  rows: sql.Sql = """
+    insert into account (name, role)
+    select n, case when n = 3 then 'breeder' else 'admin' end from generate_series(2, 504) n
+    """
+
+  test_db.run(main, database.Migrations.steps, inserts: [rows], scene)
+}
+
+test "account 1 alone can revoke every token at once, which keeps the accounts" {
+  with_504_accounts(() => {
+    holders = [3, 4, 504].map(id => give_token(admin(), id))
+    expect holders.map(client => client.delete("/tokens").status()) == [403, 403, 403]
+    expect anonymous().delete("/tokens").status() == 401
+    expect holders.map(client => client.get("/tulips").status()) == [200, 200, 200]
+
+    for _ in 0..2 {
+      expect admin().delete("/tokens").status() == 204
+      expect holders.map(client => client.get("/tulips").status()) == [401, 401, 401]
+      expect holders.map(client => client.delete("/tokens").status()) == [401, 401, 401]
+      expect have_tokens(admin()) == List.filled_by(504, at => at == 0)
+    }
+
+    expect give_token(admin(), 3).get("/tulips").status() == 200
+    expect holders[0].get("/tulips").status() == 401
   })
 }
 
