@@ -237,6 +237,42 @@ test "account 1 alone can revoke every token at once, which keeps the accounts" 
   })
 }
 
+// Makes a token for another account, switches to it and revokes the last one, until that's refused.
+// Returns every token that was sent to the leaver.
+fn move_token(first: TestClient, accounts: [Int]) -> List<TestClient> {
+  var held: List<TestClient> = [first]
+  for at in 1..accounts.size {
+    made = held[at - 1].post("/accounts/{accounts[at]}/token", "")
+    if made.status() != 201 { break }
+    held.push(with_token("leaver", made.text_at("token")))
+    _ = held[at].delete("/accounts/{accounts[at - 1]}/token")
+  }
+
+  held
+}
+
+test "a leaver who keeps moving their token has none once every token is revoked" {
+  set_time_limit(2m)
+  with_504_accounts(() => {
+    first = give_token(admin(), 504)
+    head_start = each(0..4)
+    (revoked, held) = simulate(
+      only: [],
+      () => tasks.all(
+        () => {
+          for _ in 0..head_start { _ = admin().get("/tulips") }
+          admin().delete("/tokens")
+        },
+        () => move_token(first, [504, 4, 504, 4]),
+      ),
+    )
+
+    expect revoked.status() == 204
+    for client in held { expect client.get("/tulips").status() == 401 }
+    expect have_tokens(admin()) == List.filled_by(504, at => at == 0)
+  })
+}
+
 test "only an admin is told about account 1's token, and an unknown account isn't found" {
   with_server(() => {
     method = each("POST", "DELETE")
@@ -324,6 +360,7 @@ type AccountId = Int where 1 <= it <= 3
 type TokenStep =
   | give(caller: AccountId, account: AccountId)
   | revoke(caller: AccountId, account: AccountId)
+  | revoke_all(caller: AccountId)
   | change_admin_token
 
 type TokenSteps = List<TokenStep> where it.size <= 10
@@ -360,6 +397,14 @@ fn take_step(edit tokens: List<KeptToken>, step: TokenStep) {
       reply = sent.client().delete("/accounts/{account}/token")
       expect reply.status() == sent.expected(if account == 1 { 409 } else { 204 })
       if reply.status() == 204 { end_tokens(edit tokens, account) }
+    }
+    :revoke_all(caller) => {
+      sent = tokens.last_where(token => token.account == caller) else return
+      reply = sent.client().delete("/tokens")
+      expect reply.status() == sent.expected(if caller == 1 { 204 } else { 403 })
+      if reply.status() == 204 {
+        for account in [2, 3] { end_tokens(edit tokens, account) }
+      }
     }
     :change_admin_token => {
       text = "{admin_token}, number {tokens.size}"

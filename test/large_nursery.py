@@ -2,45 +2,14 @@
 """Runs the built server on a large nursery, and sends it the largest requests that it allows."""
 import concurrent.futures
 import datetime
-import json
 import os
-import subprocess
 import time
-import urllib.error
 import urllib.parse
-import urllib.request
+
+from support.service import call, run_sql, serving
 
 TULIPS = int(os.environ.get("TULIPS", 5000))
 HISTORY = 1_000_000
-TOKEN = "a token for this script"
-
-
-def call(method, path, body=None):
-    request = urllib.request.Request(
-        os.environ["URL"] + path,
-        method=method,
-        data=None if body is None else json.dumps(body, ensure_ascii=False).encode(),
-        headers={"authorization": f"Bearer {TOKEN}", "content-type": "application/json"},
-    )
-    try:
-        with urllib.request.urlopen(request, timeout=300) as reply:
-            return reply.status, json.load(reply)
-    except urllib.error.HTTPError as reply:
-        return reply.code, json.load(reply)
-
-
-def wait_until_up():
-    for _ in range(300):
-        try:
-            return call("GET", "/tulips")
-        except OSError:
-            time.sleep(0.1)
-    raise SystemExit("the server didn't start")
-
-
-def run_sql(statements):
-    psql = ["psql", os.environ["DATABASE_URL"], "-q", "-v", "ON_ERROR_STOP=1", "-c", statements]
-    subprocess.run(psql, check=True, stdout=subprocess.DEVNULL)
 
 
 def fill():
@@ -193,9 +162,7 @@ def check_statuses():
     assert (search(goal, 3), plan(goal, 3)) == before
 
 
-server = subprocess.Popen([os.environ["PROGRAM"]], env=os.environ | {"ADMIN_TOKEN": TOKEN})
-try:
-    wait_until_up()
+with serving():
     fill()
     check_searches()
     check_plans()
@@ -203,6 +170,3 @@ try:
     check_accounts()
     check_statuses()
     check_long_history()
-finally:
-    server.terminate()
-    server.wait()
