@@ -1,5 +1,8 @@
 # Notes
 
+## Open questions
+- Should `DELETE /tokens` be done again if it's repeated under the same key? Today rule 15 applies: the repeat gets the first 204, and tokens that account 1 has given since go on working. So rule 16 counts from the first reply, and README.md's steps send no key.
+
 ## Rules that must always hold
 1. Every pair that I'm offered has, between its two tulips, every trait that I asked for.
 2. On every day that I'm told to make a cross, the seed parent is flowering and the pollen is fresh or in usable storage. Neither plant is sterile in its role.
@@ -16,6 +19,7 @@
 13. I'm never offered a discarded tulip, or a cross or collection that needs a flower from a lost one.
 14. If I set a tulip back to `growing`, I get the answers that I'd have got had it never been marked.
 15. A write that I repeat under the same key within 365 days is done once. Only asking for a token makes a new one each time.
+16. Once `DELETE /tokens` has given 204, only `ADMIN_TOKEN` signs in until account 1 gives out a token, whatever others were sending meanwhile.
 
 ## Other rules
 - Names and traits are compared without regard to case, or to spaces at either end. Traits are stored in lower case, without repeats.

@@ -164,6 +164,8 @@ An admin also has `GET` and `POST /accounts` (`name`, and a `role` of `field_sta
 
 Account 1 is an admin that signs in by the current `ADMIN_TOKEN` alone, so its `has_token` is always true, and `POST` and `DELETE /accounts/1/token` get 409. To change its token, change that setting and restart. Every other account's token goes on working.
 
+`DELETE /tokens` revokes every token but `ADMIN_TOKEN` at once, keeps the accounts, and gives 204. Only account 1 may send it, and other accounts get 403. Like any write, it isn't done again if it's repeated under the same `Idempotency-Key`.
+
 `GET /healthz` is open to anyone, and only says that the program is running. It doesn't look at the database, so it gives 200 even while that's down.
 
 A run of days includes both its ends. A list gives up to 500 `items`, and a `next` to send as `after` for more.
@@ -174,7 +176,7 @@ A write that an account repeats with the same `Idempotency-Key` header is done o
 They may know `ADMIN_TOKEN`, have added accounts, or have kept tokens that they made for others. So revoking their own token isn't enough.
 
 1. Stop every copy of the service, and start it again with a new, random `ADMIN_TOKEN`. Use that for the next steps.
-2. Read all of `GET /accounts`, and send `DELETE /accounts/:id/token` for each account but 1 that `has_token`, admins first. They may be making more meanwhile, so repeat this until the list shows that only account 1 has a token.
+2. Send `DELETE /tokens`, with no `Idempotency-Key`. Once that has given 204, only `ADMIN_TOKEN` signs in, whatever they were sending meanwhile.
 3. Send `POST /accounts/:id/token` for each person who stays, and hand them the new token yourself. Leave the other accounts without one.
 
 ## What's proved, and what's tested
@@ -211,7 +213,8 @@ These are only **tested**, on the running server:
 - That each tulip's status is saved and read, and that setting it back to `growing` restores the answers. Each generated nursery is compared with the model as it was entered, with some tulips lost or discarded, and once they've been set back.
 - The record routes and their limits, `GET /crosses`, tokens and roles, and writes at the same time.
 - Repeats. Each write is repeated under its key at a generated time, and again after 365 days. The library only keeps a key for a day, so a trigger on its table adds the rest.
-- `has_token`, and which tokens still work. In generated runs, tokens are given and revoked and `ADMIN_TOKEN` is changed. After each step, every token so far is tried, and the list of accounts is compared with a plain model.
+- `has_token`, and which tokens still work. In generated runs, tokens are given, revoked singly and all at once, and `ADMIN_TOKEN` is changed. After each step, every token so far is tried, and the list of accounts is compared with a plain model.
+- That a leaver can't outrun `DELETE /tokens`. It's raced with one in a simulation, and in test/leaving_admin.py on the built program with 500,000 tokens.
 - Size. test/large_nursery.py runs the built program on 5,000 tulips in flower, adds a million old tulips and harvests, and needs `psql`. Those old tulips have no parents. Related ones make a search much slower, as REVIEWS.md shows.
 
 These are **checked** at run time:

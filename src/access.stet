@@ -26,7 +26,7 @@ pub type Login { account_id: Int, token_hash: [u8; 32]? }
 // The first migration adds this account, which is an admin. It signs in by ADMIN_TOKEN alone.
 pub const admin_id = 1
 
-data TokenOwner is Row { id: Int, role: Role }
+data TokenOwner is Row { id: Int, role: Role, token_era: Int }
 
 // The admin's token is a setting. Every other is stored, as its hash.
 pub fn sign_in(request: http.SignInRequest, admin_token: keys.Key) -> auth.SignIn<Login> {
@@ -50,6 +50,7 @@ pub fn sign_in(request: http.SignInRequest, admin_token: keys.Key) -> auth.SignI
 fn find_login(take token_hash: [u8; 32]) -> auth.LookupResult<Login> {
   owner = Accounts.whole().find_by_token<TokenOwner>("token_hash", token_hash) else return :unknown
   if owner.id == admin_id { return :unknown }
+  if db.one<Int>("select era from {TokenEra.rows()}") != owner.token_era { return :unknown }
   :found(Login { account_id: owner.id, token_hash }, Int(owner.role))
 }
 
@@ -61,7 +62,12 @@ fn owner_id(login: Login) -> Text { "{login.account_id}" }
 fn check_token(by: SignedIn<Login>, edit tx: Tx) {
   hash = by.id.token_hash else return
   account = Accounts.readable(by.owner())
-  if tx.one<Int>("select id from {account} where token_hash = {hash}") is none {
+  holder = tx.one<Int>("""
+    select id from {account} join {TokenEra.rows()} on era = account.token_era
+    where token_hash = {hash}
+    """)
+
+  if holder is none {
     fail error.new(401, "the token has been revoked or replaced", code: "token_ended")
   }
 }
@@ -99,6 +105,19 @@ pub Admin is verbs.Caller<Login> {
   }
 }
 
+// Account 1, which no other admin can shut out.
+pub check Owner {}
+
+pub Owner is verbs.Caller<Login> {
+  checks = ["token", "account 1"]
+  fn admit(take by: Staff<Login>, _: (), edit tx: Tx) -> Owner {
+    caller = http.caller_of_staff(by)
+    check_token(caller, edit tx)
+    if caller.id.account_id != admin_id { fail error.forbidden("only account 1 may do this") }
+    Owner {}
+  }
+}
+
 // ## Tables
 // The service is for one nursery, so everyone who is signed in shares its records.
 
@@ -112,6 +131,13 @@ Accounts is tables.OfMember {
 pub fn accounts(admin: Admin) -> sql.Writable<Accounts, sql.Everyone> {
   Accounts.whole().for_staff(admin.staff)
 }
+
+// Its one row has the present era. A stored token only signs in if it was given in that.
+pub type TokenEra {}
+TokenEra is tables.Shared { name = "token_era" }
+
+pub fn token_era(_: Admin) -> sql.Rows<TokenEra> { TokenEra.rows().read_only() }
+pub fn token_era_to_end(_: Owner) -> sql.Writable<TokenEra, sql.Everyone> { TokenEra.rows() }
 
 pub type Tulips {}
 Tulips is tables.Shared { name = "tulip" }

@@ -8,12 +8,13 @@ import server/http { Created }
 import server/owned
 import server/row
 import server/verbs { Verbs }
-import ./access { Admin, Login, Role }
+import ./access { Admin, Login, Owner, Role }
 
 pub fn add_routes(edit router: http.Router<Login>) {
   router.read("GET /accounts", list_accounts)
   router.change("POST /accounts", add_account)
   router.change("DELETE /accounts/:id/token", revoke_token)
+  router.change("DELETE /tokens", revoke_all_tokens)
 
   // A token is never stored, so a retry can't be sent the same one. It gets a new one.
   router.change("POST /accounts/:id/token", replace_token, key: :ignored)
@@ -27,8 +28,9 @@ data Account is Json, Row { id: Int, name: Text, role: Role, has_token: Bool }
 
 fn list_accounts(admin: Admin, paging: owned.Wanted<500>) -> Page<Account> {
   accounts: sql.Rows<Account> = """
-    select id, name, role, (id = {access.admin_id} or token_hash is not null) as has_token
-    from {access.accounts(admin)}
+    select id, name, role,
+      (id = {access.admin_id} or (token_hash is not null and account.token_era = era)) as has_token
+    from {access.accounts(admin)} cross join {access.token_era(admin)}
     """
 
   db.page<Account>(accounts, "id", paging.page())
@@ -45,7 +47,11 @@ fn add_account(admin: Admin, edit tx: Tx, new: NewAccount) -> Created<Added> {
 fn replace_token(admin: Admin, edit tx: Tx, id: Int) -> http.Response {
   check_token_can_change(id)
   token = auth.new_token()
-  tx.must_change("update {access.accounts(admin)} set token_hash = {token.hash} where id = {id}")
+  tx.must_change("""
+    update {access.accounts(admin)}
+    set token_hash = {token.hash}, token_era = (select present.era from {access.token_era(admin)} present)
+    where id = {id}
+    """)
   http.json_with_token(201, "token", token)
 }
 
@@ -53,6 +59,12 @@ fn replace_token(admin: Admin, edit tx: Tx, id: Int) -> http.Response {
 fn revoke_token(admin: Admin, edit tx: Tx, id: Int) {
   check_token_can_change(id)
   tx.must_change("update {access.accounts(admin)} set token_hash = null where id = {id}")
+}
+
+// This writes no account, so nobody can make it conflict or keep it waiting. A token that's being
+// made meanwhile belongs to the era that ends.
+fn revoke_all_tokens(owner: Owner, edit tx: Tx) {
+  tx.must_change("update {access.token_era_to_end(owner)} set era = era + 1 where true")
 }
 
 fn check_token_can_change(id: Int) {

@@ -152,5 +152,15 @@ pub Migrations is db.Schema {
         update acted_once set until_ms = until_ms + 365 * 86400000::bigint
         """,
     ),
+    // A token only signs in during the era in which it was given, so ending that revokes them all.
+    // An older build would let them in again.
+    db.step(
+      "add_token_era",
+      """
+        create table token_era (era bigint not null);
+        insert into token_era values (0);
+        alter table account add token_era bigint not null default 0
+        """,
+    ).block_rollback(),
   ]
 }

@@ -1570,6 +1570,7 @@ test "a write that's repeated after a day, or after most of a year and a restart
 const writes: List<(Text, Text, Text)> = [
   ("POST", "/accounts", `{"name":"cy","role":"breeder"}`),
   ("DELETE", "/accounts/2/token", ""),
+  ("DELETE", "/tokens", ""),
   ("POST", "/tulips", `{"name":"D"}`),
   ("PATCH", "/tulips/1", `{"status":"lost"}`),
   ("DELETE", "/tulips/3", ""),
@@ -1975,7 +1976,7 @@ fn set_up_team(name: Str) -> Customer {
   Customer {
     people: [breeder, helper],
     staff: [admin()],
-    staff_only: ["/accounts/*"],
+    staff_only: ["/accounts/*", "/tokens"],
     refused: [(helper, "GET /pairs"), (helper, "GET /plan")],
   }
 }
@@ -1992,13 +1993,16 @@ test "no route serves a request whose token ended while it was being sent" {
   with_server(() => {
     _ = add_records(add_account("ann", :admin))
     before = saved_rows()
-    ending = each("DELETE", "POST")  // The token is revoked, or replaced.
+
+    // The token is revoked, replaced, or revoked along with all the others.
+    (ending, path) =
+      each(("DELETE", "/accounts/2/token"), ("POST", "/accounts/2/token"), ("DELETE", "/tokens"))
     var served = List<Text>()
     for (method, pattern) in scenarios.served_routes() {
       if pattern == "/healthz" { continue }
       ann = with_token("ann", admin().post("/accounts/2/token", "").text_at("token"))
       reply = send_slowly(ann, method, scenarios.fill_in_path(pattern, ["1"])[0], () => {
-        expect admin().call(ending, "/accounts/2/token", "").status() is 201 | 204
+        expect admin().call(ending, path, "").status() is 201 | 204
       })
 
       if reply.status() != 401 { served.push("{method} {pattern}: {reply.status()}") }

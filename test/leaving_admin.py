@@ -7,7 +7,7 @@ import uuid
 
 from support.service import call, run_sql, serving
 
-ACCOUNTS = 20_000
+ACCOUNTS = 500_000  # Any admin can add accounts, to make revoking their tokens slow.
 LEAVERS = 8  # One person, with this many connections.
 
 
@@ -28,8 +28,6 @@ def keep_moving(token, accounts, stop):
 
 
 def race(key):
-    # Having many other tokens to revoke gives the leaver more time.
-    run_sql("update account set token_hash = sha256(gen_random_uuid()::text::bytea) where id > 1")
     pairs = [(ACCOUNTS - n, 2 + n) for n in range(LEAVERS)]
     tokens = [give_token(accounts[0]) for accounts in pairs]
     stop = threading.Event()
@@ -47,7 +45,10 @@ def race(key):
 
 
 with serving():
-    run_sql(f"insert into account (name, role) select n, 'admin' from generate_series(2, {ACCOUNTS}) n")
+    run_sql(f"""
+        insert into account (name, role, token_hash)
+        select n, 'admin', sha256(int4send(n)) from generate_series(2, {ACCOUNTS}) n
+    """)
     for _ in range(5):
         race(key=None)
         race(key=str(uuid.uuid4()))
