@@ -1666,6 +1666,42 @@ test "asking for a token makes a new one, even under the same key" {
   })
 }
 
+// ## Mistyped parameters
+
+const usual_answer: List<Text> = ["1 x 2 04-10..04-14 fresh"]
+
+// The field that a 400 names.
+fn refused_for(reply: Reply) -> Text {
+  expect reply.status() == 400
+  reply.text_at("field")
+}
+
+test "a parameter that a search, a plan or a list doesn't take is refused by name" {
+  with_server(() => {
+    bea = breeder_with_two()
+    for (path, name) in [
+      ("{plan_path()}&traits=red", "traits"),
+      ("{plan_path()}&newonly=true", "newonly"),
+      ("{search_2026}&new_only=true", "new_only"),
+      ("{search_2026}&keep_days=30", "keep_days"),
+      (search_2026.replace("from", "form"), "form"),
+      ("/tulips?traits=purple", "traits"),
+      ("/pollinations?seed_parent=1", "seed_parent"),
+      ("/tulips/1/pollen?status=stored", "status"),
+    ] {
+      expect refused_for(bea.get(path)) == name
+    }
+
+    others = [add_account("ann"), anonymous()]
+    expect others.map(client => client.get("{plan_path()}&traits=red").status()) == [403, 401]
+    expect planned(bea.get("{plan_path()}&new_only=true&limit=5")) == usual_answer
+
+    first = bea.get("/tulips?limit=1")
+    expect first.int_at("items.size") == 1 and first.int_at("items.0.id") == 1
+    expect registered(bea, "?limit=1&after={first.text_at("next")}") == ["2 growing"]
+  })
+}
+
 // ## The search against the plain model
 // A generated nursery is entered through the routes, among records that a search has to ignore.
 
