@@ -1702,6 +1702,49 @@ test "a parameter that a search, a plan or a list doesn't take is refused by nam
   })
 }
 
+const paging: List<Text> = ["limit=1", "after="]
+const searching: List<Text> = ["trait=purple", "generations=2", "from=2026-03-01", "limit=1"]
+
+// Every parameter of each search, plan and list, with a good value.
+const parameters: Map<Text, List<Text>> = Map.of_pairs([
+  ("/accounts", paging),
+  ("/tulips", paging + ["name=Menton", "trait=purple", "status=lost"]),
+  ("/tulips/1/flowering", paging),
+  ("/tulips/1/pollen", paging),
+  ("/pollinations", paging + ["seed_parent_id=1", "pollen_parent_id=2", "harvested=true"]),
+  ("/pairs", searching),
+  ("/plan", searching + ["keep_days=30", "new_only=true"]),
+])
+
+// The other routes that read. Each gives one thing, and takes no notice of a query.
+const single_reads: List<Text> = ["/tulips/1", "/crosses/1/1", "/healthz"]
+
+test "each search, plan and list takes its own parameters, and refuses any other as a body does" (
+  drawn: Text,
+) {
+  set_time_limit(2m)
+  with_server(() => {
+    _ = breeder_with_two()
+    for (method, pattern) in scenarios.served_routes() {
+      path = scenarios.fill_in_path(pattern, ["1"])[0]
+      if method == "GET" { expect parameters.has(path) or single_reads.has(path) }
+    }
+
+    known = parameters.values().flat_map(own => own.map(given => copy given.cut('=').0))
+    for name in Set.of(known + [drawn]) {
+      in_body = admin().put("/tulips/1/flowering/2026", json.object().put(name, 1).finish())
+      for path, own in parameters {
+        if own.any(given => given.cut('=').0 == name) { continue }
+        refused = admin().get("{path}?{own.join("&")}&{name.percent_encode()}=1")
+        expect (refused.status(), refused.body) == (400, in_body.body)
+      }
+    }
+
+    for path, own in parameters { expect admin().get("{path}?{own.join("&")}").status() == 200 }
+    for path in single_reads { expect admin().get("{path}?unknown=1").status() == 200 }
+  })
+}
+
 // ## The search against the plain model
 // A generated nursery is entered through the routes, among records that a search has to ignore.
 
