@@ -30,6 +30,7 @@
 - A pollination's parents can't be corrected. Delete it and record it again.
 - A tulip can't be deleted while it's a recorded parent, or has pollen lots or pollinations. Its flowering dates are deleted with it.
 - A lost or discarded tulip keeps its name, so no other can take that until it's renamed. It can still be recorded as a parent.
+- Only searches, plans and lists refuse a parameter that they don't take, and they name the first such one ahead of any other fault in the query. Other routes ignore their query.
 - A name or a location has up to 100 characters, and a tulip has up to 100 traits of up to 60 characters, counted as they're stored, where ß is ss. One pollination has up to 100,000 attempts and 100,000,000 seeds.
 - A tulip that has every wanted trait can be paired with one that has none.
 - A plan collects no pollen for a cross that fresh pollen or a stored lot serves on even one day, however many more days a collection would give.

@@ -168,7 +168,7 @@ Account 1 is an admin that signs in by the current `ADMIN_TOKEN` alone, so its `
 
 `GET /healthz` is open to anyone, and only says that the program is running. It doesn't look at the database, so it gives 200 even while that's down.
 
-A run of days includes both its ends. A list gives up to 500 `items`, and a `next` to send as `after` for more.
+A run of days includes both its ends. A list gives up to 500 `items`, and a `next` to send as `after` for more. Send `limit` for fewer. In a search, a plan or a list, a parameter that the route doesn't take gets 400, and the reply's `field` names it, as for an unknown field in a body.
 
 A write that an account repeats with the same `Idempotency-Key` header is done once. For 366 days, the repeat changes nothing and gets the first reply, or 409 if the tulip or lot in that reply has since been deleted. Another request under that key gets 409. After 366 days the key counts as new. Asking for a token always makes a new one.
 
@@ -211,7 +211,7 @@ These are only **tested**, on the running server:
 - What a search reads: which year's flowering, which lots, which pollinations and which traits. Generated nurseries are entered through the routes, among records that have to be ignored, and the replies are compared with a plain model in src/rules/model.tests.
 - What a plan reads besides: its two parameters, its year, each tulip's own earlier years, and pollinations that await their harvest. Plans are compared with the model in the same way. That `GET /pairs` expects no flowering and collects no pollen is tested too.
 - That each tulip's status is saved and read, and that setting it back to `growing` restores the answers. Each generated nursery is compared with the model as it was entered, with some tulips lost or discarded, and once they've been set back.
-- The record routes and their limits, `GET /crosses`, tokens and roles, and writes at the same time.
+- The record routes and their limits, `GET /crosses`, unknown parameters, tokens and roles, and writes at the same time.
 - Repeats. Each write is repeated under its key at a generated time, and again after 365 days. The library only keeps a key for a day, so a trigger on its table adds the rest.
 - `has_token`, and which tokens still work. In generated runs, tokens are given, revoked singly and all at once, and `ADMIN_TOKEN` is changed. After each step, every token so far is tried, and the list of accounts is compared with a plain model.
 - That a leaver can't outrun `DELETE /tokens`. It's raced with one in a simulation, and in test/leaving_admin.py on the built program with 500,000 tokens.

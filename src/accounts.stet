@@ -5,10 +5,10 @@ import sql { Row }
 import server/auth
 import server/db { Page, Tx }
 import server/http { Created }
-import server/owned
 import server/row
 import server/verbs { Verbs }
 import ./access { Admin, Login, Owner, Role }
+import ./parameters { Only, Paging }
 
 pub fn add_routes(edit router: http.Router<Login>) {
   router.read("GET /accounts", list_accounts)
@@ -26,7 +26,7 @@ data NewAccount is Json { name: Name, role: Role }
 data Added is Json, Row { id: Int }
 data Account is Json, Row { id: Int, name: Text, role: Role, has_token: Bool }
 
-fn list_accounts(admin: Admin, paging: owned.Wanted<500>) -> Page<Account> {
+fn list_accounts(admin: Admin, _: Only<Paging>, paging: Paging) -> Page<Account> {
   accounts: sql.Rows<Account> = """
     select id, name, role,
       (id = {access.admin_id} or (token_hash is not null and account.token_era = era)) as has_token

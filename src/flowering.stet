@@ -5,9 +5,9 @@ import sql { Row }
 import time { Date }
 import server/db { Page, Tx }
 import server/http
-import server/owned
 import server/verbs { Verbs }
 import ./access { Login, Member }
+import ./parameters { Only, Paging }
 import ./tulips
 
 pub fn add_routes(edit router: http.Router<Login>) {
@@ -23,7 +23,8 @@ fn list_flowering(
   caller: Member,
   edit tx: Tx,
   id: Int,
-  paging: owned.Wanted<500>,
+  _: Only<Paging>,
+  paging: Paging,
 ) -> Page<Flowering> {
   _ = tulips.find(caller, edit tx, id)
   tx.page<Flowering>(access.flowering(caller).where("tulip_id = {id}"), "year", paging.page())

@@ -1041,6 +1041,8 @@ fn plan_path(keep_days: Int = 30, from: Str = "2027-01-07") -> Text {
   "/plan?trait=purple&trait=strong+stem&generations=2&from={from}&keep_days={keep_days}"
 }
 
+const search_2027: Str = "/pairs?trait=purple&trait=strong+stem&generations=2&from=2027-01-07"
+
 // Adds a tulip for each flowering, and returns a breeder. Only tulip 1 is purple, and the others
 // have a strong stem.
 fn breeder_with(flowerings: [(Str, Str)]) -> TestClient {
@@ -1088,7 +1090,7 @@ test "a plan collects an early tulip's pollen for a late one, and a search doesn
   with_server(() => {
     bea = breeder_with([("2027-04-02", "2027-04-14"), ("2027-05-01", "2027-05-12")])
     expect planned(bea.get(plan_path())) == ["2 x 1 05-01..05-12 to_collect 04-12..04-14"]
-    expect outcomes(bea.get(plan_path().replace("/plan", "/pairs"))) == ["cannot_be_crossed 1"]
+    expect outcomes(bea.get(search_2027)) == ["cannot_be_crossed 1"]
   })
 }
 
@@ -1124,7 +1126,7 @@ test "a plan expects a flowering from earlier years, says so, and saves nothing"
       == flowering_json("2027-04-12", "2027-04-22", is_expected: false)
 
     expect saved_rows() == before and bea.get("/tulips/1/flowering").int_at("items.size") == 4
-    expect bea.get(plan_path().replace("/plan", "/pairs")).body
+    expect bea.get(search_2027).body
       == [
         `{"from":"2027-01-07","pairs":[],"traits_no_tulip_has":[],"available_tulips":1,`,
         `"pairs_covering_goal":{"cannot_be_crossed":0,"too_related":0,"suitable":0}}`,
@@ -1296,7 +1298,7 @@ test "new_only leaves out the crosses that were made, harvested or not, but not 
   })
 }
 
-test "new_only is true or false, and a search takes no notice of a plan's parameters" {
+test "new_only is true or false, and a search offers a cross that was made" {
   with_server(() => {
     bea = breeder_with([("2027-04-02", "2027-04-14"), ("2027-04-02", "2027-04-14")])
     for given in ["maybe", "1", "0", "on", "yes", "TRUE", ""] {
@@ -1305,7 +1307,7 @@ test "new_only is true or false, and a search takes no notice of a plan's parame
     }
 
     _ = pollinate(bea, 1, 2, 2, 100)
-    searched = bea.get("/pairs?trait=purple&generations=2&keep_days=soon&new_only=true")
+    searched = bea.get("/pairs?trait=purple&generations=2")
     expect planned(searched) == ["1 x 2 04-02..04-14 fresh"]
   })
 }
@@ -1702,6 +1704,18 @@ test "a parameter that a search, a plan or a list doesn't take is refused by nam
   })
 }
 
+test "a slip is named ahead of what it left out, and a name may be encoded" {
+  with_server(() => {
+    bea = breeder_with_two()
+    expect refused_for(bea.get(plan_path().replace("trait", "traits"))) == "traits"
+    expect refused_for(bea.get(plan_path().replace("keep_days", "keep"))) == "keep"
+    expect refused_for(bea.get("{plan_path()}&new-only")) == "new-only"
+    expect refused_for(bea.get("/tulips?%0D=1")) == "\r"
+    expect planned(bea.get(plan_path().replace("keep_", "&keep%5F") + "&")) == usual_answer
+    expect registered(bea, "?") == ["1 growing", "2 growing"]
+  })
+}
+
 const paging: List<Text> = ["limit=1", "after="]
 const searching: List<Text> = ["trait=purple", "generations=2", "from=2026-03-01", "limit=1"]
 
@@ -1736,7 +1750,11 @@ test "each search, plan and list takes its own parameters, and refuses any other
       for path, own in parameters {
         if own.any(given => given.cut('=').0 == name) { continue }
         refused = admin().get("{path}?{own.join("&")}&{name.percent_encode()}=1")
-        expect (refused.status(), refused.body) == (400, in_body.body)
+        expect refused.status() == 400 and refused.text_at("code") == in_body.text_at("code")
+        expect (json.parse(refused.body).at("field").opt_text() else "") == name
+
+        // A body's reply shortens a long name, and escapes a control character twice.
+        if known.has(name) { expect refused.body == in_body.body }
       }
     }
 

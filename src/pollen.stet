@@ -5,12 +5,12 @@ import sql { Row }
 import time { Date }
 import server/db { Page, Tx }
 import server/http { Created }
-import server/owned
 import server/row
 import server/row_ids { Id }
 import server/verbs { Verbs }
 import ./access { Login, Member, PollenLots }
 import ./calendar
+import ./parameters { Only, Paging }
 import ./tulips
 
 pub fn add_routes(edit router: http.Router<Login>) {
@@ -48,7 +48,7 @@ fn Details.check_dates(self) {
   error.check(@collected_on <= @usable_until, "usable_until can't be before collected_on")
 }
 
-fn list_lots(caller: Member, edit tx: Tx, id: Int, paging: owned.Wanted<500>) -> Page<Lot> {
+fn list_lots(caller: Member, edit tx: Tx, id: Int, _: Only<Paging>, paging: Paging) -> Page<Lot> {
   _ = tulips.find(caller, edit tx, id)
   tx.page<Lot>(access.pollen_lots(caller).where("tulip_id = {id}"), "id", paging.page())
 }

@@ -6,11 +6,11 @@ import sql { Row }
 import time { Date }
 import server/db { Page, Tx }
 import server/http { Created }
-import server/owned
 import server/row
 import server/verbs { Verbs }
 import ./access { Login, Member }
 import ./calendar
+import ./parameters { Only, Paging }
 import ./rules/yields { Tally, Yield }
 import ./tulips
 
@@ -57,8 +57,9 @@ data Filter is http.Query {
 
 fn list_pollinations(
   caller: Member,
+  _: Only<Filter, Paging>,
   filter: Filter,
-  paging: owned.Wanted<500>,
+  paging: Paging,
 ) -> Page<Pollination> {
   var rows = access.pollinations(caller)
   if filter.seed_parent_id is some(id) { rows = rows.where("seed_parent_id = {id}") }

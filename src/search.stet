@@ -9,6 +9,7 @@ import server/verbs { Verbs }
 import ./access { Breeder, Login }
 import ./calendar
 import ./inventory { Entry, Inventory }
+import ./parameters { Only }
 import ./pollinations { Harvested }
 import ./rules/pairing { Goal, Limit, Outcomes, Plan }
 import ./rules/pedigree
@@ -81,13 +82,14 @@ data Answer is Json {
   pairs_covering_goal: Counts,
 }
 
-fn find_pairs(breeder: Breeder, request: http.Request, search: Search) -> Answer {
+fn find_pairs(breeder: Breeder, request: http.Request, _: Only<Search>, search: Search) -> Answer {
   respond(breeder, request, search.goal())
 }
 
 fn plan_spring(
   breeder: Breeder,
   request: http.Request,
+  _: Only<Planning, Search>,
   planning: Planning,
   search: Search,
 ) -> Answer {

@@ -5,11 +5,11 @@ import sql { Row }
 import unicode
 import server/db { Page, Tx }
 import server/http { Created }
-import server/owned
 import server/row
 import server/row_ids { Id }
 import server/verbs { Verbs }
 import ./access { Login, Member, Tulips }
+import ./parameters { Only, Paging }
 
 pub fn add_routes(edit router: http.Router<Login>) {
   router.read("GET /tulips", list_tulips)
@@ -81,7 +81,12 @@ pub fn check_exists(caller: Member, edit tx: Tx, field: Str, id: Int) {
 // An empty `status=` is read as some(none), so that it can be refused.
 data Filter is http.Query { name: Name? = none, trait: List<Trait> = [], status: Status?? = none }
 
-fn list_tulips(caller: Member, filter: Filter, paging: owned.Wanted<500>) -> Page<Tulip> {
+fn list_tulips(
+  caller: Member,
+  _: Only<Filter, Paging>,
+  filter: Filter,
+  paging: Paging,
+) -> Page<Tulip> {
   var rows = access.tulips(caller).where("traits @> {trait_keys(filter.trait)}::text[]")
   if filter.name is some(name) { rows = rows.where("name_key = {unicode.name_key(name)}") }
   if filter.status is some(given) {
