@@ -1763,6 +1763,66 @@ test "each search, plan and list takes its own parameters, and refuses any other
   })
 }
 
+// ## Spaces in names and traits
+
+fn with_name(name: Str) -> Text { json.object().put("name", name).finish() }
+
+test "a trait or a name matches whatever spaces are between its words" {
+  with_server(() => {
+    bea = breeder_with_two()
+    pasted = json.object().put("traits", ["strong\u{a0}stem", "strong  stem", "strong\tstem"])
+    expect bea.patch("/tulips/2", pasted.finish()).json_at("traits") == `["strong stem"]`
+    for path in [plan_path(), search_2026] {
+      expect planned(bea.get(path)) == usual_answer
+      expect planned(bea.get(path.replace("strong+stem", "strong++stem"))) == usual_answer
+    }
+
+    for name in ["Queen  of Night", "Queen of\u{a0}Night"] {
+      expect bea.post("/tulips", with_name(name)).status() == 409
+    }
+
+    expect bea.post("/tulips", with_name("QueenofNight")).status() == 201
+    expect bea.post("/tulips", with_name("Big  Smile")).text_at("name") == "Big  Smile"
+    expect bea.get("/tulips?name=big+smile").text_at("items.0.name") == "Big  Smile"
+  })
+}
+
+// How many migrations there were while spaces inside a name or a trait were compared as typed.
+const steps_with_typed_spaces = 15
+
+// The id and the name of each tulip that's listed for this name.
+fn named(name: Str) -> List<Text> {
+  listed = json.parse(admin().get("/tulips?name={name.percent_encode()}").body)
+  listed.at("items").items().map(item => "{item.at("id").int()} {item.at("name").text()}")
+}
+
+test "tulips that an older build recorded match too, and keep their names even if those now clash" {
+  older = database.Migrations.steps[..steps_with_typed_spaces]
+  rows: sql.Sql = """
+    insert into tulip (name, name_key, traits) values
+      ('Queen of Night', 'queen of night', array['purple']),
+      ('Menton', 'menton', array['strong' || chr(160) || 'stem']),
+      ('Queen  of Night', 'queen  of night', array[]::text[]);
+    insert into flowering
+    values (1, 2026, '2026-04-02', '2026-04-14'), (2, 2026, '2026-04-10', '2026-04-18')
+    """
+
+  test_db.run(main, older, inserts: [rows], () => {
+    expect planned(admin().get(plan_path())) == usual_answer
+    for id in [1, 3] { mark(admin(), id, :lost) }
+    expect named("queen of night") == ["1 Queen of Night", "3 Queen  of Night"]
+    expect admin().post("/tulips", with_name("Queen of Night")).status() == 409
+    expect admin().patch("/tulips/2", with_name("Queen of Night")).status() == 409
+
+    // Whichever is renamed, the other goes on holding the name.
+    (renamed, left) = each((3, "1 Queen of Night"), (1, "3 Queen  of Night"))
+    expect admin().patch("/tulips/{renamed}", with_name("Night Rider")).status() == 200
+    expect named("queen of night") == [left]
+    expect admin().post("/tulips", with_name("Queen of Night")).status() == 409
+    expect admin().patch("/tulips/{renamed}", with_name("Queen of Night")).status() == 409
+  })
+}
+
 // ## The search against the plain model
 // A generated nursery is entered through the routes, among records that a search has to ignore.
 
