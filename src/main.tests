@@ -5,6 +5,7 @@ import keys { FakeKeys }
 import sim
 import sql
 import tasks
+import unicode
 import server/access_test { Customer }
 import server/db { Schema }
 import server/scenarios { Reply, TestClient, anonymous, as_user, day, kill, start, wait }
@@ -1820,6 +1821,70 @@ test "tulips that an older build recorded match too, and keep their names even i
     expect named("queen of night") == [left]
     expect admin().post("/tulips", with_name("Queen of Night")).status() == 409
     expect admin().patch("/tulips/{renamed}", with_name("Queen of Night")).status() == 409
+  })
+}
+
+fn chars_where(fits: fn(Char) -> Bool) -> List<Char> {
+  List.filled_by(0x1_0000, code => Char.of(u32(code))).filter_map(char => char).filter(fits)
+}
+
+const white_space: List<Char> = chars_where(char => char.is_space())
+
+fn some_spaces() -> Text {
+  List.filled_by(1 + Sim.below(3), _ => "{white_space[Sim.below(white_space.size)]}").join("")
+}
+
+fn respaced(text: Str) -> Text {
+  text.split(' ').list().map(word => word + some_spaces()).join("")
+}
+
+test "the kind or number of spaces between words changes no pair, and makes no name new" {
+  with_server(() => {
+    bea = breeder_with_two()
+    paths = [plan_path(), search_2026]
+    before = paths.map(path => copy bea.get(path).body)
+    for _ in 0..20 {
+      traits = json.object().put("traits", [respaced("strong stem"), respaced("Strong Stem")])
+      expect bea.patch("/tulips/2", traits.finish()).json_at("traits") == `["strong stem"]`
+
+      asked = respaced("strong stem").percent_encode()
+      expect paths.map(path => copy bea.get(path.replace("strong+stem", asked)).body) == before
+      expect registered(bea, "?trait={asked}") == ["2 growing"]
+      expect named(respaced("queen of night")) == ["1 Queen of Night"]
+      expect bea.post("/tulips", with_name(respaced("Queen of Night"))).status() == 409
+      expect bea.patch("/tulips/2", with_name(respaced("Queen of Night"))).status() == 409
+    }
+  })
+}
+
+// The old key of a name or a trait was `unicode.name_key`.
+test "an older build's tulip is stored as a new one would be, whatever is between its words" {
+  older = database.Migrations.steps[..steps_with_typed_spaces]
+  look_alikes: List<Char> = ['\u{1c}', '\u{ad}', '\u{180e}', '\u{200b}', '\u{2060}', '\u{feff}']
+  gaps = (white_space + look_alikes).flat_map(char => ["{char}", "{char}{some_spaces()}"])
+  test_db.run(main, older, autostart: false, () => {
+    for at, gap in gaps {
+      name = "Tulip{gap}number{gap}{at}"
+      traits = ["z{gap}z", "a", "z z", "b{gap}b{gap}b"].map(trait => unicode.name_key(trait))
+      with Db = test_db.of_scene() {
+        _ = db.execute(db.unchecked("""
+          insert into tulip (name, name_key, traits)
+          values ({name}, {unicode.name_key(name)}, {Set.of(traits).keys()}::text[])
+          """))
+      }
+    }
+
+    start([])
+    migrated = saved_rows().sorted()
+    for at in 0..gaps.size {
+      expect admin().patch("/tulips/{at + 1}", "\{}").status() == 200
+    }
+
+    expect saved_rows().sorted() == migrated
+    for at, gap in gaps {
+      is_blank = gap.chars.all(char => char.is_space())
+      expect (named("tulip number {at}") == ["{at + 1} Tulip{gap}number{gap}{at}"]) == is_blank
+    }
   })
 }
 
