@@ -20,9 +20,11 @@
 14. If I set a tulip back to `growing`, I get the answers that I'd have got had it never been marked.
 15. A write that I repeat under the same key within 365 days is done once. Only asking for a token makes a new one each time.
 16. Once `DELETE /tokens` has given 204, only `ADMIN_TOKEN` signs in until account 1 gives out a token, whatever others were sending meanwhile.
+17. The kind or number of spaces between words never changes which pairs I'm offered.
 
 ## Other rules
-- Names and traits are compared without regard to case, or to spaces at either end. Traits are stored in lower case, without repeats.
+- Names and traits are compared without regard to case, or to white space at either end, and any run of Unicode white space inside them counts as one plain space. Traits are stored that way, in lower case and without repeats. Names stay as typed.
+- Tulips that were recorded while spaces told their names apart all keep them, and are all listed for that name. No other tulip can take it while one of them has it, not even one that had it and was renamed.
 - Either parent may be unknown, and both may be the same tulip. Unknown parents never make two tulips related.
 - A season is a calendar year. A tulip has one flowering a year, which can't run over New Year.
 - "Today" is the date in the Netherlands. Neither a collection of pollen nor a pollination can be dated after today.
@@ -31,6 +33,6 @@
 - A tulip can't be deleted while it's a recorded parent, or has pollen lots or pollinations. Its flowering dates are deleted with it.
 - A lost or discarded tulip keeps its name, so no other can take that until it's renamed. It can still be recorded as a parent.
 - Only searches, plans and lists refuse a parameter that they don't take, and they name the first such one ahead of any other fault in the query. Other routes ignore their query.
-- A name or a location has up to 100 characters, and a tulip has up to 100 traits of up to 60 characters, counted as they're stored, where ß is ss. One pollination has up to 100,000 attempts and 100,000,000 seeds.
+- A name or a location has up to 100 characters, and a tulip has up to 100 traits of up to 60 characters, counted as they're stored, where ß is ss and a run of spaces in a trait is one. One pollination has up to 100,000 attempts and 100,000,000 seeds.
 - A tulip that has every wanted trait can be paired with one that has none.
 - A plan collects no pollen for a cross that fresh pollen or a stored lot serves on even one day, however many more days a collection would give.

@@ -160,6 +160,8 @@ Anyone with a token may use these. Fields in brackets are optional, and a PATCH 
 | `GET /pollinations` | [`seed_parent_id`, `pollen_parent_id`, `harvested`] |
 | `GET /crosses/:seed_parent_id/:pollen_parent_id` | Gives the attempts and seeds of that direction alone. |
 
+Names and traits are compared without regard to case, and any run of white space between their words counts as one plain space, even a pasted no-break space. Traits are stored that way, and names stay as typed. A name that matches another tulip's gets 409. If tulips were recorded before their names came to match, they all keep them, can be corrected, and are listed for that name.
+
 An admin also has `GET` and `POST /accounts` (`name`, and a `role` of `field_staff`, `breeder` or `admin`), and `POST` or `DELETE /accounts/:id/token` to replace or revoke a token. The list gives each account's `id`, `name` and `role`, and `has_token`, which says whether some token signs in as it. It never shows a token or its hash.
 
 Account 1 is an admin that signs in by the current `ADMIN_TOKEN` alone, so its `has_token` is always true, and `POST` and `DELETE /accounts/1/token` get 409. To change its token, change that setting and restart. Every other account's token goes on working.
@@ -212,12 +214,14 @@ These are only **tested**, on the running server:
 - What a plan reads besides: its two parameters, its year, each tulip's own earlier years, and pollinations that await their harvest. Plans are compared with the model in the same way. That `GET /pairs` expects no flowering and collects no pollen is tested too.
 - That each tulip's status is saved and read, and that setting it back to `growing` restores the answers. Each generated nursery is compared with the model as it was entered, with some tulips lost or discarded, and once they've been set back.
 - The record routes and their limits, `GET /crosses`, unknown parameters, tokens and roles, and writes at the same time.
+- That spaces don't matter. Runs of Unicode's white space are generated in what's recorded and what's asked, and each such character is tried in an older build's rows.
 - Repeats. Each write is repeated under its key at a generated time, and again after 365 days. The library only keeps a key for a day, so a trigger on its table adds the rest.
 - `has_token`, and which tokens still work. In generated runs, tokens are given, revoked singly and all at once, and `ADMIN_TOKEN` is changed. After each step, every token so far is tried, and the list of accounts is compared with a plain model.
 - That a leaver can't outrun `DELETE /tokens`. It's raced with one in a simulation, and in test/leaving_admin.py on the built program with 500,000 tokens.
 - Size. test/large_nursery.py runs the built program on 5,000 tulips in flower, adds a million old tulips and harvests, and needs `psql`. Those old tulips have no parents. Related ones make a search much slower, as REVIEWS.md shows.
 
 These are **checked** at run time:
-- On each write, the database checks that no tulip becomes its own ancestor, that names are unique, that dates are in order, and that no token is stored for account 1.
+- On each write, the database checks that no tulip becomes its own ancestor, that traits and the keys of names have only single, plain spaces, that dates are in order, and that no token is stored for account 1.
+- The routes check that a name isn't taken. So does the database, unless the name is only held by later ones of the old tulips that shared it.
 - Each request's stored token is looked up again as its work begins. Work that had begun before a revocation may still finish.
 - Each search checks that its tulips and lots were read in order of id, which the proofs rely on. If they weren't, it fails.

@@ -162,5 +162,31 @@ pub Migrations is db.Schema {
         alter table account add token_era bigint not null default 0
         """,
     ).block_rollback(),
+    // Stored names and traits get the form that `tulips.key_of` gives, and the check stops an older
+    // build that's still serving from storing any other. Tulips whose names come to match all stay,
+    // so each but the first gets a `namesake` other than 0 until it's renamed.
+    db.step(
+      "single_spaces",
+      """
+        create function single_spaced(words text) returns text language sql immutable
+          return regexp_replace(words,
+            '[\\t-\\r \\u0085\\u00a0\\u1680\\u2000-\\u200a\\u2028\\u2029\\u202f\\u205f\\u3000]+', ' ', 'g');
+        create function is_single_spaced(name_key text, traits text[]) returns boolean language sql
+          return name_key || array_to_string(traits, ',')
+            = single_spaced(name_key || array_to_string(traits, ','));
+        alter table tulip drop constraint tulip_name_key_key, add namesake bigint not null default 0;
+        set constraints all immediate;
+        update tulip set name_key = single_spaced(name_key),
+          traits = array(
+            select single_spaced(trait) from unnest(traits) with ordinality listed (trait, place)
+            group by 1 order by min(place))
+        where not is_single_spaced(name_key, traits);
+        update tulip set namesake = id where exists (
+          select from tulip earlier where earlier.name_key = tulip.name_key and earlier.id < tulip.id);
+        alter table tulip
+          add constraint tulip_name_key_key unique (name_key, namesake),
+          add constraint single_spaces check (is_single_spaced(name_key, traits))
+        """,
+    ),
   ]
 }

@@ -1788,6 +1788,21 @@ test "a trait or a name matches whatever spaces are between its words" {
   })
 }
 
+test "a trait's limit counts a run of spaces as one, and the database refuses any other run" {
+  with_server(() => {
+    bea = breeder_with_two()
+    for (over, status) in [(0, 200), (1, 400)] {
+      traits = json.object().put("traits", ["a \u{a0} {"b".repeat(58 + over)}"])
+      expect bea.patch("/tulips/1", traits.finish()).status() == status
+    }
+
+    expect outcome_of("update tulip set name_key = 'a  b' where id = 1") != "saved"
+    expect outcome_of("update tulip set traits = array['a', 'b' || chr(160) || 'c']") != "saved"
+    expect outcome_of("update tulip set name_key = 'a b', traits = array['b c'] where id = 1")
+      == "saved"
+  })
+}
+
 // How many migrations there were while spaces inside a name or a trait were compared as typed.
 const steps_with_typed_spaces = 15
 
@@ -1821,6 +1836,7 @@ test "tulips that an older build recorded match too, and keep their names even i
     expect named("queen of night") == [left]
     expect admin().post("/tulips", with_name("Queen of Night")).status() == 409
     expect admin().patch("/tulips/{renamed}", with_name("Queen of Night")).status() == 409
+    expect outcome_of("update tulip set name_key = 'night rider' where id = 2") != "saved"
   })
 }
 
@@ -1874,7 +1890,8 @@ test "an older build's tulip is stored as a new one would be, whatever is betwee
       }
     }
 
-    start([])
+    start([])  // This doesn't wait for the migrations.
+    expect scenarios.becomes_true(1m, () => anonymous().get("/healthz").end is :status(200))
     migrated = saved_rows().sorted()
     for at in 0..gaps.size {
       expect admin().patch("/tulips/{at + 1}", "\{}").status() == 200

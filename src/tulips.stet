@@ -19,19 +19,22 @@ pub fn add_routes(edit router: http.Router<Login>) {
   router.change("DELETE /tulips/:id", delete_tulip)
 }
 
+// Names and traits are compared in this form, which ignores case and white space at either end, and
+// has one plain space for each run of it inside.
+fn key_of(typed: Str) -> Text { unicode.words(unicode.name_key(typed)).join(" ") }
+
 type Name = Text
   where it.char_count() <= 100 and not unicode.trim(it).is_empty(),
     "must have 1 to 100 characters, and not be blank"
 
 pub type Trait = Text
-  where 1 <= unicode.name_key(it).char_count() <= 60,
-    "must have 1 to 60 characters, and not be blank"
+  where 1 <= key_of(it).char_count() <= 60, "must have 1 to 60 characters, and not be blank"
 
 type Traits = List<Trait> where it.size <= 100, "can have at most 100 traits"
 
-// Traits are stored and compared in this form, so that "Purple " is "purple".
+// Traits are stored as their keys, so that "Purple " is "purple".
 pub fn trait_keys(traits: [Trait]) -> List<Text> {
-  Set.of(traits.map(trait => unicode.name_key(trait))).keys()
+  Set.of(traits.map(trait => key_of(trait))).keys()
 }
 
 pub type Fertility = fertile | sterile | unknown
@@ -88,7 +91,7 @@ fn list_tulips(
   paging: Paging,
 ) -> Page<Tulip> {
   var rows = access.tulips(caller).where("traits @> {trait_keys(filter.trait)}::text[]")
-  if filter.name is some(name) { rows = rows.where("name_key = {unicode.name_key(name)}") }
+  if filter.name is some(name) { rows = rows.where("name_key = {key_of(name)}") }
   if filter.status is some(given) {
     status = error.check_field("status", given, "can't be empty")
     rows = rows.where("status = {status}")
@@ -104,7 +107,7 @@ fn add_tulip(caller: Member, edit tx: Tx, new: Details) -> Created<Tulip> {
     insert into {access.tulips(caller)}
       (name, name_key, traits, seed_fertility, pollen_fertility, seed_parent_id, pollen_parent_id,
         status)
-    values ({new.name}, {unicode.name_key(new.name)}, {trait_keys(new.traits)}::text[],
+    values ({new.name}, {key_of(new.name)}, {trait_keys(new.traits)}::text[],
       {new.seed_fertility}, {new.pollen_fertility}, {new.seed_parent_id}, {new.pollen_parent_id},
       {new.status})
     returning *
@@ -116,9 +119,11 @@ fn correct_tulip(caller: Member, edit tx: Tx, id: Int, patch: http.Patch<Details
   new = patch.applied_to(current)
   check_name(caller, edit tx, new.name, id)
   check_parents(caller, edit tx, new)
+  key = key_of(new.name)
   row.required(tx.execute_one<Tulip>("""
     update {access.tulips(caller)}
-    set name = {new.name}, name_key = {unicode.name_key(new.name)},
+    set name = {new.name}, name_key = {key},
+      namesake = case when name_key = {key} then namesake else 0 end,
       traits = {trait_keys(new.traits)}::text[],
       seed_fertility = {new.seed_fertility}, pollen_fertility = {new.pollen_fertility},
       seed_parent_id = {new.seed_parent_id}, pollen_parent_id = {new.pollen_parent_id},
@@ -127,11 +132,12 @@ fn correct_tulip(caller: Member, edit tx: Tx, id: Int, patch: http.Patch<Details
     """))
 }
 
-// The unique key would refuse the name too, but without saying what's wrong.
+// Tulips that were recorded while spaces told names apart may share one. Each of those may keep it,
+// and no other may take it, though the unique key only covers the first of them.
 fn check_name(caller: Member, edit tx: Tx, name: Name, own_id: Int?) {
-  key = unicode.name_key(name)
-  holder = tx.one<Int>("select id from {access.tulips(caller)} where name_key = {key}") else return
-  if own_id != holder {
+  key = key_of(name)
+  holders = tx.all<Int>("select id from {access.tulips(caller)} where name_key = {key} order by id")
+  if holders.first() is some(holder) and not holders.any(id => own_id == id) {
     fail error.conflict("tulip {holder} has that name", code: "name_taken")
   }
 }
