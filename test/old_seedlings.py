@@ -22,8 +22,22 @@ def add_tulips(which):
         from generate_series(0, 999999) n where {which} order by n;
         insert into flowering
         select id, 2026, date '2026-04-01' + id::int % 19, date '2026-04-15' + id::int % 19
-        from tulip where status = 'growing' on conflict do nothing;
+        from tulip where id between 980001 and 1000000 on conflict do nothing;
         analyze tulip, flowering
+    """)
+
+
+def add_other_seedlings():
+    """A search can't offer these either, and no tulip that it can offer descends from them. Each
+    fourth is lost, too young to flower, discarded after a harvest, or that one's discarded seedling."""
+    run_sql("""
+        insert into tulip (id, name, name_key, seed_parent_id, pollen_parent_id, status)
+        select n, n, n, case when n % 4 = 3 then n - 1 else 600001 + n % 50 * 4000 end, 600001 + n % 49 * 4000,
+          (array['lost', 'growing', 'discarded', 'discarded'])[n % 4 + 1]::tulip_status
+        from generate_series(2000000, 2199999) n order by n;
+        insert into pollination (seed_parent_id, pollen_parent_id, made_on, attempts, seeds)
+        select id, id, '2020-04-20', 3, 100 from tulip where id >= 2000000 and id % 4 = 2;
+        analyze tulip, pollination
     """)
 
 
@@ -53,5 +67,7 @@ with serving():
     assert plan_with_kin["pairs_covering_goal"]["suitable"] == 9_369_917
     assert search["pairs"] == [] and search["traits_no_tulip_has"] == ["blue"]
 
+    add_other_seedlings()
+    check_unchanged(before)
     add_tulips(f"not ({NEEDED})")
     check_unchanged(before)
