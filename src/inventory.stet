@@ -41,16 +41,25 @@ pub type Inventory {
   where every at in 1..entries.size { entries[at - 1].id < entries[at].id },
     every at in 1..lots.size { lots[at - 1].id.value < lots[at].id.value }
 
-// Every tulip is read, since even a discarded one can make two others related.
+// A discarded tulip is only read if another record names it, since it may then make two others
+// related, or have harvests that count.
 pub fn load(caller: Member, edit tx: Tx, goal: Goal) -> Inventory {
   from = Date.from_day_number(goal.from)
+  (register, pollinations) = (access.tulips(caller), access.pollinations(caller))
   entries = tx.all<Entry>("""
     select id, name, status, seed_fertility, pollen_fertility, seed_parent_id, pollen_parent_id,
       first_day, last_day,
       array(select trait from unnest(tulip.traits) trait where trait = any({goal.traits}::text[]))
         as wanted_traits
-    from {access.tulips(caller)}
+    from {register}
     left join {access.flowering(caller)} on tulip_id = id and year = {Int(from.year)}
+    where id in (
+      select id from {register} where status <> {Status.discarded}
+      union select seed_parent_id from {register}
+      union select pollen_parent_id from {register}
+      union select seed_parent_id from {pollinations}
+      union select pollen_parent_id from {pollinations}
+      union select tulip_id from {access.pollen_lots(caller)})
     order by id
     """)
 
@@ -63,7 +72,7 @@ pub fn load(caller: Member, edit tx: Tx, goal: Goal) -> Inventory {
   harvests = tx.all<HarvestRow>("""
     select seed_parent_id, pollen_parent_id, coalesce(seeds, 0) as seeds,
       case when seeds is null then 0 else attempts end as attempts
-    from {access.pollinations(caller)} where seeds is not null or {goal.new_only}
+    from {pollinations} where seeds is not null or {goal.new_only}
     """)
 
   var earlier_flowering = Map<Int, List<forecast.Record>>()
@@ -238,5 +247,5 @@ fn Entry.for_rules(self, records: Inventory, positions: Map<Int, Size>) -> pairi
 }
 
 fn position(positions: Map<Int, Size>, id: Int) -> Size {
-  positions.get(id) else panic("foreign keys hold within a snapshot")
+  positions.get(id) else panic("each tulip that a record names was read")
 }

@@ -2,7 +2,7 @@
 part proofs/pairing
 
 import time { DayNumber }
-import ./pedigree { Pedigree }
+import ./pedigree
 import ./timing { Days, KeepDays, Pollen, Source, Supply }
 import ./traits { Gaps, Wanted }
 import ./yields { Cross, Harvest, Ledger, Tally }
@@ -258,9 +258,13 @@ pub fn find_pairs(tulips: [Tulip], harvests: [Harvest], goal: Goal) -> Findings 
   claim result.outcomes.already_made == count_pairs(:already_made, tulips, harvests, goal)
   claim result.outcomes.suitable == count_pairs(:suitable, tulips, harvests, goal)
 
-  family = Pedigree(tulips.map(tulip => copy tulip.parents))
   ledger = Ledger(tulips.size, harvests)
   candidates = available(tulips, goal)
+  (family, places) = pedigree.narrowed_to(
+    candidates.map(candidate => candidate.at),
+    tulips.map(tulip => copy tulip.parents),
+    goal.generations,
+  )
 
   var best = List<Plan>(), outcomes = Outcomes {}
   for index, one in candidates {
@@ -274,7 +278,7 @@ pub fn find_pairs(tulips: [Tulip], harvests: [Harvest], goal: Goal) -> Findings 
       is_settled(best, candidates[i].at, candidates[j].at, tulips, harvests, goal)
     }
 
-    is_related = family.relatives(one.at, goal.generations)
+    is_related = family.relatives(places[index], goal.generations)
     spec at_start = best
     for next in index + 1..candidates.size {
       invariant every plan in best { is_sound(plan, tulips, harvests, goal) }
@@ -301,7 +305,7 @@ pub fn find_pairs(tulips: [Tulip], harvests: [Harvest], goal: Goal) -> Findings 
         continue
       }
 
-      if is_related[other.at] {
+      if is_related[places[next]] {
         outcomes.too_related += 1
         continue
       }

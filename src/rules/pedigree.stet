@@ -66,6 +66,30 @@ pub fn Pedigree.new(take parents: List<List<Size>>) -> Pedigree {
   Pedigree { parents, children }
 }
 
+// Returns the pedigree of just these tulips and their ancestors within `generations`, and each
+// one's position in it. Nothing else can relate two of them, and `relatives` takes time for every
+// tulip.
+pub fn narrowed_to(
+  tulips: [Size],
+  parents: [List<Size>],
+  generations: Size,
+) -> (Pedigree, List<Size>) {
+  var starts = List.filled(parents.size, false)
+  for tulip in tulips { starts[tulip] = true }
+  is_kept = spread(parents, starts, generations)
+
+  var kept = List<Size>(), places = List.filled(parents.size, Size(0))
+  for at, keep in is_kept {
+    if not keep { continue }
+    places[at] = kept.size
+    kept.push(at)
+  }
+
+  links =
+    kept.map(at => parents[at].filter(parent => is_kept[parent]).map(parent => places[parent]))
+  (Pedigree(links), tulips.map(tulip => places[tulip]))
+}
+
 // Says of each tulip whether it shares an ancestor with `tulip`, within `generations` of them both.
 pub fn Pedigree.relatives(self, tulip: Size, generations: Size) -> List<Bool> {
   require tulip < @parents.size

@@ -53,3 +53,20 @@ test "relatives are the tulips whose lineages meet" (
     expect Pedigree(parents).relatives(one, generations) == expected
   }
 }
+
+test "a narrowed pedigree keeps its tulips' lineages and no more, and relates them as before" (
+  links: [(Position?, Position?); 8],
+  chosen: List<Position>,
+  generations: Depth,
+) {
+  parents = links.map(((seed, pollen)) => [seed, pollen].filter_map(at => at.map(p => Size(p))))
+  tulips = Set.of(chosen).keys().map(at => Size(at))
+  lineages = tulips.map(tulip => lineage(parents, tulip, generations))
+  (family, places) = narrowed_to(tulips, parents, generations)
+  expect family.parents.size == Set.of(lineages.flat_map(each => each.keys())).size
+  for one, place in places {
+    is_related = family.relatives(place, generations)
+    expect places.map(other => is_related[other])
+      == lineages.map(other => other.has_any(lineages[one]))
+  }
+}
