@@ -74,12 +74,54 @@ pub fn narrowed_to(
   parents: [List<Size>],
   generations: Size,
 ) -> (Pedigree, List<Size>) {
+  require every own_parents in parents {
+    every parent in own_parents { parent < parents.size }
+  }
+
+  claim result.1.size == tulips.size
+  claim every one in 0..tulips.size, other in 0..tulips.size {
+    are_related(result.0.parents, result.1[one], result.1[other], generations)
+      == are_related(parents, tulips[one], tulips[other], generations)
+  }
+
   var starts = List.filled(parents.size, false)
-  for tulip in tulips { starts[tulip] = true }
+  for done, tulip in tulips {
+    invariant every earlier in tulips[..done] { earlier < starts.size and starts[earlier] }
+
+    starts[tulip] = true
+  }
+
   is_kept = spread(parents, starts, generations)
+  (links, places) = keep_only(parents, is_kept)
+  prove every tulip in tulips { keeps_ancestors(parents, is_kept, tulip, generations) } by {
+    ancestors_are_reached(parents, starts, tulip, generations)
+  }
+
+  prove every one in tulips, other in tulips {
+    are_related(links, places[one], places[other], generations)
+      == are_related(parents, one, other, generations)
+  } by {
+    kinship_is_kept(parents, is_kept, links, places, one, other, generations)
+  }
+
+  (Pedigree(links), tulips.map(tulip => places[tulip]))
+}
+
+// Returns the links among the tulips that are kept, and each such tulip's position in those.
+fn keep_only(parents: [List<Size>], is_kept: [Bool]) -> (List<List<Size>>, List<Size>) {
+  proved require is_kept.size == parents.size and stay_inside(parents)
+  claim is_part_of(parents, is_kept, result.0, result.1)
 
   var kept = List<Size>(), places = List.filled(parents.size, Size(0))
   for at, keep in is_kept {
+    invariant every place, tulip in kept {
+      tulip < at and is_kept[tulip] and places[tulip] == place
+    }
+
+    invariant every tulip in 0..at {
+      if is_kept[tulip] { places[tulip] < kept.size and kept[places[tulip]] == tulip }
+    }
+
     if not keep { continue }
     places[at] = kept.size
     kept.push(at)
@@ -87,7 +129,7 @@ pub fn narrowed_to(
 
   links =
     kept.map(at => parents[at].filter(parent => is_kept[parent]).map(parent => places[parent]))
-  (Pedigree(links), tulips.map(tulip => places[tulip]))
+  (links, places)
 }
 
 // Says of each tulip whether it shares an ancestor with `tulip`, within `generations` of them both.

@@ -121,3 +121,129 @@ proof fn downward_finds_descendants(
     }
   }
 }
+
+// ## A narrowed pedigree
+
+// `links` has just the kept tulips, each at its own place, with all the links among them.
+spec fn is_part_of(
+  parents: [List<Size>],
+  is_kept: [Bool],
+  links: [List<Size>],
+  places: [Size],
+) -> Bool {
+  is_kept.size == parents.size
+    and places.size == parents.size
+    and stay_inside(parents)
+    and (every tulip in 0..parents.size {
+      if is_kept[tulip] { places[tulip] < links.size }
+    })
+    and (every one in 0..parents.size, other in 0..parents.size {
+      if is_kept[one] and is_kept[other] and places[one] == places[other] { one == other }
+    })
+    and every tulip in 0..parents.size, place: Size {
+      if is_kept[tulip] {
+        links[places[tulip]].has(place)
+          == any parent in parents[tulip] { is_kept[parent] and places[parent] == place }
+      }
+    }
+}
+
+spec fn keeps_ancestors(
+  parents: [List<Size>],
+  is_kept: [Bool],
+  tulip: Size,
+  generations: Int,
+) -> Bool {
+  every ancestor in 0..is_kept.size {
+    if descends(parents, tulip, ancestor, generations) { is_kept[ancestor] }
+  }
+}
+
+proof fn ancestors_are_reached(
+  parents: [List<Size>],
+  starts: [Bool],
+  tulip: Size,
+  generations: Int,
+) {
+  require stay_inside(parents), starts.size == parents.size, generations >= 0
+  require tulip < parents.size, starts[tulip]
+  claim every at in 0..parents.size {
+    if descends(parents, tulip, at, generations) { is_reached(parents, starts, at, generations) }
+  }
+
+  if generations > 0 {
+    ancestors_are_reached(parents, starts, tulip, generations - 1)
+    prove every at in 0..parents.size {
+      if descends(parents, tulip, at, generations) { is_reached(parents, starts, at, generations) }
+    } by {
+      last_step(parents, tulip, at, generations)
+    }
+  }
+}
+
+proof fn descent_is_kept(
+  parents: [List<Size>],
+  is_kept: [Bool],
+  links: [List<Size>],
+  places: [Size],
+  tulip: Size,
+  place: Size,
+  generations: Int,
+) {
+  require is_part_of(parents, is_kept, links, places), tulip < parents.size
+  require keeps_ancestors(parents, is_kept, tulip, generations)
+  claim descends(links, places[tulip], place, generations) == any ancestor in 0..parents.size {
+    places[ancestor] == place and descends(parents, tulip, ancestor, generations)
+  }
+
+  if generations > 0 {
+    prove every parent in parents[tulip] {
+      is_kept[parent]
+        and descends(links, places[parent], place, generations - 1)
+          == any ancestor in 0..parents.size {
+            places[ancestor] == place and descends(parents, parent, ancestor, generations - 1)
+          }
+    } by {
+      descent_is_kept(parents, is_kept, links, places, parent, place, generations - 1)
+    }
+  }
+}
+
+proof fn kinship_is_kept(
+  parents: [List<Size>],
+  is_kept: [Bool],
+  links: [List<Size>],
+  places: [Size],
+  one: Size,
+  other: Size,
+  generations: Int,
+) {
+  require is_part_of(parents, is_kept, links, places), one < parents.size, other < parents.size
+  require keeps_ancestors(parents, is_kept, one, generations)
+  require keeps_ancestors(parents, is_kept, other, generations)
+  claim are_related(links, places[one], places[other], generations)
+    == are_related(parents, one, other, generations)
+
+  prove every place in 0..links.size {
+    (descends(links, places[one], place, generations)
+        and descends(links, places[other], place, generations))
+      == any ancestor in 0..parents.size {
+        places[ancestor] == place
+          and descends(parents, one, ancestor, generations)
+          and descends(parents, other, ancestor, generations)
+      }
+  } by {
+    descent_is_kept(parents, is_kept, links, places, one, place, generations)
+    descent_is_kept(parents, is_kept, links, places, other, place, generations)
+  }
+
+  prove every ancestor in 0..parents.size {
+    if descends(parents, one, ancestor, generations)
+        and descends(parents, other, ancestor, generations) {
+      are_related(links, places[one], places[other], generations)
+    }
+  } by {
+    descent_is_kept(parents, is_kept, links, places, one, places[ancestor], generations)
+    descent_is_kept(parents, is_kept, links, places, other, places[ancestor], generations)
+  }
+}
