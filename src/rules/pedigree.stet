@@ -114,10 +114,6 @@ fn keep_only(parents: [List<Size>], is_kept: [Bool]) -> (List<List<Size>>, List<
 
   var kept = List<Size>(), places = List.filled(parents.size, Size(0))
   for at, keep in is_kept {
-    invariant every place, tulip in kept {
-      tulip < at and is_kept[tulip] and places[tulip] == place
-    }
-
     invariant every tulip in 0..at {
       if is_kept[tulip] { places[tulip] < kept.size and kept[places[tulip]] == tulip }
     }

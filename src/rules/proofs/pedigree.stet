@@ -244,6 +244,5 @@ proof fn kinship_is_kept(
     }
   } by {
     descent_is_kept(parents, is_kept, links, places, one, places[ancestor], generations)
-    descent_is_kept(parents, is_kept, links, places, other, places[ancestor], generations)
   }
 }
