@@ -73,7 +73,17 @@ Each pair is listed once, in the better of its possible directions. Its pollen i
 
 `available_tulips` counts those that can still set seed or give pollen, and `pairs_covering_goal` says what became of their pairs.
 
-A search compares every two available tulips. With 10,000 of them and 100,000 pollinations, a goal of three traits took 0.4 s, and one that every pair meets took 2.5 s. With 20,000, those took 1.5 s and 9 s. Other machines have been up to eight times slower. A search also reads every tulip and harvest of earlier years: with a million of each and 5,000 in flower, it took 14 s and 600 MB. It's stopped after five minutes, or if it needs 2 GiB.
+A search compares every two available tulips. With 10,000 of them and 100,000 pollinations, a goal of three traits took 0.4 s, and one that every pair meets took 2.5 s. With 20,000, those took 1.5 s and 9 s. Other machines have been up to eight times slower. It's stopped after five minutes, or if it needs 2 GiB.
+
+Old tulips add little to that, unless they're ancestors of the available ones within the chosen generations. A search reads every harvest, and every tulip but the discarded ones that have no offspring, pollination or lot. With 20,000 growing tulips, three traits and `generations=4`:
+
+| The register | A plan took |
+|-|-|
+| Those, and 250 that bred them | 2.3 s |
+| A million related tulips, the rest discarded | 3.3 s and 35 MB |
+| The same, with a harvest for each | 13 s and 600 MB |
+
+A search for a trait that no tulip has took about as long.
 
 ## The plan
 `GET /plan` is for choosing crosses before the spring has its dates, and changes no record. It has the search's roles, parameters, rules, ranking and reply, with the additions below. To plan next year's spring, give a `from` early in next year.
@@ -182,7 +192,7 @@ They may know `ADMIN_TOKEN`, have added accounts, or have kept tokens that they 
 3. Send `POST /accounts/:id/token` for each person who stays, and hand them the new token yourself. Leave the other accounts without one.
 
 ## What's proved, and what's tested
-The proofs about searches and plans start from the records that were read from the database. Reading the right ones is only tested. That includes leaving out lots that are spoiled or used up, and not counting attempts that await their harvest. Reading the request and writing the reply as JSON are only tested too. Nothing proves that a search ends in time, or that it never panics.
+The proofs about searches and plans start from the records that were read from the database. Reading the right ones is only tested. That includes leaving out lots that are spoiled or used up and discarded tulips that no record names, and not counting attempts that await their harvest. Reading the request and writing the reply as JSON are only tested too. Nothing proves that a search ends in time, or that it never panics.
 
 These are **proved** of a search's answer:
 - Every pair has all the wanted traits between its two tulips.
@@ -218,10 +228,10 @@ These are only **tested**, on the running server:
 - Repeats. Each write is repeated under its key at a generated time, and again after 365 days. The library only keeps a key for a day, so a trigger on its table adds the rest.
 - `has_token`, and which tokens still work. In generated runs, tokens are given, revoked singly and all at once, and `ADMIN_TOKEN` is changed. After each step, every token so far is tried, and the list of accounts is compared with a plain model.
 - That a leaver can't outrun `DELETE /tokens`. It's raced with one in a simulation, and in test/leaving_admin.py on the built program with 500,000 tokens.
-- Size. test/large_nursery.py runs the built program on 5,000 tulips in flower, adds a million old tulips and harvests, and needs `psql`. Those old tulips have no parents. Related ones make a search much slower, as REVIEWS.md shows.
+- Size. test/large_nursery.py runs the built program on 5,000 tulips in flower, adds a million old tulips and harvests, and needs `psql`. test/old_seedlings.py has 20,000 in flower, and checks that over a million related seedlings change no reply, and add no more than 15 s.
 
 These are **checked** at run time:
 - On each write, the database checks that no tulip becomes its own ancestor, that traits and the keys of names have only single, plain spaces, that dates are in order, and that no token is stored for account 1.
 - The routes check that a name isn't taken. So does the database, unless the name is only held by later ones of the old tulips that shared it.
 - Each request's stored token is looked up again as its work begins. Work that had begun before a revocation may still finish.
-- Each search checks that its tulips and lots were read in order of id, which the proofs rely on. If they weren't, it fails.
+- Each search checks that its tulips and lots were read in order of id, which the proofs rely on, and that it read every tulip that one of its records names. Otherwise it fails.

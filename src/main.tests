@@ -1534,6 +1534,23 @@ test "a lost or discarded ancestor still makes two tulips related" {
   })
 }
 
+test "a discarded tulip is read whichever record names it" {
+  with_server(() => {
+    bea = breeder_with_three()
+    gone = add_tulip(bea, "Gone", `,"status":"discarded"`)
+    recorded = match each(0..5) {
+      0 => set_parent(bea, 1, "seed_parent_id", gone)
+      1 => set_parent(bea, 1, "pollen_parent_id", gone)
+      2 => pollinate(bea, gone, 2, 1, 0)
+      3 => pollinate(bea, 2, gone, 1, 0)
+      else => store_pollen(bea, gone, "2026-04-12", "2027-05-02")
+    }
+
+    expect recorded.status() is 200 | 201
+    expect outcomes(bea.get(plan_path())) == ["suitable 2"]
+  })
+}
+
 // ## Repeated writes
 
 // The two flower together, so a plan or a search for both of their traits has one pair.
