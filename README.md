@@ -8,7 +8,7 @@ With Postgres 14 or later installed, this serves it at http://127.0.0.1:8080 on 
     export ADMIN_TOKEN=$(openssl rand -hex 16)
     stet run
 
-For real use, `stet release` builds it into out/. That needs `ADMIN_TOKEN` (16 bytes or more) and `DATABASE_URL`, and makes its own tables. `HOST` and `PORT` say where it listens, and `HOSTS` lists the names that it answers to.
+For real use, `stet release` builds it into out/. That needs `ADMIN_TOKEN` and `DATABASE_URL`, and makes its own tables. `ADMIN_TOKEN` must have 16 bytes or more, and no white space at either end, such as a file's last newline. With any, the service starts, but nobody can sign in by it. `HOST` and `PORT` say where it listens, and `HOSTS` lists the names that it answers to.
 
 ## An example
 In a shell with the same `ADMIN_TOKEN`, on an empty database:
@@ -126,12 +126,13 @@ api '/plan?trait=purple&trait=strong+stem&generations=3&from=2028-01-07&keep_day
 }
 ```
 
-**Expected dates are only a guess, and recorded ones replace them.** So ask again as staff record the spring. Don't enter guesses as records, since a plan takes every record as a fact.
+**Expected dates are only a guess, and recorded ones replace them.** So ask again as staff record the spring. Don't enter guesses as records, since a plan takes every record as a fact. The one guess to enter is `last_day`, which is required: once a tulip has opened, estimate it, and correct it later.
 - A growing tulip's recorded flowering for the year of `from` always stands, even if it's over.
-- Otherwise, a growing tulip is only expected to flower if it has a record for the year before. Its records from the three years before are moved to the plan's year by month and day, and 29 February becomes the 28th in a year without one. The expected first and last days are the means of those, each rounded to the earlier day.
+- Otherwise, a growing tulip is only expected to flower if it has a record for the year before. With no flowering recorded for that year, it isn't expected to flower, whatever earlier years have. With one, its records from the three years before are moved to the plan's year by month and day, and 29 February becomes the 28th in a year without one. The expected first and last days are the means of those, each rounded to the earlier day.
 - An expected flowering counts like a recorded one. A parent's `flowering` is the whole of it, even days before `from`, and is null for a pollen parent that has none.
 
 **Pollen is `to_collect`** if neither fresh pollen nor a stored lot gives the cross a day. Where the ranking prefers fresh pollen, a plan prefers fresh, then stored, then `to_collect`.
+- One expected day of fresh pollen is enough. The plan then gives that day alone, and names no stored lot or collection as a fallback.
 - The cross's days are all those of the seed parent's flowering on which pollen from the pollen parent's last day would be usable. A collection on any day from `collect_from` to `collect_by` serves all of them, and is never before `from`.
 - `collections` is the field staff's work list, for the listed pairs alone. It has one item for each tulip to collect from, with the days that serve all of its listed `to_collect` crosses, and their seed parents. It's in order of `collect_by`, and then `tulip_id`.
 
@@ -155,10 +156,11 @@ api /tulips/1 -X PATCH --json '{"status": "lost"}'
 - A status has no date, so it applies whatever `from` is, even in an earlier spring.
 - It changes no other record, and staff can still enter and correct those. Set a tulip back to `growing`, and you get the answers that you'd have got had it never been marked.
 - Whatever its status, a tulip's harvests count in the ranking, and it counts as an ancestor. So the seedlings of a discarded parent are still related.
+- A lost tulip's traits stay out of `traits_no_tulip_has`, even if it has no usable pollen.
 - If you once marked a tulip `sterile` just to leave it out, give it a status and put its fertility back. A lost tulip's lots aren't offered while its pollen is `sterile`.
 
 ## The records
-Anyone with a token may use these. Fields in brackets are optional, and a PATCH takes only the fields to change.
+Anyone with a token may use these. Fields in brackets are optional, and a PATCH takes only the fields to change. A PATCH of `traits` replaces the whole list, so if two people each send one, the last one sent stands.
 
 | Route | Body or query |
 |-|-|
