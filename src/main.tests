@@ -1647,7 +1647,7 @@ test "any write that's repeated within 365 days gets its first reply, and change
 
     // The second repeat comes as the 365 days end.
     for delay in [1h * hours, day * 365 - 1h * hours] {
-      wait(delay)
+      wait(delay, jumps: 3)  // The server sweeps old keys at each jump.
       expect send_writes() == first
       expect (saved_rows(), have_tokens(admin())) == before
     }
