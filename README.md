@@ -154,7 +154,7 @@ api /tulips/1 -X PATCH --json '{"status": "lost"}'
 | `discarded` | You're done with it, and with its pollen. | It's in no pair, and isn't counted in `available_tulips` or `pairs_covering_goal`. A wanted trait that only discarded tulips have is in `traits_no_tulip_has`. |
 
 - A status has no date, so it applies whatever `from` is, even in an earlier spring.
-- It changes no other record, and staff can still enter and correct those. Set a tulip back to `growing`, and you get the answers that you'd have got had it never been marked.
+- It changes no other record, and staff can still enter and correct those. The tulip keeps its name, and can be recorded as a parent. Set a tulip back to `growing`, and you get the answers that you'd have got had it never been marked.
 - Whatever its status, a tulip's harvests count in the ranking, and it counts as an ancestor. So the seedlings of a discarded parent are still related.
 - A lost tulip's traits stay out of `traits_no_tulip_has`, even if it has no usable pollen.
 - If you once marked a tulip `sterile` just to leave it out, give it a status and put its fertility back. A lost tulip's lots aren't offered while its pollen is `sterile`.
@@ -172,7 +172,7 @@ Anyone with a token may use these. Fields in brackets are optional, and a PATCH 
 | `GET /pollinations` | [`seed_parent_id`, `pollen_parent_id`, `harvested`] |
 | `GET /crosses/:seed_parent_id/:pollen_parent_id` | Gives the attempts and seeds of that direction alone. |
 
-Names and traits are compared without regard to case, and any run of white space between their words counts as one plain space, even a pasted no-break space. Traits are stored that way, and names stay as typed. A name that matches another tulip's gets 409. If tulips were recorded before their names came to match, they all keep them, can be corrected, and are listed for that name.
+Names and traits are compared without regard to case or to white space at either end, and any run of white space between their words counts as one plain space, even a pasted no-break space. Traits are stored that way, in lower case and without repeats, and names stay as typed. A name that matches another tulip's gets 409.
 
 An admin also has `GET` and `POST /accounts` (`name`, and a `role` of `field_staff`, `breeder` or `admin`), and `POST` or `DELETE /accounts/:id/token` to replace or revoke a token. The list gives each account's `id`, `name` and `role`, and `has_token`, which says whether some token signs in as it. It never shows a token or its hash.
 
@@ -182,7 +182,7 @@ Account 1 is an admin that signs in by the current `ADMIN_TOKEN` alone, so its `
 
 `GET /healthz` is open to anyone, and only says that the program is running. It doesn't look at the database, so it gives 200 even while that's down.
 
-A run of days includes both its ends. A list gives up to 500 `items`, and a `next` to send as `after` for more. Send `limit` for fewer. In a search, a plan or a list, a parameter that the route doesn't take gets 400, and the reply's `field` names it, as for an unknown field in a body.
+A run of days includes both its ends. A list gives up to 500 `items`, and a `next` to send as `after` for more. Send `limit` for fewer. In a search, a plan or a list, a parameter that the route doesn't take gets 400, and the reply's `field` names it, as for an unknown field in a body. Other routes ignore their query.
 
 A write that an account repeats with the same `Idempotency-Key` header is done once. For 366 days, the repeat changes nothing and gets the first reply, or 409 if the tulip or lot in that reply has since been deleted. Another request under that key gets 409. After 366 days the key counts as new. Asking for a token always makes a new one.
 

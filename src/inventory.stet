@@ -100,7 +100,7 @@ pub fn Entry.has_recorded_flowering(self) -> Bool {
   @first_day is not none and @last_day is not none
 }
 
-// Rules 11 and 13. Only a growing tulip flowers, and what's recorded for its year always stands.
+// Rules 2, 10 and 11. Only a growing tulip flowers, and what's recorded for its year always stands.
 pub spec fn Inventory.flowering_span(self, entry: Entry) -> Span? {
   if entry.status is :lost | :discarded { return none }
   if entry.first_day is some(first) and entry.last_day is some(last) {

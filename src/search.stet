@@ -159,7 +159,7 @@ spec fn can_collect(
     }
 }
 
-// Rules 2 and 13.
+// Rule 2.
 spec fn can_be_made(pair: Pair, seed: Entry, donor: Entry, records: Inventory, goal: Goal) -> Bool {
   seed.seed_fertility != :sterile
     and donor.pollen_fertility != :sterile
@@ -197,7 +197,7 @@ spec fn are_unrelated(entries: [Entry], one_id: Int, other_id: Int, generations:
   }
 }
 
-// Rules 1 to 4, and 10 to 13.
+// Rules 1 to 4, 10 and 11, and rule 5's new crosses.
 spec fn keeps_the_rules(pair: Pair, records: Inventory, goal: Goal) -> Bool {
   (every trait in goal.traits {
     pair.seed_parent.wanted_traits.has(trait) or pair.pollen_parent.wanted_traits.has(trait)
@@ -217,7 +217,7 @@ spec fn keeps_the_rules(pair: Pair, records: Inventory, goal: Goal) -> Bool {
     )
 }
 
-// Rule 13. All that a pair may need from a tulip that's gone is a lost one's stored pollen.
+// Rule 2. All that a pair may need from a tulip that's gone is a lost one's stored pollen.
 spec fn does_without(pair: Pair, gone: Entry) -> Bool {
   pair.seed_parent.id != gone.id
     and if pair.pollen_parent.id == gone.id { gone.status is :lost and pair.pollen is :stored(_) }

@@ -80,8 +80,8 @@ spec fn is_unwanted_repeat(cross: Cross, harvests: [Harvest], goal: Goal) -> Boo
   goal.new_only and yields.was_made(cross, harvests)
 }
 
-// Rules 1 to 4 and 12 of NOTES.md. The cross is allowed on each of its days, and its figures are
-// true.
+// Rules 1 to 4 of NOTES.md, and rule 5's new crosses. The cross is allowed on each of its days, and
+// its figures are true.
 pub spec fn is_sound(plan: Plan, tulips: [Tulip], harvests: [Harvest], goal: Goal) -> Bool {
   Cross { seed_parent, pollen_parent } = plan.cross
   seed_parent < tulips.size
