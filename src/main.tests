@@ -25,6 +25,13 @@ with Keys, KeyChecks =
 
 fn with_server(scene: fn()) { test_db.run(main, database.Migrations.steps, scene) }
 
+// The migrations of an older build, which lacked the first one that has these words in its SQL.
+fn migrations_before(words: Str) -> List<db.Step> {
+  steps = database.Migrations.steps
+  at = steps.find_where(step => step.statement().with_placeholders().contains(words))
+  steps[..at else panic("no migration has those words")]
+}
+
 fn with_token(name: Str, token: Str) -> TestClient {
   as_user(name).with_header("authorization", "Bearer {token}")
 }
@@ -292,11 +299,8 @@ test "the database itself refuses a token for account 1" {
   })
 }
 
-// How many migrations there were while account 1 could be given a token.
-const steps_with_second_token = 11
-
 test "a token that an older build stored for account 1 ends, and the others go on working" {
-  older = database.Migrations.steps[..steps_with_second_token]
+  older = migrations_before("constraint no_stored_token_for_admin")
   rows: sql.Sql = """
     update account set token_hash = sha256('kept') where id = 1;
     insert into account (name, role, token_hash)
@@ -1414,11 +1418,8 @@ test "a correction at the same moment doesn't bring a discarded tulip back" {
   })
 }
 
-// How many migrations there were before tulips had a status.
-const steps_without_status = 12
-
 test "a tulip that an older build recorded is growing" {
-  older = database.Migrations.steps[..steps_without_status]
+  older = migrations_before("create type tulip_status")
   rows: sql.Sql = "insert into tulip (name, name_key) values ('A', 'a'), ('B', 'b')"
   test_db.run(main, older, inserts: [rows], () => {
     mark(admin(), 2, :lost)
@@ -1664,11 +1665,8 @@ test "a key is forgotten after 366 days, and lasts as long again once it's reuse
   })
 }
 
-// How many migrations there were while keys lasted for a day.
-const steps_with_short_keys = 13
-
 test "a key that an older build saved lasts for 366 days too" {
-  older = database.Migrations.steps[..steps_with_short_keys]
+  older = migrations_before("create trigger keep_key_for_a_year")
   rows: sql.Sql = "insert into acted_once (who, key, sum) values ('1', 'k', '')"
   test_db.run(main, older, inserts: [rows], () => {
     expect test_db.rows(
@@ -1820,9 +1818,6 @@ test "a trait's limit counts a run of spaces as one, and the database refuses an
   })
 }
 
-// How many migrations there were while spaces inside a name or a trait were compared as typed.
-const steps_with_typed_spaces = 15
-
 // The id and the name of each tulip that's listed for this name.
 fn named(name: Str) -> List<Text> {
   listed = json.parse(admin().get("/tulips?name={name.percent_encode()}").body)
@@ -1830,7 +1825,7 @@ fn named(name: Str) -> List<Text> {
 }
 
 test "tulips that an older build recorded match too, and keep their names even if those now clash" {
-  older = database.Migrations.steps[..steps_with_typed_spaces]
+  older = migrations_before("constraint single_spaces")
   rows: sql.Sql = """
     insert into tulip (name, name_key, traits) values
       ('Queen of Night', 'queen of night', array['purple']),
@@ -1892,7 +1887,7 @@ test "the kind or number of spaces between words changes no pair, and makes no n
 
 // The old key of a name or a trait was `unicode.name_key`.
 test "an older build's tulip is stored as a new one would be, whatever is between its words" {
-  older = database.Migrations.steps[..steps_with_typed_spaces]
+  older = migrations_before("constraint single_spaces")
   look_alikes: List<Char> = ['\u{1c}', '\u{ad}', '\u{180e}', '\u{200b}', '\u{2060}', '\u{feff}']
   gaps = (white_space + look_alikes).flat_map(char => ["{char}", "{char}{some_spaces()}"])
   test_db.run(main, older, autostart: false, () => {
