@@ -38,10 +38,35 @@ fn with_token(name: Str, token: Str) -> TestClient {
 
 fn admin() -> TestClient { with_token("admin", admin_token) }
 
-fn add_account(name: Str, role: Role = :field_staff) -> TestClient {
+fn add_account_without_token(name: Str, role: Role) -> Int {
   body = json.object().text("name", name).text("role", role.name).finish()
-  id = admin().post("/accounts", body).int_at("id")
-  with_token(name, admin().post("/accounts/{id}/token", "").text_at("token"))
+  reply = admin().post("/accounts", body)
+  expect reply.status() == 201
+  reply.int_at("id")
+}
+
+// Returns a client who has the account's new token.
+fn give_token(giver: TestClient, id: Int) -> TestClient {
+  with_token("account {id}", giver.post("/accounts/{id}/token", "").text_at("token"))
+}
+
+fn add_account(name: Str, role: Role = :field_staff) -> TestClient {
+  give_token(admin(), add_account_without_token(name, role))
+}
+
+fn with_key(client: TestClient, key: Str) -> TestClient {
+  client.with_header("idempotency-key", key)
+}
+
+// The HTTP status that each client gets for this path.
+fn get_statuses(clients: [TestClient], path: Str) -> List<Int> {
+  clients.map(client => client.get(path).status())
+}
+
+// The field that a 400 names.
+fn refused_for(reply: Reply) -> Text {
+  expect reply.status() == 400
+  reply.text_at("field")
 }
 
 // ## Accounts
@@ -74,7 +99,7 @@ test "replacing or revoking a token leaves the others alone, and never shuts the
     expect admin().post("/accounts/2/token", "").status() == 201
     expect admin().delete("/accounts/2/token").status() == 204
     expect admin().delete("/accounts/1/token").status() == 409
-    expect [ann, bo, admin()].map(client => client.get("/tulips").status()) == [401, 200, 200]
+    expect get_statuses([ann, bo, admin()], "/tulips") == [401, 200, 200]
   })
 }
 
@@ -96,20 +121,20 @@ test "the list always says that account 1 has a token" {
 
 test "the list follows a token as it's given, replaced and revoked" {
   with_server(() => {
-    expect admin().post("/accounts", `{"name":"bea","role":"breeder"}`).status() == 201
+    expect add_account_without_token("bea", :breeder) == 2
     expect have_tokens(admin()) == [true, false]
 
-    first = with_token("bea", admin().post("/accounts/2/token", "").text_at("token"))
+    first = give_token(admin(), 2)
     expect have_tokens(admin()) == [true, true]
 
-    second = with_token("bea", admin().post("/accounts/2/token", "").text_at("token"))
+    second = give_token(admin(), 2)
     expect have_tokens(admin()) == [true, true]
-    expect [first, second].map(client => client.get("/tulips").status()) == [401, 200]
+    expect get_statuses([first, second], "/tulips") == [401, 200]
 
     for _ in 0..2 {
       expect admin().delete("/accounts/2/token").status() == 204
       expect have_tokens(admin()) == [true, false]
-      expect [first, second].map(client => client.get("/tulips").status()) == [401, 401]
+      expect get_statuses([first, second], "/tulips") == [401, 401]
     }
   })
 }
@@ -117,7 +142,7 @@ test "the list follows a token as it's given, replaced and revoked" {
 test "the list is true after an admin asks for tokens at the moment that they're shut out" {
   with_server(() => {
     ann = add_account("ann", :admin)
-    expect admin().post("/accounts", `{"name":"cy","role":"admin"}`).int_at("id") == 3
+    expect add_account_without_token("cy", :admin) == 3
     (revoked, asked) = simulate(
       only: [],
       () => tasks.all(
@@ -173,7 +198,7 @@ test "changing ADMIN_TOKEN ends the last one, and no other account's token" {
     next = "the admin's next token"
     restart_with_admin_token(next)
     clients = [admin(), with_token("next admin", next), ann]
-    expect clients.map(client => client.get("/tulips").status()) == [401, 200, 200]
+    expect get_statuses(clients, "/tulips") == [401, 200, 200]
   })
 }
 
@@ -190,7 +215,7 @@ test "an admin who has left can't keep a token for account 1, since no route cha
     }
 
     expect test_db.rows("select a::text from account a order by id") == before
-    expect admins.map(client => client.get("/accounts").status()) == [200, 200]
+    expect get_statuses(admins, "/accounts") == [200, 200]
   })
 }
 
@@ -198,22 +223,17 @@ test "README.md's steps for an admin who leaves end every token that they knew" 
   with_server(() => {
     (ann, _) = (add_account("ann", :admin), add_account("bo"))
     expect ann.post("/accounts", `{"name":"admin","role":"admin"}`).int_at("id") == 4
-    made =
-      [3, 4].map(id => with_token("ann", ann.post("/accounts/{id}/token", "").text_at("token")))
+    made = [3, 4].map(id => give_token(ann, id))
 
     next = "the admin's next token"
     restart_with_admin_token(next)
     owner = with_token("owner", next)
     expect owner.delete("/tokens").status() == 204
     expect have_tokens(owner) == [true, false, false, false]
-    bo = with_token("bo", owner.post("/accounts/3/token", "").text_at("token"))
+    bo = give_token(owner, 3)
     expect bo.get("/tulips").status() == 200
     for known in made + [ann, admin()] { expect known.get("/tulips").status() == 401 }
   })
-}
-
-fn give_token(giver: TestClient, id: Int) -> TestClient {
-  with_token("account {id}", giver.post("/accounts/{id}/token", "").text_at("token"))
 }
 
 // The list of accounts has two pages. Account 3 is a breeder, and the others are admins.
@@ -231,11 +251,11 @@ test "account 1 alone can revoke every token at once, which keeps the accounts" 
     holders = [3, 4, 504].map(id => give_token(admin(), id))
     expect holders.map(client => client.delete("/tokens").status()) == [403, 403, 403]
     expect anonymous().delete("/tokens").status() == 401
-    expect holders.map(client => client.get("/tulips").status()) == [200, 200, 200]
+    expect get_statuses(holders, "/tulips") == [200, 200, 200]
 
     for _ in 0..2 {
       expect admin().delete("/tokens").status() == 204
-      expect holders.map(client => client.get("/tulips").status()) == [401, 401, 401]
+      expect get_statuses(holders, "/tulips") == [401, 401, 401]
       expect holders.map(client => client.delete("/tokens").status()) == [401, 401, 401]
       expect have_tokens(admin()) == List.filled_by(504, at => at == 0)
     }
@@ -293,9 +313,9 @@ test "only an admin is told about account 1's token, and an unknown account isn'
 
 test "the database itself refuses a token for account 1" {
   with_server(() => {
-    expect outcome_of("update account set token_hash = sha256('kept') where id = 1") != "saved"
+    expect try_sql("update account set token_hash = sha256('kept') where id = 1") != "saved"
     _ = add_account("ann")
-    expect outcome_of("update account set token_hash = sha256('kept') where id = 2") == "saved"
+    expect try_sql("update account set token_hash = sha256('kept') where id = 2") == "saved"
   })
 }
 
@@ -319,7 +339,7 @@ test "a token that an older build stored for account 1 ends, and the others go o
 
 test "nobody gets in with a near miss, or with an account that has no token yet" {
   with_server(() => {
-    expect admin().post("/accounts", `{"name":"cy","role":"admin"}`).status() == 201
+    expect add_account_without_token("cy", :admin) == 2
     for token in ["", "null", admin_token[..16], admin_token + "x"] {
       expect with_token("guesser", token).get("/tulips").status() == 401
     }
@@ -330,10 +350,10 @@ test "while the database is down, a token is neither trusted nor called wrong" {
   with_server(() => {
     (ann, guesser) = (add_account("ann"), with_token("guesser", "a guess"))
     scenarios.set_peer("sql", :down)
-    expect [ann, guesser].map(client => client.get("/tulips").status()) == [503, 503]
+    expect get_statuses([ann, guesser], "/tulips") == [503, 503]
     scenarios.set_peer("sql", :ok)
     wait(30s)
-    expect [ann, guesser].map(client => client.get("/tulips").status()) == [200, 401]
+    expect get_statuses([ann, guesser], "/tulips") == [200, 401]
   })
 }
 
@@ -422,8 +442,8 @@ fn take_step(edit tokens: List<KeptToken>, step: TokenStep) {
 test "whatever the admins do, only current tokens sign in, as the list says" (steps: TokenSteps) {
   set_time_limit(2m)
   with_server(() => {
-    expect admin().post("/accounts", `{"name":"ann","role":"admin"}`).int_at("id") == 2
-    expect admin().post("/accounts", `{"name":"bo","role":"breeder"}`).int_at("id") == 3
+    expect add_account_without_token("ann", :admin) == 2
+    expect add_account_without_token("bo", :breeder) == 3
     var tokens: List<KeptToken> = [KeptToken { text: admin_token, account: 1 }]
     take_step(edit tokens, :give(caller: 1, account: 2))
     for step in steps {
@@ -499,8 +519,7 @@ test "parents have to exist, and can't be deleted until they're no longer named"
     ann = add_account("ann")
     mother = add_tulip(ann, "Mother")
     child = add_tulip(ann, "Child", ",\"seed_parent_id\":{mother}")
-    unknown = ann.patch("/tulips/{child}", `{"pollen_parent_id":99}`)
-    expect unknown.status() == 400 and unknown.text_at("field") == "pollen_parent_id"
+    expect refused_for(set_parent(ann, child, "pollen_parent_id", 99)) == "pollen_parent_id"
     expect ann.delete("/tulips/{mother}").status() == 409
     expect ann.patch("/tulips/{child}", `{"seed_parent_id":null}`).json_at("seed_parent_id")
       == "null"
@@ -531,7 +550,7 @@ test "a tulip can't become its own ancestor" {
 }
 
 // Sends a statement past the routes, as a route that's added later might.
-fn outcome_of(statement: sql.Sql) -> Text {
+fn try_sql(statement: sql.Sql) -> Text {
   with Db = test_db.of_scene() {
     db.transaction(tx => _ = tx.execute(db.unchecked(statement))) catch e { return "{e}" }
   }
@@ -540,9 +559,7 @@ fn outcome_of(statement: sql.Sql) -> Text {
 }
 
 fn insert_tulips(rows: sql.Sql) -> Text {
-  outcome_of(
-    "insert into tulip (id, name, name_key, seed_parent_id, pollen_parent_id) values {rows}"
-  )
+  try_sql("insert into tulip (id, name, name_key, seed_parent_id, pollen_parent_id) values {rows}")
 }
 
 test "the database refuses new tulips that are their own ancestors" {
@@ -639,7 +656,7 @@ fn pollinate(
 }
 
 // Returns the harvested attempts, their seeds, and the attempts that await their harvest.
-fn counts(client: TestClient, seed_parent: Int, pollen_parent: Int) -> (Int, Int, Int) {
+fn cross_counts(client: TestClient, seed_parent: Int, pollen_parent: Int) -> (Int, Int, Int) {
   cross = client.get("/crosses/{seed_parent}/{pollen_parent}")
   (
     cross.int_at("harvested.attempts"),
@@ -654,17 +671,17 @@ test "a cross and its reverse keep their own counts, through a harvest and a del
     (a, b) = (add_tulip(ann, "A"), add_tulip(ann, "B"))
     mistake = pollinate(ann, a, b, 2, 100).int_at("id")
     later = pollinate(ann, a, b, 3).int_at("id")
-    expect counts(ann, b, a) == (0, 0, 0)
+    expect cross_counts(ann, b, a) == (0, 0, 0)
     expect pollinate(ann, b, a, 7, 0).status() == 201
-    expect counts(ann, a, b) == (2, 100, 3) and counts(ann, b, a) == (7, 0, 0)
+    expect cross_counts(ann, a, b) == (2, 100, 3) and cross_counts(ann, b, a) == (7, 0, 0)
     expect ann.get("/pollinations?harvested=false").int_at("items.0.id") == later
     expect ann.get("/pollinations?seed_parent_id={a}").int_at("items.size") == 2
     expect ann.get("/pollinations?pollen_parent_id={a}").int_at("items.size") == 1
 
     expect ann.patch("/pollinations/{later}", `{"seeds":50}`).status() == 200
-    expect counts(ann, a, b) == (5, 150, 0)
+    expect cross_counts(ann, a, b) == (5, 150, 0)
     expect ann.delete("/pollinations/{mistake}").status() == 204
-    expect counts(ann, a, b) == (3, 50, 0) and counts(ann, b, a) == (7, 0, 0)
+    expect cross_counts(ann, a, b) == (3, 50, 0) and cross_counts(ann, b, a) == (7, 0, 0)
     expect ann.get("/crosses/{a}/{b}").json_at("harvested.seeds_per_attempt") == "16.66"
     expect ann.delete("/tulips/{a}").status() == 409
   })
@@ -677,7 +694,7 @@ test "an impossible pollination is refused" {
     expect pollinate(ann, a, b, 0).status() == 400
     expect pollinate(ann, a, b, 1, -1).status() == 400
     expect pollinate(ann, a, b, 1, made_on: "2027-03-02").status() == 400
-    expect pollinate(ann, a, 99, 1).text_at("field") == "pollen_parent_id"
+    expect refused_for(pollinate(ann, a, 99, 1)) == "pollen_parent_id"
     expect ann.get("/crosses/{a}/99").status() == 404
 
     id = pollinate(ann, a, b, 1).int_at("id")
@@ -695,8 +712,8 @@ test "people who record both directions at once lose no counts, and mix none" {
     })
 
     expect statuses == [201, 201, 201, 201]
-    expect counts(people[0], ids[0], ids[1]) == (4, 101, 0)
-    expect counts(people[0], ids[1], ids[0]) == (6, 1010, 0)
+    expect cross_counts(people[0], ids[0], ids[1]) == (4, 101, 0)
+    expect cross_counts(people[0], ids[1], ids[0]) == (6, 1010, 0)
   })
 }
 
@@ -704,10 +721,10 @@ test "a retry isn't counted twice, even if a reply is lost" {
   with_server(() => {
     ann = add_account("ann")
     (a, b) = (add_tulip(ann, "A"), add_tulip(ann, "B"))
-    retrying = ann.with_header("idempotency-key", "k")
+    retrying = with_key(ann, "k")
     _ = simulate(only: [:lost_reply], () => pollinate(retrying, a, b, 2, 100))
     expect pollinate(retrying, a, b, 2, 100).status() == 201
-    expect counts(ann, a, b) == (2, 100, 0)
+    expect cross_counts(ann, a, b) == (2, 100, 0)
   })
 }
 
@@ -715,10 +732,10 @@ test "a retry isn't counted twice, even if the token was replaced in between" {
   with_server(() => {
     ann = add_account("ann")
     (a, b) = (add_tulip(ann, "A"), add_tulip(ann, "B"))
-    expect pollinate(ann.with_header("idempotency-key", "k"), a, b, 2, 100).status() == 201
-    renewed = with_token("ann", admin().post("/accounts/2/token", "").text_at("token"))
-    expect pollinate(renewed.with_header("idempotency-key", "k"), a, b, 2, 100).status() == 201
-    expect counts(renewed, a, b) == (2, 100, 0)
+    expect pollinate(with_key(ann, "k"), a, b, 2, 100).status() == 201
+    renewed = give_token(admin(), 2)
+    expect pollinate(with_key(renewed, "k"), a, b, 2, 100).status() == 201
+    expect cross_counts(renewed, a, b) == (2, 100, 0)
   })
 }
 
@@ -782,7 +799,7 @@ test "a tulip's lists and a cross's counts leave out those of other tulips" {
     (a, b) = add_records(ann)
     c = add_tulip(ann, "C")
     _ = (pollinate(ann, a, c, 5, 7), pollinate(ann, c, b, 11))
-    expect counts(ann, a, b) == (4, 200, 0)
+    expect cross_counts(ann, a, b) == (4, 200, 0)
     expect ann.get("/tulips/{a}/flowering").int_at("items.size") == 2
     expect ann.get("/tulips/{a}/pollen").int_at("items.size") == 2
   })
@@ -794,7 +811,7 @@ test "a selfing is recorded, and changes neither pollen nor fertility" {
     (a, _) = add_records(ann)
     before = saved_rows()
     expect pollinate(ann, a, a, 3, 40).status() == 201
-    expect counts(ann, a, a) == (3, 40, 0)
+    expect cross_counts(ann, a, a) == (3, 40, 0)
     expect before.all(row => saved_rows().has(row))
     selfed = ann.post("/tulips", `{"name":"C","seed_parent_id":1,"pollen_parent_id":1}`)
     expect selfed.status() == 201
@@ -838,15 +855,15 @@ test "the largest tulip and the largest goal fit in a request" {
 test "the database itself refuses a name that's taken, and dates that are out of order" {
   with_server(() => {
     _ = add_records(add_account("ann"))
-    expect outcome_of("update tulip set name_key = 'a' where id = 2") != "saved"
-    expect outcome_of("update flowering set last_day = first_day - 1") != "saved"
-    expect outcome_of("update flowering set first_day = first_day - 365") != "saved"
-    expect outcome_of("update flowering set last_day = last_day + 365") != "saved"
-    expect outcome_of("update pollen_lot set usable_until = collected_on - 1") != "saved"
+    expect try_sql("update tulip set name_key = 'a' where id = 2") != "saved"
+    expect try_sql("update flowering set last_day = first_day - 1") != "saved"
+    expect try_sql("update flowering set first_day = first_day - 365") != "saved"
+    expect try_sql("update flowering set last_day = last_day + 365") != "saved"
+    expect try_sql("update pollen_lot set usable_until = collected_on - 1") != "saved"
 
-    expect outcome_of("update tulip set name_key = 'c' where id = 2") == "saved"
-    expect outcome_of("update flowering set last_day = first_day") == "saved"
-    expect outcome_of("update pollen_lot set usable_until = collected_on") == "saved"
+    expect try_sql("update tulip set name_key = 'c' where id = 2") == "saved"
+    expect try_sql("update flowering set last_day = first_day") == "saved"
+    expect try_sql("update pollen_lot set usable_until = collected_on") == "saved"
   })
 }
 
@@ -1307,8 +1324,7 @@ test "new_only is true or false, and a search offers a cross that was made" {
   with_server(() => {
     bea = breeder_with([("2027-04-02", "2027-04-14"), ("2027-04-02", "2027-04-14")])
     for given in ["maybe", "1", "0", "on", "yes", "TRUE", ""] {
-      refused = bea.get("{plan_path()}&new_only={given}")
-      expect refused.status() == 400 and refused.text_at("field") == "new_only"
+      expect refused_for(bea.get("{plan_path()}&new_only={given}")) == "new_only"
     }
 
     _ = pollinate(bea, 1, 2, 2, 100)
@@ -1321,13 +1337,12 @@ test "a plan needs a breeder, and to be told how long pollen keeps" {
   with_server(() => {
     bea = add_account("bea", :breeder)
     clients = [bea, admin(), add_account("ann"), anonymous()]
-    expect clients.map(client => client.get(plan_path()).status()) == [200, 200, 403, 401]
+    expect get_statuses(clients, plan_path()) == [200, 200, 403, 401]
     for given in ["", "&keep_days=", "&keep_days=-1", "&keep_days=366", "&keep_days=soon"] {
-      refused = bea.get(plan_path().replace("&keep_days=30", given))
-      expect refused.status() == 400 and refused.text_at("field") == "keep_days"
+      expect refused_for(bea.get(plan_path().replace("&keep_days=30", given))) == "keep_days"
     }
 
-    expect bea.get("/plan?trait=purple&keep_days=30").text_at("field") == "generations"
+    expect refused_for(bea.get("/plan?trait=purple&keep_days=30")) == "generations"
   })
 }
 
@@ -1342,7 +1357,7 @@ fn breeder_with_three() -> TestClient {
   ])
 }
 
-fn mark(client: TestClient, id: Int, status: tulips.Status) {
+fn set_status(client: TestClient, id: Int, status: tulips.Status) {
   reply = client.patch("/tulips/{id}", json.object().put("status", status.name).finish())
   expect reply.status() == 200 and reply.text_at("status") == status.name
 }
@@ -1358,7 +1373,7 @@ fn registered(client: TestClient, query: Str = "") -> List<Text> {
 test "a tulip is growing until it's marked, and can be listed by its status" {
   with_server(() => {
     bea = breeder_with_three()
-    mark(bea, 3, :discarded)
+    set_status(bea, 3, :discarded)
     added = bea.post("/tulips", `{"name":"Tulip 4","traits":["purple"],"status":"discarded"}`)
     expect added.status() == 201 and added.text_at("status") == "discarded"
     expect registered(bea) == ["1 growing", "2 growing", "3 discarded", "4 discarded"]
@@ -1377,7 +1392,7 @@ test "field staff can change any status to any other, and other corrections leav
     ann = add_account("ann")
     id = add_tulip(ann, "Negrita", ",\"status\":\"{each(tulips.Status.all).name}\"")
     status = each(tulips.Status.all)
-    mark(ann, id, status)
+    set_status(ann, id, status)
     expect ann.patch("/tulips/{id}", `{"traits":["purple"]}`).text_at("status") == status.name
     expect ann.get("/tulips/{id}").text_at("status") == status.name
   })
@@ -1398,9 +1413,7 @@ test "any other status is refused by name, and changes nothing" {
       replies.push(bea.get("/tulips?status={given}"))
     }
 
-    for refused in replies {
-      expect refused.status() == 400 and refused.text_at("field") == "status"
-    }
+    for reply in replies { expect refused_for(reply) == "status" }
 
     expect registered(bea) == ["1 growing", "2 growing", "3 growing"]
   })
@@ -1422,7 +1435,7 @@ test "a tulip that an older build recorded is growing" {
   older = migrations_before("create type tulip_status")
   rows: sql.Sql = "insert into tulip (name, name_key) values ('A', 'a'), ('B', 'b')"
   test_db.run(main, older, inserts: [rows], () => {
-    mark(admin(), 2, :lost)
+    set_status(admin(), 2, :lost)
     expect registered(admin()) == ["1 growing", "2 lost"]
   })
 }
@@ -1446,13 +1459,13 @@ test "a discarded tulip isn't offered until it's set back to growing" {
     expect summary(searched)
       == ["1 x 3 04-10..04-14 fresh", "available 3", "cannot_be_crossed 1", "suitable 1"]
 
-    mark(ann, 3, :discarded)
+    set_status(ann, 3, :discarded)
     expect summary(bea.get(plan_path())) == [collected_for_2, "available 2", "suitable 1"]
     expect summary(bea.get(search_2026)) == ["available 2", "cannot_be_crossed 1"]
     expect ann.get("/tulips/3/flowering").int_at("items.size") == 1
     expect ann.patch("/tulips/3", `{"traits":["strong stem"]}`).text_at("status") == "discarded"
 
-    mark(ann, 3, :growing)
+    set_status(ann, 3, :growing)
     expect bea.get(plan_path()).body == plan.body and bea.get(search_2026).body == searched.body
   })
 }
@@ -1461,7 +1474,7 @@ test "nothing is collected from a lost tulip, but its traits count until it's di
   with_server(() => {
     bea = breeder_with_three()
     for (status, missing) in [(tulips.Status.lost, "[]"), (:discarded, `["purple"]`)] {
-      mark(bea, 1, status)
+      set_status(bea, 1, status)
       plan = bea.get(plan_path())
       expect summary(plan) == ["available 2"] and plan.json_at("collections") == "[]"
       expect plan.json_at("traits_no_tulip_has") == missing
@@ -1473,7 +1486,7 @@ test "a lost tulip's stored pollen is offered, and a discarded one's isn't" {
   with_server(() => {
     bea = breeder_with_three()
     lot = store_pollen(bea, 1, "2026-04-12", "2027-05-02").int_at("id")
-    mark(bea, 1, :lost)
+    set_status(bea, 1, :lost)
     (plan, searched) = (bea.get(plan_path()), bea.get(search_2026))
     expect summary(plan)
       == ["2 x 1 05-01..05-02 stored", "3 x 1 04-10..04-18 stored", "available 3", "suitable 2"]
@@ -1486,7 +1499,7 @@ test "a lost tulip's stored pollen is offered, and a discarded one's isn't" {
       }
     }
 
-    mark(bea, 1, :discarded)
+    set_status(bea, 1, :discarded)
     expect summary(bea.get(plan_path())) == ["available 2"]
     expect summary(bea.get(search_2026)) == ["available 2"]
     expect bea.get("/tulips/1/pollen").text_at("items.0.status") == "stored"
@@ -1496,9 +1509,9 @@ test "a lost tulip's stored pollen is offered, and a discarded one's isn't" {
 test "a discarded tulip's harvests can be recorded, and count toward similar crosses" {
   with_server(() => {
     bea = breeder_with_three()
-    mark(bea, 3, :discarded)
+    set_status(bea, 3, :discarded)
     expect pollinate(bea, 3, 1, 2, 100, made_on: "2026-04-12").status() == 201
-    expect counts(bea, 3, 1) == (2, 100, 0)
+    expect cross_counts(bea, 3, 1) == (2, 100, 0)
     plan = bea.get(plan_path())
     expect summary(plan) == [collected_for_2, "available 2", "suitable 1"]
     expect plan.json_at("pairs.0.similar_crosses")
@@ -1509,13 +1522,13 @@ test "a discarded tulip's harvests can be recorded, and count toward similar cro
 test "records that are entered while a tulip is marked only count once it's growing again" {
   with_server(() => {
     bea = breeder_with_three()
-    mark(bea, 3, each(tulips.Status.lost, :discarded))
+    set_status(bea, 3, each(tulips.Status.lost, :discarded))
     expect set_flowering(bea, 3, "2027-04-12", "2027-04-18").status() == 200
     lot = store_pollen(bea, 3, "2026-04-12", "2027-05-02").int_at("id")
     expect bea.patch("/pollen/{lot}", `{"status":"spoiled"}`).status() == 200
     expect summary(bea.get(plan_path())) == [collected_for_2, "available 2", "suitable 1"]
 
-    mark(bea, 3, :growing)
+    set_status(bea, 3, :growing)
     expect planned(bea.get(plan_path())) == ["1 x 3 04-12..04-14 fresh", collected_for_2]
   })
 }
@@ -1525,7 +1538,7 @@ test "a lost or discarded ancestor still makes two tulips related" {
     bea = breeder_with_three()
     (parent, founder) = (add_tulip(bea, "Parent"), add_tulip(bea, "Founder"))
     for (child, its_parent) in [(1, parent), (parent, founder), (3, founder)] {
-      mark(bea, its_parent, each(tulips.Status.lost, :discarded))
+      set_status(bea, its_parent, each(tulips.Status.lost, :discarded))
       expect set_parent(bea, child, "seed_parent_id", its_parent).status() == 200
     }
 
@@ -1566,11 +1579,10 @@ fn breeder_with_two() -> TestClient {
 test "a write that's repeated after a day, or after most of a year and a restart, is done once" {
   with_server(() => {
     bea = breeder_with_two()
-    (with_k, with_p) =
-      (bea.with_header("idempotency-key", "k"), bea.with_header("idempotency-key", "p"))
+    (with_k, with_p) = (with_key(bea, "k"), with_key(bea, "p"))
     expect pollinate(with_k, 1, 2, 2, 100, made_on: "2026-04-12").int_at("id") == 1
-    mark(with_p, 1, :growing)
-    mark(bea, 1, :discarded)
+    set_status(with_p, 1, :growing)
+    set_status(bea, 1, :discarded)
     for (delay, restarts) in [(25h, false), (day * 364 - 25h, true)] {
       if restarts { kill() }
       wait(delay)
@@ -1578,8 +1590,8 @@ test "a write that's repeated after a day, or after most of a year and a restart
 
       repeat = pollinate(with_k, 1, 2, 2, 100, made_on: "2026-04-12")
       expect repeat.status() == 201 and repeat.int_at("id") == 1
-      mark(with_p, 1, :growing)
-      expect counts(bea, 1, 2) == (2, 100, 0)
+      set_status(with_p, 1, :growing)
+      expect cross_counts(bea, 1, 2) == (2, 100, 0)
       expect registered(bea) == ["1 discarded", "2 growing"]
     }
 
@@ -1612,14 +1624,14 @@ const writes: List<(Text, Text, Text)> = [
 // Sends each under a key of its own, and returns the statuses and bodies of the replies.
 fn send_writes() -> List<(Int, Text)> {
   writes.map(((method, path, body)) => {
-    reply = admin().with_header("idempotency-key", "{method}{path}").call(method, path, body)
+    reply = with_key(admin(), "{method}{path}").call(method, path, body)
     (reply.status(), copy reply.body)
   })
 }
 
 // Changes what the writes set, so that it would show if one were done again.
 fn overrule_writes() {
-  mark(admin(), 1, :growing)
+  set_status(admin(), 1, :growing)
   expect admin().post("/accounts/2/token", "").status() == 201
   expect set_flowering(admin(), 1, "2024-05-01", "2024-05-02").status() == 200
   expect set_flowering(admin(), 1, "2025-05-01", "2025-05-02").status() == 200
@@ -1657,7 +1669,7 @@ test "any write that's repeated within 365 days gets its first reply, and change
 
 test "a key is forgotten after 366 days, and lasts as long again once it's reused" {
   with_server(() => {
-    keyed = breeder_with_two().with_header("idempotency-key", "k")
+    keyed = with_key(breeder_with_two(), "k")
     for (delay, id) in [(0s, 1), (day * 366 - 1m, 1), (2m, 2), (day * 365, 2)] {
       wait(delay)
       expect pollinate(keyed, 1, 2, 2, 100).int_at("id") == id
@@ -1678,21 +1690,15 @@ test "a key that an older build saved lasts for 366 days too" {
 test "asking for a token makes a new one, even under the same key" {
   with_server(() => {
     _ = add_account("ann")
-    keyed = admin().with_header("idempotency-key", "k")
-    tokens = List.filled_by(2, _ => keyed.post("/accounts/2/token", "").text_at("token"))
-    expect tokens.map(token => with_token("ann", token).get("/tulips").status()) == [401, 200]
+    keyed = with_key(admin(), "k")
+    holders = List.filled_by(2, _ => give_token(keyed, 2))
+    expect get_statuses(holders, "/tulips") == [401, 200]
   })
 }
 
 // ## Mistyped parameters
 
 const usual_answer: List<Text> = ["1 x 2 04-10..04-14 fresh"]
-
-// The field that a 400 names.
-fn refused_for(reply: Reply) -> Text {
-  expect reply.status() == 400
-  reply.text_at("field")
-}
 
 test "a parameter that a search, a plan or a list doesn't take is refused by name" {
   with_server(() => {
@@ -1711,7 +1717,7 @@ test "a parameter that a search, a plan or a list doesn't take is refused by nam
     }
 
     others = [add_account("ann"), anonymous()]
-    expect others.map(client => client.get("{plan_path()}&traits=red").status()) == [403, 401]
+    expect get_statuses(others, "{plan_path()}&traits=red") == [403, 401]
     expect planned(bea.get("{plan_path()}&new_only=true&limit=5")) == usual_answer
 
     first = bea.get("/tulips?limit=1")
@@ -1781,7 +1787,7 @@ test "each search, plan and list takes its own parameters, and refuses any other
 
 // ## Spaces in names and traits
 
-fn with_name(name: Str) -> Text { json.object().put("name", name).finish() }
+fn name_body(name: Str) -> Text { json.object().put("name", name).finish() }
 
 test "a trait or a name matches whatever spaces are between its words" {
   with_server(() => {
@@ -1794,11 +1800,11 @@ test "a trait or a name matches whatever spaces are between its words" {
     }
 
     for name in ["Queen  of Night", "Queen of\u{a0}Night"] {
-      expect bea.post("/tulips", with_name(name)).status() == 409
+      expect bea.post("/tulips", name_body(name)).status() == 409
     }
 
-    expect bea.post("/tulips", with_name("QueenofNight")).status() == 201
-    expect bea.post("/tulips", with_name("Big  Smile")).text_at("name") == "Big  Smile"
+    expect bea.post("/tulips", name_body("QueenofNight")).status() == 201
+    expect bea.post("/tulips", name_body("Big  Smile")).text_at("name") == "Big  Smile"
     expect bea.get("/tulips?name=big+smile").text_at("items.0.name") == "Big  Smile"
   })
 }
@@ -1811,9 +1817,9 @@ test "a trait's limit counts a run of spaces as one, and the database refuses an
       expect bea.patch("/tulips/1", traits.finish()).status() == status
     }
 
-    expect outcome_of("update tulip set name_key = 'a  b' where id = 1") != "saved"
-    expect outcome_of("update tulip set traits = array['a', 'b' || chr(160) || 'c']") != "saved"
-    expect outcome_of("update tulip set name_key = 'a b', traits = array['b c'] where id = 1")
+    expect try_sql("update tulip set name_key = 'a  b' where id = 1") != "saved"
+    expect try_sql("update tulip set traits = array['a', 'b' || chr(160) || 'c']") != "saved"
+    expect try_sql("update tulip set name_key = 'a b', traits = array['b c'] where id = 1")
       == "saved"
   })
 }
@@ -1837,18 +1843,18 @@ test "tulips that an older build recorded match too, and keep their names even i
 
   test_db.run(main, older, inserts: [rows], () => {
     expect planned(admin().get(plan_path())) == usual_answer
-    for id in [1, 3] { mark(admin(), id, :lost) }
+    for id in [1, 3] { set_status(admin(), id, :lost) }
     expect named("queen of night") == ["1 Queen of Night", "3 Queen  of Night"]
-    expect admin().post("/tulips", with_name("Queen of Night")).status() == 409
-    expect admin().patch("/tulips/2", with_name("Queen of Night")).status() == 409
+    expect admin().post("/tulips", name_body("Queen of Night")).status() == 409
+    expect admin().patch("/tulips/2", name_body("Queen of Night")).status() == 409
 
     // Whichever is renamed, the other goes on holding the name.
     (renamed, left) = each((3, "1 Queen of Night"), (1, "3 Queen  of Night"))
-    expect admin().patch("/tulips/{renamed}", with_name("Night Rider")).status() == 200
+    expect admin().patch("/tulips/{renamed}", name_body("Night Rider")).status() == 200
     expect named("queen of night") == [left]
-    expect admin().post("/tulips", with_name("Queen of Night")).status() == 409
-    expect admin().patch("/tulips/{renamed}", with_name("Queen of Night")).status() == 409
-    expect outcome_of("update tulip set name_key = 'night rider' where id = 2") != "saved"
+    expect admin().post("/tulips", name_body("Queen of Night")).status() == 409
+    expect admin().patch("/tulips/{renamed}", name_body("Queen of Night")).status() == 409
+    expect try_sql("update tulip set name_key = 'night rider' where id = 2") != "saved"
   })
 }
 
@@ -1879,8 +1885,8 @@ test "the kind or number of spaces between words changes no pair, and makes no n
       expect paths.map(path => copy bea.get(path.replace("strong+stem", asked)).body) == before
       expect registered(bea, "?trait={asked}") == ["2 growing"]
       expect named(respaced("queen of night")) == ["1 Queen of Night"]
-      expect bea.post("/tulips", with_name(respaced("Queen of Night"))).status() == 409
-      expect bea.patch("/tulips/2", with_name(respaced("Queen of Night"))).status() == 409
+      expect bea.post("/tulips", name_body(respaced("Queen of Night"))).status() == 409
+      expect bea.patch("/tulips/2", name_body(respaced("Queen of Night"))).status() == 409
     }
   })
 }
@@ -2092,14 +2098,14 @@ fn as_statuses_change(
   for at, tulip in nursery {
     if Sim.below(2) == 0 { continue }
     is_lost = Sim.below(2) == 0
-    mark(client, entered[at].id, if is_lost { :lost } else { :discarded })
+    set_status(client, entered[at].id, if is_lost { :lost } else { :discarded })
     marked[at] = if is_lost { model.lost(tulip) } else { model.discarded(tulip) }
     shown[at].flowering_json = "null"
   }
 
   compare(marked, shown)
 
-  for tulip in entered { mark(client, tulip.id, :growing) }
+  for tulip in entered { set_status(client, tulip.id, :growing) }
   expect saved_rows().sorted() == before
   compare(nursery, entered)
 }
@@ -2251,7 +2257,7 @@ test "no route serves a request whose token ended while it was being sent" {
     var served = List<Text>()
     for (method, pattern) in scenarios.served_routes() {
       if pattern == "/healthz" { continue }
-      ann = with_token("ann", admin().post("/accounts/2/token", "").text_at("token"))
+      ann = give_token(admin(), 2)
       reply = send_slowly(ann, method, scenarios.fill_in_path(pattern, ["1"])[0], () => {
         expect admin().call(ending, path, "").status() is 201 | 204
       })
