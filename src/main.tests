@@ -872,7 +872,7 @@ test "the database itself refuses a name that's taken, and dates that are out of
 const goal: Str = "/pairs?trait=early&trait=Purple&trait=strong%20stem&generations=2"
 
 // Adds a tulip that flowers between two days of April 2027.
-fn add_flowering(
+fn add_april_tulip(
   client: TestClient,
   name: Str,
   details: Str,
@@ -898,10 +898,10 @@ fn offered(client: TestClient, path: Str = goal) -> List<Text> {
 test "pairs are ranked by their harvests, and say who supplies the pollen" {
   with_server(() => {
     bea = add_account("bea", :breeder)
-    a = add_flowering(bea, "A", early_purple + `,"pollen_fertility":"fertile"`)
-    b = add_flowering(bea, "B", strong)
-    c = add_flowering(bea, "C", strong, 15, 25)
-    _ = add_flowering(bea, "D", `,"traits":["early"]`)
+    a = add_april_tulip(bea, "A", early_purple + `,"pollen_fertility":"fertile"`)
+    b = add_april_tulip(bea, "B", strong)
+    c = add_april_tulip(bea, "C", strong, 15, 25)
+    _ = add_april_tulip(bea, "D", `,"traits":["early"]`)
     for (seed_parent, pollen_parent, seeds) in [(a, b, 40), (b, a, 10), (c, a, 90), (c, a, 30)] {
       _ = pollinate(bea, seed_parent, pollen_parent, 2, seeds)
     }
@@ -928,7 +928,7 @@ test "pairs are ranked by their harvests, and say who supplies the pollen" {
 test "one more failed attempt doesn't make a direction the better one" {
   with_server(() => {
     bea = add_account("bea", :breeder)
-    (a, b) = (add_flowering(bea, "A", early_purple), add_flowering(bea, "B", strong))
+    (a, b) = (add_april_tulip(bea, "A", early_purple), add_april_tulip(bea, "B", strong))
     _ = (pollinate(bea, a, b, 13, 1), pollinate(bea, b, a, 13, 1))
     expect offered(bea) == ["A x B"]
     _ = pollinate(bea, b, a, 1, 0)  // Both are still shown as 0.07 seeds per attempt.
@@ -939,7 +939,7 @@ test "one more failed attempt doesn't make a direction the better one" {
 test "stored pollen is offered only while it's usable" {
   with_server(() => {
     bea = add_account("bea", :breeder)
-    (gone, _) = (add_tulip(bea, "A", early_purple), add_flowering(bea, "B", strong))
+    (gone, _) = (add_tulip(bea, "A", early_purple), add_april_tulip(bea, "B", strong))
     _ = set_flowering(bea, gone, "2026-04-10", "2026-04-20")
     lot = store_pollen(bea, gone, "2026-04-12", "2027-04-09").int_at("id")
     expect offered(bea) == []
@@ -979,7 +979,7 @@ test "stored pollen isn't offered for days before it was collected" {
 test "of two lots that give as many days, the one that was recorded first is named" {
   with_server(() => {
     bea = add_account("bea", :breeder)
-    (a, _) = (add_tulip(bea, "A", early_purple), add_flowering(bea, "B", strong))
+    (a, _) = (add_tulip(bea, "A", early_purple), add_april_tulip(bea, "B", strong))
     _ = store_pollen(bea, a, "2026-04-11", "2027-04-19")  // one day short
     first = store_pollen(bea, a, "2026-04-13", "2027-04-25").int_at("id")
     _ = store_pollen(bea, a, "2026-04-12", "2027-04-20")
@@ -995,7 +995,7 @@ test "of two lots that give as many days, the one that was recorded first is nam
 test "half siblings are excluded, whichever of their parents they share" {
   with_server(() => {
     bea = add_account("bea", :breeder)
-    (a, b) = (add_flowering(bea, "A", early_purple), add_flowering(bea, "B", strong))
+    (a, b) = (add_april_tulip(bea, "A", early_purple), add_april_tulip(bea, "B", strong))
     common = add_tulip(bea, "Common")
     roles = ["seed_parent_id", "pollen_parent_id"]
     for child in [a, b] {
@@ -1016,7 +1016,7 @@ test "cousins are excluded at two generations, through ancestors that no longer 
   with_server(() => {
     bea = add_account("bea", :breeder)
     _ = bea.delete("/tulips/{add_tulip(bea, "Mistake")}")  // so that the ids have a gap
-    (a, b) = (add_flowering(bea, "A", early_purple), add_flowering(bea, "B", strong))
+    (a, b) = (add_april_tulip(bea, "A", early_purple), add_april_tulip(bea, "B", strong))
     founder = add_tulip(bea, "Founder")
     for (cousin, field) in [(a, "seed_parent_id"), (b, "pollen_parent_id")] {
       parent = add_tulip(bea, "Parent of {cousin}", ",\"{field}\":{founder}")
@@ -1032,7 +1032,7 @@ test "cousins are excluded at two generations, through ancestors that no longer 
 test "a search starts from today, and outlasts a kill" {
   with_server(() => {
     bea = add_account("bea", :breeder)
-    _ = (add_flowering(bea, "A", early_purple), add_flowering(bea, "B", strong))
+    _ = (add_april_tulip(bea, "A", early_purple), add_april_tulip(bea, "B", strong))
     kill()
     wait(day * 50)
     start([])
@@ -1065,15 +1065,21 @@ fn plan_path(keep_days: Int = 30, from: Str = "2027-01-07") -> Text {
 
 const search_2027: Str = "/pairs?trait=purple&trait=strong+stem&generations=2&from=2027-01-07"
 
+// Flowerings of last spring. Only the first two overlap.
+const early_april: (Str, Str) = ("2026-04-02", "2026-04-14")
+const mid_april: (Str, Str) = ("2026-04-10", "2026-04-18")
+const late_april: (Str, Str) = ("2026-04-20", "2026-04-28")
+const early_may: (Str, Str) = ("2026-05-01", "2026-05-12")
+
 // Adds a tulip for each flowering, and returns a breeder. Only tulip 1 is purple, and the others
 // have a strong stem.
 fn breeder_with(flowerings: [(Str, Str)]) -> TestClient {
   bea = add_account("bea", :breeder)
   for at, (first_day, last_day) in flowerings {
-    id = if at == 0 {
-      add_tulip(bea, "Purple Prince", `,"traits":["purple"]`)
-    } else {
-      add_tulip(bea, "Tulip {at + 1}", strong)
+    id = match at {
+      0 => add_tulip(bea, "Queen of Night", `,"traits":["purple"]`)
+      1 => add_tulip(bea, "Menton", strong)
+      else => add_tulip(bea, "Tulip {at + 1}", strong)
     }
 
     expect set_flowering(bea, id, first_day, last_day).status() == 200
@@ -1124,7 +1130,7 @@ fn flowering_json(first_day: Str, last_day: Str, is_expected: Bool) -> Text {
     .finish()
 }
 
-fn breeder_with_history() -> TestClient {
+fn breeder_with_four_earlier_years() -> TestClient {
   bea = breeder_with([("2023-03-01", "2023-03-05"), ("2027-04-12", "2027-04-22")])
   _ = set_flowering(bea, 1, "2024-04-02", "2024-04-12")
   _ = set_flowering(bea, 1, "2025-04-05", "2025-04-15")
@@ -1138,7 +1144,7 @@ fn has_one_tulip_and_no_pair(found: Reply) -> Bool {
 
 test "a plan expects a flowering from earlier years, says so, and saves nothing" {
   with_server(() => {
-    bea = breeder_with_history()
+    bea = breeder_with_four_earlier_years()
     before = saved_rows()
     found = bea.get(plan_path())
     expect planned(found) == ["1 x 2 04-12..04-15 fresh"] and found.json_at("collections") == "[]"
@@ -1158,7 +1164,7 @@ test "a plan expects a flowering from earlier years, says so, and saves nothing"
 
 test "a recorded flowering stands even once it's over, and none is expected after a year without" {
   with_server(() => {
-    bea = breeder_with_history()
+    bea = breeder_with_four_earlier_years()
     _ = set_flowering(bea, 1, "2027-04-01", "2027-04-08")
     expect has_one_tulip_and_no_pair(bea.get(plan_path(from: "2027-04-10")))
 
@@ -1170,13 +1176,9 @@ test "a recorded flowering stands even once it's over, and none is expected afte
   })
 }
 
-fn breeder_with_early_and_late() -> TestClient {
-  breeder_with([("2026-04-02", "2026-04-14"), ("2026-05-01", "2026-05-12")])
-}
-
 test "the days to collect on depend on how long pollen keeps, and on the first day" {
   with_server(() => {
-    bea = breeder_with_early_and_late()
+    bea = breeder_with([early_april, early_may])
     for keep_days in [0, 16] {
       found = bea.get(plan_path(keep_days))
       expect planned(found) == [] and outcomes(found) == ["cannot_be_crossed 1"]
@@ -1201,7 +1203,7 @@ test "the days to collect on depend on how long pollen keeps, and on the first d
 
 test "a plan uses a stored lot before it collects, even from a tulip that won't flower" {
   with_server(() => {
-    bea = breeder_with_early_and_late()
+    bea = breeder_with([early_april, early_may])
     lot = store_pollen(bea, 1, "2026-04-08", "2027-05-02").int_at("id")
     stored = bea.get(plan_path())
     expect planned(stored) == ["2 x 1 05-01..05-02 stored"]
@@ -1241,28 +1243,21 @@ test "a plan works at both ends of the calendar" {
   })
 }
 
-// Tulip 4 overlaps tulip 1, and the others are later. Tulip 5 is its seedling.
-fn breeder_with_five() -> TestClient {
-  bea = breeder_with([
-    ("2026-04-02", "2026-04-14"),
-    ("2026-05-01", "2026-05-12"),
-    ("2026-04-20", "2026-04-28"),
-    ("2026-04-10", "2026-04-18"),
-    ("2026-04-20", "2026-04-28"),
-  ])
-
+// Tulips 2 and 3 flower after tulip 1, and tulip 4 overlaps it. Tulip 5 is its seedling.
+fn breeder_with_late_and_related_partners() -> TestClient {
+  bea = breeder_with([early_april, early_may, late_april, mid_april, late_april])
   expect set_parent(bea, 5, "seed_parent_id", 1).status() == 200
   bea
 }
 
-fn prince_is_collected_for(seed_parent_ids: Str) -> Text {
-  `[{"tulip_id":1,"name":"Purple Prince","collect_from":"2027-04-12","collect_by":"2027-04-14",`
+fn queen_is_collected_for(seed_parent_ids: Str) -> Text {
+  `[{"tulip_id":1,"name":"Queen of Night","collect_from":"2027-04-12","collect_by":"2027-04-14",`
     + "\"seed_parent_ids\":{seed_parent_ids}}]"
 }
 
 test "the work list has the days that serve all of a tulip's listed crosses" {
   with_server(() => {
-    bea = breeder_with_five()
+    bea = breeder_with_late_and_related_partners()
     found = bea.get(plan_path())
     expect planned(found) == [
       "1 x 4 04-10..04-14 fresh",
@@ -1270,7 +1265,7 @@ test "the work list has the days that serve all of a tulip's listed crosses" {
       "3 x 1 04-20..04-28 to_collect 04-02..04-14",
     ]
     expect outcomes(found) == ["too_related 1", "suitable 3"]
-    expect found.json_at("collections") == prince_is_collected_for("[2,3]")
+    expect found.json_at("collections") == queen_is_collected_for("[2,3]")
 
     shorter = bea.get("{plan_path()}&limit=1")
     expect shorter.json_at("collections") == "[]" and outcomes(shorter) == outcomes(found)
@@ -1296,7 +1291,7 @@ test "the work list is in order of last day and then id, however the pairs rank"
 
 test "new_only leaves out the crosses that were made, harvested or not, but not their reverses" {
   with_server(() => {
-    bea = breeder_with_five()
+    bea = breeder_with_late_and_related_partners()
     _ = (pollinate(bea, 3, 1, 2, 100), pollinate(bea, 4, 1, 1), pollinate(bea, 5, 1, 1))
     for given in ["", "&new_only=false"] {
       found = bea.get(plan_path() + given)
@@ -1307,7 +1302,7 @@ test "new_only leaves out the crosses that were made, harvested or not, but not 
       ]
       expect found.json_at("pairs_covering_goal")
         == `{"cannot_be_crossed":0,"too_related":1,"already_made":0,"suitable":3}`
-      expect found.json_at("collections") == prince_is_collected_for("[2,3]")
+      expect found.json_at("collections") == queen_is_collected_for("[2,3]")
     }
 
     new = bea.get("{plan_path()}&new_only=true")
@@ -1316,7 +1311,7 @@ test "new_only leaves out the crosses that were made, harvested or not, but not 
     expect new.json_at("pairs.0.similar_crosses")
       == `{"attempts":2,"seeds":100,"seeds_per_attempt":50.00}`
     expect outcomes(new) == ["too_related 1", "already_made 1", "suitable 2"]
-    expect new.json_at("collections") == prince_is_collected_for("[2]")
+    expect new.json_at("collections") == queen_is_collected_for("[2]")
   })
 }
 
@@ -1348,15 +1343,6 @@ test "a plan needs a breeder, and to be told how long pollen keeps" {
 
 // ## Lost and discarded tulips
 
-// Tulip 3 overlaps tulip 1, and tulip 2 is later.
-fn breeder_with_three() -> TestClient {
-  breeder_with([
-    ("2026-04-02", "2026-04-14"),
-    ("2026-05-01", "2026-05-12"),
-    ("2026-04-10", "2026-04-18"),
-  ])
-}
-
 fn set_status(client: TestClient, id: Int, status: tulips.Status) {
   reply = client.patch("/tulips/{id}", json.object().put("status", status.name).finish())
   expect reply.status() == 200 and reply.text_at("status") == status.name
@@ -1372,7 +1358,7 @@ fn registered(client: TestClient, query: Str = "") -> List<Text> {
 
 test "a tulip is growing until it's marked, and can be listed by its status" {
   with_server(() => {
-    bea = breeder_with_three()
+    bea = breeder_with([early_april, early_may, mid_april])
     set_status(bea, 3, :discarded)
     added = bea.post("/tulips", `{"name":"Tulip 4","traits":["purple"],"status":"discarded"}`)
     expect added.status() == 201 and added.text_at("status") == "discarded"
@@ -1400,7 +1386,7 @@ test "field staff can change any status to any other, and other corrections leav
 
 test "any other status is refused by name, and changes nothing" {
   with_server(() => {
-    bea = breeder_with_three()
+    bea = breeder_with([early_april, early_may, mid_april])
     var replies = List<Reply>()
     for given in [`"dead"`, `"Lost"`, `"stored"`, `""`, "null", "1"] {
       replies.push(bea.post("/tulips", "\{\"name\":\"Negrita\",\"status\":{given}}"))
@@ -1451,7 +1437,7 @@ const collected_for_2: Str = "2 x 1 05-01..05-12 to_collect 04-12..04-14"
 
 test "a discarded tulip isn't offered until it's set back to growing" {
   with_server(() => {
-    (bea, ann) = (breeder_with_three(), add_account("ann"))
+    (bea, ann) = (breeder_with([early_april, early_may, mid_april]), add_account("ann"))
     (plan, searched) = (bea.get(plan_path()), bea.get(search_2026))
     expect registered(bea) == ["1 growing", "2 growing", "3 growing"]
     expect summary(plan)
@@ -1472,7 +1458,7 @@ test "a discarded tulip isn't offered until it's set back to growing" {
 
 test "nothing is collected from a lost tulip, but its traits count until it's discarded" {
   with_server(() => {
-    bea = breeder_with_three()
+    bea = breeder_with([early_april, early_may, mid_april])
     for (status, missing) in [(tulips.Status.lost, "[]"), (:discarded, `["purple"]`)] {
       set_status(bea, 1, status)
       plan = bea.get(plan_path())
@@ -1484,7 +1470,7 @@ test "nothing is collected from a lost tulip, but its traits count until it's di
 
 test "a lost tulip's stored pollen is offered, and a discarded one's isn't" {
   with_server(() => {
-    bea = breeder_with_three()
+    bea = breeder_with([early_april, early_may, mid_april])
     lot = store_pollen(bea, 1, "2026-04-12", "2027-05-02").int_at("id")
     set_status(bea, 1, :lost)
     (plan, searched) = (bea.get(plan_path()), bea.get(search_2026))
@@ -1508,7 +1494,7 @@ test "a lost tulip's stored pollen is offered, and a discarded one's isn't" {
 
 test "a discarded tulip's harvests can be recorded, and count toward similar crosses" {
   with_server(() => {
-    bea = breeder_with_three()
+    bea = breeder_with([early_april, early_may, mid_april])
     set_status(bea, 3, :discarded)
     expect pollinate(bea, 3, 1, 2, 100, made_on: "2026-04-12").status() == 201
     expect cross_counts(bea, 3, 1) == (2, 100, 0)
@@ -1521,7 +1507,7 @@ test "a discarded tulip's harvests can be recorded, and count toward similar cro
 
 test "records that are entered while a tulip is marked only count once it's growing again" {
   with_server(() => {
-    bea = breeder_with_three()
+    bea = breeder_with([early_april, early_may, mid_april])
     set_status(bea, 3, each(tulips.Status.lost, :discarded))
     expect set_flowering(bea, 3, "2027-04-12", "2027-04-18").status() == 200
     lot = store_pollen(bea, 3, "2026-04-12", "2027-05-02").int_at("id")
@@ -1535,7 +1521,7 @@ test "records that are entered while a tulip is marked only count once it's grow
 
 test "a lost or discarded ancestor still makes two tulips related" {
   with_server(() => {
-    bea = breeder_with_three()
+    bea = breeder_with([early_april, early_may, mid_april])
     (parent, founder) = (add_tulip(bea, "Parent"), add_tulip(bea, "Founder"))
     for (child, its_parent) in [(1, parent), (parent, founder), (3, founder)] {
       set_status(bea, its_parent, each(tulips.Status.lost, :discarded))
@@ -1550,7 +1536,7 @@ test "a lost or discarded ancestor still makes two tulips related" {
 
 test "a discarded tulip is read whichever record names it" {
   with_server(() => {
-    bea = breeder_with_three()
+    bea = breeder_with([early_april, early_may, mid_april])
     gone = add_tulip(bea, "Gone", `,"status":"discarded"`)
     recorded = match each(0..5) {
       0 => set_parent(bea, 1, "seed_parent_id", gone)
@@ -1567,18 +1553,9 @@ test "a discarded tulip is read whichever record names it" {
 
 // ## Repeated writes
 
-// The two flower together, so a plan or a search for both of their traits has one pair.
-fn breeder_with_two() -> TestClient {
-  bea = add_account("bea", :breeder)
-  queen = add_tulip(bea, "Queen of Night", `,"traits":["purple"]`)
-  _ = set_flowering(bea, queen, "2026-04-02", "2026-04-14")
-  _ = set_flowering(bea, add_tulip(bea, "Menton", strong), "2026-04-10", "2026-04-18")
-  bea
-}
-
 test "a write that's repeated after a day, or after most of a year and a restart, is done once" {
   with_server(() => {
-    bea = breeder_with_two()
+    bea = breeder_with([early_april, mid_april])
     (with_k, with_p) = (with_key(bea, "k"), with_key(bea, "p"))
     expect pollinate(with_k, 1, 2, 2, 100, made_on: "2026-04-12").int_at("id") == 1
     set_status(with_p, 1, :growing)
@@ -1669,7 +1646,7 @@ test "any write that's repeated within 365 days gets its first reply, and change
 
 test "a key is forgotten after 366 days, and lasts as long again once it's reused" {
   with_server(() => {
-    keyed = with_key(breeder_with_two(), "k")
+    keyed = with_key(breeder_with([early_april, mid_april]), "k")
     for (delay, id) in [(0s, 1), (day * 366 - 1m, 1), (2m, 2), (day * 365, 2)] {
       wait(delay)
       expect pollinate(keyed, 1, 2, 2, 100).int_at("id") == id
@@ -1698,11 +1675,12 @@ test "asking for a token makes a new one, even under the same key" {
 
 // ## Mistyped parameters
 
-const usual_answer: List<Text> = ["1 x 2 04-10..04-14 fresh"]
+// What's offered for tulips of `early_april` and `mid_april`.
+const one_fresh_cross: List<Text> = ["1 x 2 04-10..04-14 fresh"]
 
 test "a parameter that a search, a plan or a list doesn't take is refused by name" {
   with_server(() => {
-    bea = breeder_with_two()
+    bea = breeder_with([early_april, mid_april])
     for (path, name) in [
       ("{plan_path()}&traits=red", "traits"),
       ("{plan_path()}&newonly=true", "newonly"),
@@ -1718,7 +1696,7 @@ test "a parameter that a search, a plan or a list doesn't take is refused by nam
 
     others = [add_account("ann"), anonymous()]
     expect get_statuses(others, "{plan_path()}&traits=red") == [403, 401]
-    expect planned(bea.get("{plan_path()}&new_only=true&limit=5")) == usual_answer
+    expect planned(bea.get("{plan_path()}&new_only=true&limit=5")) == one_fresh_cross
 
     first = bea.get("/tulips?limit=1")
     expect first.int_at("items.size") == 1 and first.int_at("items.0.id") == 1
@@ -1728,12 +1706,12 @@ test "a parameter that a search, a plan or a list doesn't take is refused by nam
 
 test "a slip is named ahead of what it left out, and a name may be encoded" {
   with_server(() => {
-    bea = breeder_with_two()
+    bea = breeder_with([early_april, mid_april])
     expect refused_for(bea.get(plan_path().replace("trait", "traits"))) == "traits"
     expect refused_for(bea.get(plan_path().replace("keep_days", "keep"))) == "keep"
     expect refused_for(bea.get("{plan_path()}&new-only")) == "new-only"
     expect refused_for(bea.get("/tulips?%0D=1")) == "\r"
-    expect planned(bea.get(plan_path().replace("keep_", "&keep%5F") + "&")) == usual_answer
+    expect planned(bea.get(plan_path().replace("keep_", "&keep%5F") + "&")) == one_fresh_cross
     expect registered(bea, "?") == ["1 growing", "2 growing"]
   })
 }
@@ -1760,7 +1738,7 @@ test "each search, plan and list takes its own parameters, and refuses any other
 ) {
   set_time_limit(2m)
   with_server(() => {
-    _ = breeder_with_two()
+    _ = breeder_with([early_april, mid_april])
     for (method, pattern) in scenarios.served_routes() {
       path = scenarios.fill_in_path(pattern, ["1"])[0]
       if method == "GET" { expect parameters.has(path) or single_reads.has(path) }
@@ -1791,12 +1769,12 @@ fn name_body(name: Str) -> Text { json.object().put("name", name).finish() }
 
 test "a trait or a name matches whatever spaces are between its words" {
   with_server(() => {
-    bea = breeder_with_two()
+    bea = breeder_with([early_april, mid_april])
     pasted = json.object().put("traits", ["strong\u{a0}stem", "strong  stem", "strong\tstem"])
     expect bea.patch("/tulips/2", pasted.finish()).json_at("traits") == `["strong stem"]`
     for path in [plan_path(), search_2026] {
-      expect planned(bea.get(path)) == usual_answer
-      expect planned(bea.get(path.replace("strong+stem", "strong++stem"))) == usual_answer
+      expect planned(bea.get(path)) == one_fresh_cross
+      expect planned(bea.get(path.replace("strong+stem", "strong++stem"))) == one_fresh_cross
     }
 
     for name in ["Queen  of Night", "Queen of\u{a0}Night"] {
@@ -1811,7 +1789,7 @@ test "a trait or a name matches whatever spaces are between its words" {
 
 test "a trait's limit counts a run of spaces as one, and the database refuses any other run" {
   with_server(() => {
-    bea = breeder_with_two()
+    bea = breeder_with([early_april, mid_april])
     for (over, status) in [(0, 200), (1, 400)] {
       traits = json.object().put("traits", ["a \u{a0} {"b".repeat(58 + over)}"])
       expect bea.patch("/tulips/1", traits.finish()).status() == status
@@ -1842,7 +1820,7 @@ test "tulips that an older build recorded match too, and keep their names even i
     """
 
   test_db.run(main, older, inserts: [rows], () => {
-    expect planned(admin().get(plan_path())) == usual_answer
+    expect planned(admin().get(plan_path())) == one_fresh_cross
     for id in [1, 3] { set_status(admin(), id, :lost) }
     expect named("queen of night") == ["1 Queen of Night", "3 Queen  of Night"]
     expect admin().post("/tulips", name_body("Queen of Night")).status() == 409
@@ -1874,7 +1852,7 @@ fn respaced(text: Str) -> Text {
 
 test "the kind or number of spaces between words changes no pair, and makes no name new" {
   with_server(() => {
-    bea = breeder_with_two()
+    bea = breeder_with([early_april, mid_april])
     paths = [plan_path(), search_2026]
     before = paths.map(path => copy bea.get(path).body)
     for _ in 0..20 {
@@ -2223,8 +2201,8 @@ test "the server's plans agree with the plain model" (limit: pairing.Limit) {
 
 fn set_up_team(name: Str) -> Customer {
   (breeder, helper) = (add_account(name, :breeder), add_account("{name}'s helper"))
-  a = add_flowering(breeder, "{name} A", early_purple)
-  b = add_flowering(breeder, "{name} B", strong)
+  a = add_april_tulip(breeder, "{name} A", early_purple)
+  b = add_april_tulip(breeder, "{name} B", strong)
   _ = store_pollen(breeder, a, "2026-04-12", "2027-04-30")
   _ = pollinate(breeder, a, b, 2, 100)
   _ = breeder.get("/crosses/{a}/{b}")
