@@ -845,8 +845,8 @@ test "the largest tulip and the largest goal fit in a request" {
     (in_json, in_query) = (`\ud83c\udf37`, "🌷".percent_encode())
     traits = List.filled_by(100, n => "\"{in_json.repeat(58)}{n.zero_pad(2)}\"").join(", ")
     saved = bea.post("/tulips", "\{\"name\": \"{in_json.repeat(100)}\", \"traits\": [{traits}]}")
-    wanted = List.filled_by(64, n => "trait={in_query.repeat(58)}{n.zero_pad(2)}&").join("")
-    found = bea.get("/pairs?{wanted}generations=2")
+    wanted = List.filled_by(64, n => "{in_query.repeat(58)}{n.zero_pad(2)}")
+    found = bea.get(search_path(Query { traits: wanted }))
     expect (saved.status(), found.status()) == (201, 200)
     expect found.json_at("traits_no_tulip_has") == "[]"
   })
@@ -869,7 +869,33 @@ test "the database itself refuses a name that's taken, and dates that are out of
 
 // ## The search
 
-const goal: Str = "/pairs?trait=early&trait=Purple&trait=strong%20stem&generations=2"
+// What a search or a plan is asked. Its traits are written as they're sent in the URL.
+data Query {
+  traits: List<Text> = ["purple", "strong+stem"],
+  generations: Int = 2,
+  from: Text? = "2027-01-07",
+  limit: Int? = none,
+}
+
+const last_spring = Query { from: "2026-03-01" }
+
+fn query_string(query: Query) -> Text {
+  var parts = query.traits.map(trait => "trait={trait}")
+  parts.push("generations={query.generations}")
+  if query.from is some(from) { parts.push("from={from}") }
+  if query.limit is some(limit) { parts.push("limit={limit}") }
+  parts.join("&")
+}
+
+fn search_path(query: Query = Query {}) -> Text { "/pairs?{query_string(query)}" }
+
+fn plan_path(query: Query = Query {}, keep_days: Int? = 30) -> Text {
+  path = "/plan?{query_string(query)}"
+  if keep_days is some(days) { "{path}&keep_days={days}" } else { path }
+}
+
+const three_traits = Query { traits: ["early", "Purple", "strong%20stem"], from: none }
+const todays_search: Text = search_path(three_traits)
 
 // Adds a tulip that flowers between two days of April 2027.
 fn add_april_tulip(
@@ -887,14 +913,6 @@ fn add_april_tulip(
 const early_purple: Str = `,"traits":["early","purple","fringed"]`
 const strong: Str = `,"traits":["strong stem"]`
 
-// Each is written as breeders do, with the seed parent first.
-fn offered(client: TestClient, path: Str = goal) -> List<Text> {
-  found = client.get(path)
-  List.filled_by(found.int_at("pairs.size"), at => {
-    "{found.text_at("pairs.{at}.seed_parent.name")} x {found.text_at("pairs.{at}.pollen_parent.name")}"
-  })
-}
-
 test "pairs are ranked by their harvests, and say who supplies the pollen" {
   with_server(() => {
     bea = add_account("bea", :breeder)
@@ -907,9 +925,11 @@ test "pairs are ranked by their harvests, and say who supplies the pollen" {
     }
 
     _ = pollinate(bea, c, a, 50)  // It awaits its harvest, so it isn't a failure.
-    expect offered(bea) == ["C x A", "A x B"]
-    expect offered(bea, "{goal}&limit=1") == ["C x A"]
-    expect bea.get(goal).json_at("pairs.0")
+    expect offered(bea.get(todays_search))
+      == ["{c} x {a} 04-15..04-20 fresh", "{a} x {b} 04-10..04-20 fresh"]
+    expect offered(bea.get(search_path(Query { ..three_traits, limit: 1 })))
+      == ["{c} x {a} 04-15..04-20 fresh"]
+    expect bea.get(todays_search).json_at("pairs.0")
       == [
         `{"seed_parent":{"id":3,"name":"C","wanted_traits":["strong stem"],"fertility":"unknown"},`,
         `"pollen_parent":{"id":1,"name":"A","wanted_traits":["early","purple"],"fertility":"fertile"},`,
@@ -919,9 +939,10 @@ test "pairs are ranked by their harvests, and say who supplies the pollen" {
       ].join("")
 
     _ = bea.patch("/tulips/{c}", `{"seed_fertility":"sterile"}`)
-    expect offered(bea) == ["A x B", "A x C"]
+    expect offered(bea.get(todays_search))
+      == ["{a} x {b} 04-10..04-20 fresh", "{a} x {c} 04-15..04-20 fresh"]
     _ = bea.patch("/tulips/{c}", `{"pollen_fertility":"sterile"}`)
-    expect offered(bea) == ["A x B"]
+    expect offered(bea.get(todays_search)) == ["{a} x {b} 04-10..04-20 fresh"]
   })
 }
 
@@ -930,33 +951,33 @@ test "one more failed attempt doesn't make a direction the better one" {
     bea = add_account("bea", :breeder)
     (a, b) = (add_april_tulip(bea, "A", early_purple), add_april_tulip(bea, "B", strong))
     _ = (pollinate(bea, a, b, 13, 1), pollinate(bea, b, a, 13, 1))
-    expect offered(bea) == ["A x B"]
+    expect offered(bea.get(todays_search)) == ["{a} x {b} 04-10..04-20 fresh"]
     _ = pollinate(bea, b, a, 1, 0)  // Both are still shown as 0.07 seeds per attempt.
-    expect offered(bea) == ["A x B"]
+    expect offered(bea.get(todays_search)) == ["{a} x {b} 04-10..04-20 fresh"]
   })
 }
 
 test "stored pollen is offered only while it's usable" {
   with_server(() => {
     bea = add_account("bea", :breeder)
-    (gone, _) = (add_tulip(bea, "A", early_purple), add_april_tulip(bea, "B", strong))
+    (gone, b) = (add_tulip(bea, "A", early_purple), add_april_tulip(bea, "B", strong))
     _ = set_flowering(bea, gone, "2026-04-10", "2026-04-20")
     lot = store_pollen(bea, gone, "2026-04-12", "2027-04-09").int_at("id")
-    expect offered(bea) == []
-    expect bea.get(goal).int_at("pairs_covering_goal.cannot_be_crossed") == 1
+    expect offered(bea.get(todays_search)) == []
+    expect bea.get(todays_search).int_at("pairs_covering_goal.cannot_be_crossed") == 1
 
     _ = bea.patch("/pollen/{lot}", `{"usable_until":"2027-04-12"}`)
-    found = bea.get("{goal}&from=2027-04-12")
-    expect offered(bea) == ["B x A"]
+    found = bea.get(search_path(Query { ..three_traits, from: "2027-04-12" }))
+    expect offered(bea.get(todays_search)) == ["{b} x {gone} 04-10..04-12 stored"]
     expect found.json_at("pairs.0.pollen")
       == `{"source":"stored","lot_id":1,"location":"Freezer 2"}`
     expect found.text_at("pairs.0.first_day") == "2027-04-12"
     expect found.text_at("pairs.0.last_day") == "2027-04-12"
-    expect offered(bea, "{goal}&from=2027-04-13") == []
+    expect offered(bea.get(search_path(Query { ..three_traits, from: "2027-04-13" }))) == []
 
     for status in ["spoiled", "used_up"] {
       _ = bea.patch("/pollen/{lot}", json.object().text("status", status).finish())
-      expect offered(bea) == []
+      expect offered(bea.get(todays_search)) == []
     }
   })
 }
@@ -965,14 +986,14 @@ test "stored pollen isn't offered for days before it was collected" {
   with_server(() => {
     bea = add_account("bea", :breeder)
     (a, b) = (add_tulip(bea, "A", early_purple), add_tulip(bea, "B", strong))
-    last_spring = "{goal}&from=2026-03-01"
+    last_springs_search = search_path(Query { ..three_traits, from: "2026-03-01" })
     _ = set_flowering(bea, b, "2026-04-10", "2026-04-20")
     lot = store_pollen(bea, a, "2026-04-21", "2027-04-30").int_at("id")
-    expect offered(bea, last_spring) == []
+    expect offered(bea.get(last_springs_search)) == []
 
     _ = bea.patch("/pollen/{lot}", `{"collected_on":"2026-04-20"}`)
-    expect offered(bea, last_spring) == ["B x A"]
-    expect bea.get(last_spring).text_at("pairs.0.first_day") == "2026-04-20"
+    expect offered(bea.get(last_springs_search)) == ["{b} x {a} 04-20..04-20 stored"]
+    expect bea.get(last_springs_search).text_at("pairs.0.first_day") == "2026-04-20"
   })
 }
 
@@ -987,7 +1008,7 @@ test "of two lots that give as many days, the one that was recorded first is nam
 
     // A correction also moves the row to the end of its table.
     _ = bea.patch("/pollen/{first}", `{"location":"Freezer 1"}`)
-    expect bea.get(goal).json_at("pairs.0.pollen")
+    expect bea.get(todays_search).json_at("pairs.0.pollen")
       == `{"source":"stored","lot_id":2,"location":"Freezer 1"}`
   })
 }
@@ -1004,11 +1025,12 @@ test "half siblings are excluded, whichever of their parents they share" {
       }
     }
 
-    one_generation = goal.replace("generations=2", "generations=1")
-    expect offered(bea, one_generation) == ["A x B"]
+    one_generation = search_path(Query { ..three_traits, generations: 1 })
+    expect offered(bea.get(one_generation)) == ["{a} x {b} 04-10..04-20 fresh"]
     for child in [a, b] { _ = set_parent(bea, child, each(roles), common) }
-    expect offered(bea, one_generation) == []
-    expect offered(bea, goal.replace("generations=2", "generations=0")) == ["A x B"]
+    expect offered(bea.get(one_generation)) == []
+    expect offered(bea.get(search_path(Query { ..three_traits, generations: 0 })))
+      == ["{a} x {b} 04-10..04-20 fresh"]
   })
 }
 
@@ -1023,9 +1045,10 @@ test "cousins are excluded at two generations, through ancestors that no longer 
       _ = set_parent(bea, cousin, field, parent)
     }
 
-    expect offered(bea) == []
-    expect bea.get(goal).int_at("pairs_covering_goal.too_related") == 1
-    expect offered(bea, goal.replace("generations=2", "generations=1")) == ["A x B"]
+    expect offered(bea.get(todays_search)) == []
+    expect bea.get(todays_search).int_at("pairs_covering_goal.too_related") == 1
+    expect offered(bea.get(search_path(Query { ..three_traits, generations: 1 })))
+      == ["{a} x {b} 04-10..04-20 fresh"]
   })
 }
 
@@ -1036,16 +1059,17 @@ test "a search starts from today, and outlasts a kill" {
     kill()
     wait(day * 50)
     start([])
-    expect bea.get(goal).text_at("pairs.0.first_day") == "2027-04-20"
-    expect offered(bea, "{goal}&from=2027-04-21") == []
-    expect offered(bea, "{goal}&from=2028-01-01") == []
+    expect bea.get(todays_search).text_at("pairs.0.first_day") == "2027-04-20"
+    expect offered(bea.get(search_path(Query { ..three_traits, from: "2027-04-21" }))) == []
+    expect offered(bea.get(search_path(Query { ..three_traits, from: "2028-01-01" }))) == []
   })
 }
 
 test "a search needs a breeder and a whole goal, and points out a trait that nobody has" {
   with_server(() => {
     bea = add_account("bea", :breeder)
-    expect add_account("ann").get(goal).status() == 403 and anonymous().get(goal).status() == 401
+    expect add_account("ann").get(todays_search).status() == 403
+      and anonymous().get(todays_search).status() == 401
     for query in [
       "trait=early", "generations=2", "trait=&generations=2", "trait=a&generations=-1",
     ] {
@@ -1053,17 +1077,11 @@ test "a search needs a breeder and a whole goal, and points out a trait that nob
     }
 
     _ = add_tulip(bea, "A", early_purple)
-    expect bea.get(goal).json_at("traits_no_tulip_has") == `["strong stem"]`
+    expect bea.get(todays_search).json_at("traits_no_tulip_has") == `["strong stem"]`
   })
 }
 
 // ## The plan
-
-fn plan_path(keep_days: Int = 30, from: Str = "2027-01-07") -> Text {
-  "/plan?trait=purple&trait=strong+stem&generations=2&from={from}&keep_days={keep_days}"
-}
-
-const search_2027: Str = "/pairs?trait=purple&trait=strong+stem&generations=2&from=2027-01-07"
 
 // Flowerings of last spring. Only the first two overlap.
 const early_april: (Str, Str) = ("2026-04-02", "2026-04-14")
@@ -1094,8 +1112,8 @@ fn days_at(found: Reply, first: Str, last: Str) -> Text {
   [first, last].map(path => copy found.text_at(path).trim_prefix(from[..5])).join("..")
 }
 
-// Each pair's parents, days and pollen.
-fn planned(found: Reply) -> List<Text> {
+// Each pair's parents, days and pollen. The seed parent comes first, as breeders write it.
+fn offered(found: Reply) -> List<Text> {
   List.filled_by(found.int_at("pairs.size"), at => {
     pair = "pairs.{at}"
     var pollen = found.text_at("{pair}.pollen.source")
@@ -1117,8 +1135,8 @@ fn outcomes(found: Reply) -> List<Text> {
 test "a plan collects an early tulip's pollen for a late one, and a search doesn't" {
   with_server(() => {
     bea = breeder_with([("2027-04-02", "2027-04-14"), ("2027-05-01", "2027-05-12")])
-    expect planned(bea.get(plan_path())) == ["2 x 1 05-01..05-12 to_collect 04-12..04-14"]
-    expect outcomes(bea.get(search_2027)) == ["cannot_be_crossed 1"]
+    expect offered(bea.get(plan_path())) == ["2 x 1 05-01..05-12 to_collect 04-12..04-14"]
+    expect outcomes(bea.get(search_path())) == ["cannot_be_crossed 1"]
   })
 }
 
@@ -1147,14 +1165,14 @@ test "a plan expects a flowering from earlier years, says so, and saves nothing"
     bea = breeder_with_four_earlier_years()
     before = saved_rows()
     found = bea.get(plan_path())
-    expect planned(found) == ["1 x 2 04-12..04-15 fresh"] and found.json_at("collections") == "[]"
+    expect offered(found) == ["1 x 2 04-12..04-15 fresh"] and found.json_at("collections") == "[]"
     expect found.json_at("pairs.0.seed_parent.flowering")
       == `{"first_day":"2027-04-05","last_day":"2027-04-15","expected":true}`
     expect found.json_at("pairs.0.pollen_parent.flowering")
       == flowering_json("2027-04-12", "2027-04-22", is_expected: false)
 
     expect saved_rows() == before and bea.get("/tulips/1/flowering").int_at("items.size") == 4
-    expect bea.get(search_2027).body
+    expect bea.get(search_path()).body
       == [
         `{"from":"2027-01-07","pairs":[],"traits_no_tulip_has":[],"available_tulips":1,`,
         `"pairs_covering_goal":{"cannot_be_crossed":0,"too_related":0,"suitable":0}}`,
@@ -1166,7 +1184,7 @@ test "a recorded flowering stands even once it's over, and none is expected afte
   with_server(() => {
     bea = breeder_with_four_earlier_years()
     _ = set_flowering(bea, 1, "2027-04-01", "2027-04-08")
-    expect has_one_tulip_and_no_pair(bea.get(plan_path(from: "2027-04-10")))
+    expect has_one_tulip_and_no_pair(bea.get(plan_path(Query { from: "2027-04-10" })))
 
     for year in [2027, 2026] {
       expect bea.delete("/tulips/1/flowering/{year}").status() == 204
@@ -1180,24 +1198,29 @@ test "the days to collect on depend on how long pollen keeps, and on the first d
   with_server(() => {
     bea = breeder_with([early_april, early_may])
     for keep_days in [0, 16] {
-      found = bea.get(plan_path(keep_days))
-      expect planned(found) == [] and outcomes(found) == ["cannot_be_crossed 1"]
+      found = bea.get(plan_path(keep_days: keep_days))
+      expect offered(found) == [] and outcomes(found) == ["cannot_be_crossed 1"]
     }
 
-    expect planned(bea.get(plan_path(17))) == ["2 x 1 05-01..05-01 to_collect 04-14..04-14"]
-    expect planned(bea.get(plan_path(30))) == ["2 x 1 05-01..05-12 to_collect 04-12..04-14"]
-    expect bea.get(plan_path(30)).json_at("pairs.0.pollen")
+    expect offered(bea.get(plan_path(keep_days: 17)))
+      == ["2 x 1 05-01..05-01 to_collect 04-14..04-14"]
+    expect offered(bea.get(plan_path(keep_days: 30)))
+      == ["2 x 1 05-01..05-12 to_collect 04-12..04-14"]
+    expect bea.get(plan_path(keep_days: 30)).json_at("pairs.0.pollen")
       == `{"source":"to_collect","collect_from":"2027-04-12","collect_by":"2027-04-14"}`
-    expect planned(bea.get(plan_path(365))) == ["2 x 1 05-01..05-12 to_collect 04-02..04-14"]
+    expect offered(bea.get(plan_path(keep_days: 365)))
+      == ["2 x 1 05-01..05-12 to_collect 04-02..04-14"]
 
-    begun = bea.get(plan_path(365, "2027-04-10"))
-    expect planned(begun) == ["2 x 1 05-01..05-12 to_collect 04-10..04-14"]
+    begun = bea.get(plan_path(Query { from: "2027-04-10" }, keep_days: 365))
+    expect offered(begun) == ["2 x 1 05-01..05-12 to_collect 04-10..04-14"]
     expect begun.text_at("pairs.0.pollen_parent.flowering.first_day") == "2027-04-02"
-    expect has_one_tulip_and_no_pair(bea.get(plan_path(365, "2027-04-15")))
+    expect has_one_tulip_and_no_pair(
+      bea.get(plan_path(Query { from: "2027-04-15" }, keep_days: 365))
+    )
 
     _ = bea.patch("/tulips/1", `{"pollen_fertility":"sterile"}`)
     sterile = bea.get(plan_path())
-    expect planned(sterile) == [] and outcomes(sterile) == ["cannot_be_crossed 1"]
+    expect offered(sterile) == [] and outcomes(sterile) == ["cannot_be_crossed 1"]
   })
 }
 
@@ -1206,20 +1229,21 @@ test "a plan uses a stored lot before it collects, even from a tulip that won't 
     bea = breeder_with([early_april, early_may])
     lot = store_pollen(bea, 1, "2026-04-08", "2027-05-02").int_at("id")
     stored = bea.get(plan_path())
-    expect planned(stored) == ["2 x 1 05-01..05-02 stored"]
+    expect offered(stored) == ["2 x 1 05-01..05-02 stored"]
     expect stored.int_at("pairs.0.pollen.lot_id") == lot and stored.json_at("collections") == "[]"
 
     _ = bea.patch("/pollen/{lot}", `{"status":"spoiled"}`)
-    expect planned(bea.get(plan_path())) == ["2 x 1 05-01..05-12 to_collect 04-12..04-14"]
+    expect offered(bea.get(plan_path())) == ["2 x 1 05-01..05-12 to_collect 04-12..04-14"]
 
     _ = bea.patch("/pollen/{lot}", `{"status":"stored"}`)
     _ = bea.delete("/tulips/1/flowering/2026")
     gone = bea.get(plan_path())
-    expect planned(gone) == ["2 x 1 05-01..05-02 stored"]
+    expect offered(gone) == ["2 x 1 05-01..05-02 stored"]
     expect gone.json_at("pairs.0.pollen_parent.flowering") == "null"
 
     _ = set_flowering(bea, 1, "2027-04-01", "2027-04-08")
-    expect bea.get(plan_path(from: "2027-04-20")).json_at("pairs.0.pollen_parent.flowering")
+    expect bea.get(plan_path(Query { from: "2027-04-20" }))
+        .json_at("pairs.0.pollen_parent.flowering")
       == flowering_json("2027-04-01", "2027-04-08", is_expected: false)
   })
 }
@@ -1227,8 +1251,8 @@ test "a plan uses a stored lot before it collects, even from a tulip that won't 
 test "29 February is expected on the 28th in a year without one" {
   with_server(() => {
     bea = breeder_with([("2024-02-29", "2024-03-10"), ("2025-02-20", "2025-02-28")])
-    found = bea.get(plan_path(from: "2025-01-01"))
-    expect planned(found) == ["1 x 2 02-28..02-28 fresh"]
+    found = bea.get(plan_path(Query { from: "2025-01-01" }))
+    expect offered(found) == ["1 x 2 02-28..02-28 fresh"]
     expect found.json_at("pairs.0.seed_parent.flowering")
       == flowering_json("2025-02-28", "2025-03-10", is_expected: true)
   })
@@ -1238,7 +1262,7 @@ test "a plan works at both ends of the calendar" {
   with_server(() => {
     (before, year) = each(("0001", "0002"), ("9998", "9999"))
     bea = breeder_with([("{before}-01-01", "{before}-12-30"), ("{before}-12-31", "{before}-12-31")])
-    expect planned(bea.get(plan_path(365, "{year}-01-01")))
+    expect offered(bea.get(plan_path(Query { from: "{year}-01-01" }, keep_days: 365)))
       == ["2 x 1 12-31..12-31 to_collect 01-01..12-30"]
   })
 }
@@ -1259,7 +1283,7 @@ test "the work list has the days that serve all of a tulip's listed crosses" {
   with_server(() => {
     bea = breeder_with_late_and_related_partners()
     found = bea.get(plan_path())
-    expect planned(found) == [
+    expect offered(found) == [
       "1 x 4 04-10..04-14 fresh",
       "2 x 1 05-01..05-12 to_collect 04-12..04-14",
       "3 x 1 04-20..04-28 to_collect 04-02..04-14",
@@ -1267,7 +1291,7 @@ test "the work list has the days that serve all of a tulip's listed crosses" {
     expect outcomes(found) == ["too_related 1", "suitable 3"]
     expect found.json_at("collections") == queen_is_collected_for("[2,3]")
 
-    shorter = bea.get("{plan_path()}&limit=1")
+    shorter = bea.get(plan_path(Query { limit: 1 }))
     expect shorter.json_at("collections") == "[]" and outcomes(shorter) == outcomes(found)
   })
 }
@@ -1295,7 +1319,7 @@ test "new_only leaves out the crosses that were made, harvested or not, but not 
     _ = (pollinate(bea, 3, 1, 2, 100), pollinate(bea, 4, 1, 1), pollinate(bea, 5, 1, 1))
     for given in ["", "&new_only=false"] {
       found = bea.get(plan_path() + given)
-      expect planned(found) == [
+      expect offered(found) == [
         "3 x 1 04-20..04-28 to_collect 04-02..04-14",
         "4 x 1 04-10..04-14 fresh",
         "2 x 1 05-01..05-12 to_collect 04-12..04-14",
@@ -1306,7 +1330,7 @@ test "new_only leaves out the crosses that were made, harvested or not, but not 
     }
 
     new = bea.get("{plan_path()}&new_only=true")
-    expect planned(new)
+    expect offered(new)
       == ["2 x 1 05-01..05-12 to_collect 04-12..04-14", "1 x 4 04-10..04-14 fresh"]
     expect new.json_at("pairs.0.similar_crosses")
       == `{"attempts":2,"seeds":100,"seeds_per_attempt":50.00}`
@@ -1323,8 +1347,8 @@ test "new_only is true or false, and a search offers a cross that was made" {
     }
 
     _ = pollinate(bea, 1, 2, 2, 100)
-    searched = bea.get("/pairs?trait=purple&generations=2")
-    expect planned(searched) == ["1 x 2 04-02..04-14 fresh"]
+    searched = bea.get(search_path(Query { traits: ["purple"], from: none }))
+    expect offered(searched) == ["1 x 2 04-02..04-14 fresh"]
   })
 }
 
@@ -1334,7 +1358,7 @@ test "a plan needs a breeder, and to be told how long pollen keeps" {
     clients = [bea, admin(), add_account("ann"), anonymous()]
     expect get_statuses(clients, plan_path()) == [200, 200, 403, 401]
     for given in ["", "&keep_days=", "&keep_days=-1", "&keep_days=366", "&keep_days=soon"] {
-      expect refused_for(bea.get(plan_path().replace("&keep_days=30", given))) == "keep_days"
+      expect refused_for(bea.get(plan_path(keep_days: none) + given)) == "keep_days"
     }
 
     expect refused_for(bea.get("/plan?trait=purple&keep_days=30")) == "generations"
@@ -1426,11 +1450,9 @@ test "a tulip that an older build recorded is growing" {
   })
 }
 
-const search_2026: Str = "/pairs?trait=purple&trait=strong+stem&generations=2&from=2026-03-01"
-
 // The pairs, and then the counts.
 fn summary(found: Reply) -> List<Text> {
-  planned(found) + ["available {found.int_at("available_tulips")}"] + outcomes(found)
+  offered(found) + ["available {found.int_at("available_tulips")}"] + outcomes(found)
 }
 
 const collected_for_2: Str = "2 x 1 05-01..05-12 to_collect 04-12..04-14"
@@ -1438,7 +1460,7 @@ const collected_for_2: Str = "2 x 1 05-01..05-12 to_collect 04-12..04-14"
 test "a discarded tulip isn't offered until it's set back to growing" {
   with_server(() => {
     (bea, ann) = (breeder_with([early_april, early_may, mid_april]), add_account("ann"))
-    (plan, searched) = (bea.get(plan_path()), bea.get(search_2026))
+    (plan, searched) = (bea.get(plan_path()), bea.get(search_path(last_spring)))
     expect registered(bea) == ["1 growing", "2 growing", "3 growing"]
     expect summary(plan)
       == ["1 x 3 04-10..04-14 fresh", collected_for_2, "available 3", "suitable 2"]
@@ -1447,12 +1469,13 @@ test "a discarded tulip isn't offered until it's set back to growing" {
 
     set_status(ann, 3, :discarded)
     expect summary(bea.get(plan_path())) == [collected_for_2, "available 2", "suitable 1"]
-    expect summary(bea.get(search_2026)) == ["available 2", "cannot_be_crossed 1"]
+    expect summary(bea.get(search_path(last_spring))) == ["available 2", "cannot_be_crossed 1"]
     expect ann.get("/tulips/3/flowering").int_at("items.size") == 1
     expect ann.patch("/tulips/3", `{"traits":["strong stem"]}`).text_at("status") == "discarded"
 
     set_status(ann, 3, :growing)
-    expect bea.get(plan_path()).body == plan.body and bea.get(search_2026).body == searched.body
+    expect bea.get(plan_path()).body == plan.body
+      and bea.get(search_path(last_spring)).body == searched.body
   })
 }
 
@@ -1473,7 +1496,7 @@ test "a lost tulip's stored pollen is offered, and a discarded one's isn't" {
     bea = breeder_with([early_april, early_may, mid_april])
     lot = store_pollen(bea, 1, "2026-04-12", "2027-05-02").int_at("id")
     set_status(bea, 1, :lost)
-    (plan, searched) = (bea.get(plan_path()), bea.get(search_2026))
+    (plan, searched) = (bea.get(plan_path()), bea.get(search_path(last_spring)))
     expect summary(plan)
       == ["2 x 1 05-01..05-02 stored", "3 x 1 04-10..04-18 stored", "available 3", "suitable 2"]
     expect summary(searched)
@@ -1481,13 +1504,14 @@ test "a lost tulip's stored pollen is offered, and a discarded one's isn't" {
     for pair in ["pairs.0", "pairs.1"] {
       expect [plan, searched].all(found => found.int_at("{pair}.pollen.lot_id") == lot)
       for from in ["2027-01-07", "2026-03-01"] {
-        expect bea.get(plan_path(from: from)).json_at("{pair}.pollen_parent.flowering") == "null"
+        expect bea.get(plan_path(Query { from })).json_at("{pair}.pollen_parent.flowering")
+          == "null"
       }
     }
 
     set_status(bea, 1, :discarded)
     expect summary(bea.get(plan_path())) == ["available 2"]
-    expect summary(bea.get(search_2026)) == ["available 2"]
+    expect summary(bea.get(search_path(last_spring))) == ["available 2"]
     expect bea.get("/tulips/1/pollen").text_at("items.0.status") == "stored"
   })
 }
@@ -1515,7 +1539,7 @@ test "records that are entered while a tulip is marked only count once it's grow
     expect summary(bea.get(plan_path())) == [collected_for_2, "available 2", "suitable 1"]
 
     set_status(bea, 3, :growing)
-    expect planned(bea.get(plan_path())) == ["1 x 3 04-12..04-14 fresh", collected_for_2]
+    expect offered(bea.get(plan_path())) == ["1 x 3 04-12..04-14 fresh", collected_for_2]
   })
 }
 
@@ -1530,7 +1554,8 @@ test "a lost or discarded ancestor still makes two tulips related" {
 
     expect summary(bea.get(plan_path()))
       == [collected_for_2, "available 3", "too_related 1", "suitable 1"]
-    expect summary(bea.get(search_2026)) == ["available 3", "cannot_be_crossed 1", "too_related 1"]
+    expect summary(bea.get(search_path(last_spring)))
+      == ["available 3", "cannot_be_crossed 1", "too_related 1"]
   })
 }
 
@@ -1684,9 +1709,9 @@ test "a parameter that a search, a plan or a list doesn't take is refused by nam
     for (path, name) in [
       ("{plan_path()}&traits=red", "traits"),
       ("{plan_path()}&newonly=true", "newonly"),
-      ("{search_2026}&new_only=true", "new_only"),
-      ("{search_2026}&keep_days=30", "keep_days"),
-      (search_2026.replace("from", "form"), "form"),
+      ("{search_path(last_spring)}&new_only=true", "new_only"),
+      ("{search_path(last_spring)}&keep_days=30", "keep_days"),
+      ("{search_path(Query { from: none })}&form=2026-03-01", "form"),
       ("/tulips?traits=purple", "traits"),
       ("/pollinations?seed_parent=1", "seed_parent"),
       ("/tulips/1/pollen?status=stored", "status"),
@@ -1696,7 +1721,7 @@ test "a parameter that a search, a plan or a list doesn't take is refused by nam
 
     others = [add_account("ann"), anonymous()]
     expect get_statuses(others, "{plan_path()}&traits=red") == [403, 401]
-    expect planned(bea.get("{plan_path()}&new_only=true&limit=5")) == one_fresh_cross
+    expect offered(bea.get("{plan_path()}&new_only=true&limit=5")) == one_fresh_cross
 
     first = bea.get("/tulips?limit=1")
     expect first.int_at("items.size") == 1 and first.int_at("items.0.id") == 1
@@ -1707,11 +1732,11 @@ test "a parameter that a search, a plan or a list doesn't take is refused by nam
 test "a slip is named ahead of what it left out, and a name may be encoded" {
   with_server(() => {
     bea = breeder_with([early_april, mid_april])
-    expect refused_for(bea.get(plan_path().replace("trait", "traits"))) == "traits"
-    expect refused_for(bea.get(plan_path().replace("keep_days", "keep"))) == "keep"
+    expect refused_for(bea.get("{plan_path(Query { traits: [] })}&traits=purple")) == "traits"
+    expect refused_for(bea.get("{plan_path(keep_days: none)}&keep=30")) == "keep"
     expect refused_for(bea.get("{plan_path()}&new-only")) == "new-only"
     expect refused_for(bea.get("/tulips?%0D=1")) == "\r"
-    expect planned(bea.get(plan_path().replace("keep_", "&keep%5F") + "&")) == one_fresh_cross
+    expect offered(bea.get("{plan_path(keep_days: none)}&&keep%5Fdays=30&")) == one_fresh_cross
     expect registered(bea, "?") == ["1 growing", "2 growing"]
   })
 }
@@ -1767,14 +1792,19 @@ test "each search, plan and list takes its own parameters, and refuses any other
 
 fn name_body(name: Str) -> Text { json.object().put("name", name).finish() }
 
+// A plan and a search for purple and a strong stem, which is spelled as given.
+fn paths_for(strong_stem: Str) -> List<Text> {
+  traits: List<Text> = ["purple", strong_stem]
+  [plan_path(Query { traits }), search_path(Query { ..last_spring, traits })]
+}
+
 test "a trait or a name matches whatever spaces are between its words" {
   with_server(() => {
     bea = breeder_with([early_april, mid_april])
     pasted = json.object().put("traits", ["strong\u{a0}stem", "strong  stem", "strong\tstem"])
     expect bea.patch("/tulips/2", pasted.finish()).json_at("traits") == `["strong stem"]`
-    for path in [plan_path(), search_2026] {
-      expect planned(bea.get(path)) == one_fresh_cross
-      expect planned(bea.get(path.replace("strong+stem", "strong++stem"))) == one_fresh_cross
+    for path in paths_for("strong+stem") + paths_for("strong++stem") {
+      expect offered(bea.get(path)) == one_fresh_cross
     }
 
     for name in ["Queen  of Night", "Queen of\u{a0}Night"] {
@@ -1820,7 +1850,7 @@ test "tulips that an older build recorded match too, and keep their names even i
     """
 
   test_db.run(main, older, inserts: [rows], () => {
-    expect planned(admin().get(plan_path())) == one_fresh_cross
+    expect offered(admin().get(plan_path())) == one_fresh_cross
     for id in [1, 3] { set_status(admin(), id, :lost) }
     expect named("queen of night") == ["1 Queen of Night", "3 Queen  of Night"]
     expect admin().post("/tulips", name_body("Queen of Night")).status() == 409
@@ -1853,14 +1883,13 @@ fn respaced(text: Str) -> Text {
 test "the kind or number of spaces between words changes no pair, and makes no name new" {
   with_server(() => {
     bea = breeder_with([early_april, mid_april])
-    paths = [plan_path(), search_2026]
-    before = paths.map(path => copy bea.get(path).body)
+    before = paths_for("strong+stem").map(path => copy bea.get(path).body)
     for _ in 0..20 {
       traits = json.object().put("traits", [respaced("strong stem"), respaced("Strong Stem")])
       expect bea.patch("/tulips/2", traits.finish()).json_at("traits") == `["strong stem"]`
 
       asked = respaced("strong stem").percent_encode()
-      expect paths.map(path => copy bea.get(path.replace("strong+stem", asked)).body) == before
+      expect paths_for(asked).map(path => copy bea.get(path).body) == before
       expect registered(bea, "?trait={asked}") == ["2 growing"]
       expect named(respaced("queen of night")) == ["1 Queen of Night"]
       expect bea.post("/tulips", name_body(respaced("Queen of Night"))).status() == 409
@@ -1990,13 +2019,13 @@ fn enter(client: TestClient, nursery: [pairing.Tulip], harvests: [Harvest]) -> L
   entered
 }
 
-fn parent_json(parent: Entered, fertility: Str, wish: Goal) -> Text {
+fn parent_json(parent: Entered, fertility: Str, goal: Goal) -> Text {
   var shown = json.object()
     .put("id", parent.id)
     .put("name", "Tulip {parent.id}")
-    .put("wanted_traits", parent.traits.filter(trait => wish.traits.has(trait)))
+    .put("wanted_traits", parent.traits.filter(trait => goal.traits.has(trait)))
     .put("fertility", fertility)
-  if wish.keep_days is not none {
+  if goal.keep_days is not none {
     shown = shown.put("flowering", json.decode<json.RawJson>(parent.flowering_json))
   }
 
@@ -2014,7 +2043,7 @@ fn tally_json(tally: Tally) -> Text {
   "\{\"attempts\":{attempts},\"seeds\":{seeds},\"seeds_per_attempt\":{yield}}"
 }
 
-fn expect_pair(found: Reply, path: Str, plan: Plan, entered: [Entered], wish: Goal) {
+fn expect_pair(found: Reply, path: Str, plan: Plan, entered: [Entered], goal: Goal) {
   (seed, pollen_parent) = (entered[plan.cross.seed_parent], entered[plan.cross.pollen_parent])
   source = match plan.supply.source {
     :fresh => json.object().put("source", "fresh")
@@ -2028,9 +2057,9 @@ fn expect_pair(found: Reply, path: Str, plan: Plan, entered: [Entered], wish: Go
       .put("collect_by", date(window.last))
   }
 
-  expect found.json_at("{path}.seed_parent") == parent_json(seed, seed.seed_fertility, wish)
+  expect found.json_at("{path}.seed_parent") == parent_json(seed, seed.seed_fertility, goal)
   expect found.json_at("{path}.pollen_parent")
-    == parent_json(pollen_parent, pollen_parent.pollen_fertility, wish)
+    == parent_json(pollen_parent, pollen_parent.pollen_fertility, goal)
   expect found.json_at("{path}.pollen") == source.finish()
   expect found.text_at("{path}.first_day") == date(plan.supply.days.first)
   expect found.text_at("{path}.last_day") == date(plan.supply.days.last)
@@ -2038,15 +2067,19 @@ fn expect_pair(found: Reply, path: Str, plan: Plan, entered: [Entered], wish: Go
   expect found.json_at("{path}.similar_crosses") == tally_json(plan.similar)
 }
 
-fn query_for(wish: Goal) -> Text {
-  traits = wish.traits.map(trait => "trait={trait}&").join("")
-  "{traits}generations={wish.generations}&from={date(wish.from)}&limit={wish.limit}"
+fn query_for(goal: Goal) -> Query {
+  Query {
+    traits: goal.traits,
+    generations: goal.generations,
+    from: date(goal.from),
+    limit: goal.limit,
+  }
 }
 
-fn expect_findings(found: Reply, expected: pairing.Findings, entered: [Entered], wish: Goal) {
+fn expect_findings(found: Reply, expected: pairing.Findings, entered: [Entered], goal: Goal) {
   expect found.int_at("pairs.size") == expected.best.size
-  for at, plan in expected.best { expect_pair(found, "pairs.{at}", plan, entered, wish) }
-  expect found.text_at("from") == date(wish.from)
+  for at, plan in expected.best { expect_pair(found, "pairs.{at}", plan, entered, goal) }
+  expect found.text_at("from") == date(goal.from)
   expect found.int_at("available_tulips") == expected.available_tulips
   for (name, count) in [
     ("cannot_be_crossed", expected.outcomes.cannot_be_crossed),
@@ -2057,8 +2090,8 @@ fn expect_findings(found: Reply, expected: pairing.Findings, entered: [Entered],
   }
 }
 
-fn missing_traits_json(nursery: [pairing.Tulip], wish: Goal) -> Text {
-  json.encode(wish.traits.filter(trait => nursery.all(tulip => not tulip.traits.has(trait))))
+fn missing_traits_json(nursery: [pairing.Tulip], goal: Goal) -> Text {
+  json.encode(goal.traits.filter(trait => nursery.all(tulip => not tulip.traits.has(trait))))
 }
 
 // Calls `compare` with the model's nursery three times: as it was entered, with some tulips lost or
@@ -2098,10 +2131,10 @@ test "the server's searches agree with the plain model" (limit: pairing.Limit) {
       for from in 0..8 {
         traits = model.some_traits()
         if traits.is_empty() { continue }  // The route refuses an empty goal.
-        wish = Goal { traits, generations: Sim.below(4), from, limit }
-        found = bea.get("/pairs?{query_for(wish)}")
-        expect found.json_at("traits_no_tulip_has") == missing_traits_json(marked, wish)
-        expect_findings(found, model.find_pairs(marked, harvests, wish), shown, wish)
+        goal = Goal { traits, generations: Sim.below(4), from, limit }
+        found = bea.get(search_path(query_for(goal)))
+        expect found.json_at("traits_no_tulip_has") == missing_traits_json(marked, goal)
+        expect_findings(found, model.find_pairs(marked, harvests, goal), shown, goal)
       }
     })
   })
@@ -2184,11 +2217,11 @@ test "the server's plans agree with the plain model" (limit: pairing.Limit) {
       for from in 0..8 {
         (traits, keep_days, new_only) = (model.some_traits(), Sim.below(9), Sim.below(2) == 1)
         if traits.is_empty() { continue }
-        wish = Goal { traits, generations: Sim.below(4), from, limit, keep_days, new_only }
-        found = bea.get("/plan?{query_for(wish)}&keep_days={keep_days}&new_only={new_only}")
-        expected = model.find_pairs(marked, harvests, wish)
-        expect found.json_at("traits_no_tulip_has") == missing_traits_json(marked, wish)
-        expect_findings(found, expected, shown, wish)
+        goal = Goal { traits, generations: Sim.below(4), from, limit, keep_days, new_only }
+        found = bea.get("{plan_path(query_for(goal), keep_days)}&new_only={new_only}")
+        expected = model.find_pairs(marked, harvests, goal)
+        expect found.json_at("traits_no_tulip_has") == missing_traits_json(marked, goal)
+        expect_findings(found, expected, shown, goal)
         expect found.int_at("pairs_covering_goal.already_made") == expected.outcomes.already_made
         expect found.json_at("collections")
           == collections_json(expected.best, marked, shown, from, keep_days)
@@ -2206,7 +2239,7 @@ fn set_up_team(name: Str) -> Customer {
   _ = store_pollen(breeder, a, "2026-04-12", "2027-04-30")
   _ = pollinate(breeder, a, b, 2, 100)
   _ = breeder.get("/crosses/{a}/{b}")
-  _ = breeder.get(goal)
+  _ = breeder.get(todays_search)
   _ = breeder.get(plan_path())
   Customer {
     people: [breeder, helper],

@@ -59,9 +59,9 @@ fn days_from(from: Int) -> List<Int> { List.filled_by(10, day => from + day) }
 
 fn is_in(days: Days?, day: Int) -> Bool { days is some(run) and run.first <= day <= run.last }
 
-fn model_supply(seed_parent: Tulip, pollen_parent: Tulip, wish: Goal) -> Supply? {
+fn model_supply(seed_parent: Tulip, pollen_parent: Tulip, goal: Goal) -> Supply? {
   if not seed_parent.can_set_seed or not pollen_parent.can_pollinate { return none }
-  open = days_from(wish.from).filter(day => is_in(seed_parent.flowering, day))
+  open = days_from(goal.from).filter(day => is_in(seed_parent.flowering, day))
   fresh = open.filter(day => is_in(pollen_parent.flowering, day))
   if not fresh.is_empty() { return supply_on(:fresh, fresh) }
 
@@ -70,8 +70,8 @@ fn model_supply(seed_parent: Tulip, pollen_parent: Tulip, wish: Goal) -> Supply?
     return supply_on(:stored(lot.id), open.filter(day => is_in(lot.usable, day)))
   }
 
-  keep_days = try wish.keep_days
-  in_flower = days_from(wish.from).filter(day => is_in(pollen_parent.flowering, day))
+  keep_days = try goal.keep_days
+  in_flower = days_from(goal.from).filter(day => is_in(pollen_parent.flowering, day))
   last_day = try in_flower.last()
   served = open.filter(day => last_day <= day <= last_day + keep_days)
   window =
@@ -93,16 +93,16 @@ fn total(harvests: [Harvest], counts: fn(Cross) -> Bool) -> Tally {
   }
 }
 
-fn model_plan(tulips: [Tulip], harvests: [Harvest], wish: Goal, cross: Cross) -> Plan? {
+fn model_plan(tulips: [Tulip], harvests: [Harvest], goal: Goal, cross: Cross) -> Plan? {
   (seed_parent, pollen_parent) = (tulips[cross.seed_parent], tulips[cross.pollen_parent])
   Plan {
     cross,
-    supply: try model_supply(seed_parent, pollen_parent, wish),
+    supply: try model_supply(seed_parent, pollen_parent, goal),
     tally: total(harvests, other => other == cross),
     similar: total(harvests, other => {
       (other.seed_parent == cross.seed_parent) != (other.pollen_parent == cross.pollen_parent)
     }),
-    gap_count: wish.traits.count(t => seed_parent.traits.has(t) != pollen_parent.traits.has(t)),
+    gap_count: goal.traits.count(t => seed_parent.traits.has(t) != pollen_parent.traits.has(t)),
   }
 }
 
@@ -132,24 +132,24 @@ fn is_available(tulip: Tulip, from: Int) -> Bool {
   })
 }
 
-pub fn find_pairs(tulips: [Tulip], harvests: [Harvest], wish: Goal) -> Findings {
+pub fn find_pairs(tulips: [Tulip], harvests: [Harvest], goal: Goal) -> Findings {
   var plans = List<Plan>(), cannot_be_crossed = 0, too_related = 0, already_made = 0
   for a in 0..tulips.size {
     for b in 0..a {
-      if not is_available(tulips[a], wish.from) or not is_available(tulips[b], wish.from) {
+      if not is_available(tulips[a], goal.from) or not is_available(tulips[b], goal.from) {
         continue
       }
 
-      if not wish.traits.all(t => tulips[a].traits.has(t) or tulips[b].traits.has(t)) { continue }
+      if not goal.traits.all(t => tulips[a].traits.has(t) or tulips[b].traits.has(t)) { continue }
       both_ways = [
         Cross { seed_parent: a, pollen_parent: b },
         Cross { seed_parent: b, pollen_parent: a },
       ]
-      possible = both_ways.filter_map(cross => model_plan(tulips, harvests, wish, cross))
-      theirs = lineage(tulips, b, wish.generations)
-      are_related = lineage(tulips, a, wish.generations).any(ancestor => theirs.has(ancestor))
+      possible = both_ways.filter_map(cross => model_plan(tulips, harvests, goal, cross))
+      theirs = lineage(tulips, b, goal.generations)
+      are_related = lineage(tulips, a, goal.generations).any(ancestor => theirs.has(ancestor))
       wanted =
-        possible.filter(plan => not wish.new_only or harvests.all(each => each.cross != plan.cross))
+        possible.filter(plan => not goal.new_only or harvests.all(each => each.cross != plan.cross))
       match wanted.min_by(model_order) {
         _ if possible.is_empty() => cannot_be_crossed += 1
         _ if are_related => too_related += 1
@@ -160,8 +160,8 @@ pub fn find_pairs(tulips: [Tulip], harvests: [Harvest], wish: Goal) -> Findings 
   }
 
   Findings {
-    best: plans.sorted_by(model_order).first_items(wish.limit),
-    available_tulips: tulips.count(tulip => is_available(tulip, wish.from)),
+    best: plans.sorted_by(model_order).first_items(goal.limit),
+    available_tulips: tulips.count(tulip => is_available(tulip, goal.from)),
     outcomes: Outcomes { cannot_be_crossed, too_related, already_made, suitable: plans.size },
   }
 }

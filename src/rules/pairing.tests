@@ -1,8 +1,9 @@
 import sim
 import ./model
 import ./timing { Lot }
+import ./yields { harvest }
 
-const goal = Goal { traits: ["early", "purple"], generations: 2, from: 0, limit: 10 }
+const early_purple = Goal { traits: ["early", "purple"], generations: 2, from: 0, limit: 10 }
 const april = Days { first: 90, last: 119 }
 
 fn tulip(trait: Text) -> Tulip {
@@ -16,13 +17,13 @@ fn tulip(trait: Text) -> Tulip {
   }
 }
 
-fn harvest(seed_parent: Size, pollen_parent: Size, attempts: Size, seeds: Size) -> Harvest {
-  Harvest { cross: Cross { seed_parent, pollen_parent }, tally: Tally { attempts, seeds } }
-}
-
 // Each is the seed parent and then the pollen parent.
-fn crosses(tulips: [Tulip], harvests: [Harvest] = [], wish: Goal = goal) -> List<(Int, Int)> {
-  find_pairs(tulips, harvests, wish).best
+fn crosses(
+  tulips: [Tulip],
+  harvests: [Harvest] = [],
+  goal: Goal = early_purple,
+) -> List<(Int, Int)> {
+  find_pairs(tulips, harvests, goal).best
     .map(plan => (Int(plan.cross.seed_parent), Int(plan.cross.pollen_parent)))
 }
 
@@ -45,11 +46,11 @@ test "a cross that failed is tried the other way around" {
 }
 
 test "a cross that's been made gives way to its reverse, if that's possible and new" {
-  (early, purple, wish) = (tulip("early"), tulip("purple"), Goal { ..goal, new_only: true })
+  (early, purple, goal) = (tulip("early"), tulip("purple"), Goal { ..early_purple, new_only: true })
   (made, awaited) = (harvest(0, 1, 2, 90), harvest(1, 0, 0, 0))
-  expect crosses([early, purple], [made], wish) == [(1, 0)]
-  expect find_pairs([early, purple], [made, awaited], wish).outcomes == Outcomes { already_made: 1 }
-  expect find_pairs([early, Tulip { ..purple, can_set_seed: false }], [made], wish).outcomes
+  expect crosses([early, purple], [made], goal) == [(1, 0)]
+  expect find_pairs([early, purple], [made, awaited], goal).outcomes == Outcomes { already_made: 1 }
+  expect find_pairs([early, Tulip { ..purple, can_set_seed: false }], [made], goal).outcomes
     == Outcomes { already_made: 1 }
 }
 
@@ -60,9 +61,9 @@ test "an early tulip's stored pollen reaches a later one" {
     tulip("purple"),
   ]
   expect crosses(tulips) == [(1, 0)]
-  expect find_pairs(tulips, [], goal).best[0].supply
+  expect find_pairs(tulips, [], early_purple).best[0].supply
     == Supply { source: :stored(7), days: Days { first: 90, last: 100 } }
-  expect crosses(tulips, wish: Goal { ..goal, from: 101 }) == []
+  expect crosses(tulips, goal: Goal { ..early_purple, from: 101 }) == []
 }
 
 test "of crosses that are otherwise alike, fresh pollen beats stored, which beats a collection" {
@@ -73,7 +74,7 @@ test "of crosses that are otherwise alike, fresh pollen beats stored, which beat
     Tulip { ..march, lots: [Lot { id: 7, usable: april }] },
     tulip("early"),
   ]
-  expect crosses(tulips, wish: Goal { ..goal, keep_days: 30 }) == [(0, 3), (0, 2), (0, 1)]
+  expect crosses(tulips, goal: Goal { ..early_purple, keep_days: 30 }) == [(0, 3), (0, 2), (0, 1)]
   expect crosses(tulips) == [(0, 3), (0, 2)]
 }
 
@@ -81,7 +82,7 @@ test "an untried cross ranks by its parents' other crosses" {
   tulips = [tulip("early"), tulip("purple"), tulip("purple"), tulip("purple"), tulip("red")]
   harvests = [harvest(0, 3, 1, 1), harvest(4, 2, 1, 200)]
   expect crosses(tulips, harvests) == [(0, 3), (0, 2), (0, 1)]
-  expect crosses(tulips, harvests, Goal { ..goal, limit: 2 }) == [(0, 3), (0, 2)]
+  expect crosses(tulips, harvests, Goal { ..early_purple, limit: 2 }) == [(0, 3), (0, 2)]
 }
 
 test "the pairs that were left out are counted" {
@@ -94,7 +95,7 @@ test "the pairs that were left out are counted" {
       tulip("purple"),
     ],
     [],
-    goal,
+    early_purple,
   )
 
   expect found.available_tulips == 4
@@ -103,13 +104,13 @@ test "the pairs that were left out are counted" {
 
 test "the search agrees with a plain model" (generations: Depth, limit: ShortLimit) {
   (tulips, harvests) = model.some_nursery()
-  wish = Goal { traits: model.some_traits(), generations, from: Sim.below(5), limit }
-  expect find_pairs(tulips, harvests, wish) == model.find_pairs(tulips, harvests, wish)
+  goal = Goal { traits: model.some_traits(), generations, from: Sim.below(5), limit }
+  expect find_pairs(tulips, harvests, goal) == model.find_pairs(tulips, harvests, goal)
 }
 
 test "a search that plans ahead agrees with the model too" (generations: Depth, limit: ShortLimit) {
   (tulips, harvests) = model.some_nursery()
-  wish = Goal {
+  goal = Goal {
     traits: model.some_traits(),
     generations,
     from: Sim.below(5),
@@ -118,7 +119,7 @@ test "a search that plans ahead agrees with the model too" (generations: Depth, 
     new_only: Sim.below(2) == 1,
   }
 
-  expect find_pairs(tulips, harvests, wish) == model.find_pairs(tulips, harvests, wish)
+  expect find_pairs(tulips, harvests, goal) == model.find_pairs(tulips, harvests, goal)
 }
 
 type Depth = Int where 0 <= it <= 3

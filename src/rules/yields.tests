@@ -1,7 +1,7 @@
 fn cross(seed_parent: Size, pollen_parent: Size) -> Cross { Cross { seed_parent, pollen_parent } }
 fn tally(attempts: Size, seeds: Size) -> Tally { Tally { attempts, seeds } }
 
-fn harvest(seed_parent: Size, pollen_parent: Size, attempts: Size, seeds: Size) -> Harvest {
+pub fn harvest(seed_parent: Size, pollen_parent: Size, attempts: Size, seeds: Size) -> Harvest {
   Harvest { cross: cross(seed_parent, pollen_parent), tally: tally(attempts, seeds) }
 }
 
