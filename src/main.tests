@@ -14,60 +14,21 @@ import ./rules/model
 import ./rules/pairing { Goal, Plan }
 import ./rules/timing { Days }
 import ./rules/yields { Harvest, Tally }
-
-with scenarios
-
-const admin_token: Str = "the admin's token for tests"
-
-// The test database accepts any client, so its password is empty.
-with Keys, KeyChecks =
-  FakeKeys.with_keys([("DATABASE_URL", "".bytes), ("ADMIN_TOKEN", admin_token.bytes)])
-
-fn with_server(scene: fn()) { test_db.run(main, database.Migrations.steps, scene) }
-
-// The migrations of an older build, which lacked the first one that has these words in its SQL.
-fn migrations_before(words: Str) -> List<db.Step> {
-  steps = database.Migrations.steps
-  at = steps.find_where(step => step.statement().with_placeholders().contains(words))
-  steps[..at else panic("no migration has those words")]
+import ./scenes/support/service {
+  add_account, add_account_without_token, admin, admin_token, get_statuses, give_token, have_tokens,
+  migrations_before, refused_for, saved_rows, test_keys, try_sql, with_key, with_server, with_token,
+}
+import ./scenes/support/records {
+  add_records, add_tulip, cross_counts, pollinate, registered, set_flowering, set_parent,
+  set_status, store_pollen,
+}
+import ./scenes/support/searches {
+  Query, add_april_tulip, breeder_with, early_april, early_may, early_purple, flowering_json,
+  last_spring, late_april, mid_april, offered, one_fresh_cross, outcomes, plan_path, search_path,
+  strong, three_traits, todays_search,
 }
 
-fn with_token(name: Str, token: Str) -> TestClient {
-  as_user(name).with_header("authorization", "Bearer {token}")
-}
-
-fn admin() -> TestClient { with_token("admin", admin_token) }
-
-fn add_account_without_token(name: Str, role: Role) -> Int {
-  body = json.object().text("name", name).text("role", role.name).finish()
-  reply = admin().post("/accounts", body)
-  expect reply.status() == 201
-  reply.int_at("id")
-}
-
-// Returns a client who has the account's new token.
-fn give_token(giver: TestClient, id: Int) -> TestClient {
-  with_token("account {id}", giver.post("/accounts/{id}/token", "").text_at("token"))
-}
-
-fn add_account(name: Str, role: Role = :field_staff) -> TestClient {
-  give_token(admin(), add_account_without_token(name, role))
-}
-
-fn with_key(client: TestClient, key: Str) -> TestClient {
-  client.with_header("idempotency-key", key)
-}
-
-// The HTTP status that each client gets for this path.
-fn get_statuses(clients: [TestClient], path: Str) -> List<Int> {
-  clients.map(client => client.get(path).status())
-}
-
-// The field that a 400 names.
-fn refused_for(reply: Reply) -> Text {
-  expect reply.status() == 400
-  reply.text_at("field")
-}
+with scenarios, Keys, KeyChecks = test_keys()
 
 // ## Accounts
 
@@ -101,14 +62,6 @@ test "replacing or revoking a token leaves the others alone, and never shuts the
     expect admin().delete("/accounts/1/token").status() == 409
     expect get_statuses([ann, bo, admin()], "/tulips") == [401, 200, 200]
   })
-}
-
-// What the list says of each account, in order of id.
-fn have_tokens(client: TestClient, query: Str = "") -> List<Bool> {
-  page = json.parse(client.get("/accounts{query}").body)
-  listed = page.at("items").items().map(item => item.at("has_token").bool())
-  next = page.at("next").opt_text() else return listed
-  listed + have_tokens(client, "?after={next}")
 }
 
 test "the list always says that account 1 has a token" {
@@ -366,8 +319,7 @@ test "/healthz doesn't look at the database" {
 }
 
 test "the server won't start with an admin's token that could be guessed"
-    with Keys, KeyChecks =
-      FakeKeys.with_keys([("DATABASE_URL", "".bytes), ("ADMIN_TOKEN", "only 15 letters".bytes)]) {
+    with Keys, KeyChecks = test_keys("only 15 letters") {
   test_db.run(main, database.Migrations.steps, autostart: false, () => {
     var server = scenarios.start_command("")
     expect server.wait_for_exit(10s) == 2
@@ -462,11 +414,6 @@ test "whatever the admins do, only current tokens sign in, as the list says" (st
 
 // ## Tulips
 
-// `details` has any other fields, each with a comma before it.
-fn add_tulip(client: TestClient, name: Str, details: Str = "") -> Int {
-  client.post("/tulips", "\{\"name\":\"{name}\"{details}}").int_at("id")
-}
-
 test "two people can't register one name, however they spell it" {
   with_server(() => {
     people = [add_account("ann"), add_account("bo")]
@@ -527,10 +474,6 @@ test "parents have to exist, and can't be deleted until they're no longer named"
   })
 }
 
-fn set_parent(client: TestClient, child: Int, field: Str, parent: Int) -> Reply {
-  client.patch("/tulips/{child}", json.object().int(field, parent).finish())
-}
-
 test "a tulip can't become its own ancestor" {
   with_server(() => {
     ann = add_account("ann")
@@ -547,15 +490,6 @@ test "a tulip can't become its own ancestor" {
 
     expect set_parent(ann, third, "seed_parent_id", first).status() == 200
   })
-}
-
-// Sends a statement past the routes, as a route that's added later might.
-fn try_sql(statement: sql.Sql) -> Text {
-  with Db = test_db.of_scene() {
-    db.transaction(tx => _ = tx.execute(db.unchecked(statement))) catch e { return "{e}" }
-  }
-
-  "saved"
 }
 
 fn insert_tulips(rows: sql.Sql) -> Text {
@@ -585,11 +519,6 @@ test "two corrections at once can't close a loop between them" {
 
 // ## Flowering
 
-fn set_flowering(client: TestClient, tulip: Int, first_day: Str, last_day: Str) -> Reply {
-  body = json.object().text("first_day", first_day).text("last_day", last_day).finish()
-  client.put("/tulips/{tulip}/flowering/{first_day[..4]}", body)
-}
-
 test "a tulip has one flowering a year, which can be corrected or removed" {
   with_server(() => {
     ann = add_account("ann")
@@ -612,11 +541,6 @@ test "a tulip has one flowering a year, which can be corrected or removed" {
 
 // ## Stored pollen
 
-fn store_pollen(client: TestClient, tulip: Int, collected_on: Str, usable_until: Str) -> Reply {
-  body = json.object().text("collected_on", collected_on).text("usable_until", usable_until)
-  client.post("/tulips/{tulip}/pollen", body.text("location", "Freezer 2").finish())
-}
-
 test "a lot of pollen is stored, corrected and deleted" {
   with_server(() => {
     ann = add_account("ann")
@@ -637,33 +561,6 @@ test "a lot of pollen is stored, corrected and deleted" {
 }
 
 // ## Pollinations
-
-fn pollinate(
-  client: TestClient,
-  seed_parent: Int,
-  pollen_parent: Int,
-  attempts: Int,
-  seeds: Int? = none,
-  made_on: Str = "2026-04-20",
-) -> Reply {
-  var body = json.object()
-    .int("seed_parent_id", seed_parent)
-    .int("pollen_parent_id", pollen_parent)
-    .text("made_on", made_on)
-    .int("attempts", attempts)
-  if seeds is some(count) { body = body.int("seeds", count) }
-  client.post("/pollinations", body.finish())
-}
-
-// Returns the harvested attempts, their seeds, and the attempts that await their harvest.
-fn cross_counts(client: TestClient, seed_parent: Int, pollen_parent: Int) -> (Int, Int, Int) {
-  cross = client.get("/crosses/{seed_parent}/{pollen_parent}")
-  (
-    cross.int_at("harvested.attempts"),
-    cross.int_at("harvested.seeds"),
-    cross.int_at("attempts_awaiting_harvest"),
-  )
-}
 
 test "a cross and its reverse keep their own counts, through a harvest and a deletion" {
   with_server(() => {
@@ -740,30 +637,6 @@ test "a retry isn't counted twice, even if the token was replaced in between" {
 }
 
 // ## All of the records
-
-// Each tulip gets two of every kind of record. Returns the ids of the tulips.
-fn add_records(client: TestClient) -> (Int, Int) {
-  (a, b) = (add_tulip(client, "A"), add_tulip(client, "B"))
-  for (id, partner) in [(a, b), (b, a)] {
-    for year in [2025, 2026] {
-      _ = set_flowering(client, id, "{year}-04-10", "{year}-04-20")
-      _ = store_pollen(client, id, "{year}-04-12", "2027-04-30")
-      _ = pollinate(client, id, partner, 2, 100)
-    }
-  }
-
-  (a, b)
-}
-
-fn saved_rows() -> List<Text> {
-  test_db.rows("""
-    select 'tulip ' || t::text from tulip t
-    union all select 'flowering ' || f::text from flowering f
-    union all select 'lot ' || l::text from pollen_lot l
-    union all select 'pollination ' || p::text from pollination p
-    """)
-    .map(row => row[0] else panic("a row isn't null"))
-}
 
 test "a write changes only the row that it names" {
   with_server(() => {
@@ -868,50 +741,6 @@ test "the database itself refuses a name that's taken, and dates that are out of
 }
 
 // ## The search
-
-// What a search or a plan is asked. Its traits are written as they're sent in the URL.
-data Query {
-  traits: List<Text> = ["purple", "strong+stem"],
-  generations: Int = 2,
-  from: Text? = "2027-01-07",
-  limit: Int? = none,
-}
-
-const last_spring = Query { from: "2026-03-01" }
-
-fn query_string(query: Query) -> Text {
-  var parts = query.traits.map(trait => "trait={trait}")
-  parts.push("generations={query.generations}")
-  if query.from is some(from) { parts.push("from={from}") }
-  if query.limit is some(limit) { parts.push("limit={limit}") }
-  parts.join("&")
-}
-
-fn search_path(query: Query = Query {}) -> Text { "/pairs?{query_string(query)}" }
-
-fn plan_path(query: Query = Query {}, keep_days: Int? = 30) -> Text {
-  path = "/plan?{query_string(query)}"
-  if keep_days is some(days) { "{path}&keep_days={days}" } else { path }
-}
-
-const three_traits = Query { traits: ["early", "Purple", "strong%20stem"], from: none }
-const todays_search: Text = search_path(three_traits)
-
-// Adds a tulip that flowers between two days of April 2027.
-fn add_april_tulip(
-  client: TestClient,
-  name: Str,
-  details: Str,
-  first: Int = 10,
-  last: Int = 20,
-) -> Int {
-  id = add_tulip(client, name, details)
-  _ = set_flowering(client, id, "2027-04-{first.zero_pad(2)}", "2027-04-{last.zero_pad(2)}")
-  id
-}
-
-const early_purple: Str = `,"traits":["early","purple","fringed"]`
-const strong: Str = `,"traits":["strong stem"]`
 
 test "pairs are ranked by their harvests, and say who supplies the pollen" {
   with_server(() => {
@@ -1083,69 +912,12 @@ test "a search needs a breeder and a whole goal, and points out a trait that nob
 
 // ## The plan
 
-// Flowerings of last spring. Only the first two overlap.
-const early_april: (Str, Str) = ("2026-04-02", "2026-04-14")
-const mid_april: (Str, Str) = ("2026-04-10", "2026-04-18")
-const late_april: (Str, Str) = ("2026-04-20", "2026-04-28")
-const early_may: (Str, Str) = ("2026-05-01", "2026-05-12")
-
-// Adds a tulip for each flowering, and returns a breeder. Only tulip 1 is purple, and the others
-// have a strong stem.
-fn breeder_with(flowerings: [(Str, Str)]) -> TestClient {
-  bea = add_account("bea", :breeder)
-  for at, (first_day, last_day) in flowerings {
-    id = match at {
-      0 => add_tulip(bea, "Queen of Night", `,"traits":["purple"]`)
-      1 => add_tulip(bea, "Menton", strong)
-      else => add_tulip(bea, "Tulip {at + 1}", strong)
-    }
-
-    expect set_flowering(bea, id, first_day, last_day).status() == 200
-  }
-
-  bea
-}
-
-// Gives two dates of the plan's year without that year, as in "04-12..04-15".
-fn days_at(found: Reply, first: Str, last: Str) -> Text {
-  from = found.text_at("from")
-  [first, last].map(path => copy found.text_at(path).trim_prefix(from[..5])).join("..")
-}
-
-// Each pair's parents, days and pollen. The seed parent comes first, as breeders write it.
-fn offered(found: Reply) -> List<Text> {
-  List.filled_by(found.int_at("pairs.size"), at => {
-    pair = "pairs.{at}"
-    var pollen = found.text_at("{pair}.pollen.source")
-    if pollen == "to_collect" {
-      pollen += " {days_at(found, "{pair}.pollen.collect_from", "{pair}.pollen.collect_by")}"
-    }
-
-    days = days_at(found, "{pair}.first_day", "{pair}.last_day")
-    "{found.int_at("{pair}.seed_parent.id")} x {found.int_at("{pair}.pollen_parent.id")} {days} {pollen}"
-  })
-}
-
-// The counts of pairs that aren't 0.
-fn outcomes(found: Reply) -> List<Text> {
-  json.decode<Map<Text, Int>>(found.json_at("pairs_covering_goal"))
-    .filter_map((name, count) => if count > 0 { "{name} {count}" } else { none })
-}
-
 test "a plan collects an early tulip's pollen for a late one, and a search doesn't" {
   with_server(() => {
     bea = breeder_with([("2027-04-02", "2027-04-14"), ("2027-05-01", "2027-05-12")])
     expect offered(bea.get(plan_path())) == ["2 x 1 05-01..05-12 to_collect 04-12..04-14"]
     expect outcomes(bea.get(search_path())) == ["cannot_be_crossed 1"]
   })
-}
-
-fn flowering_json(first_day: Str, last_day: Str, is_expected: Bool) -> Text {
-  json.object()
-    .put("first_day", first_day)
-    .put("last_day", last_day)
-    .put("expected", is_expected)
-    .finish()
 }
 
 fn breeder_with_four_earlier_years() -> TestClient {
@@ -1366,19 +1138,6 @@ test "a plan needs a breeder, and to be told how long pollen keeps" {
 }
 
 // ## Lost and discarded tulips
-
-fn set_status(client: TestClient, id: Int, status: tulips.Status) {
-  reply = client.patch("/tulips/{id}", json.object().put("status", status.name).finish())
-  expect reply.status() == 200 and reply.text_at("status") == status.name
-}
-
-// Each listed tulip's id and status.
-fn registered(client: TestClient, query: Str = "") -> List<Text> {
-  found = client.get("/tulips{query}")
-  List.filled_by(found.int_at("items.size"), at => {
-    "{found.int_at("items.{at}.id")} {found.text_at("items.{at}.status")}"
-  })
-}
 
 test "a tulip is growing until it's marked, and can be listed by its status" {
   with_server(() => {
@@ -1699,9 +1458,6 @@ test "asking for a token makes a new one, even under the same key" {
 }
 
 // ## Mistyped parameters
-
-// What's offered for tulips of `early_april` and `mid_april`.
-const one_fresh_cross: List<Text> = ["1 x 2 04-10..04-14 fresh"]
 
 test "a parameter that a search, a plan or a list doesn't take is refused by name" {
   with_server(() => {
