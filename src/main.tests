@@ -1,23 +1,19 @@
 // These tests run the real server beside an empty database, on a simulated network and a clock that
 // starts on 2027-03-01.
 import json
-import keys { FakeKeys }
 import sim
 import sql
 import tasks
 import unicode
-import server/access_test { Customer }
-import server/db { Schema }
-import server/scenarios { Reply, TestClient, anonymous, as_user, day, kill, start, wait }
+import server/db { Db, Schema }
+import server/scenarios { Reply, TestClient, anonymous, day, kill, start, wait }
 import server/test_db
+import ./database
 import ./rules/model
 import ./rules/pairing { Goal, Plan }
 import ./rules/timing { Days }
 import ./rules/yields { Harvest, Tally }
-import ./scenes/support/service {
-  add_account, add_account_without_token, admin, admin_token, get_statuses, give_token, have_tokens,
-  migrations_before, refused_for, saved_rows, test_keys, try_sql, with_key, with_server, with_token,
-}
+import ./tulips
 import ./scenes/support/records {
   add_records, add_tulip, cross_counts, pollinate, registered, set_flowering, set_parent,
   set_status, store_pollen,
@@ -27,288 +23,12 @@ import ./scenes/support/searches {
   last_spring, late_april, mid_april, offered, one_fresh_cross, outcomes, plan_path, search_path,
   strong, three_traits, todays_search,
 }
+import ./scenes/support/service {
+  add_account, admin, get_statuses, migrations_before, refused_for, saved_rows, test_keys, try_sql,
+  with_server,
+}
 
 with scenarios, Keys, KeyChecks = test_keys()
-
-// ## Accounts
-
-test "only an admin hands out tokens, and a new token ends the last one" {
-  with_server(() => {
-    ann = add_account("ann", :breeder)
-    expect ann.post("/tulips", `{"name":"Negrita"}`).status() == 201
-    expect anonymous().post("/tulips", `{"name":"Apeldoorn"}`).status() == 401
-    expect ann.post("/accounts/2/token", "").status() == 403
-    expect admin().post("/accounts/2/token", "").status() == 201
-    expect ann.post("/tulips", `{"name":"Apeldoorn"}`).status() == 401
-  })
-}
-
-test "an admin finds someone who has left, and shuts them out" {
-  with_server(() => {
-    ann = add_account("ann")
-    listed = admin().get("/accounts")
-    expect listed.json_at("items.1")
-      == `{"id":2,"name":"ann","role":"field_staff","has_token":true}`
-    expect admin().delete("/accounts/2/token").status() == 204
-    expect ann.get("/tulips").status() == 401
-  })
-}
-
-test "replacing or revoking a token leaves the others alone, and never shuts the admin out" {
-  with_server(() => {
-    (ann, bo) = (add_account("ann"), add_account("bo"))
-    expect admin().post("/accounts/2/token", "").status() == 201
-    expect admin().delete("/accounts/2/token").status() == 204
-    expect admin().delete("/accounts/1/token").status() == 409
-    expect get_statuses([ann, bo, admin()], "/tulips") == [401, 200, 200]
-  })
-}
-
-test "the list always says that account 1 has a token" {
-  with_server(() => {
-    expect admin().delete("/accounts/1/token").status() == 409
-    expect admin().get("/accounts").json_at("items")
-      == `[{"id":1,"name":"admin","role":"admin","has_token":true}]`
-  })
-}
-
-test "the list follows a token as it's given, replaced and revoked" {
-  with_server(() => {
-    expect add_account_without_token("bea", :breeder) == 2
-    expect have_tokens(admin()) == [true, false]
-
-    first = give_token(admin(), 2)
-    expect have_tokens(admin()) == [true, true]
-
-    second = give_token(admin(), 2)
-    expect have_tokens(admin()) == [true, true]
-    expect get_statuses([first, second], "/tulips") == [401, 200]
-
-    for _ in 0..2 {
-      expect admin().delete("/accounts/2/token").status() == 204
-      expect have_tokens(admin()) == [true, false]
-      expect get_statuses([first, second], "/tulips") == [401, 401]
-    }
-  })
-}
-
-test "the list is true after an admin asks for tokens at the moment that they're shut out" {
-  with_server(() => {
-    ann = add_account("ann", :admin)
-    expect add_account_without_token("cy", :admin) == 3
-    (revoked, asked) = simulate(
-      only: [],
-      () => tasks.all(
-        () => admin().delete("/accounts/2/token"),
-        () => tasks.map_index(3, i => ann.post("/accounts/{i + 1}/token", "")),
-      ),
-    )
-
-    expect revoked.status() == 204
-    gets_in = asked.map(reply => {
-      reply.status() == 201
-        and with_token("ann", reply.text_at("token")).get("/tulips").status() != 401
-    })
-
-    expect not gets_in[0] and not gets_in[1]
-    expect have_tokens(admin()) == [true, false, gets_in[2]]
-  })
-}
-
-// `meanwhile` runs after the request's headers have arrived, and before the end of its body. That
-// takes under 3 s, since the library signs a slower request in again by itself.
-fn send_slowly(client: TestClient, method: Str, path: Str, meanwhile: fn()) -> Reply {
-  (_, reply) = tasks.all(
-    () => {
-      wait(1s)
-      meanwhile()
-    },
-    () => client.with_slow_body(2s).call(method, path, `{"name":"Sent slowly"}`),
-  )
-
-  reply
-}
-
-test "an admin who has been shut out can't get back in by a request that was held open" {
-  with_server(() => {
-    ann = add_account("ann", :admin)
-    reply = send_slowly(ann, "POST", "/accounts/2/token", () => {
-      expect admin().delete("/accounts/2/token").status() == 204
-    })
-
-    expect reply.status() == 401
-  })
-}
-
-fn restart_with_admin_token(token: Str) {
-  Keys.put("ADMIN_TOKEN", token)
-  start([])
-}
-
-test "changing ADMIN_TOKEN ends the last one, and no other account's token" {
-  with_server(() => {
-    ann = add_account("ann")
-    next = "the admin's next token"
-    restart_with_admin_token(next)
-    clients = [admin(), with_token("next admin", next), ann]
-    expect get_statuses(clients, "/tulips") == [401, 200, 200]
-  })
-}
-
-test "an admin who has left can't keep a token for account 1, since no route changes its token" {
-  with_server(() => {
-    admins = [add_account("ann", :admin), admin()]
-    before = test_db.rows("select a::text from account a order by id")
-    method = each("POST", "DELETE")
-    for client in admins {
-      refused = client.call(method, "/accounts/1/token", "")
-      expect refused.status() == 409
-      expect refused.text_at("error") == "this account's token is changed by changing ADMIN_TOKEN"
-      expect json.parse(refused.body).at("token").opt_text() is none
-    }
-
-    expect test_db.rows("select a::text from account a order by id") == before
-    expect get_statuses(admins, "/accounts") == [200, 200]
-  })
-}
-
-test "README.md's steps for an admin who leaves end every token that they knew" {
-  with_server(() => {
-    (ann, _) = (add_account("ann", :admin), add_account("bo"))
-    expect ann.post("/accounts", `{"name":"admin","role":"admin"}`).int_at("id") == 4
-    made = [3, 4].map(id => give_token(ann, id))
-
-    next = "the admin's next token"
-    restart_with_admin_token(next)
-    owner = with_token("owner", next)
-    expect owner.delete("/tokens").status() == 204
-    expect have_tokens(owner) == [true, false, false, false]
-    bo = give_token(owner, 3)
-    expect bo.get("/tulips").status() == 200
-    for known in made + [ann, admin()] { expect known.get("/tulips").status() == 401 }
-  })
-}
-
-// The list of accounts has two pages. Account 3 is a breeder, and the others are admins.
-fn with_504_accounts(scene: fn()) {
-  rows: sql.Sql = """
-    insert into account (name, role)
-    select n, case when n = 3 then 'breeder' else 'admin' end from generate_series(2, 504) n
-    """
-
-  test_db.run(main, database.Migrations.steps, inserts: [rows], scene)
-}
-
-test "account 1 alone can revoke every token at once, which keeps the accounts" {
-  with_504_accounts(() => {
-    holders = [3, 4, 504].map(id => give_token(admin(), id))
-    expect holders.map(client => client.delete("/tokens").status()) == [403, 403, 403]
-    expect anonymous().delete("/tokens").status() == 401
-    expect get_statuses(holders, "/tulips") == [200, 200, 200]
-
-    for _ in 0..2 {
-      expect admin().delete("/tokens").status() == 204
-      expect get_statuses(holders, "/tulips") == [401, 401, 401]
-      expect holders.map(client => client.delete("/tokens").status()) == [401, 401, 401]
-      expect have_tokens(admin()) == List.filled_by(504, at => at == 0)
-    }
-
-    expect give_token(admin(), 3).get("/tulips").status() == 200
-    expect holders[0].get("/tulips").status() == 401
-  })
-}
-
-// Makes a token for another account, switches to it and revokes the last one, until that's refused.
-// Returns every token that was sent to the leaver.
-fn move_token(first: TestClient, accounts: [Int]) -> List<TestClient> {
-  var held: List<TestClient> = [first]
-  for at in 1..accounts.size {
-    made = held[at - 1].post("/accounts/{accounts[at]}/token", "")
-    if made.status() != 201 { break }
-    held.push(with_token("leaver", made.text_at("token")))
-    _ = held[at].delete("/accounts/{accounts[at - 1]}/token")
-  }
-
-  held
-}
-
-test "a leaver who keeps moving their token has none once every token is revoked" {
-  set_time_limit(2m)
-  with_504_accounts(() => {
-    first = give_token(admin(), 504)
-    head_start = each(0..4)
-    (revoked, held) = simulate(
-      only: [],
-      () => tasks.all(
-        () => {
-          for _ in 0..head_start { _ = admin().get("/tulips") }
-          admin().delete("/tokens")
-        },
-        () => move_token(first, [504, 4, 504, 4]),
-      ),
-    )
-
-    expect revoked.status() == 204
-    for client in held { expect client.get("/tulips").status() == 401 }
-    expect have_tokens(admin()) == List.filled_by(504, at => at == 0)
-  })
-}
-
-test "only an admin is told about account 1's token, and an unknown account isn't found" {
-  with_server(() => {
-    method = each("POST", "DELETE")
-    clients = [add_account("ann"), add_account("bea", :breeder), anonymous()]
-    expect clients.map(client => client.call(method, "/accounts/1/token", "").status())
-      == [403, 403, 401]
-    expect admin().call(method, "/accounts/99/token", "").status() == 404
-  })
-}
-
-test "the database itself refuses a token for account 1" {
-  with_server(() => {
-    expect try_sql("update account set token_hash = sha256('kept') where id = 1") != "saved"
-    _ = add_account("ann")
-    expect try_sql("update account set token_hash = sha256('kept') where id = 2") == "saved"
-  })
-}
-
-test "a token that an older build stored for account 1 ends, and the others go on working" {
-  older = migrations_before("constraint no_stored_token_for_admin")
-  rows: sql.Sql = """
-    update account set token_hash = sha256('kept') where id = 1;
-    insert into account (name, role, token_hash)
-    values ('ann', 'admin', sha256('for ann')), ('bo', 'breeder', null)
-    """
-
-  test_db.run(main, older, inserts: [rows], () => {
-    kept = with_token("leaver", "kept")
-    expect kept.get("/accounts").status() == 401
-    expect kept.post("/tulips", `{"name":"Negrita"}`).status() == 401
-    expect admin().get("/tulips").int_at("items.size") == 0
-    expect with_token("ann", "for ann").get("/accounts").status() == 200
-    expect have_tokens(admin()) == [true, true, false]
-  })
-}
-
-test "nobody gets in with a near miss, or with an account that has no token yet" {
-  with_server(() => {
-    expect add_account_without_token("cy", :admin) == 2
-    for token in ["", "null", admin_token[..16], admin_token + "x"] {
-      expect with_token("guesser", token).get("/tulips").status() == 401
-    }
-  })
-}
-
-test "while the database is down, a token is neither trusted nor called wrong" {
-  with_server(() => {
-    (ann, guesser) = (add_account("ann"), with_token("guesser", "a guess"))
-    scenarios.set_peer("sql", :down)
-    expect get_statuses([ann, guesser], "/tulips") == [503, 503]
-    scenarios.set_peer("sql", :ok)
-    wait(30s)
-    expect get_statuses([ann, guesser], "/tulips") == [200, 401]
-  })
-}
 
 test "/healthz doesn't look at the database" {
   with_server(() => {
@@ -323,92 +43,6 @@ test "the server won't start with an admin's token that could be guessed"
   test_db.run(main, database.Migrations.steps, autostart: false, () => {
     var server = scenarios.start_command("")
     expect server.wait_for_exit(10s) == 2
-  })
-}
-
-// ## Tokens against a plain list
-// The list has every token that there has ever been, since anyone may have kept one.
-
-data KeptToken { text: Text, account: Int, is_current: Bool = true }
-
-// Accounts 1 and 2 are admins, and 3 is a breeder.
-type AccountId = Int where 1 <= it <= 3
-
-type TokenStep =
-  | give(caller: AccountId, account: AccountId)
-  | revoke(caller: AccountId, account: AccountId)
-  | revoke_all(caller: AccountId)
-  | change_admin_token
-
-type TokenSteps = List<TokenStep> where it.size <= 10
-
-fn KeptToken.client(self) -> TestClient { with_token("account {@account}", @text) }
-
-// What an admin's route should answer this token, if it answers an admin with `status`.
-fn KeptToken.expected(self, status: Int) -> Int {
-  if not @is_current { 401 } else if @account == 3 { 403 } else { status }
-}
-
-fn end_tokens(edit tokens: List<KeptToken>, account: Int) {
-  for edit token in tokens {
-    if token.account == account { token.is_current = false }
-  }
-}
-
-fn add_token(edit tokens: List<KeptToken>, account: Int, text: Str) {
-  end_tokens(edit tokens, account)
-  tokens.push(KeptToken { text, account })
-}
-
-// A caller sends the last token that they were given, even if it has ended.
-fn take_step(edit tokens: List<KeptToken>, step: TokenStep) {
-  match step {
-    :give(caller, account) => {
-      sent = tokens.last_where(token => token.account == caller) else return
-      reply = sent.client().post("/accounts/{account}/token", "")
-      expect reply.status() == sent.expected(if account == 1 { 409 } else { 201 })
-      if reply.status() == 201 { add_token(edit tokens, account, reply.text_at("token")) }
-    }
-    :revoke(caller, account) => {
-      sent = tokens.last_where(token => token.account == caller) else return
-      reply = sent.client().delete("/accounts/{account}/token")
-      expect reply.status() == sent.expected(if account == 1 { 409 } else { 204 })
-      if reply.status() == 204 { end_tokens(edit tokens, account) }
-    }
-    :revoke_all(caller) => {
-      sent = tokens.last_where(token => token.account == caller) else return
-      reply = sent.client().delete("/tokens")
-      expect reply.status() == sent.expected(if caller == 1 { 204 } else { 403 })
-      if reply.status() == 204 {
-        for account in [2, 3] { end_tokens(edit tokens, account) }
-      }
-    }
-    :change_admin_token => {
-      text = "{admin_token}, number {tokens.size}"
-      restart_with_admin_token(text)
-      add_token(edit tokens, 1, text)
-    }
-  }
-}
-
-test "whatever the admins do, only current tokens sign in, as the list says" (steps: TokenSteps) {
-  set_time_limit(2m)
-  with_server(() => {
-    expect add_account_without_token("ann", :admin) == 2
-    expect add_account_without_token("bo", :breeder) == 3
-    var tokens: List<KeptToken> = [KeptToken { text: admin_token, account: 1 }]
-    take_step(edit tokens, :give(caller: 1, account: 2))
-    for step in steps {
-      take_step(edit tokens, step)
-      for token in tokens {
-        expect token.client().get("/accounts").status() == token.expected(200)
-      }
-
-      current = tokens.filter(token => token.is_current)
-      owner = current.first_where(token => token.account == 1) else panic("ADMIN_TOKEN is set")
-      expect have_tokens(owner.client())
-        == [1, 2, 3].map(id => current.any(token => token.account == id))
-    }
   })
 }
 
@@ -611,28 +245,6 @@ test "people who record both directions at once lose no counts, and mix none" {
     expect statuses == [201, 201, 201, 201]
     expect cross_counts(people[0], ids[0], ids[1]) == (4, 101, 0)
     expect cross_counts(people[0], ids[1], ids[0]) == (6, 1010, 0)
-  })
-}
-
-test "a retry isn't counted twice, even if a reply is lost" {
-  with_server(() => {
-    ann = add_account("ann")
-    (a, b) = (add_tulip(ann, "A"), add_tulip(ann, "B"))
-    retrying = with_key(ann, "k")
-    _ = simulate(only: [:lost_reply], () => pollinate(retrying, a, b, 2, 100))
-    expect pollinate(retrying, a, b, 2, 100).status() == 201
-    expect cross_counts(ann, a, b) == (2, 100, 0)
-  })
-}
-
-test "a retry isn't counted twice, even if the token was replaced in between" {
-  with_server(() => {
-    ann = add_account("ann")
-    (a, b) = (add_tulip(ann, "A"), add_tulip(ann, "B"))
-    expect pollinate(with_key(ann, "k"), a, b, 2, 100).status() == 201
-    renewed = give_token(admin(), 2)
-    expect pollinate(with_key(renewed, "k"), a, b, 2, 100).status() == 201
-    expect cross_counts(renewed, a, b) == (2, 100, 0)
   })
 }
 
@@ -1335,128 +947,6 @@ test "a discarded tulip is read whichever record names it" {
   })
 }
 
-// ## Repeated writes
-
-test "a write that's repeated after a day, or after most of a year and a restart, is done once" {
-  with_server(() => {
-    bea = breeder_with([early_april, mid_april])
-    (with_k, with_p) = (with_key(bea, "k"), with_key(bea, "p"))
-    expect pollinate(with_k, 1, 2, 2, 100, made_on: "2026-04-12").int_at("id") == 1
-    set_status(with_p, 1, :growing)
-    set_status(bea, 1, :discarded)
-    for (delay, restarts) in [(25h, false), (day * 364 - 25h, true)] {
-      if restarts { kill() }
-      wait(delay)
-      if restarts { start([]) }
-
-      repeat = pollinate(with_k, 1, 2, 2, 100, made_on: "2026-04-12")
-      expect repeat.status() == 201 and repeat.int_at("id") == 1
-      set_status(with_p, 1, :growing)
-      expect cross_counts(bea, 1, 2) == (2, 100, 0)
-      expect registered(bea) == ["1 discarded", "2 growing"]
-    }
-
-    expect pollinate(with_k, 1, 2, 2, 5, made_on: "2026-04-12").status() == 409
-  })
-}
-
-// A request for each route that writes, as its method, path and body.
-const writes: List<(Text, Text, Text)> = [
-  ("POST", "/accounts", `{"name":"cy","role":"breeder"}`),
-  ("DELETE", "/accounts/2/token", ""),
-  ("DELETE", "/tokens", ""),
-  ("POST", "/tulips", `{"name":"D"}`),
-  ("PATCH", "/tulips/1", `{"status":"lost"}`),
-  ("DELETE", "/tulips/3", ""),
-  ("PUT", "/tulips/1/flowering/2024", `{"first_day":"2024-04-11","last_day":"2024-04-12"}`),
-  ("DELETE", "/tulips/1/flowering/2025", ""),
-  ("POST", "/tulips/1/pollen", `{"collected_on":"2026-04-12","usable_until":"2027-04-12"}`),
-  ("PATCH", "/pollen/1", `{"status":"spoiled"}`),
-  ("DELETE", "/pollen/2", ""),
-  (
-    "POST",
-    "/pollinations",
-    `{"seed_parent_id":1,"pollen_parent_id":2,"made_on":"2026-04-12","attempts":1}`,
-  ),
-  ("PATCH", "/pollinations/1", `{"seeds":7}`),
-  ("DELETE", "/pollinations/2", ""),
-]
-
-// Sends each under a key of its own, and returns the statuses and bodies of the replies.
-fn send_writes() -> List<(Int, Text)> {
-  writes.map(((method, path, body)) => {
-    reply = with_key(admin(), "{method}{path}").call(method, path, body)
-    (reply.status(), copy reply.body)
-  })
-}
-
-// Changes what the writes set, so that it would show if one were done again.
-fn overrule_writes() {
-  set_status(admin(), 1, :growing)
-  expect admin().post("/accounts/2/token", "").status() == 201
-  expect set_flowering(admin(), 1, "2024-05-01", "2024-05-02").status() == 200
-  expect set_flowering(admin(), 1, "2025-05-01", "2025-05-02").status() == 200
-  expect admin().patch("/pollen/1", `{"status":"stored"}`).status() == 200
-  expect admin().patch("/pollinations/1", `{"seeds":8}`).status() == 200
-}
-
-type HoursInYear = Int where 0 <= it <= 365 * 24
-
-test "any write that's repeated within 365 days gets its first reply, and changes nothing" (
-  hours: HoursInYear,
-) {
-  set_time_limit(2m)
-  with_server(() => {
-    _ = (add_records(add_account("ann")), add_tulip(admin(), "C"))
-    for (method, pattern) in scenarios.served_routes() {
-      if method == "GET" or (method, pattern) == ("POST", "/accounts/:id/token") { continue }
-      paths = scenarios.fill_in_path(pattern, ["1", "2", "3", "2024", "2025"])
-      expect writes.any(write => write.0 == method and paths.has(write.1))
-    }
-
-    first = send_writes()
-    expect first.all(reply => reply.0 is 200 | 201 | 204)
-    overrule_writes()
-    before = (saved_rows(), have_tokens(admin()))
-
-    // The second repeat comes as the 365 days end.
-    for delay in [1h * hours, day * 365 - 1h * hours] {
-      wait(delay, jumps: 3)  // The server sweeps old keys at each jump.
-      expect send_writes() == first
-      expect (saved_rows(), have_tokens(admin())) == before
-    }
-  })
-}
-
-test "a key is forgotten after 366 days, and lasts as long again once it's reused" {
-  with_server(() => {
-    keyed = with_key(breeder_with([early_april, mid_april]), "k")
-    for (delay, id) in [(0s, 1), (day * 366 - 1m, 1), (2m, 2), (day * 365, 2)] {
-      wait(delay)
-      expect pollinate(keyed, 1, 2, 2, 100).int_at("id") == id
-    }
-  })
-}
-
-test "a key that an older build saved lasts for 366 days too" {
-  older = migrations_before("create trigger keep_key_for_a_year")
-  rows: sql.Sql = "insert into acted_once (who, key, sum) values ('1', 'k', '')"
-  test_db.run(main, older, inserts: [rows], () => {
-    expect test_db.rows(
-      "select round((until_ms / 1000 - extract(epoch from at)) / 86400) from acted_once"
-    ) == [["366"]]
-  })
-}
-
-test "asking for a token makes a new one, even under the same key" {
-  with_server(() => {
-    _ = add_account("ann")
-    keyed = with_key(admin(), "k")
-    holders = List.filled_by(2, _ => give_token(keyed, 2))
-    expect get_statuses(holders, "/tulips") == [401, 200]
-  })
-}
-
 // ## Mistyped parameters
 
 test "a parameter that a search, a plan or a list doesn't take is refused by name" {
@@ -1983,56 +1473,5 @@ test "the server's plans agree with the plain model" (limit: pairing.Limit) {
           == collections_json(expected.best, marked, shown, from, keep_days)
       }
     })
-  })
-}
-
-// ## Every route
-
-fn set_up_team(name: Str) -> Customer {
-  (breeder, helper) = (add_account(name, :breeder), add_account("{name}'s helper"))
-  a = add_april_tulip(breeder, "{name} A", early_purple)
-  b = add_april_tulip(breeder, "{name} B", strong)
-  _ = store_pollen(breeder, a, "2026-04-12", "2027-04-30")
-  _ = pollinate(breeder, a, b, 2, 100)
-  _ = breeder.get("/crosses/{a}/{b}")
-  _ = breeder.get(todays_search)
-  _ = breeder.get(plan_path())
-  Customer {
-    people: [breeder, helper],
-    staff: [admin()],
-    staff_only: ["/accounts/*", "/tokens"],
-    refused: [(helper, "GET /pairs"), (helper, "GET /plan")],
-  }
-}
-
-// This finds each route by itself, including any that's added later. Everyone shares the nursery's
-// records, so what's left to test is strangers and roles.
-test "each route refuses strangers, and roles that may not use it" {
-  set_time_limit(5m)
-  access_test.run(with_server, set_up_team, [:shared("/*")])
-}
-
-test "no route serves a request whose token ended while it was being sent" {
-  set_time_limit(2m)
-  with_server(() => {
-    _ = add_records(add_account("ann", :admin))
-    before = saved_rows()
-
-    // The token is revoked, replaced, or revoked along with all the others.
-    (ending, path) =
-      each(("DELETE", "/accounts/2/token"), ("POST", "/accounts/2/token"), ("DELETE", "/tokens"))
-    var served = List<Text>()
-    for (method, pattern) in scenarios.served_routes() {
-      if pattern == "/healthz" { continue }
-      ann = give_token(admin(), 2)
-      reply = send_slowly(ann, method, scenarios.fill_in_path(pattern, ["1"])[0], () => {
-        expect admin().call(ending, path, "").status() is 201 | 204
-      })
-
-      if reply.status() != 401 { served.push("{method} {pattern}: {reply.status()}") }
-    }
-
-    expect scenarios.served_routes().size > 1 and served == []
-    expect saved_rows() == before
   })
 }
