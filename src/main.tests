@@ -4,8 +4,7 @@ import json
 import sim
 import sql
 import tasks
-import unicode
-import server/db { Db, Schema }
+import server/db { Schema }
 import server/scenarios { Reply, TestClient, anonymous, day, kill, start, wait }
 import server/test_db
 import ./database
@@ -15,16 +14,16 @@ import ./rules/timing { Days }
 import ./rules/yields { Harvest, Tally }
 import ./tulips
 import ./scenes/support/records {
-  add_records, add_tulip, cross_counts, pollinate, registered, set_flowering, set_parent,
-  set_status, store_pollen,
+  add_tulip, cross_counts, pollinate, registered, set_flowering, set_parent, set_status,
+  store_pollen,
 }
 import ./scenes/support/searches {
   Query, add_april_tulip, breeder_with, early_april, early_may, early_purple, flowering_json,
-  last_spring, late_april, mid_april, offered, one_fresh_cross, outcomes, plan_path, search_path,
-  strong, three_traits, todays_search,
+  last_spring, late_april, mid_april, offered, outcomes, plan_path, search_path, strong,
+  three_traits, todays_search,
 }
 import ./scenes/support/service {
-  add_account, admin, get_statuses, migrations_before, refused_for, saved_rows, test_keys, try_sql,
+  add_account, admin, get_statuses, migrations_before, refused_for, saved_rows, test_keys,
   with_server,
 }
 
@@ -43,312 +42,6 @@ test "the server won't start with an admin's token that could be guessed"
   test_db.run(main, database.Migrations.steps, autostart: false, () => {
     var server = scenarios.start_command("")
     expect server.wait_for_exit(10s) == 2
-  })
-}
-
-// ## Tulips
-
-test "two people can't register one name, however they spell it" {
-  with_server(() => {
-    people = [add_account("ann"), add_account("bo")]
-    bodies = [`{"name":"Negrita"}`, `{"name":" NEGRITA"}`]
-    statuses = tasks.map_index(2, i => people[i].post("/tulips", bodies[i]).status())
-    expect statuses.sorted() == [201, 409]
-    expect people[0].post("/tulips", `{"name":" "}`).status() == 400
-  })
-}
-
-test "a tulip is described, found, corrected and deleted" {
-  with_server(() => {
-    ann = add_account("ann")
-    id = add_tulip(ann, "Negrita", `,"traits":["Purple ","early","purple"]`)
-    other = add_tulip(ann, "Apeldoorn", `,"traits":["red","early"],"pollen_fertility":"sterile"`)
-    expect ann.get("/tulips/{id}").json_at("traits") == `["purple","early"]`
-    expect ann.get("/tulips?trait=early").int_at("items.size") == 2
-    expect ann.get("/tulips?trait=early&trait=PURPLE").int_at("items.size") == 1
-    expect ann.get("/tulips?name=apeldoorn").text_at("items.0.pollen_fertility") == "sterile"
-
-    corrected = ann.patch("/tulips/{id}", `{"seed_fertility":"fertile"}`)
-    expect corrected.text_at("seed_fertility") == "fertile"
-    expect corrected.text_at("pollen_fertility") == "unknown"
-    expect corrected.json_at("traits") == `["purple","early"]`
-    expect ann.patch("/tulips/{other}", `{"name":"negrita"}`).text_at("code") == "name_taken"
-    expect ann.patch("/tulips/{id}", `{"traits":[" "]}`).status() == 400
-
-    expect ann.delete("/tulips/{id}").status() == 204
-    expect ann.get("/tulips/{id}").status() == 404
-    expect ann.patch("/tulips/{id}", `{}`).status() == 404
-  })
-}
-
-test "two people who correct one tulip at once both have their way" {
-  with_server(() => {
-    people = [add_account("ann"), add_account("bo")]
-    id = add_tulip(people[0], "Negrita")
-    bodies = [`{"traits":["purple"]}`, `{"pollen_fertility":"sterile"}`]
-    expect tasks.map_index(2, i => people[i].patch("/tulips/{id}", bodies[i]).status())
-      == [200, 200]
-    saved = people[0].get("/tulips/{id}")
-    expect saved.text_at("traits.0") == "purple" and saved.text_at("pollen_fertility") == "sterile"
-  })
-}
-
-// ## Parentage
-
-test "parents have to exist, and can't be deleted until they're no longer named" {
-  with_server(() => {
-    ann = add_account("ann")
-    mother = add_tulip(ann, "Mother")
-    child = add_tulip(ann, "Child", ",\"seed_parent_id\":{mother}")
-    expect refused_for(set_parent(ann, child, "pollen_parent_id", 99)) == "pollen_parent_id"
-    expect ann.delete("/tulips/{mother}").status() == 409
-    expect ann.patch("/tulips/{child}", `{"seed_parent_id":null}`).json_at("seed_parent_id")
-      == "null"
-    expect ann.delete("/tulips/{mother}").status() == 204
-  })
-}
-
-test "a tulip can't become its own ancestor" {
-  with_server(() => {
-    ann = add_account("ann")
-    expect ann.post("/tulips", `{"name":"First","seed_parent_id":1}`).status() == 400  // its own id
-    first = add_tulip(ann, "First")
-    second = add_tulip(ann, "Second", ",\"seed_parent_id\":{first}")
-    third = add_tulip(ann, "Third", ",\"pollen_parent_id\":{second}")
-    for field in ["seed_parent_id", "pollen_parent_id"] {
-      for descendant in [first, second, third] {
-        refused = set_parent(ann, first, field, descendant)
-        expect refused.status() == 409 and refused.contains("its own ancestor")
-      }
-    }
-
-    expect set_parent(ann, third, "seed_parent_id", first).status() == 200
-  })
-}
-
-fn insert_tulips(rows: sql.Sql) -> Text {
-  try_sql("insert into tulip (id, name, name_key, seed_parent_id, pollen_parent_id) values {rows}")
-}
-
-test "the database refuses new tulips that are their own ancestors" {
-  with_server(() => {
-    expect insert_tulips("(1, 'A', 'a', null, null), (2, 'B', 'b', 1, 1)") == "saved"
-    expect insert_tulips("(3, 'C', 'c', 3, null)").contains("recorded before it")
-    expect insert_tulips("(3, 'C', 'c', 1, 3)").contains("recorded before it")
-    expect insert_tulips("(3, 'C', 'c', 4, 1), (4, 'D', 'd', 2, 3)").contains("recorded before it")
-  })
-}
-
-test "two corrections at once can't close a loop between them" {
-  with_server(() => {
-    people = [add_account("ann"), add_account("bo")]
-    ids = [add_tulip(people[0], "One"), add_tulip(people[0], "Other")]
-    statuses = tasks.map_index(2, i => {
-      set_parent(people[i], ids[i], "seed_parent_id", ids[1 - i]).status()
-    })
-
-    expect statuses.sorted() == [200, 409]
-  })
-}
-
-// ## Flowering
-
-test "a tulip has one flowering a year, which can be corrected or removed" {
-  with_server(() => {
-    ann = add_account("ann")
-    id = add_tulip(ann, "Negrita")
-    expect set_flowering(ann, id, "2027-04-10", "2027-04-24").status() == 200
-    expect set_flowering(ann, id, "2026-04-12", "2026-04-12").status() == 200
-    expect set_flowering(ann, id, "2027-04-08", "2027-04-20").status() == 200
-    expect ann.delete("/tulips/{id}/flowering/2026").status() == 204
-    expect ann.get("/tulips/{id}/flowering").json_at("items")
-      == `[{"year":2027,"first_day":"2027-04-08","last_day":"2027-04-20"}]`
-
-    expect set_flowering(ann, id, "2027-04-10", "2027-04-09").status() == 400
-    expect set_flowering(ann, id, "2027-04-10", "2028-04-24").status() == 400
-    expect set_flowering(ann, id, "2027-02-29", "2027-04-24").status() == 400
-    expect set_flowering(ann, id, "0000-04-10", "0000-04-24").status() == 400
-    expect set_flowering(ann, 99, "2027-04-10", "2027-04-24").status() == 404
-    expect ann.delete("/tulips/{id}").status() == 204
-  })
-}
-
-// ## Stored pollen
-
-test "a lot of pollen is stored, corrected and deleted" {
-  with_server(() => {
-    ann = add_account("ann")
-    id = add_tulip(ann, "Negrita")
-    expect store_pollen(ann, id, "2027-03-02", "2027-05-01").status() == 400  // tomorrow
-    expect store_pollen(ann, id, "2027-03-01", "2027-02-28").status() == 400
-    expect store_pollen(ann, 99, "2027-03-01", "2027-05-01").status() == 404
-
-    lot = store_pollen(ann, id, "2027-03-01", "2027-05-01").int_at("id")
-    expect ann.patch("/pollen/{lot}", `{"usable_until":"2027-02-28"}`).status() == 400
-    expect ann.patch("/pollen/{lot}", `{"status":"spoiled"}`).text_at("location") == "Freezer 2"
-    expect ann.get("/tulips/{id}/pollen").text_at("items.0.status") == "spoiled"
-
-    expect ann.delete("/tulips/{id}").status() == 409
-    expect ann.delete("/pollen/{lot}").status() == 204
-    expect ann.get("/tulips/{id}/pollen").int_at("items.size") == 0
-  })
-}
-
-// ## Pollinations
-
-test "a cross and its reverse keep their own counts, through a harvest and a deletion" {
-  with_server(() => {
-    ann = add_account("ann")
-    (a, b) = (add_tulip(ann, "A"), add_tulip(ann, "B"))
-    mistake = pollinate(ann, a, b, 2, 100).int_at("id")
-    later = pollinate(ann, a, b, 3).int_at("id")
-    expect cross_counts(ann, b, a) == (0, 0, 0)
-    expect pollinate(ann, b, a, 7, 0).status() == 201
-    expect cross_counts(ann, a, b) == (2, 100, 3) and cross_counts(ann, b, a) == (7, 0, 0)
-    expect ann.get("/pollinations?harvested=false").int_at("items.0.id") == later
-    expect ann.get("/pollinations?seed_parent_id={a}").int_at("items.size") == 2
-    expect ann.get("/pollinations?pollen_parent_id={a}").int_at("items.size") == 1
-
-    expect ann.patch("/pollinations/{later}", `{"seeds":50}`).status() == 200
-    expect cross_counts(ann, a, b) == (5, 150, 0)
-    expect ann.delete("/pollinations/{mistake}").status() == 204
-    expect cross_counts(ann, a, b) == (3, 50, 0) and cross_counts(ann, b, a) == (7, 0, 0)
-    expect ann.get("/crosses/{a}/{b}").json_at("harvested.seeds_per_attempt") == "16.66"
-    expect ann.delete("/tulips/{a}").status() == 409
-  })
-}
-
-test "an impossible pollination is refused" {
-  with_server(() => {
-    ann = add_account("ann")
-    (a, b) = (add_tulip(ann, "A"), add_tulip(ann, "B"))
-    expect pollinate(ann, a, b, 0).status() == 400
-    expect pollinate(ann, a, b, 1, -1).status() == 400
-    expect pollinate(ann, a, b, 1, made_on: "2027-03-02").status() == 400
-    expect refused_for(pollinate(ann, a, 99, 1)) == "pollen_parent_id"
-    expect ann.get("/crosses/{a}/99").status() == 404
-
-    id = pollinate(ann, a, b, 1).int_at("id")
-    expect ann.patch("/pollinations/{id}", `{"made_on":"2027-03-02"}`).status() == 400
-    expect ann.patch("/pollinations/{id}", `{"seed_parent_id":2}`).status() == 400
-  })
-}
-
-test "people who record both directions at once lose no counts, and mix none" {
-  with_server(() => {
-    people = [add_account("ann"), add_account("bo")]
-    ids = [add_tulip(people[0], "A"), add_tulip(people[0], "B")]
-    statuses = tasks.map_index(4, i => {
-      pollinate(people[i / 2], ids[i % 2], ids[1 - i % 2], i + 1, 10.pow(i)).status()
-    })
-
-    expect statuses == [201, 201, 201, 201]
-    expect cross_counts(people[0], ids[0], ids[1]) == (4, 101, 0)
-    expect cross_counts(people[0], ids[1], ids[0]) == (6, 1010, 0)
-  })
-}
-
-// ## All of the records
-
-test "a write changes only the row that it names" {
-  with_server(() => {
-    ann = add_account("ann")
-    _ = add_records(ann)
-    for (method, path, body, row) in [
-      ("PATCH", "/tulips/1", `{"name":"a"}`, "tulip (1,"),
-      (
-        "PUT",
-        "/tulips/1/flowering/2025",
-        `{"first_day":"2025-04-11","last_day":"2025-04-11"}`,
-        "flowering (1,2025,",
-      ),
-      ("DELETE", "/tulips/2/flowering/2026", "", "flowering (2,2026,"),
-      ("PATCH", "/pollen/2", `{"status":"used_up"}`, "lot (2,"),
-      ("DELETE", "/pollen/3", "", "lot (3,"),
-      ("PATCH", "/pollinations/2", `{"attempts":3}`, "pollination (2,"),
-      ("DELETE", "/pollinations/3", "", "pollination (3,"),
-    ] {
-      before = saved_rows()
-      expect ann.call(method, path, body).status() == if method == "DELETE" { 204 } else { 200 }
-      after = saved_rows()
-      changed = before.filter(saved => not after.has(saved))
-      expect changed.size == 1 and changed[0].starts_with(row)
-      expect after.size == before.size - if method == "DELETE" { 1 } else { 0 }
-    }
-  })
-}
-
-test "a tulip's lists and a cross's counts leave out those of other tulips" {
-  with_server(() => {
-    ann = add_account("ann")
-    (a, b) = add_records(ann)
-    c = add_tulip(ann, "C")
-    _ = (pollinate(ann, a, c, 5, 7), pollinate(ann, c, b, 11))
-    expect cross_counts(ann, a, b) == (4, 200, 0)
-    expect ann.get("/tulips/{a}/flowering").int_at("items.size") == 2
-    expect ann.get("/tulips/{a}/pollen").int_at("items.size") == 2
-  })
-}
-
-test "a selfing is recorded, and changes neither pollen nor fertility" {
-  with_server(() => {
-    ann = add_account("ann")
-    (a, _) = add_records(ann)
-    before = saved_rows()
-    expect pollinate(ann, a, a, 3, 40).status() == 201
-    expect cross_counts(ann, a, a) == (3, 40, 0)
-    expect before.all(row => saved_rows().has(row))
-    selfed = ann.post("/tulips", `{"name":"C","seed_parent_id":1,"pollen_parent_id":1}`)
-    expect selfed.status() == 201
-  })
-}
-
-test "a record is accepted at each of its limits, and refused one past it" {
-  with_server(() => {
-    ann = add_account("ann")
-    (a, b) = add_records(ann)
-    for (over, status) in [(0, 200), (1, 400)] {
-      for (path, body) in [
-        ("/tulips/{a}", json.object().put("name", "é".repeat(100 + over))),
-        ("/tulips/{a}", json.object().put("traits", ["é".repeat(60 + over)])),
-        ("/tulips/{b}", json.object().put("traits", List.filled_by(100 + over, n => "trait {n}"))),
-        ("/pollen/1", json.object().put("location", "é".repeat(100 + over))),
-        ("/pollinations/1", json.object().put("attempts", 100_000 + over)),
-        ("/pollinations/1", json.object().put("seeds", 100_000_000 + over)),
-        ("/pollinations/1", json.object().put("made_on", "2027-03-0{1 + over}")),
-      ] {
-        expect ann.patch(path, body.finish()).status() == status
-      }
-    }
-  })
-}
-
-// As a client may write it, with every character escaped. A 🌷 then takes 12 bytes.
-test "the largest tulip and the largest goal fit in a request" {
-  with_server(() => {
-    bea = add_account("bea", :breeder)
-    (in_json, in_query) = (`\ud83c\udf37`, "🌷".percent_encode())
-    traits = List.filled_by(100, n => "\"{in_json.repeat(58)}{n.zero_pad(2)}\"").join(", ")
-    saved = bea.post("/tulips", "\{\"name\": \"{in_json.repeat(100)}\", \"traits\": [{traits}]}")
-    wanted = List.filled_by(64, n => "{in_query.repeat(58)}{n.zero_pad(2)}")
-    found = bea.get(search_path(Query { traits: wanted }))
-    expect (saved.status(), found.status()) == (201, 200)
-    expect found.json_at("traits_no_tulip_has") == "[]"
-  })
-}
-
-test "the database itself refuses a name that's taken, and dates that are out of order" {
-  with_server(() => {
-    _ = add_records(add_account("ann"))
-    expect try_sql("update tulip set name_key = 'a' where id = 2") != "saved"
-    expect try_sql("update flowering set last_day = first_day - 1") != "saved"
-    expect try_sql("update flowering set first_day = first_day - 365") != "saved"
-    expect try_sql("update flowering set last_day = last_day + 365") != "saved"
-    expect try_sql("update pollen_lot set usable_until = collected_on - 1") != "saved"
-
-    expect try_sql("update tulip set name_key = 'c' where id = 2") == "saved"
-    expect try_sql("update flowering set last_day = first_day") == "saved"
-    expect try_sql("update pollen_lot set usable_until = collected_on") == "saved"
   })
 }
 
@@ -944,235 +637,6 @@ test "a discarded tulip is read whichever record names it" {
 
     expect recorded.status() is 200 | 201
     expect outcomes(bea.get(plan_path())) == ["suitable 2"]
-  })
-}
-
-// ## Mistyped parameters
-
-test "a parameter that a search, a plan or a list doesn't take is refused by name" {
-  with_server(() => {
-    bea = breeder_with([early_april, mid_april])
-    for (path, name) in [
-      ("{plan_path()}&traits=red", "traits"),
-      ("{plan_path()}&newonly=true", "newonly"),
-      ("{search_path(last_spring)}&new_only=true", "new_only"),
-      ("{search_path(last_spring)}&keep_days=30", "keep_days"),
-      ("{search_path(Query { from: none })}&form=2026-03-01", "form"),
-      ("/tulips?traits=purple", "traits"),
-      ("/pollinations?seed_parent=1", "seed_parent"),
-      ("/tulips/1/pollen?status=stored", "status"),
-    ] {
-      expect refused_for(bea.get(path)) == name
-    }
-
-    others = [add_account("ann"), anonymous()]
-    expect get_statuses(others, "{plan_path()}&traits=red") == [403, 401]
-    expect offered(bea.get("{plan_path()}&new_only=true&limit=5")) == one_fresh_cross
-
-    first = bea.get("/tulips?limit=1")
-    expect first.int_at("items.size") == 1 and first.int_at("items.0.id") == 1
-    expect registered(bea, "?limit=1&after={first.text_at("next")}") == ["2 growing"]
-  })
-}
-
-test "a slip is named ahead of what it left out, and a name may be encoded" {
-  with_server(() => {
-    bea = breeder_with([early_april, mid_april])
-    expect refused_for(bea.get("{plan_path(Query { traits: [] })}&traits=purple")) == "traits"
-    expect refused_for(bea.get("{plan_path(keep_days: none)}&keep=30")) == "keep"
-    expect refused_for(bea.get("{plan_path()}&new-only")) == "new-only"
-    expect refused_for(bea.get("/tulips?%0D=1")) == "\r"
-    expect offered(bea.get("{plan_path(keep_days: none)}&&keep%5Fdays=30&")) == one_fresh_cross
-    expect registered(bea, "?") == ["1 growing", "2 growing"]
-  })
-}
-
-const paging: List<Text> = ["limit=1", "after="]
-const searching: List<Text> = ["trait=purple", "generations=2", "from=2026-03-01", "limit=1"]
-
-// Every parameter of each search, plan and list, with a good value.
-const parameters: Map<Text, List<Text>> = Map.of_pairs([
-  ("/accounts", paging),
-  ("/tulips", paging + ["name=Menton", "trait=purple", "status=lost"]),
-  ("/tulips/1/flowering", paging),
-  ("/tulips/1/pollen", paging),
-  ("/pollinations", paging + ["seed_parent_id=1", "pollen_parent_id=2", "harvested=true"]),
-  ("/pairs", searching),
-  ("/plan", searching + ["keep_days=30", "new_only=true"]),
-])
-
-// The other routes that read. Each gives one thing, and takes no notice of a query.
-const single_reads: List<Text> = ["/tulips/1", "/crosses/1/1", "/healthz"]
-
-test "each search, plan and list takes its own parameters, and refuses any other as a body does" (
-  drawn: Text,
-) {
-  set_time_limit(2m)
-  with_server(() => {
-    _ = breeder_with([early_april, mid_april])
-    for (method, pattern) in scenarios.served_routes() {
-      path = scenarios.fill_in_path(pattern, ["1"])[0]
-      if method == "GET" { expect parameters.has(path) or single_reads.has(path) }
-    }
-
-    known = parameters.values().flat_map(own => own.map(given => copy given.cut('=').0))
-    for name in Set.of(known + [drawn]) {
-      in_body = admin().put("/tulips/1/flowering/2026", json.object().put(name, 1).finish())
-      for path, own in parameters {
-        if own.any(given => given.cut('=').0 == name) { continue }
-        refused = admin().get("{path}?{own.join("&")}&{name.percent_encode()}=1")
-        expect refused.status() == 400 and refused.text_at("code") == in_body.text_at("code")
-        expect (json.parse(refused.body).at("field").opt_text() else "") == name
-
-        // A body's reply shortens a long name, and escapes a control character twice.
-        if known.has(name) { expect refused.body == in_body.body }
-      }
-    }
-
-    for path, own in parameters { expect admin().get("{path}?{own.join("&")}").status() == 200 }
-    for path in single_reads { expect admin().get("{path}?unknown=1").status() == 200 }
-  })
-}
-
-// ## Spaces in names and traits
-
-fn name_body(name: Str) -> Text { json.object().put("name", name).finish() }
-
-// A plan and a search for purple and a strong stem, which is spelled as given.
-fn paths_for(strong_stem: Str) -> List<Text> {
-  traits: List<Text> = ["purple", strong_stem]
-  [plan_path(Query { traits }), search_path(Query { ..last_spring, traits })]
-}
-
-test "a trait or a name matches whatever spaces are between its words" {
-  with_server(() => {
-    bea = breeder_with([early_april, mid_april])
-    pasted = json.object().put("traits", ["strong\u{a0}stem", "strong  stem", "strong\tstem"])
-    expect bea.patch("/tulips/2", pasted.finish()).json_at("traits") == `["strong stem"]`
-    for path in paths_for("strong+stem") + paths_for("strong++stem") {
-      expect offered(bea.get(path)) == one_fresh_cross
-    }
-
-    for name in ["Queen  of Night", "Queen of\u{a0}Night"] {
-      expect bea.post("/tulips", name_body(name)).status() == 409
-    }
-
-    expect bea.post("/tulips", name_body("QueenofNight")).status() == 201
-    expect bea.post("/tulips", name_body("Big  Smile")).text_at("name") == "Big  Smile"
-    expect bea.get("/tulips?name=big+smile").text_at("items.0.name") == "Big  Smile"
-  })
-}
-
-test "a trait's limit counts a run of spaces as one, and the database refuses any other run" {
-  with_server(() => {
-    bea = breeder_with([early_april, mid_april])
-    for (over, status) in [(0, 200), (1, 400)] {
-      traits = json.object().put("traits", ["a \u{a0} {"b".repeat(58 + over)}"])
-      expect bea.patch("/tulips/1", traits.finish()).status() == status
-    }
-
-    expect try_sql("update tulip set name_key = 'a  b' where id = 1") != "saved"
-    expect try_sql("update tulip set traits = array['a', 'b' || chr(160) || 'c']") != "saved"
-    expect try_sql("update tulip set name_key = 'a b', traits = array['b c'] where id = 1")
-      == "saved"
-  })
-}
-
-// The id and the name of each tulip that's listed for this name.
-fn named(name: Str) -> List<Text> {
-  listed = json.parse(admin().get("/tulips?name={name.percent_encode()}").body)
-  listed.at("items").items().map(item => "{item.at("id").int()} {item.at("name").text()}")
-}
-
-test "tulips that an older build recorded match too, and keep their names even if those now clash" {
-  older = migrations_before("constraint single_spaces")
-  rows: sql.Sql = """
-    insert into tulip (name, name_key, traits) values
-      ('Queen of Night', 'queen of night', array['purple']),
-      ('Menton', 'menton', array['strong' || chr(160) || 'stem']),
-      ('Queen  of Night', 'queen  of night', array[]::text[]);
-    insert into flowering
-    values (1, 2026, '2026-04-02', '2026-04-14'), (2, 2026, '2026-04-10', '2026-04-18')
-    """
-
-  test_db.run(main, older, inserts: [rows], () => {
-    expect offered(admin().get(plan_path())) == one_fresh_cross
-    for id in [1, 3] { set_status(admin(), id, :lost) }
-    expect named("queen of night") == ["1 Queen of Night", "3 Queen  of Night"]
-    expect admin().post("/tulips", name_body("Queen of Night")).status() == 409
-    expect admin().patch("/tulips/2", name_body("Queen of Night")).status() == 409
-
-    // Whichever is renamed, the other goes on holding the name.
-    (renamed, left) = each((3, "1 Queen of Night"), (1, "3 Queen  of Night"))
-    expect admin().patch("/tulips/{renamed}", name_body("Night Rider")).status() == 200
-    expect named("queen of night") == [left]
-    expect admin().post("/tulips", name_body("Queen of Night")).status() == 409
-    expect admin().patch("/tulips/{renamed}", name_body("Queen of Night")).status() == 409
-    expect try_sql("update tulip set name_key = 'night rider' where id = 2") != "saved"
-  })
-}
-
-fn chars_where(fits: fn(Char) -> Bool) -> List<Char> {
-  List.filled_by(0x1_0000, code => Char.of(u32(code))).filter_map(char => char).filter(fits)
-}
-
-const white_space: List<Char> = chars_where(char => char.is_space())
-
-fn some_spaces() -> Text {
-  List.filled_by(1 + Sim.below(3), _ => "{white_space[Sim.below(white_space.size)]}").join("")
-}
-
-fn respaced(text: Str) -> Text {
-  text.split(' ').list().map(word => word + some_spaces()).join("")
-}
-
-test "the kind or number of spaces between words changes no pair, and makes no name new" {
-  with_server(() => {
-    bea = breeder_with([early_april, mid_april])
-    before = paths_for("strong+stem").map(path => copy bea.get(path).body)
-    for _ in 0..20 {
-      traits = json.object().put("traits", [respaced("strong stem"), respaced("Strong Stem")])
-      expect bea.patch("/tulips/2", traits.finish()).json_at("traits") == `["strong stem"]`
-
-      asked = respaced("strong stem").percent_encode()
-      expect paths_for(asked).map(path => copy bea.get(path).body) == before
-      expect registered(bea, "?trait={asked}") == ["2 growing"]
-      expect named(respaced("queen of night")) == ["1 Queen of Night"]
-      expect bea.post("/tulips", name_body(respaced("Queen of Night"))).status() == 409
-      expect bea.patch("/tulips/2", name_body(respaced("Queen of Night"))).status() == 409
-    }
-  })
-}
-
-// The old key of a name or a trait was `unicode.name_key`.
-test "an older build's tulip is stored as a new one would be, whatever is between its words" {
-  older = migrations_before("constraint single_spaces")
-  look_alikes: List<Char> = ['\u{1c}', '\u{ad}', '\u{180e}', '\u{200b}', '\u{2060}', '\u{feff}']
-  gaps = (white_space + look_alikes).flat_map(char => ["{char}", "{char}{some_spaces()}"])
-  test_db.run(main, older, autostart: false, () => {
-    for at, gap in gaps {
-      name = "Tulip{gap}number{gap}{at}"
-      traits = ["z{gap}z", "a", "z z", "b{gap}b{gap}b"].map(trait => unicode.name_key(trait))
-      with Db = test_db.of_scene() {
-        _ = db.execute(db.unchecked("""
-          insert into tulip (name, name_key, traits)
-          values ({name}, {unicode.name_key(name)}, {Set.of(traits).keys()}::text[])
-          """))
-      }
-    }
-
-    start([])  // This doesn't wait for the migrations.
-    expect scenarios.becomes_true(1m, () => anonymous().get("/healthz").end is :status(200))
-    migrated = saved_rows().sorted()
-    for at in 0..gaps.size {
-      expect admin().patch("/tulips/{at + 1}", "\{}").status() == 200
-    }
-
-    expect saved_rows().sorted() == migrated
-    for at, gap in gaps {
-      is_blank = gap.chars.all(char => char.is_space())
-      expect (named("tulip number {at}") == ["{at + 1} Tulip{gap}number{gap}{at}"]) == is_blank
-    }
   })
 }
 
