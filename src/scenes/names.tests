@@ -32,6 +32,19 @@ test "two people can't register one name, however they spell it" {
   })
 }
 
+test "ß counts as ss, even toward a trait's limit, and a hyphen isn't a space" {
+  with_server(() => {
+    body = `{"name":"Weiße Dame","traits":["Weiß","WEISS","semi-double","semi double"]}`
+    expect admin().post("/tulips", body).json_at("traits")
+      == `["weiss","semi-double","semi double"]`
+    expect admin().post("/tulips", name_body("WEISSE DAME")).status() == 409
+    for (count, status) in [(30, 200), (31, 400)] {
+      traits = json.object().put("traits", ["ß".repeat(count)])
+      expect admin().patch("/tulips/1", traits.finish()).status() == status
+    }
+  })
+}
+
 // A plan and a search for purple and a strong stem, which is spelled as given.
 fn paths_for(strong_stem: Str) -> List<Text> {
   traits: List<Text> = ["purple", strong_stem]

@@ -49,6 +49,23 @@ test "a slip is named ahead of what it left out, and a name may be encoded" {
   })
 }
 
+test "a search or a plan takes 64 traits, counting repeats, and a limit of 1 to 500" {
+  with_server(() => {
+    bea = breeder_with([early_april, mid_april])
+    for path in [plan_path(keep_days: 0), search_path(last_spring)] {
+      expect bea.get(path + "&trait=PURPLE".repeat(62)).body == bea.get(path).body
+      expect refused_for(bea.get(path + "&trait=PURPLE".repeat(63))) == "trait"
+      for limit in [1, 500] {
+        expect offered(bea.get("{path}&limit={limit}")) == one_fresh_cross
+      }
+
+      for limit in [0, 501] {
+        expect refused_for(bea.get("{path}&limit={limit}")) == "limit"
+      }
+    }
+  })
+}
+
 const paging: List<Text> = ["limit=1", "after="]
 const searching: List<Text> = ["trait=purple", "generations=2", "from=2026-03-01", "limit=1"]
 

@@ -3,8 +3,8 @@ import keys
 import server/scenarios { Reply, TestClient, anonymous }
 import ./support/records { pollinate, set_flowering, set_parent, store_pollen }
 import ./support/searches {
-  Query, breeder_with, early_april, early_may, flowering_json, late_april, mid_april, offered,
-  outcomes, plan_path, search_path,
+  Query, breeder_with, early_april, early_may, flowering_json, last_spring, late_april, mid_april,
+  offered, one_fresh_cross, outcomes, plan_path, search_path,
 }
 import ./support/service {
   add_account, admin, get_statuses, refused_for, saved_rows, test_keys, with_server,
@@ -17,6 +17,31 @@ test "a plan collects an early tulip's pollen for a late one, and a search doesn
     bea = breeder_with([("2027-04-02", "2027-04-14"), ("2027-05-01", "2027-05-12")])
     expect offered(bea.get(plan_path())) == ["2 x 1 05-01..05-12 to_collect 04-12..04-14"]
     expect outcomes(bea.get(search_path())) == ["cannot_be_crossed 1"]
+  })
+}
+
+test "a plan is still a plan if pollen doesn't keep, and adds just its own fields to a search's" {
+  with_server(() => {
+    bea = breeder_with([early_april, mid_april])
+    found = bea.get(plan_path(keep_days: 0))
+    expect offered(found) == one_fresh_cross and found.json_at("collections") == "[]"
+    expect found.int_at("pairs_covering_goal.already_made") == 0
+    for parent in ["seed_parent", "pollen_parent"] {
+      expect found.json_at("pairs.0.{parent}.flowering.expected") == "true"
+    }
+
+    var rest = copy bea.get(plan_path(last_spring, keep_days: 0)).body
+    for field in [
+      `,"flowering":` + flowering_json(early_april.0, early_april.1, is_expected: false),
+      `,"flowering":` + flowering_json(mid_april.0, mid_april.1, is_expected: false),
+      `,"collections":[]`,
+      `,"already_made":0`,
+    ] {
+      expect rest.count(field) == 1
+      rest = rest.replace(field, "")
+    }
+
+    expect rest == bea.get(search_path(last_spring)).body
   })
 }
 
@@ -208,6 +233,30 @@ test "new_only leaves out the crosses that were made, harvested or not, but not 
       == `{"attempts":2,"seeds":100,"seeds_per_attempt":50.00}`
     expect outcomes(new) == ["too_related 1", "already_made 1", "suitable 2"]
     expect new.json_at("collections") == queen_is_collected_for("[2]")
+  })
+}
+
+test "a pollination that awaits its harvest makes its cross no longer new, but isn't a failure" {
+  with_server(() => {
+    bea = breeder_with([early_april, mid_april])
+    new_only = "{plan_path(keep_days: 0)}&new_only=true"
+    for id in [1, 2] {
+      expect pollinate(bea, id, 3 - id, 3, made_on: "2026-04-12").int_at("id") == id
+    }
+
+    both_made = bea.get(new_only)
+    expect offered(both_made) == [] and outcomes(both_made) == ["already_made 1"]
+
+    _ = bea.patch("/pollinations/1", `{"seeds":0}`)
+    expect offered(bea.get(plan_path(keep_days: 0))) == ["2 x 1 04-10..04-14 fresh"]
+
+    _ = bea.patch("/pollinations/1", `{"seeds":null}`)
+    awaited = bea.get(plan_path(keep_days: 0))
+    expect offered(awaited) == one_fresh_cross
+      and awaited.int_at("pairs.0.this_cross.attempts") == 0
+
+    _ = bea.delete("/pollinations/2")
+    expect offered(bea.get(new_only)) == ["2 x 1 04-10..04-14 fresh"]
   })
 }
 

@@ -9,8 +9,8 @@ import ./support/records {
 }
 import ./support/searches { breeder_with, early_april, mid_april }
 import ./support/service {
-  add_account, admin, get_statuses, give_token, have_tokens, migrations_before, saved_rows,
-  test_keys, with_key, with_server,
+  add_account, add_account_without_token, admin, get_statuses, give_token, have_tokens,
+  migrations_before, saved_rows, test_keys, with_key, with_server,
 }
 
 with scenarios, Keys, keys.KeyChecks = test_keys()
@@ -145,6 +145,37 @@ test "a key that an older build saved lasts for 366 days too" {
     expect test_db.rows(
       "select round((until_ms / 1000 - extract(epoch from at)) / 86400) from acted_once"
     ) == [["366"]]
+  })
+}
+
+test "each account has its own keys" {
+  with_server(() => {
+    clients = [admin(), breeder_with([early_april, mid_april])]
+    for at, client in clients {
+      expect pollinate(with_key(client, "k"), 1, 2, 3, made_on: "2026-04-12").int_at("id") == at + 1
+    }
+  })
+}
+
+test "a repeat doesn't bring back a tulip that has since been deleted" {
+  with_server(() => {
+    bea = breeder_with([early_april, mid_april])
+    keyed = with_key(admin(), "t")
+    expect keyed.post("/tulips", `{"name":"Negrita"}`).int_at("id") == 3
+    expect admin().delete("/tulips/3").status() == 204
+    expect keyed.post("/tulips", `{"name":"Negrita"}`).status() == 409
+    expect registered(bea) == ["1 growing", "2 growing"]
+  })
+}
+
+test "a repeat of revoking every token revokes none that was given since" {
+  with_server(() => {
+    id = add_account_without_token("bea", :breeder)
+    keyed = with_key(admin(), "k")
+    expect keyed.delete("/tokens").status() == 204
+    bea = give_token(admin(), id)
+    expect keyed.delete("/tokens").status() == 204 and bea.get("/tulips").status() == 200
+    expect admin().delete("/tokens").status() == 204 and bea.get("/tulips").status() == 401
   })
 }
 

@@ -156,6 +156,26 @@ test "a lost tulip's stored pollen is offered, and a discarded one's isn't" {
   })
 }
 
+test "a lost tulip whose pollen is sterile gives no lot, but isn't taken for a discarded one" {
+  with_server(() => {
+    (bea, path) = (breeder_with([early_april, mid_april]), plan_path(keep_days: 0))
+    lot = store_pollen(bea, 1, "2026-04-12", "2027-04-15").int_at("id")
+    for (change, missing) in [
+      (`{"status":"discarded"}`, `["purple"]`),
+      (`{"status":"lost","pollen_fertility":"sterile"}`, "[]"),
+    ] {
+      _ = bea.patch("/tulips/1", change)
+      plan = bea.get(path)
+      expect summary(plan) == ["available 1"] and plan.json_at("traits_no_tulip_has") == missing
+    }
+
+    _ = bea.patch("/tulips/1", `{"pollen_fertility":"fertile"}`)
+    plan = bea.get(path)
+    expect summary(plan) == ["2 x 1 04-10..04-15 stored", "available 2", "suitable 1"]
+    expect plan.int_at("pairs.0.pollen.lot_id") == lot
+  })
+}
+
 test "a discarded tulip's harvests can be recorded, and count toward similar crosses" {
   with_server(() => {
     bea = breeder_with([early_april, early_may, mid_april])
