@@ -93,7 +93,7 @@ pub fn load(caller: Member, edit tx: Tx, goal: Goal) -> Inventory {
 }
 
 pub fn Inventory.lot(self, id: Int) -> read Lot {
-  @lots.first_where(lot => lot.id.value == id) else panic("a plan's lot is one that was loaded")
+  @lots.first_where(lot => lot.id.value == id) else panic("an offer's lot is one that was loaded")
 }
 
 pub fn Entry.has_recorded_flowering(self) -> Bool {

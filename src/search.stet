@@ -11,7 +11,7 @@ import ./calendar
 import ./inventory { Entry, Inventory }
 import ./parameters { Only }
 import ./pollinations { Harvested }
-import ./rules/pairing { Goal, Limit, Outcomes, Plan }
+import ./rules/pairing { Goal, Limit, Outcomes, Offer }
 import ./rules/pedigree
 import ./rules/timing { KeepDays }
 import ./rules/yields { Cross, Harvest }
@@ -21,8 +21,8 @@ pub fn add_routes(edit router: http.Router<Login>) {
   // A search compares every two available tulips, so a loose goal in a huge nursery takes a while.
   // `cpu` and `memory` are for reading every tulip and harvest of earlier years.
   router.with(http.Options { time_limit: 5m, slow: :finish, cpu: 10s, memory: 2 << 30 }, group => {
-    group.read("GET /pairs", find_pairs)
-    group.read("GET /plan", plan_spring)
+    group.read("GET /pairs", show_search)
+    group.read("GET /plan", show_plan)
   })
 }
 
@@ -82,11 +82,11 @@ data Answer is Json {
   pairs_covering_goal: Counts,
 }
 
-fn find_pairs(breeder: Breeder, request: http.Request, _: Only<Search>, search: Search) -> Answer {
+fn show_search(breeder: Breeder, request: http.Request, _: Only<Search>, search: Search) -> Answer {
   respond(breeder, request, search.goal())
 }
 
-fn plan_spring(
+fn show_plan(
   breeder: Breeder,
   request: http.Request,
   _: Only<Planning, Search>,
@@ -223,9 +223,9 @@ spec fn does_without(pair: Pair, gone: Entry) -> Bool {
     and if pair.pollen_parent.id == gone.id { gone.status is :lost and pair.pollen is :stored(_) }
 }
 
-spec fn is_wording_of(pair: Pair, plan: Plan, records: Inventory, goal: Goal) -> Bool {
+spec fn is_wording_of(pair: Pair, offer: Offer, records: Inventory, goal: Goal) -> Bool {
   entries = records.entries
-  Cross { seed_parent, pollen_parent } = plan.cross
+  Cross { seed_parent, pollen_parent } = offer.cross
   seed_parent < entries.size
     and pollen_parent < entries.size
     and is_record_of(pair.seed_parent, entries[seed_parent])
@@ -234,11 +234,11 @@ spec fn is_wording_of(pair: Pair, plan: Plan, records: Inventory, goal: Goal) ->
     and shows_flowering(pair.pollen_parent, entries[pollen_parent], records, goal)
     and pair.seed_parent.fertility == entries[seed_parent].seed_fertility
     and pair.pollen_parent.fertility == entries[pollen_parent].pollen_fertility
-    and pair.first_day.day_number() == plan.supply.days.first
-    and pair.last_day.day_number() == plan.supply.days.last
-    and pair.this_cross.shows(plan.tally)
-    and pair.similar_crosses.shows(plan.similar)
-    and match plan.supply.source {
+    and pair.first_day.day_number() == offer.supply.days.first
+    and pair.last_day.day_number() == offer.supply.days.last
+    and pair.this_cross.shows(offer.tally)
+    and pair.similar_crosses.shows(offer.similar)
+    and match offer.supply.source {
       :fresh => pair.pollen is :fresh
       :stored(id) => pair.pollen is :stored(named) and named.lot_id == id
       :to_collect(window) => pair.pollen is :to_collect(named)
@@ -297,9 +297,9 @@ fn answer(records: Inventory, goal: Goal) -> Answer {
 
   (nursery, harvests) = records.for_rules()
   found = pairing.find_pairs(nursery, harvests, goal)
-  pairs = found.best.map(plan => describe(plan, records, goal))
+  pairs = found.best.map(offer => describe(offer, records, goal))
   prove every at, pair in pairs { keeps_the_rules(pair, records, goal) } by {
-    sound_plan_keeps_the_rules(pair, found.best[at], records, nursery, harvests, goal)
+    sound_offer_keeps_the_rules(pair, found.best[at], records, nursery, harvests, goal)
   }
 
   prove every entry in records.entries, pair in pairs {
@@ -338,16 +338,16 @@ fn answer(records: Inventory, goal: Goal) -> Answer {
   }
 }
 
-fn describe(plan: Plan, records: Inventory, goal: Goal) -> Pair {
-  claim is_wording_of(result, plan, records, goal)
+fn describe(offer: Offer, records: Inventory, goal: Goal) -> Pair {
+  claim is_wording_of(result, offer, records, goal)
   claim has_its_location(result, records)
 
-  seed_parent = records.entries[plan.cross.seed_parent]
-  pollen_parent = records.entries[plan.cross.pollen_parent]
+  seed_parent = records.entries[offer.cross.seed_parent]
+  pollen_parent = records.entries[offer.cross.pollen_parent]
   Pair {
     seed_parent: as_parent(seed_parent, seed_parent.seed_fertility, records, goal),
     pollen_parent: as_parent(pollen_parent, pollen_parent.pollen_fertility, records, goal),
-    pollen: match plan.supply.source {
+    pollen: match offer.supply.source {
       :fresh => :fresh
       :stored(lot_id) => :stored(StoredLot { lot_id, location: records.lot(lot_id).location })
       :to_collect(window) => :to_collect(Window {
@@ -355,10 +355,10 @@ fn describe(plan: Plan, records: Inventory, goal: Goal) -> Pair {
         collect_by: Date.from_day_number(window.last),
       })
     },
-    first_day: Date.from_day_number(plan.supply.days.first),
-    last_day: Date.from_day_number(plan.supply.days.last),
-    this_cross: Harvested(plan.tally),
-    similar_crosses: Harvested(plan.similar),
+    first_day: Date.from_day_number(offer.supply.days.first),
+    last_day: Date.from_day_number(offer.supply.days.last),
+    this_cross: Harvested(offer.tally),
+    similar_crosses: Harvested(offer.similar),
   }
 }
 

@@ -1,4 +1,4 @@
-// Why a plan that's sound for the rules' tulips keeps the rules for the records that they came
+// Why an offer that's sound for the rules' tulips keeps the rules for the records that they came
 // from.
 part of search
 
@@ -37,24 +37,24 @@ proof fn ancestors_are_found(
   }
 }
 
-proof fn sound_plan_keeps_the_rules(
+proof fn sound_offer_keeps_the_rules(
   pair: Pair,
-  plan: Plan,
+  offer: Offer,
   records: Inventory,
   nursery: [pairing.Tulip],
   harvests: [Harvest],
   goal: Goal,
 ) {
   require records.has_tulips(nursery), records.has_harvests(harvests)
-  require pairing.is_sound(plan, nursery, harvests, goal),
-    pairing.has_best_pollen(plan, nursery, goal)
-  require is_wording_of(pair, plan, records, goal), has_its_location(pair, records)
+  require pairing.is_sound(offer, nursery, harvests, goal),
+    pairing.has_best_pollen(offer, nursery, goal)
+  require is_wording_of(pair, offer, records, goal), has_its_location(pair, records)
   claim keeps_the_rules(pair, records, goal)
 
-  Cross { seed_parent, pollen_parent } = plan.cross
+  Cross { seed_parent, pollen_parent } = offer.cross
   entries = records.entries
-  inventory.totals_agree(records, harvests, plan.cross, plan.tally)
-  inventory.pollination_is_found(records, harvests, plan.cross)
+  inventory.totals_agree(records, harvests, offer.cross, offer.tally)
+  inventory.pollination_is_found(records, harvests, offer.cross)
   prove can_be_made(pair, entries[seed_parent], entries[pollen_parent], records, goal)
   prove every ancestor in 0..entries.size {
     not has_ancestor(entries, pair.seed_parent.id, entries[ancestor].id, goal.generations)
@@ -88,13 +88,13 @@ spec fn ends_with_flowering(pair: Pair, records: Inventory, goal: Goal) -> Bool 
 
 proof fn window_ends_with_flowering(
   pair: Pair,
-  plan: Plan,
+  offer: Offer,
   records: Inventory,
   nursery: [pairing.Tulip],
   goal: Goal,
 ) {
-  require records.has_tulips(nursery), pairing.has_best_pollen(plan, nursery, goal)
-  require is_wording_of(pair, plan, records, goal)
+  require records.has_tulips(nursery), pairing.has_best_pollen(offer, nursery, goal)
+  require is_wording_of(pair, offer, records, goal)
   claim ends_with_flowering(pair, records, goal)
 
   inventory.ids_rise(records)

@@ -1,7 +1,7 @@
 // A plain model of the search, which tries every cross on every day, and calls none of the rules.
 // Its nurseries are small and have few traits and days, so that pairs often fit and often tie.
 import sim
-import ./pairing { Findings, Goal, Outcomes, Plan, Tulip }
+import ./pairing { Findings, Goal, Outcomes, Offer, Tulip }
 import ./timing { Days, Lot, Supply }
 import ./yields { Cross, Harvest, Tally }
 
@@ -93,9 +93,9 @@ fn total(harvests: [Harvest], counts: fn(Cross) -> Bool) -> Tally {
   }
 }
 
-fn model_plan(tulips: [Tulip], harvests: [Harvest], goal: Goal, cross: Cross) -> Plan? {
+fn model_offer(tulips: [Tulip], harvests: [Harvest], goal: Goal, cross: Cross) -> Offer? {
   (seed_parent, pollen_parent) = (tulips[cross.seed_parent], tulips[cross.pollen_parent])
-  Plan {
+  Offer {
     cross,
     supply: try model_supply(seed_parent, pollen_parent, goal),
     tally: total(harvests, other => other == cross),
@@ -113,16 +113,16 @@ fn place(tally: Tally) -> List<Int> {
   [1, -(1_000_000_000 * tally.seeds / tally.attempts), -tally.attempts]
 }
 
-fn model_order(plan: Plan) -> List<Int> {
+fn model_order(offer: Offer) -> List<Int> {
   ties: List<Int> = [
-    plan.gap_count,
-    if plan.supply.source == :fresh { 0 } else { 1 },
-    if plan.supply.source is :to_collect(_) { 1 } else { 0 },
-    plan.cross.seed_parent,
-    plan.cross.pollen_parent,
+    offer.gap_count,
+    if offer.supply.source == :fresh { 0 } else { 1 },
+    if offer.supply.source is :to_collect(_) { 1 } else { 0 },
+    offer.cross.seed_parent,
+    offer.cross.pollen_parent,
   ]
 
-  place(plan.tally) + place(plan.similar) + ties
+  place(offer.tally) + place(offer.similar) + ties
 }
 
 fn is_available(tulip: Tulip, from: Int) -> Bool {
@@ -133,7 +133,7 @@ fn is_available(tulip: Tulip, from: Int) -> Bool {
 }
 
 pub fn find_pairs(tulips: [Tulip], harvests: [Harvest], goal: Goal) -> Findings {
-  var plans = List<Plan>(), cannot_be_crossed = 0, too_related = 0, already_made = 0
+  var offers = List<Offer>(), cannot_be_crossed = 0, too_related = 0, already_made = 0
   for a in 0..tulips.size {
     for b in 0..a {
       if not is_available(tulips[a], goal.from) or not is_available(tulips[b], goal.from) {
@@ -145,23 +145,24 @@ pub fn find_pairs(tulips: [Tulip], harvests: [Harvest], goal: Goal) -> Findings 
         Cross { seed_parent: a, pollen_parent: b },
         Cross { seed_parent: b, pollen_parent: a },
       ]
-      possible = both_ways.filter_map(cross => model_plan(tulips, harvests, goal, cross))
+      possible = both_ways.filter_map(cross => model_offer(tulips, harvests, goal, cross))
       theirs = lineage(tulips, b, goal.generations)
       are_related = lineage(tulips, a, goal.generations).any(ancestor => theirs.has(ancestor))
-      wanted =
-        possible.filter(plan => not goal.new_only or harvests.all(each => each.cross != plan.cross))
+      wanted = possible.filter(
+        offer => not goal.new_only or harvests.all(each => each.cross != offer.cross)
+      )
       match wanted.min_by(model_order) {
         _ if possible.is_empty() => cannot_be_crossed += 1
         _ if are_related => too_related += 1
         none => already_made += 1
-        some(plan) => plans.push(plan)
+        some(offer) => offers.push(offer)
       }
     }
   }
 
   Findings {
-    best: plans.sorted_by(model_order).first_items(goal.limit),
+    best: offers.sorted_by(model_order).first_items(goal.limit),
     available_tulips: tulips.count(tulip => is_available(tulip, goal.from)),
-    outcomes: Outcomes { cannot_be_crossed, too_related, already_made, suitable: plans.size },
+    outcomes: Outcomes { cannot_be_crossed, too_related, already_made, suitable: offers.size },
   }
 }

@@ -32,8 +32,9 @@ pub data Goal {
 
 pub fn Goal.plans_ahead(self) -> Bool { @keep_days is not none }
 
-// A cross to make. `gap_count` is how many wanted traits only one of its parents has.
-pub data Plan { cross: Cross, supply: Supply, tally: Tally, similar: Tally, gap_count: Size }
+// A cross that a search or a plan could list. `gap_count` is how many wanted traits only one of its
+// parents has.
+pub data Offer { cross: Cross, supply: Supply, tally: Tally, similar: Tally, gap_count: Size }
 
 // What became of the pairs that cover the goal. Each is counted under the first of these that fits.
 pub data Outcomes {
@@ -43,7 +44,7 @@ pub data Outcomes {
   suitable: Size = 0,
 }
 
-pub data Findings { best: List<Plan>, available_tulips: Size, outcomes: Outcomes }
+pub data Findings { best: List<Offer>, available_tulips: Size, outcomes: Outcomes }
 
 spec fn covers(one: Tulip, other: Tulip, goal: Goal) -> Bool {
   every trait in goal.traits { one.traits.has(trait) or other.traits.has(trait) }
@@ -82,8 +83,8 @@ spec fn is_unwanted_repeat(cross: Cross, harvests: [Harvest], goal: Goal) -> Boo
 
 // Rules 1 to 4 of NOTES.md, and rule 5's new crosses. The cross is allowed on each of its days, and
 // its figures are true.
-pub spec fn is_sound(plan: Plan, tulips: [Tulip], harvests: [Harvest], goal: Goal) -> Bool {
-  Cross { seed_parent, pollen_parent } = plan.cross
+pub spec fn is_sound(offer: Offer, tulips: [Tulip], harvests: [Harvest], goal: Goal) -> Bool {
+  Cross { seed_parent, pollen_parent } = offer.cross
   seed_parent < tulips.size
     and pollen_parent < tulips.size
     and covers(tulips[seed_parent], tulips[pollen_parent], goal)
@@ -93,23 +94,23 @@ pub spec fn is_sound(plan: Plan, tulips: [Tulip], harvests: [Harvest], goal: Goa
       pollen_parent,
       goal.generations,
     )
-    and not is_unwanted_repeat(plan.cross, harvests, goal)
-    and yields.is_total(plan.tally, plan.cross, harvests)
-    and yields.is_similar_total(plan.similar, plan.cross, harvests)
-    and plan.gap_count == unshared_traits(tulips[seed_parent], tulips[pollen_parent], goal)
-    and every day in plan.supply.days.first..=plan.supply.days.last {
+    and not is_unwanted_repeat(offer.cross, harvests, goal)
+    and yields.is_total(offer.tally, offer.cross, harvests)
+    and yields.is_similar_total(offer.similar, offer.cross, harvests)
+    and offer.gap_count == unshared_traits(tulips[seed_parent], tulips[pollen_parent], goal)
+    and every day in offer.supply.days.first..=offer.supply.days.last {
       day >= goal.from
-        and can_cross(tulips[seed_parent], tulips[pollen_parent], plan.supply.source, day, goal)
+        and can_cross(tulips[seed_parent], tulips[pollen_parent], offer.supply.source, day, goal)
     }
 }
 
-// Of the pollen that this cross could use from `goal.from` on, the plan names the best.
-pub spec fn has_best_pollen(plan: Plan, tulips: [Tulip], goal: Goal) -> Bool {
-  Cross { seed_parent, pollen_parent } = plan.cross
+// Of the pollen that this cross could use from `goal.from` on, the offer names the best.
+pub spec fn has_best_pollen(offer: Offer, tulips: [Tulip], goal: Goal) -> Bool {
+  Cross { seed_parent, pollen_parent } = offer.cross
   seed_parent < tulips.size
     and pollen_parent < tulips.size
     and flowering_left(tulips[seed_parent], goal) is some(rest)
-    and plan.supply.is_best(
+    and offer.supply.is_best(
       rest,
       flowering_left(tulips[pollen_parent], goal),
       tulips[pollen_parent].lots,
@@ -122,14 +123,14 @@ spec fn is_same_pair(one: Cross, other: Cross) -> Bool {
     or (one.seed_parent == other.pollen_parent and one.pollen_parent == other.seed_parent)
 }
 
-spec fn has_no_pair_twice(best: [Plan]) -> Bool {
+spec fn has_no_pair_twice(best: [Offer]) -> Bool {
   every later in 0..best.size, earlier in 0..later {
     not is_same_pair(best[earlier].cross, best[later].cross)
   }
 }
 
-// The ranking that README.md gives. It's written apart from `Plan.beats`, which it checks.
-spec fn ranks_above(one: Plan, other: Plan) -> Bool {
+// The ranking that README.md gives. It's written apart from `Offer.beats`, which it checks.
+spec fn ranks_above(one: Offer, other: Offer) -> Bool {
   if one.tally != other.tally { return one.tally.beats(other.tally) }
   if one.similar != other.similar { return one.similar.beats(other.similar) }
   if one.gap_count != other.gap_count { return one.gap_count < other.gap_count }
@@ -150,10 +151,10 @@ spec fn ranks_above(one: Plan, other: Plan) -> Bool {
 
 // The rival's pair is listed in a way that ranks at least as well, or else the list is full of
 // crosses that do.
-spec fn is_matched(best: [Plan], limit: Limit, rival: Plan) -> Bool {
-  (any plan in best {
-    is_same_pair(plan.cross, rival.cross) and not ranks_above(rival, plan)
-  }) or (best.size == limit and every plan in best { not ranks_above(rival, plan) })
+spec fn is_matched(best: [Offer], limit: Limit, rival: Offer) -> Bool {
+  (any offer in best {
+    is_same_pair(offer.cross, rival.cross) and not ranks_above(rival, offer)
+  }) or (best.size == limit and every offer in best { not ranks_above(rival, offer) })
 }
 
 // It can still set seed or give pollen.
@@ -238,8 +239,8 @@ spec fn count_partners(
 
 // Returns the best `goal.limit` pairs in order, each in its better direction.
 pub fn find_pairs(tulips: [Tulip], harvests: [Harvest], goal: Goal) -> Findings {
-  claim every plan in result.best { is_sound(plan, tulips, harvests, goal) }
-  claim every plan in result.best { has_best_pollen(plan, tulips, goal) }
+  claim every offer in result.best { is_sound(offer, tulips, harvests, goal) }
+  claim every offer in result.best { has_best_pollen(offer, tulips, goal) }
   claim result.best.size == min(result.outcomes.suitable, goal.limit)
   claim every later in 0..result.best.size, earlier in 0..later {
     ranks_above(result.best[earlier], result.best[later])
@@ -248,7 +249,7 @@ pub fn find_pairs(tulips: [Tulip], harvests: [Harvest], goal: Goal) -> Findings 
   claim has_no_pair_twice(result.best)
 
   // Rule 5. A rival is any cross that the rules allow, with any pollen on any of its days.
-  claim every rival: Plan {
+  claim every rival: Offer {
     if is_sound(rival, tulips, harvests, goal) { is_matched(result.best, goal.limit, rival) }
   }
 
@@ -266,13 +267,13 @@ pub fn find_pairs(tulips: [Tulip], harvests: [Harvest], goal: Goal) -> Findings 
     goal.generations,
   )
 
-  var best = List<Plan>(), outcomes = Outcomes {}
+  var best = List<Offer>(), outcomes = Outcomes {}
   for index, one in candidates {
-    invariant every plan in best { is_sound(plan, tulips, harvests, goal) }
-    invariant every plan in best { has_best_pollen(plan, tulips, goal) }
+    invariant every offer in best { is_sound(offer, tulips, harvests, goal) }
+    invariant every offer in best { has_best_pollen(offer, tulips, goal) }
     invariant best.size == min(outcomes.suitable, goal.limit) and is_in_order(best)
     invariant has_no_pair_twice(best)
-    invariant every plan in best { is_behind(plan.cross, candidates, index, index + 1) }
+    invariant every offer in best { is_behind(offer.cross, candidates, index, index + 1) }
     invariant are_counted(outcomes, index, index + 1, tulips, harvests, goal)
     invariant every i in 0..index, j in i + 1..candidates.size {
       is_settled(best, candidates[i].at, candidates[j].at, tulips, harvests, goal)
@@ -281,11 +282,11 @@ pub fn find_pairs(tulips: [Tulip], harvests: [Harvest], goal: Goal) -> Findings 
     is_related = family.relatives(places[index], goal.generations)
     spec at_start = best
     for next in index + 1..candidates.size {
-      invariant every plan in best { is_sound(plan, tulips, harvests, goal) }
-      invariant every plan in best { has_best_pollen(plan, tulips, goal) }
+      invariant every offer in best { is_sound(offer, tulips, harvests, goal) }
+      invariant every offer in best { has_best_pollen(offer, tulips, goal) }
       invariant best.size == min(outcomes.suitable, goal.limit) and is_in_order(best)
       invariant has_no_pair_twice(best)
-      invariant every plan in best { is_behind(plan.cross, candidates, index, next) }
+      invariant every offer in best { is_behind(offer.cross, candidates, index, next) }
       invariant are_counted(outcomes, index, next, tulips, harvests, goal)
       invariant is_no_worse(best, at_start, goal.limit)
       invariant every j in index + 1..next {
@@ -297,9 +298,9 @@ pub fn find_pairs(tulips: [Tulip], harvests: [Harvest], goal: Goal) -> Findings 
       proof tests_are_exact(one, other, ledger, tulips, goal)
       proof tests_are_exact(other, one, ledger, tulips, goal)
       if not one.gaps.are_filled_by(other.gaps) { continue }
-      proof cross_is_planned(one, other, ledger, tulips, harvests, goal)
-      proof cross_is_planned(other, one, ledger, tulips, harvests, goal)
-      (one_way, other_way) = (plan_cross(one, other, ledger), plan_cross(other, one, ledger))
+      proof offer_is_right(one, other, ledger, tulips, harvests, goal)
+      proof offer_is_right(other, one, ledger, tulips, harvests, goal)
+      (one_way, other_way) = (offer_for(one, other, ledger), offer_for(other, one, ledger))
       if one_way is none and other_way is none {
         outcomes.cannot_be_crossed += 1
         continue
@@ -310,15 +311,15 @@ pub fn find_pairs(tulips: [Tulip], harvests: [Harvest], goal: Goal) -> Findings 
         continue
       }
 
-      plan = better(if_wanted(one_way, ledger, goal), if_wanted(other_way, ledger, goal)) else {
+      offer = better(if_wanted(one_way, ledger, goal), if_wanted(other_way, ledger, goal)) else {
         outcomes.already_made += 1
         continue
       }
 
-      prove every rival: Plan {
+      prove every rival: Offer {
         if is_same_pair(rival.cross, Cross { seed_parent: one.at, pollen_parent: other.at })
             and is_sound(rival, tulips, harvests, goal) {
-          is_same_pair(plan.cross, rival.cross) and not ranks_above(rival, plan)
+          is_same_pair(offer.cross, rival.cross) and not ranks_above(rival, offer)
         }
       } by {
         better_is_no_worse(
@@ -329,7 +330,7 @@ pub fn find_pairs(tulips: [Tulip], harvests: [Harvest], goal: Goal) -> Findings 
       }
 
       outcomes.suitable += 1
-      shortlist(edit best, plan, goal.limit)
+      shortlist(edit best, offer, goal.limit)
       prove is_settled(best, one.at, other.at, tulips, harvests, goal)
     }
 
@@ -387,10 +388,10 @@ fn as_candidate(tulip: Tulip, at: Size, goal: Goal) -> Candidate? {
   Candidate { at, gaps: Gaps(goal.traits, tulip.traits), takes_pollen, pollen }
 }
 
-fn plan_cross(seed_parent: Candidate, pollen_parent: Candidate, ledger: Ledger) -> Plan? {
+fn offer_for(seed_parent: Candidate, pollen_parent: Candidate, ledger: Ledger) -> Offer? {
   supply = try pollen_parent.pollen.supply_for(try seed_parent.takes_pollen)
   cross = Cross { seed_parent: seed_parent.at, pollen_parent: pollen_parent.at }
-  Plan {
+  Offer {
     cross,
     supply,
     tally: ledger.tally(cross),
@@ -399,9 +400,9 @@ fn plan_cross(seed_parent: Candidate, pollen_parent: Candidate, ledger: Ledger) 
   }
 }
 
-fn if_wanted(planned: Plan?, ledger: Ledger, goal: Goal) -> Plan? {
-  plan = try planned
-  if goal.new_only and ledger.has(plan.cross) { none } else { plan }
+fn if_wanted(possible: Offer?, ledger: Ledger, goal: Goal) -> Offer? {
+  offer = try possible
+  if goal.new_only and ledger.has(offer.cross) { none } else { offer }
 }
 
 // For crosses whose harvests are alike. These are compared field by field, and the greater comes
@@ -415,7 +416,7 @@ table readiness(source: Source) -> Int {
   :to_collect(_) => 0
 }
 
-fn Plan.tie_break(self) -> TieBreak {
+fn Offer.tie_break(self) -> TieBreak {
   TieBreak {
     shared_traits: -@gap_count,
     readiness: readiness(@supply.source),
@@ -423,7 +424,7 @@ fn Plan.tie_break(self) -> TieBreak {
   }
 }
 
-fn Plan.beats(self, other: Plan) -> Bool {
+fn Offer.beats(self, other: Offer) -> Bool {
   claim result == ranks_above(self, other)
 
   if @tally != other.tally { return @tally.beats(other.tally) }
@@ -431,37 +432,37 @@ fn Plan.beats(self, other: Plan) -> Bool {
   @tie_break() > other.tie_break()
 }
 
-fn better(one: Plan?, other: Plan?) -> Plan? {
+fn better(one: Offer?, other: Offer?) -> Offer? {
   first = one else return other
   second = other else return one
   if second.beats(first) { second } else { first }
 }
 
-// Adds `plan` in its place, and keeps the first `limit`.
-fn shortlist(edit best: List<Plan>, plan: Plan, limit: Limit) {
+// Adds `offer` in its place, and keeps the first `limit`.
+fn shortlist(edit best: List<Offer>, offer: Offer, limit: Limit) {
   proved require best.size <= limit and is_in_order(best)
   claim is_in_order(best) and is_no_worse(best, old best, limit)
-  claim every rival: Plan {
-    if is_same_pair(plan.cross, rival.cross) and not ranks_above(rival, plan) {
+  claim every rival: Offer {
+    if is_same_pair(offer.cross, rival.cross) and not ranks_above(rival, offer) {
       is_matched(best, limit, rival)
     }
   }
 
   claim if has_no_pair_twice(old best)
-      and every kept in old best { not is_same_pair(kept.cross, plan.cross) } {
+      and every kept in old best { not is_same_pair(kept.cross, offer.cross) } {
     has_no_pair_twice(best)
   }
 
-  claim every kept in best { kept == plan or (old best).has(kept) }
+  claim every kept in best { kept == offer or (old best).has(kept) }
   claim best.size == min((old best).size + 1, limit)
 
-  prove every one: Plan, other: Plan, third: Plan {
+  prove every one: Offer, other: Offer, third: Offer {
     if not ranks_above(one, other) and not ranks_above(other, third) { not ranks_above(one, third) }
   } by {
     order_carries_over(one, other, third)
   }
 
-  if best.size >= limit and not plan.beats(best[limit - 1]) { return }
-  best.insert(best.partition_point(kept => kept.beats(plan)), plan)
+  if best.size >= limit and not offer.beats(best[limit - 1]) { return }
+  best.insert(best.partition_point(kept => kept.beats(offer)), offer)
   best.truncate(limit)
 }

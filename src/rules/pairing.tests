@@ -24,7 +24,7 @@ fn crosses(
   goal: Goal = early_purple,
 ) -> List<(Int, Int)> {
   find_pairs(tulips, harvests, goal).best
-    .map(plan => (Int(plan.cross.seed_parent), Int(plan.cross.pollen_parent)))
+    .map(offer => (Int(offer.cross.seed_parent), Int(offer.cross.pollen_parent)))
 }
 
 expect crosses([]) == []
@@ -108,7 +108,7 @@ test "the search agrees with a plain model" (generations: Depth, limit: ShortLim
   expect find_pairs(tulips, harvests, goal) == model.find_pairs(tulips, harvests, goal)
 }
 
-test "a search that plans ahead agrees with the model too" (generations: Depth, limit: ShortLimit) {
+test "a plan agrees with the model too" (generations: Depth, limit: ShortLimit) {
   (tulips, harvests) = model.some_nursery()
   goal = Goal {
     traits: model.some_traits(),

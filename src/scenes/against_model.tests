@@ -5,7 +5,7 @@ import keys
 import sim
 import server/scenarios { Reply, TestClient }
 import /src/rules/model
-import /src/rules/pairing { Goal, Plan }
+import /src/rules/pairing { Goal, Offer }
 import /src/rules/timing { Days }
 import /src/rules/yields { Harvest, Tally }
 import ./support/records {
@@ -126,9 +126,9 @@ fn tally_json(tally: Tally) -> Text {
   "\{\"attempts\":{attempts},\"seeds\":{seeds},\"seeds_per_attempt\":{yield}}"
 }
 
-fn expect_pair(found: Reply, path: Str, plan: Plan, entered: [Entered], goal: Goal) {
-  (seed, pollen_parent) = (entered[plan.cross.seed_parent], entered[plan.cross.pollen_parent])
-  source = match plan.supply.source {
+fn expect_pair(found: Reply, path: Str, offer: Offer, entered: [Entered], goal: Goal) {
+  (seed, pollen_parent) = (entered[offer.cross.seed_parent], entered[offer.cross.pollen_parent])
+  source = match offer.supply.source {
     :fresh => json.object().put("source", "fresh")
     :stored(lot) => json.object()
       .put("source", "stored")
@@ -144,10 +144,10 @@ fn expect_pair(found: Reply, path: Str, plan: Plan, entered: [Entered], goal: Go
   expect found.json_at("{path}.pollen_parent")
     == parent_json(pollen_parent, pollen_parent.pollen_fertility, goal)
   expect found.json_at("{path}.pollen") == source.finish()
-  expect found.text_at("{path}.first_day") == date(plan.supply.days.first)
-  expect found.text_at("{path}.last_day") == date(plan.supply.days.last)
-  expect found.json_at("{path}.this_cross") == tally_json(plan.tally)
-  expect found.json_at("{path}.similar_crosses") == tally_json(plan.similar)
+  expect found.text_at("{path}.first_day") == date(offer.supply.days.first)
+  expect found.text_at("{path}.last_day") == date(offer.supply.days.last)
+  expect found.json_at("{path}.this_cross") == tally_json(offer.tally)
+  expect found.json_at("{path}.similar_crosses") == tally_json(offer.similar)
 }
 
 fn query_for(goal: Goal) -> Query {
@@ -161,7 +161,7 @@ fn query_for(goal: Goal) -> Query {
 
 fn expect_findings(found: Reply, expected: pairing.Findings, entered: [Entered], goal: Goal) {
   expect found.int_at("pairs.size") == expected.best.size
-  for at, plan in expected.best { expect_pair(found, "pairs.{at}", plan, entered, goal) }
+  for at, offer in expected.best { expect_pair(found, "pairs.{at}", offer, entered, goal) }
   expect found.text_at("from") == date(goal.from)
   expect found.int_at("available_tulips") == expected.available_tulips
   for (name, count) in [
@@ -245,7 +245,7 @@ fn enter_earlier_years(client: TestClient, id: Int) -> Days? {
 
 // Tries each tulip on each day, and doesn't look at the pairs' own days to collect on.
 fn collections_json(
-  plans: [Plan],
+  offers: [Offer],
   nursery: [pairing.Tulip],
   entered: [Entered],
   from: Int,
@@ -253,15 +253,16 @@ fn collections_json(
 ) -> Text {
   var items = List<(Int, Int, Text)>()
   for at, donor in entered {
-    served =
-      plans.filter(plan => plan.cross.pollen_parent == at and plan.supply.source is :to_collect(_))
+    served = offers.filter(
+      offer => offer.cross.pollen_parent == at and offer.supply.source is :to_collect(_)
+    )
     if served.is_empty() { continue }
     in_flower = nursery[at].flowering else panic("pollen is collected from a flower")
     days = List.filled_by(10, n => from + n).filter(collected => {
       in_flower.first <= collected <= in_flower.last
         and served.all(
-          plan => collected <= plan.supply.days.first
-            and plan.supply.days.last <= collected + keep_days
+          offer => collected <= offer.supply.days.first
+            and offer.supply.days.last <= collected + keep_days
         )
     })
 
@@ -270,7 +271,7 @@ fn collections_json(
       .put("name", "Tulip {donor.id}")
       .put("collect_from", date(days[0]))
       .put("collect_by", date(days[days.size - 1]))
-      .put("seed_parent_ids", served.map(plan => entered[plan.cross.seed_parent].id).sorted())
+      .put("seed_parent_ids", served.map(offer => entered[offer.cross.seed_parent].id).sorted())
     items.push((days[days.size - 1], donor.id, item.finish()))
   }
 

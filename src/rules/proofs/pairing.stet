@@ -30,26 +30,26 @@ spec fn Candidate.stands_for(self, tulip: Tulip, goal: Goal) -> Bool {
     }
 }
 
-spec fn is_in_order(best: [Plan]) -> Bool {
+spec fn is_in_order(best: [Offer]) -> Bool {
   every later in 0..best.size, earlier in 0..later { not ranks_above(best[later], best[earlier]) }
 }
 
 // The prover needs this stated, since comparing yields multiplies two unknowns.
-proof fn order_carries_over(one: Plan, other: Plan, third: Plan) {
+proof fn order_carries_over(one: Offer, other: Offer, third: Offer) {
   claim if not ranks_above(one, other) and not ranks_above(other, third) {
     not ranks_above(one, third)
   }
 }
 
-proof fn better_is_no_worse(one: Plan?, other: Plan?, rival: Plan) {
+proof fn better_is_no_worse(one: Offer?, other: Offer?, rival: Offer) {
   claim if (one is some(first) and not ranks_above(rival, first))
       or (other is some(second) and not ranks_above(rival, second)) {
-    better(one, other) is some(plan) and not ranks_above(rival, plan)
+    better(one, other) is some(offer) and not ranks_above(rival, offer)
   }
 }
 
-spec fn is_no_worse(best: [Plan], before: [Plan], limit: Limit) -> Bool {
-  every rival: Plan {
+spec fn is_no_worse(best: [Offer], before: [Offer], limit: Limit) -> Bool {
+  every rival: Offer {
     if is_matched(before, limit, rival) { is_matched(best, limit, rival) }
   }
 }
@@ -66,14 +66,14 @@ spec fn is_behind(cross: Cross, candidates: [Candidate], index: Size, next: Int)
 
 // Rule 5 holds for both directions of this pair.
 spec fn is_settled(
-  best: [Plan],
+  best: [Offer],
   one: Size,
   other: Size,
   tulips: [Tulip],
   harvests: [Harvest],
   goal: Goal,
 ) -> Bool {
-  every rival: Plan {
+  every rival: Offer {
     if is_same_pair(rival.cross, Cross { seed_parent: one, pollen_parent: other })
         and is_sound(rival, tulips, harvests, goal) {
       is_matched(best, goal.limit, rival)
@@ -88,8 +88,8 @@ proof fn gaps_add_up(one: Tulip, other: Tulip, goal: Goal) {
       + goal.traits.count(trait => not other.traits.has(trait))
 }
 
-// What `plan_cross` gives for a pair that covers the goal.
-proof fn cross_is_planned(
+// What `offer_for` gives for a pair that covers the goal.
+proof fn offer_is_right(
   one: Candidate,
   other: Candidate,
   ledger: Ledger,
@@ -102,19 +102,21 @@ proof fn cross_is_planned(
   require covers(tulips[one.at], tulips[other.at], goal)
   require ledger.adds_up(tulips.size, harvests)
   require every cross: Cross { yields.is_total(ledger.tally(cross), cross, harvests) }
-  claim if plan_cross(one, other, ledger) returns some(plan) { has_best_pollen(plan, tulips, goal) }
-
-  claim if plan_cross(one, other, ledger) returns some(plan) {
-    pedigree.are_related(tulips.map(tulip => tulip.parents), one.at, other.at, goal.generations)
-      or is_unwanted_repeat(plan.cross, harvests, goal)
-      or is_sound(plan, tulips, harvests, goal)
+  claim if offer_for(one, other, ledger) returns some(offer) {
+    has_best_pollen(offer, tulips, goal)
   }
 
-  claim if plan_cross(one, other, ledger) returns planned {
-    every rival: Plan {
+  claim if offer_for(one, other, ledger) returns some(offer) {
+    pedigree.are_related(tulips.map(tulip => tulip.parents), one.at, other.at, goal.generations)
+      or is_unwanted_repeat(offer.cross, harvests, goal)
+      or is_sound(offer, tulips, harvests, goal)
+  }
+
+  claim if offer_for(one, other, ledger) returns possible {
+    every rival: Offer {
       if rival.cross == Cross { seed_parent: one.at, pollen_parent: other.at }
           and is_sound(rival, tulips, harvests, goal) {
-        planned is some(plan) and not ranks_above(rival, plan)
+        possible is some(offer) and not ranks_above(rival, offer)
       }
     }
   }
@@ -123,7 +125,7 @@ proof fn cross_is_planned(
 }
 
 proof fn every_pair_is_tried(
-  best: [Plan],
+  best: [Offer],
   candidates: [Candidate],
   tulips: [Tulip],
   harvests: [Harvest],
@@ -139,7 +141,7 @@ proof fn every_pair_is_tried(
     is_settled(best, candidates[i].at, candidates[j].at, tulips, harvests, goal)
   }
 
-  claim every rival: Plan {
+  claim every rival: Offer {
     if is_sound(rival, tulips, harvests, goal) { is_matched(best, goal.limit, rival) }
   }
 }
@@ -210,18 +212,18 @@ proof fn tests_are_exact(
   require one.at < tulips.size, one.stands_for(tulips[one.at], goal)
   require other.at < tulips.size, other.stands_for(tulips[other.at], goal)
   claim one.gaps.are_filled_by(other.gaps) == covers(tulips[one.at], tulips[other.at], goal)
-  claim if plan_cross(one, other, ledger) returns planned {
-    (planned is not none) == can_ever_cross(tulips[one.at], tulips[other.at], goal)
+  claim if offer_for(one, other, ledger) returns possible {
+    (possible is not none) == can_ever_cross(tulips[one.at], tulips[other.at], goal)
   }
 
-  prove if plan_cross(one, other, ledger) returns some(plan) {
-    plan.supply.days.has(plan.supply.days.first)
-      and plan.supply.days.first >= goal.from
+  prove if offer_for(one, other, ledger) returns some(offer) {
+    offer.supply.days.has(offer.supply.days.first)
+      and offer.supply.days.first >= goal.from
       and can_cross(
         tulips[one.at],
         tulips[other.at],
-        plan.supply.source,
-        plan.supply.days.first,
+        offer.supply.source,
+        offer.supply.days.first,
         goal,
       )
   }
