@@ -72,11 +72,11 @@ pub fn load(caller: Member, edit tx: Tx, goal: Goal) -> Inventory {
   harvests = tx.all<HarvestRow>("""
     select seed_parent_id, pollen_parent_id, coalesce(seeds, 0) as seeds,
       case when seeds is null then 0 else attempts end as attempts
-    from {pollinations} where seeds is not null or {goal.new_only}
+    from {pollinations} where seeds is not null or {goal.is_new_only()}
     """)
 
   var earlier_flowering = Map<Int, List<forecast.Record>>()
-  if goal.plans_ahead() {
+  if goal.is_plan() {
     rows = tx.all<FloweringRow>("""
       select tulip_id, first_day, last_day from {access.flowering(caller)}
       where year >= {from.year - forecast.years_used} and year < {Int(from.year)}

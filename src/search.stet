@@ -94,7 +94,7 @@ fn show_plan(
   search: Search,
 ) -> Answer {
   (keep_days, new_only) = (planning.keep_days, planning.new_only == "true")
-  respond(breeder, request, Goal { ..search.goal(), keep_days, new_only })
+  respond(breeder, request, Goal { ..search.goal(), kind: :plan(keep_days, new_only) })
 }
 
 fn Search.goal(self) -> Goal {
@@ -123,7 +123,7 @@ spec fn is_record_of(parent: Parent, entry: Entry) -> Bool {
 
 // Rule 11. A plan shows the whole flowering that it went by, and says truly whether it's recorded.
 spec fn shows_flowering(parent: Parent, entry: Entry, records: Inventory, goal: Goal) -> Bool {
-  if goal.keep_days is none { return parent.flowering is none }
+  if goal.kind is :search { return parent.flowering is none }
   span = records.flowering_span(entry) else return parent.flowering is some(none)
   parent.flowering is some(some(shown))
     and shown.first_day.day_number() == span.first
@@ -148,7 +148,7 @@ spec fn can_collect(
   records: Inventory,
   goal: Goal,
 ) -> Bool {
-  goal.keep_days is some(keep_days)
+  goal.kind is :plan(keep_days, _)
     and records.flowering_span(donor) is some(span)
     and from.day_number() <= by.day_number()
     and every collected in from.day_number()..=by.day_number() {
@@ -211,7 +211,8 @@ spec fn keeps_the_rules(pair: Pair, records: Inventory, goal: Goal) -> Bool {
         and shows_flowering(pair.pollen_parent, donor, records, goal)
     })
     and are_unrelated(records.entries, pair.seed_parent.id, pair.pollen_parent.id, goal.generations)
-    and not (goal.new_only and records.has_pollination(pair.seed_parent.id, pair.pollen_parent.id))
+    and not (pairing.wants_new_crosses(goal)
+      and records.has_pollination(pair.seed_parent.id, pair.pollen_parent.id))
     and records.is_total(
       pair.this_cross.attempts, pair.this_cross.seeds, pair.seed_parent.id, pair.pollen_parent.id,
     )
@@ -251,7 +252,7 @@ spec fn Counts.shows(self, outcomes: Outcomes, goal: Goal) -> Bool {
   @cannot_be_crossed == outcomes.cannot_be_crossed
     and @too_related == outcomes.too_related
     and @suitable == outcomes.suitable
-    and if goal.keep_days is none {
+    and if goal.kind is :search {
       @already_made is none
     } else {
       @already_made == outcomes.already_made
@@ -261,7 +262,7 @@ spec fn Counts.shows(self, outcomes: Outcomes, goal: Goal) -> Bool {
 fn answer(records: Inventory, goal: Goal) -> Answer {
   claim every pair in result.pairs { keeps_the_rules(pair, records, goal) }
 
-  claim (result.collections is none) == (goal.keep_days is none)
+  claim (result.collections is none) == (goal.kind is :search)
   claim if result.collections is some(items) {
     is_work_list(items, result.pairs)
       and every item in items { serves_its_crosses(item, result.pairs, records, goal) }
@@ -312,7 +313,7 @@ fn answer(records: Inventory, goal: Goal) -> Answer {
     window_ends_with_flowering(pair, found.best[at], records, nursery, goal)
   }
 
-  collections = if goal.plans_ahead() { work_list(pairs) } else { none }
+  collections = if goal.is_plan() { work_list(pairs) } else { none }
   prove every item: Collection {
     if is_item_for(item, pairs) { serves_its_crosses(item, pairs, records, goal) }
   } by {
@@ -332,7 +333,7 @@ fn answer(records: Inventory, goal: Goal) -> Answer {
     pairs_covering_goal: Counts {
       cannot_be_crossed: found.outcomes.cannot_be_crossed,
       too_related: found.outcomes.too_related,
-      already_made: if goal.plans_ahead() { found.outcomes.already_made } else { none },
+      already_made: if goal.is_plan() { found.outcomes.already_made } else { none },
       suitable: found.outcomes.suitable,
     },
   }
@@ -368,7 +369,7 @@ fn as_parent(entry: Entry, fertility: Fertility, records: Inventory, goal: Goal)
     name: entry.name,
     wanted_traits: entry.wanted_traits,
     fertility,
-    flowering: if goal.plans_ahead() { some(flowering_of(entry, records)) } else { none },
+    flowering: if goal.is_plan() { some(flowering_of(entry, records)) } else { none },
   }
 }
 

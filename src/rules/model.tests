@@ -70,7 +70,7 @@ fn model_supply(seed_parent: Tulip, pollen_parent: Tulip, goal: Goal) -> Supply?
     return supply_on(:stored(lot.id), open.filter(day => is_in(lot.usable, day)))
   }
 
-  keep_days = try goal.keep_days
+  :plan(keep_days, _) = goal.kind else return none
   in_flower = days_from(goal.from).filter(day => is_in(pollen_parent.flowering, day))
   last_day = try in_flower.last()
   served = open.filter(day => last_day <= day <= last_day + keep_days)
@@ -133,6 +133,7 @@ fn is_available(tulip: Tulip, from: Int) -> Bool {
 }
 
 pub fn find_pairs(tulips: [Tulip], harvests: [Harvest], goal: Goal) -> Findings {
+  new_only = goal.kind is :plan(_, true)
   var offers = List<Offer>(), cannot_be_crossed = 0, too_related = 0, already_made = 0
   for a in 0..tulips.size {
     for b in 0..a {
@@ -148,9 +149,8 @@ pub fn find_pairs(tulips: [Tulip], harvests: [Harvest], goal: Goal) -> Findings 
       possible = both_ways.filter_map(cross => model_offer(tulips, harvests, goal, cross))
       theirs = lineage(tulips, b, goal.generations)
       are_related = lineage(tulips, a, goal.generations).any(ancestor => theirs.has(ancestor))
-      wanted = possible.filter(
-        offer => not goal.new_only or harvests.all(each => each.cross != offer.cross)
-      )
+      wanted =
+        possible.filter(offer => not new_only or harvests.all(each => each.cross != offer.cross))
       match wanted.min_by(model_order) {
         _ if possible.is_empty() => cannot_be_crossed += 1
         _ if are_related => too_related += 1

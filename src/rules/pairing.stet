@@ -19,18 +19,21 @@ pub data Tulip {
 
 pub type Limit = Int where 1 <= it <= 500
 
-// `from` is the first day on which the breeder could make a cross. Only a goal that plans ahead has
-// `keep_days`, and without them no pollen is collected.
+// A search goes by what's recorded. A plan also counts on expected flowering and on pollen that has
+// yet to be collected, and may leave out the crosses that have been made.
+pub type Kind = search | plan(keep_days: KeepDays, new_only: Bool)
+
+// `from` is the first day on which the breeder could make a cross.
 pub data Goal {
   traits: Wanted,
   generations: Size,
   from: DayNumber,
   limit: Limit,
-  keep_days: KeepDays? = none,
-  new_only: Bool = false,
+  kind: Kind = :search,
 }
 
-pub fn Goal.plans_ahead(self) -> Bool { @keep_days is not none }
+pub fn Goal.is_plan(self) -> Bool { @kind is :plan(_, _) }
+pub fn Goal.is_new_only(self) -> Bool { @kind is :plan(_, new_only) and new_only }
 
 // A cross that a search or a plan could list. `gap_count` is how many wanted traits only one of its
 // parents has.
@@ -45,6 +48,13 @@ pub data Outcomes {
 }
 
 pub data Findings { best: List<Offer>, available_tulips: Size, outcomes: Outcomes }
+
+// How long collected pollen keeps. A search collects none.
+spec fn days_kept(goal: Goal) -> KeepDays? {
+  if goal.kind is :plan(keep_days, _) { keep_days } else { none }
+}
+
+pub spec fn wants_new_crosses(goal: Goal) -> Bool { goal.kind is :plan(_, true) }
 
 spec fn covers(one: Tulip, other: Tulip, goal: Goal) -> Bool {
   every trait in goal.traits { one.traits.has(trait) or other.traits.has(trait) }
@@ -73,12 +83,12 @@ spec fn can_cross(
       :fresh => pollen_parent.flowering is some(days) and days.has(day)
       :stored(id) => any lot in pollen_parent.lots { lot.id == id and lot.usable.has(day) }
       :to_collect(window) =>
-        timing.collection_serves(window, day, flowering_left(pollen_parent, goal), goal.keep_days)
+        timing.collection_serves(window, day, flowering_left(pollen_parent, goal), days_kept(goal))
     }
 }
 
 spec fn is_unwanted_repeat(cross: Cross, harvests: [Harvest], goal: Goal) -> Bool {
-  goal.new_only and yields.was_made(cross, harvests)
+  wants_new_crosses(goal) and yields.was_made(cross, harvests)
 }
 
 // Rules 1 to 4 of NOTES.md, and rule 5's new crosses. The cross is allowed on each of its days, and
@@ -114,7 +124,7 @@ pub spec fn has_best_pollen(offer: Offer, tulips: [Tulip], goal: Goal) -> Bool {
       rest,
       flowering_left(tulips[pollen_parent], goal),
       tulips[pollen_parent].lots,
-      goal.keep_days,
+      days_kept(goal),
     )
 }
 
@@ -378,7 +388,7 @@ fn as_candidate(tulip: Tulip, at: Size, goal: Goal) -> Candidate? {
     Pollen {
       fresh: flowering,
       lots: tulip.lots.filter(lot => lot.usable.last >= goal.from),
-      keep_days: goal.keep_days,
+      keep_days: if goal.kind is :plan(keep_days, _) { keep_days } else { none },
     }
   } else {
     Pollen { fresh: none, lots: [] }
@@ -402,7 +412,7 @@ fn offer_for(seed_parent: Candidate, pollen_parent: Candidate, ledger: Ledger) -
 
 fn if_wanted(possible: Offer?, ledger: Ledger, goal: Goal) -> Offer? {
   offer = try possible
-  if goal.new_only and ledger.has(offer.cross) { none } else { offer }
+  if goal.is_new_only() and ledger.has(offer.cross) { none } else { offer }
 }
 
 // For crosses whose harvests are alike. These are compared field by field, and the greater comes

@@ -46,7 +46,11 @@ test "a cross that failed is tried the other way around" {
 }
 
 test "a cross that's been made gives way to its reverse, if that's possible and new" {
-  (early, purple, goal) = (tulip("early"), tulip("purple"), Goal { ..early_purple, new_only: true })
+  (early, purple, goal) = (
+    tulip("early"),
+    tulip("purple"),
+    Goal { ..early_purple, kind: :plan(keep_days: 0, new_only: true) },
+  )
   (made, awaited) = (harvest(0, 1, 2, 90), harvest(1, 0, 0, 0))
   expect crosses([early, purple], [made], goal) == [(1, 0)]
   expect find_pairs([early, purple], [made, awaited], goal).outcomes == Outcomes { already_made: 1 }
@@ -74,7 +78,8 @@ test "of crosses that are otherwise alike, fresh pollen beats stored, which beat
     Tulip { ..march, lots: [Lot { id: 7, usable: april }] },
     tulip("early"),
   ]
-  expect crosses(tulips, goal: Goal { ..early_purple, keep_days: 30 }) == [(0, 3), (0, 2), (0, 1)]
+  expect crosses(tulips, goal: Goal { ..early_purple, kind: :plan(keep_days: 30, new_only: false) })
+    == [(0, 3), (0, 2), (0, 1)]
   expect crosses(tulips) == [(0, 3), (0, 2)]
 }
 
@@ -115,8 +120,7 @@ test "a plan agrees with the model too" (generations: Depth, limit: ShortLimit) 
     generations,
     from: Sim.below(5),
     limit,
-    keep_days: Sim.below(9),
-    new_only: Sim.below(2) == 1,
+    kind: :plan(keep_days: Sim.below(9), new_only: Sim.below(2) == 1),
   }
 
   expect find_pairs(tulips, harvests, goal) == model.find_pairs(tulips, harvests, goal)

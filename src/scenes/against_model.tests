@@ -108,7 +108,7 @@ fn parent_json(parent: Entered, fertility: Str, goal: Goal) -> Text {
     .put("name", "Tulip {parent.id}")
     .put("wanted_traits", parent.traits.filter(trait => goal.traits.has(trait)))
     .put("fertility", fertility)
-  if goal.keep_days is not none {
+  if goal.kind is :plan(_, _) {
     shown = shown.put("flowering", json.decode<json.RawJson>(parent.flowering_json))
   }
 
@@ -301,7 +301,14 @@ test "the server's plans agree with the plain model" (limit: pairing.Limit) {
       for from in 0..8 {
         (traits, keep_days, new_only) = (model.some_traits(), Sim.below(9), Sim.below(2) == 1)
         if traits.is_empty() { continue }
-        goal = Goal { traits, generations: Sim.below(4), from, limit, keep_days, new_only }
+        goal = Goal {
+          traits,
+          generations: Sim.below(4),
+          from,
+          limit,
+          kind: :plan(keep_days, new_only),
+        }
+
         found = bea.get("{plan_path(query_for(goal), keep_days)}&new_only={new_only}")
         expected = model.find_pairs(marked, harvests, goal)
         expect found.json_at("traits_no_tulip_has") == missing_traits_json(marked, goal)

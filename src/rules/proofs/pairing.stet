@@ -22,7 +22,7 @@ spec fn Candidate.stands_for(self, tulip: Tulip, goal: Goal) -> Bool {
       if tulip.can_pollinate { tulip.flowering } else { none },
       goal.from,
     )
-    and (if tulip.can_pollinate { @pollen.keep_days == goal.keep_days })
+    and (if tulip.can_pollinate { @pollen.keep_days == days_kept(goal) })
     and (if timing.are_in_id_order(tulip.lots) { timing.are_in_id_order(@pollen.lots) })
     and every lot in @pollen.lots { tulip.can_pollinate and tulip.lots.has(lot) }
     and every lot in tulip.lots {
