@@ -24,9 +24,9 @@ pub Role is Row
 pub type Login { account_id: Int, token_hash: [u8; 32]? }
 
 // The first migration adds this account, which is an admin. It signs in by ADMIN_TOKEN alone.
-pub const admin_id = 1
+pub const first_admin_id = 1
 
-data TokenOwner is Row { id: Int, role: Role, token_era: Int }
+data TokenHolder is Row { id: Int, role: Role, token_era: Int }
 
 // The admin's token is a setting. Every other is stored, as its hash.
 pub fn sign_in(request: http.SignInRequest, admin_token: keys.Key) -> auth.SignIn<Login> {
@@ -40,22 +40,23 @@ pub fn sign_in(request: http.SignInRequest, admin_token: keys.Key) -> auth.SignI
   }
 
   if proof is not none {
-    admin = Login { account_id: admin_id, token_hash: none }
-    return auth.by_proof_lookup_with_id(proof, _ => :found(admin, Int(Role.admin)), owner_id)
+    admin = Login { account_id: first_admin_id, token_hash: none }
+    return auth.by_proof_lookup_with_id(proof, _ => :found(admin, Int(Role.admin)), id_as_text)
   }
 
-  auth.by_hash_with_id(request.bearer(), find_login, owner_id)
+  auth.by_hash_with_id(request.bearer(), find_login, id_as_text)
 }
 
 fn find_login(take token_hash: [u8; 32]) -> auth.LookupResult<Login> {
-  owner = Accounts.whole().find_by_token<TokenOwner>("token_hash", token_hash) else return :unknown
-  if owner.id == admin_id { return :unknown }
-  if db.one<Int>("select era from {TokenEra.rows()}") != owner.token_era { return :unknown }
-  :found(Login { account_id: owner.id, token_hash }, Int(owner.role))
+  holder =
+    Accounts.whole().find_by_token<TokenHolder>("token_hash", token_hash) else return :unknown
+  if holder.id == first_admin_id { return :unknown }
+  if db.one<Int>("select era from {TokenEra.rows()}") != holder.token_era { return :unknown }
+  :found(Login { account_id: holder.id, token_hash }, Int(holder.role))
 }
 
 // Idempotency keys go by this, so they outlast a change of token.
-fn owner_id(login: Login) -> Text { "{login.account_id}" }
+fn id_as_text(login: Login) -> Text { "{login.account_id}" }
 
 // `sign_in` runs as a request's headers arrive, and the client can hold its body back. So each
 // caller below looks the token up again, in the route's own transaction if it has one.
@@ -106,15 +107,15 @@ pub Admin is verbs.Caller<Login> {
 }
 
 // Account 1, which no other admin can shut out.
-pub check Owner {}
+pub check FirstAdmin {}
 
-pub Owner is verbs.Caller<Login> {
+pub FirstAdmin is verbs.Caller<Login> {
   checks = ["token", "account 1"]
-  fn admit(take by: Staff<Login>, _: (), edit tx: Tx) -> Owner {
+  fn admit(take by: Staff<Login>, _: (), edit tx: Tx) -> FirstAdmin {
     caller = http.caller_of_staff(by)
     check_token(caller, edit tx)
-    if caller.id.account_id != admin_id { fail error.forbidden("only account 1 may do this") }
-    Owner {}
+    if caller.id.account_id != first_admin_id { fail error.forbidden("only account 1 may do this") }
+    FirstAdmin {}
   }
 }
 
@@ -137,7 +138,7 @@ pub type TokenEra {}
 TokenEra is tables.Shared { name = "token_era" }
 
 pub fn token_era(_: Admin) -> sql.Rows<TokenEra> { TokenEra.rows().read_only() }
-pub fn token_era_to_end(_: Owner) -> sql.Writable<TokenEra, sql.Everyone> { TokenEra.rows() }
+pub fn token_era_to_end(_: FirstAdmin) -> sql.Writable<TokenEra, sql.Everyone> { TokenEra.rows() }
 
 pub type Tulips {}
 Tulips is tables.Shared { name = "tulip" }

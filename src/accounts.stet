@@ -7,7 +7,7 @@ import server/db { Page, Tx }
 import server/http { Created }
 import server/row
 import server/verbs { Verbs }
-import ./access { Admin, Login, Owner, Role }
+import ./access { Admin, Login, FirstAdmin, Role }
 import ./parameters { Only, Paging }
 
 pub fn add_routes(edit router: http.Router<Login>) {
@@ -29,7 +29,7 @@ data Account is Json, Row { id: Int, name: Text, role: Role, has_token: Bool }
 fn list_accounts(admin: Admin, _: Only<Paging>, paging: Paging) -> Page<Account> {
   accounts: sql.Rows<Account> = """
     select id, name, role,
-      (id = {access.admin_id} or (token_hash is not null and account.token_era = era)) as has_token
+      (id = {access.first_admin_id} or (token_hash is not null and account.token_era = era)) as has_token
     from {access.accounts(admin)} cross join {access.token_era(admin)}
     """
 
@@ -63,12 +63,12 @@ fn revoke_token(admin: Admin, edit tx: Tx, id: Int) {
 
 // This writes no account, so nobody can make it conflict or keep it waiting. A token that's being
 // made meanwhile belongs to the era that ends.
-fn revoke_all_tokens(owner: Owner, edit tx: Tx) {
-  tx.must_change("update {access.token_era_to_end(owner)} set era = era + 1 where true")
+fn revoke_all_tokens(admin: FirstAdmin, edit tx: Tx) {
+  tx.must_change("update {access.token_era_to_end(admin)} set era = era + 1 where true")
 }
 
 fn check_token_can_change(id: Int) {
-  if id == access.admin_id {
+  if id == access.first_admin_id {
     fail error.conflict(
       "this account's token is changed by changing ADMIN_TOKEN",
       code: "token_is_setting",

@@ -180,10 +180,10 @@ test "README.md's steps for an admin who leaves end every token that they knew" 
 
     next = "the admin's next token"
     restart_with_admin_token(next)
-    owner = with_token("owner", next)
-    expect owner.delete("/tokens").status() == 204
-    expect have_tokens(owner) == [true, false, false, false]
-    bo = give_token(owner, 3)
+    first_admin = with_token("next admin", next)
+    expect first_admin.delete("/tokens").status() == 204
+    expect have_tokens(first_admin) == [true, false, false, false]
+    bo = give_token(first_admin, 3)
     expect bo.get("/tulips").status() == 200
     for known in made + [ann, admin()] { expect known.get("/tulips").status() == 401 }
   })
@@ -333,8 +333,9 @@ test "whatever the admins do, only current tokens sign in, as the list says" (st
       }
 
       current = tokens.filter(token => token.is_current)
-      owner = current.first_where(token => token.account == 1) else panic("ADMIN_TOKEN is set")
-      expect have_tokens(owner.client())
+      first_admin =
+        current.first_where(token => token.account == 1) else panic("ADMIN_TOKEN is set")
+      expect have_tokens(first_admin.client())
         == [1, 2, 3].map(id => current.any(token => token.account == id))
     }
   })
