@@ -9,7 +9,7 @@ import ./pollen { Lot }
 import ./rules/forecast { Span }
 import ./rules/pairing { Goal }
 import ./rules/timing { Days }
-import ./rules/yields { Cross, Harvest, Tally }
+import ./rules/yields { Cross, Harvest, History, Tally }
 import ./tulips { Fertility, Status }
 
 // A tulip, with this spring's recorded flowering and those of its traits that are wanted.
@@ -29,12 +29,16 @@ pub data Entry is Row {
 data FloweringRow is Row { tulip_id: Int, first_day: Date, last_day: Date }
 data HarvestRow is Row { seed_parent_id: Int, pollen_parent_id: Int, attempts: Size, seeds: Size }
 
+// A pollination that awaits its harvest.
+data AwaitedRow is Row { seed_parent_id: Int, pollen_parent_id: Int }
+
 // The rules know a tulip by its position in `entries`. Both it and `lots` are in order of id, which
 // is how ties are settled.
 pub type Inventory {
   pub readonly entries: List<Entry>,
   pub readonly lots: List<Lot>,
   harvests: List<HarvestRow>,
+  awaited: List<AwaitedRow>?,  // none if they weren't read
   year: Year,
   earlier_flowering: Map<Int, List<forecast.Record>>,  // by tulip's id, and only read for a plan
 }
@@ -68,12 +72,19 @@ pub fn load(caller: Member, edit tx: Tx, goal: Goal) -> Inventory {
     where status = {pollen.Status.stored} and usable_until >= {from} order by id
     """)
 
-  // A pollination that awaits its harvest adds to no total, but its cross is no longer new.
   harvests = tx.all<HarvestRow>("""
-    select seed_parent_id, pollen_parent_id, coalesce(seeds, 0) as seeds,
-      case when seeds is null then 0 else attempts end as attempts
-    from {pollinations} where seeds is not null or {goal.is_new_only()}
+    select seed_parent_id, pollen_parent_id, attempts, seeds from {pollinations}
+    where seeds is not null
     """)
+
+  // These only tell which crosses are new, so no other goal takes the time to read them.
+  awaited = if goal.is_new_only() {
+    tx.all<AwaitedRow>("""
+      select seed_parent_id, pollen_parent_id from {pollinations} where seeds is null
+      """)
+  } else {
+    none
+  }
 
   var earlier_flowering = Map<Int, List<forecast.Record>>()
   if goal.is_plan() {
@@ -89,12 +100,14 @@ pub fn load(caller: Member, edit tx: Tx, goal: Goal) -> Inventory {
   }
 
   // allow(slow-guard): the proofs rest on the order of the rows, and one pass checks it.
-  Inventory { entries, lots, harvests, year: from.year, earlier_flowering }
+  Inventory { entries, lots, harvests, awaited, year: from.year, earlier_flowering }
 }
 
 pub fn Inventory.lot(self, id: Int) -> read Lot {
   @lots.first_where(lot => lot.id.value == id) else panic("an offer's lot is one that was loaded")
 }
+
+pub fn Inventory.has_every_pollination(self) -> Bool { @awaited is not none }
 
 pub fn Entry.has_recorded_flowering(self) -> Bool {
   @first_day is not none and @last_day is not none
@@ -158,12 +171,16 @@ spec fn are_lots_of(lots: [timing.Lot], tulip_id: Int, rows: [Lot]) -> Bool {
     }
 }
 
-spec fn is_harvest_of(harvest: Harvest, row: HarvestRow, entries: [Entry]) -> Bool {
-  Cross { seed_parent, pollen_parent } = harvest.cross
+spec fn is_cross_of(cross: Cross, seed_id: Int, pollen_id: Int, entries: [Entry]) -> Bool {
+  Cross { seed_parent, pollen_parent } = cross
   seed_parent < entries.size
     and pollen_parent < entries.size
-    and entries[seed_parent].id == row.seed_parent_id
-    and entries[pollen_parent].id == row.pollen_parent_id
+    and entries[seed_parent].id == seed_id
+    and entries[pollen_parent].id == pollen_id
+}
+
+spec fn is_harvest_of(harvest: Harvest, row: HarvestRow, entries: [Entry]) -> Bool {
+  is_cross_of(harvest.cross, row.seed_parent_id, row.pollen_parent_id, entries)
     and harvest.tally.attempts == row.attempts
     and harvest.tally.seeds == row.seeds
 }
@@ -174,9 +191,16 @@ pub spec fn Inventory.has_tulips(self, nursery: [pairing.Tulip]) -> Bool {
   }
 }
 
-pub spec fn Inventory.has_harvests(self, harvests: [Harvest]) -> Bool {
+pub spec fn Inventory.has_history(self, history: History) -> Bool {
+  History { harvests, awaited } = history
   harvests.size == @harvests.size
-    and every at, harvest in harvests { is_harvest_of(harvest, @harvests[at], @entries) }
+    and (every at, harvest in harvests { is_harvest_of(harvest, @harvests[at], @entries) })
+    and match @awaited {
+      none => awaited.is_empty()
+      some(rows) => awaited.size == rows.size and every at, row in rows {
+        is_cross_of(awaited[at], row.seed_parent_id, row.pollen_parent_id, @entries)
+      }
+    }
 }
 
 // These are the totals of the harvests that were recorded with these parents in these roles.
@@ -191,17 +215,22 @@ pub spec fn Inventory.is_total(
     and seeds == @harvests.sum(row => if row.is_of(seed_id, pollen_id) { row.seeds } else { 0 })
 }
 
-pub spec fn Inventory.has_pollination(self, seed_id: Int, pollen_id: Int) -> Bool {
-  any row in @harvests { row.is_of(seed_id, pollen_id) }
+// Every pollination was read, harvested or not, and none has these parents in these roles.
+pub spec fn Inventory.shows_as_new(self, seed_id: Int, pollen_id: Int) -> Bool {
+  @awaited is some(awaited)
+    and (every row in awaited {
+      row.seed_parent_id != seed_id or row.pollen_parent_id != pollen_id
+    })
+    and every row in @harvests { not row.is_of(seed_id, pollen_id) }
 }
 
 spec fn HarvestRow.is_of(self, seed_id: Int, pollen_id: Int) -> Bool {
   @seed_parent_id == seed_id and @pollen_parent_id == pollen_id
 }
 
-pub fn Inventory.for_rules(self) -> (List<pairing.Tulip>, List<Harvest>) {
+pub fn Inventory.for_rules(self) -> (List<pairing.Tulip>, History) {
   claim @has_tulips(result.0)
-  claim @has_harvests(result.1)
+  claim @has_history(result.1)
 
   proof ids_rise(self)
   var positions = Map<Int, Size>()
@@ -220,14 +249,16 @@ pub fn Inventory.for_rules(self) -> (List<pairing.Tulip>, List<Harvest>) {
   }
 
   harvests = @harvests.map(row => Harvest {
-    cross: Cross {
-      seed_parent: position(positions, row.seed_parent_id),
-      pollen_parent: position(positions, row.pollen_parent_id),
-    },
+    cross: cross_of(positions, row.seed_parent_id, row.pollen_parent_id),
     tally: Tally { attempts: row.attempts, seeds: row.seeds },
   })
 
-  (nursery, harvests)
+  awaited = match @awaited {
+    none => List<Cross>()
+    some(rows) => rows.map(row => cross_of(positions, row.seed_parent_id, row.pollen_parent_id))
+  }
+
+  (nursery, History { harvests, awaited })
 }
 
 fn Entry.for_rules(self, records: Inventory, positions: Map<Int, Size>) -> pairing.Tulip {
@@ -244,6 +275,10 @@ fn Entry.for_rules(self, records: Inventory, positions: Map<Int, Size>) -> pairi
     flowering: records.flowering(self),
     lots: [],
   }
+}
+
+fn cross_of(positions: Map<Int, Size>, seed_id: Int, pollen_id: Int) -> Cross {
+  Cross { seed_parent: position(positions, seed_id), pollen_parent: position(positions, pollen_id) }
 }
 
 fn position(positions: Map<Int, Size>, id: Int) -> Size {

@@ -14,7 +14,7 @@ import ./pollinations { Harvested }
 import ./rules/pairing { Goal, Limit, Outcomes, Offer }
 import ./rules/pedigree
 import ./rules/timing { KeepDays }
-import ./rules/yields { Cross, Harvest }
+import ./rules/yields { Cross, History }
 import ./tulips { Fertility, Trait }
 
 pub fn add_routes(edit router: http.Router<Login>) {
@@ -211,8 +211,9 @@ spec fn keeps_the_rules(pair: Pair, records: Inventory, goal: Goal) -> Bool {
         and shows_flowering(pair.pollen_parent, donor, records, goal)
     })
     and are_unrelated(records.entries, pair.seed_parent.id, pair.pollen_parent.id, goal.generations)
-    and not (pairing.wants_new_crosses(goal)
-      and records.has_pollination(pair.seed_parent.id, pair.pollen_parent.id))
+    and (if pairing.wants_new_crosses(goal) {
+      records.shows_as_new(pair.seed_parent.id, pair.pollen_parent.id)
+    })
     and records.is_total(
       pair.this_cross.attempts, pair.this_cross.seeds, pair.seed_parent.id, pair.pollen_parent.id,
     )
@@ -260,6 +261,7 @@ spec fn Counts.shows(self, outcomes: Outcomes, goal: Goal) -> Bool {
 }
 
 fn answer(records: Inventory, goal: Goal) -> Answer {
+  require if goal.is_new_only() { records.has_every_pollination() }
   claim every pair in result.pairs { keeps_the_rules(pair, records, goal) }
 
   claim (result.collections is none) == (goal.kind is :search)
@@ -296,11 +298,11 @@ fn answer(records: Inventory, goal: Goal) -> Answer {
     }
   }
 
-  (nursery, harvests) = records.for_rules()
-  found = pairing.find_pairs(nursery, harvests, goal)
+  (nursery, history) = records.for_rules()
+  found = pairing.find_pairs(nursery, history, goal)
   pairs = found.best.map(offer => describe(offer, records, goal))
   prove every at, pair in pairs { keeps_the_rules(pair, records, goal) } by {
-    sound_offer_keeps_the_rules(pair, found.best[at], records, nursery, harvests, goal)
+    sound_offer_keeps_the_rules(pair, found.best[at], records, nursery, history, goal)
   }
 
   prove every entry in records.entries, pair in pairs {

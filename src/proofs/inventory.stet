@@ -19,8 +19,8 @@ pub proof fn ids_rise(records: Inventory) {
 }
 
 // A cross has the same totals by its parents' ids as by their positions.
-pub proof fn totals_agree(records: Inventory, harvests: [Harvest], cross: Cross, tally: Tally) {
-  require records.has_harvests(harvests), yields.is_total(tally, cross, harvests)
+pub proof fn totals_agree(records: Inventory, history: History, cross: Cross, tally: Tally) {
+  require records.has_history(history), yields.is_total(tally, cross, history.harvests)
   require cross.seed_parent < records.entries.size, cross.pollen_parent < records.entries.size
 
   spec seed_id = records.entries[cross.seed_parent].id
@@ -30,11 +30,13 @@ pub proof fn totals_agree(records: Inventory, harvests: [Harvest], cross: Cross,
   ids_rise(records)
 }
 
-pub proof fn pollination_is_found(records: Inventory, harvests: [Harvest], cross: Cross) {
-  require records.has_harvests(harvests)
+pub proof fn new_cross_shows_as_new(records: Inventory, history: History, cross: Cross) {
+  require records.has_history(history)
   require cross.seed_parent < records.entries.size, cross.pollen_parent < records.entries.size
 
   spec seed_id = records.entries[cross.seed_parent].id
   spec pollen_id = records.entries[cross.pollen_parent].id
-  claim if records.has_pollination(seed_id, pollen_id) { yields.was_made(cross, harvests) }
+  claim if records.has_every_pollination() and not yields.was_made(cross, history) {
+    records.shows_as_new(seed_id, pollen_id)
+  }
 }

@@ -42,19 +42,20 @@ proof fn sound_offer_keeps_the_rules(
   offer: Offer,
   records: Inventory,
   nursery: [pairing.Tulip],
-  harvests: [Harvest],
+  history: History,
   goal: Goal,
 ) {
-  require records.has_tulips(nursery), records.has_harvests(harvests)
-  require pairing.is_sound(offer, nursery, harvests, goal),
+  require records.has_tulips(nursery), records.has_history(history)
+  require if pairing.wants_new_crosses(goal) { records.has_every_pollination() }
+  require pairing.is_sound(offer, nursery, history, goal),
     pairing.has_best_pollen(offer, nursery, goal)
   require is_wording_of(pair, offer, records, goal), has_its_location(pair, records)
   claim keeps_the_rules(pair, records, goal)
 
   Cross { seed_parent, pollen_parent } = offer.cross
   entries = records.entries
-  inventory.totals_agree(records, harvests, offer.cross, offer.tally)
-  inventory.pollination_is_found(records, harvests, offer.cross)
+  inventory.totals_agree(records, history, offer.cross, offer.tally)
+  inventory.new_cross_shows_as_new(records, history, offer.cross)
   prove can_be_made(pair, entries[seed_parent], entries[pollen_parent], records, goal)
   prove every ancestor in 0..entries.size {
     not has_ancestor(entries, pair.seed_parent.id, entries[ancestor].id, goal.generations)

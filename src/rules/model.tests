@@ -3,7 +3,7 @@
 import sim
 import ./pairing { Findings, Goal, Outcomes, Offer, Tulip }
 import ./timing { Days, Lot, Supply }
-import ./yields { Cross, Harvest, Tally }
+import ./yields { Cross, Harvest, History, Tally }
 
 // ## Generated nurseries
 
@@ -31,14 +31,14 @@ fn some_cross() -> Cross {
   Cross { seed_parent: Sim.below(8), pollen_parent: Sim.below(8) }
 }
 
-pub fn some_nursery() -> (List<Tulip>, List<Harvest>) {
+pub fn some_nursery() -> (List<Tulip>, History) {
   harvests = List.filled_by(Sim.below(30), _ => Harvest {
     cross: some_cross(),
     tally: Tally { attempts: 1 + Sim.below(3), seeds: Sim.below(3) },
   })
 
-  awaited = List.filled_by(Sim.below(12), _ => Harvest { cross: some_cross(), tally: Tally {} })
-  (List.filled_by(8, at => some_tulip(at)), harvests + awaited)
+  awaited = List.filled_by(Sim.below(12), _ => some_cross())
+  (List.filled_by(8, at => some_tulip(at)), History { harvests, awaited })
 }
 
 // ## Tulips that are gone
@@ -132,8 +132,9 @@ fn is_available(tulip: Tulip, from: Int) -> Bool {
   })
 }
 
-pub fn find_pairs(tulips: [Tulip], harvests: [Harvest], goal: Goal) -> Findings {
+pub fn find_pairs(tulips: [Tulip], history: History, goal: Goal) -> Findings {
   new_only = goal.kind is :plan(_, true)
+  made = history.harvests.map(each => each.cross) + history.awaited
   var offers = List<Offer>(), cannot_be_crossed = 0, too_related = 0, already_made = 0
   for a in 0..tulips.size {
     for b in 0..a {
@@ -146,11 +147,10 @@ pub fn find_pairs(tulips: [Tulip], harvests: [Harvest], goal: Goal) -> Findings 
         Cross { seed_parent: a, pollen_parent: b },
         Cross { seed_parent: b, pollen_parent: a },
       ]
-      possible = both_ways.filter_map(cross => model_offer(tulips, harvests, goal, cross))
+      possible = both_ways.filter_map(cross => model_offer(tulips, history.harvests, goal, cross))
       theirs = lineage(tulips, b, goal.generations)
       are_related = lineage(tulips, a, goal.generations).any(ancestor => theirs.has(ancestor))
-      wanted =
-        possible.filter(offer => not new_only or harvests.all(each => each.cross != offer.cross))
+      wanted = possible.filter(offer => not new_only or not made.has(offer.cross))
       match wanted.min_by(model_order) {
         _ if possible.is_empty() => cannot_be_crossed += 1
         _ if are_related => too_related += 1

@@ -5,7 +5,7 @@ import time { DayNumber }
 import ./pedigree
 import ./timing { Days, KeepDays, Pollen, Source, Supply }
 import ./traits { Gaps, Wanted }
-import ./yields { Cross, Harvest, Ledger, Tally }
+import ./yields { Cross, History, Ledger, Tally }
 
 // What the search knows of a tulip. Its `parents` are positions in the same list as its own.
 pub data Tulip {
@@ -87,13 +87,13 @@ spec fn can_cross(
     }
 }
 
-spec fn is_unwanted_repeat(cross: Cross, harvests: [Harvest], goal: Goal) -> Bool {
-  wants_new_crosses(goal) and yields.was_made(cross, harvests)
+spec fn is_unwanted_repeat(cross: Cross, history: History, goal: Goal) -> Bool {
+  wants_new_crosses(goal) and yields.was_made(cross, history)
 }
 
 // Rules 1 to 4 of NOTES.md, and rule 5's new crosses. The cross is allowed on each of its days, and
 // its figures are true.
-pub spec fn is_sound(offer: Offer, tulips: [Tulip], harvests: [Harvest], goal: Goal) -> Bool {
+pub spec fn is_sound(offer: Offer, tulips: [Tulip], history: History, goal: Goal) -> Bool {
   Cross { seed_parent, pollen_parent } = offer.cross
   seed_parent < tulips.size
     and pollen_parent < tulips.size
@@ -104,9 +104,9 @@ pub spec fn is_sound(offer: Offer, tulips: [Tulip], harvests: [Harvest], goal: G
       pollen_parent,
       goal.generations,
     )
-    and not is_unwanted_repeat(offer.cross, harvests, goal)
-    and yields.is_total(offer.tally, offer.cross, harvests)
-    and yields.is_similar_total(offer.similar, offer.cross, harvests)
+    and not is_unwanted_repeat(offer.cross, history, goal)
+    and yields.is_total(offer.tally, offer.cross, history.harvests)
+    and yields.is_similar_total(offer.similar, offer.cross, history.harvests)
     and offer.gap_count == unshared_traits(tulips[seed_parent], tulips[pollen_parent], goal)
     and every day in offer.supply.days.first..=offer.supply.days.last {
       day >= goal.from
@@ -188,24 +188,18 @@ spec fn can_offer(
   seed_parent: Int,
   pollen_parent: Int,
   tulips: [Tulip],
-  harvests: [Harvest],
+  history: History,
   goal: Goal,
 ) -> Bool {
   0 <= seed_parent < tulips.size
     and 0 <= pollen_parent < tulips.size
     and can_ever_cross(tulips[seed_parent], tulips[pollen_parent], goal)
-    and not is_unwanted_repeat(Cross { seed_parent, pollen_parent }, harvests, goal)
+    and not is_unwanted_repeat(Cross { seed_parent, pollen_parent }, history, goal)
 }
 
 spec type Outcome = misses_goal | cannot_be_crossed | too_related | already_made | suitable
 
-spec fn outcome_of(
-  one: Int,
-  other: Int,
-  tulips: [Tulip],
-  harvests: [Harvest],
-  goal: Goal,
-) -> Outcome {
+spec fn outcome_of(one: Int, other: Int, tulips: [Tulip], history: History, goal: Goal) -> Outcome {
   opaque
   if not (0 <= one < tulips.size and 0 <= other < tulips.size) { return :misses_goal }
   if not covers(tulips[one], tulips[other], goal) { return :misses_goal }
@@ -216,8 +210,7 @@ spec fn outcome_of(
 
   parents = tulips.map(tulip => tulip.parents)
   if pedigree.are_related(parents, one, other, goal.generations) { return :too_related }
-  if can_offer(one, other, tulips, harvests, goal)
-      or can_offer(other, one, tulips, harvests, goal) {
+  if can_offer(one, other, tulips, history, goal) or can_offer(other, one, tulips, history, goal) {
     :suitable
   } else {
     :already_made
@@ -225,10 +218,10 @@ spec fn outcome_of(
 }
 
 // Counts the pairs of available tulips that have this outcome, each pair once.
-spec fn count_pairs(outcome: Outcome, tulips: [Tulip], harvests: [Harvest], goal: Goal) -> Int {
+spec fn count_pairs(outcome: Outcome, tulips: [Tulip], history: History, goal: Goal) -> Int {
   positions = available_positions(tulips, goal)
   range_list(0, positions.size)
-    .sum(first => count_partners(outcome, positions, first, positions.size, tulips, harvests, goal))
+    .sum(first => count_partners(outcome, positions, first, positions.size, tulips, history, goal))
 }
 
 // Counts those that pair the tulip at `first` in `positions` with a later one, up to `end`.
@@ -238,18 +231,18 @@ spec fn count_partners(
   first: Int,
   end: Int,
   tulips: [Tulip],
-  harvests: [Harvest],
+  history: History,
   goal: Goal,
 ) -> Int {
   if not (0 <= first < end <= positions.size) { return 0 }
   positions[first + 1..end].count(
-    other => outcome_of(positions[first], other, tulips, harvests, goal) == outcome
+    other => outcome_of(positions[first], other, tulips, history, goal) == outcome
   )
 }
 
 // Returns the best `goal.limit` pairs in order, each in its better direction.
-pub fn find_pairs(tulips: [Tulip], harvests: [Harvest], goal: Goal) -> Findings {
-  claim every offer in result.best { is_sound(offer, tulips, harvests, goal) }
+pub fn find_pairs(tulips: [Tulip], history: History, goal: Goal) -> Findings {
+  claim every offer in result.best { is_sound(offer, tulips, history, goal) }
   claim every offer in result.best { has_best_pollen(offer, tulips, goal) }
   claim result.best.size == min(result.outcomes.suitable, goal.limit)
   claim every later in 0..result.best.size, earlier in 0..later {
@@ -260,16 +253,16 @@ pub fn find_pairs(tulips: [Tulip], harvests: [Harvest], goal: Goal) -> Findings 
 
   // Rule 5. A rival is any cross that the rules allow, with any pollen on any of its days.
   claim every rival: Offer {
-    if is_sound(rival, tulips, harvests, goal) { is_matched(result.best, goal.limit, rival) }
+    if is_sound(rival, tulips, history, goal) { is_matched(result.best, goal.limit, rival) }
   }
 
   claim result.available_tulips == tulips.count(tulip => is_available(tulip, goal))
-  claim result.outcomes.cannot_be_crossed == count_pairs(:cannot_be_crossed, tulips, harvests, goal)
-  claim result.outcomes.too_related == count_pairs(:too_related, tulips, harvests, goal)
-  claim result.outcomes.already_made == count_pairs(:already_made, tulips, harvests, goal)
-  claim result.outcomes.suitable == count_pairs(:suitable, tulips, harvests, goal)
+  claim result.outcomes.cannot_be_crossed == count_pairs(:cannot_be_crossed, tulips, history, goal)
+  claim result.outcomes.too_related == count_pairs(:too_related, tulips, history, goal)
+  claim result.outcomes.already_made == count_pairs(:already_made, tulips, history, goal)
+  claim result.outcomes.suitable == count_pairs(:suitable, tulips, history, goal)
 
-  ledger = Ledger(tulips.size, harvests)
+  ledger = Ledger(tulips.size, history)
   candidates = available(tulips, goal)
   (family, places) = pedigree.narrowed_to(
     candidates.map(candidate => candidate.at),
@@ -279,37 +272,37 @@ pub fn find_pairs(tulips: [Tulip], harvests: [Harvest], goal: Goal) -> Findings 
 
   var best = List<Offer>(), outcomes = Outcomes {}
   for index, one in candidates {
-    invariant every offer in best { is_sound(offer, tulips, harvests, goal) }
+    invariant every offer in best { is_sound(offer, tulips, history, goal) }
     invariant every offer in best { has_best_pollen(offer, tulips, goal) }
     invariant best.size == min(outcomes.suitable, goal.limit) and is_in_order(best)
     invariant has_no_pair_twice(best)
     invariant every offer in best { is_behind(offer.cross, candidates, index, index + 1) }
-    invariant are_counted(outcomes, index, index + 1, tulips, harvests, goal)
+    invariant are_counted(outcomes, index, index + 1, tulips, history, goal)
     invariant every i in 0..index, j in i + 1..candidates.size {
-      is_settled(best, candidates[i].at, candidates[j].at, tulips, harvests, goal)
+      is_settled(best, candidates[i].at, candidates[j].at, tulips, history, goal)
     }
 
     is_related = family.relatives(places[index], goal.generations)
     spec at_start = best
     for next in index + 1..candidates.size {
-      invariant every offer in best { is_sound(offer, tulips, harvests, goal) }
+      invariant every offer in best { is_sound(offer, tulips, history, goal) }
       invariant every offer in best { has_best_pollen(offer, tulips, goal) }
       invariant best.size == min(outcomes.suitable, goal.limit) and is_in_order(best)
       invariant has_no_pair_twice(best)
       invariant every offer in best { is_behind(offer.cross, candidates, index, next) }
-      invariant are_counted(outcomes, index, next, tulips, harvests, goal)
+      invariant are_counted(outcomes, index, next, tulips, history, goal)
       invariant is_no_worse(best, at_start, goal.limit)
       invariant every j in index + 1..next {
-        is_settled(best, one.at, candidates[j].at, tulips, harvests, goal)
+        is_settled(best, one.at, candidates[j].at, tulips, history, goal)
       }
 
       other = candidates[next]
-      proof one_more_pair(index, next, tulips, harvests, goal)
+      proof one_more_pair(index, next, tulips, history, goal)
       proof tests_are_exact(one, other, ledger, tulips, goal)
       proof tests_are_exact(other, one, ledger, tulips, goal)
       if not one.gaps.are_filled_by(other.gaps) { continue }
-      proof offer_is_right(one, other, ledger, tulips, harvests, goal)
-      proof offer_is_right(other, one, ledger, tulips, harvests, goal)
+      proof offer_is_right(one, other, ledger, tulips, history, goal)
+      proof offer_is_right(other, one, ledger, tulips, history, goal)
       (one_way, other_way) = (offer_for(one, other, ledger), offer_for(other, one, ledger))
       if one_way is none and other_way is none {
         outcomes.cannot_be_crossed += 1
@@ -328,7 +321,7 @@ pub fn find_pairs(tulips: [Tulip], harvests: [Harvest], goal: Goal) -> Findings 
 
       prove every rival: Offer {
         if is_same_pair(rival.cross, Cross { seed_parent: one.at, pollen_parent: other.at })
-            and is_sound(rival, tulips, harvests, goal) {
+            and is_sound(rival, tulips, history, goal) {
           is_same_pair(offer.cross, rival.cross) and not ranks_above(rival, offer)
         }
       } by {
@@ -341,13 +334,13 @@ pub fn find_pairs(tulips: [Tulip], harvests: [Harvest], goal: Goal) -> Findings 
 
       outcomes.suitable += 1
       shortlist(edit best, offer, goal.limit)
-      prove is_settled(best, one.at, other.at, tulips, harvests, goal)
+      prove is_settled(best, one.at, other.at, tulips, history, goal)
     }
 
-    proof one_more_tulip(index, tulips, harvests, goal)
+    proof one_more_tulip(index, tulips, history, goal)
   }
 
-  proof every_pair_is_tried(best, candidates, tulips, harvests, goal)
+  proof every_pair_is_tried(best, candidates, tulips, history, goal)
   Findings { best, available_tulips: candidates.size, outcomes }
 }
 

@@ -20,10 +20,10 @@ fn tulip(trait: Text) -> Tulip {
 // Each is the seed parent and then the pollen parent.
 fn crosses(
   tulips: [Tulip],
-  harvests: [Harvest] = [],
+  history: History = History {},
   goal: Goal = early_purple,
 ) -> List<(Int, Int)> {
-  find_pairs(tulips, harvests, goal).best
+  find_pairs(tulips, history, goal).best
     .map(offer => (Int(offer.cross.seed_parent), Int(offer.cross.pollen_parent)))
 }
 
@@ -35,14 +35,15 @@ test "a tulip that has every trait isn't paired with itself" {
 
 test "the direction with the better yield is chosen, unless it's impossible" {
   (early, purple) = (tulip("early"), tulip("purple"))
-  harvests = [harvest(0, 1, 10, 100), harvest(1, 0, 2, 90)]
-  expect crosses([early, purple], harvests) == [(1, 0)]
-  expect crosses([Tulip { ..early, can_pollinate: false }, purple], harvests) == [(0, 1)]
-  expect crosses([early, Tulip { ..purple, can_set_seed: false }], harvests) == [(0, 1)]
+  history = History { harvests: [harvest(0, 1, 10, 100), harvest(1, 0, 2, 90)] }
+  expect crosses([early, purple], history) == [(1, 0)]
+  expect crosses([Tulip { ..early, can_pollinate: false }, purple], history) == [(0, 1)]
+  expect crosses([early, Tulip { ..purple, can_set_seed: false }], history) == [(0, 1)]
 }
 
 test "a cross that failed is tried the other way around" {
-  expect crosses([tulip("early"), tulip("purple")], [harvest(0, 1, 3, 0)]) == [(1, 0)]
+  expect crosses([tulip("early"), tulip("purple")], History { harvests: [harvest(0, 1, 3, 0)] })
+    == [(1, 0)]
 }
 
 test "a cross that's been made gives way to its reverse, if that's possible and new" {
@@ -51,10 +52,12 @@ test "a cross that's been made gives way to its reverse, if that's possible and 
     tulip("purple"),
     Goal { ..early_purple, kind: :plan(keep_days: 0, new_only: true) },
   )
-  (made, awaited) = (harvest(0, 1, 2, 90), harvest(1, 0, 0, 0))
-  expect crosses([early, purple], [made], goal) == [(1, 0)]
-  expect find_pairs([early, purple], [made, awaited], goal).outcomes == Outcomes { already_made: 1 }
-  expect find_pairs([early, Tulip { ..purple, can_set_seed: false }], [made], goal).outcomes
+  made = History { harvests: [harvest(0, 1, 2, 90)] }
+  reversed = Cross { seed_parent: 1, pollen_parent: 0 }
+  expect crosses([early, purple], made, goal) == [(1, 0)]
+  expect find_pairs([early, purple], History { ..made, awaited: [reversed] }, goal).outcomes
+    == Outcomes { already_made: 1 }
+  expect find_pairs([early, Tulip { ..purple, can_set_seed: false }], made, goal).outcomes
     == Outcomes { already_made: 1 }
 }
 
@@ -65,7 +68,7 @@ test "an early tulip's stored pollen reaches a later one" {
     tulip("purple"),
   ]
   expect crosses(tulips) == [(1, 0)]
-  expect find_pairs(tulips, [], early_purple).best[0].supply
+  expect find_pairs(tulips, History {}, early_purple).best[0].supply
     == Supply { source: :stored(7), days: Days { first: 90, last: 100 } }
   expect crosses(tulips, goal: Goal { ..early_purple, from: 101 }) == []
 }
@@ -85,9 +88,9 @@ test "of crosses that are otherwise alike, fresh pollen beats stored, which beat
 
 test "an untried cross ranks by its parents' other crosses" {
   tulips = [tulip("early"), tulip("purple"), tulip("purple"), tulip("purple"), tulip("red")]
-  harvests = [harvest(0, 3, 1, 1), harvest(4, 2, 1, 200)]
-  expect crosses(tulips, harvests) == [(0, 3), (0, 2), (0, 1)]
-  expect crosses(tulips, harvests, Goal { ..early_purple, limit: 2 }) == [(0, 3), (0, 2)]
+  history = History { harvests: [harvest(0, 3, 1, 1), harvest(4, 2, 1, 200)] }
+  expect crosses(tulips, history) == [(0, 3), (0, 2), (0, 1)]
+  expect crosses(tulips, history, Goal { ..early_purple, limit: 2 }) == [(0, 3), (0, 2)]
 }
 
 test "the pairs that were left out are counted" {
@@ -99,7 +102,7 @@ test "the pairs that were left out are counted" {
       Tulip { ..tulip("purple"), flowering: none },
       tulip("purple"),
     ],
-    [],
+    History {},
     early_purple,
   )
 
@@ -108,13 +111,13 @@ test "the pairs that were left out are counted" {
 }
 
 test "the search agrees with a plain model" (generations: Depth, limit: ShortLimit) {
-  (tulips, harvests) = model.some_nursery()
+  (tulips, history) = model.some_nursery()
   goal = Goal { traits: model.some_traits(), generations, from: Sim.below(5), limit }
-  expect find_pairs(tulips, harvests, goal) == model.find_pairs(tulips, harvests, goal)
+  expect find_pairs(tulips, history, goal) == model.find_pairs(tulips, history, goal)
 }
 
 test "a plan agrees with the model too" (generations: Depth, limit: ShortLimit) {
-  (tulips, harvests) = model.some_nursery()
+  (tulips, history) = model.some_nursery()
   goal = Goal {
     traits: model.some_traits(),
     generations,
@@ -123,7 +126,7 @@ test "a plan agrees with the model too" (generations: Depth, limit: ShortLimit) 
     kind: :plan(keep_days: Sim.below(9), new_only: Sim.below(2) == 1),
   }
 
-  expect find_pairs(tulips, harvests, goal) == model.find_pairs(tulips, harvests, goal)
+  expect find_pairs(tulips, history, goal) == model.find_pairs(tulips, history, goal)
 }
 
 type Depth = Int where 0 <= it <= 3

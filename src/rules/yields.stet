@@ -6,8 +6,12 @@ pub data Cross { seed_parent: Size, pollen_parent: Size }
 // An attempt is one pollinated flower, and it's counted here once its seeds have been.
 pub data Tally { attempts: Size = 0, seeds: Size = 0 }
 
-// There's one for each pollination. Its tally is empty if it still awaits its harvest.
+// What one pollination gave.
 pub data Harvest { cross: Cross, tally: Tally }
+
+// The pollinations so far. One that awaits its harvest adds to no total, but its cross is no longer
+// new.
+pub data History { harvests: List<Harvest> = [], awaited: List<Cross> = [] }
 
 fn Tally.plus(self, other: Tally) -> Tally {
   Tally { attempts: @attempts + other.attempts, seeds: @seeds + other.seeds }
@@ -61,17 +65,18 @@ pub proof fn rank_follows_results(worse: Tally, better: Tally) {
 
 // The harvests, added up by cross and by each tulip's role in them.
 pub type Ledger {
-  by_cross: Map<Cross, Tally>,
+  by_cross: Map<Cross, Tally>,  // has each cross that was made, even if it has no harvest yet
   by_seed_parent: List<Tally>,
   by_pollen_parent: List<Tally>,
 }
 
-pub fn Ledger.new(tulip_count: Size, harvests: [Harvest]) -> Ledger {
+pub fn Ledger.new(tulip_count: Size, history: History) -> Ledger {
   // Only a cross's own harvests count toward it, and so its reverse's never do.
-  claim every cross: Cross { is_total(result.tally(cross), cross, harvests) }
-  claim result.adds_up(tulip_count, harvests)
-  claim every cross: Cross { result.has(cross) == was_made(cross, harvests) }
+  claim every cross: Cross { is_total(result.tally(cross), cross, history.harvests) }
+  claim result.adds_up(tulip_count, history.harvests)
+  claim every cross: Cross { result.has(cross) == was_made(cross, history) }
 
+  History { harvests, awaited } = history
   var ledger = Ledger {
     by_cross: Map(),
     by_seed_parent: List.filled(tulip_count, Tally {}),
@@ -81,7 +86,7 @@ pub fn Ledger.new(tulip_count: Size, harvests: [Harvest]) -> Ledger {
   for at, harvest in harvests {
     invariant every cross: Cross { is_total(ledger.tally(cross), cross, harvests[..at]) }
     invariant ledger.adds_up(tulip_count, harvests[..at])
-    invariant every cross: Cross { ledger.has(cross) == was_made(cross, harvests[..at]) }
+    invariant every cross: Cross { ledger.has(cross) == was_harvested(cross, harvests[..at]) }
 
     Cross { seed_parent, pollen_parent } = harvest.cross
     ledger.by_cross[harvest.cross] = ledger.tally(harvest.cross).plus(harvest.tally)
@@ -90,10 +95,24 @@ pub fn Ledger.new(tulip_count: Size, harvests: [Harvest]) -> Ledger {
       ledger.by_pollen_parent[pollen_parent].plus(harvest.tally)
   }
 
+  for at, made in awaited {
+    invariant every cross: Cross { is_total(ledger.tally(cross), cross, harvests) }
+    invariant ledger.adds_up(tulip_count, harvests)
+    invariant every cross: Cross {
+      ledger.has(cross) == (was_harvested(cross, harvests) or awaited[..at].has(cross))
+    }
+
+    if not ledger.has(made) { ledger.by_cross[made] = Tally {} }
+  }
+
   ledger
 }
 
-pub spec fn was_made(cross: Cross, harvests: [Harvest]) -> Bool {
+pub spec fn was_made(cross: Cross, history: History) -> Bool {
+  was_harvested(cross, history.harvests) or history.awaited.has(cross)
+}
+
+spec fn was_harvested(cross: Cross, harvests: [Harvest]) -> Bool {
   any harvest in harvests { harvest.cross == cross }
 }
 

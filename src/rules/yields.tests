@@ -9,23 +9,24 @@ expect tally(3, 200).seeds_per_attempt() == some(66.66)
 expect tally(0, 0).seeds_per_attempt() is none
 
 test "a cross and its reverse are counted apart" {
-  ledger = Ledger(3, [harvest(0, 1, 2, 100), harvest(1, 0, 5, 7), harvest(0, 1, 1, 20)])
+  harvests = [harvest(0, 1, 2, 100), harvest(1, 0, 5, 7), harvest(0, 1, 1, 20)]
+  ledger = Ledger(3, History { harvests })
   expect ledger.tally(cross(0, 1)) == tally(3, 120)
   expect ledger.tally(cross(1, 0)) == tally(5, 7)
   expect ledger.tally(cross(0, 2)) == tally(0, 0)
 }
 
 test "similar crosses have one of the parents in the same role" {
-  ledger = Ledger(3, [
+  harvests = [
     harvest(0, 2, 1, 10),  // the same seed parent
     harvest(2, 1, 2, 20),  // the same pollen parent
     harvest(0, 1, 4, 40),
     harvest(1, 0, 8, 80),
     harvest(2, 0, 16, 0),
     harvest(1, 2, 32, 0),
-  ])
+  ]
 
-  expect ledger.similar(cross(0, 1)) == tally(3, 30)
+  expect Ledger(3, History { harvests }).similar(cross(0, 1)) == tally(3, 30)
 }
 
 test "any seed beats an untried cross, which beats a failed one" {

@@ -7,7 +7,7 @@ import server/scenarios { Reply, TestClient }
 import /src/rules/model
 import /src/rules/pairing { Goal, Offer }
 import /src/rules/timing { Days }
-import /src/rules/yields { Harvest, Tally }
+import /src/rules/yields { History, Tally }
 import ./support/records {
   add_tulip, pollinate, set_flowering, set_parent, set_status, store_pollen,
 }
@@ -78,7 +78,7 @@ fn enter_tulip(client: TestClient, tulip: pairing.Tulip) -> Entered {
   Entered { id, traits: tulip.traits, seed_fertility, pollen_fertility, lot_ids }
 }
 
-fn enter(client: TestClient, nursery: [pairing.Tulip], harvests: [Harvest]) -> List<Entered> {
+fn enter(client: TestClient, nursery: [pairing.Tulip], history: History) -> List<Entered> {
   entered = nursery.map(tulip => enter_tulip(client, tulip))
   for at, tulip in reverse nursery {
     first_role = Sim.below(2)
@@ -88,15 +88,15 @@ fn enter(client: TestClient, nursery: [pairing.Tulip], harvests: [Harvest]) -> L
     }
   }
 
-  for harvest in harvests {
+  for harvest in history.harvests {
     (a, b) = (entered[harvest.cross.seed_parent].id, entered[harvest.cross.pollen_parent].id)
-    if harvest.tally.attempts == 0 {
-      expect pollinate(client, a, b, 5).status() == 201
-      continue
-    }
-
     expect pollinate(client, a, b, harvest.tally.attempts, harvest.tally.seeds).status() == 201
     if Sim.below(4) == 0 { expect pollinate(client, a, b, 5).status() == 201 }  // not harvested yet
+  }
+
+  for cross in history.awaited {
+    (a, b) = (entered[cross.seed_parent].id, entered[cross.pollen_parent].id)
+    expect pollinate(client, a, b, 5).status() == 201
   }
 
   entered
@@ -208,8 +208,8 @@ test "the server's searches agree with the plain model" (limit: pairing.Limit) {
   set_time_limit(5m)
   with_server(() => {
     bea = add_account("bea", :breeder)
-    (nursery, harvests) = model.some_nursery()
-    entered = enter(bea, nursery, harvests)
+    (nursery, history) = model.some_nursery()
+    entered = enter(bea, nursery, history)
     as_statuses_change(bea, nursery, entered, (marked, shown) => {
       for from in 0..8 {
         traits = model.some_traits()
@@ -217,7 +217,7 @@ test "the server's searches agree with the plain model" (limit: pairing.Limit) {
         goal = Goal { traits, generations: Sim.below(4), from, limit }
         found = bea.get(search_path(query_for(goal)))
         expect found.json_at("traits_no_tulip_has") == missing_traits_json(marked, goal)
-        expect_findings(found, model.find_pairs(marked, harvests, goal), shown, goal)
+        expect_findings(found, model.find_pairs(marked, history, goal), shown, goal)
       }
     })
   })
@@ -282,8 +282,8 @@ test "the server's plans agree with the plain model" (limit: pairing.Limit) {
   set_time_limit(5m)
   with_server(() => {
     bea = add_account("bea", :breeder)
-    var (nursery, harvests) = model.some_nursery()
-    var entered = enter(bea, nursery, harvests)
+    var (nursery, history) = model.some_nursery()
+    var entered = enter(bea, nursery, history)
     for at, edit tulip in nursery {
       id = entered[at].id
       guess = enter_earlier_years(bea, id)
@@ -310,7 +310,7 @@ test "the server's plans agree with the plain model" (limit: pairing.Limit) {
         }
 
         found = bea.get("{plan_path(query_for(goal), keep_days)}&new_only={new_only}")
-        expected = model.find_pairs(marked, harvests, goal)
+        expected = model.find_pairs(marked, history, goal)
         expect found.json_at("traits_no_tulip_has") == missing_traits_json(marked, goal)
         expect_findings(found, expected, shown, goal)
         expect found.int_at("pairs_covering_goal.already_made") == expected.outcomes.already_made

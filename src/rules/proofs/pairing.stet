@@ -70,12 +70,12 @@ spec fn is_settled(
   one: Size,
   other: Size,
   tulips: [Tulip],
-  harvests: [Harvest],
+  history: History,
   goal: Goal,
 ) -> Bool {
   every rival: Offer {
     if is_same_pair(rival.cross, Cross { seed_parent: one, pollen_parent: other })
-        and is_sound(rival, tulips, harvests, goal) {
+        and is_sound(rival, tulips, history, goal) {
       is_matched(best, goal.limit, rival)
     }
   }
@@ -94,28 +94,31 @@ proof fn offer_is_right(
   other: Candidate,
   ledger: Ledger,
   tulips: [Tulip],
-  harvests: [Harvest],
+  history: History,
   goal: Goal,
 ) {
   require one.at < tulips.size, one.stands_for(tulips[one.at], goal)
   require other.at < tulips.size, other.stands_for(tulips[other.at], goal)
   require covers(tulips[one.at], tulips[other.at], goal)
-  require ledger.adds_up(tulips.size, harvests)
-  require every cross: Cross { yields.is_total(ledger.tally(cross), cross, harvests) }
+  require ledger.adds_up(tulips.size, history.harvests)
+  require every cross: Cross {
+    yields.is_total(ledger.tally(cross), cross, history.harvests)
+  }
+
   claim if offer_for(one, other, ledger) returns some(offer) {
     has_best_pollen(offer, tulips, goal)
   }
 
   claim if offer_for(one, other, ledger) returns some(offer) {
     pedigree.are_related(tulips.map(tulip => tulip.parents), one.at, other.at, goal.generations)
-      or is_unwanted_repeat(offer.cross, harvests, goal)
-      or is_sound(offer, tulips, harvests, goal)
+      or is_unwanted_repeat(offer.cross, history, goal)
+      or is_sound(offer, tulips, history, goal)
   }
 
   claim if offer_for(one, other, ledger) returns possible {
     every rival: Offer {
       if rival.cross == Cross { seed_parent: one.at, pollen_parent: other.at }
-          and is_sound(rival, tulips, harvests, goal) {
+          and is_sound(rival, tulips, history, goal) {
         possible is some(offer) and not ranks_above(rival, offer)
       }
     }
@@ -128,7 +131,7 @@ proof fn every_pair_is_tried(
   best: [Offer],
   candidates: [Candidate],
   tulips: [Tulip],
-  harvests: [Harvest],
+  history: History,
   goal: Goal,
 ) {
   require every at in 0..tulips.size {
@@ -138,11 +141,11 @@ proof fn every_pair_is_tried(
   }
 
   require every i in 0..candidates.size, j in i + 1..candidates.size {
-    is_settled(best, candidates[i].at, candidates[j].at, tulips, harvests, goal)
+    is_settled(best, candidates[i].at, candidates[j].at, tulips, history, goal)
   }
 
   claim every rival: Offer {
-    if is_sound(rival, tulips, harvests, goal) { is_matched(best, goal.limit, rival) }
+    if is_sound(rival, tulips, history, goal) { is_matched(best, goal.limit, rival) }
   }
 }
 
@@ -154,13 +157,13 @@ spec fn count_behind(
   index: Int,
   next: Int,
   tulips: [Tulip],
-  harvests: [Harvest],
+  history: History,
   goal: Goal,
 ) -> Int {
   positions = available_positions(tulips, goal)
   range_list(0, index).sum(
-    first => count_partners(outcome, positions, first, positions.size, tulips, harvests, goal)
-  ) + count_partners(outcome, positions, index, next, tulips, harvests, goal)
+    first => count_partners(outcome, positions, first, positions.size, tulips, history, goal)
+  ) + count_partners(outcome, positions, index, next, tulips, history, goal)
 }
 
 spec fn are_counted(
@@ -168,36 +171,35 @@ spec fn are_counted(
   index: Int,
   next: Int,
   tulips: [Tulip],
-  harvests: [Harvest],
+  history: History,
   goal: Goal,
 ) -> Bool {
-  outcomes.cannot_be_crossed
-      == count_behind(:cannot_be_crossed, index, next, tulips, harvests, goal)
-    and outcomes.too_related == count_behind(:too_related, index, next, tulips, harvests, goal)
-    and outcomes.already_made == count_behind(:already_made, index, next, tulips, harvests, goal)
-    and outcomes.suitable == count_behind(:suitable, index, next, tulips, harvests, goal)
+  outcomes.cannot_be_crossed == count_behind(:cannot_be_crossed, index, next, tulips, history, goal)
+    and outcomes.too_related == count_behind(:too_related, index, next, tulips, history, goal)
+    and outcomes.already_made == count_behind(:already_made, index, next, tulips, history, goal)
+    and outcomes.suitable == count_behind(:suitable, index, next, tulips, history, goal)
 }
 
-proof fn one_more_pair(index: Int, next: Int, tulips: [Tulip], harvests: [Harvest], goal: Goal) {
+proof fn one_more_pair(index: Int, next: Int, tulips: [Tulip], history: History, goal: Goal) {
   spec positions = available_positions(tulips, goal)
 
   require 0 <= index < next < positions.size
 
   claim every outcome: Outcome {
-    count_behind(outcome, index, next + 1, tulips, harvests, goal)
-      == count_behind(outcome, index, next, tulips, harvests, goal)
-        + Int(outcome_of(positions[index], positions[next], tulips, harvests, goal) == outcome)
+    count_behind(outcome, index, next + 1, tulips, history, goal)
+      == count_behind(outcome, index, next, tulips, history, goal)
+        + Int(outcome_of(positions[index], positions[next], tulips, history, goal) == outcome)
   }
 }
 
-proof fn one_more_tulip(index: Int, tulips: [Tulip], harvests: [Harvest], goal: Goal) {
+proof fn one_more_tulip(index: Int, tulips: [Tulip], history: History, goal: Goal) {
   spec size = available_positions(tulips, goal).size
 
   require 0 <= index < size
 
   claim every outcome: Outcome {
-    count_behind(outcome, index + 1, index + 2, tulips, harvests, goal)
-      == count_behind(outcome, index, size, tulips, harvests, goal)
+    count_behind(outcome, index + 1, index + 2, tulips, history, goal)
+      == count_behind(outcome, index, size, tulips, history, goal)
   }
 }
 
