@@ -1,4 +1,5 @@
-// Reads the records that a search needs, and puts them in the form that the rules take.
+// Reads the records that a search needs, and puts them in the form that the rules take. The rules
+// know nothing of statuses, so this is where the table `tulips.Status` takes effect.
 part proofs/inventory
 
 import sql { Row }
@@ -45,11 +46,13 @@ pub type Inventory {
   where every at in 1..entries.size { entries[at - 1].id < entries[at].id },
     every at in 1..lots.size { lots[at - 1].id.value < lots[at].id.value }
 
-// A discarded tulip is only read if another record names it, since it may then make two others
-// related, or have harvests that count.
 pub fn load(caller: Member, edit tx: Tx, goal: Goal) -> Inventory {
   from = Date.from_day_number(goal.from)
   (register, pollinations) = (access.tulips(caller), access.pollinations(caller))
+
+  // If a tulip's status leaves nothing to use, it's only read when another record names it, since
+  // it may then make two others related, or have harvests that count.
+  unused = Status.all.filter(status => status.is_unused())
   entries = tx.all<Entry>("""
     select id, name, status, seed_fertility, pollen_fertility, seed_parent_id, pollen_parent_id,
       first_day, last_day,
@@ -58,7 +61,7 @@ pub fn load(caller: Member, edit tx: Tx, goal: Goal) -> Inventory {
     from {register}
     left join {access.flowering(caller)} on tulip_id = id and year = {Int(from.year)}
     where id in (
-      select id from {register} where status <> {Status.discarded}
+      select id from {register} where status not in ({unused})
       union select seed_parent_id from {register}
       union select pollen_parent_id from {register}
       union select seed_parent_id from {pollinations}
@@ -107,6 +110,10 @@ pub fn Inventory.lot(self, id: Int) -> read Lot {
   @lots.first_where(lot => lot.id.value == id) else panic("an offer's lot is one that was loaded")
 }
 
+pub fn Inventory.offers_trait(self, trait: Text) -> Bool {
+  @entries.any(entry => entry.status.offers_traits and entry.wanted_traits.has(trait))
+}
+
 pub fn Inventory.has_every_pollination(self) -> Bool { @awaited is not none }
 
 pub fn Entry.has_recorded_flowering(self) -> Bool {
@@ -127,7 +134,7 @@ pub spec fn Inventory.flowering_span(self, entry: Entry) -> Span? {
 pub fn Inventory.flowering(self, entry: Entry) -> Days? {
   claim forecast.are_same(result, @flowering_span(entry))
 
-  if entry.status != :growing { return none }
+  if not entry.status.flowers { return none }
   if entry.first_day is some(first) and entry.last_day is some(last) {
     return Days.between(first, last)
   }
@@ -271,7 +278,7 @@ fn Entry.for_rules(self, records: Inventory, positions: Map<Int, Size>) -> pairi
       parent => parent.map(id => position(positions, id))
     ),
     can_set_seed: @seed_fertility != :sterile,
-    can_pollinate: @pollen_fertility != :sterile and @status != :discarded,
+    can_pollinate: @pollen_fertility != :sterile and @status.gives_pollen,
     flowering: records.flowering(self),
     lots: [],
   }

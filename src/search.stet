@@ -19,7 +19,7 @@ import ./tulips { Fertility, Trait }
 
 pub fn add_routes(edit router: http.Router<Login>) {
   // A search compares every two available tulips, so a loose goal in a huge nursery takes a while.
-  // `cpu` and `memory` are for reading every tulip and harvest of earlier years.
+  // `cpu` and `memory` are for the old tulips and harvests that `inventory.load` has to read.
   router.with(http.Options { time_limit: 5m, slow: :finish, cpu: 10s, memory: 2 << 30 }, group => {
     group.read("GET /pairs", show_search)
     group.read("GET /plan", show_plan)
@@ -326,11 +326,7 @@ fn answer(records: Inventory, goal: Goal) -> Answer {
     from: Date.from_day_number(goal.from),
     pairs,
     collections,
-    traits_no_tulip_has: goal.traits.filter(
-      trait => not records.entries.any(
-        entry => entry.status != :discarded and entry.wanted_traits.has(trait)
-      )
-    ),
+    traits_no_tulip_has: goal.traits.filter(trait => not records.offers_trait(trait)),
     available_tulips: found.available_tulips,
     pairs_covering_goal: Counts {
       cannot_be_crossed: found.outcomes.cannot_be_crossed,

@@ -41,10 +41,19 @@ pub type Fertility = fertile | sterile | unknown
 pub Fertility is Json
 pub Fertility is Row
 
-// A lost tulip's bulbs are gone, but its stored pollen is still wanted. A discarded one's isn't.
-pub type Status = growing | lost | discarded
+// What a search or a plan may use of a tulip. A lost one's bulbs are gone, but its stored pollen is
+// still wanted. Nothing is wanted of a discarded one. Whatever its status, a tulip counts as an
+// ancestor, and its harvests count in the ranking. src/inventory.stet applies these columns.
+pub table Status | flowers: Bool | gives_pollen: Bool | offers_traits: Bool {
+  growing        | true          | true               | true
+  lost           | false         | true               | true
+  discarded      | false         | false              | false
+}
+
 pub Status is Json
 pub Status is Row
+
+pub fn Status.is_unused(self) -> Bool { not (@flowers or @gives_pollen or @offers_traits) }
 
 // What staff may say of a tulip.
 data Details is Json, Row {

@@ -124,7 +124,7 @@ def check_accounts():
 
 
 def check_long_history():
-    """A search reads every tulip and harvest there has ever been, and these change no answer."""
+    """Old tulips with a harvest each, so a search has to read them all. They change no answer."""
     goal = ["colour 1", "season 0", "stem 2"]
     before = search(goal, 3), plan(goal, 3)
     run_sql(f"""

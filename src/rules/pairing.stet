@@ -12,8 +12,8 @@ pub data Tulip {
   traits: List<Text>,
   parents: List<Size>,
   can_set_seed: Bool,
-  can_pollinate: Bool,
-  flowering: Days?,  // this spring's, whether recorded or expected
+  can_pollinate: Bool,  // false if its pollen is sterile, or is no longer wanted
+  flowering: Days?,     // this spring's, whether recorded or expected
   lots: List<timing.Lot>,
 }
 
@@ -344,7 +344,7 @@ pub fn find_pairs(tulips: [Tulip], history: History, goal: Goal) -> Findings {
   Findings { best, available_tulips: candidates.size, outcomes }
 }
 
-// What a tulip can still do this spring. One that's sterile in a role has nothing for that role.
+// What a tulip can still do this spring. One that can't take a role has nothing for that role.
 data Candidate { at: Size, gaps: Gaps, takes_pollen: Days?, pollen: Pollen }
 
 // Most of a register is ancestors and seedlings that haven't flowered yet, which this leaves out.
