@@ -1,39 +1,34 @@
 // The pollen that field staff have to collect for a plan's listed pairs.
-part of search
-
-// One collection from this tulip, on any of these days, serves all of these seed parents.
-data Collection {
-  tulip_id: Int,
-  name: Text,
-  collect_from: Date,
-  collect_by: Date,
-  seed_parent_ids: List<Int>,
-}
+part of answers
 
 // The days on which this pair needs pollen collected from that tulip, if it does.
-spec fn Pair.window_for(self, tulip_id: Int) -> Window? {
-  if @pollen_parent.id == tulip_id and @pollen is :to_collect(window) { window } else { none }
+spec fn window_for(pair: Pair, tulip_id: Int) -> Window? {
+  if pair.pollen_parent.id == tulip_id and pair.pollen is :to_collect(window) {
+    window
+  } else {
+    none
+  }
 }
 
 // The item names just the seed parents that need its pollen. It begins with the latest of their
 // windows, and ends with one of them.
 spec fn is_item_for(item: Collection, pairs: [Pair]) -> Bool {
   (every pair in pairs {
-    if pair.window_for(item.tulip_id) is some(window) {
+    if window_for(pair, item.tulip_id) is some(window) {
       window.collect_from.day_number() <= item.collect_from.day_number()
     }
   })
     and (any pair in pairs {
-      pair.window_for(item.tulip_id) is some(window) and window.collect_from == item.collect_from
+      window_for(pair, item.tulip_id) is some(window) and window.collect_from == item.collect_from
     })
     and (any pair in pairs {
-      pair.window_for(item.tulip_id) is some(window)
+      window_for(pair, item.tulip_id) is some(window)
         and window.collect_by == item.collect_by
         and pair.pollen_parent.name == item.name
     })
     and every id: Int {
       item.seed_parent_ids.has(id) == any pair in pairs {
-        pair.window_for(item.tulip_id) is not none and pair.seed_parent.id == id
+        window_for(pair, item.tulip_id) is not none and pair.seed_parent.id == id
       }
     }
 }
@@ -58,7 +53,7 @@ spec fn serves_its_crosses(
   goal: Goal,
 ) -> Bool {
   every pair in pairs, donor in records.entries {
-    if donor.id == item.tulip_id and pair.window_for(donor.id) is not none {
+    if donor.id == item.tulip_id and window_for(pair, donor.id) is not none {
       can_collect(item.collect_from, item.collect_by, pair, donor, records, goal)
     }
   }
@@ -83,7 +78,7 @@ fn work_list(pairs: [Pair]) -> List<Collection> {
 // flowering, so that day is always left.
 fn collection_from(donor: Parent, window: Window, pairs: [Pair]) -> Collection {
   proved require any pair in pairs {
-    pair.window_for(donor.id) == window and pair.pollen_parent.name == donor.name
+    window_for(pair, donor.id) == window and pair.pollen_parent.name == donor.name
   }
 
   claim result.tulip_id == donor.id and is_item_for(result, pairs)
@@ -91,18 +86,18 @@ fn collection_from(donor: Parent, window: Window, pairs: [Pair]) -> Collection {
   var collect_from = window.collect_from, seed_parent_ids = List<Int>()
   for done, pair in pairs {
     invariant every seen in pairs[..done] {
-      if seen.window_for(donor.id) is some(its) {
+      if window_for(seen, donor.id) is some(its) {
         its.collect_from.day_number() <= collect_from.day_number()
       }
     }
 
     invariant any seen in pairs {
-      seen.window_for(donor.id) is some(its) and its.collect_from == collect_from
+      window_for(seen, donor.id) is some(its) and its.collect_from == collect_from
     }
 
     invariant every id: Int {
       seed_parent_ids.has(id) == any seen in pairs[..done] {
-        seen.window_for(donor.id) is not none and seen.seed_parent.id == id
+        window_for(seen, donor.id) is not none and seen.seed_parent.id == id
       }
     }
 

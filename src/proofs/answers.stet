@@ -1,6 +1,6 @@
 // Why an offer that's sound for the rules' tulips keeps the rules for the records that they came
 // from.
-part of search
+part of answers
 
 spec fn has_its_location(pair: Pair, records: Inventory) -> Bool {
   if pair.pollen is :stored(named) {
@@ -79,7 +79,7 @@ proof fn gone_tulip_is_not_needed(pair: Pair, entry: Entry, records: Inventory, 
 // All of a tulip's windows end on its last day of flowering, which is why they always share a day.
 spec fn ends_with_flowering(pair: Pair, records: Inventory, goal: Goal) -> Bool {
   every donor in records.entries {
-    if pair.window_for(donor.id) is some(window) {
+    if window_for(pair, donor.id) is some(window) {
       can_collect(window.collect_from, window.collect_by, pair, donor, records, goal)
         and records.flowering_span(donor) is some(span)
         and window.collect_by.day_number() == span.last
