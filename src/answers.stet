@@ -51,31 +51,11 @@ pub fn answer(records: Inventory, goal: Goal) -> Answer {
   (nursery, history) = records.for_rules()
   found = pairing.find_pairs(nursery, history, goal)
   pairs = found.best.map(offer => describe(offer, records, goal))
-  prove every at, pair in pairs { keeps_the_rules(pair, records, goal) } by {
-    sound_offer_keeps_the_rules(pair, found.best[at], records, nursery, history, goal)
-  }
-
-  prove every entry in records.entries, pair in pairs {
-    if entry.status != :growing { does_without(pair, entry) }
-  } by {
-    gone_tulip_is_not_needed(pair, entry, records, goal)
-  }
-
-  prove every at, pair in pairs { ends_with_flowering(pair, records, goal) } by {
-    window_ends_with_flowering(pair, found.best[at], records, nursery, goal)
-  }
-
-  collections = if goal.is_plan() { work_list(pairs) } else { none }
-  prove every item: Collection {
-    if is_item_for(item, pairs) { serves_its_crosses(item, pairs, records, goal) }
-  } by {
-    shared_window_serves(item, pairs, records, goal)
-  }
-
+  proof pairs_keep_the_rules(pairs, found.best, records, nursery, history, goal)
   Answer {
     from: Date.from_day_number(goal.from),
     pairs,
-    collections,
+    collections: if goal.is_plan() { work_list(pairs) } else { none },
     traits_no_tulip_has: goal.traits.filter(trait => not records.offers_trait(trait)),
     available_tulips: found.available_tulips,
     pairs_covering_goal: Counts {

@@ -10,6 +10,49 @@ spec fn has_its_location(pair: Pair, records: Inventory) -> Bool {
   }
 }
 
+// All that `answer` needs to know of its pairs, and of any work list that's made from them.
+proof fn pairs_keep_the_rules(
+  pairs: [Pair],
+  offers: [Offer],
+  records: Inventory,
+  nursery: [pairing.Tulip],
+  history: History,
+  goal: Goal,
+) {
+  require records.has_tulips(nursery), records.has_history(history)
+  require if pairing.wants_new_crosses(goal) { records.has_every_pollination() }
+  require every offer in offers {
+    pairing.is_sound(offer, nursery, history, goal)
+      and pairing.has_best_pollen(offer, nursery, goal)
+  }
+
+  require pairs.size == offers.size
+  require every at, pair in pairs {
+    is_wording_of(pair, offers[at], records, goal) and has_its_location(pair, records)
+  }
+
+  claim every pair in pairs { keeps_the_rules(pair, records, goal) }
+  claim every entry in records.entries, pair in pairs {
+    if entry.status != :growing { does_without(pair, entry) }
+  } by {
+    gone_tulip_is_not_needed(pair, entry, records, goal)
+  }
+
+  claim every item: Collection {
+    if is_item_for(item, pairs) { serves_its_crosses(item, pairs, records, goal) }
+  } by {
+    shared_window_serves(item, pairs, records, goal)
+  }
+
+  prove every at, pair in pairs { keeps_the_rules(pair, records, goal) } by {
+    sound_offer_keeps_the_rules(pair, offers[at], records, nursery, history, goal)
+  }
+
+  prove every at, pair in pairs { ends_with_flowering(pair, records, goal) } by {
+    window_ends_with_flowering(pair, offers[at], records, nursery, goal)
+  }
+}
+
 proof fn ancestors_are_found(
   records: Inventory,
   nursery: [pairing.Tulip],
