@@ -1,22 +1,29 @@
 # Choosing Tulip Parents
 
-An HTTP service on Postgres for one nursery. Field staff record tulips, flowering dates, stored pollen and pollinations. The breeder names the wanted traits, and gets the best pairs that together have them, can be crossed this spring and aren't too closely related, each with the plant that should supply the pollen. In winter, a plan does the same from expected flowering, and says which pollen to collect.
+A tulip seedling takes years to flower, so a breeder chooses each cross carefully. This HTTP service helps one nursery to do that, and keeps its records in Postgres.
 
-## Running it
-With Postgres 14 or later installed, this serves it at http://127.0.0.1:8080 on a development database:
+Field staff record tulips, flowering dates, stored pollen and pollinations. The breeder names the traits that they want, and asks in one of two ways:
+- [A search](#the-search) lists the best pairs that together have those traits, can be crossed this spring and aren't too closely related.
+- [A plan](#the-plan) does the same before the spring has its dates. It goes by the flowering of earlier years, and says which pollen to collect.
 
-    export ADMIN_TOKEN=$(openssl rand -hex 16)
-    stet run
+Each pair is given as a *cross*, in which the *pollen parent* supplies the pollen and the *seed parent* bears the seed. With their roles swapped it's another cross, called the *reverse*, which keeps its own counts of attempts and seeds.
 
-For real use, `stet release` builds it into out/. That needs `ADMIN_TOKEN` and `DATABASE_URL`, and makes its own tables. `ADMIN_TOKEN` must have 16 bytes or more, and no white space at either end, such as a file's last newline. With any, the service starts, but nobody can sign in by it. `HOST` and `PORT` say where it listens, and `HOSTS` lists the names that it answers to.
+The breeding rules are proved, and the rest is tested. [The last section](#whats-proved-and-whats-tested) says just where the proofs stop.
 
-## An example
-In a shell with the same `ADMIN_TOKEN`, on an empty database:
+## Trying it
+You need Stet, Postgres 14 or later, and curl 7.82 or later. These commands start the service at http://127.0.0.1:8080, on a development database that's empty at first:
+
+```sh
+export ADMIN_TOKEN=only-for-trying-it-out
+stet run
+```
+
+Once it's listening, run these in a second shell. They add a breeder, record two tulips, and search for an early purple flower with a strong stem:
 
 ```sh
 api() { route=$1; shift; curl -s "127.0.0.1:8080$route" -H "Authorization: Bearer $TOKEN" "$@"; echo; }
 
-TOKEN=$ADMIN_TOKEN
+TOKEN=only-for-trying-it-out
 api /accounts --json '{"name": "Bea", "role": "breeder"}'
 TOKEN=$(api /accounts/2/token -X POST | cut -d'"' -f4)
 
@@ -51,7 +58,7 @@ The two never flower together, so the answer is to put Purple Prince's stored po
 ```
 
 ## The search
-`GET /pairs` is for a breeder or an admin.
+`GET /pairs` lists the best pairs for a goal. A breeder or an admin may ask for it.
 
 | Parameter | Meaning |
 |-|-|
@@ -72,18 +79,6 @@ Each pair is listed once, in the better of its possible directions. Its pollen i
 3. More wanted traits that both parents have, then fresh pollen, and then the lower ids.
 
 `available_tulips` counts those that can still set seed or give pollen, and `pairs_covering_goal` says what became of their pairs.
-
-A search compares every two available tulips. With 10,000 of them and 100,000 pollinations, a goal of three traits took 0.4 s, and one that every pair meets took 2.5 s. With 20,000, those took 1.5 s and 9 s. Other machines have been up to eight times slower. It's stopped after five minutes, or if it needs 2 GiB.
-
-Old tulips add little to that, unless they're ancestors of the available ones within the chosen generations. A search reads every harvest, and every tulip but the discarded ones that have no offspring, pollination or lot. With 20,000 growing tulips, three traits and `generations=4`:
-
-| The register | A plan took |
-|-|-|
-| Those, and 250 that bred them | 2.3 s |
-| A million related tulips, the rest discarded | 3.3 s and 35 MB |
-| The same, with a harvest for each | 13 s and 600 MB |
-
-A search for a trait that no tulip has took about as long.
 
 ## The plan
 `GET /plan` is for choosing crosses before the spring has its dates, and changes no record. It has the search's roles, parameters, rules, ranking and reply, with the additions below. To plan next year's spring, give a `from` early in next year.
@@ -138,8 +133,6 @@ api '/plan?trait=purple&trait=strong+stem&generations=3&from=2028-01-07&keep_day
 
 **With `new_only=true`,** the reverse of a cross that was made is another cross, and may be listed instead. Harvests still count toward similar crosses. `already_made` counts the pairs that would otherwise be suitable.
 
-A plan takes about as long as a search. With 10,000 tulips, 100,000 pollinations and a goal that every pair meets, each took 2.1 s, and a plan with `new_only=true` took 2.7 s.
-
 ## Tulips that are gone
 When a tulip is thrown out or rots, change its `status`, and leave its fertility and its records as they are. Anyone with a token may:
 
@@ -160,7 +153,7 @@ api /tulips/1 -X PATCH --json '{"status": "lost"}'
 - If you once marked a tulip `sterile` just to leave it out, give it a status and put its fertility back. A lost tulip's lots aren't offered while its pollen is `sterile`.
 
 ## The records
-Anyone with a token may use these. Fields in brackets are optional, and a PATCH takes only the fields to change. A PATCH of `traits` replaces the whole list, so if two people each send one, the last one sent stands.
+Anyone with a token may use these. Fields in brackets are optional, and a PATCH takes only the fields to change. A PATCH of `traits` replaces the whole list, so if two people each send one, the last one sent stands. A run of days includes both its ends.
 
 | Route | Body or query |
 |-|-|
@@ -170,30 +163,72 @@ Anyone with a token may use these. Fields in brackets are optional, and a PATCH 
 | `POST` or `GET /tulips/:id/pollen`, and `PATCH` or `DELETE /pollen/:id` | `collected_on`, `usable_until`, [`location`, `status`]. A status is `stored`, `used_up` or `spoiled`, and only `stored` is usable. |
 | `POST /pollinations`, and `PATCH` or `DELETE /pollinations/:id` | `seed_parent_id`, `pollen_parent_id`, `made_on`, `attempts`, [`seeds`]. Leave `seeds` out until the harvest, and give 0 if there were none. |
 | `GET /pollinations` | [`seed_parent_id`, `pollen_parent_id`, `harvested`] |
-| `GET /crosses/:seed_parent_id/:pollen_parent_id` | Gives the attempts and seeds of that direction alone. |
+| `GET /crosses/:seed_parent_id/:pollen_parent_id` | It takes nothing, and gives the attempts and seeds of that direction alone. |
 
 Names and traits are compared without regard to case or to white space at either end, and any run of white space between their words counts as one plain space, even a pasted no-break space. Traits are stored that way, in lower case and without repeats, and names stay as typed. A name that matches another tulip's gets 409.
 
-An admin also has `GET` and `POST /accounts` (`name`, and a `role` of `field_staff`, `breeder` or `admin`), and `POST` or `DELETE /accounts/:id/token` to replace or revoke a token. The list gives each account's `id`, `name` and `role`, and `has_token`, which says whether some token signs in as it. It never shows a token or its hash.
+## Lists and parameters
+A list gives up to 500 `items`, and a `next` to send as `after` for more. Send `limit` for fewer.
+
+In a search, a plan or a list, a parameter that the route doesn't take gets 400, and the reply's `field` names it, as for an unknown field in a body. Other routes ignore their query.
+
+## Repeating a write
+To be able to send a write again if its reply is lost, give it an `Idempotency-Key` header. A write that an account repeats under the same key is done once. For 366 days, the repeat changes nothing and gets the first reply, or 409 if the tulip or lot in that reply has since been deleted. Another request under that key gets 409. After 366 days the key counts as new. Asking for a token always makes a new one.
+
+## Accounts and tokens
+A request signs in with the header `Authorization: Bearer`, followed by its account's token. An account's `role` is `field_staff`, `breeder` or `admin`. Field staff keep the records, a breeder may also search and plan, and an admin may also use these routes:
+
+| Route | What it does |
+|-|-|
+| `POST /accounts` | It adds an account with this `name` and `role`, and no token yet. |
+| `GET /accounts` | It lists each account's `id`, `name` and `role`, and `has_token`, which says whether some token signs in as it. It never shows a token or its hash. |
+| `POST /accounts/:id/token` | It gives the account a new token, which replaces the last one. |
+| `DELETE /accounts/:id/token` | It revokes the account's token. |
+| `DELETE /tokens` | It revokes every token but `ADMIN_TOKEN`, keeps the accounts, and gives 204. Only account 1 may send it, and other accounts get 403. A repeat under the same `Idempotency-Key` gets the first 204, and revokes nothing more. |
 
 Account 1 is an admin that signs in by the current `ADMIN_TOKEN` alone, so its `has_token` is always true, and `POST` and `DELETE /accounts/1/token` get 409. To change its token, change that setting and restart. Every other account's token goes on working.
 
-`DELETE /tokens` revokes every token but `ADMIN_TOKEN` at once, keeps the accounts, and gives 204. Only account 1 may send it, and other accounts get 403. Like any write, it isn't done again if it's repeated under the same `Idempotency-Key`.
-
-`GET /healthz` is open to anyone, and only says that the program is running. It doesn't look at the database, so it gives 200 even while that's down.
-
-A run of days includes both its ends. A list gives up to 500 `items`, and a `next` to send as `after` for more. Send `limit` for fewer. In a search, a plan or a list, a parameter that the route doesn't take gets 400, and the reply's `field` names it, as for an unknown field in a body. Other routes ignore their query.
-
-A write that an account repeats with the same `Idempotency-Key` header is done once. For 366 days, the repeat changes nothing and gets the first reply, or 409 if the tulip or lot in that reply has since been deleted. Another request under that key gets 409. After 366 days the key counts as new. Asking for a token always makes a new one.
-
-## When an admin leaves
+### When an admin leaves
 They may know `ADMIN_TOKEN`, have added accounts, or have kept tokens that they made for others. So revoking their own token isn't enough.
 
 1. Stop every copy of the service, and start it again with a new, random `ADMIN_TOKEN`. Use that for the next steps.
 2. Send `DELETE /tokens`, with no `Idempotency-Key`. Once that has given 204, only `ADMIN_TOKEN` signs in, whatever they were sending meanwhile.
 3. Send `POST /accounts/:id/token` for each person who stays, and hand them the new token yourself. Leave the other accounts without one.
 
+## Running it for real
+`stet release` builds the service into out/. It makes its own tables as it starts, and reads these environment variables:
+
+| Variable | Meaning |
+|-|-|
+| `DATABASE_URL` | This is required, and names the Postgres database. |
+| `ADMIN_TOKEN` | This is required, and must have 16 bytes or more. Make a random one, as with `openssl rand -hex 16`. If it has white space at either end, such as a file's last newline, the service starts, but nobody can sign in by it. |
+| `HOST` and `PORT` | These say where it listens, which is 127.0.0.1 and 8080 unless they're set. |
+| `HOSTS` | This lists the names that it answers to. |
+
+`GET /healthz` is open to anyone, and only says that the program is running. It doesn't look at the database, so it gives 200 even while that's down.
+
+### How long a search takes
+A search or a plan compares every two available tulips, so its time mostly depends on how many those are. It's stopped after five minutes, or if it needs 2 GiB. These times are from one machine, and others have been up to eight times slower.
+
+| Available tulips, with 100,000 pollinations | A goal of three traits | A goal that every pair meets |
+|-|-|-|
+| 10,000 | 0.4 s | 2.5 s |
+| 20,000 | 1.5 s | 9 s |
+
+A plan takes about as long as a search, and took about 30% longer with `new_only=true`.
+
+Old tulips add little, unless they have harvests, or are ancestors of the available ones within the chosen generations. A search reads every harvest, and every tulip but the discarded ones that have no offspring, pollination or lot. These times are for 20,000 growing tulips, three traits and `generations=4`, and a search for a trait that no tulip has took about as long:
+
+| The register | A plan took |
+|-|-|
+| Those, and 250 that bred them | 2.3 s |
+| A million related tulips, the rest discarded | 3.3 s and 35 MB |
+| The same, with a harvest for each | 13 s and 600 MB |
+
 ## What's proved, and what's tested
+`stet prove --thorough` checks the proofs, and `stet test --thorough --scripts` runs the tests. A proof covers every input, and a test only those that it tries.
+
+### Proved
 The proofs about searches and plans start from the records that were read from the database. Reading the right ones is only tested. That includes leaving out lots that are spoiled or used up and discarded tulips that no record names, and not counting attempts that await their harvest. Reading the request and writing the reply as JSON are only tested too. Nothing proves that a search ends in time, or that it never panics.
 
 These are **proved** of a search's answer:
@@ -215,25 +250,26 @@ The same are **proved** of a plan, counting expected flowering and pollen to col
 - A lost parent's `flowering` is null. A growing one's is its record for the year if it has one, with `expected` false. Otherwise it's just what [the plan's rule](#the-plan) gives, with `expected` true, or null if that gives none.
 - With `new_only`, no listed cross has a recorded pollination. `already_made` is exact.
 
-The claims are on `Inventory.for_rules`, which prepares the records, `pairing.find_pairs`, which chooses the pairs, and `search.answer`, which words the reply.
+The claims are on `Inventory.for_rules`, which prepares the records, `pairing.find_pairs`, which chooses the pairs, and `answers.answer`, which words the reply.
 
 Two things are **proved** of signing in:
 - Every route but `GET /healthz` is declared as needing a caller who is signed in. Turning away strangers, wrong roles and tokens that have ended is only tested.
 - A request only signs in as account 1 if its token matches the key that `access.sign_in` is given, whatever the database holds. That this key is the current `ADMIN_TOKEN`, and that `ADMIN_TOKEN` does sign in, are only tested.
 
-These are only **tested**, on the running server:
-- What a search reads: which year's flowering, which lots, which pollinations and which traits. Generated nurseries are entered through the routes, among records that have to be ignored, and the replies are compared with a plain model in src/rules/model.tests.
-- What a plan reads besides: its two parameters, its year, each tulip's own earlier years, and pollinations that await their harvest. Plans are compared with the model in the same way. That `GET /pairs` expects no flowering and collects no pollen is tested too.
-- That each tulip's status is saved and read, and that setting it back to `growing` restores the answers. Each generated nursery is compared with the model as it was entered, with some tulips lost or discarded, and once they've been set back.
-- The record routes and their limits, `GET /crosses`, unknown parameters, tokens and roles, and writes at the same time.
-- That spaces don't matter. Runs of Unicode's white space are generated in what's recorded and what's asked, and each such character is tried in an older build's rows.
-- Repeats. Each write is repeated under its key at a generated time, and again after 365 days. The library only keeps a key for a day, so a trigger on its table adds the rest.
-- `has_token`, and which tokens still work. In generated runs, tokens are given, revoked singly and all at once, and `ADMIN_TOKEN` is changed. After each step, every token so far is tried, and the list of accounts is compared with a plain model.
-- That a leaver can't outrun `DELETE /tokens`. It's raced with one in a simulation, and in test/leaving_admin.py on the built program with 500,000 tokens.
-- Size. test/large_nursery.py runs the built program on 5,000 tulips in flower, adds a million old tulips and harvests, and needs `psql`. test/old_seedlings.py has 20,000 in flower, and checks that over a million related seedlings change no reply, and add no more than 15 s.
+### Only tested
+These are tested on the running server:
+- A search reads the right year's flowering, and the right lots, pollinations and traits. Generated nurseries are entered through the routes, among records that have to be ignored, and the replies are compared with a plain model in src/rules/model.tests.
+- A plan also reads its two parameters, its year, each tulip's own earlier years, and pollinations that await their harvest. Plans are compared with the model in the same way. That `GET /pairs` expects no flowering and collects no pollen is tested too.
+- Each tulip's status is saved and read, and setting it back to `growing` restores the answers. Each generated nursery is compared with the model as it was entered, with some tulips lost or discarded, and once they've been set back.
+- The record routes and `GET /crosses` work as described and keep their limits, even when people write at the same time. Unknown parameters, strangers and wrong roles are refused.
+- The spaces in names and traits don't matter. Runs of Unicode's white space are generated in what's recorded and what's asked.
+- A repeated write is done once. Each write is repeated under its key at a generated time, and again after 365 days.
+- Only current tokens work, and `has_token` says which accounts have one. In generated runs, tokens are given, revoked singly and all at once, and `ADMIN_TOKEN` is changed. After each step, every token so far is tried, and the list of accounts is compared with a plain model.
+- An admin who is leaving can't outrun `DELETE /tokens`. The two race in a simulation, and in test/leaving_admin.py on the built program with 500,000 tokens.
+- Large nurseries are answered. test/large_nursery.py runs the built program on 5,000 tulips in flower, adds a million old tulips and harvests, and needs `psql`. test/old_seedlings.py has 20,000 in flower, and checks that over a million related seedlings change no reply, and add no more than 15 s.
 
-These are **checked** at run time:
-- On each write, the database checks that no tulip becomes its own ancestor, that traits and the keys of names have only single, plain spaces, that dates are in order, and that no token is stored for account 1.
-- The routes check that a name isn't taken. So does the database, unless the name is only held by later ones of the old tulips that shared it.
+### Checked as it runs
+- On each write, the database checks that no tulip becomes its own ancestor, that names and traits have only single, plain spaces in the form in which they're compared, that dates are in order, and that no token is stored for account 1.
+- Each write of a tulip checks that its name isn't taken.
 - Each request's stored token is looked up again as its work begins. Work that had begun before a revocation may still finish.
-- Each search checks that its tulips and lots were read in order of id, which the proofs rely on, and that it read every tulip that one of its records names. Otherwise it fails.
+- Each search checks that its tulips and lots were read in order of id, which the proofs rely on, and that it read every tulip that one of its records names. A plan with `new_only` also checks that the pollinations that await their harvest were read. If a check fails, so does the request.
