@@ -28,7 +28,7 @@ pub const first_admin_id = 1
 
 data TokenHolder is Row { id: Int, role: Role, token_era: Int }
 
-// The admin's token is a setting. Every other is stored, as its hash.
+// Account 1's token is a setting. Every other is stored, as its hash.
 pub fn sign_in(request: http.SignInRequest, admin_token: keys.Key) -> auth.SignIn<Login> {
   // Rule 8, whatever the database holds.
   claim if result is :known(caller) and caller.caller_id.account_id == 1 {
