@@ -262,7 +262,7 @@ pub fn find_pairs(tulips: [Tulip], history: History, goal: Goal) -> Findings {
   claim result.outcomes.already_made == count_pairs(:already_made, tulips, history, goal)
   claim result.outcomes.suitable == count_pairs(:suitable, tulips, history, goal)
 
-  ledger = Ledger(tulips.size, history)
+  (ledger, new_only) = (Ledger(tulips.size, history), goal.is_new_only())
   candidates = available(tulips, goal)
   (family, places) = pedigree.narrowed_to(
     candidates.map(candidate => candidate.at),
@@ -314,7 +314,10 @@ pub fn find_pairs(tulips: [Tulip], history: History, goal: Goal) -> Findings {
         continue
       }
 
-      offer = better(if_wanted(one_way, ledger, goal), if_wanted(other_way, ledger, goal)) else {
+      offer = better(
+        if_wanted(one_way, ledger, new_only),
+        if_wanted(other_way, ledger, new_only),
+      ) else {
         outcomes.already_made += 1
         continue
       }
@@ -326,8 +329,8 @@ pub fn find_pairs(tulips: [Tulip], history: History, goal: Goal) -> Findings {
         }
       } by {
         better_is_no_worse(
-          if_wanted(one_way, ledger, goal),
-          if_wanted(other_way, ledger, goal),
+          if_wanted(one_way, ledger, new_only),
+          if_wanted(other_way, ledger, new_only),
           rival,
         )
       }
@@ -403,9 +406,9 @@ fn offer_for(seed_parent: Candidate, pollen_parent: Candidate, ledger: Ledger) -
   }
 }
 
-fn if_wanted(possible: Offer?, ledger: Ledger, goal: Goal) -> Offer? {
+fn if_wanted(possible: Offer?, ledger: Ledger, new_only: Bool) -> Offer? {
   offer = try possible
-  if goal.is_new_only() and ledger.has(offer.cross) { none } else { offer }
+  if new_only and ledger.has(offer.cross) { none } else { offer }
 }
 
 // For crosses whose harvests are alike. These are compared field by field, and the greater comes
